@@ -1,0 +1,17 @@
+# Notes
+
+## Open questions
+- **How much does a service below its guarantee get before extras are handed out?** SPEC.md says "a
+  core". We take that as one core at each look at which it's congested. So another service may get
+  an extra core later in the same look, while the first is still short. If the first is still
+  congested at the next look, it gets its next core ahead of everyone again.
+- **May a core be taken from a service, and not only from background work?** We say yes, but only a
+  core above that service's guarantee. Otherwise a guarantee couldn't be met while extras are out.
+
+## Rules that must always hold
+1. A congested service below its guarantee gets a core, before anyone receives an extra one.
+2. Each core has exactly one owner or is idle.
+3. Taking a core away never loses or repeats the request that it was processing.
+4. Nobody takes a core from a service that has no more than its guarantee.
+5. A service is lent a core only when an item has stayed in one of its queues since the last look.
+6. After a look, no core sits idle while background work could use it.

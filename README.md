@@ -1,0 +1,3 @@
+# corelend
+
+A core allocator that lends cores to congested services and returns idle ones to background work.
