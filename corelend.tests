@@ -1,0 +1,72 @@
+// Takes a look at which just the given services are congested, if each has one queue and this
+// isn't the first look.
+fn Allocator.look_with(edit self, congested: [Int]) -> List<Grant> {
+  counters = List.filled_by(@services.size, service => {
+    Counters { added: 1, taken: if congested.has(service) { 0 } else { 1 } }
+  })
+
+  var grants = List<Grant>()
+  @look(counters, grant => grants.push(grant))
+  grants
+}
+
+// Returns an allocator after its first look, at which background work got all of the cores.
+fn started(core_count: Size, services: [Service]) -> Allocator {
+  var allocator = Allocator.new(core_count, services)
+  _ = allocator.look_with([])
+  allocator
+}
+
+test "lingering work takes one core from background work at each look" {
+  var allocator = Allocator.new(3, [Service {}])
+  expect allocator.look_with([0]).map(grant => grant.to) == List.filled(3, Owner.background)
+  expect allocator.look_with([0]) == [Grant { core: 0, from: :background, to: :service(0) }]
+  expect allocator.look_with([0]) == [Grant { core: 1, from: :background, to: :service(0) }]
+  expect allocator.look_with([]) == []
+  expect allocator.owners() == [:service(0), :service(0), :background]
+}
+
+test "a released core goes back to background work, as far as that can use it" {
+  var allocator = started(3, [Service {}])
+  for _ in 0..2 { _ = allocator.look_with([0]) }
+  for core in [0, 1] { allocator.release(core, :service(0)) }
+  allocator.set_background_demand(2)
+  expect allocator.look_with([]) == [Grant { core: 0, from: :idle, to: :background }]
+  expect allocator.count(:idle) == 1
+}
+
+test "a service gets back the core that it used most recently" {
+  var allocator = started(4, [Service {}])
+  for _ in 0..2 { _ = allocator.look_with([0]) }
+  for core in [0, 1] { allocator.release(core, :service(0)) }
+  _ = allocator.look_with([])
+  for (core, is_warm) in [(1, true), (0, true), (2, false)] {
+    expect allocator.look_with([0]) == [Grant { core, from: :background, to: :service(0), is_warm }]
+  }
+}
+
+test "with no warm core, an idle one is used before background work is interrupted" {
+  var allocator = started(3, [Service {}])
+  allocator.release(2, :background)
+  expect allocator.look_with([0]) == [Grant { core: 2, from: :idle, to: :service(0) }]
+}
+
+test "a service gets no more cores than its limit" {
+  var allocator = started(4, [Service { limit: 2 }])
+  for _ in 0..4 { _ = allocator.look_with([0]) }
+  expect allocator.count(:service(0)) == 2
+}
+
+test "a release that comes after the core was taken away is refused" {
+  var allocator = started(1, [Service {}])
+  _ = allocator.look_with([0])
+  expect allocator.release(0, :background) fails NotOwner { core: 0 }
+  expect allocator.release(1, :service(0)) fails NotOwner { core: 1 }
+  expect allocator.owners() == [:service(0)]
+}
+
+test "an allocator with no cores or no services has little to do" {
+  var no_cores = started(0, [Service {}])
+  expect no_cores.look_with([0]) == []
+  expect started(2, []).owners() == [:background, :background]
+}
