@@ -15,3 +15,12 @@
 4. Nobody takes a core from a service that has no more than its guarantee.
 5. A service is lent a core only when an item has stayed in one of its queues since the last look.
 6. After a look, no core sits idle while background work could use it.
+
+## Other rules
+- Congested services are served from the furthest below its guarantee to the furthest above it.
+  Among equals, the one whose last grant is oldest goes first, and then the lowest number.
+- With no warm core to give, a service gets the core that has been idle for the longest, or else the
+  one that background work has had for the longest.
+- With no spare core at all, it takes the newest core of the service with the most extras (the lowest
+  number among equals), unless that would leave it with more extras than that service.
+- A service with no cores isn't special: it too waits for its item to be seen at two looks.

@@ -6,14 +6,17 @@
 
 pub module
 
+import sorted
 import ./congestion { Watch }
 import ./cores { Cores }
+import ./fairness { Asker }
 
 pub type Counters = congestion.Counters
 pub type Owner = cores.Owner
 
 // Services, queues and cores are each numbered from 0. The first service's queues come first.
 pub data Service {
+  guarantee: Size = 0,  // The cores that it can always get. It doesn't hold them while it's quiet.
   queues: Size = 1,
   limit: Size? = none,  // The most cores that it can use.
 }
@@ -24,6 +27,17 @@ pub data Grant {
   from: Owner,
   to: Owner,
   is_warm: Bool = false,  // Whether the core goes back to the last service that owned it.
+}
+
+pub type InvalidSetup = guarantees_exceed_cores | limit_below_guarantee(Size)
+
+InvalidSetup is Shown {
+  fn text(self) -> Text {
+    match self {
+      :guarantees_exceed_cores => "the guarantees add up to more cores than there are"
+      :limit_below_guarantee(service) => "service {service}'s limit is below its guarantee"
+    }
+  }
 }
 
 pub data NotOwner { core: Size }
@@ -37,17 +51,32 @@ pub type Allocator {
   cores: Cores,
   watch: Watch,
   background_demand: Size,
-  askers: List<Size>,  // Scratch space for a look, with room for every service.
+  turns: Int = 0,         // How many cores have been granted to services.
+  last_turns: List<Int>,  // For each service, what `turns` was after its last grant.
+  askers: List<Asker>,    // Scratch space for a look, with room for every service.
 }
 
 // All of the cores start idle, and background work wants as many as it can get.
-pub fn Allocator.new(core_count: Size, services: [Service]) -> Allocator {
+pub fn Allocator.new(core_count: Size, services: [Service]) -> Allocator fails InvalidSetup {
+  // Every promise that's accepted can be kept, and all at once.
+  claim succeeds
+    == (services.sum(service => service.guarantee) <= core_count
+      and services.all(service => service.limit is not some(limit) or limit >= service.guarantee))
+
+  var unpromised = core_count
+  for index, service in services {
+    if not service.can_use(service.guarantee) { fail :limit_below_guarantee(index) }
+    if service.guarantee > unpromised { fail :guarantees_exceed_cores }
+    unpromised -= service.guarantee
+  }
+
   Allocator {
     services,
     cores: Cores.new(core_count, services.size),
     watch: Watch.new(services.map(service => service.queues)),
     background_demand: core_count,
-    askers: List.filled(services.size, 0),
+    last_turns: List.filled(services.size, 0),
+    askers: List.filled(services.size, Asker {}),
   }
 }
 
@@ -80,36 +109,65 @@ pub fn Allocator.release(edit self, core: Size, owner: Owner) fails NotOwner {
 // Takes one look, given the counters of every queue. It calls `on_grant` as soon as it has made
 // each grant, so that the first needn't wait for the last.
 pub fn Allocator.look(edit self, counters: [Counters], on_grant: fn(Grant)) {
-  for index in 0..@find_askers(counters) { on_grant(@lend_core(@askers[index]) else break) }
+  for index in 0..@find_askers(counters) {
+    // If there's no core for this one, there's none for those after it, which have no fewer extras.
+    on_grant(@lend_core(@askers[index].service) else break)
+  }
 
   while @cores.count(:background) < @background_demand {
     on_grant(@grant(@cores.oldest(:idle) else break, :background))
   }
 }
 
-// Puts the congested services that could use another core at the front of `askers`, and returns
-// how many there are.
+// Puts the congested services that could use another core at the front of `askers`, in the order
+// that they're to be served, and returns how many there are.
 fn Allocator.find_askers(edit self, counters: [Counters]) -> Size {
   var count = 0
   @watch.look(counters, service => {
-    if @services[service].has_room(@cores.count(:service(service))) {
-      @askers[count] = service
+    held = @cores.count(:service(service))
+    if @services[service].can_use(held + 1) {
+      surplus = held - @services[service].guarantee
+      @askers[count] = Asker { service, surplus, last_turn: @last_turns[service] }
       count += 1
     }
   })
 
+  if count > 1 {
+    sorted.sort_unstable(edit @askers[..count], fairness.goes_before)
+  }
+
   count
 }
 
-fn Service.has_room(self, core_count: Size) -> Bool {
-  if @limit is some(limit) { core_count < limit } else { true }
+fn Service.can_use(self, core_count: Int) -> Bool {
+  if @limit is some(limit) { core_count <= limit } else { true }
 }
 
 // Returns none if there's no core for the service.
 fn Allocator.lend_core(edit self, service: Size) -> Grant? {
   warm = @cores.warmest(service)
-  core = try (warm else @cores.oldest(:idle) else @cores.oldest(:background))
+  core = try (warm else @spare_core() else @extra_core_for(service))
+  @turns += 1
+  @last_turns[service] = @turns
   @grant(core, :service(service), is_warm: warm is not none)
+}
+
+// An owner's oldest core is the least likely to be of use to the service that it's warm for.
+fn Allocator.spare_core(self) -> Size? { @cores.oldest(:idle) else @cores.oldest(:background) }
+
+// Returns the newest core of the service that has the most extras, if the asker may take it.
+fn Allocator.extra_core_for(self, asker: Size) -> Size? {
+  var donor = asker, most = @surplus(asker)
+  for service in 0..@services.size {
+    surplus = @surplus(service)
+    if surplus > most { (donor, most) = (service, surplus) }
+  }
+
+  if fairness.may_take(@surplus(asker), most) { @cores.newest(:service(donor)) } else { none }
+}
+
+fn Allocator.surplus(self, service: Size) -> Int {
+  @cores.count(:service(service)) - @services[service].guarantee
 }
 
 fn Allocator.grant(edit self, core: Size, to: Owner, is_warm: Bool = false) -> Grant {

@@ -70,3 +70,45 @@ test "an allocator with no cores or no services has little to do" {
   expect no_cores.look_with([0]) == []
   expect started(2, []).owners() == [:background, :background]
 }
+
+test "guarantees that can't be kept are refused" {
+  expect Allocator.new(3, [
+    Service { guarantee: 2 },
+    Service { guarantee: 2 },
+  ]) fails :guarantees_exceed_cores
+  expect Allocator.new(3, [
+    Service {},
+    Service { guarantee: 2, limit: 1 },
+  ]) fails :limit_below_guarantee(1)
+}
+
+test "the last spare core goes to the service that's below its guarantee" {
+  var allocator = started(1, [Service {}, Service { guarantee: 1 }])
+  expect allocator.look_with([0, 1]) == [Grant { core: 0, from: :background, to: :service(1) }]
+}
+
+test "a guarantee is met from another service's extra cores, and no further" {
+  var allocator = started(3, [Service { guarantee: 1 }, Service { guarantee: 2 }])
+  for _ in 0..3 { _ = allocator.look_with([0]) }
+  for core in [2, 1] {
+    expect allocator.look_with([0, 1]) == [Grant { core, from: :service(0), to: :service(1) }]
+  }
+
+  expect allocator.look_with([0, 1]) == [] and allocator.look_with([1]) == []
+}
+
+test "services that stay congested share the extra cores, and then stop trading them" {
+  var allocator = started(6, [Service { guarantee: 1 }, Service {}])
+  for _ in 0..6 { _ = allocator.look_with([0]) }
+  for _ in 0..2 { expect allocator.look_with([0, 1]).size == 1 }
+  expect allocator.look_with([0, 1]) == []
+  expect allocator.count(:service(0)) == 4 and allocator.count(:service(1)) == 2
+}
+
+test "services with an equal claim on one core take turns" {
+  var allocator = started(1, List.filled(3, Service {}))
+  for turn in 0..6 {
+    expect allocator.look_with([0, 1, 2]).map(grant => grant.to) == [:service(turn % 3)]
+    allocator.release(0, :service(turn % 3))
+  }
+}
