@@ -1,0 +1,85 @@
+// A slow, plain allocator, written from README.md and NOTES.md. It looks at the queues' items and
+// not their counters, searches every core for each choice, and calls none of the real code.
+import corelend { Grant, Owner, Service }
+
+data PlainCore { owner: Owner = :idle, since: Int = 0, last_service: Int? = none, left_at: Int = 0 }
+
+pub type Plain {
+  services: List<Service>,
+  cores: List<PlainCore>,
+  last_grants: List<Int>,
+  seen: Set<Int> = Set(),
+  clock: Int = 0,
+  pub demand: Int,
+}
+
+pub fn Plain.new(core_count: Size, services: [Service]) -> Plain {
+  Plain {
+    services,
+    cores: List.filled(core_count, PlainCore {}),
+    last_grants: List.filled(services.size, 0),
+    demand: core_count,
+  }
+}
+
+pub fn Plain.owners(self) -> List<Owner> { @cores.map(core => core.owner) }
+
+// Takes the ids of all the items that each service has waiting.
+pub fn Plain.congested(self, waiting: [List<Int>]) -> List<Int> {
+  numbers(waiting.size).filter(service => waiting[service].any(item => @seen.has(item)))
+}
+
+pub fn Plain.look(edit self, waiting: [List<Int>]) -> List<Grant> {
+  var grants = List<Grant>()
+  for service in @congested(waiting).sorted_by(each => (@extras(each), @last_grants[each])) {
+    if @services[service].limit == @cores_of(:service(service)).size { continue }
+    warm = numbers(@cores.size)
+      .filter(core => @cores[core].owner is not :service(_))
+      .filter(core => @cores[core].last_service == service)
+      .sorted_by(core => -@cores[core].left_at)
+
+    choices = warm + @cores_of(:idle) + @cores_of(:background) + @cores_to_take(service)
+    core = choices.first() else continue
+    from = @move(core, :service(service))
+    grants.push(Grant { core, from, to: :service(service), is_warm: warm.has(core) })
+    @last_grants[service] = @clock
+  }
+
+  for core in @cores_of(:idle) {
+    if @cores_of(:background).size >= @demand { break }
+    grants.push(Grant { core, from: @move(core, :background), to: :background })
+  }
+
+  @seen = Set.of(waiting.flat_map(items => items))
+  grants
+}
+
+// Returns the core's last owner.
+pub fn Plain.move(edit self, number: Int, to: Owner) -> Owner {
+  @clock += 1
+  edit core = @cores[number]
+  if core.owner is :service(_) { core.left_at = @clock }
+  if to is :service(service) { core.last_service = service }
+  core.since = @clock
+  replace(edit core.owner, to)
+}
+
+fn Plain.cores_to_take(self, asker: Int) -> List<Int> {
+  numbers(@services.size)
+    .filter(donor => @extras(donor) >= 1 and @extras(donor) - 1 >= @extras(asker) + 1)
+    .sorted_by(donor => -@extras(donor))
+    .flat_map(donor => @cores_of(:service(donor)).reversed())
+}
+
+fn Plain.extras(self, service: Int) -> Int {
+  @cores_of(:service(service)).size - @services[service].guarantee
+}
+
+// The oldest comes first.
+fn Plain.cores_of(self, owner: Owner) -> List<Int> {
+  numbers(@cores.size)
+    .filter(core => @cores[core].owner == owner)
+    .sorted_by(core => @cores[core].since)
+}
+
+fn numbers(count: Size) -> List<Int> { List.filled_by(count, number => number) }
