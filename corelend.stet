@@ -87,6 +87,8 @@ pub fn Allocator.owners(self) -> [Owner] { @cores.owners }
 pub fn Allocator.count(self, owner: Owner) -> Size {
   require if owner is :service(service) { service < @services.size }
 
+  claim result == @owners().count(each => each == owner)
+
   @cores.count(owner)
 }
 

@@ -12,8 +12,10 @@ pub type Cores {
   owned: Chains,       // Each owner's cores, by `slot`, in the order that it got them.
   warm: Chains,        // Each service's warm cores, in the order that it gave them up.
 }
+  // Each core is counted for its one owner, and for nobody else.
+  claim every at, count in @counts { count == @owners.count(owner => slot(owner) == at) }
 
-fn slot(owner: Owner) -> Size {
+fn slot(owner: Owner) -> Int {
   match owner {
     :idle => 0
     :background => 1
@@ -30,7 +32,12 @@ pub fn Cores.new(cores: Size, services: Size) -> Cores {
   Cores { owners: List.filled(cores, Owner.idle), counts, owned, warm: Chains.new(cores, services) }
 }
 
-pub fn Cores.count(self, owner: Owner) -> Size { @counts[slot(owner)] }
+pub fn Cores.count(self, owner: Owner) -> Size {
+  claim result == @owners.count(each => each == owner)
+
+  proof count_same(@owners, each => each == owner, each => slot(each) == slot(owner))
+  @counts[slot(owner)]
+}
 
 // Returns the core that an owner has had for the longest.
 pub fn Cores.oldest(self, owner: Owner) -> Size? { @owned.oldest(slot(owner)) }

@@ -17,8 +17,15 @@ pub type Dispatcher<Request: Owned> {
   pub readonly running: List<Running<Request>?>,  // What each core is processing.
   pub readonly counters: List<Counters>,          // For each queue, what `Allocator.look` needs.
 }
+  claim @counters.size == @queues.size
+  claim every queue, items in @queues {
+    @counters[queue].added - @counters[queue].taken == items.size
+  }
 
 pub fn Dispatcher.new(core_count: Size, queue_count: Size) -> Dispatcher<Request> {
+  claim result.queues.size == queue_count and every items in result.queues { items.size == 0 }
+  claim result.running.size == core_count and every now in result.running { now is none }
+
   Dispatcher {
     queues: List.filled_by(queue_count, _ => Deque<Request>()),
     running: List<Running<Request>?>.filled_by(core_count, _ => none),
@@ -30,6 +37,9 @@ pub fn Dispatcher.new(core_count: Size, queue_count: Size) -> Dispatcher<Request
 pub fn Dispatcher.submit(edit self, queue: Size, take request: Request) {
   require queue < @queues.size
 
+  claim has_at_back(@queues[queue], old request, rest: (old @queues)[queue])
+  claim @same_queues(old self, except: queue) and identical(@running, old @running)
+
   @queues[queue].push_back(request)
   @counters[queue].added += 1
 }
@@ -38,6 +48,15 @@ pub fn Dispatcher.submit(edit self, queue: Size, take request: Request) {
 // empty.
 pub fn Dispatcher.start(edit self, core: Size, queue: Size) -> Bool {
   require core < @running.size, queue < @queues.size, @running[core] is none
+
+  claim result == ((old @queues)[queue].size > 0) and result == (@running[core] is not none)
+  claim if @running[core] is some(now) {
+    now.queue == queue and has_in_front((old @queues)[queue], now.request, rest: @queues[queue])
+  } else {
+    @queues[queue].size == 0
+  }
+
+  claim @same_queues(old self, except: queue) and @same_cores(old self, except: core)
 
   request = @queues[queue].pop_front() else return false
   @running[core] = Running { queue, request }
@@ -55,6 +74,14 @@ pub fn Dispatcher.current(self, core: Size) -> edit Request? {
 pub fn Dispatcher.interrupt(edit self, core: Size) {
   require core < @running.size
 
+  claim @running[core] is none and @same_cores(old self, except: core)
+  claim if (old @running)[core] is some(was) {
+    has_in_front(@queues[was.queue], was.request, rest: (old @queues)[was.queue])
+      and @same_queues(old self, except: was.queue)
+  } else {
+    identical(@queues, old @queues)
+  }
+
   Running { queue, request } = @running[core].take() else return
   @queues[queue].push_front(request)
   @counters[queue].taken -= 1
@@ -64,6 +91,39 @@ pub fn Dispatcher.interrupt(edit self, core: Size) {
 pub fn Dispatcher.finish(edit self, core: Size) -> Request? {
   require core < @running.size
 
+  claim if (old @running)[core] is some(was) {
+    identical(result, some(was.request))
+  } else {
+    result is none
+  }
+
+  claim @running[core] is none and @same_cores(old self, except: core)
+  claim identical(@queues, old @queues)
+
   running = try @running[core].take()
   take running.request
+}
+
+// The claims above are written in these terms.
+
+spec fn has_in_front<T: Owned>(whole: Deque<T>, first: T, rest: Deque<T>) -> Bool {
+  whole.size == rest.size + 1
+    and identical(whole[0], first)
+    and every at in 0..rest.size { identical(whole[at + 1], rest[at]) }
+}
+
+spec fn has_at_back<T: Owned>(whole: Deque<T>, last: T, rest: Deque<T>) -> Bool {
+  whole.size == rest.size + 1
+    and identical(whole[rest.size], last)
+    and every at in 0..rest.size { identical(whole[at], rest[at]) }
+}
+
+spec fn Dispatcher.same_queues(self, other: Dispatcher<Request>, except: Int) -> Bool {
+  @queues.size == other.queues.size
+    and every queue, items in @queues { queue == except or identical(items, other.queues[queue]) }
+}
+
+spec fn Dispatcher.same_cores(self, other: Dispatcher<Request>, except: Int) -> Bool {
+  @running.size == other.running.size
+    and every core, now in @running { core == except or identical(now, other.running[core]) }
 }
