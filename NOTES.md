@@ -24,3 +24,7 @@
 - With no spare core at all, it takes the newest core of the service with the most extras (the lowest
   number among equals), unless that would leave it with more extras than that service.
 - A service with no cores isn't special: it too waits for its item to be seen at two looks.
+- In the simulation, a core takes the oldest request that's at the front of one of its service's
+  queues. One that finds none waits for work, and is released just before the next look.
+- The first look is at 0s. In one microsecond, work finishes first, then the look is taken, and then
+  new requests arrive.

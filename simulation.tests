@@ -1,0 +1,55 @@
+// Returns the id and the time of each request or report that finishes.
+fn Server.finishes_until(edit self, time: Duration) -> List<(Int, Duration)> {
+  var finishes = List<(Int, Duration)>()
+  @observe_until(time, each => finishes.push((each.id, each.finished)))
+  finishes
+}
+
+test "a request borrows a report's core, and the report loses none of its work" {
+  var server = Server.new(Setup { cores: 1, services: [Service {}] })
+  report = server.submit_report(100us)  // It starts at 2us.
+  server.run_until(11us)
+  request = server.submit(0, 20us)
+
+  // The request is seen at 15us and 20us, and starts on a cold core at 27us. The core goes back at
+  // 50us, and from 52us the report does the 82us that it had left.
+  expect server.finishes_until(200us) == [(request, 47us), (report, 134us)]
+  results = server.results()
+  expect results.services[0].delays.longest == 16us and results.services[0].work_done == 20us
+  expect results.reports.interruptions == 1 and results.reports.work_done == 100us
+  expect results.reports_per_second() == 5000.0 and server.allocator.owners() == [:idle]
+
+  // The next one finds its core warm.
+  again = server.submit(0, 20us)
+  expect server.finishes_until(300us) == [(again, 232us)]
+  expect server.results().services[0].warm_grants == 1
+}
+
+test "a request whose core is taken for a guarantee is finished once, and later" {
+  setup = Setup { cores: 1, services: [Service {}, Service { guarantee: 1 }] }
+  var server = Server.new(Setup { ..setup, switch_cost: 0s, cold_cost: 0s })
+  long = server.submit(0, 50us)  // It starts at 5us.
+  server.run_until(20us)
+  urgent = server.submit(1, 10us)
+  expect server.finishes_until(1ms) == [(urgent, 40us), (long, 65us)]
+  expect server.results().services[0].work_done == 50us
+}
+
+test "a service that keeps its guarantee answers at once, and reports go without" {
+  setup = Setup { cores: 1, services: [Service { guarantee: 1 }], keeps_guarantees: true }
+  var server = Server.new(setup)
+  server.submit(0, 1us)
+  server.run_until(100us)
+  server.submit_report(1us)
+  request = server.submit(0, 10us)
+  expect server.finishes_until(1ms) == [(request, 110us)]
+  expect server.results().reports.unfinished == 1
+}
+
+test "results count the work that's under way" {
+  var server = Server.new(Setup { cores: 2, services: [] })
+  expect server.results().reports_per_second() is none
+  for _ in 0..3 { server.submit_report(1h) }
+  server.run_until(12us)
+  expect server.results().reports.work_done == 20us and server.results().reports.unfinished == 3
+}
