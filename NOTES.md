@@ -21,8 +21,9 @@
   Among equals, the one whose last grant is oldest goes first, and then the lowest number.
 - With no warm core to give, a service gets the core that has been idle for the longest, or else the
   one that background work has had for the longest.
-- With no spare core at all, it takes the newest core of the service with the most extras (the lowest
-  number among equals), unless that would leave it with more extras than that service.
+- With no spare core at all, it takes the newest core of the service with the most extras, unless
+  that would leave it with more extras than that service. Among equals, the one that has had that
+  many for the longest loses a core. When a core moves, the loss counts as coming before the gain.
 - A service with no cores isn't special: it too waits for its item to be seen at two looks.
 - In the simulation, a core takes the oldest request that's at the front of one of its service's
   queues. One that finds none waits for work, and is released just before the next look.

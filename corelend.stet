@@ -9,6 +9,7 @@ pub module
 import sorted
 import ./congestion { Watch }
 import ./cores { Cores }
+import ./donors { Donors }
 import ./fairness { Asker }
 
 pub type Counters = congestion.Counters
@@ -49,6 +50,7 @@ NotOwner is Shown {
 pub type Allocator {
   pub readonly services: List<Service>,
   cores: Cores,
+  donors: Donors,
   watch: Watch,
   background_demand: Size,
   turns: Int = 0,         // How many cores have been granted to services.
@@ -73,6 +75,7 @@ pub fn Allocator.new(core_count: Size, services: [Service]) -> Allocator fails I
   Allocator {
     services,
     cores: Cores.new(core_count, services.size),
+    donors: Donors.new(core_count, services.size),
     watch: Watch.new(services.map(service => service.queues)),
     background_demand: core_count,
     last_turns: List.filled(services.size, 0),
@@ -105,7 +108,7 @@ pub fn Allocator.release(edit self, core: Size, owner: Owner) fails NotOwner {
   claim if fails { identical(self, old self) }
 
   if owner == :idle or @owners().get(core) != owner { fail NotOwner { core } }
-  @cores.hand_over(core, :idle)
+  @hand_over(core, :idle)
 }
 
 // Takes one look, given the counters of every queue. It calls `on_grant` as soon as it has made
@@ -122,13 +125,16 @@ pub fn Allocator.look(edit self, counters: [Counters], on_grant: fn(Grant)) {
 }
 
 // Puts the congested services that could use another core at the front of `askers`, in the order
-// that they're to be served, and returns how many there are.
+// that they're to be served, and returns how many there are. It leaves out those that have no hope
+// of one, so that an overloaded machine doesn't sort them all at every look.
 fn Allocator.find_askers(edit self, counters: [Counters]) -> Size {
+  has_spare_core = @spare_core() is not none
   var count = 0
   @watch.look(counters, service => {
     held = @cores.count(:service(service))
-    if @services[service].can_use(held + 1) {
-      surplus = held - @services[service].guarantee
+    surplus = held - @services[service].guarantee
+    has_hope = has_spare_core or fairness.may_take(surplus, @donors.most_extras)
+    if has_hope and @services[service].can_use(held + 1) {
       @askers[count] = Asker { service, surplus, last_turn: @last_turns[service] }
       count += 1
     }
@@ -159,13 +165,8 @@ fn Allocator.spare_core(self) -> Size? { @cores.oldest(:idle) else @cores.oldest
 
 // Returns the newest core of the service that has the most extras, if the asker may take it.
 fn Allocator.extra_core_for(self, asker: Size) -> Size? {
-  var donor = asker, most = @surplus(asker)
-  for service in 0..@services.size {
-    surplus = @surplus(service)
-    if surplus > most { (donor, most) = (service, surplus) }
-  }
-
-  if fairness.may_take(@surplus(asker), most) { @cores.newest(:service(donor)) } else { none }
+  if not fairness.may_take(@surplus(asker), @donors.most_extras) { return none }
+  @cores.newest(:service(try @donors.richest()))
 }
 
 fn Allocator.surplus(self, service: Size) -> Int {
@@ -174,6 +175,13 @@ fn Allocator.surplus(self, service: Size) -> Int {
 
 fn Allocator.grant(edit self, core: Size, to: Owner, is_warm: Bool = false) -> Grant {
   from = @cores.owners[core]
-  @cores.hand_over(core, to)
+  @hand_over(core, to)
   Grant { core, from, to, is_warm }
+}
+
+fn Allocator.hand_over(edit self, core: Size, to: Owner) {
+  from = @cores.owners[core]
+  @cores.hand_over(core, to)
+  if from is :service(service) { @donors.update(service, @surplus(service)) }
+  if to is :service(service) { @donors.update(service, @surplus(service)) }
 }

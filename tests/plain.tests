@@ -8,6 +8,7 @@ pub type Plain {
   services: List<Service>,
   cores: List<PlainCore>,
   last_grants: List<Int>,
+  last_changes: List<Int>,
   seen: Set<Int> = Set(),
   clock: Int = 0,
   pub demand: Int,
@@ -18,6 +19,7 @@ pub fn Plain.new(core_count: Size, services: [Service]) -> Plain {
     services,
     cores: List.filled(core_count, PlainCore {}),
     last_grants: List.filled(services.size, 0),
+    last_changes: List.filled(services.size, 0),
     demand: core_count,
   }
 }
@@ -56,8 +58,12 @@ pub fn Plain.look(edit self, waiting: [List<Int>]) -> List<Grant> {
 
 // Returns the core's last owner.
 pub fn Plain.move(edit self, number: Int, to: Owner) -> Owner {
-  @clock += 1
   edit core = @cores[number]
+  for owner in [core.owner, to] {
+    @clock += 1
+    if owner is :service(service) { @last_changes[service] = @clock }
+  }
+
   if core.owner is :service(_) { core.left_at = @clock }
   if to is :service(service) { core.last_service = service }
   core.since = @clock
@@ -67,7 +73,7 @@ pub fn Plain.move(edit self, number: Int, to: Owner) -> Owner {
 fn Plain.cores_to_take(self, asker: Int) -> List<Int> {
   numbers(@services.size)
     .filter(donor => @extras(donor) >= 1 and @extras(donor) - 1 >= @extras(asker) + 1)
-    .sorted_by(donor => -@extras(donor))
+    .sorted_by(donor => (-@extras(donor), @last_changes[donor]))
     .flat_map(donor => @cores_of(:service(donor)).reversed())
 }
 
