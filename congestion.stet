@@ -35,3 +35,9 @@ pub fn Watch.look(edit self, counters: [Counters], on_congested: fn(Size)) {
     queue.added_at_last_look = now.added
   }
 }
+
+pub spec fn Watch.finds_congested(self, service: Int, counters: [Counters]) -> Bool {
+  any index, queue in @queues {
+    queue.service == service and counters[index].taken < queue.added_at_last_look
+  }
+}

@@ -114,6 +114,25 @@ pub fn Allocator.release(edit self, core: Size, owner: Owner) fails NotOwner {
 // Takes one look, given the counters of every queue. It calls `on_grant` as soon as it has made
 // each grant, so that the first needn't wait for the last.
 pub fn Allocator.look(edit self, counters: [Counters], on_grant: fn(Grant)) {
+  // Only a congested service gains a core, and one that's below its guarantee always does.
+  tested claim every number, service in @services {
+    spec had = (old self).count(:service(number))
+    spec has = @count(:service(number))
+    if (old @watch).finds_congested(number, counters) {
+      has <= had + 1 and (had >= service.guarantee or has == had + 1)
+    } else {
+      has <= had
+    }
+  }
+
+  // Nobody loses a guaranteed core.
+  tested claim every number, service in @services {
+    @count(:service(number)) >= min((old self).count(:service(number)), service.guarantee)
+  }
+
+  // No core is left idle that background work could use.
+  tested claim @count(:idle) == 0 or @count(:background) >= @background_demand
+
   for index in 0..@find_askers(counters) {
     // If there's no core for this one, there's none for those after it, which have no fewer extras.
     on_grant(@lend_core(@askers[index].service) else break)
