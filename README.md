@@ -1,3 +1,135 @@
 # corelend
 
-A core allocator that lends cores to congested services and returns idle ones to background work.
+A core allocator for servers that mix bursty services with background work. Every few microseconds
+it compares two counters for each queue. An item that's still there from the last look means
+congestion, and its service is lent one more core at once, if possible one that it used recently.
+Cores that fall idle go back to background work.
+
+The package decides, and simulates the result. It doesn't pin or interrupt real threads.
+
+    stet add PATH/TO/THIS/FOLDER team/corelend
+
+| Module | What it has |
+|-|-|
+| `corelend` | `Allocator`, which decides who owns each core |
+| `corelend/dispatch` | `Dispatcher`, whose queues keep a request when its core is taken away |
+| `corelend/simulation` | `Server`, which runs both in simulated time, and reports delays and throughput |
+| `corelend/traffic` | Seeded random requests, steady or in bursts |
+| `corelend/delays` | The histogram that delays are reported in |
+
+## Simulating a server
+
+```stet
+import team/corelend { Service }
+import team/corelend/simulation { Server, Setup }
+import team/corelend/traffic { Bursts, Flow, Traffic }
+
+fn main() {
+  var server = Server.new(Setup { cores: 8, services: [Service { guarantee: 4 }] })
+  for _ in 0..1000 { server.submit_report(10ms) }
+
+  bursts = Bursts { period: 10ms, length: 1ms }
+  agents = Flow { queue: 0, per_second: 200_000.0, mean_work: 20us, bursts }
+  for arrival in Traffic.new([agents], seed: 1, until: 1s) {
+    server.run_until(arrival.at)
+    server.submit(arrival.queue, arrival.work)
+  }
+
+  server.run_until(1s)
+  results = server.results()
+  if results.services[0].delays.percentile(99.0) is some(delay) {
+    Console.print("p99 delay {delay.micros()}us, {results.reports.finished} reports")
+  }
+}
+```
+
+A request's delay is all the time that it spent without a core. Only finished requests have one, so
+under overload read `unfinished` too. `Setup` also has the time between looks (5us), and the cost of
+handing over a core (2us, and 5us more if it's cold). Those costs are assumptions, so set your own.
+
+The demo compares ways to run a mobile money server with 16 cores:
+
+    $ stet build demo/main.stet -o tmp/demo && tmp/demo
+    delays            agent p50     p99   p99.9  balance p99  unfinished  reports/s
+    look every 5us          9us    22us    35us         16us           1        653
+    look every 100us      163us   599us   647us        221us           1        651
+    look every 1ms       2255us  5503us  5855us       1991us         108        650
+    reserved cores          0us    16us    32us         10us           1        102
+
+## Driving the allocator yourself
+
+```stet
+import team/corelend { Allocator, Service }
+import team/corelend/dispatch { Dispatcher }
+
+fn main() {
+  var allocator = Allocator.new(2, [Service { guarantee: 1 }])
+  var requests = Dispatcher<Text>.new(core_count: 2, queue_count: 1)
+  requests.submit(queue: 0, "cash out")
+
+  for look in 1..=3 {
+    counters = copy requests.counters  // A snapshot. In a hot loop, reuse one list for it.
+    allocator.look(counters, grant => {
+      requests.interrupt(grant.core)  // Any request that it had goes back to its queue.
+      Console.print("look {look}: core {grant.core} goes from {grant.from} to {grant.to}")
+    })
+
+    for core in 0..2 {
+      if allocator.owners()[core] != :service(0) { continue }
+      while requests.start(core, queue: 0) {
+        if requests.finish(core) is some(request) { Console.print("core {core} did {request}") }
+      }
+
+      allocator.release(core, :service(0))
+    }
+  }
+}
+```
+
+- One thread owns an Allocator. Your own queues will do in place of a Dispatcher, if they're first
+  in, first out and count the items added and taken.
+- A service keeps a core until it calls `release`, or until a core above its `guarantee` is needed
+  by another. It never gets more than its `limit`, if it has one.
+- `set_background_demand` says how many cores background work can use. At first that's all of them.
+- NOTES.md has the rules for who goes first and which core is chosen.
+
+## Speed
+
+A look reads each queue's counters once and sorts the congested services, and each grant takes
+constant time. These are from bench/main.stet, on one core of a virtual machine, with one queue for
+each service. It also simulates 10 million requests in about 2 seconds.
+
+| One look, when | 16 services, 64 cores | 64 services, 256 cores |
+|-|-:|-:|
+| nothing is congested | 11 ns | 27 ns |
+| one core is lent and returned | 30 ns | 53 ns |
+| every service is lent a core, and returns it | 0.3 us | 1.3 us |
+| all take a core from one service, with cold caches | 1.0 us | 2.7 us |
+
+## What's proved, and what's only tested
+
+Proved:
+- Interrupting a core puts its request, unchanged, at the front of the queue that it came from.
+  Submitting, starting and finishing each move just the one request, and none of the four loses or
+  copies another. A queue's counters differ by its length. (The proofs are checked for requests of
+  Int, and for the simulation's.)
+- A core has one owner or is idle, by its type, and `count` agrees with `owners`. Only a core's
+  owner can release it, and that changes no other core's owner.
+- A setup is accepted exactly when its guarantees fit the cores, and no limit is below its guarantee.
+- The comparison that orders services puts one that's below its guarantee ahead of one that isn't.
+  The test for taking a core always refuses a guaranteed one, and always lets a guarantee have an
+  extra one. That a look applies these two correctly is only tested.
+- A look never allocates or frees memory, unless your callback does.
+
+Only tested:
+- A congested service below its guarantee gets a core before anyone gets an extra one, nobody loses
+  a guaranteed core, only lingering work earns a core, and no core is left idle that background work
+  could use. Random histories are checked against these rules, and each grant is compared with a
+  plain allocator's, which also covers the choice of warm cores.
+- The simulation does each request and report exactly once, with none of its work skipped or
+  repeated, and agrees with a plain one that steps through every microsecond.
+- Percentiles are within 1%, and traffic has the rate that it's given.
+
+Checked at run time: a core, queue or service that doesn't exist, a wrong number of counters,
+starting a request on a busy core and running time backward are a caller's bugs, and panic.
+`release` fails instead.
