@@ -35,7 +35,6 @@ pub fn Cores.new(cores: Size, services: Size) -> Cores {
 pub fn Cores.count(self, owner: Owner) -> Size {
   claim result == @owners.count(each => each == owner)
 
-  proof count_same(@owners, each => each == owner, each => slot(each) == slot(owner))
   @counts[slot(owner)]
 }
 
