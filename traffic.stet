@@ -1,9 +1,11 @@
-// Random requests for a simulated server. They're made one at a time, so a long run takes no more
-// memory than a short one, and the same seed always gives the same ones.
+// Random requests for a simulated server. They're made a batch at a time, so a long run takes no
+// more memory than a short one, and the same seed always gives the same ones.
 
 pub module
 
+import hint
 import random
+import ./sources { Micros, Source }
 import ./simulation { Interval, Span }
 
 pub type Rate = F64 where it.is_finite() and it >= 0.0
@@ -22,57 +24,114 @@ pub data Flow {
 
 pub data Arrival { at: Duration, queue: Size, work: Span }
 
-// Each flow has its own random numbers, so adding one at the end doesn't change the others.
-type Source { flow: Flow, rng: random.Rng, active_micros: F64 = 0.0 }
-type Upcoming { micros: Int, source: Size }
+// An arrival as a batch holds it, in microseconds.
+type Drawn { at: Micros = 0, queue: Size = 0, work: Int = 0 }
 
-// An iterator over the arrivals of several flows, in order of time.
-pub type Traffic { sources: List<Source>, upcoming: Heap<Upcoming>, until: Duration }
+// An iterator over the arrivals of several flows, in order of time, and then in the flows' order.
+//
+// A batch has all of the arrivals in one span of time. They're gathered a flow at a time, and then
+// put in order by a stable radix sort, which is far quicker than merging them one by one.
+pub type Traffic {
+  sources: List<Source>,
+  until: Duration,
+  batch_size: Size,  // About the most arrivals that a batch should have.
+  span: Int,         // How many microseconds the last batch covered.
+  batch: List<Drawn> = [],
+  used: Size = 0,
+  spare: List<Drawn> = [],  // These two are scratch space for the sort.
+  places: List<Size> = [],
+}
 
 // Every arrival is before `until`.
 pub fn Traffic.new(flows: [Flow], seed: Int, until: Duration) -> Traffic {
-  sources =
-    List.filled_by(flows.size, at => Source { flow: flows[at], rng: random.stream(seed, at) })
-  var traffic = Traffic { sources, upcoming: Heap(), until }
-  for source in 0..flows.size { traffic.schedule(source) }
-  traffic
+  // Each batch visits every flow, so it needs a few arrivals for each.
+  Traffic.in_batches(flows, seed, until, batch_size: 2048 + 4 * flows.size)
+}
+
+fn Traffic.in_batches(flows: [Flow], seed: Int, until: Duration, batch_size: Size) -> Traffic {
+  var sources = List<Source>()
+  sources.reserve(flows.size)
+  for index, flow in flows {
+    // Each flow has its own random numbers, so adding one at the end doesn't change the others.
+    if flow.per_second > 0.0 { sources.push(Source.new(flow, random.stream(seed, index))) }
+  }
+
+  Traffic { sources, until, batch_size, span: until.micros() }
 }
 
 pub Traffic is Iterator {
   fn next(edit self) -> Arrival? {
-    upcoming = try @upcoming.pop(is_sooner)
-    @schedule(upcoming.source)
-    edit source = @sources[upcoming.source]
-    seconds = exponential(edit source.rng) * source.flow.mean_work.float_seconds()
+    if @used == @batch.size and not @make_batch() { return none }
+    drawn = @batch[@used]
+    @used += 1
 
     // A draw can only be too long for a Duration if the mean is centuries.
-    work = Duration.from_float_seconds(seconds) else panic("a request's work fits in a Duration")
-    Arrival { at: upcoming.micros * 1us, queue: source.flow.queue, work }
+    work =
+      Duration.checked_from_micros(drawn.work) else panic("a request's work fits in a Duration")
+    Arrival { at: drawn.at * 1us, queue: drawn.queue, work }
   }
 }
 
-fn Traffic.schedule(edit self, source: Size) {
-  if @sources[source].next_time(@until) is some(micros) {
-    @upcoming.push(Upcoming { micros, source }, is_sooner)
+// Returns false if there are no more arrivals.
+fn Traffic.make_batch(edit self) -> Bool {
+  hint.no_inline()
+  var start = @until.micros()
+  for source in @sources { start = min(start, source.next_time()) }
+  if start == @until.micros() { return false }
+
+  @span = min(2 * @span, @until.micros() - start)
+  while @span > 1 and @expected_before(start + @span) > F64(@batch_size) { @span /= 2 }
+  @gather(start + @span)
+  @sort_batch(start)
+  true
+}
+
+fn Traffic.expected_before(self, end: Int) -> F64 {
+  @sources.sum(source => source.expected_before(end))
+}
+
+simd fn Traffic.gather(edit self, end: Int) {
+  @batch.clear()
+  @used = 0
+  for edit source in @sources {
+    queue = source.flow.queue
+    while source.next_time() < end {
+      source.take_before(end, (at, work) => @batch.push(Drawn { at, queue, work }))
+
+      // One microsecond can have any number of arrivals, but they're in order as they're gathered.
+      if @span == 1 and @batch.size >= @batch_size { return }
+    }
   }
 }
 
-// Returns the microsecond of the flow's next arrival, if that's before `until`.
-fn Source.next_time(edit self, until: Duration) -> Int? {
-  if @flow.per_second == 0.0 { return none }
-  @active_micros += exponential(edit @rng) * 1e6 / @flow.per_second
-  active = try @active_micros.floor().to_int()  // If it's too large, it's after `until` too.
-  var micros = i128(active)
-  if @flow.bursts is some(bursts) {
-    length = bursts.length.micros()
-    micros =
-      i128(active / length) * bursts.period.micros() + bursts.first.micros() + active % length
-  }
+fn Traffic.sort_batch(edit self, start: Int) {
+  time_bits = u64(@span - 1).bit_width()
+  if time_bits == 0 { return }
 
-  if micros < until.micros() { Int(micros) } else { none }
+  // There are at most a few places for each arrival, since each pass has to add them all up.
+  passes = time_bits.ceil_div(u64(@batch.size).bit_width() + 1)
+  digit_bits = time_bits.ceil_div(passes)
+  @places.grow_to(1 << digit_bits, 0)
+  @spare.grow_to(@batch.size, Drawn {})
+  @spare.truncate(@batch.size)
+  for pass in 0..passes {
+    sort_by_digit(@batch, edit @spare, edit @places[..1 << digit_bits], start, pass * digit_bits)
+    swap(edit @batch, edit @spare)
+  }
 }
 
-// Its mean is 1.
-fn exponential(edit rng: random.Rng) -> F64 { -(1.0 - rng.float()).ln() }
+// The digit is taken from the time since `start`, and has one value for each place.
+fn sort_by_digit(from: [Drawn], edit to: [Drawn], edit places: [Size], start: Int, shift: Int) {
+  require 0 <= shift < 64, 0 <= start, places.size.is_power_of_two()
 
-fn is_sooner(a: Upcoming, b: Upcoming) -> Bool { (a.micros, a.source) < (b.micros, b.source) }
+  mask = places.size - 1
+  places.fill(0)
+  for drawn in from { places[((drawn.at - start) >> shift) & mask] += 1 }
+  var total = 0
+  for edit place in places { total += replace(edit place, total) }
+  for drawn in from {
+    edit place = places[((drawn.at - start) >> shift) & mask]
+    to[place] = drawn
+    place += 1
+  }
+}

@@ -27,3 +27,70 @@ test "a flow that's silent, or all but silent, ends" {
   expect arrivals([Flow { ..steady, per_second: each(0.0, 1e-300) }], 1, 24h) == []
   expect arrivals([], 1, 1s) == []
 }
+
+// Draws each flow's arrivals one at a time, and sorts them all at the end.
+fn plain_arrivals(flows: [Flow], seed: Int, until: Duration) -> List<Arrival> {
+  var all = List<Arrival>()
+  for index, flow in flows {
+    if flow.per_second == 0.0 { continue }
+    var rng = random.stream(seed, index)
+    var active = plain_exponential(edit rng) * 1e6 / flow.per_second
+    while plain_time(flow, active) is some(at) and at < until {
+      active += plain_exponential(edit rng) * 1e6 / flow.per_second
+      seconds = plain_exponential(edit rng) * flow.mean_work.float_seconds()
+      work = Duration.from_float_seconds(seconds) else panic("the mean isn't centuries")
+      all.push(Arrival { at, queue: flow.queue, work })
+    }
+  }
+
+  all.sorted_by(arrival => arrival.at)
+}
+
+fn plain_exponential(edit rng: random.Rng) -> F64 { -(1.0 - rng.float()).ln() }
+
+fn plain_time(flow: Flow, active_micros: F64) -> Duration? {
+  active = try active_micros.floor().to_int()
+  bursts = flow.bursts else return active * 1us
+  length = bursts.length.micros()
+  bursts.first + bursts.period * (active / length) + (active % length) * 1us
+}
+
+// Each flow has up to a few hundred arrivals, whether the run takes microseconds or millennia.
+fn random_flow(edit rng: random.Rng, queue: Size, until: Duration) -> Flow {
+  per_second = F64(rng.below(1 << rng.below(9))) / until.float_seconds()
+  period = 1 + rng.below(1 + until.micros() / (1 + rng.below(40)))
+  length = 1 + rng.below(period)
+  bursts = Bursts { first: rng.below(period) * 1us, period: period * 1us, length: length * 1us }
+  flow = Flow { queue, per_second, mean_work: rng.below(1 << rng.below(50)) * 1us }
+  if rng.below(2) == 0 { flow } else { Flow { ..flow, bursts } }
+}
+
+test "batches of any size give the plain version's arrivals" (seed: Int) {
+  var rng = random.new(seed)
+  until = (1 + rng.below(1 << rng.below(if rng.below(2) == 0 { 12 } else { 61 }))) * 1us
+  flows = List.filled_by(rng.below(6), queue => random_flow(edit rng, queue, until))
+  batched = Traffic.in_batches(flows, seed, until, batch_size: 1 << rng.below(10)).list()
+  expect batched == plain_arrivals(flows, seed, until)
+}
+
+test "so does a busy server's traffic" {
+  var flows = List.filled_by(64, queue => Flow { queue, per_second: 8000.0, mean_work: 25us })
+  for number in 0..16 {
+    bursts = Bursts { first: number * 1250us, period: 20ms, length: 2ms }
+    flows.push(Flow { queue: 4 * number, per_second: 300_000.0, mean_work: 25us, bursts })
+  }
+
+  expect arrivals(flows, 1, 25ms) == plain_arrivals(flows, 1, 25ms)
+}
+
+test "traffic may end before it starts, or have bursts that are ages apart" {
+  expect arrivals([steady], 1, each(0s, -1us, Int.min_value() * 1us)) == []
+  forever = Int.max_value() * 1us
+  flow = Flow { ..steady, bursts: Bursts { first: 1s, period: forever / 3, length: 200us } }
+  expect arrivals([flow], 1, forever) == plain_arrivals([flow], 1, forever)
+}
+
+test "a flood that never gets past one microsecond is made a batch at a time" {
+  var traffic = Traffic.new([Flow { ..steady, per_second: 1e300 }], 1, 1s)
+  for _ in 0..5000 { expect traffic.next()?.at == 0s }
+}
