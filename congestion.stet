@@ -1,4 +1,5 @@
 // Notices work that lingers in a queue, from two counters and without seeing the items.
+import masks
 
 // The running totals of a first-in, first-out queue. An item that's put back at the front of the
 // queue no longer counts as taken.
@@ -8,36 +9,76 @@ pub data Counters { added: u64 = 0, taken: u64 = 0 }
 // Items leave in order, so the newest of those is the last to go.
 pub fn has_lingering_item(added_then: u64, now: Counters) -> Bool { now.taken < added_then }
 
-type Watched { service: Size, added_at_last_look: u64 = 0 }
+// The counters are compared a row of queues at a time, with vector instructions.
+const row_size = 16
 
 // Watches the queues of all services, in one flat list.
-pub type Watch { queues: List<Watched> }
+pub type Watch {
+  services: List<Size>,  // Each queue's service.
+  added_at_last_look: List<u64>,
+
+  // Scratch space for the rows that have a lingering item. Each is its first queue's number divided
+  // by `row_size`, above a bit for each of its queues.
+  rows: List<u64>,
+}
 
 // Takes each service's number of queues. The first service's queues are numbered first.
 pub fn Watch.new(queue_counts: [Size]) -> Watch {
-  var queues = List<Watched>()
-  for service, count in queue_counts { queues.grow_by(count, Watched { service }) }
-  Watch { queues }
-}
-
-// Calls `on_congested` once for each service with an item that was there at the last look too.
-pub fn Watch.look(edit self, counters: [Counters], on_congested: fn(Size)) {
-  require counters.size == @queues.size
-
-  var last_reported = -1
-  for index, edit queue in @queues {
-    now = counters[index]
-    if has_lingering_item(queue.added_at_last_look, now) and queue.service != last_reported {
-      last_reported = queue.service
-      on_congested(queue.service)
-    }
-
-    queue.added_at_last_look = now.added
+  var services = List<Size>()
+  for service, count in queue_counts { services.grow_by(count, service) }
+  Watch {
+    added_at_last_look: List.filled(services.size, 0),
+    rows: List.filled(services.size / row_size + 1, 0),
+    services,
   }
 }
 
+// Calls `on_congested` once for each service with an item that was there at the last look too.
+pub inline fn Watch.look(edit self, counters: [Counters], on_congested: fn(Size)) {
+  require counters.size == @services.size
+
+  // One loop visits the bits of all the rows, since the end of a loop for each is hard to predict.
+  row_count = find_rows(counters, edit @added_at_last_look, edit @rows)
+  var at = 0, last_reported = -1
+  while at < row_count {
+    row = @rows[at]
+    service = @services[Int(row >> row_size) * row_size + row.trailing_zeros()]
+    @rows[at] = masks.clear_first_set_bit(row)
+    at += Int(u16.wrap(@rows[at]) == 0)
+    if service != last_reported { on_congested(service) }
+    last_reported = service
+  }
+}
+
+// Returns how many rows it found, and remembers the counters for the next look.
+simd fn find_rows(counters: [Counters], edit added_then: [u64], edit rows: [u64]) -> Size {
+  require counters.size == added_then.size
+
+  whole_rows = counters.size / row_size
+  var count = 0
+  for row in 0..whole_rows {
+    now = counters[row * row_size..(row + 1) * row_size]
+    edit then = added_then[row * row_size..(row + 1) * row_size]
+    var added = [u64(0); row_size]
+    for k in 0..row_size { added[k] = now[k].added }
+    lingering = masks.bitmask_x16(k => has_lingering_item(then[k], now[k]))
+    for k in 0..row_size { then[k] = added[k] }
+    rows[count] = (u64(row) << row_size) | lingering
+    count += Int(lingering != 0)
+  }
+
+  var lingering: u64 = 0
+  for queue in reverse whole_rows * row_size..counters.size {
+    lingering = (lingering <<% 1) | u64(Int(has_lingering_item(added_then[queue], counters[queue])))
+    added_then[queue] = counters[queue].added
+  }
+
+  rows[count] = (u64(whole_rows) << row_size) | lingering
+  count + Int(lingering != 0)
+}
+
 pub spec fn Watch.finds_congested(self, service: Int, counters: [Counters]) -> Bool {
-  any index, queue in @queues {
-    queue.service == service and counters[index].taken < queue.added_at_last_look
+  any queue, owner in @services {
+    owner == service and counters[queue].taken < @added_at_last_look[queue]
   }
 }

@@ -1,3 +1,5 @@
+import random
+
 fn Watch.congested(edit self, totals: [(u64, u64)]) -> List<Int> {
   var services = List<Int>()
   @look(totals.map(((added, taken)) => Counters { added, taken }), found => services.push(found))
@@ -51,5 +53,25 @@ test "the counters tell the same story as the items themselves" (steps: List<Ste
         seen = items.flat_map(waiting => waiting)
       }
     }
+  }
+}
+
+test "rows of any size find what a queue-by-queue search does, at any totals" (seed: Int) {
+  var rng = random.new(seed), owners = List<Int>()
+  queue_counts = List<Size>.filled_by(rng.below(30), _ => rng.below(1 << rng.below(6)))
+  for service, count in queue_counts { owners.grow_by(count, service) }
+
+  var watch = Watch.new(queue_counts), before = List.filled(owners.size, u64(0))
+  for _ in 0..4 {
+    rarity = 1 + rng.below(40)
+    totals =
+      before.map(then => (rng.next(), if rng.below(rarity) == 0 { rng.next() } else { then }))
+    var expected = List<Int>()
+    for queue, (_, taken) in totals {
+      if taken < before[queue] { expected.push_unique(owners[queue]) }
+    }
+
+    expect watch.congested(totals) == expected
+    before = totals.map(((added, _)) => added)
   }
 }
