@@ -28,7 +28,7 @@ pub fn Watch.new(queue_counts: [Size]) -> Watch {
   for service, count in queue_counts { services.grow_by(count, service) }
   Watch {
     added_at_last_look: List.filled(services.size, 0),
-    rows: List.filled(services.size / row_size + 1, 0),
+    rows: List.filled(services.size / row_size + 2, 0),
     services,
   }
 }
@@ -39,12 +39,13 @@ pub inline fn Watch.look(edit self, counters: [Counters], on_congested: fn(Size)
 
   // One loop visits the bits of all the rows, since the end of a loop for each is hard to predict.
   row_count = find_rows(counters, edit @added_at_last_look, edit @rows)
-  var at = 0, last_reported = -1
+  var at = 0, row = @rows[0], last_reported = -1
   while at < row_count {
-    row = @rows[at]
     service = @services[Int(row >> row_size) * row_size + row.trailing_zeros()]
-    @rows[at] = masks.clear_first_set_bit(row)
-    at += Int(u16.wrap(@rows[at]) == 0)
+    (rest, next_row) = (masks.clear_first_set_bit(row), @rows[at + 1])
+    is_done = u16.wrap(rest) == 0
+    row = if is_done { next_row } else { rest }
+    at += Int(is_done)
     if service != last_reported { on_congested(service) }
     last_reported = service
   }

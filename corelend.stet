@@ -9,7 +9,7 @@ pub module
 import sorted
 import ./congestion { Watch }
 import ./cores { Cores }
-import ./donors { Donors }
+import ./donors { Donor, Donors }
 import ./fairness { Asker }
 
 pub type Counters = congestion.Counters
@@ -47,15 +47,24 @@ NotOwner is Shown {
   fn text(self) -> Text { "core {@core} was released by someone who doesn't own it" }
 }
 
+// What a look needs to know of a service. Its times are by the allocator's clock.
+type Account {
+  guarantee: Size,
+  limit: Size,
+  last_turn: Int,        // When it last got a core. They start in the services' order.
+  last_change: Int = 0,  // When it last got or lost one.
+}
+
 pub type Allocator {
   pub readonly services: List<Service>,
+  accounts: List<Account>,
   cores: Cores,
-  donors: Donors,
   watch: Watch,
   background_demand: Size,
-  turns: Int = 0,         // How many cores have been granted to services.
-  last_turns: List<Int>,  // For each service, what `turns` was after its last grant.
+  extras_bound: Int = 0,  // No service has more extra cores than this.
+  clock: Int = 0,         // Ticks each time that a service gets or loses a core.
   askers: List<Asker>,    // Scratch space for a look, with room for every service.
+  donors: Donors,
 }
 
 // All of the cores start idle, and background work wants as many as it can get.
@@ -74,12 +83,15 @@ pub fn Allocator.new(core_count: Size, services: [Service]) -> Allocator fails I
 
   Allocator {
     services,
+    accounts: List.filled_by(services.size, number => {
+      Service { guarantee, limit, .. } = services[number]
+      Account { guarantee, limit: limit else core_count, last_turn: number - services.size }
+    }),
     cores: Cores.new(core_count, services.size),
-    donors: Donors.new(core_count, services.size),
     watch: Watch.new(services.map(service => service.queues)),
     background_demand: core_count,
-    last_turns: List.filled(services.size, 0),
     askers: List.filled(services.size, Asker {}),
+    donors: Donors.new(services.size),
   }
 }
 
@@ -108,7 +120,8 @@ pub fn Allocator.release(edit self, core: Size, owner: Owner) fails NotOwner {
   claim if fails { identical(self, old self) }
 
   if owner == :idle or @owners().get(core) != owner { fail NotOwner { core } }
-  @hand_over(core, :idle)
+  @cores.hand_over(core, :idle)
+  if owner is :service(service) { @accounts[service].last_change = @tick() }
 }
 
 // Takes one look, given the counters of every queue. It calls `on_grant` as soon as it has made
@@ -133,13 +146,21 @@ pub fn Allocator.look(edit self, counters: [Counters], on_grant: fn(Grant)) {
   // No core is left idle that background work could use.
   tested claim @count(:idle) == 0 or @count(:background) >= @background_demand
 
-  for index in 0..@find_askers(counters) {
-    // If there's no core for this one, there's none for those after it, which have no fewer extras.
-    on_grant(@lend_core(@askers[index].service) else break)
+  count = @find_askers(counters)
+  var served = 0
+  while served < count and @spare_core() is some(spare) {
+    service = @askers[served].service
+    warm = @cores.warmest(service)
+    on_grant(@lend(warm else spare, service, is_warm: warm is not none))
+    served += 1
   }
 
+  if served < count { @move_extra_cores(served, count, on_grant) }
+
   while @cores.count(:background) < @background_demand {
-    on_grant(@grant(@cores.oldest(:idle) else break, :background))
+    core = @cores.oldest(:idle) else break
+    @cores.hand_over(core, :background)
+    on_grant(Grant { core, from: :idle, to: :background })
   }
 }
 
@@ -151,11 +172,11 @@ fn Allocator.find_askers(edit self, counters: [Counters]) -> Size {
   var count = 0
   @watch.look(counters, service => {
     held = @cores.count(:service(service))
-    surplus = held - @services[service].guarantee
-    has_hope = has_spare_core or fairness.may_take(surplus, @donors.most_extras)
-    if has_hope and @services[service].can_use(held + 1) {
-      @askers[count] = Asker { service, surplus, last_turn: @last_turns[service] }
-      count += 1
+    account = @accounts[service]
+    surplus = held - account.guarantee
+    if has_spare_core or fairness.may_take(surplus, @extras_bound) {
+      @askers[count] = Asker { service, surplus, last_turn: account.last_turn }
+      count += Int(held < account.limit)
     }
   })
 
@@ -170,37 +191,51 @@ fn Service.can_use(self, core_count: Int) -> Bool {
   if @limit is some(limit) { core_count <= limit } else { true }
 }
 
-// Returns none if there's no core for the service.
-fn Allocator.lend_core(edit self, service: Size) -> Grant? {
-  warm = @cores.warmest(service)
-  core = try (warm else @spare_core() else @extra_core_for(service))
-  @turns += 1
-  @last_turns[service] = @turns
-  @grant(core, :service(service), is_warm: warm is not none)
-}
-
 // An owner's oldest core is the least likely to be of use to the service that it's warm for.
 fn Allocator.spare_core(self) -> Size? { @cores.oldest(:idle) else @cores.oldest(:background) }
 
-// Returns the newest core of the service that has the most extras, if the asker may take it.
-fn Allocator.extra_core_for(self, asker: Size) -> Size? {
-  if not fairness.may_take(@surplus(asker), @donors.most_extras) { return none }
-  @cores.newest(:service(try @donors.richest()))
+// Serves the askers from `first` up to `end`, when no core is spare. Each gets the newest core of
+// the service that has the most extras, if it may take that.
+//
+// The donors are ranked just once. An asker that's served ends up at most one core ahead of those
+// after it, so none of them could take a core from it.
+fn Allocator.move_extra_cores(edit self, first: Size, end: Size, on_grant: fn(Grant)) {
+  least_extras = max(@askers[first].surplus + 2, 1)
+  @donors.rank(least_extras, service => {
+    extras = @cores.count(:service(service)) - @accounts[service].guarantee
+    Donor { service, extras, since: @accounts[service].last_change }
+  })
+
+  for index in first..end {
+    // If there's no core for this one, there's none for those after it, which have no fewer extras.
+    asker = @askers[index].service
+    donor = @donors.richest() else break
+    if not fairness.may_take(@surplus(asker), donor.extras) { break }
+
+    core = @cores.newest(:service(donor.service)) else panic("a donor has a core")
+    @accounts[donor.service].last_change = @tick()
+    @donors.charge_richest(@clock)
+    on_grant(@lend(core, asker, is_warm: false))
+  }
+
+  @extras_bound = max(@donors.richest()?.extras else 0, least_extras - 1)
 }
 
 fn Allocator.surplus(self, service: Size) -> Int {
-  @cores.count(:service(service)) - @services[service].guarantee
+  @cores.count(:service(service)) - @accounts[service].guarantee
 }
 
-fn Allocator.grant(edit self, core: Size, to: Owner, is_warm: Bool = false) -> Grant {
+fn Allocator.lend(edit self, core: Size, service: Size, is_warm: Bool) -> Grant {
   from = @cores.owners[core]
-  @hand_over(core, to)
-  Grant { core, from, to, is_warm }
+  @cores.hand_over(core, :service(service))
+  @extras_bound = max(@extras_bound, @surplus(service))
+  now = @tick()
+  @accounts[service].last_turn = now
+  @accounts[service].last_change = now
+  Grant { core, from, to: :service(service), is_warm }
 }
 
-fn Allocator.hand_over(edit self, core: Size, to: Owner) {
-  from = @cores.owners[core]
-  @cores.hand_over(core, to)
-  if from is :service(service) { @donors.update(service, @surplus(service)) }
-  if to is :service(service) { @donors.update(service, @surplus(service)) }
+fn Allocator.tick(edit self) -> Int {
+  @clock += 1
+  @clock
 }
