@@ -6,6 +6,7 @@
 
 pub module
 
+import hint
 import sorted
 import ./congestion { Watch }
 import ./cores { Cores }
@@ -47,22 +48,16 @@ NotOwner is Shown {
   fn text(self) -> Text { "core {@core} was released by someone who doesn't own it" }
 }
 
-// What a look needs to know of a service. Its times are by the allocator's clock.
-type Account {
-  guarantee: Size,
-  limit: Size,
-  last_turn: Int,        // When it last got a core. They start in the services' order.
-  last_change: Int = 0,  // When it last got or lost one.
-}
+// A service's setup, as a look reads it.
+type Terms { guarantee: Size, limit: Size }
 
 pub type Allocator {
   pub readonly services: List<Service>,
-  accounts: List<Account>,
+  terms: List<Terms>,
   cores: Cores,
   watch: Watch,
   background_demand: Size,
   extras_bound: Int = 0,  // No service has more extra cores than this.
-  clock: Int = 0,         // Ticks each time that a service gets or loses a core.
   askers: List<Asker>,    // Scratch space for a look, with room for every service.
   donors: Donors,
 }
@@ -83,9 +78,9 @@ pub fn Allocator.new(core_count: Size, services: [Service]) -> Allocator fails I
 
   Allocator {
     services,
-    accounts: List.filled_by(services.size, number => {
-      Service { guarantee, limit, .. } = services[number]
-      Account { guarantee, limit: limit else core_count, last_turn: number - services.size }
+    terms: services.map(each => Terms {
+      guarantee: each.guarantee,
+      limit: each.limit else core_count,
     }),
     cores: Cores.new(core_count, services.size),
     watch: Watch.new(services.map(service => service.queues)),
@@ -102,7 +97,7 @@ pub fn Allocator.owners(self) -> [Owner] { @cores.owners }
 pub fn Allocator.count(self, owner: Owner) -> Size {
   require if owner is :service(service) { service < @services.size }
 
-  claim result == @owners().count(each => each == owner)
+  tested claim result == @owners().count(each => each == owner)
 
   @cores.count(owner)
 }
@@ -114,14 +109,19 @@ pub fn Allocator.set_background_demand(edit self, core_count: Size) {
 
 // Gives up a core that has nothing to do. Naming the owner keeps a release that crossed with a
 // grant from freeing a core that's now someone else's.
-pub fn Allocator.release(edit self, core: Size, owner: Owner) fails NotOwner {
-  claim succeeds == (owner != :idle and (old self).owners().get(core) == owner)
-  claim if succeeds { @owners() == (old self).owners().with_item_at(core, :idle) }
+pub inline fn Allocator.release(edit self, core: Size, owner: Owner) fails NotOwner {
+  tested claim succeeds == (owner != :idle and (old self).owners().get(core) == owner)
+  tested claim if succeeds { @owners() == (old self).owners().with_item_at(core, :idle) }
   claim if fails { identical(self, old self) }
 
-  if owner == :idle or @owners().get(core) != owner { fail NotOwner { core } }
-  @cores.hand_over(core, :idle)
-  if owner is :service(service) { @accounts[service].last_change = @tick() }
+  is_owner = core < @owners().size and match owner {
+    :service(service) => @owners()[core] is :service(holder) and holder == service
+    :background => @owners()[core] is :background
+    :idle => false
+  }
+
+  if not is_owner { fail NotOwner { core } }
+  @cores.free(core)
 }
 
 // Takes one look, given the counters of every queue. It calls `on_grant` as soon as it has made
@@ -147,36 +147,34 @@ pub fn Allocator.look(edit self, counters: [Counters], on_grant: fn(Grant)) {
   tested claim @count(:idle) == 0 or @count(:background) >= @background_demand
 
   count = @find_askers(counters)
-  var served = 0
-  while served < count and @spare_core() is some(spare) {
-    service = @askers[served].service
-    warm = @cores.warmest(service)
-    on_grant(@lend(warm else spare, service, is_warm: warm is not none))
-    served += 1
+  from_spare = min(count, @cores.spare_count)
+  if from_spare > 0 { @extras_bound = @cores.owners.size }
+  for asker in @askers[..from_spare] {
+    (core, is_warm) = @cores.best_spare(asker.service)
+    from: Owner = if @cores.owners[core] is :idle { :idle } else { :background }
+    @cores.lend(core, asker.service)
+    on_grant(Grant { core, from, to: :service(asker.service), is_warm })
   }
 
-  if served < count { @move_extra_cores(served, count, on_grant) }
+  if from_spare < count { @move_extra_cores(from_spare, count, on_grant) }
 
-  while @cores.count(:background) < @background_demand {
-    core = @cores.oldest(:idle) else break
-    @cores.hand_over(core, :background)
-    on_grant(Grant { core, from: :idle, to: :background })
+  for _ in 0..min(@cores.idle_count, @background_demand - @cores.count(:background)) {
+    on_grant(Grant { core: @cores.lend_to_background(), from: :idle, to: :background })
   }
 }
 
 // Puts the congested services that could use another core at the front of `askers`, in the order
 // that they're to be served, and returns how many there are. It leaves out those that have no hope
 // of one, so that an overloaded machine doesn't sort them all at every look.
-fn Allocator.find_askers(edit self, counters: [Counters]) -> Size {
-  has_spare_core = @spare_core() is not none
+simd fn Allocator.find_askers(edit self, counters: [Counters]) -> Size {
+  has_spare_core = @cores.spare_count > 0
   var count = 0
   @watch.look(counters, service => {
-    held = @cores.count(:service(service))
-    account = @accounts[service]
-    surplus = held - account.guarantee
+    (holding, terms) = (@cores.holdings[service], @terms[service])
+    surplus = holding.count - terms.guarantee
     if has_spare_core or fairness.may_take(surplus, @extras_bound) {
-      @askers[count] = Asker { service, surplus, last_turn: account.last_turn }
-      count += Int(held < account.limit)
+      @askers[count] = Asker { service, surplus, last_turn: holding.last_gain }
+      count += Int(holding.count < terms.limit)
     }
   })
 
@@ -191,51 +189,31 @@ fn Service.can_use(self, core_count: Int) -> Bool {
   if @limit is some(limit) { core_count <= limit } else { true }
 }
 
-// An owner's oldest core is the least likely to be of use to the service that it's warm for.
-fn Allocator.spare_core(self) -> Size? { @cores.oldest(:idle) else @cores.oldest(:background) }
-
 // Serves the askers from `first` up to `end`, when no core is spare. Each gets the newest core of
 // the service that has the most extras, if it may take that.
 //
 // The donors are ranked just once. An asker that's served ends up at most one core ahead of those
 // after it, so none of them could take a core from it.
 fn Allocator.move_extra_cores(edit self, first: Size, end: Size, on_grant: fn(Grant)) {
+  hint.no_inline()
   least_extras = max(@askers[first].surplus + 2, 1)
   @donors.rank(least_extras, service => {
-    extras = @cores.count(:service(service)) - @accounts[service].guarantee
-    Donor { service, extras, since: @accounts[service].last_change }
+    holding = @cores.holdings[service]
+    Donor { service, extras: holding.count - @terms[service].guarantee, since: holding.last_change }
   })
 
+  @extras_bound = max(@donors.richest()?.extras else 0, least_extras - 1)
   for index in first..end {
     // If there's no core for this one, there's none for those after it, which have no fewer extras.
     asker = @askers[index].service
-    donor = @donors.richest() else break
-    if not fairness.may_take(@surplus(asker), donor.extras) { break }
+    surplus = @cores.holdings[asker].count - @terms[asker].guarantee
+    donor = @donors.richest() else return
+    if not fairness.may_take(surplus, donor.extras) { return }
 
-    core = @cores.newest(:service(donor.service)) else panic("a donor has a core")
-    @accounts[donor.service].last_change = @tick()
-    @donors.charge_richest(@clock)
-    on_grant(@lend(core, asker, is_warm: false))
+    core = @cores.newest(donor.service)
+    @cores.free(core)
+    @cores.lend(core, asker)
+    @donors.charge_richest(@cores.holdings[donor.service].last_change)
+    on_grant(Grant { core, from: :service(donor.service), to: :service(asker) })
   }
-
-  @extras_bound = max(@donors.richest()?.extras else 0, least_extras - 1)
-}
-
-fn Allocator.surplus(self, service: Size) -> Int {
-  @cores.count(:service(service)) - @accounts[service].guarantee
-}
-
-fn Allocator.lend(edit self, core: Size, service: Size, is_warm: Bool) -> Grant {
-  from = @cores.owners[core]
-  @cores.hand_over(core, :service(service))
-  @extras_bound = max(@extras_bound, @surplus(service))
-  now = @tick()
-  @accounts[service].last_turn = now
-  @accounts[service].last_change = now
-  Grant { core, from, to: :service(service), is_warm }
-}
-
-fn Allocator.tick(edit self) -> Int {
-  @clock += 1
-  @clock
 }

@@ -4,61 +4,127 @@ import ./chains { Chains }
 // A service is known by its position in the allocator's list of services.
 pub type Owner = idle | background | service(Size)
 
+// A service's cores. The times are by a clock that ticks whenever a service gains or loses one.
+pub data Holding {
+  count: Int = 0,
+  last_gain: Int,  // These start in the services' order, so no two are ever equal.
+  last_change: Int = 0,
+}
+
 // A core is spare if no service owns it. A spare core is warm for the last service that did, since
 // its caches may still hold that service's data.
 pub type Cores {
   pub readonly owners: List<Owner>,
-  counts: List<Size>,  // How many cores each owner has, by `slot`.
-  owned: Chains,       // Each owner's cores, by `slot`, in the order that it got them.
-  warm: Chains,        // Each service's warm cores, in the order that it gave them up.
+  pub readonly holdings: List<Holding>,
+  pub readonly idle_count: Int,
+  pub readonly spare_count: Int,
+  clock: Int = 0,
+
+  // One list has background work's cores and then the idle ones, each in the order that they came.
+  // So giving the oldest idle core to background work only has to move `oldest_idle`.
+  spare: Chains,
+  oldest_idle: Size = 0,  // This means nothing while no core is idle.
+
+  // Each service has two lists: its cores in the order that it got them, and its warm ones in the
+  // order that it gave them up.
+  used: Chains,
 }
   // Each core is counted for its one owner, and for nobody else.
-  claim every at, count in @counts { count == @owners.count(owner => slot(owner) == at) }
-
-fn slot(owner: Owner) -> Int {
-  match owner {
-    :idle => 0
-    :background => 1
-    :service(service) => 2 + service
+  tested claim @idle_count == @owners.count(owner => owner == :idle)
+  tested claim @spare_count - @idle_count == @owners.count(owner => owner == :background)
+  tested claim every service, holding in @holdings {
+    holding.count == @owners.count(owner => owner == :service(service))
   }
-}
+
+fn owned_list(service: Size) -> Int { 2 * service }
+fn warm_list(service: Size) -> Int { 2 * service + 1 }
 
 // All of the cores start idle.
 pub fn Cores.new(cores: Size, services: Size) -> Cores {
-  slots = slot(:service(services))
-  var counts = List<Size>.filled(slots, 0), owned = Chains.new(cores, slots)
-  counts[slot(:idle)] = cores
-  for core in 0..cores { owned.move_to(slot(:idle), core) }
-  Cores { owners: List.filled(cores, Owner.idle), counts, owned, warm: Chains.new(cores, services) }
-}
-
-pub fn Cores.count(self, owner: Owner) -> Size {
-  claim result == @owners.count(each => each == owner)
-
-  @counts[slot(owner)]
-}
-
-// Returns the core that an owner has had for the longest.
-pub fn Cores.oldest(self, owner: Owner) -> Size? { @owned.oldest(slot(owner)) }
-
-// Returns the core that an owner got last.
-pub fn Cores.newest(self, owner: Owner) -> Size? { @owned.newest(slot(owner)) }
-
-// Of the cores that are warm for a service, returns the one that it gave up last.
-pub fn Cores.warmest(self, service: Size) -> Size? { @warm.newest(service) }
-
-// This is the only way that a core changes hands.
-pub fn Cores.hand_over(edit self, core: Size, to: Owner) {
-  claim @owners == (old @owners).with_item_at(core, to)
-
-  from = @owners[core]
-  @owners[core] = to
-  @counts[slot(from)] -= 1
-  @counts[slot(to)] += 1
-  @owned.move_to(slot(to), core)
-  if to is :service(_) {
-    @warm.remove(core)
-  } else if from is :service(service) {
-    @warm.move_to(service, core)
+  var spare = Chains.new(cores, 1)
+  for core in 0..cores { spare.add(0, core) }
+  Cores {
+    owners: List.filled(cores, Owner.idle),
+    holdings: List.filled_by(services, service => Holding { last_gain: service - services }),
+    idle_count: cores,
+    spare_count: cores,
+    spare,
+    used: Chains.new(cores, 2 * services),
   }
+}
+
+pub inline fn Cores.count(self, owner: Owner) -> Int {
+  tested claim result == @owners.count(each => each == owner)
+
+  match owner {
+    :idle => @idle_count
+    :background => @spare_count - @idle_count
+    :service(service) => @holdings[service].count
+  }
+}
+
+// Returns the spare core that suits a service best, and whether it's warm. That's the warm one that
+// it gave up last, or else the oldest idle one, or else background work's oldest. An old core is
+// the least likely to be of use to the service that it's warm for.
+pub inline fn Cores.best_spare(self, service: Size) -> (Size, Bool) {
+  (warmest, oldest) = (@used.newest(warm_list(service)), @spare.oldest(0))
+  cold = if @idle_count > 0 { @oldest_idle } else { oldest }
+  is_warm = warmest < @owners.size
+  (if is_warm { warmest } else { cold }, is_warm)
+}
+
+// Returns the core that a service got last, if it has any.
+pub fn Cores.newest(self, service: Size) -> Size { @used.newest(owned_list(service)) }
+
+// Gives a spare core to a service.
+pub inline fn Cores.lend(edit self, core: Size, service: Size) {
+  require @owners[core] is not :service(_)
+
+  tested claim @owners == (old @owners).with_item_at(core, :service(service))
+
+  @idle_count -= Int(@owners[core] is :idle)
+  @spare_count -= 1
+  @owners[core] = :service(service)
+  @clock += 1
+  edit holding = @holdings[service]
+  holding = Holding { count: holding.count + 1, last_gain: @clock, last_change: @clock }
+
+  next = @spare.after(core)
+  @oldest_idle = if core == @oldest_idle { next } else { @oldest_idle }
+  @spare.remove(core)
+  @used.move_to(owned_list(service), core)
+}
+
+// Makes a core idle.
+pub inline fn Cores.free(edit self, core: Size) {
+  require @owners[core] is not :idle
+
+  tested claim @owners == (old @owners).with_item_at(core, :idle)
+
+  if @owners[core] is :service(service) {
+    @clock += 1
+    @holdings[service].count -= 1
+    @holdings[service].last_change = @clock
+    @spare_count += 1
+    @used.move_to(warm_list(service), core)
+  } else {
+    @spare.remove(core)
+  }
+
+  @owners[core] = :idle
+  @spare.add(0, core)
+  @oldest_idle = if @idle_count == 0 { core } else { @oldest_idle }
+  @idle_count += 1
+}
+
+// Gives the oldest idle core to background work, and returns it.
+pub inline fn Cores.lend_to_background(edit self) -> Size {
+  tested claim @owners == (old @owners).with_item_at(result, :background)
+
+  core = @oldest_idle
+  if @owners[core] is not :idle { panic("some core is idle") }
+  @owners[core] = :background
+  @oldest_idle = @spare.after(core)
+  @idle_count -= 1
+  core
 }

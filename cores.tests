@@ -1,12 +1,12 @@
 test "a core stays warm through background work, until another service gets it" {
   var cores = Cores.new(3, 2)
-  for core in [0, 1] { cores.hand_over(core, :service(0)) }
-  expect cores.warmest(0) is none
-  for core in [1, 0] { cores.hand_over(core, :idle) }
-  cores.hand_over(0, :background)
-  expect cores.warmest(0) == 0
-  cores.hand_over(0, :service(1))
-  expect cores.warmest(0) == 1 and cores.warmest(1) is none
+  for core in [0, 1] { cores.lend(core, 0) }
+  expect cores.best_spare(0) == (2, false)
+  for core in [1, 0] { cores.free(core) }
+  for core in [2, 1, 0] { expect cores.lend_to_background() == core }
+  expect cores.best_spare(0) == (0, true)
+  cores.lend(0, 1)
+  expect cores.best_spare(0) == (1, true) and cores.best_spare(1) == (2, false)
 }
 
 type Core = Int where 0 <= it < 4
@@ -14,17 +14,37 @@ type Choice = Int where 0 <= it < 4
 
 const all_owners: List<Owner> = [:idle, :background, :service(0), :service(1)]
 
+fn make_newest(edit by_age: List<Size>, core: Size) {
+  by_age.retain(other => other != core)
+  by_age.push(core)
+}
+
 test "the counts and lists agree with who owns each core" (moves: List<(Core, Choice)>) {
-  var cores = Cores.new(4, 2)
-  for (core, choice) in moves {
-    cores.hand_over(core, all_owners[choice])
-    expect cores.newest(all_owners[choice]) == core
+  var cores = Cores.new(4, 2), by_age: List<Size> = [0, 1, 2, 3]
+  for (picked, choice) in moves {
+    if cores.owners[picked] != :idle {
+      cores.free(picked)
+      make_newest(edit by_age, picked)
+    }
+
+    if all_owners[choice] is :service(service) {
+      cores.lend(picked, service)
+      expect cores.newest(service) == picked and cores.owners[picked] == :service(service)
+    } else if all_owners[choice] is :background {
+      oldest_idle = by_age.filter(core => cores.owners[core] == :idle)[0]
+      expect cores.lend_to_background() == oldest_idle and cores.owners[oldest_idle] == :background
+      make_newest(edit by_age, oldest_idle)
+    }
+
     for owner in all_owners {
       expect cores.count(owner) == cores.owners.count(each => each == owner)
-      expect match cores.oldest(owner) {
-        some(oldest) => cores.owners[oldest] == owner
-        none => cores.count(owner) == 0
-      }
+    }
+
+    spare = all_owners[..2].flat_map(owner => by_age.filter(core => cores.owners[core] == owner))
+    for service in 0..2 {
+      if spare.is_empty() { break }
+      (best, is_warm) = cores.best_spare(service)
+      expect if is_warm { spare.has(best) } else { best == spare[0] }
     }
   }
 }

@@ -65,7 +65,8 @@ pub fn Machine.submit(edit self, now: Int, queue: Size, work: Int) -> Int {
   tenant = @queue_tenants[queue]
   @tallies[tenant].unfinished += 1
   @dispatcher.submit(queue, Task { id, arrived: now, work, work_left: work })
-  if @waiting.newest(tenant) is some(core) {
+  core = @waiting.newest(tenant)
+  if core < @cores.size {
     @waiting.remove(core)
     @find_work(now, core)
   }
@@ -75,7 +76,8 @@ pub fn Machine.submit(edit self, now: Int, queue: Size, work: Int) -> Int {
 
 // Gives up the core that has been waiting longest for a tenant's work, if any has.
 pub fn Machine.take_waiting_core(edit self, tenant: Size) -> Size? {
-  core = try @waiting.oldest(tenant)
+  core = @waiting.oldest(tenant)
+  if core >= @cores.size { return none }
   @waiting.remove(core)
   core
 }
@@ -135,7 +137,7 @@ fn Machine.find_work(edit self, now: Int, core: Size) {
     @timers.set(core, now + work_left)
   } else {
     @timers.set(core, timers.unset)
-    @waiting.move_to(tenant, core)
+    @waiting.add(tenant, core)
   }
 }
 
