@@ -7,11 +7,10 @@
 pub module
 
 import hint
-import sorted
 import ./congestion { Watch }
 import ./cores { Cores }
 import ./donors { Donor, Donors }
-import ./fairness { Asker }
+import ./fairness { Asker, Line }
 
 pub type Counters = congestion.Counters
 pub type Owner = cores.Owner
@@ -58,7 +57,7 @@ pub type Allocator {
   watch: Watch,
   background_demand: Size,
   extras_bound: Int = 0,  // No service has more extra cores than this.
-  askers: List<Asker>,    // Scratch space for a look, with room for every service.
+  line: Line,
   donors: Donors,
 }
 
@@ -85,7 +84,7 @@ pub fn Allocator.new(core_count: Size, services: [Service]) -> Allocator fails I
     cores: Cores.new(core_count, services.size),
     watch: Watch.new(services.map(service => service.queues)),
     background_demand: core_count,
-    askers: List.filled(services.size, Asker {}),
+    line: Line.new(services.size),
     donors: Donors.new(services.size),
   }
 }
@@ -149,11 +148,11 @@ pub fn Allocator.look(edit self, counters: [Counters], on_grant: fn(Grant)) {
   count = @find_askers(counters)
   from_spare = min(count, @cores.spare_count)
   if from_spare > 0 { @extras_bound = @cores.owners.size }
-  for asker in @askers[..from_spare] {
-    (core, is_warm) = @cores.best_spare(asker.service)
+  for service in @line.services[..from_spare] {
+    (core, is_warm) = @cores.best_spare(service)
     from: Owner = if @cores.owners[core] is :idle { :idle } else { :background }
-    @cores.lend(core, asker.service)
-    on_grant(Grant { core, from, to: :service(asker.service), is_warm })
+    @cores.lend(core, service)
+    on_grant(Grant { core, from, to: :service(service), is_warm })
   }
 
   if from_spare < count { @move_extra_cores(from_spare, count, on_grant) }
@@ -163,24 +162,22 @@ pub fn Allocator.look(edit self, counters: [Counters], on_grant: fn(Grant)) {
   }
 }
 
-// Puts the congested services that could use another core at the front of `askers`, in the order
+// Puts the congested services that could use another core in `line`, in the order
 // that they're to be served, and returns how many there are. It leaves out those that have no hope
 // of one, so that an overloaded machine doesn't sort them all at every look.
-simd fn Allocator.find_askers(edit self, counters: [Counters]) -> Size {
+fn Allocator.find_askers(edit self, counters: [Counters]) -> Size {
   has_spare_core = @cores.spare_count > 0
   var count = 0
   @watch.look(counters, service => {
     (holding, terms) = (@cores.holdings[service], @terms[service])
     surplus = holding.count - terms.guarantee
     if has_spare_core or fairness.may_take(surplus, @extras_bound) {
-      @askers[count] = Asker { service, surplus, last_turn: holding.last_gain }
+      @line.put(count, Asker { service, surplus, last_turn: holding.last_gain })
       count += Int(holding.count < terms.limit)
     }
   })
 
-  if count > 1 {
-    sorted.sort_unstable(edit @askers[..count], fairness.goes_before)
-  }
+  @line.sort(count)
 
   count
 }
@@ -196,7 +193,7 @@ fn Service.can_use(self, core_count: Int) -> Bool {
 // after it, so none of them could take a core from it.
 fn Allocator.move_extra_cores(edit self, first: Size, end: Size, on_grant: fn(Grant)) {
   hint.no_inline()
-  least_extras = max(@askers[first].surplus + 2, 1)
+  least_extras = max(@surplus(@line.services[first]) + 2, 1)
   @donors.rank(least_extras, service => {
     holding = @cores.holdings[service]
     Donor { service, extras: holding.count - @terms[service].guarantee, since: holding.last_change }
@@ -205,10 +202,9 @@ fn Allocator.move_extra_cores(edit self, first: Size, end: Size, on_grant: fn(Gr
   @extras_bound = max(@donors.richest()?.extras else 0, least_extras - 1)
   for index in first..end {
     // If there's no core for this one, there's none for those after it, which have no fewer extras.
-    asker = @askers[index].service
-    surplus = @cores.holdings[asker].count - @terms[asker].guarantee
+    asker = @line.services[index]
     donor = @donors.richest() else return
-    if not fairness.may_take(surplus, donor.extras) { return }
+    if not fairness.may_take(@surplus(asker), donor.extras) { return }
 
     core = @cores.newest(donor.service)
     @cores.free(core)
@@ -216,4 +212,8 @@ fn Allocator.move_extra_cores(edit self, first: Size, end: Size, on_grant: fn(Gr
     @donors.charge_richest(@cores.holdings[donor.service].last_change)
     on_grant(Grant { core, from: :service(donor.service), to: :service(asker) })
   }
+}
+
+fn Allocator.surplus(self, service: Size) -> Int {
+  @cores.holdings[service].count - @terms[service].guarantee
 }
