@@ -1,0 +1,243 @@
+// Compares the simulated server with a plain one that searches every core for its next event, and
+// keeps each queue in a Dispatcher. Unlike the one in server.tests, it can do things in no time or
+// in centuries, and it keeps tallies. Both use the real Allocator.
+import corelend { Allocator, Owner, Service }
+import random
+import corelend/dispatch { Dispatcher }
+import corelend/simulation { Finished, Server, Setup, Tally }
+import corelend/traffic { Bursts, Flow, Traffic }
+
+data Job { id: Int, arrived: Duration, work: Duration, left: Duration }
+
+// A core that's due is working if it has a job, and otherwise is switching to its tenant.
+data PlainCore { tenant: Size = 0, since: Int = 0, due: Int? = none }
+
+// A tenant is a service, or background work, which comes last.
+type PlainServer {
+  setup: Setup,
+  allocator: Allocator,
+  jobs: Dispatcher<Job>,
+  queue_tenants: List<Size>,
+  cores: List<PlainCore>,
+  tallies: List<Tally>,
+  waiting: List<Size> = [],  // The oldest comes first.
+  finishes: List<Finished> = [],
+  now: Int = 0,
+  next_look: Int = 0,
+  next_id: Int = 0,
+}
+
+fn PlainServer.new(setup: Setup) -> PlainServer {
+  var queue_tenants = List<Size>()
+  for number, service in setup.services { queue_tenants.grow_by(service.queues, number) }
+  queue_tenants.push(setup.services.size)
+  PlainServer {
+    setup,
+    allocator: Allocator.new(setup.cores, setup.services),
+    jobs: Dispatcher<Job>.new(setup.cores, queue_tenants.size),
+    cores: List.filled(setup.cores, PlainCore {}),
+    tallies: List.filled(setup.services.size + 1, Tally {}),
+    queue_tenants,
+  }
+}
+
+fn PlainServer.submit(edit self, queue: Size, work: Duration) -> Int {
+  tenant = @queue_tenants[queue]
+  @jobs.submit(queue, Job { id: @next_id, arrived: @now * 1us, work, left: work })
+  @tallies[tenant].unfinished += 1
+  if @waiting.find_last_where(core => @cores[core].tenant == tenant) is some(at) {
+    @find_work(@waiting.remove(at))
+  }
+
+  replace(edit @next_id, @next_id + 1)
+}
+
+fn PlainServer.find_work(edit self, core: Size) {
+  tenant = @cores[core].tenant
+  var fronts = List<(Job, Size)>()
+  for queue, jobs in @jobs.queues {
+    if @queue_tenants[queue] == tenant and jobs.first() is some(job) { fronts.push((job, queue)) }
+  }
+
+  if fronts.min_by(front => front.0.id) is some((job, queue)) and @jobs.start(core, queue) {
+    @cores[core] = PlainCore { tenant, since: @now, due: @now + job.left.micros() }
+  } else {
+    @cores[core].due = none
+    @waiting.push(core)
+  }
+}
+
+fn PlainServer.run_until(edit self, time: Int) {
+  while @next_look <= time {
+    @run_cores(@next_look)
+    @look()
+    @next_look += @setup.look_every.micros()
+  }
+
+  @run_cores(time)
+}
+
+fn PlainServer.run_cores(edit self, time: Int) {
+  while @cores.find_min_by(each => each.due else Int.max_value()) is some(core) {
+    due = @cores[core].due else break
+    if due > time { break }
+    @now = due
+    if @jobs.finish(core) is some(job) {
+      is_report = @cores[core].tenant == @setup.services.size
+      edit tally = @tallies[@cores[core].tenant]
+      tally.finished += 1
+      tally.unfinished -= 1
+      tally.work_done += job.left
+      tally.delays.record(due * 1us - job.arrived - job.work)
+      @finishes.push(Finished { id: job.id, is_report, arrived: job.arrived, finished: due * 1us })
+    }
+
+    @find_work(core)
+  }
+
+  @now = time
+}
+
+fn PlainServer.look(edit self) {
+  background = @setup.services.size
+  for tenant in 0..=background {
+    owner: Owner = if tenant == background { :background } else { :service(tenant) }
+    keeps = @setup.keeps_guarantees and tenant != background
+    while @allocator.count(owner) > if keeps { @setup.services[tenant].guarantee } else { 0 } {
+      at = @waiting.find_where(core => @cores[core].tenant == tenant) else break
+      @allocator.release(@waiting.remove(at), owner)
+    }
+  }
+
+  @allocator.set_background_demand(@tallies[background].unfinished)
+  counters = copy @jobs.counters[..@queue_tenants.size - 1]
+  @allocator.look(counters, grant => {
+    edit core = @cores[grant.core]
+    if edit @jobs.current(grant.core) is some(job) {
+      job.left -= (@now - core.since) * 1us
+      @tallies[core.tenant].work_done += (@now - core.since) * 1us
+      @tallies[core.tenant].interruptions += 1
+    }
+
+    @jobs.interrupt(grant.core)
+    core.tenant = if grant.to is :service(service) { service } else { background }
+    cold = if grant.to == :background or grant.is_warm { 0 } else { @setup.cold_cost.micros() }
+    core.due = @now + @setup.switch_cost.micros() + cold
+    @tallies[core.tenant].grants += 1
+    @tallies[core.tenant].warm_grants += Int(grant.is_warm)
+  })
+}
+
+// Delays can't be compared directly, so this lists what can be read from them.
+fn summary(tally: Tally) -> (List<Int>, List<Duration?>) {
+  Tally { finished, unfinished, delays, work_done, grants, warm_grants, interruptions } = tally
+  times = List.filled_by(11, tenth => delays.percentile(F64(10 * tenth)))
+  counts: List<Int> = [finished, unfinished, delays.count, grants, warm_grants, interruptions]
+  (counts, times + [delays.mean(), some(delays.longest), some(work_done)])
+}
+
+type Pair { server: Server, plain: PlainServer, finishes: List<Finished> = [] }
+
+fn Pair.new(setup: Setup) -> Pair {
+  Pair { server: Server.new(setup), plain: PlainServer.new(setup) }
+}
+
+fn Pair.run_until(edit self, time: Duration) {
+  @server.observe_until(time, each => @finishes.push(each))
+  @plain.run_until(time.micros())
+}
+
+fn Pair.submit(edit self, queue: Size, work: Duration) {
+  is_report = queue == @plain.queue_tenants.size - 1
+  id = if is_report { @server.submit_report(work) } else { @server.submit(queue, work) }
+  expect id == @plain.submit(queue, work)
+}
+
+fn Pair.compare(self) {
+  expect @finishes == @plain.finishes
+  expect @server.allocator.owners() == @plain.allocator.owners()
+
+  var tallies = copy @plain.tallies
+  for number, core in @plain.cores {
+    if @plain.jobs.running[number] is not none {
+      tallies[core.tenant].work_done += (@plain.now - core.since) * 1us
+    }
+  }
+
+  results = @server.results()
+  expect (results.services + [results.reports]).map(summary) == tallies.map(summary)
+}
+
+// Times are multiples of `unit`, and are often zero.
+fn run_history(seed: u32, core_count: Size, service_count: Size, steps: Size, unit: Duration) {
+  var rng = random.new(seed), unpromised = core_count, services = List<Service>()
+  for _ in 0..service_count {
+    guarantee = rng.below(min(unpromised, 2 * core_count / service_count) + 1)
+    unpromised -= guarantee
+    limit: Size? = if rng.below(8) == 0 { guarantee + rng.below(3) } else { none }
+    services.push(Service { guarantee, queues: rng.below(5), limit })
+  }
+
+  var pair = Pair.new(Setup {
+    cores: core_count,
+    services,
+    look_every: (1 + rng.below(8)) * unit,
+    switch_cost: rng.below(1 << rng.below(5)) * unit,
+    cold_cost: rng.below(1 << rng.below(5)) * unit,
+    keeps_guarantees: rng.below(4) == 0,
+  })
+
+  // The work comes in rushes for one queue or a few, so that cores move from service to service.
+  queue_count = pair.plain.queue_tenants.size
+  work_bits = 1 + rng.below(11)
+  var first = 0, work = 0s
+  for _ in 0..steps {
+    if rng.below(4) > 0 {
+      pair.run_until(pair.server.now + rng.below(1 << rng.below(6)) * unit)
+    }
+
+    if rng.below(10) == 0 { first = rng.below(queue_count) }
+    queue = if rng.below(8) == 0 { queue_count - 1 } else { (first + rng.below(3)) % queue_count }
+    for _ in 0..1 + rng.below(2 + core_count / 4) {
+      if rng.below(3) > 0 { work = rng.below(1 << rng.below(work_bits)) * unit }
+      pair.submit(queue, work)
+    }
+
+    if rng.below(20) == 0 { pair.compare() }
+  }
+
+  pair.run_until(pair.server.now + 300 * unit)
+  pair.compare()
+}
+
+type Few = Int where 0 <= it <= 8
+
+test "small servers match the plain one" (seed: u32, cores: Few, services: Few) {
+  run_history(seed, cores, services, 50, 1us)
+}
+
+test "so do those that count in other units, up to decades" (seed: u32, bits: u8) {
+  run_history(seed, 6, 3, 40, (1 + (1 << (bits % 50))) * 1us)
+}
+
+test "so do large ones" {
+  run_history(each(u32(1), 2, 3), each(64, 65, 200), each(3, 70), 40, 1us)
+}
+
+test "so does a busy mobile money server" {
+  services = List.filled(16, Service { guarantee: 3, queues: 4 })
+  var pair = Pair.new(Setup { cores: 64, services })
+  var flows = List.filled_by(64, queue => Flow { queue, per_second: 8000.0, mean_work: 25us })
+  for number in 0..16 {
+    bursts = Bursts { first: number * 1250us, period: 20ms, length: 2ms }
+    flows.push(Flow { queue: 4 * number, per_second: 300_000.0, mean_work: 25us, bursts })
+  }
+
+  for _ in 0..300 { pair.submit(64, 2ms) }
+  for arrival in Traffic.new(flows, seed: 1, until: 6ms) {
+    pair.run_until(arrival.at)
+    pair.submit(arrival.queue, arrival.work)
+  }
+
+  pair.compare()
+}
