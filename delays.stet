@@ -18,11 +18,17 @@ pub fn Delays.new() -> Delays { Delays {} }
 pub fn Delays.record(edit self, delay: Duration) {
   require delay >= 0s
 
+  @record_several(delay, 1)
+}
+
+internal fn Delays.record_several(edit self, delay: Duration, count: Int) {
+  require delay >= 0s, count > 0
+
   bucket = bucket_of(delay.micros())
   if bucket >= @buckets.size { @buckets.grow_to(bucket + 1, 0) }
-  @buckets[bucket] += 1
-  @count += 1
-  @total_micros += delay.micros()
+  @buckets[bucket] += count
+  @count += count
+  @total_micros += i128(delay.micros()) * count
   @longest = max(@longest, delay)
 }
 

@@ -1,70 +1,61 @@
 // Simulated cores, which run whatever their owners have queued. Times are in microseconds.
 //
 // A tenant is a service, by its number, or background work, which comes after the services.
+import ./backlog { Backlog, Task }
 import ./chains { Chains }
 import ./congestion { Counters }
-import ./delays { Delays }
-import ./dispatch { Dispatcher }
+import ./ledger { Ledger, Tally }
 import ./timers { Timers }
-
-// What has happened to one service's requests, or to the reports.
-pub data Tally {
-  finished: Int = 0,
-  unfinished: Int = 0,
-  delays: Delays = Delays.new(),  // For each finished one, the time that it spent without a core.
-  work_done: Duration = 0s,       // On all cores together, including work on unfinished ones.
-  grants: Int = 0,
-  warm_grants: Int = 0,
-  interruptions: Int = 0,
-}
 
 pub data Finished { id: Int, is_report: Bool, arrived: Duration, finished: Duration }
 
-// Ids are given out in order of arrival.
-type Task { id: Int, arrived: Int, work: Int, work_left: Int }
+// A core with a timer is working if it's busy, and otherwise is switching to a new tenant.
+type Core {
+  tenant: Size = 0,
+  is_busy: Bool = false,
+  task: Task = Task {},  // Its `work_left` is as of `working_since`.
+  working_since: Int = 0,
+}
 
-// A core with a timer is working if it has a task, and otherwise is switching to a new tenant.
-type Core { tenant: Size = 0, working_since: Int = 0 }
+type Tenant { backlog: Backlog, ledger: Ledger = Ledger.new() }
 
 pub type Machine {
-  pub readonly tallies: List<Tally>,
-  dispatcher: Dispatcher<Task>,
+  pub readonly counters: List<Counters>,  // For each queue.
+  pub readonly unfinished_reports: Size = 0,
+  tenants: List<Tenant>,
   cores: List<Core>,
   timers: Timers,
-  waiting: Chains,           // For each tenant, the cores that found its queues empty.
-  first_queues: List<Size>,  // For each tenant, and then the number of queues.
+  waiting: Chains,  // For each tenant, the cores that found its queues empty.
   queue_tenants: List<Size>,
   next_id: Int = 0,
 }
 
 // Takes each tenant's number of queues.
 pub fn Machine.new(core_count: Size, queue_counts: [Size]) -> Machine {
-  var first_queues: List<Size> = [0], queue_tenants = List<Size>()
+  var tenants = List<Tenant>(), queue_tenants = List<Size>()
   for tenant, count in queue_counts {
+    tenants.push(Tenant { backlog: Backlog.new(queue_tenants.size, count) })
     queue_tenants.grow_by(count, tenant)
-    first_queues.push(queue_tenants.size)
   }
 
   Machine {
-    tallies: List.filled(queue_counts.size, Tally {}),
-    dispatcher: Dispatcher<Task>.new(core_count, queue_tenants.size),
+    counters: List.filled(queue_tenants.size, Counters {}),
+    tenants,
     cores: List.filled(core_count, Core {}),
     timers: Timers.new(core_count),
     waiting: Chains.new(core_count, queue_counts.size),
-    first_queues,
     queue_tenants,
   }
 }
-
-pub fn Machine.counters(self) -> [Counters] { @dispatcher.counters }
 
 // Returns the task's id.
 pub fn Machine.submit(edit self, now: Int, queue: Size, work: Int) -> Int {
   id = @next_id
   @next_id += 1
   tenant = @queue_tenants[queue]
-  @tallies[tenant].unfinished += 1
-  @dispatcher.submit(queue, Task { id, arrived: now, work, work_left: work })
+  @unfinished_reports += Int(tenant == @tenants.size - 1)
+  @tenants[tenant].backlog.add(Task { id, queue, arrived: now, work, work_left: work })
+  @counters[queue].added += 1
   core = @waiting.newest(tenant)
   if core < @cores.size {
     @waiting.remove(core)
@@ -84,68 +75,61 @@ pub fn Machine.take_waiting_core(edit self, tenant: Size) -> Size? {
 
 // Stops whatever a core is doing, and has it start on another tenant's work after `cost`. The core
 // mustn't be waiting, and nor may any other of its last tenant's, since none is woken for the task.
-pub fn Machine.switch(edit self, now: Int, core: Size, tenant: Size, is_warm: Bool, cost: Int) {
-  if edit @dispatcher.current(core) is some(task) {
-    worked = now - @cores[core].working_since
-    task.work_left -= worked
-    edit loser = @tallies[@cores[core].tenant]
-    loser.work_done += worked * 1us
-    loser.interruptions += 1
+pub fn Machine.switch(edit self, now: Int, number: Size, tenant: Size, is_warm: Bool, cost: Int) {
+  edit core = @cores[number]
+  if core.is_busy {
+    worked = now - core.working_since
+    edit loser = @tenants[core.tenant]
+    loser.ledger.record_interruption(worked)
+    loser.backlog.put_in_front(Task { ..core.task, work_left: core.task.work_left - worked })
+    @counters[core.task.queue].taken -= 1
   }
 
-  @dispatcher.interrupt(core)
-  @cores[core].tenant = tenant
-  @timers.set(core, now + cost)
-  @tallies[tenant].grants += 1
-  @tallies[tenant].warm_grants += Int(is_warm)
+  (core.tenant, core.is_busy) = (tenant, false)
+  @timers.set(number, now + cost)
+  @tenants[tenant].ledger.record_grant(is_warm)
 }
 
 // Runs the cores up to and including the time `until`.
 pub fn Machine.run(edit self, until: Int, on_finish: fn(Finished)) {
   while @timers.earliest().due <= until {
-    timer = @timers.earliest()
-    if @dispatcher.finish(timer.core) is some(task) {
-      on_finish(@record_finish(timer.due, @cores[timer.core], task))
+    (now, number) = (@timers.earliest().due, @timers.earliest().core)
+    Core { tenant, is_busy, task, .. } = @cores[number]
+    if is_busy {
+      is_report = tenant == @tenants.size - 1
+      @unfinished_reports -= Int(is_report)
+      @tenants[tenant].ledger.record_finish(task.work_left, delay: now - task.arrived - task.work)
+      on_finish(Finished {
+        id: task.id,
+        is_report,
+        arrived: task.arrived * 1us,
+        finished: now * 1us,
+      })
     }
 
-    @find_work(timer.due, timer.core)
+    @find_work(now, number)
   }
 }
 
-fn Machine.record_finish(edit self, now: Int, core: Core, task: Task) -> Finished {
-  is_report = core.tenant == @tallies.size - 1
-  edit tally = @tallies[core.tenant]
-  tally.finished += 1
-  tally.unfinished -= 1
-  tally.work_done += (now - core.working_since) * 1us
-  tally.delays.record((now - task.arrived - task.work) * 1us)
-  Finished { id: task.id, is_report, arrived: task.arrived * 1us, finished: now * 1us }
-}
-
-// Starts a core on the oldest task that's at the front of one of its tenant's queues.
-fn Machine.find_work(edit self, now: Int, core: Size) {
-  tenant = @cores[core].tenant
-  var chosen: Size? = none, oldest = Int.max_value(), work_left = 0
-  for queue in @first_queues[tenant]..@first_queues[tenant + 1] {
-    if @dispatcher.queues[queue].first() is some(task) and task.id < oldest {
-      (chosen, oldest, work_left) = (queue, task.id, task.work_left)
-    }
-  }
-
-  if chosen is some(queue) and @dispatcher.start(core, queue) {
-    @cores[core].working_since = now
-    @timers.set(core, now + work_left)
+fn Machine.find_work(edit self, now: Int, number: Size) {
+  edit core = @cores[number]
+  if @tenants[core.tenant].backlog.take_oldest() is some(task) {
+    (core.is_busy, core.task, core.working_since) = (true, task, now)
+    @counters[task.queue].taken += 1
+    @timers.set(number, now + task.work_left)
   } else {
-    @timers.set(core, timers.unset)
-    @waiting.add(tenant, core)
+    core.is_busy = false
+    @timers.set(number, timers.unset)
+    @waiting.add(core.tenant, number)
   }
 }
 
-// Returns the tallies, with the work that's under way counted too.
+// Returns each tenant's tally, with the work that's under way counted too.
 pub fn Machine.tallies_at(self, now: Int) -> List<Tally> {
-  var tallies = copy @tallies
-  for number, core in @cores {
-    if @dispatcher.current(number) is not none {
+  var tallies = @tenants.map(tenant => tenant.ledger.tally(unfinished: tenant.backlog.count()))
+  for core in @cores {
+    if core.is_busy {
+      tallies[core.tenant].unfinished += 1
       tallies[core.tenant].work_done += (now - core.working_since) * 1us
     }
   }

@@ -4,9 +4,10 @@
 pub module
 
 import ./corelend { Allocator, Counters, Grant, InvalidSetup, Owner, Service }
+import ./ledger
 import ./machine { Machine }
 
-pub type Tally = machine.Tally
+pub type Tally = ledger.Tally
 pub type Finished = machine.Finished
 
 pub type Span = Duration where it >= 0s
@@ -48,7 +49,7 @@ pub fn Server.new(setup: Setup) -> Server fails InvalidSetup {
 }
 
 // The reports have a queue of their own, after all of the services' queues.
-fn Server.report_queue(self) -> Size { @machine.counters().size - 1 }
+fn Server.report_queue(self) -> Size { @machine.counters.size - 1 }
 
 // Has a request arrive now, which needs a core for `work`. Returns its id.
 pub fn Server.submit(edit self, queue: Size, work: Span) -> ignorable Int {
@@ -100,10 +101,10 @@ fn Server.release_down_to(edit self, owner: Owner, kept: Size) {
 }
 
 fn Server.look(edit self, now: Int) {
-  @allocator.set_background_demand(@machine.tallies[@setup.tenant(:background)].unfinished)
+  @allocator.set_background_demand(@machine.unfinished_reports)
 
   // Carrying out a grant changes the counters, so the look needs a snapshot of them.
-  @snapshot.copy_from(@machine.counters()[..@snapshot.size])
+  @snapshot.copy_from(@machine.counters[..@snapshot.size])
   @allocator.look(@snapshot, grant => {
     tenant = @setup.tenant(grant.to)
     @machine.switch(now, grant.core, tenant, grant.is_warm, @setup.cost_of(grant))

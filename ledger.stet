@@ -1,0 +1,67 @@
+// Counts what happens to one tenant's tasks, as cheaply as it can, and works out a Tally from that
+// when it's asked. Times are in microseconds.
+import hint
+import ./delays { Delays }
+
+// What has happened to one service's requests, or to the reports.
+pub data Tally {
+  finished: Int = 0,
+  unfinished: Int = 0,
+  delays: Delays = Delays.new(),  // For each finished one, the time that it spent without a core.
+  work_done: Duration = 0s,       // On all cores together, including work on unfinished ones.
+  grants: Int = 0,
+  warm_grants: Int = 0,
+  interruptions: Int = 0,
+}
+
+// A delay below this only has to be counted.
+const short_limit = 64
+
+pub type Ledger {
+  work_done: i128 = 0,
+  grants: Int = 0,
+  warm_grants: Int = 0,
+  interruptions: Int = 0,
+  short_delays: [Int; short_limit] = [0; short_limit],
+  long_delays: Delays = Delays.new(),
+}
+
+pub fn Ledger.new() -> Ledger { Ledger {} }
+
+pub inline fn Ledger.record_grant(edit self, is_warm: Bool) {
+  @grants += 1
+  @warm_grants += Int(is_warm)
+}
+
+// Here and below, `worked` is how long the task has run since it last got a core.
+pub inline fn Ledger.record_interruption(edit self, worked: Int) {
+  @work_done += worked
+  @interruptions += 1
+}
+
+pub inline fn Ledger.record_finish(edit self, worked: Int, delay: Int) {
+  @work_done += worked
+  if 0 <= delay < short_limit { @short_delays[delay] += 1 } else { @record_long(delay) }
+}
+
+fn Ledger.record_long(edit self, delay: Int) {
+  hint.no_inline()
+  @long_delays.record(delay * 1us)
+}
+
+pub fn Ledger.tally(self, unfinished: Int) -> Tally {
+  var delays = @long_delays
+  for delay, count in @short_delays {
+    if count > 0 { delays.record_several(delay * 1us, count) }
+  }
+
+  Tally {
+    finished: delays.count,
+    unfinished,
+    delays,
+    work_done: Int(min(@work_done, Int.max_value())) * 1us,  // Durations stop at their largest.
+    grants: @grants,
+    warm_grants: @warm_grants,
+    interruptions: @interruptions,
+  }
+}
