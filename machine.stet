@@ -13,8 +13,7 @@ pub data Finished { id: Int, is_report: Bool, arrived: Duration, finished: Durat
 type Core {
   tenant: Size = 0,
   is_busy: Bool = false,
-  task: Task = Task {},  // Its `work_left` is as of `working_since`.
-  working_since: Int = 0,
+  task: Task = Task {},  // Its `work_left` is as of when it started here.
 }
 
 type Tenant { backlog: Backlog, ledger: Ledger = Ledger.new() }
@@ -54,12 +53,15 @@ pub fn Machine.submit(edit self, now: Int, queue: Size, work: Int) -> Int {
   @next_id += 1
   tenant = @queue_tenants[queue]
   @unfinished_reports += Int(tenant == @tenants.size - 1)
-  @tenants[tenant].backlog.add(Task { id, queue, arrived: now, work, work_left: work })
+  task = Task { id, queue, arrived: now, work, work_left: work }
   @counters[queue].added += 1
   core = @waiting.newest(tenant)
   if core < @cores.size {
+    // A core only waits while there's no other task, so it starts on this one.
     @waiting.remove(core)
-    @find_work(now, core)
+    @timers.set(core, start(edit @cores[core], edit @counters, now, task))
+  } else {
+    @tenants[tenant].backlog.add(task)
   }
 
   id
@@ -78,59 +80,56 @@ pub fn Machine.take_waiting_core(edit self, tenant: Size) -> Size? {
 pub fn Machine.switch(edit self, now: Int, number: Size, tenant: Size, is_warm: Bool, cost: Int) {
   edit core = @cores[number]
   if core.is_busy {
-    worked = now - core.working_since
+    work_left = @timers.due(number) - now
     edit loser = @tenants[core.tenant]
-    loser.ledger.record_interruption(worked)
-    loser.backlog.put_in_front(Task { ..core.task, work_left: core.task.work_left - worked })
+    loser.ledger.record_interruption(core.task.work_left - work_left)
+    loser.backlog.put_in_front(Task { ..core.task, work_left })
     @counters[core.task.queue].taken -= 1
   }
 
   (core.tenant, core.is_busy) = (tenant, false)
+  @timers.cancel(number)
   @timers.set(number, now + cost)
   @tenants[tenant].ledger.record_grant(is_warm)
 }
 
 // Runs the cores up to and including the time `until`.
-pub fn Machine.run(edit self, until: Int, on_finish: fn(Finished)) {
-  while @timers.earliest().due <= until {
-    (now, number) = (@timers.earliest().due, @timers.earliest().core)
-    Core { tenant, is_busy, task, .. } = @cores[number]
-    if is_busy {
-      is_report = tenant == @tenants.size - 1
+pub inline fn Machine.run(edit self, until: Int, on_finish: fn(Finished)) {
+  @timers.run(until, (number, now) => {
+    edit core = @cores[number]
+    edit tenant = @tenants[core.tenant]
+    if core.is_busy {
+      Task { id, arrived, work, work_left, .. } = core.task
+      is_report = core.tenant == @tenants.size - 1
       @unfinished_reports -= Int(is_report)
-      @tenants[tenant].ledger.record_finish(task.work_left, delay: now - task.arrived - task.work)
-      on_finish(Finished {
-        id: task.id,
-        is_report,
-        arrived: task.arrived * 1us,
-        finished: now * 1us,
-      })
+      tenant.ledger.record_finish(work_left, delay: now - arrived - work)
+      on_finish(Finished { id, is_report, arrived: arrived * 1us, finished: now * 1us })
     }
 
-    @find_work(now, number)
-  }
+    if tenant.backlog.take_oldest() is some(task) {
+      start(edit core, edit @counters, now, task)
+    } else {
+      core.is_busy = false
+      @waiting.add(core.tenant, number)
+      timers.unset
+    }
+  })
 }
 
-fn Machine.find_work(edit self, now: Int, number: Size) {
-  edit core = @cores[number]
-  if @tenants[core.tenant].backlog.take_oldest() is some(task) {
-    (core.is_busy, core.task, core.working_since) = (true, task, now)
-    @counters[task.queue].taken += 1
-    @timers.set(number, now + task.work_left)
-  } else {
-    core.is_busy = false
-    @timers.set(number, timers.unset)
-    @waiting.add(core.tenant, number)
-  }
+// Returns when the task will finish.
+inline fn start(edit core: Core, edit counters: [Counters], now: Int, task: Task) -> Int {
+  (core.is_busy, core.task) = (true, task)
+  counters[task.queue].taken += 1
+  now + task.work_left
 }
 
 // Returns each tenant's tally, with the work that's under way counted too.
 pub fn Machine.tallies_at(self, now: Int) -> List<Tally> {
   var tallies = @tenants.map(tenant => tenant.ledger.tally(unfinished: tenant.backlog.count()))
-  for core in @cores {
+  for number, core in @cores {
     if core.is_busy {
       tallies[core.tenant].unfinished += 1
-      tallies[core.tenant].work_done += (now - core.working_since) * 1us
+      tallies[core.tenant].work_done += (now + core.task.work_left - @timers.due(number)) * 1us
     }
   }
 
