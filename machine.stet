@@ -5,6 +5,7 @@ import ./backlog { Backlog, Task }
 import ./chains { Chains }
 import ./congestion { Counters }
 import ./ledger { Ledger, Tally }
+import ./reports { Reports }
 import ./timers { Timers }
 
 pub data Finished { id: Int, is_report: Bool, arrived: Duration, finished: Duration }
@@ -16,55 +17,75 @@ type Core {
   task: Task = Task {},  // Its `work_left` is as of when it started here.
 }
 
-type Tenant { backlog: Backlog, ledger: Ledger = Ledger.new() }
+type Service { backlog: Backlog, ledger: Ledger = Ledger.new() }
 
 pub type Machine {
-  pub readonly counters: List<Counters>,  // For each queue.
+  pub readonly counters: List<Counters>,  // For each of the services' queues.
   pub readonly unfinished_reports: Size = 0,
-  tenants: List<Tenant>,
+  services: List<Service>,
+  reports: Reports = Reports.new(),
+  report_ledger: Ledger = Ledger.new(),
   cores: List<Core>,
   timers: Timers,
   waiting: Chains,  // For each tenant, the cores that found its queues empty.
-  queue_tenants: List<Size>,
+  queue_services: List<Size>,
   next_id: Int = 0,
 }
 
-// Takes each tenant's number of queues.
+// Takes each service's number of queues.
 pub fn Machine.new(core_count: Size, queue_counts: [Size]) -> Machine {
-  var tenants = List<Tenant>(), queue_tenants = List<Size>()
-  for tenant, count in queue_counts {
-    tenants.push(Tenant { backlog: Backlog.new(queue_tenants.size, count) })
-    queue_tenants.grow_by(count, tenant)
+  var services = List<Service>(), queue_services = List<Size>()
+  services.reserve(queue_counts.size)
+  for service, count in queue_counts {
+    services.push(Service { backlog: Backlog.new(queue_services.size, count) })
+    queue_services.grow_by(count, service)
   }
 
   Machine {
-    counters: List.filled(queue_tenants.size, Counters {}),
-    tenants,
+    counters: List.filled(queue_services.size, Counters {}),
+    services,
     cores: List.filled(core_count, Core {}),
     timers: Timers.new(core_count),
-    waiting: Chains.new(core_count, queue_counts.size),
-    queue_tenants,
+    waiting: Chains.new(core_count, queue_counts.size + 1),
+    queue_services,
   }
 }
 
-// Returns the task's id.
-pub fn Machine.submit(edit self, now: Int, queue: Size, work: Int) -> Int {
-  id = @next_id
-  @next_id += 1
-  tenant = @queue_tenants[queue]
-  @unfinished_reports += Int(tenant == @tenants.size - 1)
-  task = Task { id, queue, arrived: now, work, work_left: work }
+// Returns the request's id.
+pub inline fn Machine.submit(edit self, now: Int, queue: Size, work: Int) -> Int {
+  task = @new_task(now, queue, work)
+  service = @queue_services[queue]
   @counters[queue].added += 1
-  core = @waiting.newest(tenant)
-  if core < @cores.size {
-    // A core only waits while there's no other task, so it starts on this one.
-    @waiting.remove(core)
-    @timers.set(core, start(edit @cores[core], edit @counters, now, task))
+  if @start_waiting_core(service, task) {
+    @counters[queue].taken += 1
   } else {
-    @tenants[tenant].backlog.add(task)
+    @services[service].backlog.add(task)
   }
 
-  id
+  task.id
+}
+
+// Returns the report's id.
+pub fn Machine.submit_report(edit self, now: Int, work: Int) -> Int {
+  task = @new_task(now, 0, work)
+  @unfinished_reports += 1
+  if not @start_waiting_core(@services.size, task) { @reports.add(task) }
+  task.id
+}
+
+inline fn Machine.new_task(edit self, now: Int, queue: Size, work: Int) -> Task {
+  @next_id += 1
+  Task { id: @next_id - 1, queue, arrived: now, work, work_left: work }
+}
+
+// Gives a new task to the core that began waiting last, if there is one. A core only waits while
+// its tenant has no other task, so this doesn't jump the queue.
+inline fn Machine.start_waiting_core(edit self, tenant: Size, task: Task) -> Bool {
+  core = @waiting.newest(tenant)
+  if core >= @cores.size { return false }
+  @waiting.remove(core)
+  @timers.set(core, @cores[core].start(task.arrived, task))
+  true
 }
 
 // Gives up the core that has been waiting longest for a tenant's work, if any has.
@@ -77,59 +98,86 @@ pub fn Machine.take_waiting_core(edit self, tenant: Size) -> Size? {
 
 // Stops whatever a core is doing, and has it start on another tenant's work after `cost`. The core
 // mustn't be waiting, and nor may any other of its last tenant's, since none is woken for the task.
-pub fn Machine.switch(edit self, now: Int, number: Size, tenant: Size, is_warm: Bool, cost: Int) {
-  edit core = @cores[number]
-  if core.is_busy {
-    work_left = @timers.due(number) - now
-    edit loser = @tenants[core.tenant]
-    loser.ledger.record_interruption(core.task.work_left - work_left)
-    loser.backlog.put_in_front(Task { ..core.task, work_left })
-    @counters[core.task.queue].taken -= 1
-  }
+pub inline fn Machine.switch(
+  edit self,
+  now: Int,
+  core: Size,
+  tenant: Size,
+  is_warm: Bool,
+  cost: Int,
+) {
+  if @cores[core].is_busy { @interrupt(now, core) }
+  (@cores[core].tenant, @cores[core].is_busy) = (tenant, false)
+  @timers.cancel(core)
+  @timers.set(core, now + cost)
+  @ledger(tenant).record_grant(is_warm)
+}
 
-  (core.tenant, core.is_busy) = (tenant, false)
-  @timers.cancel(number)
-  @timers.set(number, now + cost)
-  @tenants[tenant].ledger.record_grant(is_warm)
+inline fn Machine.interrupt(edit self, now: Int, core: Size) {
+  Core { tenant, task, .. } = @cores[core]
+  work_left = @timers.due(core) - now
+  @ledger(tenant).record_interruption(task.work_left - work_left)
+  if tenant == @services.size {
+    @reports.put_in_front(Task { ..task, work_left })
+  } else {
+    @services[tenant].backlog.put_in_front(Task { ..task, work_left })
+    @counters[task.queue].taken -= 1
+  }
+}
+
+inline fn Machine.ledger(self, tenant: Size) -> edit Ledger {
+  if tenant == @services.size { @report_ledger } else { @services[tenant].ledger }
 }
 
 // Runs the cores up to and including the time `until`.
 pub inline fn Machine.run(edit self, until: Int, on_finish: fn(Finished)) {
   @timers.run(until, (number, now) => {
     edit core = @cores[number]
-    edit tenant = @tenants[core.tenant]
-    if core.is_busy {
-      Task { id, arrived, work, work_left, .. } = core.task
-      is_report = core.tenant == @tenants.size - 1
-      @unfinished_reports -= Int(is_report)
-      tenant.ledger.record_finish(work_left, delay: now - arrived - work)
-      on_finish(Finished { id, is_report, arrived: arrived * 1us, finished: now * 1us })
+    if core.tenant < @services.size {
+      edit service = @services[core.tenant]
+      if core.is_busy {
+        on_finish(core.finish(now, edit service.ledger, is_report: false))
+      }
+
+      if service.backlog.take_oldest() is some(task) {
+        @counters[task.queue].taken += 1
+        return core.start(now, task)
+      }
+    } else {
+      if core.is_busy {
+        @unfinished_reports -= 1
+        on_finish(core.finish(now, edit @report_ledger, is_report: true))
+      }
+
+      if @reports.take_first() is some(task) { return core.start(now, task) }
     }
 
-    if tenant.backlog.take_oldest() is some(task) {
-      start(edit core, edit @counters, now, task)
-    } else {
-      core.is_busy = false
-      @waiting.add(core.tenant, number)
-      timers.unset
-    }
+    core.is_busy = false
+    @waiting.add(core.tenant, number)
+    timers.unset
   })
 }
 
 // Returns when the task will finish.
-inline fn start(edit core: Core, edit counters: [Counters], now: Int, task: Task) -> Int {
-  (core.is_busy, core.task) = (true, task)
-  counters[task.queue].taken += 1
+inline fn Core.start(edit self, now: Int, task: Task) -> Int {
+  (@is_busy, @task) = (true, task)
   now + task.work_left
+}
+
+inline fn Core.finish(self, now: Int, edit ledger: Ledger, is_report: Bool) -> Finished {
+  ledger.record_finish(@task.work_left, delay: now - @task.arrived - @task.work)
+  Finished { id: @task.id, is_report, arrived: @task.arrived * 1us, finished: now * 1us }
 }
 
 // Returns each tenant's tally, with the work that's under way counted too.
 pub fn Machine.tallies_at(self, now: Int) -> List<Tally> {
-  var tallies = @tenants.map(tenant => tenant.ledger.tally(unfinished: tenant.backlog.count()))
+  var tallies = @services.map(service => service.ledger.tally(unfinished: service.backlog.count()))
+  tallies.push(@report_ledger.tally(unfinished: @unfinished_reports))
   for number, core in @cores {
     if core.is_busy {
-      tallies[core.tenant].unfinished += 1
-      tallies[core.tenant].work_done += (now + core.task.work_left - @timers.due(number)) * 1us
+      edit tally = tallies[core.tenant]
+      tally.unfinished += Int(core.tenant < @services.size)
+      tally.work_done += (now + core.task.work_left - @timers.due(number)) * 1us
     }
   }
 

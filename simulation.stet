@@ -42,25 +42,24 @@ pub fn Server.new(setup: Setup) -> Server fails InvalidSetup {
   queue_counts = setup.services.map(service => service.queues)
   Server {
     allocator: Allocator.new(setup.cores, setup.services),
-    machine: Machine.new(setup.cores, queue_counts + [1]),
+    machine: Machine.new(setup.cores, queue_counts),
     snapshot: List.filled(queue_counts.sum(), Counters {}),
     setup,
   }
 }
 
-// The reports have a queue of their own, after all of the services' queues.
-fn Server.report_queue(self) -> Size { @machine.counters.size - 1 }
+fn Server.queue_count(self) -> Size { @machine.counters.size }
 
 // Has a request arrive now, which needs a core for `work`. Returns its id.
 pub fn Server.submit(edit self, queue: Size, work: Span) -> ignorable Int {
-  require queue < @report_queue()
+  require queue < @queue_count()
 
   @machine.submit(@now.micros(), queue, work.micros())
 }
 
 // Adds a report to the background work. It runs on one core at a time. Returns its id.
 pub fn Server.submit_report(edit self, work: Span) -> ignorable Int {
-  @machine.submit(@now.micros(), @report_queue(), work.micros())
+  @machine.submit_report(@now.micros(), work.micros())
 }
 
 // Runs the cores and takes the looks, up to and including `time`.
@@ -104,7 +103,7 @@ fn Server.look(edit self, now: Int) {
   @allocator.set_background_demand(@machine.unfinished_reports)
 
   // Carrying out a grant changes the counters, so the look needs a snapshot of them.
-  @snapshot.copy_from(@machine.counters[..@snapshot.size])
+  @snapshot.copy_from(@machine.counters)
   @allocator.look(@snapshot, grant => {
     tenant = @setup.tenant(grant.to)
     @machine.switch(now, grant.core, tenant, grant.is_warm, @setup.cost_of(grant))
