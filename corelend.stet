@@ -145,7 +145,11 @@ pub fn Allocator.look(edit self, counters: [Counters], on_grant: fn(Grant)) {
   // No core is left idle that background work could use.
   tested claim @count(:idle) == 0 or @count(:background) >= @background_demand
 
-  count = @find_askers(counters)
+  @make_grants(@find_askers(counters), on_grant)
+}
+
+// The second half of a look, given what `find_askers` has just returned.
+internal inline fn Allocator.make_grants(edit self, count: Size, on_grant: fn(Grant)) {
   from_spare = min(count, @cores.spare_count)
   if from_spare > 0 { @extras_bound = @cores.owners.size }
   for service in @line.services[..from_spare] {
@@ -165,7 +169,7 @@ pub fn Allocator.look(edit self, counters: [Counters], on_grant: fn(Grant)) {
 // Puts the congested services that could use another core in `line`, in the order
 // that they're to be served, and returns how many there are. It leaves out those that have no hope
 // of one, so that an overloaded machine doesn't sort them all at every look.
-fn Allocator.find_askers(edit self, counters: [Counters]) -> Size {
+internal fn Allocator.find_askers(edit self, counters: [Counters]) -> Size {
   has_spare_core = @cores.spare_count > 0
   var count = 0
   @watch.look(counters, service => {

@@ -2,11 +2,11 @@
 //
 // A tenant is a service, by its number, or background work, which comes after the services.
 import ./backlog { Backlog, Task }
-import ./chains { Chains }
 import ./congestion { Counters }
 import ./ledger { Ledger, Tally }
 import ./reports { Reports }
 import ./timers { Timers }
+import ./waiting { Waiting }
 
 pub data Finished { id: Int, is_report: Bool, arrived: Duration, finished: Duration }
 
@@ -27,7 +27,7 @@ pub type Machine {
   report_ledger: Ledger = Ledger.new(),
   cores: List<Core>,
   timers: Timers,
-  waiting: Chains,  // For each tenant, the cores that found its queues empty.
+  waiting: Waiting,
   queue_services: List<Size>,
   next_id: Int = 0,
 }
@@ -46,7 +46,7 @@ pub fn Machine.new(core_count: Size, queue_counts: [Size]) -> Machine {
     services,
     cores: List.filled(core_count, Core {}),
     timers: Timers.new(core_count),
-    waiting: Chains.new(core_count, queue_counts.size + 1),
+    waiting: Waiting.new(core_count, queue_counts.size + 1),
     queue_services,
   }
 }
@@ -81,19 +81,14 @@ inline fn Machine.new_task(edit self, now: Int, queue: Size, work: Int) -> Task 
 // Gives a new task to the core that began waiting last, if there is one. A core only waits while
 // its tenant has no other task, so this doesn't jump the queue.
 inline fn Machine.start_waiting_core(edit self, tenant: Size, task: Task) -> Bool {
-  core = @waiting.newest(tenant)
-  if core >= @cores.size { return false }
-  @waiting.remove(core)
+  core = @waiting.take_newest(tenant) else return false
   @timers.set(core, @cores[core].start(task.arrived, task))
   true
 }
 
-// Gives up the core that has been waiting longest for a tenant's work, if any has.
-pub fn Machine.take_waiting_core(edit self, tenant: Size) -> Size? {
-  core = @waiting.oldest(tenant)
-  if core >= @cores.size { return none }
-  @waiting.remove(core)
-  core
+// Offers each tenant's waiting cores to `give_up`, until that returns false.
+pub inline fn Machine.offer_waiting_cores(edit self, give_up: fn(Size, Size) -> Bool) {
+  @waiting.offer(give_up)
 }
 
 // Stops whatever a core is doing, and has it start on another tenant's work after `cost`. The core

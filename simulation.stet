@@ -3,7 +3,7 @@
 
 pub module
 
-import ./corelend { Allocator, Counters, Grant, InvalidSetup, Owner, Service }
+import ./corelend { Allocator, Grant, InvalidSetup, Owner, Service }
 import ./ledger
 import ./machine { Machine }
 
@@ -34,7 +34,6 @@ pub type Server {
   pub readonly allocator: Allocator,
   setup: Setup,
   machine: Machine,
-  snapshot: List<Counters>,
   next_look: Int = 0,
 }
 
@@ -43,7 +42,6 @@ pub fn Server.new(setup: Setup) -> Server fails InvalidSetup {
   Server {
     allocator: Allocator.new(setup.cores, setup.services),
     machine: Machine.new(setup.cores, queue_counts),
-    snapshot: List.filled(queue_counts.sum(), Counters {}),
     setup,
   }
 }
@@ -83,39 +81,35 @@ pub fn Server.observe_until(edit self, time: Duration, on_finish: fn(Finished)) 
 }
 
 // Only a look can pass a core on, so an owner loses nothing by waiting for work until then.
-fn Server.release_idle_cores(edit self) {
-  for service in 0..@setup.services.size {
-    kept = if @setup.keeps_guarantees { @setup.services[service].guarantee } else { 0 }
-    @release_down_to(:service(service), kept)
-  }
+inline fn Server.release_idle_cores(edit self) {
+  @machine.offer_waiting_cores((tenant, core) => {
+    owner: Owner = if tenant < @setup.services.size { :service(tenant) } else { :background }
+    if @setup.keeps_guarantees and owner is :service(service) {
+      if @allocator.count(owner) <= @setup.services[service].guarantee { return false }
+    }
 
-  @release_down_to(:background, 0)
-}
-
-fn Server.release_down_to(edit self, owner: Owner, kept: Size) {
-  while @allocator.count(owner) > kept {
-    core = @machine.take_waiting_core(@setup.tenant(owner)) else break
     @allocator.release(core, owner) catch _ { panic("a core only waits for its owner's work") }
-  }
+    true
+  })
 }
 
-fn Server.look(edit self, now: Int) {
+inline fn Server.look(edit self, now: Int) {
   @allocator.set_background_demand(@machine.unfinished_reports)
 
-  // Carrying out a grant changes the counters, so the look needs a snapshot of them.
-  @snapshot.copy_from(@machine.counters)
-  @allocator.look(@snapshot, grant => {
+  // Carrying out a grant changes the counters, so the look is taken in its two halves.
+  asker_count = @allocator.find_askers(@machine.counters)
+  @allocator.make_grants(asker_count, grant => {
     tenant = @setup.tenant(grant.to)
     @machine.switch(now, grant.core, tenant, grant.is_warm, @setup.cost_of(grant))
   })
 }
 
-fn Setup.cost_of(self, grant: Grant) -> Int {
+inline fn Setup.cost_of(self, grant: Grant) -> Int {
   is_cold = grant.to is :service(_) and not grant.is_warm
   @switch_cost.micros() + if is_cold { @cold_cost.micros() } else { 0 }
 }
 
-fn Setup.tenant(self, owner: Owner) -> Size {
+inline fn Setup.tenant(self, owner: Owner) -> Size {
   match owner {
     :service(service) => service
     :background => @services.size
