@@ -4,9 +4,16 @@
 // started come up in order of arrival, whichever queues they're in, so one ring holds them all. A
 // task that's put back is older than any of those, and goes on a stack for its own queue.
 import hint
+import ./micros { Micros }
 
-// Ids are given out in order of arrival. Times are in microseconds.
-pub data Task { id: Int = 0, queue: Size = 0, arrived: Int = 0, work: Int = 0, work_left: Int = 0 }
+// Ids are given out in order of arrival.
+pub data Task {
+  id: Int = 0,
+  queue: Size = 0,
+  arrived: Micros = 0,
+  work: Micros = 0,
+  work_left: Micros = 0,
+}
 
 pub type Backlog {
   ring: List<Task>,

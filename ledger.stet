@@ -2,6 +2,7 @@
 // when it's asked. Times are in microseconds.
 import hint
 import ./delays { Delays }
+import ./micros { Micros, end_of_time }
 
 // What has happened to one service's requests, or to the reports.
 pub data Tally {
@@ -18,7 +19,7 @@ pub data Tally {
 const short_limit = 64
 
 pub type Ledger {
-  work_done: i128 = 0,
+  work_done: Micros = 0,
   grants: Int = 0,
   warm_grants: Int = 0,
   interruptions: Int = 0,
@@ -34,14 +35,19 @@ pub inline fn Ledger.record_grant(edit self, is_warm: Bool) {
 }
 
 // Here and below, `worked` is how long the task has run since it last got a core.
-pub inline fn Ledger.record_interruption(edit self, worked: Int) {
-  @work_done += worked
+pub inline fn Ledger.record_interruption(edit self, worked: Micros) {
+  @add_work(worked)
   @interruptions += 1
 }
 
-pub inline fn Ledger.record_finish(edit self, worked: Int, delay: Int) {
-  @work_done += worked
+pub inline fn Ledger.record_finish(edit self, worked: Micros, delay: Int) {
+  @add_work(worked)
   if 0 <= delay < short_limit { @short_delays[delay] += 1 } else { @record_long(delay) }
+}
+
+// Like any sum of Durations, this stops at the longest one.
+inline fn Ledger.add_work(edit self, worked: Micros) {
+  @work_done = min(@work_done + worked, end_of_time)
 }
 
 fn Ledger.record_long(edit self, delay: Int) {
@@ -59,7 +65,7 @@ pub fn Ledger.tally(self, unfinished: Int) -> Tally {
     finished: delays.count,
     unfinished,
     delays,
-    work_done: Int(min(@work_done, Int.max_value())) * 1us,  // Durations stop at their largest.
+    work_done: @work_done * 1us,
     grants: @grants,
     warm_grants: @warm_grants,
     interruptions: @interruptions,

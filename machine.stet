@@ -4,8 +4,9 @@
 import ./backlog { Backlog, Task }
 import ./congestion { Counters }
 import ./ledger { Ledger, Tally }
+import ./micros { Micros }
 import ./reports { Reports }
-import ./timers { Timers }
+import ./timers { Due, Timers }
 import ./waiting { Waiting }
 
 pub data Finished { id: Int, is_report: Bool, arrived: Duration, finished: Duration }
@@ -52,7 +53,7 @@ pub fn Machine.new(core_count: Size, queue_counts: [Size]) -> Machine {
 }
 
 // Returns the request's id.
-pub inline fn Machine.submit(edit self, now: Int, queue: Size, work: Int) -> Int {
+pub inline fn Machine.submit(edit self, now: Micros, queue: Size, work: Micros) -> Int {
   task = @new_task(now, queue, work)
   service = @queue_services[queue]
   @counters[queue].added += 1
@@ -66,14 +67,14 @@ pub inline fn Machine.submit(edit self, now: Int, queue: Size, work: Int) -> Int
 }
 
 // Returns the report's id.
-pub fn Machine.submit_report(edit self, now: Int, work: Int) -> Int {
+pub fn Machine.submit_report(edit self, now: Micros, work: Micros) -> Int {
   task = @new_task(now, 0, work)
   @unfinished_reports += 1
   if not @start_waiting_core(@services.size, task) { @reports.add(task) }
   task.id
 }
 
-inline fn Machine.new_task(edit self, now: Int, queue: Size, work: Int) -> Task {
+inline fn Machine.new_task(edit self, now: Micros, queue: Size, work: Micros) -> Task {
   @next_id += 1
   Task { id: @next_id - 1, queue, arrived: now, work, work_left: work }
 }
@@ -95,7 +96,7 @@ pub inline fn Machine.offer_waiting_cores(edit self, give_up: fn(Size, Size) -> 
 // mustn't be waiting, and nor may any other of its last tenant's, since none is woken for the task.
 pub inline fn Machine.switch(
   edit self,
-  now: Int,
+  now: Micros,
   core: Size,
   tenant: Size,
   is_warm: Bool,
@@ -103,12 +104,11 @@ pub inline fn Machine.switch(
 ) {
   if @cores[core].is_busy { @interrupt(now, core) }
   (@cores[core].tenant, @cores[core].is_busy) = (tenant, false)
-  @timers.cancel(core)
   @timers.set(core, now + cost)
   @ledger(tenant).record_grant(is_warm)
 }
 
-inline fn Machine.interrupt(edit self, now: Int, core: Size) {
+inline fn Machine.interrupt(edit self, now: Micros, core: Size) {
   Core { tenant, task, .. } = @cores[core]
   work_left = @timers.due(core) - now
   @ledger(tenant).record_interruption(task.work_left - work_left)
@@ -125,7 +125,7 @@ inline fn Machine.ledger(self, tenant: Size) -> edit Ledger {
 }
 
 // Runs the cores up to and including the time `until`.
-pub inline fn Machine.run(edit self, until: Int, on_finish: fn(Finished)) {
+pub inline fn Machine.run(edit self, until: Micros, on_finish: fn(Finished)) {
   @timers.run(until, (number, now) => {
     edit core = @cores[number]
     if core.tenant < @services.size {
@@ -154,18 +154,18 @@ pub inline fn Machine.run(edit self, until: Int, on_finish: fn(Finished)) {
 }
 
 // Returns when the task will finish.
-inline fn Core.start(edit self, now: Int, task: Task) -> Int {
+inline fn Core.start(edit self, now: Micros, task: Task) -> Due {
   (@is_busy, @task) = (true, task)
   now + task.work_left
 }
 
-inline fn Core.finish(self, now: Int, edit ledger: Ledger, is_report: Bool) -> Finished {
+inline fn Core.finish(self, now: Micros, edit ledger: Ledger, is_report: Bool) -> Finished {
   ledger.record_finish(@task.work_left, delay: now - @task.arrived - @task.work)
   Finished { id: @task.id, is_report, arrived: @task.arrived * 1us, finished: now * 1us }
 }
 
 // Returns each tenant's tally, with the work that's under way counted too.
-pub fn Machine.tallies_at(self, now: Int) -> List<Tally> {
+pub fn Machine.tallies_at(self, now: Micros) -> List<Tally> {
   var tallies = @services.map(service => service.ledger.tally(unfinished: service.backlog.count()))
   tallies.push(@report_ledger.tally(unfinished: @unfinished_reports))
   for number, core in @cores {

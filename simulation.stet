@@ -6,6 +6,7 @@ pub module
 import ./corelend { Allocator, Grant, InvalidSetup, Owner, Service }
 import ./ledger
 import ./machine { Machine }
+import ./micros { Micros }
 
 pub type Tally = ledger.Tally
 pub type Finished = machine.Finished
@@ -49,7 +50,7 @@ pub fn Server.new(setup: Setup) -> Server fails InvalidSetup {
 fn Server.queue_count(self) -> Size { @machine.counters.size }
 
 // Has a request arrive now, which needs a core for `work`. Returns its id.
-pub fn Server.submit(edit self, queue: Size, work: Span) -> ignorable Int {
+pub inline fn Server.submit(edit self, queue: Size, work: Span) -> ignorable Int {
   require queue < @queue_count()
 
   @machine.submit(@now.micros(), queue, work.micros())
@@ -93,7 +94,7 @@ inline fn Server.release_idle_cores(edit self) {
   })
 }
 
-inline fn Server.look(edit self, now: Int) {
+inline fn Server.look(edit self, now: Micros) {
   @allocator.set_background_demand(@machine.unfinished_reports)
 
   // Carrying out a grant changes the counters, so the look is taken in its two halves.

@@ -2,19 +2,16 @@
 // Times are in microseconds.
 //
 // A flow's active time only passes during its bursts. Arrivals are drawn in active time, and then
-// moved later by all of the silence that has come before them.
+// moved later by all of the silence that has come before them. One that's too late for a
+// Duration is put at `end_of_time`, which no traffic reaches.
 import random
+import ./micros { Micros, end_of_time }
 import ./traffic { Flow }
 
 const row_size = 16
 
-// No Duration is longer, so this stands for any time that's too late to matter.
-const end_of_time = 1 << 60
-
 // Stands for work that no Duration can hold. An optional wouldn't be vectorized.
 const too_long = Int.max_value()
-
-pub type Micros = Int where 0 <= it <= end_of_time
 
 pub type Source {
   pub readonly flow: Flow,

@@ -1,108 +1,118 @@
-// One timer for each core, in a timing wheel of bits. Times are in microseconds.
+// One timer for each core, in a timing wheel of bits.
 //
-// The wheel covers one lap of time, and has a bit for each core at each microsecond. The bits are
-// in the order that the timers go off. A timer that's due after the lap is only found when a later
-// lap starts, so a long report costs nothing however often it's interrupted.
+// The wheel covers one short lap of time, and has a row for each microsecond with a bit for each
+// core. A timer that's due after the lap is only found when a later lap starts, so a long report
+// costs nothing however often it's interrupted.
 import hint
 import masks
+import ./micros { Micros }
 
 // The time of a timer that isn't set.
-pub const unset = Int.max_value()
+pub const unset = 1 << 62
 
-const lap_length = 256
+// There's room for a time and a few Durations.
+pub type Due = Int where 0 <= it <= unset
 
-type Shift = Int where 0 <= it <= 50
+// The row after the lap's last soaks up the timers that are due later, and is never read.
+const lap_length = 63
+
+// The timers of 64 cores.
+type Block { dues: [Due; 64] = [unset; 64], rows: [u64; lap_length + 1] = [0; lap_length + 1] }
 
 pub type Timers {
-  dues: List<Int>,     // For each core, padded to a multiple of 16.
-  words: List<u64>,    // A row for each microsecond, and a last one that soaks up later timers.
-  summary: List<u64>,  // A bit for each word that isn't zero.
-  row_shift: Shift,    // A row has 2 to this power of words.
-  lap_start: Int = 0,
-  cursor: Size = 0,  // No word of the summary before this one has a bit set.
-}
+  blocks: List<Block>,
+  lap_start: Micros = 0,
+  used_rows: u64 = 0,  // A bit for each row that has had a timer set in it since it was last run.
+} where blocks.size > 0
 
 pub fn Timers.new(core_count: Size) -> Timers {
-  row_shift = u64(max(core_count - 1, 0) / 64).bit_width()
-  word_count = (lap_length + 1) << row_shift
-  Timers {
-    dues: List.filled(core_count.round_up(16), unset),
-    words: List.filled(word_count, 0),
-    summary: List.filled(word_count / 64 + 1, 0),
-    row_shift,
-  }
+  Timers { blocks: List.filled(max(core_count.ceil_div(64), 1), Block {}) }
 }
 
-pub inline fn Timers.due(self, core: Size) -> Int { @dues[core] }
+pub inline fn Timers.due(self, core: Size) -> Due { @blocks[core >> 6].dues[core & 63] }
 
-// The core's timer mustn't be set already, and `due` mustn't be in the past.
-pub inline fn Timers.set(edit self, core: Size, due: Int) {
-  @dues[core] = due
-  word = @word_of(core, due)
-  @words[word] |= bit(core)
-  @summary[word >> 6] |= bit(word)
+// Replaces a core's timer. `due` mustn't be in the past.
+pub inline fn Timers.set(edit self, core: Size, due: Due) {
+  edit block = @blocks[core >> 6]
+  old_wait = block.dues[core & 63] - @lap_start
+  if old_wait < lap_length { block.rows[old_wait] &= ~bit(core & 63) }
+  @used_rows |= block.add(core & 63, due, @lap_start)
 }
 
-pub inline fn Timers.cancel(edit self, core: Size) {
-  due = replace(edit @dues[core], unset)
-  if due - @lap_start < lap_length {
-    word = @word_of(core, due)
-    @words[word] &= ~bit(core)
-    if @words[word] == 0 { @summary[word >> 6] &= ~bit(word) }
-  }
+// Returns the bit for the row that the timer is put in.
+inline fn Block.add(edit self, lane: Int, due: Due, lap_start: Micros) -> u64 {
+  row = min(due - lap_start, lap_length)
+  @dues[lane] = due
+  @rows[row] |= bit(lane)
+  bit(row)
 }
 
-inline fn Timers.word_of(self, core: Size, due: Int) -> Int {
-  (min(due - @lap_start, lap_length) << @row_shift) + (core >> 6)
-}
-
-inline fn bit(number: Int) -> u64 { u64(1) << (number & 63) }
+inline fn bit(number: Int) -> u64 { u64(1) << number }
 
 // Lets time pass up to and including `until`. `on_due` is called with the core and the time of each
 // timer that goes off, and returns when that timer is next due. Of timers that are due together,
 // the one on the lowest core goes first.
-pub inline fn Timers.run(edit self, until: Int, on_due: fn(Size, Int) -> Int) {
+pub inline fn Timers.run(edit self, until: Micros, on_due: fn(Size, Micros) -> Due) {
+  require until >= @lap_start
+
   loop {
-    last_row = min(until - @lap_start, lap_length - 1)
-    end = (last_row + 1) << @row_shift
-    var cursor = @cursor
-    loop {
-      pending = @summary[cursor]
-      word = cursor * 64 + pending.trailing_zeros()
-      if word >= end { break }
-      if pending == 0 {
-        cursor += 1
-        continue
-      }
-
-      cores = @words[word]
-      rest = masks.clear_first_set_bit(cores)
-      @words[word] = rest
-      @summary[cursor] = pending & (pending -% u64(Int(rest == 0)))
-      row = word >> @row_shift
-      core = (word - (row << @row_shift)) * 64 + cores.trailing_zeros()
-      @set(core, on_due(core, @lap_start + row))
-    }
-
-    @cursor = (last_row << @row_shift) >> 6
+    rows_due = (u64(2) << min(until - @lap_start, lap_length - 1)) - 1
+    if @blocks.size == 1 { @run_one_block(rows_due, on_due) } else { @run_blocks(rows_due, on_due) }
     if until - @lap_start < lap_length { return }
     @start_lap(until)
   }
 }
 
-// Starts a lap at the next timer, or at `latest` if that's sooner. The wheel has to be empty.
-simd fn Timers.start_lap(edit self, latest: Int) {
+inline fn Timers.run_blocks(edit self, rows_due: u64, on_due: fn(Size, Micros) -> Due) {
+  while @used_rows & rows_due != 0 {
+    row = masks.first_set_bit(@used_rows)
+    for number, edit block in @blocks {
+      while block.rows[row] != 0 {
+        lane = masks.first_set_bit(block.rows[row])
+        block.rows[row] = masks.clear_first_set_bit(block.rows[row])
+        @used_rows |= block.add(lane, on_due(number * 64 + lane, @lap_start + row), @lap_start)
+      }
+    }
+
+    @used_rows = masks.clear_first_set_bit(@used_rows)
+  }
+}
+
+// Does the same in one loop, since the end of a loop for each row is hard to predict.
+inline fn Timers.run_one_block(edit self, rows_due: u64, on_due: fn(Size, Micros) -> Due) {
+  edit block = @blocks[0]
+  var used_rows = @used_rows
+  while used_rows & rows_due != 0 {
+    row = used_rows.trailing_zeros()
+    lanes = block.rows[row]
+    rest = masks.clear_first_set_bit(lanes)
+    block.rows[row] = rest
+    used_rows = if rest == 0 { masks.clear_first_set_bit(used_rows) } else { used_rows }
+    if lanes == 0 { continue }
+    lane = lanes.trailing_zeros()
+    used_rows |= block.add(lane, on_due(lane, @lap_start + row), @lap_start)
+  }
+
+  @used_rows = used_rows
+}
+
+// Starts a lap at the next timer, or at `latest` if that's sooner. The last lap has to be over.
+simd fn Timers.start_lap(edit self, latest: Micros) {
   hint.no_inline()
-  var start = latest
-  for due in @dues { start = min(start, due) }
-  (@lap_start, @cursor) = (start, 0)
-  for first in 0..@dues.size by 16 {
-    dues = @dues[first..first + 16]
-    var soon: u64 = masks.bitmask_x16(k => dues[k] < start + lap_length)
+  var start: Micros = latest
+  for block in @blocks {
+    for k in 0..64 { start = min(start, block.dues[k]) }
+  }
+
+  var used_rows: u64 = 0
+  for edit block in @blocks {
+    var soon = masks.bitmask_x64(k => block.dues[k] < start + lap_length)
     while soon != 0 {
-      core = first + masks.first_set_bit(soon)
-      @set(core, @dues[core])
+      lane = masks.first_set_bit(soon)
+      used_rows |= block.add(lane, block.dues[lane], start)
       soon = masks.clear_first_set_bit(soon)
     }
   }
+
+  (@lap_start, @used_rows) = (start, used_rows)
 }

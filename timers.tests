@@ -11,7 +11,6 @@ fn compare_with_a_search(seed: Int, core_count: Size, steps: Size) {
     for _ in 0..rng.below(4) {
       core = rng.below(core_count)
       model[core] = random_due(edit rng, now)
-      timers.cancel(core)
       timers.set(core, model[core])
     }
 
@@ -34,9 +33,7 @@ test "timers go off in the order that a search finds them" (seed: Int, count: Co
   compare_with_a_search(seed, count, 30)
 }
 
-test "so do those of more cores than a word of the summary covers" {
-  compare_with_a_search(each(1, 2, 3), 9000, 100)
-}
+test "so do those of thousands of cores" { compare_with_a_search(each(1, 2, 3), 9000, 100) }
 
 test "time passes with no cores" {
   var timers = Timers.new(0), count = 0

@@ -5,7 +5,8 @@ pub module
 
 import hint
 import random
-import ./sources { Micros, Source }
+import ./sources { Source }
+import ./micros { Micros }
 import ./simulation { Interval, Span }
 
 pub type Rate = F64 where it.is_finite() and it >= 0.0
