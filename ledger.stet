@@ -19,6 +19,7 @@ pub data Tally {
 const short_limit = 64
 
 pub type Ledger {
+  pub readonly finished: Int = 0,
   work_done: Micros = 0,
   grants: Int = 0,
   warm_grants: Int = 0,
@@ -40,9 +41,13 @@ pub inline fn Ledger.record_interruption(edit self, worked: Micros) {
   @interruptions += 1
 }
 
-pub inline fn Ledger.record_finish(edit self, worked: Micros, delay: Int) {
-  @add_work(worked)
-  if 0 <= delay < short_limit { @short_delays[delay] += 1 } else { @record_long(delay) }
+// Records nothing unless `did_finish`, which is too hard to predict for a branch.
+pub inline fn Ledger.record_finish(edit self, did_finish: Bool, worked: Micros, delay: Int) {
+  count = Int(did_finish)
+  @finished += count
+  @add_work(worked * count)
+  index = delay & -count
+  if 0 <= index < short_limit { @short_delays[index] += count } else { @record_long(delay) }
 }
 
 // Like any sum of Durations, this stops at the longest one.
@@ -62,7 +67,7 @@ pub fn Ledger.tally(self, unfinished: Int) -> Tally {
   }
 
   Tally {
-    finished: delays.count,
+    finished: @finished,
     unfinished,
     delays,
     work_done: @work_done * 1us,

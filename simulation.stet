@@ -47,18 +47,19 @@ pub fn Server.new(setup: Setup) -> Server fails InvalidSetup {
   }
 }
 
-fn Server.queue_count(self) -> Size { @machine.counters.size }
+// The reports have a queue of their own, after all of the services' queues.
+fn Server.report_queue(self) -> Int { @machine.report_queue() }
 
 // Has a request arrive now, which needs a core for `work`. Returns its id.
 pub inline fn Server.submit(edit self, queue: Size, work: Span) -> ignorable Int {
-  require queue < @queue_count()
+  require queue < @report_queue()
 
   @machine.submit(@now.micros(), queue, work.micros())
 }
 
 // Adds a report to the background work. It runs on one core at a time. Returns its id.
 pub fn Server.submit_report(edit self, work: Span) -> ignorable Int {
-  @machine.submit_report(@now.micros(), work.micros())
+  @machine.submit(@now.micros(), @report_queue(), work.micros())
 }
 
 // Runs the cores and takes the looks, up to and including `time`.
@@ -67,7 +68,7 @@ pub fn Server.run_until(edit self, time: Duration) {
 }
 
 // Does the same as `run_until`, and calls `on_finish` as each request or report finishes.
-pub fn Server.observe_until(edit self, time: Duration, on_finish: fn(Finished)) {
+pub simd fn Server.observe_until(edit self, time: Duration, on_finish: fn(Finished)) {
   require time >= @now
 
   while @next_look <= time.micros() {
@@ -95,10 +96,10 @@ inline fn Server.release_idle_cores(edit self) {
 }
 
 inline fn Server.look(edit self, now: Micros) {
-  @allocator.set_background_demand(@machine.unfinished_reports)
+  @allocator.set_background_demand(@machine.unfinished_reports())
 
   // Carrying out a grant changes the counters, so the look is taken in its two halves.
-  asker_count = @allocator.find_askers(@machine.counters)
+  asker_count = @allocator.find_askers(@machine.counters[..@report_queue()])
   @allocator.make_grants(asker_count, grant => {
     tenant = @setup.tenant(grant.to)
     @machine.switch(now, grant.core, tenant, grant.is_warm, @setup.cost_of(grant))
