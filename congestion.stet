@@ -9,8 +9,9 @@ pub data Counters { added: u64 = 0, taken: u64 = 0 }
 // Items leave in order, so the newest of those is the last to go.
 pub fn has_lingering_item(added_then: u64, now: Counters) -> Bool { now.taken < added_then }
 
-// The counters are compared a row of queues at a time, with vector instructions.
-const row_size = 16
+// Vector instructions compare the counters of half a row of queues at a time.
+const row_size = 32
+const half_row = row_size / 2
 
 // Watches the queues of all services, in one flat list.
 pub type Watch {
@@ -43,7 +44,7 @@ pub inline fn Watch.look(edit self, counters: [Counters], on_congested: fn(Size)
   while at < row_count {
     service = @services[Int(row >> row_size) * row_size + row.trailing_zeros()]
     (rest, next_row) = (masks.clear_first_set_bit(row), @rows[at + 1])
-    is_done = u16.wrap(rest) == 0
+    is_done = u32.wrap(rest) == 0
     row = if is_done { next_row } else { rest }
     at += Int(is_done)
     if service != last_reported { on_congested(service) }
@@ -60,22 +61,38 @@ simd fn find_rows(counters: [Counters], edit added_then: [u64], edit rows: [u64]
   for row in 0..whole_rows {
     now = counters[row * row_size..(row + 1) * row_size]
     edit then = added_then[row * row_size..(row + 1) * row_size]
-    var added = [u64(0); row_size]
-    for k in 0..row_size { added[k] = now[k].added }
-    lingering = masks.bitmask_x16(k => has_lingering_item(then[k], now[k]))
-    for k in 0..row_size { then[k] = added[k] }
+    low = compare(now[..half_row], edit then[..half_row])
+    lingering = low | (compare(now[half_row..], edit then[half_row..]) << half_row)
     rows[count] = (u64(row) << row_size) | lingering
     count += Int(lingering != 0)
   }
 
-  var lingering: u64 = 0
-  for queue in reverse whole_rows * row_size..counters.size {
-    lingering = (lingering <<% 1) | u64(Int(has_lingering_item(added_then[queue], counters[queue])))
+  // The last row has whatever queues are left.
+  first = whole_rows * row_size
+  var lingering: u64 = 0, at = first
+  if at + half_row <= counters.size {
+    lingering = compare(counters[at..at + half_row], edit added_then[at..at + half_row])
+    at += half_row
+  }
+
+  for queue in at..counters.size {
+    lingering |= u64(Int(has_lingering_item(added_then[queue], counters[queue]))) << (queue - first)
     added_then[queue] = counters[queue].added
   }
 
   rows[count] = (u64(whole_rows) << row_size) | lingering
   count + Int(lingering != 0)
+}
+
+// Returns a bit for each queue that has a lingering item.
+inline fn compare(now: [Counters], edit added_then: [u64]) -> u64 {
+  require now.size == half_row, added_then.size == half_row
+
+  var added = [u64(0); half_row]
+  for k in 0..half_row { added[k] = now[k].added }
+  lingering = masks.bitmask_x16(k => has_lingering_item(added_then[k], now[k]))
+  for k in 0..half_row { added_then[k] = added[k] }
+  lingering
 }
 
 pub spec fn Watch.finds_congested(self, service: Int, counters: [Counters]) -> Bool {
