@@ -67,17 +67,18 @@ simd fn find_rows(counters: [Counters], edit added_then: [u64], edit rows: [u64]
     count += Int(lingering != 0)
   }
 
-  // The last row has whatever queues are left.
+  // The last row has whatever queues are left. This loop's shape keeps it scalar, which is quicker.
   first = whole_rows * row_size
-  var lingering: u64 = 0, at = first
-  if at + half_row <= counters.size {
-    lingering = compare(counters[at..at + half_row], edit added_then[at..at + half_row])
-    at += half_row
+  rest = first + if first + half_row <= counters.size { half_row } else { 0 }
+  var lingering: u64 = 0
+  for queue in reverse rest..counters.size {
+    lingering = (lingering << 1) | u64(Int(has_lingering_item(added_then[queue], counters[queue])))
+    added_then[queue] = counters[queue].added
   }
 
-  for queue in at..counters.size {
-    lingering |= u64(Int(has_lingering_item(added_then[queue], counters[queue]))) << (queue - first)
-    added_then[queue] = counters[queue].added
+  if rest > first {
+    lingering =
+      (lingering << half_row) | compare(counters[first..rest], edit added_then[first..rest])
   }
 
   rows[count] = (u64(whole_rows) << row_size) | lingering

@@ -18,18 +18,27 @@ pub fn Delays.new() -> Delays { Delays {} }
 pub fn Delays.record(edit self, delay: Duration) {
   require delay >= 0s
 
-  @record_several(delay, 1)
-}
-
-internal fn Delays.record_several(edit self, delay: Duration, count: Int) {
-  require delay >= 0s, count > 0
-
   bucket = bucket_of(delay.micros())
   if bucket >= @buckets.size { @buckets.grow_to(bucket + 1, 0) }
-  @buckets[bucket] += count
-  @count += count
-  @total_micros += i128(delay.micros()) * count
+  @buckets[bucket] += 1
+  @count += 1
+  @total_micros += delay.micros()
   @longest = max(@longest, delay)
+}
+
+// Records `counts[n]` delays of n microseconds, for each n. Delays that short have a bucket each.
+internal fn Delays.record_short(edit self, counts: [Int]) {
+  require counts.size <= 1 << kept_bits
+
+  longest = counts.find_last_where(count => count > 0) else return
+  @buckets.grow_to(longest + 1, 0)
+  for micros, count in counts[..longest + 1] {
+    @buckets[micros] += count
+    @count += count
+    @total_micros += i128(micros) * count
+  }
+
+  @longest = max(@longest, longest * 1us)
 }
 
 // Rounds down to a microsecond. It's none if nothing has been recorded.

@@ -27,3 +27,13 @@ test "a percentile is within 1% of a sorted list's" (micros: List<Micros>, perce
   found = delays_of(all).percentile(F64(percent)) else panic("it isn't empty")
   expect exact <= found.micros() <= exact + exact / 128
 }
+
+test "counts of short delays are recorded as they would be one by one" (
+  before: List<u16>,
+  short: List<u8>,
+) {
+  var counts = [0; 256], delays = delays_of(before.map(each => Int(each)))
+  for micros in short { counts[micros] += 1 }
+  delays.record_short(counts)
+  expect delays == delays_of(before.map(each => Int(each)) + short.map(each => Int(each)))
+}

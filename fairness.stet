@@ -42,6 +42,7 @@ pub inline fn Line.put(edit self, at: Size, asker: Asker) { @askers[at] = asker 
 
 // Puts the first `count` askers in the order that they're to be served.
 pub inline fn Line.sort(edit self, count: Size) {
+  if count == 0 { return }
   if count > few { return @sort_many(count) }
 
   // The line is padded with askers that go last. Each one's place is how many go before it.

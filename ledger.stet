@@ -62,10 +62,7 @@ fn Ledger.record_long(edit self, delay: Int) {
 
 pub fn Ledger.tally(self, unfinished: Int) -> Tally {
   var delays = @long_delays
-  for delay, count in @short_delays {
-    if count > 0 { delays.record_several(delay * 1us, count) }
-  }
-
+  delays.record_short(@short_delays)
   Tally {
     finished: @finished,
     unfinished,

@@ -21,12 +21,18 @@ type Block { dues: [Due; 64] = [unset; 64], rows: [u64; lap_length + 1] = [0; la
 
 pub type Timers {
   blocks: List<Block>,
+
+  // For each block, a time that none of its timers is due before, so that a large machine can pass
+  // over its quiet blocks. A lone block is always looked at, so setting a timer needn't update
+  // this.
+  soonest: List<Due>,
   lap_start: Micros = 0,
   used_rows: u64 = 0,  // A bit for each row that has had a timer set in it since it was last run.
 } where blocks.size > 0
 
 pub fn Timers.new(core_count: Size) -> Timers {
-  Timers { blocks: List.filled(max(core_count.ceil_div(64), 1), Block {}) }
+  count = max(core_count.ceil_div(64), 1)
+  Timers { blocks: List.filled(count, Block {}), soonest: List.filled(count, unset) }
 }
 
 pub inline fn Timers.due(self, core: Size) -> Due { @blocks[core >> 6].dues[core & 63] }
@@ -37,6 +43,7 @@ pub inline fn Timers.set(edit self, core: Size, due: Due) {
   old_wait = block.dues[core & 63] - @lap_start
   if old_wait < lap_length { block.rows[old_wait] &= ~bit(core & 63) }
   @used_rows |= block.add(core & 63, due, @lap_start)
+  if @blocks.size > 1 { @soonest[core >> 6] = min(@soonest[core >> 6], due) }
 }
 
 // Returns the bit for the row that the timer is put in.
@@ -66,7 +73,9 @@ pub inline fn Timers.run(edit self, until: Micros, on_due: fn(Size, Micros) -> D
 inline fn Timers.run_blocks(edit self, rows_due: u64, on_due: fn(Size, Micros) -> Due) {
   while @used_rows & rows_due != 0 {
     row = masks.first_set_bit(@used_rows)
-    for number, edit block in @blocks {
+    for number, soonest in @soonest {
+      if soonest > @lap_start + row { continue }
+      edit block = @blocks[number]
       while block.rows[row] != 0 {
         lane = masks.first_set_bit(block.rows[row])
         block.rows[row] = masks.clear_first_set_bit(block.rows[row])
@@ -100,12 +109,20 @@ inline fn Timers.run_one_block(edit self, rows_due: u64, on_due: fn(Size, Micros
 simd fn Timers.start_lap(edit self, latest: Micros) {
   hint.no_inline()
   var start: Micros = latest
-  for block in @blocks {
-    for k in 0..64 { start = min(start, block.dues[k]) }
+  for number, edit soonest in @soonest {
+    if soonest < @lap_start + lap_length or @blocks.size == 1 {
+      var least: Due = unset
+      for due in @blocks[number].dues { least = min(least, due) }
+      soonest = least
+    }
+
+    start = min(start, soonest)
   }
 
   var used_rows: u64 = 0
-  for edit block in @blocks {
+  for number, soonest in @soonest {
+    if soonest >= start + lap_length { continue }
+    edit block = @blocks[number]
     var soon = masks.bitmask_x64(k => block.dues[k] < start + lap_length)
     while soon != 0 {
       lane = masks.first_set_bit(soon)
