@@ -96,7 +96,7 @@ pub fn Allocator.owners(self) -> [Owner] { @cores.owners }
 pub fn Allocator.count(self, owner: Owner) -> Size {
   require if owner is :service(service) { service < @services.size }
 
-  tested claim result == @owners().count(each => each == owner)
+  claim result == @owners().count(each => each == owner)
 
   @cores.count(owner)
 }
@@ -109,8 +109,8 @@ pub fn Allocator.set_background_demand(edit self, core_count: Size) {
 // Gives up a core that has nothing to do. Naming the owner keeps a release that crossed with a
 // grant from freeing a core that's now someone else's.
 pub inline fn Allocator.release(edit self, core: Size, owner: Owner) fails NotOwner {
-  tested claim succeeds == (owner != :idle and (old self).owners().get(core) == owner)
-  tested claim if succeeds { @owners() == (old self).owners().with_item_at(core, :idle) }
+  claim succeeds == (owner != :idle and (old self).owners().get(core) == owner)
+  claim if succeeds { @owners() == (old self).owners().with_item_at(core, :idle) }
   claim if fails { identical(self, old self) }
 
   is_owner = core < @owners().size and match owner {
@@ -166,9 +166,9 @@ internal inline fn Allocator.make_grants(edit self, count: Size, on_grant: fn(Gr
   }
 }
 
-// Puts the congested services that could use another core in `line`, in the order
-// that they're to be served, and returns how many there are. It leaves out those that have no hope
-// of one, so that an overloaded machine doesn't sort them all at every look.
+// The first half of a look. It puts the congested services that could use another core in `line`,
+// in the order that they're to be served, and returns how many there are. It leaves out those that
+// have no hope of one, so that an overloaded machine doesn't sort them all at every look.
 internal fn Allocator.find_askers(edit self, counters: [Counters]) -> Size {
   has_spare_core = @cores.spare_count > 0
   var count = 0
@@ -182,7 +182,6 @@ internal fn Allocator.find_askers(edit self, counters: [Counters]) -> Size {
   })
 
   @line.sort(count)
-
   count
 }
 

@@ -30,9 +30,9 @@ pub type Cores {
   used: Chains,
 }
   // Each core is counted for its one owner, and for nobody else.
-  tested claim @idle_count == @owners.count(owner => owner == :idle)
-  tested claim @spare_count - @idle_count == @owners.count(owner => owner == :background)
-  tested claim every service, holding in @holdings {
+  claim @idle_count == @owners.count(owner => owner == :idle)
+  claim @spare_count - @idle_count == @owners.count(owner => owner == :background)
+  claim every service, holding in @holdings {
     holding.count == @owners.count(owner => owner == :service(service))
   }
 
@@ -54,7 +54,7 @@ pub fn Cores.new(cores: Size, services: Size) -> Cores {
 }
 
 pub inline fn Cores.count(self, owner: Owner) -> Int {
-  tested claim result == @owners.count(each => each == owner)
+  claim result == @owners.count(each => each == owner)
 
   match owner {
     :idle => @idle_count
@@ -80,7 +80,7 @@ pub fn Cores.newest(self, service: Size) -> Size { @used.newest(owned_list(servi
 pub inline fn Cores.lend(edit self, core: Size, service: Size) {
   require @owners[core] is not :service(_)
 
-  tested claim @owners == (old @owners).with_item_at(core, :service(service))
+  claim @owners == (old @owners).with_item_at(core, :service(service))
 
   @idle_count -= Int(@owners[core] is :idle)
   @spare_count -= 1
@@ -99,7 +99,7 @@ pub inline fn Cores.lend(edit self, core: Size, service: Size) {
 pub inline fn Cores.free(edit self, core: Size) {
   require @owners[core] is not :idle
 
-  tested claim @owners == (old @owners).with_item_at(core, :idle)
+  claim @owners == (old @owners).with_item_at(core, :idle)
 
   if @owners[core] is :service(service) {
     @clock += 1
@@ -119,7 +119,7 @@ pub inline fn Cores.free(edit self, core: Size) {
 
 // Gives the oldest idle core to background work, and returns it.
 pub inline fn Cores.lend_to_background(edit self) -> Size {
-  tested claim @owners == (old @owners).with_item_at(result, :background)
+  claim @owners == (old @owners).with_item_at(result, :background)
 
   core = @oldest_idle
   if @owners[core] is not :idle { panic("some core is idle") }
