@@ -97,7 +97,7 @@ inline fn Timers.run_one_block(edit self, rows_due: u64, on_due: fn(Size, Micros
     rest = masks.clear_first_set_bit(lanes)
     block.rows[row] = rest
     used_rows = if rest == 0 { masks.clear_first_set_bit(used_rows) } else { used_rows }
-    if lanes == 0 { continue }
+    if lanes == 0 { continue }  // Its timers were all replaced.
     lane = lanes.trailing_zeros()
     used_rows |= block.add(lane, on_due(lane, @lap_start + row), @lap_start)
   }
