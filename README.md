@@ -13,7 +13,7 @@ The package decides, and simulates the result. It doesn't pin or interrupt real 
 |-|-|
 | `corelend` | `Allocator`, which decides who owns each core |
 | `corelend/dispatch` | `Dispatcher`, whose queues keep a request when its core is taken away |
-| `corelend/simulation` | `Server`, which runs both in simulated time, and reports delays and throughput |
+| `corelend/simulation` | `Server`, which runs an Allocator in simulated time, and reports delays and throughput |
 | `corelend/traffic` | Seeded random requests, steady or in bursts |
 | `corelend/delays` | The histogram that delays are reported in |
 
@@ -95,24 +95,35 @@ fn main() {
 
 ## Speed
 
-A look reads each queue's counters once and sorts the congested services, and each grant takes
-constant time. These are from bench/main.stet, on one core of a virtual machine, with one queue for
-each service. It also simulates 10 million requests in about 2 seconds.
+A look compares each queue's counters once, with vector instructions, and puts the congested
+services in order. Lending a spare core takes constant time. A look that runs out of spare cores
+also ranks the services that have extra ones, once.
+
+bench/busy.stet times a busy mobile money server, in about 0.6 MB of memory. These are medians on
+one core of a shared virtual machine, whose speed drifts by a third or more.
+
+| Load | With AVX-512 | With AVX2 |
+|-|-:|-:|
+| 20 simulated seconds: 20 million requests and 70,000 reports on 64 cores | 2.6 s | 3.0 s |
+| A host's 10 million looks at 256 queues, with 69 million grants of 256 cores | 2.1 s | 2.9 s |
+
+These are from bench/main.stet on the same machine, with one queue for each service.
 
 | One look, when | 16 services, 64 cores | 64 services, 256 cores |
 |-|-:|-:|
-| nothing is congested | 11 ns | 27 ns |
-| one core is lent and returned | 30 ns | 53 ns |
-| every service is lent a core, and returns it | 0.3 us | 1.3 us |
-| all take a core from one service, with cold caches | 1.0 us | 2.7 us |
+| nothing is congested | 18 ns | 28 ns |
+| one core is lent and returned | 64 ns | 74 ns |
+| every service is congested, and no core is spare | 71 ns | 260 ns |
+| every service is lent a core, and returns it | 0.4 us | 1.6 us |
+| all take a core from one service, with cold caches | 1.9 us | 5.0 us |
 
 ## What's proved, and what's only tested
 
 Proved:
-- Interrupting a core puts its request, unchanged, at the front of the queue that it came from.
-  Submitting, starting and finishing each move just the one request, and none of the four loses or
-  copies another. A queue's counters differ by its length. (The proofs are checked for requests of
-  Int, and for the simulation's.)
+- In a Dispatcher, interrupting a core puts its request, unchanged, at the front of the queue that
+  it came from. Submitting, starting and finishing each move just the one request, and none of the
+  four loses or copies another. A queue's counters differ by its length. (The proofs are checked for
+  requests of Int.) The simulation has queues of its own, which are only tested.
 - A core has one owner or is idle, by its type, and `count` agrees with `owners`. Only a core's
   owner can release it, and that changes no other core's owner.
 - A setup is accepted exactly when its guarantees fit the cores, and no limit is below its guarantee.
@@ -127,8 +138,10 @@ Only tested:
   could use. Random histories are checked against these rules, and each grant is compared with a
   plain allocator's, which also covers the choice of warm cores.
 - The simulation does each request and report exactly once, with none of its work skipped or
-  repeated, and agrees with a plain one that steps through every microsecond.
-- Percentiles are within 1%, and traffic has the rate that it's given.
+  repeated, even if its core is taken away. It agrees with a plain one that steps through every
+  microsecond, and with another that uses a Dispatcher and also keeps tallies.
+- Percentiles are within 1%. Traffic has the rate that it's given, and the same arrivals as a plain
+  version that draws them one at a time.
 
 Checked at run time: a core, queue or service that doesn't exist, a wrong number of counters,
 starting a request on a busy core and running time backward are a caller's bugs, and panic.
