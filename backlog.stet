@@ -4,7 +4,6 @@
 // started come up in order of arrival, whichever queues they're in, so one ring holds them all. A
 // task that's put back is older than any of those. It goes at the front of the ring if there's only
 // one queue, and otherwise on a stack for its own queue.
-import hint
 import ./micros { Micros }
 import ./runs { Runs }
 
@@ -42,7 +41,6 @@ pub inline fn Backlog.add(edit self, task: Task) {
 
 // A task's place is its count modulo the ring's size, which is right in one half or the other.
 fn Backlog.grow(edit self) {
-  hint.no_inline()
   @ring = List.filled_by(2 * @ring.size, at => @ring[at % @ring.size])
 }
 
@@ -73,7 +71,6 @@ pub inline fn Backlog.take_next(edit self) -> Task? {
 }
 
 fn Backlog.take_put_back(edit self) -> Task? {
-  hint.no_inline()
   queue = try @put_back.find_min_by(stack => stack.last()?.id else Int.max_value())
   task = try @put_back[queue].pop()
   @put_back_count -= 1

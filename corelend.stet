@@ -6,7 +6,6 @@
 
 pub module
 
-import hint
 import ./congestion { Watch }
 import ./cores { Cores }
 import ./donors { Donor, Donors }
@@ -195,7 +194,6 @@ fn Service.can_use(self, core_count: Int) -> Bool {
 // The donors are ranked just once. An asker that's served ends up at most one core ahead of those
 // after it, so none of them could take a core from it.
 fn Allocator.move_extra_cores(edit self, first: Size, end: Size, on_grant: fn(Grant)) {
-  hint.no_inline()
   least_extras = max(@surplus(@line.services[first]) + 2, 1)
   @donors.rank(least_extras, service => {
     holding = @cores.holdings[service]

@@ -2,7 +2,6 @@
 //
 // Both go by a service's surplus, which is its cores less its guarantee. That's negative while the
 // service is below its guarantee, and counts its extra cores when it's above.
-import hint
 import sorted
 
 // A congested service that could use another core.
@@ -60,7 +59,6 @@ pub inline fn Line.sort(edit self, count: Size) {
 }
 
 fn Line.sort_many(edit self, count: Size) {
-  hint.no_inline()
   sorted.sort_unstable(edit @askers[..count], goes_before)
   for place in 0..count { @services[place] = @askers[place].service }
 }

@@ -1,6 +1,5 @@
 // Counts what happens to one tenant's tasks, as cheaply as it can, and works out a Tally from that
 // when it's asked. Times are in microseconds.
-import hint
 import ./delays { Delays }
 import ./micros { Micros, end_of_time }
 
@@ -55,10 +54,7 @@ inline fn Ledger.add_work(edit self, worked: Micros) {
   @work_done = min(@work_done + worked, end_of_time)
 }
 
-fn Ledger.record_long(edit self, delay: Int) {
-  hint.no_inline()
-  @long_delays.record(delay * 1us)
-}
+fn Ledger.record_long(edit self, delay: Int) { @long_delays.record(delay * 1us) }
 
 pub fn Ledger.tally(self, unfinished: Int) -> Tally {
   var delays = @long_delays

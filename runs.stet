@@ -1,5 +1,4 @@
 // A queue of tasks that keeps a run of equal ones as one entry, since reports tend to come in bulk.
-import hint
 import ./backlog { Task }
 
 // The tasks in a run differ only in their ids, which count up.
@@ -19,7 +18,6 @@ pub fn Runs.add(edit self, task: Task) {
 }
 
 pub fn Runs.take_first(edit self) -> Task? {
-  hint.no_inline()
   edit run = try @runs.first()
   task = run.first
   run.first.id += 1

@@ -3,7 +3,6 @@
 // The wheel covers one short lap of time, and has a row for each microsecond with a bit for each
 // core. A timer that's due after the lap is only found when a later lap starts, so a long report
 // costs nothing however often it's interrupted.
-import hint
 import masks
 import ./micros { Micros }
 
@@ -107,7 +106,6 @@ inline fn Timers.run_one_block(edit self, rows_due: u64, on_due: fn(Size, Micros
 
 // Starts a lap at the next timer, or at `latest` if that's sooner. The last lap has to be over.
 simd fn Timers.start_lap(edit self, latest: Micros) {
-  hint.no_inline()
   var start: Micros = latest
   for number, edit soonest in @soonest {
     if soonest < @lap_start + lap_length or @blocks.size == 1 {

@@ -3,7 +3,6 @@
 
 pub module
 
-import hint
 import random
 import ./sources { Source }
 import ./micros { Micros }
@@ -75,7 +74,6 @@ pub Traffic is Iterator {
 
 // Returns false if there are no more arrivals.
 fn Traffic.make_batch(edit self) -> Bool {
-  hint.no_inline()
   var start = @until.micros()
   for source in @sources { start = min(start, source.next_time()) }
   if start == @until.micros() { return false }
