@@ -59,6 +59,7 @@ pub type Allocator {
   line: Line,
   donors: Donors,
 }
+  claim @cores.holdings.size == @services.size
 
 // All of the cores start idle, and background work wants as many as it can get.
 pub fn Allocator.new(core_count: Size, services: [Service]) -> Allocator fails InvalidSetup {
