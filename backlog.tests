@@ -7,13 +7,14 @@ test "tasks come up as they would from the fronts of separate queues" (
   queue_count: QueueCount,
   is_bulk: Bool,
 ) {
-  var backlog = Backlog.new(5, queue_count), queues = List.filled(queue_count, List<Task>())
+  var backlog = Backlog.new(5, queue_count, is_bulk)
+  var queues = List.filled(queue_count, List<Task>())
   var running = List<Task>()
   for id, step in steps + List.filled(steps.size, Step.start) {
     match step {
       :add(queue) => {
         task = Task { id, queue: 5 + queue % queue_count }
-        if is_bulk { backlog.add_in_bulk(task) } else { backlog.add(task) }
+        backlog.add(task)
         queues[task.queue - 5].push(task)
       }
       :start => {

@@ -35,7 +35,10 @@ pub fn Machine.new(core_count: Size, queue_counts: [Size]) -> Machine {
   var tenants = List<Tenant>(), queue_tenants = List<Size>()
   tenants.reserve(queue_counts.size + 1)
   for tenant, count in queue_counts + [1] {
-    tenants.push(Tenant { backlog: Backlog.new(queue_tenants.size, count) })
+    tenants.push(Tenant {
+      backlog: Backlog.new(queue_tenants.size, count, is_bulk: tenant == queue_counts.size),
+    })
+
     queue_tenants.grow_by(count, tenant)
   }
 
@@ -66,8 +69,6 @@ pub inline fn Machine.submit(edit self, now: Micros, queue: Size, work: Micros) 
     (@cores[core].is_busy, @cores[core].task) = (true, task)
     @counters[queue].taken += 1
     @timers.set(core, now + work)
-  } else if queue == @report_queue() {
-    @tenants[tenant].backlog.add_in_bulk(task)
   } else {
     @tenants[tenant].backlog.add(task)
   }
