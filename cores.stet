@@ -1,5 +1,5 @@
 // Keeps who owns each core, and which spare cores each service used recently. It has no policy.
-import ./chains { Chains }
+import ./chains { Chains, no_list }
 
 // A service is known by its position in the allocator's list of services.
 pub type Owner = idle | background | service(Size)
@@ -35,14 +35,53 @@ pub type Cores {
   claim every service, holding in @holdings {
     holding.count == @owners.count(owner => owner == :service(service))
   }
+  claim @holdings.sum(holding => holding.count) == @owners.size - @spare_count
+
+  // Each core is in its owner's list.
+  claim @spare.items == @owners.size and @spare.list_count() == 1
+  claim @used.items == @owners.size and @used.list_count() == 2 * @holdings.size
+  claim every core, owner in @owners {
+    list = @used.places[core].list
+    @used.can_remove(core)
+      and if owner is :service(service) {
+        list == 2 * service and @spare.places[core].list == no_list
+      } else {
+        (list == no_list or list % 2 == 1) and @spare.places[core].list == 0
+      }
+  }
+
+  // The idle cores are those from `oldest_idle` on.
+  claim @idle_count == 0 or @owners.get(@oldest_idle) == :idle
+  claim every core, owner in @owners {
+    if @idle_count > 0 and core != @oldest_idle and owner is not :service(_) {
+      (rank, first_rank) = (@spare.places[core].rank, @spare.places[@oldest_idle].rank)
+      if owner is :idle { rank > first_rank } else { rank < first_rank }
+    }
+  }
+  claim every method {
+    @owners.size == old @owners.size and @holdings.size == old @holdings.size
+  }
 
 fn owned_list(service: Size) -> Int { 2 * service }
 fn warm_list(service: Size) -> Int { 2 * service + 1 }
 
 // All of the cores start idle.
 pub fn Cores.new(cores: Size, services: Size) -> Cores {
+  claim result.owners.size == cores and every owner in result.owners { owner == :idle }
+  claim result.holdings.size == services and every holding in result.holdings { holding.count == 0 }
+
   var spare = Chains.new(cores, 1)
-  for core in 0..cores { spare.add(0, core) }
+  for core in 0..cores {
+    invariant spare.items == cores and spare.list_count() == 1
+    invariant every each in 0..cores {
+      spare.places[each].list == if each < core { 0 } else { no_list }
+    }
+
+    invariant every each in 1..core { spare.places[0].rank < spare.places[each].rank }
+
+    spare.add(0, core)
+  }
+
   Cores {
     owners: List.filled(cores, Owner.idle),
     holdings: List.filled_by(services, service => Holding { last_gain: service - services }),
@@ -67,20 +106,34 @@ pub inline fn Cores.count(self, owner: Owner) -> Int {
 // it gave up last, or else the oldest idle one, or else background work's oldest. An old core is
 // the least likely to be of use to the service that it's warm for.
 pub inline fn Cores.best_spare(self, service: Size) -> (Size, Bool) {
+  proved require service < @holdings.size and @spare_count > 0
+
+  claim @owners.get(result.0) is some(owner) and owner is not :service(_)
+
   (warmest, oldest) = (@used.newest(warm_list(service)), @spare.oldest(0))
   cold = if @idle_count > 0 { @oldest_idle } else { oldest }
   is_warm = warmest < @owners.size
   (if is_warm { warmest } else { cold }, is_warm)
 }
 
-// Returns the core that a service got last, if it has any.
-pub fn Cores.newest(self, service: Size) -> Size { @used.newest(owned_list(service)) }
+// Returns the core that a service got last.
+pub fn Cores.newest(self, service: Size) -> Size {
+  proved require service < @holdings.size and @holdings[service].count > 0
+
+  claim @owners.get(result) == :service(service)
+
+  @used.newest(owned_list(service))
+}
 
 // Gives a spare core to a service.
 pub inline fn Cores.lend(edit self, core: Size, service: Size) {
   require @owners[core] is not :service(_)
 
   claim @owners == (old @owners).with_item_at(core, :service(service))
+  claim @spare_count == old @spare_count - 1
+  claim every each, holding in @holdings {
+    holding.count == (old @holdings)[each].count + Int(each == service)
+  }
 
   @idle_count -= Int(@owners[core] is :idle)
   @spare_count -= 1
@@ -100,6 +153,10 @@ pub inline fn Cores.free(edit self, core: Size) {
   require @owners[core] is not :idle
 
   claim @owners == (old @owners).with_item_at(core, :idle)
+  claim @spare_count == old @spare_count + Int((old @owners)[core] is :service(_))
+  claim every each, holding in @holdings {
+    holding.count == (old @holdings)[each].count - Int((old @owners)[core] == :service(each))
+  }
 
   if @owners[core] is :service(service) {
     @clock += 1
@@ -119,10 +176,15 @@ pub inline fn Cores.free(edit self, core: Size) {
 
 // Gives the oldest idle core to background work, and returns it.
 pub inline fn Cores.lend_to_background(edit self) -> Size {
-  claim @owners == (old @owners).with_item_at(result, :background)
+  proved require @idle_count > 0
+
+  claim (old @owners).get(result) == :idle
+    and @owners == (old @owners).with_item_at(result, :background)
+  claim @idle_count == old @idle_count - 1
+    and @spare_count == old @spare_count
+    and @holdings == old @holdings
 
   core = @oldest_idle
-  if @owners[core] is not :idle { panic("some core is idle") }
   @owners[core] = :background
   @oldest_idle = @spare.after(core)
   @idle_count -= 1
