@@ -7,6 +7,8 @@
 import ./micros { Micros }
 import ./runs { Runs }
 
+part proofs/backlog
+
 // Ids are given out in order of arrival.
 pub data Task {
   id: Int = 0,
@@ -151,34 +153,4 @@ pub spec fn Backlog.gave(self, task: Task, before: Backlog) -> Bool {
   @has_queue(task.queue)
     and before.tasks_in(task.queue) == [task] + @tasks_in(task.queue)
     and @same_queues(before, except: task.queue)
-}
-
-spec fn slot(count: Int, size: Int) -> Int {
-  opaque
-
-  claim size <= 0 or 0 <= result < size
-
-  if size > 0 { count.floor_mod(size) } else { 0 }
-}
-
-proof fn slots_differ(a: Int, b: Int, size: Int) {
-  about slot(a, size), slot(b, size)
-
-  require 0 < b - a < size
-
-  claim slot(a, size) != slot(b, size)
-}
-
-proof fn mask_finds_slot(count: Int, size: Size) {
-  require size.is_power_of_two(), Int.min_value() <= count <= Int.max_value()
-  claim count & (size - 1) == slot(count, size)
-
-  unfold slot(count, size)
-  if count < 0 {
-    prove count & (size - 1) == size - 1 - ((-1 - count) & (size - 1)) by bits
-    prove (-1 - count) & (size - 1) == (-1 - count) % size
-    prove count.floor_mod(size) == size - 1 - (-1 - count) % size
-  } else {
-    prove count & (size - 1) == count % size
-  }
 }

@@ -1,5 +1,7 @@
 // This file is only here for its proofs, and the package's users can't import it.
+import ./congestion { Watch, has_lingering_item, is_rising }
 import ./corelend { Allocator, Counters }
+import ./dispatch { Dispatcher }
 
 // `look` takes a closure, so what's claimed of it is claimed of a call.
 pub fn count_grants(edit allocator: Allocator, counters: [Counters]) -> Int {
@@ -9,4 +11,69 @@ pub fn count_grants(edit allocator: Allocator, counters: [Counters]) -> Int {
   var count = 0
   allocator.look(counters, _ => { count += 1 })
   count
+}
+
+// The callback gets each congested service once, and no other.
+pub fn congested_services(edit watch: Watch, counters: [Counters]) -> List<Size> {
+  claim every service: Size {
+    result.has(service) == (old watch).finds_congested(service, counters)
+  }
+
+  claim is_rising(result)
+
+  var services = List<Size>()
+  watch.look(counters, service => {
+    invariant services == watch.reported
+
+    services.push(service)
+  })
+
+  services
+}
+
+// What can happen between two looks, to a queue or a core.
+pub type Step = submit(Size) | start(Size, Size) | finish(Size)
+
+// Goes from one look, which takes some cores away, to the next. Each request is the time that it
+// arrived, and the first look is at 0.
+pub fn lingers_at_next_look(
+  edit requests: Dispatcher<Int>,
+  queue: Size,
+  lost_cores: [Size],
+  steps: [Step],
+) -> Bool {
+  proved require queue < requests.queues.size and all_came_before_look(requests, queue)
+
+  // The counters show congestion just if a request from before the last look is still in the queue.
+  claim result == any arrived in requests.queues[queue] { arrived < 0 }
+
+  added_then = requests.counters[queue].added
+  for core in lost_cores {
+    invariant queue < requests.queues.size and all_came_before_look(requests, queue)
+    invariant requests.counters[queue].added == added_then
+
+    requests.interrupt(core)
+  }
+
+  for time, step in steps {
+    invariant queue < requests.queues.size and requests.counters[queue].added >= added_then
+    invariant every at in 0..requests.queues[queue].size {
+      (requests.queues[queue][at] < 0) == (requests.counters[queue].taken + at < added_then)
+    }
+
+    match step {
+      :submit(to) => requests.submit(to, time)
+      :start(core, from) => _ = requests.start(core, from)
+      :finish(core) => _ = requests.finish(core)
+    }
+  }
+
+  prove requests.queues[queue].size == 0
+    or (requests.queues[queue][0] < 0) == (requests.counters[queue].taken < added_then)
+  has_lingering_item(added_then, requests.counters[queue])
+}
+
+spec fn all_came_before_look(requests: Dispatcher<Int>, queue: Size) -> Bool {
+  (every arrived in requests.queues[queue] { arrived < 0 })
+    and every now in requests.running { now is not some(running) or running.request < 0 }
 }

@@ -1,0 +1,84 @@
+// How the rows of bits stand for the queues.
+part of congestion
+
+spec fn lingering_queues(added_then: [u64], counters: [Counters]) -> [Bool] {
+  opaque
+
+  claim result.size == counters.size
+  claim every queue, lingers in result {
+    lingers == (queue < added_then.size and counters[queue].taken < added_then[queue])
+  }
+
+  range_list(0, counters.size)
+    .map(queue => queue < added_then.size and counters[queue].taken < added_then[queue])
+}
+
+spec fn first_queue(row: u64) -> Int { Int(row >> row_size) * row_size }
+
+// Whether some rows are in order, and have a bit for just the lingering queues before `end`.
+spec fn lists_rows(rows: [u64], lingers: [Bool], end: Int) -> Bool {
+  (every row in rows {
+    u32.wrap(row) != 0 and first_queue(row) < end and every k in 0..row_size {
+      has_bit(row, k) == (lingers.get(first_queue(row) + k) == true)
+    }
+  })
+    and (every j in 0..rows.size {
+      every i in 0..j { first_queue(rows[i]) + row_size <= first_queue(rows[j]) }
+    })
+    and every queue, is_lingering in lingers {
+      if is_lingering and queue < end {
+        any row in rows { first_queue(row) <= queue < first_queue(row) + row_size }
+      }
+    }
+}
+
+proof fn one_more_row(rows: [u64], lingers: [Bool], number: Size, bits: u64, row: u64) {
+  spec first = number * row_size
+
+  require lists_rows(rows, lingers, end: first), first <= lingers.size
+  require every k in 0..64 {
+    has_bit(bits, k) == (k < row_size and lingers.get(first + k) == true)
+  }
+
+  require number < 1 << row_size, row == (u64(number) << row_size) | bits
+
+  claim lists_rows(
+    if bits != 0 { rows + [row] } else { rows },
+    lingers,
+    end: min(first + row_size, lingers.size),
+  )
+
+  prove bits < 1 << row_size
+  prove first_queue(row) == first and (u32.wrap(row) != 0) == (bits != 0)
+  prove every k in 0..row_size { has_bit(row, k) == has_bit(bits, k) } by bits
+  prove (bits != 0) == any k in 0..row_size { has_bit(bits, k) }
+}
+
+proof fn halves_join(low: u64, high: u64) {
+  require every k in half_row..64 { not has_bit(low, k) and not has_bit(high, k) }
+  claim high < 1 << half_row
+  claim every k in 0..64 {
+    has_bit(low | (high <<% half_row), k) == (has_bit(low, k) or has_bit(high, k - half_row))
+  } by bits
+}
+
+proof fn bit_joins(bits: u64, is_set: Bool) {
+  claim every k in 0..64 {
+    has_bit((bits <<% 1) | u64(Int(is_set)), k)
+      == if k == 0 { is_set } else { has_bit(bits, k - 1) }
+  } by bits
+}
+
+proof fn first_bit_of_row(row: u64) {
+  spec first = row.trailing_zeros()
+  spec rest = masks.clear_first_set_bit(row)
+
+  require u32.wrap(row) != 0
+
+  claim first < row_size and has_bit(row, first) and first_queue(rest) == first_queue(row) by bits
+  claim every k in 0..row_size {
+    has_bit(rest, k) == (has_bit(row, k) and k > first) and (k >= first or not has_bit(row, k))
+  } by bits
+
+  claim u32.wrap(rest) != 0 or every k in 0..row_size { not has_bit(rest, k) } by bits
+}
