@@ -1,3 +1,5 @@
+import random
+
 type Surplus = Int where -2 <= it <= 2
 
 test "a line is served by surplus, and then by last turn" (rounds: List<List<(Surplus, u8)>>) {
@@ -13,4 +15,18 @@ test "a line is served by surplus, and then by last turn" (rounds: List<List<(Su
     expected = askers.sorted_by(asker => (asker.surplus, asker.last_turn))
     expect line.services[..askers.size] == expected.map(asker => asker.service)
   }
+}
+
+test "so is a line that's long enough to be merged" (seed: Int) {
+  var rng = random.new(seed), turns = List.filled_by(short_line + rng.below(200), turn => turn)
+  rng.shuffle(edit turns)
+  askers = List.filled_by(turns.size, service => {
+    Asker { service, surplus: rng.below(3) - 1, last_turn: turns[service] }
+  })
+
+  var line = Line.new(askers.size)
+  for at, asker in askers { line.put(at, asker) }
+  line.sort(askers.size)
+  expected = askers.sorted_by(asker => (asker.surplus, asker.last_turn))
+  expect line.services[..askers.size] == expected.map(asker => asker.service)
 }
