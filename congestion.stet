@@ -66,12 +66,13 @@ pub inline fn Watch.look(edit self, counters: [Counters], on_congested: fn(Size)
   // One loop visits the bits of all the rows, since the end of a loop for each is hard to predict.
   row_count = find_rows(counters, edit @added_at_last_look, edit @rows)
   var at = 0, row = @rows[0], last_reported = -1
-  @reported = proof_only([])
+  spec rows = @rows[..row_count]
+  spec lingers = lingering_queues(old @added_at_last_look, counters)
   spec var from = 0
+  @reported = proof_only([])
+  proof cursor_starts(rows, row)
   while at < row_count {
-    spec lingers = lingering_queues(old @added_at_last_look, counters)
-
-    invariant 0 <= at <= row_count and 0 <= from <= counters.size
+    invariant is_cursor(rows, at, row, from) and 0 <= at <= row_count and 0 <= from <= counters.size
     invariant last_reported == if from == 0 { -1 } else { @services[from - 1] }
     invariant is_rising(@reported) and every service in @reported {
       service <= last_reported and (old self).finds_congested(service, counters)
@@ -82,25 +83,8 @@ pub inline fn Watch.look(edit self, counters: [Counters], on_congested: fn(Size)
       if lingers[queue] { @reported.has(@services[queue]) }
     }
 
-    invariant if at < row_count {
-      first_queue(row) == first_queue(@rows[at])
-        and u32.wrap(row) != 0
-        and from <= first_queue(row) + row_size
-        and every k in 0..row_size {
-          has_bit(row, k) == (has_bit(@rows[at], k) and first_queue(row) + k >= from)
-        }
-    }
-
-    invariant every i in 0..at {
-      every k in 0..row_size {
-        if has_bit(@rows[i], k) { first_queue(@rows[i]) + k < from }
-      }
-    }
-
-    proof first_bit_of_row(row)
+    proof cursor_moves(rows, lingers, at, row, from, next_row: @rows.get(at + 1) else 0)
     queue = Int(row >> row_size) * row_size + row.trailing_zeros()
-    prove queue >= from and lingers[queue]
-    prove every other in from..queue { not lingers[other] }
     service = @services[queue]
     (rest, next_row) = (masks.clear_first_set_bit(row), @rows[at + 1])
     is_done = u32.wrap(rest) == 0
@@ -114,6 +98,8 @@ pub inline fn Watch.look(edit self, counters: [Counters], on_congested: fn(Size)
     last_reported = service
     spec from = queue + 1
   }
+
+  proof cursor_ends(rows, lingers, row, from)
 }
 
 // Returns how many rows it found, and remembers the counters for the next look.

@@ -11,6 +11,8 @@ import ./cores { Cores }
 import ./donors { Donor, Donors }
 import ./fairness { Asker, Line }
 
+part proofs/corelend
+
 pub type Counters = congestion.Counters
 pub type Owner = cores.Owner
 
@@ -53,13 +55,33 @@ pub type Allocator {
   pub readonly services: List<Service>,
   terms: List<Terms>,
   cores: Cores,
-  watch: Watch,
+  internal readonly watch: Watch,
   background_demand: Size,
-  extras_bound: Int = 0,  // No service has more extra cores than this.
+  extras_bound: Int = 0,
   line: Line,
   donors: Donors,
+
+  // What the latest look has passed to its callback, in order. proved.stet shows that it's that.
+  pub readonly grants: ProofOnly<List<Grant>> = proof_only([]),
 }
-  claim @cores.holdings.size == @services.size
+  claim @cores.holdings.size == @terms.size == @donors.extras.size == @services.size
+  claim @services.sum(service => service.guarantee) <= @cores.owners.size
+  claim @watch.services == congestion.services_of_queues(@services.map(service => service.queues))
+  claim every number, service in @services {
+    Terms { guarantee, limit } = @terms[number]
+    guarantee == service.guarantee
+      and guarantee <= limit
+      and limit == (service.limit else @cores.owners.size)
+  }
+
+  // No service has more cores than its limit, or more extra ones than `extras_bound`.
+  claim every number, terms in @terms {
+    count = @cores.holdings[number].count
+    count <= terms.limit and count - terms.guarantee <= @extras_bound
+  }
+  claim every method {
+    @services == old @services and @cores.owners.size == old @cores.owners.size
+  }
 
 // All of the cores start idle, and background work wants as many as it can get.
 pub fn Allocator.new(core_count: Size, services: [Service]) -> Allocator fails InvalidSetup {
@@ -67,6 +89,13 @@ pub fn Allocator.new(core_count: Size, services: [Service]) -> Allocator fails I
   claim succeeds
     == (services.sum(service => service.guarantee) <= core_count
       and services.all(service => service.limit is not some(limit) or limit >= service.guarantee))
+
+  claim if succeeds {
+    result.services == services
+      and result.owners().size == core_count
+      and (every owner in result.owners() { owner == :idle })
+      and every added in result.watch.added_at_last_look { added == 0 }
+  }
 
   var unpromised = core_count
   for index, service in services {
@@ -112,6 +141,7 @@ pub inline fn Allocator.release(edit self, core: Size, owner: Owner) fails NotOw
   claim succeeds == (owner != :idle and (old self).owners().get(core) == owner)
   claim if succeeds { @owners() == (old self).owners().with_item_at(core, :idle) }
   claim if fails { identical(self, old self) }
+  claim identical(@watch, old @watch)
 
   is_owner = core < @owners().size and match owner {
     :service(service) => @owners()[core] is :service(holder) and holder == service
@@ -126,11 +156,33 @@ pub inline fn Allocator.release(edit self, core: Size, owner: Owner) fails NotOw
 // Takes one look, given the counters of every queue. It calls `on_grant` as soon as it has made
 // each grant, so that the first needn't wait for the last.
 pub fn Allocator.look(edit self, counters: [Counters], on_grant: fn(Grant)) {
+  spec before = old self
+
+  // The grants are exactly the changes of owner.
+  claim lists_changes(@grants, from: before.owners(), to: @owners())
+
+  // A congested service below its guarantee gets a core, before anyone receives an extra one.
+  claim every number in 0..@services.size {
+    if before.is_congested(number, counters) and before.surplus_of(number) < 0 {
+      any at, grant in @grants {
+        grant.to == :service(number) and every earlier in @grants[..at] {
+          earlier.to is :service(other) and before.surplus_of(other) < 0
+        }
+      }
+    }
+  }
+
+  // Only a congested service is lent a core, and only one that has extras loses one.
+  claim every grant in @grants {
+    (grant.to is not :service(asker) or before.is_congested(asker, counters))
+      and (grant.from is not :service(donor) or before.surplus_of(donor) > 0)
+  }
+
   // Only a congested service gains a core, and one that's below its guarantee always does.
-  tested claim every number, service in @services {
+  claim every number, service in @services {
     spec had = (old self).count(:service(number))
     spec has = @count(:service(number))
-    if (old @watch).finds_congested(number, counters) {
+    if before.is_congested(number, counters) {
       has <= had + 1 and (had >= service.guarantee or has == had + 1)
     } else {
       has <= had
@@ -138,55 +190,159 @@ pub fn Allocator.look(edit self, counters: [Counters], on_grant: fn(Grant)) {
   }
 
   // Nobody loses a guaranteed core.
-  tested claim every number, service in @services {
+  claim every number, service in @services {
     @count(:service(number)) >= min((old self).count(:service(number)), service.guarantee)
   }
 
-  // No core is left idle that background work could use.
-  tested claim @count(:idle) == 0 or @count(:background) >= @background_demand
+  // No core is left spare that a congested service could use.
+  claim every number, service in @services {
+    spec had = (old self).count(:service(number))
+    if before.is_congested(number, counters) and service.can_use(had + 1) {
+      @count(:service(number)) == had + 1 or @count(:idle) + @count(:background) == 0
+    }
+  }
 
-  @make_grants(@find_askers(counters), on_grant)
-}
+  // No core is left idle that background work could use, and it's given none that it can't.
+  claim @count(:idle) == 0 or @count(:background) >= @background_demand
+  claim @count(:background) <= max((old self).count(:background), @background_demand)
 
-// The second half of a look, given what `find_askers` has just returned.
-internal inline fn Allocator.make_grants(edit self, count: Size, on_grant: fn(Grant)) {
+  claim @background_demand == old @background_demand
+  claim congestion.remembers(@watch.added_at_last_look, counters)
+
+  count = @find_askers(counters)
+  spec line = @line.services[..count]
+  spec start = @cores
+  @grants = proof_only([])
   from_spare = min(count, @cores.spare_count)
-  if from_spare > 0 { @extras_bound = @cores.owners.size }
-  for service in @line.services[..from_spare] {
-    (core, is_warm) = @cores.best_spare(service)
-    from: Owner = if @cores.owners[core] is :idle { :idle } else { :background }
-    @cores.lend(core, service)
-    on_grant(Grant { core, from, to: :service(service), is_warm })
+  @lend_spare_cores(from_spare, on_grant)
+  if from_spare < count {
+    @move_extra_cores(from_spare, count, on_grant, proof_only(start))
   }
 
-  if from_spare < count { @move_extra_cores(from_spare, count, on_grant) }
+  spec to_services = @grants
+  spec served = line[..to_services.size]
+  prove @has_served(served, start)
+  prove every at, number in line {
+    if before.surplus_of(number) < 0 or @cores.spare_count > 0 { at < served.size }
+  }
 
-  for _ in 0..min(@cores.idle_count, @background_demand - @cores.count(:background)) {
-    on_grant(Grant { core: @cores.lend_to_background(), from: :idle, to: :background })
+  prove every number in 0..@services.size {
+    if before.is_congested(number, counters) and before.surplus_of(number) < 0 {
+      served.has(number)
+    }
+  }
+
+  @lend_idle_cores(on_grant, proof_only(start))
+  prove every at, number in served { @grants[at].to == :service(number) }
+  prove every at, number in served {
+    if before.surplus_of(number) < 0 {
+      every earlier in @grants[..at] {
+        earlier.to is :service(other) and before.surplus_of(other) < 0
+      }
+    }
   }
 }
 
-// The first half of a look. It puts the congested services that could use another core in `line`,
-// in the order that they're to be served, and returns how many there are. It leaves out those that
-// have no hope of one, so that an overloaded machine doesn't sort them all at every look.
-internal fn Allocator.find_askers(edit self, counters: [Counters]) -> Size {
+// Puts the congested services that could use another core in `line`, in the order that they're to
+// be served, and returns how many there are. It leaves out those that have no hope of one, so that
+// an overloaded machine doesn't sort them all at every look.
+fn Allocator.find_askers(edit self, counters: [Counters]) -> Size {
+  claim result <= @line.services.size and @is_fair_line(@line.services[..result], @cores)
+  claim every service in @line.services[..result] {
+    (old self).is_congested(service, counters) and @is_below_limit(service)
+  }
+
+  claim every service in 0..@services.size {
+    if (old self).is_congested(service, counters)
+        and @is_below_limit(service)
+        and @has_hope(service) {
+      @line.services[..result].has(service)
+    }
+  }
+
+  claim identical(self, Allocator { ..old self, watch: @watch, line: @line })
+  claim congestion.remembers(@watch.added_at_last_look, counters)
+
+  prove every service in 0..@services.size {
+    if @has_hope(service) and @is_below_limit(service) { @asks(service) }
+  } by {
+    someone_has_extras(self, service)
+  }
+
   has_spare_core = @cores.spare_count > 0
   var count = 0
   @watch.look(counters, service => {
+    invariant 0 <= count <= @line.askers.size
+    invariant @line.askers[..count]
+      == @watch.reported.filter(each => (old self).asks(each)).map(each => (old self).asker(each))
+
+    spec found = @line.askers[..count]
     (holding, terms) = (@cores.holdings[service], @terms[service])
     surplus = holding.count - terms.guarantee
     if has_spare_core or fairness.may_take(surplus, @extras_bound) {
       @line.put(count, Asker { service, surplus, last_turn: holding.last_gain })
       count += Int(holding.count < terms.limit)
     }
+
+    prove @line.askers[..count]
+      == if (old self).asks(service) { found + [(old self).asker(service)] } else { found }
   })
 
+  spec askers = @line.askers[..count]
+  prove every asker in askers {
+    @watch.reported.has(asker.service)
+      and (old self).asks(asker.service)
+      and asker == (old self).asker(asker.service)
+  }
+
+  prove every service in @watch.reported {
+    if (old self).asks(service) { askers.has((old self).asker(service)) }
+  }
+
+  prove askers.all_distinct(asker => asker.service)
   @line.sort(count)
+  prove @line.served.size == count and @line.served.all_distinct(asker => asker.service)
+  prove every asker in @line.served {
+    @watch.reported.has(asker.service)
+      and (old self).asks(asker.service)
+      and asker == (old self).asker(asker.service)
+  }
+
+  prove every service in @watch.reported {
+    if (old self).asks(service) { @line.served.has((old self).asker(service)) }
+  }
+
+  prove every service in 0..@services.size {
+    if (old self).is_congested(service, counters) { @watch.reported.has(service) }
+  }
+
+  prove every asker in @line.served { @line.services[..count].has(asker.service) }
+
   count
 }
 
-fn Service.can_use(self, core_count: Int) -> Bool {
-  if @limit is some(limit) { core_count <= limit } else { true }
+// Gives a spare core to each of the first `count` askers.
+inline fn Allocator.lend_spare_cores(edit self, count: Size, on_grant: fn(Grant)) {
+  spec line = (old @line).services[..count]
+
+  proved require count <= @line.services.size and count <= @cores.spare_count and @grants == []
+  proved require @is_fair_line(line, @cores) and every service in line { @is_below_limit(service) }
+
+  claim @has_served(line, old @cores) and @has_taken_none(line, old @cores)
+  claim @cores.spare_count == old @cores.spare_count - count
+  claim @is_same_look(old self)
+
+  if count > 0 { @extras_bound = @cores.owners.size }
+  for at, service in @line.services[..count] {
+    invariant @has_served(line[..at], old @cores) and @has_taken_none(line[..at], old @cores)
+    invariant @cores.spare_count == old @cores.spare_count - at
+    invariant @is_same_look(old self) and @is_sound()
+
+    (core, is_warm) = @cores.best_spare(service)
+    from: Owner = if @cores.owners[core] is :idle { :idle } else { :background }
+    @cores.lend(core, service)
+    announce(Grant { core, from, to: :service(service), is_warm }, on_grant, edit @grants)
+  }
 }
 
 // Serves the askers from `first` up to `end`, when no core is spare. Each gets the newest core of
@@ -194,7 +350,24 @@ fn Service.can_use(self, core_count: Int) -> Bool {
 //
 // The donors are ranked just once. An asker that's served ends up at most one core ahead of those
 // after it, so none of them could take a core from it.
-fn Allocator.move_extra_cores(edit self, first: Size, end: Size, on_grant: fn(Grant)) {
+fn Allocator.move_extra_cores(
+  edit self,
+  first: Size,
+  end: Size,
+  on_grant: fn(Grant),
+  start: ProofOnly<Cores>,
+) {
+  spec line = (old @line).services[..end]
+
+  proved require first < end <= @line.services.size and @cores.spare_count == 0
+  proved require @is_fair_line(line, start)
+  proved require @has_served(line[..first], start) and @has_taken_none(line[..first], start)
+  proved require every service in line[first..] { @is_below_limit(service) }
+
+  claim first <= @grants.size <= end and @has_served(line[..@grants.size], start)
+  claim every service in line[@grants.size..] { @surplus_in(start, service) >= 0 }
+  claim @cores.spare_count == 0 and @is_same_look(old self)
+
   least_extras = max(@surplus(@line.services[first]) + 2, 1)
   @donors.rank(least_extras, service => {
     holding = @cores.holdings[service]
@@ -203,19 +376,100 @@ fn Allocator.move_extra_cores(edit self, first: Size, end: Size, on_grant: fn(Gr
 
   @extras_bound = max(@donors.richest()?.extras else 0, least_extras - 1)
   for index in first..end {
+    invariant @has_served(line[..index], start)
+    invariant @cores.spare_count == 0 and @is_same_look(old self) and @is_sound()
+    invariant every service in 0..@services.size {
+      @is_ranked_right(service, line[..index], start, least_extras)
+    }
+
     // If there's no core for this one, there's none for those after it, which have no fewer extras.
     asker = @line.services[index]
+    proof someone_has_extras(self, asker)
     donor = @donors.richest() else return
     if not fairness.may_take(@surplus(asker), donor.extras) { return }
 
+    prove @surplus_of(asker) == @surplus_in(start, asker)
+    prove not line[..index].has(donor.service) and not line[..index].has(asker)
+    prove @surplus_of(donor.service) == donor.extras and asker != donor.service
     core = @cores.newest(donor.service)
+    prove start.owners[core] == :service(donor.service)
     @cores.free(core)
     @cores.lend(core, asker)
     @donors.charge_richest(@cores.holdings[donor.service].last_change)
-    on_grant(Grant { core, from: :service(donor.service), to: :service(asker) })
+    announce(
+      Grant { core, from: :service(donor.service), to: :service(asker) },
+      on_grant,
+      edit @grants,
+    )
+    prove every service in 0..@services.size {
+      line[..index + 1].has(service) == (service == asker or line[..index].has(service))
+    }
   }
+}
+
+// Gives background work as many of the idle cores as it can use.
+inline fn Allocator.lend_idle_cores(edit self, on_grant: fn(Grant), start: ProofOnly<Cores>) {
+  proved require lists_changes(@grants, from: start.owners, to: @cores.owners)
+  proved require every grant in @grants { grant.to is :service(_) }
+
+  claim @has_lent_idle_cores(old self, start)
+  claim @cores.idle_count
+    == old @cores.idle_count
+      - max(min(old @cores.idle_count, @background_demand - (old @cores).count(:background)), 0)
+
+  for lent in 0..min(@cores.idle_count, @background_demand - @cores.count(:background)) {
+    invariant @has_lent_idle_cores(old self, start) and @is_sound()
+    invariant @cores.idle_count == old @cores.idle_count - lent
+
+    announce(
+      Grant { core: @cores.lend_to_background(), from: :idle, to: :background },
+      on_grant,
+      edit @grants,
+    )
+  }
+}
+
+inline fn announce(grant: Grant, on_grant: fn(Grant), edit grants: ProofOnly<List<Grant>>) {
+  on_grant(grant)
+  grants = proof_only(grants + [grant])
 }
 
 fn Allocator.surplus(self, service: Size) -> Int {
   @cores.holdings[service].count - @terms[service].guarantee
+}
+
+fn Service.can_use(self, core_count: Int) -> Bool {
+  if @limit is some(limit) { core_count <= limit } else { true }
+}
+
+// The claims above are written in these terms.
+
+// Whether a look at these counters would find an item lingering in one of a service's queues.
+pub spec fn Allocator.is_congested(self, service: Int, counters: [Counters]) -> Bool {
+  @watch.finds_congested(service, counters)
+}
+
+// A service's cores, less its guarantee.
+pub spec fn Allocator.surplus_of(self, service: Int) -> Int { @surplus_in(@cores, service) }
+
+spec fn Allocator.surplus_in(self, cores: Cores, service: Int) -> Int {
+  (cores.holdings.get(service)?.count else 0) - (@services.get(service)?.guarantee else 0)
+}
+
+// Whether there's one grant for each core whose owner has changed, and there are no others.
+pub spec fn lists_changes(grants: [Grant], from: [Owner], to: [Owner]) -> Bool {
+  from.size == to.size
+    and (every grant in grants {
+      grant.core < to.size
+        and from[grant.core] == grant.from
+        and to[grant.core] == grant.to
+        and grant.from != grant.to
+        and grant.to != :idle
+    })
+    and (every core in 0..to.size {
+      from[core] == to[core] or any grant in grants { grant.core == core }
+    })
+    and every j in 0..grants.size {
+      every i in 0..j { grants[i].core != grants[j].core }
+    }
 }

@@ -9,46 +9,170 @@ pub data Donor {
 
 // The first `count` donors are a binary heap, with the richest at the top. It has room for every
 // service from the start, so that a look never allocates.
-pub type Donors { heap: List<Donor>, count: Size = 0 }
+pub type Donors {
+  heap: List<Donor>,
+  count: Size = 0,
+  pub readonly extras: ProofOnly<List<Int?>>,  // Each service's, or none if it isn't ranked.
+}
+  claim @count <= @heap.size == @extras.size
+  claim is_heap(@heap[..@count], from: 0)
+
+  // The heap has each ranked service once.
+  claim every donor in @heap[..@count] {
+    donor.service < @extras.size and @extras[donor.service] == donor.extras
+  }
+  claim every service, extras in @extras {
+    @heap[..@count].count(donor => donor.service == service) == Int(extras is not none)
+  }
+  claim every method { @extras.size == old @extras.size }
+
+const no_extras: Int? = none
 
 pub fn Donors.new(service_count: Size) -> Donors {
-  Donors { heap: List.filled(service_count, Donor {}) }
+  claim result.extras.size == service_count
+
+  Donors {
+    heap: List.filled(service_count, Donor {}),
+    extras: proof_only(range_list(0, service_count).map(_ => no_extras)),
+  }
 }
 
 // Starts afresh, with the services that have at least `least_extras`.
 pub fn Donors.rank(edit self, least_extras: Int, donor_at: fn(Size) -> Donor) {
+  proved require every service in 0..@extras.size { donor_at(service).service == service }
+
+  claim every service, extras in @extras { extras == donor_at(service).extras_if(least_extras) }
+
   var count = 0
   for service in 0..@heap.size {
+    invariant @heap.size == @extras.size == old @heap.size and 0 <= count <= service
+    invariant every each in 0..service { @extras[each] == donor_at(each).extras_if(least_extras) }
+    invariant every donor in @heap[..count] {
+      donor.service < service and @extras[donor.service] == donor.extras
+    }
+
+    invariant every each in 0..service {
+      @heap[..count].count(donor => donor.service == each) == Int(@extras[each] is not none)
+    }
+
+    spec found = @heap[..count]
     donor = donor_at(service)
     @heap[count] = donor
     count += Int(donor.extras >= least_extras)
+    @extras = proof_only(@extras.with_item_at(service, donor.extras_if(least_extras)))
+    prove @heap[..count] == if donor.extras >= least_extras { found + [donor] } else { found }
   }
 
   @count = count
-  for at in reverse 0..count / 2 { @sink(at, @heap[at]) }
+  spec unordered = @heap[..count]
+  make_heap(edit @heap[..count])
+  prove every each in 0..@extras.size {
+    @heap[..count].count(donor => donor.service == each)
+      == unordered.count(donor => donor.service == each)
+  } by {
+    same_entries(@heap[..count], unordered, each)
+  }
 }
 
 // Of the services with the most extra cores, returns the one that has had that many for longest.
 pub fn Donors.richest(self) -> Donor? {
+  claim result?.service == @top()
+  claim if result is some(donor) {
+    donor.service < @extras.size and @extras[donor.service] == donor.extras
+  }
+
+  claim every extras in @extras {
+    if extras is some(count) { result is some(donor) and count <= donor.extras }
+  }
+
+  proof top_is_richest(@heap[..@count])
   if @count > 0 { @heap[0] } else { none }
 }
 
 // Call this when the richest has just lost a core.
 pub fn Donors.charge_richest(edit self, now: Int) {
-  @sink(0, Donor { ..@heap[0], extras: @heap[0].extras - 1, since: now })
+  proved require @top() is not none
+
+  claim every service, extras in @extras {
+    was = (old @extras)[service]
+    if service == (old self).top() {
+      was is some(had) and extras is some(has) and has == had - 1
+    } else {
+      extras == was
+    }
+  }
+
+  poorer = Donor { ..@heap[0], extras: @heap[0].extras - 1, since: now }
+  spec ranked = @heap[..@count].with_item_at(0, poorer)
+  @extras = proof_only(@extras.with_item_at(poorer.service, poorer.extras))
+  prove every at in 1..@count { ranked[at].service != poorer.service }
+  sink(edit @heap[..@count], 0, poorer)
+  prove is_permutation(@heap[..@count], ranked)
 }
 
-fn Donors.sink(edit self, from: Size, donor: Donor) {
+fn make_heap(edit donors: [Donor]) {
+  claim is_heap(donors, from: 0) and is_permutation(donors, old donors)
+
+  for at in reverse 0..donors.size / 2 {
+    invariant is_heap(donors, from: at) and is_permutation(donors, old donors)
+
+    sink(edit donors, at, donors[at])
+  }
+}
+
+// Replaces the donor at `from`, and moves the new one down to where it belongs.
+fn sink(edit heap: [Donor], from: Size, donor: Donor) {
+  proved require from < heap.size and is_heap(heap, from: from + 1)
+
+  claim is_heap(heap, from) and is_permutation(heap, (old heap).with_item_at(from, donor))
+
   var at = from
-  while 2 * at + 1 < @count {
+  while 2 * at + 1 < heap.size {
+    invariant from <= at < heap.size and (at == from or (at - 1) / 2 >= from)
+    invariant is_permutation(heap.with_item_at(at, donor), (old heap).with_item_at(from, donor))
+    invariant if at == from {
+      is_heap(heap, from: from + 1)
+    } else {
+      is_heap(heap, from) and heap[at].extras >= donor.extras
+    }
+
     left = 2 * at + 1
-    child = left + Int(left + 1 < @count and is_richer(@heap[left + 1], @heap[left]))
-    if not is_richer(@heap[child], donor) { break }
-    @heap[at] = @heap[child]
+    child = left + Int(left + 1 < heap.size and is_richer(heap[left + 1], heap[left]))
+    if not is_richer(heap[child], donor) { break }
+    heap[at] = heap[child]
     at = child
   }
 
-  @heap[at] = donor
+  heap[at] = donor
 }
 
 fn is_richer(a: Donor, b: Donor) -> Bool { (b.extras, a.since) < (a.extras, b.since) }
+
+// The claims above are written in these terms.
+
+// The service that `richest` returns.
+pub spec fn Donors.top(self) -> Size? {
+  if @count > 0 { @heap[0].service } else { none }
+}
+
+pub spec fn Donor.extras_if(self, least: Int) -> Int? {
+  if @extras >= least { @extras } else { none }
+}
+
+// Whether no donor at `from` or after it has fewer extras than its children.
+spec fn is_heap(heap: [Donor], from: Int) -> Bool {
+  every child in 1..heap.size {
+    parent = (child - 1) / 2
+    parent < from or heap[child].extras <= heap[parent].extras
+  }
+}
+
+proof fn top_is_richest(heap: [Donor]) {
+  require is_heap(heap, from: 0)
+  claim every at in 0..heap.size { heap[at].extras <= heap[0].extras }
+}
+
+proof fn same_entries(a: [Donor], b: [Donor], service: Int) {
+  require is_permutation(a, b)
+  claim a.count(donor => donor.service == service) == b.count(donor => donor.service == service)
+}

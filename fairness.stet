@@ -92,6 +92,7 @@ fn Line.sort_many(edit self, count: Size) {
 }
 
 // The library's only sort that never allocates has no claim that it puts anything in order.
+// allow(deep-input): Each call halves the line.
 fn merge_sort(edit askers: [Asker], edit scratch: [Asker]) {
   proved require askers.size > 0
 

@@ -1,6 +1,6 @@
 // This file is only here for its proofs, and the package's users can't import it.
 import ./congestion { Watch, has_lingering_item, is_rising }
-import ./corelend { Allocator, Counters }
+import ./corelend { Allocator, Counters, Grant }
 import ./dispatch { Dispatcher }
 
 // `look` takes a closure, so what's claimed of it is claimed of a call.
@@ -11,6 +11,20 @@ pub fn count_grants(edit allocator: Allocator, counters: [Counters]) -> Int {
   var count = 0
   allocator.look(counters, _ => { count += 1 })
   count
+}
+
+// The callback gets just the `grants` that the claims on `look` are about, in the same order.
+pub fn grants_of_look(edit allocator: Allocator, counters: [Counters]) -> List<Grant> {
+  claim result == allocator.grants
+
+  var grants = List<Grant>()
+  allocator.look(counters, grant => {
+    invariant grants == allocator.grants
+
+    grants.push(grant)
+  })
+
+  grants
 }
 
 // The callback gets each congested service once, and no other.

@@ -36,6 +36,7 @@ pub type Server {
   setup: Setup,
   machine: Machine,
   next_look: Int = 0,
+  grants: List<Grant> = [],  // The latest look's.
 }
 
 pub fn Server.new(setup: Setup) -> Server fails InvalidSetup {
@@ -98,12 +99,13 @@ inline fn Server.release_idle_cores(edit self) {
 inline fn Server.look(edit self, now: Micros) {
   @allocator.set_background_demand(@machine.unfinished_reports())
 
-  // Carrying out a grant changes the counters, so the look is taken in its two halves.
-  asker_count = @allocator.find_askers(@machine.counters[..@report_queue()])
-  @allocator.make_grants(asker_count, grant => {
+  // Carrying out a grant changes the counters, so that waits until the look is over.
+  @grants.clear()
+  @allocator.look(@machine.counters[..@report_queue()], grant => @grants.push(grant))
+  for grant in @grants {
     tenant = @setup.tenant(grant.to)
     @machine.switch(now, grant.core, tenant, grant.is_warm, @setup.cost_of(grant))
-  })
+  }
 }
 
 inline fn Setup.cost_of(self, grant: Grant) -> Int {

@@ -17,6 +17,8 @@ spec fn first_queue(row: u64) -> Int { Int(row >> row_size) * row_size }
 
 // Whether some rows are in order, and have a bit for just the lingering queues before `end`.
 spec fn lists_rows(rows: [u64], lingers: [Bool], end: Int) -> Bool {
+  opaque
+
   (every row in rows {
     u32.wrap(row) != 0 and first_queue(row) < end and every k in 0..row_size {
       has_bit(row, k) == (lingers.get(first_queue(row) + k) == true)
@@ -81,4 +83,71 @@ proof fn first_bit_of_row(row: u64) {
   } by bits
 
   claim u32.wrap(rest) != 0 or every k in 0..row_size { not has_bit(rest, k) } by bits
+}
+
+// Whether `row` is what's left of the row at `at`, once the queues before `from` have been visited.
+spec fn is_cursor(rows: [u64], at: Int, row: u64, from: Int) -> Bool {
+  opaque
+
+  0 <= at <= rows.size
+    and (at == rows.size
+      or (first_queue(row) == first_queue(rows[at])
+        and u32.wrap(row) != 0
+        and every k in 0..row_size {
+          has_bit(row, k) == (has_bit(rows[at], k) and first_queue(row) + k >= from)
+        }))
+    and every i in 0..at {
+      every k in 0..row_size {
+        if has_bit(rows[i], k) { first_queue(rows[i]) + k < from }
+      }
+    }
+}
+
+proof fn cursor_starts(rows: [u64], row: u64) {
+  require rows.size == 0 or (row == rows[0] and u32.wrap(row) != 0)
+  claim is_cursor(rows, at: 0, row, from: 0)
+}
+
+proof fn cursor_moves(rows: [u64], lingers: [Bool], at: Int, row: u64, from: Int, next_row: u64) {
+  spec queue = first_queue(row) + row.trailing_zeros()
+  spec rest = masks.clear_first_set_bit(row)
+
+  require lists_rows(rows, lingers, end: lingers.size), is_cursor(rows, at, row, from)
+  require 0 <= at < rows.size, 0 <= from, at + 1 == rows.size or next_row == rows[at + 1]
+
+  claim from <= queue < lingers.size and lingers[queue]
+  claim every other in from..queue { not lingers[other] }
+  claim if u32.wrap(rest) == 0 {
+    is_cursor(rows, at + 1, next_row, from: queue + 1)
+  } else {
+    is_cursor(rows, at, rest, from: queue + 1)
+  }
+
+  unfold is_cursor(rows, at, row, from)
+  unfold lists_rows(rows, lingers, end: lingers.size)
+  first_bit_of_row(row)
+  prove from <= queue < lingers.size and lingers[queue]
+  prove every other in from..queue { not lingers[other] } by {
+    found = row_of(rows, other)
+    prove if lingers[other] {
+      found is some(i) and has_bit(rows[i], other - first_queue(rows[i]))
+    }
+  }
+}
+
+proof fn cursor_ends(rows: [u64], lingers: [Bool], row: u64, from: Int) {
+  require lists_rows(rows, lingers, end: lingers.size),
+    is_cursor(rows, rows.size, row, from),
+    0 <= from
+  claim every queue in from..lingers.size { not lingers[queue] } by {
+    unfold is_cursor(rows, rows.size, row, from)
+    unfold lists_rows(rows, lingers, end: lingers.size)
+    prove if lingers[queue] {
+      row_of(rows, queue) is some(i) and has_bit(rows[i], queue - first_queue(rows[i]))
+    }
+  }
+}
+
+spec fn row_of(rows: [u64], queue: Int) -> Int? {
+  rows.find_where(row => first_queue(row) <= queue < first_queue(row) + row_size)
 }

@@ -1,0 +1,133 @@
+// What's true partway through a look. In each of these, `start` is the cores as the look found
+// them.
+part of corelend
+
+spec fn Allocator.is_below_limit(self, service: Int) -> Bool {
+  0 <= service < @terms.size == @cores.holdings.size
+    and @cores.holdings[service].count < @terms[service].limit
+}
+
+// Whether there's any core that a service may be given.
+spec fn Allocator.has_hope(self, service: Int) -> Bool {
+  @cores.spare_count > 0 or @surplus_of(service) < 0 or any donor in 0..@services.size {
+    @surplus_of(donor) > 0 and @surplus_of(donor) >= @surplus_of(service) + 2
+  }
+}
+
+// Whether `find_askers` keeps a service that's congested.
+spec fn Allocator.asks(self, service: Int) -> Bool {
+  @is_below_limit(service)
+    and (@cores.spare_count > 0
+      or (@extras_bound > 0 and @extras_bound >= @surplus_of(service) + 2))
+}
+
+spec fn Allocator.asker(self, service: Size) -> Asker {
+  surplus = @surplus_of(service).clamp(Int.min_value(), Int.max_value())
+  Asker { service, surplus, last_turn: @cores.holdings.get(service)?.last_gain else 0 }
+}
+
+// Whether no service is in a line twice, or is behind one with a larger surplus.
+spec fn Allocator.is_fair_line(self, line: [Size], start: Cores) -> Bool {
+  (every service in line { service < @services.size }) and every j in 0..line.size {
+    every i in 0..j {
+      line[i] != line[j] and @surplus_in(start, line[i]) <= @surplus_in(start, line[j])
+    }
+  }
+}
+
+// Whether the grants so far have given just these services a core each, and have only taken extras.
+spec fn Allocator.has_served(self, served: [Size], start: Cores) -> Bool {
+  lists_changes(@grants, from: start.owners, to: @cores.owners)
+    and @grants.size == served.size
+    and (every at, grant in @grants { grant.to == :service(served[at]) })
+    and (every grant in @grants {
+      grant.from is not :service(donor) or @surplus_in(start, donor) > 0
+    })
+    and start.holdings.size == @services.size
+    and @cores.spare_count - @cores.idle_count <= start.spare_count - start.idle_count
+    and every service in 0..@services.size {
+      (had, has) = (@surplus_in(start, service), @surplus_of(service))
+      if served.has(service) { has == had + 1 } else { min(had, 0) <= has <= had }
+    }
+}
+
+spec fn Allocator.has_taken_none(self, served: [Size], start: Cores) -> Bool {
+  every service in 0..@services.size {
+    served.has(service) or @surplus_of(service) == @surplus_in(start, service)
+  }
+}
+
+// What the donors' ranking says of a service, given that it isn't told of the askers' gains.
+spec fn Allocator.is_ranked_right(
+  self,
+  service: Size,
+  served: [Size],
+  start: Cores,
+  least_extras: Int,
+) -> Bool {
+  (had, has) = (@surplus_in(start, service), @surplus_of(service))
+  if @donors.extras.get(service) is some(some(extras)) {
+    extras <= @extras_bound
+      and (extras == has or (served.has(service) and extras < has))
+      // One that has lost a core is still no more than one behind the richest.
+      and (has >= had
+        or every other in @donors.extras { other is not some(more) or more <= has + 1 })
+  } else {
+    has >= had and (served.has(service) or has < least_extras)
+  }
+}
+
+spec fn Allocator.has_lent_idle_cores(self, before: Allocator, start: Cores) -> Bool {
+  lists_changes(@grants, from: start.owners, to: @cores.owners)
+    and before.grants.is_prefix_of(@grants)
+    and (every grant in @grants[before.grants.size..] {
+      grant.from == :idle and grant.to == :background
+    })
+    and @cores.holdings == before.cores.holdings
+    and @cores.spare_count == before.cores.spare_count
+    and @is_same_look(before)
+}
+
+spec fn Allocator.is_same_look(self, before: Allocator) -> Bool {
+  identical(@line, before.line)
+    and identical(@watch, before.watch)
+    and @terms == before.terms
+    and @services == before.services
+    and @background_demand == before.background_demand
+    and @cores.owners.size == before.cores.owners.size
+}
+
+spec fn Allocator.is_sound(self) -> Bool {
+  @cores.holdings.size == @terms.size == @donors.extras.size and every number, terms in @terms {
+    count = @cores.holdings[number].count
+    count <= terms.limit and count - terms.guarantee <= @extras_bound
+  }
+}
+
+// The guarantees fit the cores, so if one isn't met and no core is spare, a service has extras.
+proof fn someone_has_extras(allocator: Allocator, service: Size) {
+  claim if allocator.cores.spare_count == 0
+      and service < allocator.services.size
+      and allocator.surplus_of(service) < 0 {
+    any other in 0..allocator.services.size { allocator.surplus_of(other) > 0 }
+  }
+
+  if service < allocator.services.size
+      and every other in 0..allocator.services.size { allocator.surplus_of(other) <= 0 } {
+    prove every other, each in allocator.services {
+      allocator.surplus_of(other) == allocator.cores.holdings[other].count - each.guarantee
+    }
+
+    shortfall_adds_up(allocator.services, allocator.cores.holdings, service)
+  }
+}
+
+proof fn shortfall_adds_up(services: [Service], holdings: [cores.Holding], short: Int) {
+  require services.size == holdings.size
+  require every at, service in services { holdings[at].count <= service.guarantee }
+  claim holdings.sum(holding => holding.count)
+      + Int(0 <= short < services.size and holdings[short].count < services[short].guarantee)
+    <= services.sum(service => service.guarantee)
+
+  if services.size > 0 { shortfall_adds_up(services[1..], holdings[1..], short - 1) }
+}
