@@ -28,7 +28,15 @@ pub type Backlog {
   is_bulk: Bool,
   bulk: Runs = Runs.new(),  // These come after the ring's.
   in_ring: ProofOnly<List<Task>> = proof_only([]),
+  queues: ProofOnly<List<List<Task>>>,
 } where ring.size.is_power_of_two()
+  // Each queue is what has been put back, and then its share of the rest.
+  claim @queues.size == @put_back.size
+  claim every at, tasks in @queues {
+    tasks
+      == @put_back[at].reversed()
+        + (@in_ring + @bulk.tasks()).filter(task => task.queue == @first_queue + at)
+  }
   claim @in_ring.size == @added - @taken <= @ring.size
   claim every at, task in @in_ring { @ring[slot(@taken + at, @ring.size)] == task }
   claim @is_bulk or @bulk.count == 0
@@ -53,7 +61,7 @@ pub fn Backlog.new(first_queue: Size, queue_count: Size, is_bulk: Bool) -> Backl
   claim every queue: Int { result.tasks_in(queue) == [] }
 
   put_back = List.filled(queue_count, List<Task>())
-  Backlog { ring: [Task {}], first_queue, put_back, is_bulk }
+  Backlog { ring: [Task {}], first_queue, put_back, is_bulk, queues: proof_only(put_back) }
 }
 
 pub fn Backlog.count(self) -> Int { @added - @taken + @put_back_count + @bulk.count }
@@ -65,12 +73,18 @@ pub inline fn Backlog.add(edit self, task: Task) {
   claim @tasks_in(task.queue) == (old self).tasks_in(task.queue) + [task]
   claim @same_queues(old self, except: task.queue)
 
-  if @is_bulk { return @bulk.add(task) }
-  if @added - @taken == @ring.size { @grow() }
-  proof mask_finds_slot(@added, @ring.size)
-  @ring[@added & (@ring.size - 1)] = task
-  @added += 1
-  @in_ring = proof_only(@in_ring + [task])
+  if @is_bulk {
+    @bulk.add(task)
+  } else {
+    if @added - @taken == @ring.size { @grow() }
+    proof mask_finds_slot(@added, @ring.size)
+    @ring[@added & (@ring.size - 1)] = task
+    @added += 1
+    @in_ring = proof_only(@in_ring + [task])
+  }
+
+  spec at = task.queue - @first_queue
+  @queues = proof_only(@queues.with_item_at(at, @queues[at] + [task]))
 }
 
 // A task's place is its count modulo the ring's size, which is right in one half or the other.
@@ -97,6 +111,9 @@ pub inline fn Backlog.put_in_front(edit self, task: Task) {
     @put_back[task.queue - @first_queue].push(task)
     @put_back_count += 1
   }
+
+  spec at = task.queue - @first_queue
+  @queues = proof_only(@queues.with_item_at(at, [task] + @queues[at]))
 }
 
 pub inline fn Backlog.take_next(edit self) -> Task? {
@@ -107,7 +124,10 @@ pub inline fn Backlog.take_next(edit self) -> Task? {
 
   if @put_back_count > 0 { return @take_put_back() }
   if @taken == @added {
-    return if @bulk.count > 0 { @bulk.take_first() } else { none }
+    if @bulk.count == 0 { return none }
+    first = try @bulk.take_first()
+    @queues = proof_only(without_front(@queues, first.queue - @first_queue))
+    return first
   }
 
   proof mask_finds_slot(@taken, @ring.size)
@@ -115,6 +135,7 @@ pub inline fn Backlog.take_next(edit self) -> Task? {
   prove @in_ring + @bulk.tasks() == [task] + (@in_ring[1..] + @bulk.tasks())
   @taken += 1
   @in_ring = proof_only(@in_ring[1..])
+  @queues = proof_only(without_front(@queues, task.queue - @first_queue))
   task
 }
 
@@ -126,6 +147,7 @@ fn Backlog.take_put_back(edit self) -> Task? {
   queue = try @put_back.find_min_by(stack => (stack.is_empty(), stack.last()?.id else 0))
   task = try @put_back[queue].pop()
   @put_back_count -= 1
+  @queues = proof_only(without_front(@queues, queue))
   task
 }
 
@@ -137,11 +159,7 @@ pub spec fn Backlog.has_queue(self, queue: Int) -> Bool {
 
 // One queue's tasks, from front to back.
 pub spec fn Backlog.tasks_in(self, queue: Int) -> [Task] {
-  opaque
-
-  if not @has_queue(queue) { return [] }
-  @put_back[queue - @first_queue].reversed()
-    + (@in_ring + @bulk.tasks()).filter(task => task.queue == queue)
+  if 0 <= queue - @first_queue < @queues.size { @queues[queue - @first_queue] } else { [] }
 }
 
 pub spec fn Backlog.same_queues(self, other: Backlog, except: Int) -> Bool {

@@ -142,6 +142,9 @@ pub inline fn Allocator.release(edit self, core: Size, owner: Owner) fails NotOw
   claim if succeeds { @owners() == (old self).owners().with_item_at(core, :idle) }
   claim if fails { identical(self, old self) }
   claim identical(@watch, old @watch)
+  claim every service in 0..@services.size {
+    @surplus_of(service) <= (old self).surplus_of(service)
+  }
 
   is_owner = core < @owners().size and match owner {
     :service(service) => @owners()[core] is :service(holder) and holder == service

@@ -3,10 +3,12 @@
 
 pub module
 
+import ./chains { no_list }
 import ./corelend { Allocator, Grant, InvalidSetup, Owner, Service }
 import ./ledger
 import ./machine { Machine }
 import ./micros { Micros }
+import ./timers { Timers }
 
 pub type Tally = ledger.Tally
 pub type Finished = machine.Finished
@@ -34,16 +36,21 @@ pub type Server {
   pub readonly now: Duration = 0s,
   pub readonly allocator: Allocator,
   setup: Setup,
-  machine: Machine,
+  internal readonly machine: Machine,
+  clock: Timers,
   next_look: Int = 0,
   grants: List<Grant> = [],  // The latest look's.
 }
+  claim @clock.now == @now.micros() <= @next_look
+  claim @machine.is_timed_by(@clock) and @is_in_step()
+  claim every method { @machine.follows(old @machine) }
 
 pub fn Server.new(setup: Setup) -> Server fails InvalidSetup {
   queue_counts = setup.services.map(service => service.queues)
   Server {
     allocator: Allocator.new(setup.cores, setup.services),
     machine: Machine.new(setup.cores, queue_counts),
+    clock: Timers.new(setup.cores),
     setup,
   }
 }
@@ -55,12 +62,16 @@ fn Server.report_queue(self) -> Int { @machine.report_queue() }
 pub inline fn Server.submit(edit self, queue: Size, work: Span) -> ignorable Int {
   require queue < @report_queue()
 
-  @machine.submit(@now.micros(), queue, work.micros())
+  claim @has_submitted(result, work, old self)
+
+  @machine.submit(edit @clock, @now.micros(), queue, work.micros())
 }
 
 // Adds a report to the background work. It runs on one core at a time. Returns its id.
 pub fn Server.submit_report(edit self, work: Span) -> ignorable Int {
-  @machine.submit(@now.micros(), @report_queue(), work.micros())
+  claim @has_submitted(result, work, old self)
+
+  @machine.submit(edit @clock, @now.micros(), @report_queue(), work.micros())
 }
 
 // Runs the cores and takes the looks, up to and including `time`.
@@ -72,39 +83,121 @@ pub fn Server.run_until(edit self, time: Duration) {
 pub simd fn Server.observe_until(edit self, time: Duration, on_finish: fn(Finished)) {
   require time >= @now
 
+  claim @now == time and @machine.records.size == old @machine.records.size
+
   while @next_look <= time.micros() {
-    @machine.run(@next_look, on_finish)
+    invariant @clock.now == @now.micros() <= @next_look and @now <= time
+    invariant @machine.is_timed_by(@clock) and @is_in_step()
+    invariant @machine.records.size == old @machine.records.size and @machine.follows(old @machine)
+
+    @machine.run(edit @clock, @next_look, on_finish)
+    @now = @next_look * 1us
     @release_idle_cores()
     @look(@next_look)
     @next_look += @setup.look_every.micros()
   }
 
-  @machine.run(time.micros(), on_finish)
+  @machine.run(edit @clock, time.micros(), on_finish)
   @now = time
 }
 
 // Only a look can pass a core on, so an owner loses nothing by waiting for work until then.
 inline fn Server.release_idle_cores(edit self) {
+  claim every core in 0..@machine.core_count() {
+    @machine.is_kept(core) or not @machine.is_waiting(core)
+  }
+
+  claim @has_same_tasks(old self)
+
   @machine.offer_waiting_cores((tenant, core) => {
+    invariant @is_in_step()
+
+    prove @machine.is_waiting(core) and @machine.tenant_on(core) == tenant
+    prove @allocator.owners()[core] is not :service(service) or service < @setup.services.size
     owner: Owner = if tenant < @setup.services.size { :service(tenant) } else { :background }
     if @setup.keeps_guarantees and owner is :service(service) {
       if @allocator.count(owner) <= @setup.services[service].guarantee { return false }
     }
 
+    prove @allocator.owners()[core] == owner
     @allocator.release(core, owner) catch _ { panic("a core only waits for its owner's work") }
     true
   })
 }
 
 inline fn Server.look(edit self, now: Micros) {
+  proved require now == @clock.now
+  proved require every core in 0..@machine.core_count() {
+    @machine.is_kept(core) or not @machine.is_waiting(core)
+  }
+
+  spec counters = (old @machine).counters[..(old @machine).counters.size - 1]
+
+  // The allocator looks at the machine's own counters, so its guarantees hold here too.
+  claim every service in 0..@setup.services.size {
+    had = (old @allocator).surplus_of(service)
+    if had < 0 and (old @allocator).is_congested(service, counters) {
+      @allocator.surplus_of(service) == had + 1
+    }
+  }
+
+  claim @has_same_tasks(old self)
+
   @allocator.set_background_demand(@machine.unfinished_reports())
 
   // Carrying out a grant changes the counters, so that waits until the look is over.
   @grants.clear()
-  @allocator.look(@machine.counters[..@report_queue()], grant => @grants.push(grant))
-  for grant in @grants {
+  spec before = @allocator
+  prove every core in 0..@machine.core_count() {
+    if @machine.is_waiting(core) {
+      before.owners()[core] is :service(service)
+        and service == @machine.tenant_on(core)
+        and service < @setup.services.size
+        and before.surplus_of(service) <= 0
+    }
+  }
+
+  prove every core in 0..@machine.core_count() {
+    if @machine.is_waiting(core) { not before.is_congested(@machine.tenant_on(core), counters) }
+  }
+
+  @allocator.look(@machine.counters[..@machine.report_queue()], grant => {
+    invariant @grants == @allocator.grants
+
+    @grants.push(grant)
+  })
+
+  prove every core in 0..@machine.core_count() {
+    if @machine.is_waiting(core) {
+      @allocator.owners()[core] == before.owners()[core]
+        and @allocator.surplus_of(@machine.tenant_on(core)) <= 0
+    }
+  }
+
+  for done, grant in @grants {
+    invariant @machine.is_timed_by(@clock) and @clock.now == now and @machine.follows(old @machine)
+    invariant @machine.records.size == old @machine.records.size
+      and @machine.finished == old @machine.finished
+    invariant every core in 0..@machine.core_count() {
+      @machine.is_waiting(core) == (old @machine).is_waiting(core)
+        and @machine.is_kept(core) == (old @machine).is_kept(core)
+    }
+
+    invariant every core in 0..@machine.core_count() {
+      not @machine.is_waiting(core) or @machine.tenant_on(core) == (old @machine).tenant_on(core)
+    }
+
+    invariant every at, each in @grants {
+      @machine.tenant_on(each.core) == @setup.tenant_of(if at < done { each.to } else { each.from })
+    }
+
+    invariant every core, owner in before.owners() {
+      owner != @allocator.owners()[core] or @machine.tenant_on(core) == @setup.tenant_of(owner)
+    }
+
+    prove @machine.tenant_on(grant.core) == @setup.tenant_of(grant.from)
     tenant = @setup.tenant(grant.to)
-    @machine.switch(now, grant.core, tenant, grant.is_warm, @setup.cost_of(grant))
+    @machine.switch(edit @clock, now, grant.core, tenant, grant.is_warm, @setup.cost_of(grant))
   }
 }
 
@@ -125,4 +218,46 @@ pub fn Server.results(self) -> Results {
   var services = @machine.tallies_at(@now.micros())
   reports = services.pop() else panic("background work is the last tenant")
   Results { elapsed: @now, services, reports }
+}
+
+// The claims above are written in these terms.
+
+spec fn Server.has_same_tasks(self, before: Server) -> Bool {
+  @now == before.now
+    and @next_look == before.next_look
+    and @machine.records.size == before.machine.records.size
+    and @machine.finished == before.machine.finished
+}
+
+spec fn Server.has_submitted(self, id: Int, work: Duration, before: Server) -> Bool {
+  id == before.machine.records.size
+    and @machine.records.size == id + 1
+    and @machine.records[id].task.work == work.micros()
+    and @machine.finished == before.machine.finished
+}
+
+// Whether the machine and the allocator agree.
+spec fn Server.is_in_step(self) -> Bool {
+  @allocator.services == @setup.services
+    and @machine.tenant_count() == @setup.services.size + 1
+    and @machine.core_count() == @allocator.owners().size
+    and @machine.queue_tenants == @allocator.watch.services + [@setup.services.size]
+    and (every queue, added in @allocator.watch.added_at_last_look {
+      added <= @machine.counters[queue].added
+    })
+    and every core, owner in @allocator.owners() {
+      // Each core runs its owner's work, and an idle one runs none. One that's kept while it waits
+      // is guaranteed, so no look will take a core from its tenant.
+      @machine.tenant_on(core) == @setup.tenant_of(owner)
+        and (not @machine.is_kept(core)
+          or (owner is :service(service) and @allocator.surplus_of(service) <= 0))
+    }
+}
+
+spec fn Setup.tenant_of(self, owner: Owner) -> Int {
+  match owner {
+    :service(service) => service
+    :background => @services.size
+    :idle => no_list
+  }
 }

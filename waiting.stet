@@ -125,11 +125,8 @@ pub inline fn Waiting.offer(edit self, give_up: fn(Size, Size) -> Bool) {
         @has_refused = proof_only(@has_refused.with_item_at(tenant, true))
       }
 
-      spec was_left = left
+      proof first_mark_goes(left, is_last)
       left &= left - u64(Int(is_last))
-      prove every k in 0..64 {
-        has_bit(left, k) == (has_bit(was_left, k) and not (is_last and k == tenant - word * 64))
-      }
     }
   }
 }
@@ -173,4 +170,15 @@ spec fn is_to_come(marks: [u64], word: Int, left: u64, tenant: Int) -> Bool {
   } else {
     is_marked(marks, tenant)
   }
+}
+
+proof fn first_mark_goes(left: u64, is_last: Bool) {
+  spec first = masks.first_set_bit(left)
+
+  require left != 0
+
+  claim every k in 0..64 {
+    has_bit(left & (left -% u64(Int(is_last))), k)
+      == (has_bit(left, k) and not (is_last and k == first))
+  } by bits
 }

@@ -30,3 +30,11 @@ proof fn mask_finds_slot(count: Int, size: Size) {
     prove count & (size - 1) == count % size
   }
 }
+
+spec fn without_front(queues: [List<Task>], at: Int) -> [List<Task>] {
+  if 0 <= at < queues.size and queues[at].size > 0 {
+    queues.with_item_at(at, queues[at][1..])
+  } else {
+    queues
+  }
+}
