@@ -93,7 +93,10 @@ pub fn Cores.new(cores: Size, services: Size) -> Cores {
 }
 
 pub inline fn Cores.count(self, owner: Owner) -> Int {
+  require if owner is :service(service) { service < @holdings.size }
+
   claim result == @owners.count(each => each == owner)
+  claim never panics
 
   match owner {
     :idle => @idle_count

@@ -257,7 +257,7 @@ pub inline fn Machine.run(edit self, edit clock: Timers, until: Micros, on_finis
 
 // Has a core that's due finish its task, if it has one, and take another or wait. Returns when it's
 // next due.
-inline fn Machine.wake(edit self, number: Size, now: Micros, on_finish: fn(Finished)) -> Due {
+pub inline fn Machine.wake(edit self, number: Size, now: Micros, on_finish: fn(Finished)) -> Due {
   require @cores[number].due == now
 
   claim result >= now
@@ -344,7 +344,8 @@ pub spec fn Machine.tenant_on(self, number: Int) -> Int {
   if @is_waiting(number) or core.due != timers.unset { core.tenant } else { no_list }
 }
 
-pub spec fn Machine.is_waiting(self, core: Int) -> Bool { @waiting.tenant_of(core) != no_list }
+pub spec fn Machine.waits_for(self, core: Int) -> Int { @waiting.tenant_of(core) }
+pub spec fn Machine.is_waiting(self, core: Int) -> Bool { @waits_for(core) != no_list }
 
 // Whether a core is waiting for a tenant that has refused to give it up.
 pub spec fn Machine.is_kept(self, core: Int) -> Bool {
@@ -375,7 +376,9 @@ pub spec fn Machine.follows(self, before: Machine) -> Bool {
 
 pub spec fn Machine.has_same_cores(self, before: Machine) -> Bool {
   every core in 0..@cores.size {
-    @tenant_on(core) == before.tenant_on(core) and (before.is_kept(core) or not @is_kept(core))
+    @tenant_on(core) == before.tenant_on(core)
+      and (not @is_kept(core)
+        or (before.is_kept(core) and @waits_for(core) == before.waits_for(core)))
   }
 }
 

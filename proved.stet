@@ -2,6 +2,9 @@
 import ./congestion { Watch, has_lingering_item, is_rising }
 import ./corelend { Allocator, Counters, Grant }
 import ./dispatch { Dispatcher }
+import ./machine { Machine }
+import ./micros { Micros }
+import ./simulation { Server, Span }
 
 // `look` takes a closure, so what's claimed of it is claimed of a call.
 pub fn count_grants(edit allocator: Allocator, counters: [Counters]) -> Int {
@@ -25,6 +28,33 @@ pub fn grants_of_look(edit allocator: Allocator, counters: [Counters]) -> List<G
   })
 
   grants
+}
+
+// The callback is told of just the tasks that the claims on a Machine call finished. So it's never
+// told of one twice, or of one that wasn't submitted. Nothing but `wake` calls it.
+pub fn finishes_of_wake(edit machine: Machine, core: Size, now: Micros) -> List<Int> {
+  claim machine.finished == old machine.finished + result
+  claim every id in result {
+    0 <= id < machine.records.size and machine.finished.count_of(id) == 1
+  }
+
+  var ids = List<Int>()
+  _ = machine.wake(core, now, each => ids.push(each.id))
+  ids
+}
+
+// However often its core is taken away, a request is still somewhere, and if it has finished then
+// it did so once, after exactly its work.
+pub fn submit_and_run(edit server: Server, queue: Size, work: Span, until: Duration) -> Int {
+  claim server.machine.records.get(result) is some(record) and match record.place {
+    :queued => any task in server.machine.tasks_in(queue) { task.id == result }
+    :on_core(core) => server.allocator.owners().get(core) is some(:service(_))
+    :finished => server.machine.finished.count_of(result) == 1 and record.worked == work.micros()
+  }
+
+  id = server.submit(queue, work)
+  server.run_until(until)
+  id
 }
 
 // The callback gets each congested service once, and no other.

@@ -62,14 +62,14 @@ fn Server.report_queue(self) -> Int { @machine.report_queue() }
 pub inline fn Server.submit(edit self, queue: Size, work: Span) -> ignorable Int {
   require queue < @report_queue()
 
-  claim @has_submitted(result, work, old self)
+  claim @has_submitted(result, queue, work, old self)
 
   @machine.submit(edit @clock, @now.micros(), queue, work.micros())
 }
 
 // Adds a report to the background work. It runs on one core at a time. Returns its id.
 pub fn Server.submit_report(edit self, work: Span) -> ignorable Int {
-  claim @has_submitted(result, work, old self)
+  claim @has_submitted(result, @report_queue(), work, old self)
 
   @machine.submit(edit @clock, @now.micros(), @report_queue(), work.micros())
 }
@@ -109,11 +109,20 @@ inline fn Server.release_idle_cores(edit self) {
 
   claim @has_same_tasks(old self)
 
-  @machine.offer_waiting_cores((tenant, core) => {
-    invariant @is_in_step()
+  prove every core, owner in @allocator.owners() {
+    tenant = @machine.waits_for(core)
+    tenant == no_list
+      or (owner != :idle
+        and tenant == @setup.tenant_of(owner)
+        and (owner == :background or tenant < @setup.services.size))
+  }
 
-    prove @machine.is_waiting(core) and @machine.tenant_on(core) == tenant
-    prove @allocator.owners()[core] is not :service(service) or service < @setup.services.size
+  @machine.offer_waiting_cores((tenant, core) => {
+    invariant @allocator.services == @setup.services
+      and identical(@allocator.watch, old @allocator.watch)
+    invariant @has_released_since(old self) and @keeps_only_guarantees()
+
+    prove @machine.waits_for(core) == tenant and core < @allocator.owners().size
     owner: Owner = if tenant < @setup.services.size { :service(tenant) } else { :background }
     if @setup.keeps_guarantees and owner is :service(service) {
       if @allocator.count(owner) <= @setup.services[service].guarantee { return false }
@@ -179,7 +188,7 @@ inline fn Server.look(edit self, now: Micros) {
     invariant @machine.records.size == old @machine.records.size
       and @machine.finished == old @machine.finished
     invariant every core in 0..@machine.core_count() {
-      @machine.is_waiting(core) == (old @machine).is_waiting(core)
+      @machine.waits_for(core) == (old @machine).waits_for(core)
         and @machine.is_kept(core) == (old @machine).is_kept(core)
     }
 
@@ -229,9 +238,10 @@ spec fn Server.has_same_tasks(self, before: Server) -> Bool {
     and @machine.finished == before.machine.finished
 }
 
-spec fn Server.has_submitted(self, id: Int, work: Duration, before: Server) -> Bool {
+spec fn Server.has_submitted(self, id: Int, queue: Int, work: Duration, before: Server) -> Bool {
   id == before.machine.records.size
     and @machine.records.size == id + 1
+    and @machine.records[id].task.queue == queue
     and @machine.records[id].task.work == work.micros()
     and @machine.finished == before.machine.finished
 }
@@ -245,12 +255,33 @@ spec fn Server.is_in_step(self) -> Bool {
     and (every queue, added in @allocator.watch.added_at_last_look {
       added <= @machine.counters[queue].added
     })
+    and @keeps_only_guarantees()
+    and @runs_owners()
+}
+
+// Whether each core runs its owner's work, and an idle one runs none.
+spec fn Server.runs_owners(self) -> Bool {
+  every core, owner in @allocator.owners() { @machine.tenant_on(core) == @setup.tenant_of(owner) }
+}
+
+// Whether each tenant that keeps a waiting core has no extras, so that no look will take one.
+spec fn Server.keeps_only_guarantees(self) -> Bool {
+  every core in 0..@machine.core_count() {
+    tenant = @machine.waits_for(core)
+    not @machine.is_kept(core)
+      or (tenant < @setup.services.size and @allocator.surplus_of(tenant) <= 0)
+  }
+}
+
+// Whether the only cores to have changed are waiting ones that have become idle.
+spec fn Server.has_released_since(self, before: Server) -> Bool {
+  @allocator.owners().size == before.allocator.owners().size
     and every core, owner in @allocator.owners() {
-      // Each core runs its owner's work, and an idle one runs none. One that's kept while it waits
-      // is guaranteed, so no look will take a core from its tenant.
-      @machine.tenant_on(core) == @setup.tenant_of(owner)
-        and (not @machine.is_kept(core)
-          or (owner is :service(service) and @allocator.surplus_of(service) <= 0))
+      if @machine.waits_for(core) == before.machine.waits_for(core) {
+        owner == before.allocator.owners()[core]
+      } else {
+        owner == :idle and not @machine.is_waiting(core)
+      }
     }
 }
 
