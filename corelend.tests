@@ -65,6 +65,18 @@ test "a release that comes after the core was taken away is refused" {
   expect allocator.owners() == [:service(0)]
 }
 
+test "an idle core has no owner to release it" {
+  var allocator = Allocator.new(1, [])
+  expect allocator.release(0, :idle) fails NotOwner { core: 0 }
+}
+
+test "each refusal says what was wrong" {
+  expect "{NotOwner { core: 3 }}" == "core 3 was released by someone who doesn't own it"
+  expect "{InvalidSetup.limit_below_guarantee(2)}" == "service 2's limit is below its guarantee"
+  expect "{InvalidSetup.guarantees_exceed_cores}"
+    == "the guarantees add up to more cores than there are"
+}
+
 test "an allocator with no cores or no services has little to do" {
   var no_cores = started(0, [Service {}])
   expect no_cores.look_with([0]) == []

@@ -53,3 +53,22 @@ test "results count the work that's under way" {
   server.run_until(12us)
   expect server.results().reports.work_done == 20us and server.results().reports.unfinished == 3
 }
+
+// A claim says nothing of a call that panics, so this tries the largest times that there are.
+test "the longest work, costs and interval don't overflow" {
+  longest = (1 << 60) * 1us
+  cost = each(0s, longest)
+  services: List<Service> = [Service {}]
+  setup = Setup { cores: 1, services, look_every: longest / 4, switch_cost: cost, cold_cost: cost }
+  var server = Server.new(setup)
+  server.submit_report(longest)
+  server.submit(0, longest)
+  expect server.finishes_until(longest) == []
+  server.submit(0, longest)
+
+  // The report has the core until the second look, and the request has it from then on.
+  results = server.results()
+  expect results.services[0].unfinished == 2 and results.reports.unfinished == 1
+  expect results.reports.work_done == if cost == 0s { longest / 4 } else { 0s }
+  expect results.services[0].work_done == if cost == 0s { longest / 4 * 3 } else { 0s }
+}
