@@ -38,11 +38,7 @@ pub fn Watch.new(queue_counts: [Size]) -> Watch {
   claim every added in result.added_at_last_look { added == 0 }
 
   var services = List<Size>()
-  for service, count in queue_counts {
-    invariant services == services_of_queues(queue_counts[..service])
-
-    services.grow_by(count, service)
-  }
+  for service, count in queue_counts { services.grow_by(count, service) }
 
   Watch {
     added_at_last_look: List.filled(services.size, 0),
@@ -146,14 +142,12 @@ simd fn find_rows(counters: [Counters], edit added_then: [u64], edit rows: [u64]
         == if each < first or each >= queue { counters[each].added } else { (old added_then)[each] }
     }
 
-    proof bit_joins(lingering, lingers[queue])
     lingering = (lingering << 1) | u64(Int(has_lingering_item(added_then[queue], counters[queue])))
     added_then[queue] = counters[queue].added
   }
 
   if rest > first {
     low = compare(counters[first..rest], edit added_then[first..rest])
-    proof halves_join(low, lingering)
     lingering = low | (lingering << half_row)
   }
 

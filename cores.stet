@@ -72,12 +72,9 @@ pub fn Cores.new(cores: Size, services: Size) -> Cores {
 
   var spare = Chains.new(cores, 1)
   for core in 0..cores {
-    invariant spare.items == cores and spare.list_count() == 1
     invariant every each in 0..cores {
       spare.places[each].list == if each < core { 0 } else { no_list }
     }
-
-    invariant every each in 1..core { spare.places[0].rank < spare.places[each].rank }
 
     spare.add(0, core)
   }

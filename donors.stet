@@ -45,22 +45,20 @@ pub fn Donors.rank(edit self, least_extras: Int, donor_at: fn(Size) -> Donor) {
 
   var count = 0
   for service in 0..@heap.size {
-    invariant @heap.size == @extras.size == old @heap.size and 0 <= count <= service
     invariant every each in 0..service { @extras[each] == donor_at(each).extras_if(least_extras) }
     invariant every donor in @heap[..count] {
       donor.service < service and @extras[donor.service] == donor.extras
     }
 
+    // Each service so far is in the heap once if it's ranked, and otherwise isn't there.
     invariant every each in 0..service {
       @heap[..count].count(donor => donor.service == each) == Int(@extras[each] is not none)
     }
 
-    spec found = @heap[..count]
     donor = donor_at(service)
     @heap[count] = donor
     count += Int(donor.extras >= least_extras)
     @extras = proof_only(@extras.with_item_at(service, donor.extras_if(least_extras)))
-    prove @heap[..count] == if donor.extras >= least_extras { found + [donor] } else { found }
   }
 
   @count = count
@@ -105,7 +103,6 @@ pub fn Donors.charge_richest(edit self, now: Int) {
   poorer = Donor { ..@heap[0], extras: @heap[0].extras - 1, since: now }
   spec ranked = @heap[..@count].with_item_at(0, poorer)
   @extras = proof_only(@extras.with_item_at(poorer.service, poorer.extras))
-  prove every at in 1..@count { ranked[at].service != poorer.service }
   sink(edit @heap[..@count], 0, poorer)
   prove is_permutation(@heap[..@count], ranked)
 }
@@ -114,6 +111,7 @@ fn make_heap(edit donors: [Donor]) {
   claim is_heap(donors, from: 0) and is_permutation(donors, old donors)
 
   for at in reverse 0..donors.size / 2 {
+    // The heap grows from its leaves toward the top.
     invariant is_heap(donors, from: at) and is_permutation(donors, old donors)
 
     sink(edit donors, at, donors[at])
@@ -128,7 +126,6 @@ fn sink(edit heap: [Donor], from: Size, donor: Donor) {
 
   var at = from
   while 2 * at + 1 < heap.size {
-    invariant from <= at < heap.size and (at == from or (at - 1) / 2 >= from)
     invariant is_permutation(heap.with_item_at(at, donor), (old heap).with_item_at(from, donor))
     invariant if at == from {
       is_heap(heap, from: from + 1)

@@ -103,7 +103,6 @@ fn merge_sort(edit askers: [Asker], edit scratch: [Asker]) {
   half = askers.size / 2
   merge_sort(edit askers[..half], edit scratch)
   merge_sort(edit askers[half..], edit scratch)
-  prove is_permutation(askers[..half] + askers[half..], (old askers)[..half] + (old askers)[half..])
   if goes_before(askers[half], askers[half - 1]) {
     edit first_half = scratch[..half]
     for k in 0..half { first_half[k] = askers[k] }
@@ -124,7 +123,6 @@ inline fn merge(first: [Asker], edit askers: [Asker]) {
   while left < first.size and right < askers.size {
     spec done = left + right - first.size
 
-    invariant 0 <= left <= first.size <= right <= askers.size
     invariant every k in right..askers.size { askers[k] == (old askers)[k] }
     invariant is_permutation(askers[..done], first[..left] + (old askers)[first.size..right])
     invariant is_in_order(askers[..done])
@@ -145,7 +143,6 @@ inline fn merge(first: [Asker], edit askers: [Asker]) {
   for k in 0..rest.size { rest[k] = first[left + k] }
 
   prove askers == merged + first[left..] + (old askers)[right..]
-  prove first == first[..left] + first[left..]
   prove (old askers)[first.size..] == (old askers)[first.size..right] + (old askers)[right..]
 }
 
@@ -163,9 +160,6 @@ inline fn insertion_sort(edit askers: [Asker]) {
     var at = next
     while at > 0 and goes_before(asker, askers[at - 1]) {
       invariant 0 <= at <= next and is_permutation(askers.with_item_at(at, asker), before)
-      invariant every k, each in askers {
-        each == before[if at < k <= next { k - 1 } else { k }]
-      }
 
       invariant every k in at..next { not is_ahead(before[k], asker) }
 

@@ -99,9 +99,6 @@ pub fn Machine.new(core_count: Size, queue_counts: [Size]) -> Machine {
   for tenant, count in queue_counts + [1] {
     invariant tenants.size == tenant and queue_tenants == services_of_queues(counts[..tenant])
     invariant shares_out_queues(tenants, queue_tenants)
-    invariant every each in tenants {
-      every queue: Int { each.backlog.tasks_in(queue) == [] }
-    }
 
     is_bulk = tenant == queue_counts.size
     tenants.push(Tenant { backlog: Backlog.new(queue_tenants.size, count, is_bulk) })

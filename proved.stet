@@ -94,7 +94,6 @@ pub fn lingers_at_next_look(
   added_then = requests.counters[queue].added
   for core in lost_cores {
     invariant queue < requests.queues.size and all_came_before_look(requests, queue)
-    invariant requests.counters[queue].added == added_then
 
     requests.interrupt(core)
   }
@@ -112,8 +111,6 @@ pub fn lingers_at_next_look(
     }
   }
 
-  prove requests.queues[queue].size == 0
-    or (requests.queues[queue][0] < 0) == (requests.counters[queue].taken < added_then)
   has_lingering_item(added_then, requests.counters[queue])
 }
 

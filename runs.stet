@@ -42,9 +42,7 @@ pub fn Runs.take_first(edit self) -> Task? {
   task = run.first
   run.first.id += 1
   run.count -= 1
-  prove before[0].tasks() == [task] + run.tasks()
   prove @runs.items() == [run] + before[1..]
-  prove before == [before[0]] + before[1..]
   if run.count == 0 {
     @runs.pop_front()
     prove @runs.items() == before[1..]

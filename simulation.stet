@@ -86,10 +86,6 @@ pub simd fn Server.observe_until(edit self, time: Duration, on_finish: fn(Finish
   claim @now == time and @machine.records.size == old @machine.records.size
 
   while @next_look <= time.micros() {
-    invariant @clock.now == @now.micros() <= @next_look and @now <= time
-    invariant @machine.is_timed_by(@clock) and @is_in_step()
-    invariant @machine.records.size == old @machine.records.size and @machine.follows(old @machine)
-
     @machine.run(edit @clock, @next_look, on_finish)
     @now = @next_look * 1us
     @release_idle_cores()

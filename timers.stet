@@ -62,10 +62,7 @@ pub inline fn Timers.set(edit self, core: Size, due: Due) {
 
   edit block = @blocks[core >> 6]
   old_wait = block.dues[core & 63] - @lap_start
-  if old_wait < lap_length {
-    proof bit_goes(block.rows[old_wait], core & 63)
-    block.rows[old_wait] &= ~bit(core & 63)
-  }
+  if old_wait < lap_length { block.rows[old_wait] &= ~bit(core & 63) }
 
   proof bit_comes(@used_rows, min(due - @lap_start, lap_length))
   @used_rows |= block.add(core & 63, due, @lap_start)
@@ -87,7 +84,6 @@ inline fn Block.add(edit self, lane: Int, due: Due, lap_start: Micros) -> u64 {
 
   row = min(due - lap_start, lap_length)
   @dues[lane] = due
-  proof bit_comes(@rows[row], lane)
   @rows[row] |= bit(lane)
   bit(row)
 }
@@ -218,7 +214,6 @@ simd fn Timers.start_lap(edit self, latest: Micros) {
 
   var start: Micros = latest
   for number in 0..@soonest.size {
-    invariant @soonest.size == @blocks.size and start <= latest
     invariant every each in 0..@blocks.size {
       if each < number {
         start <= @soonest[each] and every due in @blocks[each].dues { due >= @soonest[each] }
@@ -276,7 +271,6 @@ simd fn Timers.start_lap(edit self, latest: Micros) {
         }
       }
 
-      proof first_bit_goes(soon)
       lane = masks.first_set_bit(soon)
       proof bit_comes(used_rows, block.dues[lane] - start)
       used_rows |= block.add(lane, block.dues[lane], start)

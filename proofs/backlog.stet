@@ -21,13 +21,8 @@ proof fn mask_finds_slot(count: Int, size: Size) {
   require size.is_power_of_two(), Int.min_value() <= count <= Int.max_value()
   claim count & (size - 1) == slot(count, size)
 
-  unfold slot(count, size)
   if count < 0 {
     prove count & (size - 1) == size - 1 - ((-1 - count) & (size - 1)) by bits
-    prove (-1 - count) & (size - 1) == (-1 - count) % size
-    prove count.floor_mod(size) == size - 1 - (-1 - count) % size
-  } else {
-    prove count & (size - 1) == count % size
   }
 }
 

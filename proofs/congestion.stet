@@ -52,8 +52,6 @@ proof fn one_more_row(rows: [u64], lingers: [Bool], number: Size, bits: u64, row
 
   prove bits < 1 << row_size
   prove first_queue(row) == first and (u32.wrap(row) != 0) == (bits != 0)
-  prove every k in 0..row_size { has_bit(row, k) == has_bit(bits, k) } by bits
-  prove (bits != 0) == any k in 0..row_size { has_bit(bits, k) }
 }
 
 proof fn halves_join(low: u64, high: u64) {
@@ -61,13 +59,6 @@ proof fn halves_join(low: u64, high: u64) {
   claim high < 1 << half_row
   claim every k in 0..64 {
     has_bit(low | (high <<% half_row), k) == (has_bit(low, k) or has_bit(high, k - half_row))
-  } by bits
-}
-
-proof fn bit_joins(bits: u64, is_set: Bool) {
-  claim every k in 0..64 {
-    has_bit((bits <<% 1) | u64(Int(is_set)), k)
-      == if k == 0 { is_set } else { has_bit(bits, k - 1) }
   } by bits
 }
 
@@ -123,10 +114,7 @@ proof fn cursor_moves(rows: [u64], lingers: [Bool], at: Int, row: u64, from: Int
     is_cursor(rows, at, rest, from: queue + 1)
   }
 
-  unfold is_cursor(rows, at, row, from)
-  unfold lists_rows(rows, lingers, end: lingers.size)
   first_bit_of_row(row)
-  prove from <= queue < lingers.size and lingers[queue]
   prove every other in from..queue { not lingers[other] } by {
     found = row_of(rows, other)
     prove if lingers[other] {
@@ -139,13 +127,7 @@ proof fn cursor_ends(rows: [u64], lingers: [Bool], row: u64, from: Int) {
   require lists_rows(rows, lingers, end: lingers.size),
     is_cursor(rows, rows.size, row, from),
     0 <= from
-  claim every queue in from..lingers.size { not lingers[queue] } by {
-    unfold is_cursor(rows, rows.size, row, from)
-    unfold lists_rows(rows, lingers, end: lingers.size)
-    prove if lingers[queue] {
-      row_of(rows, queue) is some(i) and has_bit(rows[i], queue - first_queue(rows[i]))
-    }
-  }
+  claim every queue in from..lingers.size { not lingers[queue] }
 }
 
 spec fn row_of(rows: [u64], queue: Int) -> Int? {

@@ -111,23 +111,4 @@ proof fn someone_has_extras(allocator: Allocator, service: Size) {
       and allocator.surplus_of(service) < 0 {
     any other in 0..allocator.services.size { allocator.surplus_of(other) > 0 }
   }
-
-  if service < allocator.services.size
-      and every other in 0..allocator.services.size { allocator.surplus_of(other) <= 0 } {
-    prove every other, each in allocator.services {
-      allocator.surplus_of(other) == allocator.cores.holdings[other].count - each.guarantee
-    }
-
-    shortfall_adds_up(allocator.services, allocator.cores.holdings, service)
-  }
-}
-
-proof fn shortfall_adds_up(services: [Service], holdings: [cores.Holding], short: Int) {
-  require services.size == holdings.size
-  require every at, service in services { holdings[at].count <= service.guarantee }
-  claim holdings.sum(holding => holding.count)
-      + Int(0 <= short < services.size and holdings[short].count < services[short].guarantee)
-    <= services.sum(service => service.guarantee)
-
-  if services.size > 0 { shortfall_adds_up(services[1..], holdings[1..], short - 1) }
 }

@@ -33,13 +33,6 @@ proof fn bit_comes(word: u64, at: Int) {
   claim every k in 0..64 { has_bit(word | bit(at), k) == (has_bit(word, k) or k == at) } by bits
 }
 
-proof fn bit_goes(word: u64, at: Int) {
-  require 0 <= at < 64
-  claim every k in 0..64 {
-    has_bit(word & ~bit(at), k) == (has_bit(word, k) and k != at)
-  } by bits
-}
-
 proof fn first_bit_goes(word: u64) {
   spec first = word.trailing_zeros()
   spec rest = masks.clear_first_set_bit(word)
