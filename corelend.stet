@@ -61,7 +61,7 @@ pub type Allocator {
   line: Line,
   donors: Donors,
 
-  // What the latest look has passed to its callback, in order. proved.stet shows that it's that.
+  // For claims: what the latest look passed to its callback, in order, as proved.stet shows.
   pub readonly grants: ProofOnly<List<Grant>> = proof_only([]),
 }
   claim @cores.holdings.size == @terms.size == @donors.extras.size == @services.size
@@ -93,6 +93,7 @@ pub fn Allocator.new(core_count: Size, services: [Service]) -> Allocator fails I
   claim if succeeds {
     result.services == services
       and result.owners().size == core_count
+      and result.background_demand == core_count
       and (every owner in result.owners() { owner == :idle })
       and every added in result.watch.added_at_last_look { added == 0 }
   }
@@ -132,6 +133,8 @@ pub fn Allocator.count(self, owner: Owner) -> Size {
 
 // Says how many cores background work can use in all. Lowering it takes none away.
 pub fn Allocator.set_background_demand(edit self, core_count: Size) {
+  claim identical(self, Allocator { ..old self, background_demand: core_count })
+
   @background_demand = core_count
 }
 
@@ -141,7 +144,7 @@ pub inline fn Allocator.release(edit self, core: Size, owner: Owner) fails NotOw
   claim succeeds == (owner != :idle and (old self).owners().get(core) == owner)
   claim if succeeds { @owners() == (old self).owners().with_item_at(core, :idle) }
   claim if fails { identical(self, old self) }
-  claim identical(@watch, old @watch)
+  claim identical(@watch, old @watch) and @background_demand == old @background_demand
   claim every service in 0..@services.size {
     @surplus_of(service) <= (old self).surplus_of(service)
   }
@@ -210,6 +213,8 @@ pub fn Allocator.look(edit self, counters: [Counters], on_grant: fn(Grant)) {
   claim @count(:background) <= max((old self).count(:background), @background_demand)
 
   claim @background_demand == old @background_demand
+
+  // The next look will compare with these counters.
   claim congestion.remembers(@watch.added_at_last_look, counters)
 
   count = @find_askers(counters)
@@ -222,8 +227,8 @@ pub fn Allocator.look(edit self, counters: [Counters], on_grant: fn(Grant)) {
     @move_extra_cores(from_spare, count, on_grant, proof_only(start))
   }
 
-  spec to_services = @grants
-  spec served = line[..to_services.size]
+  // The front of the line has been served, as far as the last one that was owed a core at least.
+  spec served = line[..@grants.size]
   prove @has_served(served, start)
   prove every at, number in line {
     if before.surplus_of(number) < 0 or @cores.spare_count > 0 { at < served.size }
@@ -291,6 +296,7 @@ inline fn Allocator.find_askers(edit self, counters: [Counters]) -> Size {
       == if (old self).asks(service) { found + [(old self).asker(service)] } else { found }
   })
 
+  // The line has each congested service that asks, just once, and sorting keeps it that way.
   spec askers = @line.askers[..count]
   prove every asker in askers {
     @watch.reported.has(asker.service)
@@ -391,6 +397,7 @@ fn Allocator.move_extra_cores(
     donor = @donors.richest() else return
     if not fairness.may_take(@surplus(asker), donor.extras) { return }
 
+    // The asker hasn't lost a core at this look, and the donor hasn't gained one.
     prove @surplus_of(asker) == @surplus_in(start, asker)
     prove not line[..index].has(donor.service) and not line[..index].has(asker)
     prove @surplus_of(donor.service) == donor.extras and asker != donor.service
@@ -432,6 +439,7 @@ inline fn Allocator.lend_idle_cores(edit self, on_grant: fn(Grant), start: Proof
   }
 }
 
+// Every grant goes through here, so that `grants` has just what the callback was given.
 inline fn announce(grant: Grant, on_grant: fn(Grant), edit grants: ProofOnly<List<Grant>>) {
   on_grant(grant)
   grants = proof_only(grants + [grant])

@@ -26,7 +26,7 @@ type Tenant { backlog: Backlog, ledger: Ledger = Ledger.new() }
 pub spec data Record { task: Task, place: Place = :queued, worked: Int = 0 }
 pub spec type Place = queued | on_core(Int) | finished
 
-// Its timers are kept beside it, so that they can call it while they run.
+// Its timers are kept beside it, and passed in as `clock`, so that they can call it while they run.
 pub type Machine {
   // For each queue. The reports have the last to themselves.
   pub readonly counters: List<Counters>,
@@ -132,6 +132,14 @@ pub inline fn Machine.submit(
 
   claim result == old @records.size and @records.size == result + 1
   claim @records[result].task == Task { id: result, queue, arrived: now, work, work_left: work }
+
+  // It goes to the back of its queue, or to a core if there's nothing ahead of it.
+  claim if @records[result].place == :queued {
+    @tasks_in(queue) == (old self).tasks_in(queue) + [@records[result].task]
+  } else {
+    @tasks_in(queue) == [] and (old self).tasks_in(queue) == []
+  }
+
   claim @finished == old @finished and @has_same_cores(old self)
   claim @is_timed_by(clock) and clock.now == now
 

@@ -45,12 +45,6 @@ pub fn Timers.new(core_count: Size) -> Timers {
   Timers { blocks: List.filled(count, Block {}), soonest: List.filled(count, unset) }
 }
 
-pub inline fn Timers.due(self, core: Size) -> Due {
-  claim result == @due_of(core) and result >= @now
-
-  @blocks[core >> 6].dues[core & 63]
-}
-
 // Replaces a core's timer.
 pub inline fn Timers.set(edit self, core: Size, due: Due) {
   proved require due >= @now

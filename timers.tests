@@ -1,5 +1,7 @@
 import random
 
+fn Timers.due(self, core: Size) -> Due { @blocks[core >> 6].dues[core & 63] }
+
 fn random_due(edit rng: random.Rng, now: Int) -> Int {
   if rng.below(4) == 0 { unset } else { now + rng.below(1 << rng.below(12)) }
 }
