@@ -265,6 +265,12 @@ pub inline fn Machine.run(edit self, edit clock: Timers, until: Micros, on_finis
 pub inline fn Machine.wake(edit self, number: Size, now: Micros, on_finish: fn(Finished)) -> Due {
   require @cores[number].due == now
 
+  spec was = (old @cores)[number]
+
+  // Its task finishes, and no other does. It then only waits if its tenant has nothing queued.
+  claim @finished == old @finished + if was.is_busy { [was.task.id] } else { [] }
+  claim @cores[number].is_busy != @is_waiting(number)
+
   claim result >= now
   claim every each, core in @cores {
     core.due == if each == number { result } else { (old @cores)[each].due }
