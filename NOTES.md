@@ -7,6 +7,9 @@
   congested at the next look, it gets its next core ahead of everyone again.
 - **May a core be taken from a service, and not only from background work?** We say yes, but only a
   core above that service's guarantee. Otherwise a guarantee couldn't be met while extras are out.
+- **Does an interrupted request count as lingering?** We say yes, if it goes back to its queue at
+  one look and is still there at the next. The counters can't tell when it went back. So if a host
+  interrupts a core later than the look, a request that has waited less may earn a core.
 
 ## Rules that must always hold
 1. A congested service below its guarantee gets a core, before anyone receives an extra one.

@@ -119,27 +119,51 @@ These are from bench/main.stet on the same machine, with one queue for each serv
 
 ## What's proved, and what's only tested
 
-Proved:
+Proved of every look, in a host or in the simulation:
+- A congested service below its guarantee is granted a core, before any service gets an extra one
+  and before background work gets any.
+- Your callback gets exactly the changes of owner: one grant for each core that changed hands, with
+  its old and new owners, and no other.
+- Nobody loses a guaranteed core, and no service has more than its limit.
+- Only a congested service gains a core, and only one at a look. No core is left spare while a
+  congested service that's below its limit has gone without.
+- No core is left idle while background work has fewer than it has asked for.
+- A service is congested just if one of its queues has had fewer items taken than had been added at
+  the last look. In a Dispatcher whose cores are only interrupted at looks, that's just if a request
+  from before the last look is still in the queue. With your own queues, the counters are up to you.
+- A look never allocates or frees memory, unless your callback does.
+
+Proved of the simulation:
+- Each request and report is in its queue, is on one core or has finished, and just once. One whose
+  core is taken goes to the front of its queue, and one that has finished has spent exactly its
+  work on cores.
+- Each core runs its owner's work, and an idle one runs none. A core only waits while its owner has
+  nothing queued, and each timer goes off at the time that it was set for.
+- A queue's counters differ by its length.
+- The step that finishes a task tells the callback of just that one. That `observe_until` hands your
+  callback to that step is only tested.
+
+Also proved:
 - In a Dispatcher, interrupting a core puts its request, unchanged, at the front of the queue that
   it came from. Submitting, starting and finishing each move just the one request, and none of the
   four loses or copies another. A queue's counters differ by its length. (The proofs are checked for
-  requests of Int.) The simulation has queues of its own, which are only tested.
+  requests of Int.)
 - A core has one owner or is idle, by its type, and `count` agrees with `owners`. Only a core's
   owner can release it, and that changes no other core's owner.
 - A setup is accepted exactly when its guarantees fit the cores, and no limit is below its guarantee.
-- The comparison that orders services puts one that's below its guarantee ahead of one that isn't.
-  The test for taking a core always refuses a guaranteed one, and always lets a guarantee have an
-  extra one. That a look applies these two correctly is only tested.
-- A look never allocates or frees memory, unless your callback does.
+
+The proofs are about calls that return. That a correct call doesn't panic or run forever is only
+tested. Those about a callback are checked for the ones in this package, which include one that
+records every call. Your program's `stet prove` checks some of them again for its own, which takes
+up to a minute the first time.
 
 Only tested:
-- A congested service below its guarantee gets a core before anyone gets an extra one, nobody loses
-  a guaranteed core, only lingering work earns a core, and no core is left idle that background work
-  could use. Random histories are checked against these rules, and each grant is compared with a
-  plain allocator's, which also covers the choice of warm cores.
-- The simulation does each request and report exactly once, with none of its work skipped or
-  repeated, even if its core is taken away. It agrees with a plain one that steps through every
-  microsecond, and with another that uses a Dispatcher and also keeps tallies.
+- Which core is chosen, whether it's warm, whose turn it is among equals, and how extra cores are
+  shared once none is spare. Each grant of a random history is compared with a plain allocator's.
+- That every request finishes in the end, and when. Also which of a service's queues a core takes
+  from, that the simulation asks for a core for each unfinished report, and all that's in `Results`.
+  It agrees with a plain simulation that steps through every microsecond, and with another that uses
+  a Dispatcher and also keeps tallies.
 - Percentiles are within 1%. Traffic has the rate that it's given, and the same arrivals as a plain
   version that draws them one at a time.
 
