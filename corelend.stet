@@ -254,7 +254,7 @@ pub fn Allocator.look(edit self, counters: [Counters], on_grant: fn(Grant)) {
 // Puts the congested services that could use another core in `line`, in the order that they're to
 // be served, and returns how many there are. It leaves out those that have no hope of one, so that
 // an overloaded machine doesn't sort them all at every look.
-inline fn Allocator.find_askers(edit self, counters: [Counters]) -> Size {
+fn Allocator.find_askers(edit self, counters: [Counters]) -> Size {
   claim result <= @line.services.size and @is_fair_line(@line.services[..result], @cores)
   claim every service in @line.services[..result] {
     (old self).is_congested(service, counters) and @is_below_limit(service)
