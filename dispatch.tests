@@ -14,6 +14,20 @@ test "an interrupted request resumes first, on any core, with its progress" {
   expect dispatcher.finish(1) is none
 }
 
+test "a worker that has lost its core can't touch the next request there" {
+  var dispatcher = Dispatcher<Payment>.new(1, 2)
+  dispatcher.submit(0, Payment { id: 7 })
+  dispatcher.submit(1, Payment { id: 8 })
+  expect dispatcher.start(0, 0)
+  dispatcher.interrupt(0)
+  expect dispatcher.start(0, 1)
+
+  // Word from the first payment's worker crossed with the grant, and only arrives now.
+  if edit dispatcher.current(0) is some(payment) { payment.steps_done = 3 }
+  expect dispatcher.finish(0) is none
+  expect dispatcher.running[0]?.request == Payment { id: 8 }
+}
+
 test "a request that's put back counts as lingering until it's resumed" {
   var dispatcher = Dispatcher<Int>.new(1, 1)
   dispatcher.submit(0, 7)
