@@ -118,3 +118,30 @@ spec fn all_came_before_look(requests: Dispatcher<Int>, queue: Size) -> Bool {
   (every arrived in requests.queues[queue] { arrived < 0 })
     and every now in requests.running { now is not some(running) or running.request < 0 }
 }
+
+pub type Event = step(Step) | interrupt(Size)
+
+// A worker starts a request, and anything may happen before its word that it's done arrives.
+pub fn finish_late(
+  edit requests: Dispatcher<Int>,
+  core: Size,
+  queue: Size,
+  meanwhile: [Event],
+) -> Int? {
+  spec own = (old requests).queues.get(queue)?.first()
+
+  // It never finishes a request that it wasn't given.
+  claim result is none or result == own
+
+  if not requests.start(core, queue) { return none }
+  for event in meanwhile {
+    match event {
+      :step(:submit(to)) => requests.submit(to, 0)
+      :step(:start(other, from)) => _ = requests.start(other, from)
+      :step(:finish(other)) => _ = requests.finish(other)
+      :interrupt(other) => requests.interrupt(other)
+    }
+  }
+
+  requests.finish(core)
+}
