@@ -76,8 +76,8 @@ fn main() {
 
     for core in 0..2 {
       if allocator.owners()[core] != :service(0) { continue }
-      while requests.start(core, queue: 0) {
-        if requests.finish(core) is some(request) { Console.print("core {core} did {request}") }
+      while requests.start(core, queue: 0) is some(turn) {
+        if requests.finish(turn) is some(request) { Console.print("core {core} did {request}") }
       }
 
       allocator.release(core, :service(0))
@@ -88,6 +88,9 @@ fn main() {
 
 - One thread owns an Allocator. Your own queues will do in place of a Dispatcher, if they're first
   in, first out and count the items added and taken.
+- `start` returns a Turn, which its worker passes to `current` and `finish`. Those return none once
+  the turn has been interrupted, and the request is then started again with whatever progress was
+  recorded in it. So commit a request's effect only when `finish` returns it.
 - A service keeps a core until it calls `release`, or until a core above its `guarantee` is needed
   by another. It never gets more than its `limit`, if it has one.
 - `set_background_demand` says how many cores background work can use. At first that's all of them.
@@ -146,7 +149,8 @@ Proved of the simulation:
 Also proved:
 - In a Dispatcher, interrupting a core puts its request, unchanged, at the front of the queue that
   it came from. Submitting, starting and finishing each move just the one request, and none of the
-  four loses or copies another. A queue's counters differ by its length. (The proofs are checked for
+  four loses or copies another. However late a worker finishes, it gets its own request or none, and
+  none if it was interrupted. A queue's counters differ by its length. (The proofs are checked for
   requests of Int.)
 - A core has one owner or is idle, by its type, and `count` agrees with `owners`. Only a core's
   owner can release it, and that changes no other core's owner.

@@ -10,16 +10,27 @@ import ./congestion
 
 pub type Counters = congestion.Counters
 
-pub data Running<Request: Owned> { queue: Size, request: Request }
+// One stay of a request on a core, from its start until it finishes or is interrupted. A worker
+// names its turn and not its core, so that word from it that crossed with a grant can't touch the
+// next request there.
+pub type Turn { pub readonly core: Size, internal readonly number: Int }
+
+pub Turn is Equal
+
+pub data Running<Request: Owned> { turn: Turn, queue: Size, request: Request }
 
 pub type Dispatcher<Request: Owned> {
   pub readonly queues: List<Deque<Request>>,
   pub readonly running: List<Running<Request>?>,  // What each core is processing.
   pub readonly counters: List<Counters>,          // For each queue, what `Allocator.look` needs.
+  internal readonly turn_count: Int = 0,
 }
   claim @counters.size == @queues.size
   claim every queue, items in @queues {
     @counters[queue].added - @counters[queue].taken == items.size
+  }
+  claim every core, now in @running {
+    now is not some(running) or (running.turn.core == core and running.turn.number < @turn_count)
   }
 
 pub fn Dispatcher.new(core_count: Size, queue_count: Size) -> Dispatcher<Request> {
@@ -44,12 +55,12 @@ pub fn Dispatcher.submit(edit self, queue: Size, take request: Request) {
   @counters[queue].added += 1
 }
 
-// Moves the request at the front of a queue to a core that has none. Returns false if the queue is
+// Moves the request at the front of a queue to a core that has none. Returns none if the queue is
 // empty.
-pub fn Dispatcher.start(edit self, core: Size, queue: Size) -> Bool {
+pub fn Dispatcher.start(edit self, core: Size, queue: Size) -> Turn? {
   require core < @running.size, queue < @queues.size, @running[core] is none
 
-  claim result == ((old @queues)[queue].size > 0) and result == (@running[core] is not none)
+  claim (result is none) == ((old @queues)[queue].size == 0) and result == @running[core]?.turn
   claim if @running[core] is some(now) {
     now.queue == queue and has_in_front((old @queues)[queue], now.request, rest: @queues[queue])
   } else {
@@ -58,15 +69,18 @@ pub fn Dispatcher.start(edit self, core: Size, queue: Size) -> Bool {
 
   claim @same_queues(old self, except: queue) and @same_cores(old self, except: core)
 
-  request = @queues[queue].pop_front() else return false
-  @running[core] = Running { queue, request }
+  request = try @queues[queue].pop_front()
+  turn = Turn { core, number: @turn_count }
+  @turn_count += 1
+  @running[core] = Running { turn, queue, request }
   @counters[queue].taken += 1
-  true
+  turn
 }
 
-// Lends the request that a core is processing, so that its progress can be recorded.
-pub fn Dispatcher.current(self, core: Size) -> edit Request? {
-  edit running = try @running[core]
+// Lends a turn's request, so that its progress can be recorded. Returns none if the turn is over.
+pub fn Dispatcher.current(self, turn: Turn) -> edit Request? {
+  edit running = try @running[turn.core]
+  if running.turn != turn { return none }
   running.request
 }
 
@@ -82,29 +96,31 @@ pub fn Dispatcher.interrupt(edit self, core: Size) {
     identical(@queues, old @queues)
   }
 
-  Running { queue, request } = @running[core].take() else return
+  Running { turn: _, queue, request } = @running[core].take() else return
   @queues[queue].push_front(request)
   @counters[queue].taken -= 1
 }
 
-// Takes the request off a core for good. Returns none if the core has none, as after an interrupt.
-pub fn Dispatcher.finish(edit self, core: Size) -> Request? {
-  require core < @running.size
+// Takes a turn's request off its core for good. If the turn is over, as after an interrupt, it
+// returns none and changes nothing.
+pub fn Dispatcher.finish(edit self, turn: Turn) -> Request? {
+  require turn.core < @running.size
 
-  claim if (old @running)[core] is some(was) {
-    identical(result, some(was.request))
-  } else {
-    result is none
-  }
+  claim identical(result, (old self).request_of(turn))
+  claim if result is none { identical(self, old self) } else { @running[turn.core] is none }
+  claim @same_cores(old self, except: turn.core) and identical(@queues, old @queues)
 
-  claim @running[core] is none and @same_cores(old self, except: core)
-  claim identical(@queues, old @queues)
-
-  running = try @running[core].take()
+  if @running[turn.core]?.turn != turn { return none }
+  running = try @running[turn.core].take()
   take running.request
 }
 
 // The claims above are written in these terms.
+
+// It's none once the turn is over.
+pub spec fn Dispatcher.request_of(self, turn: Turn) -> Request? {
+  if @running.get(turn.core) is some(some(now)) and now.turn == turn { now.request } else { none }
+}
 
 spec fn has_in_front<T: Owned>(whole: Deque<T>, first: T, rest: Deque<T>) -> Bool {
   whole.size == rest.size + 1

@@ -1,7 +1,7 @@
 // This file is only here for its proofs, and the package's users can't import it.
 import ./congestion { Watch, has_lingering_item, is_rising }
 import ./corelend { Allocator, Counters, Grant }
-import ./dispatch { Dispatcher }
+import ./dispatch { Dispatcher, Turn }
 import ./machine { Machine }
 import ./micros { Micros }
 import ./simulation { Server, Span }
@@ -76,7 +76,15 @@ pub fn congested_services(edit watch: Watch, counters: [Counters]) -> List<Size>
 }
 
 // What can happen between two looks, to a queue or a core.
-pub type Step = submit(Size) | start(Size, Size) | finish(Size)
+pub type Step = submit(Size) | start(Size, Size) | finish(Turn)
+
+fn take_step(edit requests: Dispatcher<Int>, step: Step, time: Int) {
+  match step {
+    :submit(to) => requests.submit(to, time)
+    :start(core, from) => _ = requests.start(core, from)
+    :finish(turn) => _ = requests.finish(turn)
+  }
+}
 
 // Goes from one look, which takes some cores away, to the next. Each request is the time that it
 // arrived, and the first look is at 0.
@@ -104,11 +112,7 @@ pub fn lingers_at_next_look(
       (requests.queues[queue][at] < 0) == (requests.counters[queue].taken + at < added_then)
     }
 
-    match step {
-      :submit(to) => requests.submit(to, time)
-      :start(core, from) => _ = requests.start(core, from)
-      :finish(core) => _ = requests.finish(core)
-    }
+    take_step(edit requests, step, time)
   }
 
   has_lingering_item(added_then, requests.counters[queue])
@@ -133,15 +137,27 @@ pub fn finish_late(
   // It never finishes a request that it wasn't given.
   claim result is none or result == own
 
-  if not requests.start(core, queue) { return none }
-  for event in meanwhile {
+  // Nor does it finish its own once that's back in the queue, to be run again.
+  claim if meanwhile.has(:interrupt(core)) { result is none }
+
+  turn = try requests.start(core, queue)
+  for time, event in meanwhile {
+    invariant turn.number < requests.turn_count
+    invariant requests.request_of(turn) is none
+      or (requests.request_of(turn) == own and not meanwhile[..time].has(:interrupt(core)))
+
     match event {
-      :step(:submit(to)) => requests.submit(to, 0)
-      :step(:start(other, from)) => _ = requests.start(other, from)
-      :step(:finish(other)) => _ = requests.finish(other)
+      :step(step) => take_step(edit requests, step, time)
       :interrupt(other) => requests.interrupt(other)
     }
   }
 
-  requests.finish(core)
+  requests.finish(turn)
+}
+
+// A worker's progress goes to the same request as its finish would take.
+pub fn current_request(requests: Dispatcher<Int>, turn: Turn) -> Int? {
+  claim result == requests.request_of(turn)
+
+  requests.current(turn)
 }

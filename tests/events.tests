@@ -59,7 +59,8 @@ fn PlainServer.find_work(edit self, core: Size) {
     if @queue_tenants[queue] == tenant and jobs.first() is some(job) { fronts.push((job, queue)) }
   }
 
-  if fronts.min_by(front => front.0.id) is some((job, queue)) and @jobs.start(core, queue) {
+  if fronts.min_by(front => front.0.id) is some((job, queue)) {
+    expect @jobs.start(core, queue) is not none
     @cores[core] = PlainCore { tenant, since: @now, due: @now + job.left.micros() }
   } else {
     @cores[core].due = none
@@ -82,7 +83,7 @@ fn PlainServer.run_cores(edit self, time: Int) {
     due = @cores[core].due else break
     if due > time { break }
     @now = due
-    if @jobs.finish(core) is some(job) {
+    if @jobs.running[core]?.turn is some(turn) and @jobs.finish(turn) is some(job) {
       is_report = @cores[core].tenant == @setup.services.size
       edit tally = @tallies[@cores[core].tenant]
       tally.finished += 1
@@ -113,7 +114,7 @@ fn PlainServer.look(edit self) {
   counters = copy @jobs.counters[..@queue_tenants.size - 1]
   @allocator.look(counters, grant => {
     edit core = @cores[grant.core]
-    if edit @jobs.current(grant.core) is some(job) {
+    if @jobs.running[grant.core]?.turn is some(turn) and edit @jobs.current(turn) is some(job) {
       job.left -= (@now - core.since) * 1us
       @tallies[core.tenant].work_done += (@now - core.since) * 1us
       @tallies[core.tenant].interruptions += 1
