@@ -94,3 +94,11 @@ test "a flood that never gets past one microsecond is made a batch at a time" {
   var traffic = Traffic.new([Flow { ..steady, per_second: 1e300 }], 1, 1s)
   for _ in 0..5000 { expect traffic.next()?.at == 0s }
 }
+
+test "work that's too long for a Duration is the longest one" {
+  longest = Int.max_value() * 1us
+  all = arrivals([Flow { ..steady, mean_work: longest }], 1, 10ms)
+
+  // About 37% of exponential draws are above their mean.
+  expect 0.32 < F64(all.count(arrival => arrival.work == longest)) / F64(all.size) < 0.42
+}
