@@ -2,6 +2,7 @@ fn arrivals(flows: [Flow], seed: Int, until: Duration) -> List<Arrival> {
   Traffic.new(flows, seed, until).list()
 }
 
+const longest = (1 << 60) * 1us
 const steady = Flow { queue: 0, per_second: 100_000.0, mean_work: 5us }
 
 test "a flow has the rate and the mean work that it asks for" {
@@ -38,7 +39,7 @@ fn plain_arrivals(flows: [Flow], seed: Int, until: Duration) -> List<Arrival> {
     while plain_time(flow, active) is some(at) and at < until {
       active += plain_exponential(edit rng) * 1e6 / flow.per_second
       seconds = plain_exponential(edit rng) * flow.mean_work.float_seconds()
-      work = Duration.from_float_seconds(seconds) else panic("the mean isn't centuries")
+      work = Duration.from_float_seconds(seconds) else longest
       all.push(Arrival { at, queue: flow.queue, work })
     }
   }
@@ -61,7 +62,7 @@ fn random_flow(edit rng: random.Rng, queue: Size, until: Duration) -> Flow {
   period = 1 + rng.below(1 + until.micros() / (1 + rng.below(40)))
   length = 1 + rng.below(period)
   bursts = Bursts { first: rng.below(period) * 1us, period: period * 1us, length: length * 1us }
-  flow = Flow { queue, per_second, mean_work: rng.below(1 << rng.below(50)) * 1us }
+  flow = Flow { queue, per_second, mean_work: rng.below(1 << rng.below(61)) * 1us }
   if rng.below(2) == 0 { flow } else { Flow { ..flow, bursts } }
 }
 
@@ -96,9 +97,21 @@ test "a flood that never gets past one microsecond is made a batch at a time" {
 }
 
 test "work that's too long for a Duration is the longest one" {
-  longest = Int.max_value() * 1us
   all = arrivals([Flow { ..steady, mean_work: longest }], 1, 10ms)
 
   // About 37% of exponential draws are above their mean.
   expect 0.32 < F64(all.count(arrival => arrival.work == longest)) / F64(all.size) < 0.42
+}
+
+test "any flows at all give arrivals that a server can take" (
+  flows: List<Flow>,
+  seed: Int,
+  until: Duration,
+) {
+  var traffic = Traffic.in_batches(flows, seed, until, batch_size: 16), now = 0s
+  for _ in 0..100 {
+    arrival = traffic.next() else break
+    expect now <= arrival.at < until and flows.any(flow => flow.queue == arrival.queue)
+    now = arrival.at
+  }
 }
