@@ -10,9 +10,6 @@ import ./traffic { Flow }
 
 const row_size = 16
 
-// Stands for work that no Duration can hold. An optional wouldn't be vectorized.
-const too_long = Int.max_value()
-
 pub type Source {
   pub readonly flow: Flow,
   rng: random.Rng,
@@ -71,7 +68,7 @@ simd fn Source.draw_row(edit self) {
   for k in 0..row_size { gaps[k] = draws[k] * 1e6 / @flow.per_second }
   for k in 0..row_size {
     work = Duration.from_float_seconds(draws[row_size + k] * mean_work)
-    @works[k] = work?.micros() else too_long
+    @works[k] = work?.micros() else end_of_time  // Any product of a Duration stops there.
   }
 
   for k in 0..row_size {

@@ -64,11 +64,7 @@ pub Traffic is Iterator {
     if @used == @batch.size and not @make_batch() { return none }
     drawn = @batch[@used]
     @used += 1
-
-    // A draw can only be too long for a Duration if the mean is centuries.
-    work =
-      Duration.checked_from_micros(drawn.work) else panic("a request's work fits in a Duration")
-    Arrival { at: drawn.at * 1us, queue: drawn.queue, work }
+    Arrival { at: drawn.at * 1us, queue: drawn.queue, work: drawn.work * 1us }
   }
 }
 
