@@ -11,6 +11,11 @@ test "a flow has the rate and the mean work that it asks for" {
   expect 4.85 < F64(all.sum(arrival => arrival.work.micros())) / F64(all.size) < 5.15
 }
 
+test "a flow that needs more than a core overloads it, even if its requests are tiny" {
+  all = arrivals([Flow { queue: 0, per_second: 1_020_000.0, mean_work: 1us }], 1, 200ms)
+  expect all.sum(arrival => arrival.work.micros()) > 200_000
+}
+
 test "a flow with bursts has its full rate during them, and is silent between them" {
   bursts = Bursts { first: 3ms, period: 10ms, length: 1ms }
   all = arrivals([Flow { ..steady, bursts }], 1, 100ms)
