@@ -11,6 +11,18 @@ test "a flow has the rate and the mean work that it asks for" {
   expect 4.85 < F64(all.sum(arrival => arrival.work.micros())) / F64(all.size) < 5.15
 }
 
+test "the mean work is right at every scale" {
+  mean = each(0, 1, 2, 3, 25, 1_000_000)
+  var total = 0, count = 0
+  for arrival in Traffic.new([Flow { ..steady, mean_work: mean * 1us }], 1, 5s) {
+    total += arrival.work.micros()
+    count += 1
+  }
+
+  // Chance alone puts it out by about 0.15%.
+  expect (total - mean * count).abs() <= mean * count / 200
+}
+
 test "a flow that needs more than a core overloads it, even if its requests are tiny" {
   all = arrivals([Flow { queue: 0, per_second: 1_020_000.0, mean_work: 1us }], 1, 200ms)
   expect all.sum(arrival => arrival.work.micros()) > 200_000
