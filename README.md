@@ -51,9 +51,9 @@ The demo compares ways to run a mobile money server with 16 cores:
 
     $ stet build demo/main.stet -o tmp/demo && tmp/demo
     delays            agent p50     p99   p99.9  balance p99  unfinished  reports/s
-    look every 5us          9us    22us    35us         16us           1        653
-    look every 100us      163us   599us   647us        221us           1        651
-    look every 1ms       2255us  5503us  5855us       1991us         108        650
+    look every 5us          9us    22us    35us         16us           1        652
+    look every 100us      164us   599us   647us        221us           1        652
+    look every 1ms       2255us  5503us  5855us       1991us         108        651
     reserved cores          0us    16us    32us         10us           1        102
 
 ## Driving the allocator yourself

@@ -14,6 +14,7 @@ pub type Source {
   pub readonly flow: Flow,
   rng: random.Rng,
   active_share: F64,    // The fraction of all time that's active.
+  work_scale: F64,      // The mean work before it's rounded, in seconds.
   next_active: F64,     // The active time of the first arrival after this row.
   burst_end: Int = 0,   // The active time at which the last arrival's burst ends.
   silence: Micros = 0,  // How much came before that burst.
@@ -27,7 +28,11 @@ pub fn Source.new(flow: Flow, take rng: random.Rng) -> Source {
 
   next_active = exponential(rng.next()) * 1e6 / flow.per_second
   active_share = flow.bursts.map(each => each.length.float_seconds() / each.period.float_seconds())
-  var source = Source { flow, rng, active_share: active_share else 1.0, next_active }
+
+  // Rounding exponential draws lowers their mean from m to 0.5 / sinh(0.5 / m), so this undoes
+  // that.
+  work_scale = 0.5e-6 / (0.5 / F64(flow.mean_work.micros())).asinh()
+  var source = Source { flow, rng, active_share: active_share else 1.0, work_scale, next_active }
   if flow.bursts is none { source.burst_end = Int.max_value() }
   source.draw_row()
   source
@@ -64,10 +69,9 @@ simd fn Source.draw_row(edit self) {
   for k in 0..2 * row_size { draws[k] = exponential(bits[k]) }
 
   var gaps = [0.0; row_size], actives = [0.0; row_size], active = @next_active
-  mean_work = @flow.mean_work.float_seconds()
   for k in 0..row_size { gaps[k] = draws[k] * 1e6 / @flow.per_second }
   for k in 0..row_size {
-    work = Duration.from_float_seconds(draws[row_size + k] * mean_work)
+    work = Duration.from_float_seconds(draws[row_size + k] * @work_scale)
     @works[k] = work?.micros() else end_of_time  // Any product of a Duration stops there.
   }
 

@@ -14,7 +14,8 @@ pub type Rate = F64 where it.is_finite() and it >= 0.0
 pub data Bursts { first: Span = 0s, period: Interval, length: Interval } where length <= period
 
 // Requests that arrive independently of each other, and need an exponentially distributed amount of
-// work. Several flows may feed one queue, such as a steady one and one with bursts.
+// work, in whole microseconds. Several flows may feed one queue, such as a steady one and one with
+// bursts.
 pub data Flow {
   queue: Size,
   per_second: Rate,

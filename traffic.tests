@@ -51,11 +51,12 @@ fn plain_arrivals(flows: [Flow], seed: Int, until: Duration) -> List<Arrival> {
   var all = List<Arrival>()
   for index, flow in flows {
     if flow.per_second == 0.0 { continue }
+    scale = 0.5e-6 / (0.5 / F64(flow.mean_work.micros())).asinh()
     var rng = random.stream(seed, index)
     var active = plain_exponential(edit rng) * 1e6 / flow.per_second
     while plain_time(flow, active) is some(at) and at < until {
       active += plain_exponential(edit rng) * 1e6 / flow.per_second
-      seconds = plain_exponential(edit rng) * flow.mean_work.float_seconds()
+      seconds = plain_exponential(edit rng) * scale
       work = Duration.from_float_seconds(seconds) else longest
       all.push(Arrival { at, queue: flow.queue, work })
     }
