@@ -127,7 +127,8 @@ Proved of every look, in a host or in the simulation:
   and before background work gets any.
 - Your callback gets exactly the changes of owner: one grant for each core that changed hands, with
   its old and new owners, and no other.
-- Nobody loses a guaranteed core, and no service has more than its limit.
+- Nobody loses a guaranteed core, and no service has more than its limit. A service only loses an
+  extra core once no core is idle or has background work.
 - Only a congested service gains a core, and only one at a look. No core is left spare while a
   congested service that's below its limit has gone without.
 - No core is left idle while background work has fewer than it has asked for.

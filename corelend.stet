@@ -184,6 +184,11 @@ pub fn Allocator.look(edit self, counters: [Counters], on_grant: fn(Grant)) {
       and (grant.from is not :service(donor) or before.surplus_of(donor) > 0)
   }
 
+  // No service loses a core while another is idle or has background work.
+  claim every grant in @grants {
+    grant.from is not :service(_) or @count(:idle) + @count(:background) == 0
+  }
+
   // Only a congested service gains a core, and one that's below its guarantee always does.
   claim every number, service in @services {
     spec had = (old self).count(:service(number))

@@ -41,7 +41,8 @@ spec fn Allocator.has_served(self, served: [Size], start: Cores) -> Bool {
     and @grants.size == served.size
     and (every at, grant in @grants { grant.to == :service(served[at]) })
     and (every grant in @grants {
-      grant.from is not :service(donor) or @surplus_in(start, donor) > 0
+      grant.from is not :service(donor)
+        or (@surplus_in(start, donor) > 0 and @cores.spare_count == 0)
     })
     and start.holdings.size == @services.size
     and @cores.spare_count - @cores.idle_count <= start.spare_count - start.idle_count
