@@ -131,6 +131,8 @@ Proved of every look, in a host or in the simulation:
   extra core once no core is idle or has background work.
 - Only a congested service gains a core, and only one at a look. No core is left spare while a
   congested service that's below its limit has gone without.
+- A core is warm for the last service that owned it. A service is never given a cold core while one
+  of its warm ones is left spare, and `is_warm` says which kind it got.
 - No core is left idle while background work has fewer than it has asked for.
 - A service is congested just if one of its queues has had fewer items taken than had been added at
   the last look. In a Dispatcher whose cores are only interrupted at looks, that's just if a request
@@ -163,8 +165,9 @@ records every call. Your program's `stet prove` checks some of them again for it
 up to a minute the first time.
 
 Only tested:
-- Which core is chosen, whether it's warm, whose turn it is among equals, and how extra cores are
-  shared once none is spare. Each grant of a random history is compared with a plain allocator's.
+- Which of several warm or cold cores is chosen, whose turn it is among equals, and how extra cores
+  are shared once none is spare. Each grant of a random history is compared with a plain
+  allocator's.
 - That every request finishes in the end, and when. Also which of a service's queues a core takes
   from, that the simulation asks for a core for each unfinished report, and all that's in `Results`.
   It agrees with a plain simulation that steps through every microsecond, and with another that uses

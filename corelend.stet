@@ -95,6 +95,7 @@ pub fn Allocator.new(core_count: Size, services: [Service]) -> Allocator fails I
       and result.owners().size == core_count
       and result.background_demand == core_count
       and (every owner in result.owners() { owner == :idle })
+      and (every core in 0..core_count { result.cores.last_service(core) is none })
       and every added in result.watch.added_at_last_look { added == 0 }
   }
 
@@ -143,7 +144,7 @@ pub fn Allocator.set_background_demand(edit self, core_count: Size) {
 pub inline fn Allocator.release(edit self, core: Size, owner: Owner) fails NotOwner {
   claim succeeds == (owner != :idle and (old self).owners().get(core) == owner)
   claim if succeeds { @owners() == (old self).owners().with_item_at(core, :idle) }
-  claim if fails { identical(self, old self) }
+  claim if succeeds { @cores.remembers_services(old @cores) } else { identical(self, old self) }
   claim identical(@watch, old @watch) and @background_demand == old @background_demand
   claim every service in 0..@services.size {
     @surplus_of(service) <= (old self).surplus_of(service)
@@ -189,6 +190,9 @@ pub fn Allocator.look(edit self, counters: [Counters], on_grant: fn(Grant)) {
     grant.from is not :service(_) or @count(:idle) + @count(:background) == 0
   }
 
+  // A service gets a warm core if it has one, and its grant says whether it did.
+  claim prefers_warm(@grants, from: before.cores, to: @cores)
+
   // Only a congested service gains a core, and one that's below its guarantee always does.
   claim every number, service in @services {
     spec had = (old self).count(:service(number))
@@ -226,6 +230,7 @@ pub fn Allocator.look(edit self, counters: [Counters], on_grant: fn(Grant)) {
   spec line = @line.services[..count]
   spec start = @cores
   @grants = proof_only([])
+  proof nothing_granted(start)
   from_spare = min(count, @cores.spare_count)
   @lend_spare_cores(from_spare, on_grant)
   if from_spare < count {
@@ -354,8 +359,11 @@ inline fn Allocator.lend_spare_cores(edit self, count: Size, on_grant: fn(Grant)
 
     (core, is_warm) = @cores.best_spare(service)
     from: Owner = if @cores.owners[core] is :idle { :idle } else { :background }
+    grant = Grant { core, from, to: :service(service), is_warm }
+    spec before = @cores
     @cores.lend(core, service)
-    announce(Grant { core, from, to: :service(service), is_warm }, on_grant, edit @grants)
+    proof spare_core_granted(@grants, grant, old @cores, before, @cores)
+    announce(grant, on_grant, edit @grants)
   }
 }
 
@@ -408,14 +416,14 @@ fn Allocator.move_extra_cores(
     prove @surplus_of(donor.service) == donor.extras and asker != donor.service
     core = @cores.newest(donor.service)
     prove start.owners[core] == :service(donor.service)
+    grant = Grant { core, from: :service(donor.service), to: :service(asker) }
+    spec before = @cores
     @cores.free(core)
+    spec freed = @cores
     @cores.lend(core, asker)
+    proof extra_core_granted(@grants, grant, start, before, freed, @cores)
     @donors.charge_richest(@cores.holdings[donor.service].last_change)
-    announce(
-      Grant { core, from: :service(donor.service), to: :service(asker) },
-      on_grant,
-      edit @grants,
-    )
+    announce(grant, on_grant, edit @grants)
     prove every service in 0..@services.size {
       line[..index + 1].has(service) == (service == asker or line[..index].has(service))
     }
@@ -426,6 +434,7 @@ fn Allocator.move_extra_cores(
 inline fn Allocator.lend_idle_cores(edit self, on_grant: fn(Grant), start: ProofOnly<Cores>) {
   proved require lists_changes(@grants, from: start.owners, to: @cores.owners)
   proved require every grant in @grants { grant.to is :service(_) }
+  proved require prefers_warm(@grants, from: start, to: @cores)
 
   claim @has_lent_idle_cores(old self, start)
   claim @cores.idle_count
@@ -436,11 +445,10 @@ inline fn Allocator.lend_idle_cores(edit self, on_grant: fn(Grant), start: Proof
     invariant @has_lent_idle_cores(old self, start) and @is_sound()
     invariant @cores.idle_count == old @cores.idle_count - lent
 
-    announce(
-      Grant { core: @cores.lend_to_background(), from: :idle, to: :background },
-      on_grant,
-      edit @grants,
-    )
+    spec before = @cores
+    grant = Grant { core: @cores.lend_to_background(), from: :idle, to: :background }
+    proof spare_core_granted(@grants, grant, start, before, @cores)
+    announce(grant, on_grant, edit @grants)
   }
 }
 
@@ -470,6 +478,18 @@ pub spec fn Allocator.surplus_of(self, service: Int) -> Int { @surplus_in(@cores
 
 spec fn Allocator.surplus_in(self, cores: Cores, service: Int) -> Int {
   (cores.holdings.get(service)?.count else 0) - (@services.get(service)?.guarantee else 0)
+}
+
+spec fn prefers_warm(grants: [Grant], from: Cores, to: Cores) -> Bool {
+  opaque
+
+  to.remembers_services(from) and every grant in grants { is_warm_if_it_can_be(grant, from, to) }
+}
+
+spec fn is_warm_if_it_can_be(grant: Grant, from: Cores, to: Cores) -> Bool {
+  :service(service) = grant.to else return not grant.is_warm
+  grant.is_warm == (from.last_service(grant.core) == service)
+    and (grant.is_warm or to.has_none_warm(service))
 }
 
 // Whether there's one grant for each core whose owner has changed, and there are no others.

@@ -61,6 +61,7 @@ pub type Cores {
   claim every method {
     @owners.size == old @owners.size and @holdings.size == old @holdings.size
   }
+  claim every method { @remembers_services(old self) }
 
 fn owned_list(service: Size) -> Int { 2 * service }
 fn warm_list(service: Size) -> Int { 2 * service + 1 }
@@ -69,6 +70,7 @@ fn warm_list(service: Size) -> Int { 2 * service + 1 }
 pub fn Cores.new(cores: Size, services: Size) -> Cores {
   claim result.owners.size == cores and every owner in result.owners { owner == :idle }
   claim result.holdings.size == services and every holding in result.holdings { holding.count == 0 }
+  claim every core in 0..cores { result.last_service(core) is none }
 
   var spare = Chains.new(cores, 1)
   for core in 0..cores {
@@ -109,6 +111,7 @@ pub inline fn Cores.best_spare(self, service: Size) -> (Size, Bool) {
   proved require service < @holdings.size and @spare_count > 0
 
   claim @owners.get(result.0) is some(owner) and owner is not :service(_)
+  claim result.1 == (@last_service(result.0) == service) and (result.1 or @has_none_warm(service))
 
   (warmest, oldest) = (@used.newest(warm_list(service)), @spare.oldest(0))
   cold = if @idle_count > 0 { @oldest_idle } else { oldest }
@@ -189,4 +192,32 @@ pub inline fn Cores.lend_to_background(edit self) -> Size {
   @oldest_idle = @spare.after(core)
   @idle_count -= 1
   core
+}
+
+// The claims above are written in these terms.
+
+// The service that owns a core, or else the last one that did.
+pub spec fn Cores.last_service(self, core: Int) -> Int? {
+  opaque
+
+  list = @used.places.get(core)?.list else no_list
+  if list == no_list { none } else { list / 2 }
+}
+
+pub spec fn Cores.remembers_services(self, before: Cores) -> Bool {
+  opaque
+
+  every core, owner in @owners {
+    if owner is :service(service) {
+      @last_service(core) == service
+    } else {
+      @last_service(core) == before.last_service(core)
+    }
+  }
+}
+
+pub spec fn Cores.has_none_warm(self, service: Int) -> Bool {
+  opaque
+
+  every core, owner in @owners { owner is :service(_) or @last_service(core) != service }
 }

@@ -38,6 +38,7 @@ spec fn Allocator.is_fair_line(self, line: [Size], start: Cores) -> Bool {
 // Whether the grants so far have given just these services a core each, and have only taken extras.
 spec fn Allocator.has_served(self, served: [Size], start: Cores) -> Bool {
   lists_changes(@grants, from: start.owners, to: @cores.owners)
+    and prefers_warm(@grants, from: start, to: @cores)
     and @grants.size == served.size
     and (every at, grant in @grants { grant.to == :service(served[at]) })
     and (every grant in @grants {
@@ -80,6 +81,7 @@ spec fn Allocator.is_ranked_right(
 
 spec fn Allocator.has_lent_idle_cores(self, before: Allocator, start: Cores) -> Bool {
   lists_changes(@grants, from: start.owners, to: @cores.owners)
+    and prefers_warm(@grants, from: start, to: @cores)
     and before.grants.is_prefix_of(@grants)
     and (every grant in @grants[before.grants.size..] {
       grant.from == :idle and grant.to == :background
@@ -112,4 +114,44 @@ proof fn someone_has_extras(allocator: Allocator, service: Size) {
       and allocator.surplus_of(service) < 0 {
     any other in 0..allocator.services.size { allocator.surplus_of(other) > 0 }
   }
+}
+
+// These three carry `prefers_warm` through a look, a grant at a time.
+proof fn nothing_granted(start: Cores) { claim prefers_warm([], from: start, to: start) }
+
+proof fn spare_core_granted(
+  grants: [Grant],
+  grant: Grant,
+  start: Cores,
+  before: Cores,
+  after: Cores,
+) {
+  require prefers_warm(grants, from: start, to: before)
+  require before.owners.get(grant.core) is some(owner) and owner is not :service(_)
+  require after.owners == before.owners.with_item_at(grant.core, grant.to)
+  require after.remembers_services(before) and is_warm_if_it_can_be(grant, before, before)
+
+  claim prefers_warm(grants + [grant], from: start, to: after)
+}
+
+proof fn extra_core_granted(
+  grants: [Grant],
+  grant: Grant,
+  start: Cores,
+  before: Cores,
+  freed: Cores,
+  after: Cores,
+) {
+  require prefers_warm(grants, from: start, to: before) and after.spare_count == 0
+  require grant.from is :service(_) and grant.to is :service(_) and grant.from != grant.to
+  require start.owners.get(grant.core) == grant.from and not grant.is_warm
+  require grant.core < before.owners.size
+  require freed.owners == before.owners.with_item_at(grant.core, :idle)
+  require after.owners == freed.owners.with_item_at(grant.core, grant.to)
+  require freed.remembers_services(before) and after.remembers_services(freed)
+
+  claim prefers_warm(grants + [grant], from: start, to: after)
+
+  prove every owner in after.owners { owner != :idle }
+  prove every owner in after.owners { owner != :background }
 }
