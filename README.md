@@ -146,8 +146,8 @@ Proved of the simulation:
 - Each core runs its owner's work, and an idle one runs none. A core only waits while its owner has
   nothing queued, and each timer goes off at the time that it was set for.
 - A queue's counters differ by its length.
-- The step that finishes a task tells the callback of just that one. That `observe_until` hands your
-  callback to that step is only tested.
+- The step that finishes a task tells the callback of just that one, with its true times. That
+  `observe_until` hands your callback to that step is only tested.
 
 Also proved:
 - In a Dispatcher, interrupting a core puts its request, unchanged, at the front of the queue that

@@ -86,9 +86,7 @@ pub type Allocator {
 // All of the cores start idle, and background work wants as many as it can get.
 pub fn Allocator.new(core_count: Size, services: [Service]) -> Allocator fails InvalidSetup {
   // Every promise that's accepted can be kept, and all at once.
-  claim succeeds
-    == (services.sum(service => service.guarantee) <= core_count
-      and services.all(service => service.limit is not some(limit) or limit >= service.guarantee))
+  claim succeeds == can_be_kept(services, core_count)
 
   claim if succeeds {
     result.services == services
@@ -467,6 +465,11 @@ fn Service.can_use(self, core_count: Int) -> Bool {
 }
 
 // The claims above are written in these terms.
+
+pub spec fn can_be_kept(services: [Service], core_count: Int) -> Bool {
+  services.sum(service => service.guarantee) <= core_count
+    and services.all(service => service.limit is not some(limit) or limit >= service.guarantee)
+}
 
 // Whether a look at these counters would find an item lingering in one of a service's queues.
 pub spec fn Allocator.is_congested(self, service: Int, counters: [Counters]) -> Bool {

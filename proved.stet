@@ -2,7 +2,7 @@
 import ./congestion { Watch, has_lingering_item, is_rising }
 import ./corelend { Allocator, Counters, Grant }
 import ./dispatch { Dispatcher, Turn }
-import ./machine { Machine }
+import ./machine { Finished, Machine }
 import ./micros { Micros }
 import ./simulation { Server, Span }
 
@@ -32,15 +32,24 @@ pub fn grants_of_look(edit allocator: Allocator, counters: [Counters]) -> List<G
 
 // The callback is told of just the tasks that the claims on a Machine call finished. So it's never
 // told of one twice, or of one that wasn't submitted. Nothing but `wake` calls it.
-pub fn finishes_of_wake(edit machine: Machine, core: Size, now: Micros) -> List<Int> {
-  claim machine.finished == old machine.finished + result
-  claim every id in result {
-    0 <= id < machine.records.size and machine.finished.count_of(id) == 1
+pub fn finishes_of_wake(edit machine: Machine, core: Size, now: Micros) -> List<Finished> {
+  claim machine.finished == old machine.finished + result.map(each => each.id)
+  claim every id, record in old machine.records {
+    (record.place == :on_core(core)) == any each in result { each.id == id }
   }
 
-  var ids = List<Int>()
-  _ = machine.wake(core, now, each => ids.push(each.id))
-  ids
+  claim every each in result {
+    machine.records.get(each.id) is some(record)
+      and machine.finished.count_of(each.id) == 1
+      and each.arrived.micros() == record.task.arrived
+      and each.finished.micros() == now
+      and each.is_report
+        == (machine.queue_tenants.get(record.task.queue) == machine.tenant_count() - 1)
+  }
+
+  var finishes = List<Finished>()
+  _ = machine.wake(core, now, each => finishes.push(each))
+  finishes
 }
 
 // However often its core is taken away, a request is still somewhere, and if it has finished then

@@ -4,7 +4,7 @@
 pub module
 
 import ./chains { no_list }
-import ./corelend { Allocator, Grant, InvalidSetup, Owner, Service }
+import ./corelend { Allocator, Grant, InvalidSetup, Owner, Service, can_be_kept }
 import ./ledger
 import ./machine { Machine }
 import ./micros { Micros }
@@ -46,6 +46,11 @@ pub type Server {
   claim every method { @machine.follows(old @machine) }
 
 pub fn Server.new(setup: Setup) -> Server fails InvalidSetup {
+  claim succeeds == can_be_kept(setup.services, setup.cores)
+  claim if succeeds {
+    result.setup == setup and result.now == 0s and result.machine.records == []
+  }
+
   queue_counts = setup.services.map(service => service.queues)
   Server {
     allocator: Allocator.new(setup.cores, setup.services),

@@ -46,6 +46,11 @@ test "a service that keeps its guarantee answers at once, and reports go without
   expect server.results().reports.unfinished == 1
 }
 
+test "a server refuses what an allocator would" {
+  setup = Setup { cores: 1, services: [Service { guarantee: 2 }] }
+  expect Server.new(setup) fails :guarantees_exceed_cores
+}
+
 test "results count the work that's under way" {
   var server = Server.new(Setup { cores: 2, services: [] })
   expect server.results().reports_per_second() is none
