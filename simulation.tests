@@ -35,6 +35,15 @@ test "a request whose core is taken for a guarantee is finished once, and later"
   expect server.results().services[0].work_done == 50us
 }
 
+test "the first look sees what's submitted before time first runs" {
+  for (has_run, finished) in [(false, 13us), (true, 18us)] {
+    var server = Server.new(Setup { cores: 1, services: [Service {}] })
+    if has_run { server.run_until(0s) }
+    request = server.submit(0, 1us)
+    expect server.finishes_until(1ms) == [(request, finished)]
+  }
+}
+
 test "a service that keeps its guarantee answers at once, and reports go without" {
   setup = Setup { cores: 1, services: [Service { guarantee: 1 }], keeps_guarantees: true }
   var server = Server.new(setup)

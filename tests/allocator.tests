@@ -105,4 +105,12 @@ test "small machines keep the rules, and match the plain version" (
   run_history(seed, cores, services, 40)
 }
 
+test "so do middling ones, which may have more services than cores" (
+  seed: u32,
+  cores: u8,
+  services: u8,
+) {
+  run_history(seed, 1 + cores % 48, 1 + services % 32, 12)
+}
+
 test "so does a large machine" { run_history(each(u32(1), 2, 3), 130, 40, 60) }

@@ -141,10 +141,14 @@ test "everything finishes when it does on the plain server" (seed: u32) {
   expect finishes == plain.finishes
 }
 
-// Returns how many times a core was taken from a request.
 fn run_to_the_end(seed: u32) -> Int {
   var rng = random.new(seed)
   setup = Setup { ..random_setup(edit rng), switch_cost: rng.below(10) * 1us }
+  finish_all(setup, edit rng, by_time: 8ms)
+}
+
+// Returns how many times a core was taken from a request.
+fn finish_all(setup: Setup, edit rng: random.Rng, by_time: Duration) -> Int {
   queue_count = setup.services.sum(service => service.queues)
   var server = Server.new(setup), finished = List<Int>(), works = List<Duration>()
   for _ in 0..60 {
@@ -156,7 +160,7 @@ fn run_to_the_end(seed: u32) -> Int {
     works.push(work)
   }
 
-  server.observe_until(8ms, each => finished.push(each.id))
+  server.observe_until(by_time, each => finished.push(each.id))
   expect finished.sorted() == List.filled_by(60, id => id)
 
   // No part of the work was skipped or done twice, either.
@@ -168,6 +172,17 @@ fn run_to_the_end(seed: u32) -> Int {
 }
 
 test "every request and report is done exactly once" (seed: u32) { _ = run_to_the_end(seed) }
+
+test "even if every core is promised, and handing one over takes many looks" (seed: u32) {
+  var rng = random.new(seed)
+  services = List.filled_by(2 + rng.below(5), _ => {
+    Service { guarantee: rng.below(3), queues: 1 + rng.below(2) }
+  })
+
+  cores = max(services.sum(service => service.guarantee), 1)
+  setup = Setup { cores, services, switch_cost: rng.below(80) * 1us }
+  _ = finish_all(setup, edit rng, by_time: 12ms)
+}
 
 test "those runs do take cores from requests" {
   expect List.filled_by(10, seed => run_to_the_end(u32(seed))).sum() > 10
