@@ -46,6 +46,7 @@ fn main() {
 A request's delay is all the time that it spent without a core. Only finished requests have one, so
 under overload read `unfinished` too. `Setup` also has the time between looks (5us), and the cost of
 handing over a core (2us, and 5us more if it's cold). Those costs are assumptions, so set your own.
+Every look is simulated, so even a quiet hour takes about half a minute.
 
 The demo compares ways to run a mobile money server with 16 cores:
 
@@ -161,19 +162,21 @@ Also proved:
 
 The proofs are about calls that return. That a correct call doesn't panic or run forever is only
 tested. Those about a callback are checked for the ones in this package, which include one that
-records every call. Your program's `stet prove` checks some of them again for its own, which takes
-up to a minute the first time.
+records every call. Your program's `stet prove` checks some of them again for each of its own, which
+can take a few minutes the first time.
 
 Only tested:
 - Which of several warm or cold cores is chosen, whose turn it is among equals, and how extra cores
   are shared once none is spare. Each grant of a random history is compared with a plain
   allocator's.
-- That every request finishes in the end, and when. Also which of a service's queues a core takes
-  from, that the simulation asks for a core for each unfinished report, and all that's in `Results`.
-  It agrees with a plain simulation that steps through every microsecond, and with another that uses
-  a Dispatcher and also keeps tallies.
-- Percentiles are within 1%. Traffic has the rate that it's given, and the same arrivals as a plain
-  version that draws them one at a time.
+- That every request finishes in the end, and when. It can't if there's no core that its service may
+  have, as with a `limit` of 0, or when `keeps_guarantees` holds them all.
+- That the simulation looks as often as it's told to, charges the right cost for a handover and asks
+  for a core for each unfinished report. Also which of a service's queues a core takes from, and all
+  that's in `Results`. It agrees with a plain simulation that steps through every microsecond, and
+  with another that uses a Dispatcher and also keeps tallies.
+- Percentiles are within 1%. Traffic has the rate and the mean work that it's given, and the same
+  arrivals as a plain version that draws them one at a time.
 
 Checked at run time: a core, queue or service that doesn't exist, a wrong number of counters,
 starting a request on a busy core and running time backward are a caller's bugs, and panic.
