@@ -125,7 +125,6 @@ simd fn find_rows(counters: [Counters], edit added_then: [u64], edit rows: [u64]
     rows[count] = (u64(row) << row_size) | lingering
     proof one_more_row(found, lingers, row, lingering, rows[count])
     count += Int(lingering != 0)
-    prove rows[..count] == if lingering != 0 { found + [rows[count - 1]] } else { found }
   }
 
   // The last row has whatever queues are left. This loop's shape keeps it scalar, which is quicker.

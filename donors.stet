@@ -46,6 +46,8 @@ pub fn Donors.rank(edit self, least_extras: Int, donor_at: fn(Size) -> Donor) {
   var count = 0
   for service in 0..@heap.size {
     invariant every each in 0..service { @extras[each] == donor_at(each).extras_if(least_extras) }
+
+    // The heap has only the services so far, with their true extras.
     invariant every donor in @heap[..count] {
       donor.service < service and @extras[donor.service] == donor.extras
     }

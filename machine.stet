@@ -98,6 +98,8 @@ pub fn Machine.new(core_count: Size, queue_counts: [Size]) -> Machine {
   tenants.reserve(queue_counts.size + 1)
   for tenant, count in queue_counts + [1] {
     invariant tenants.size == tenant and queue_tenants == services_of_queues(counts[..tenant])
+
+    // Each backlog so far has just its tenant's queues.
     invariant shares_out_queues(tenants, queue_tenants)
 
     is_bulk = tenant == queue_counts.size

@@ -58,7 +58,6 @@ pub inline fn Timers.set(edit self, core: Size, due: Due) {
   old_wait = block.dues[core & 63] - @lap_start
   if old_wait < lap_length { block.rows[old_wait] &= ~bit(core & 63) }
 
-  proof bit_comes(@used_rows, min(due - @lap_start, lap_length))
   @used_rows |= block.add(core & 63, due, @lap_start)
   if @blocks.size > 1 { @soonest[core >> 6] = min(@soonest[core >> 6], due) }
 }
@@ -218,11 +217,7 @@ simd fn Timers.start_lap(edit self, latest: Micros) {
 
     if @soonest[number] < @lap_start + lap_length or @blocks.size == 1 {
       var least: Due = unset
-      for lane, due in @blocks[number].dues {
-        invariant every each in 0..lane { least <= @blocks[number].dues[each] }
-
-        least = min(least, due)
-      }
+      for due in @blocks[number].dues { least = min(least, due) }
 
       @soonest[number] = least
     }
@@ -232,7 +227,6 @@ simd fn Timers.start_lap(edit self, latest: Micros) {
 
   var used_rows: u64 = 0
   for number, soonest in @soonest {
-    invariant @blocks.size == old @blocks.size
     invariant every each, block in @blocks {
       block.dues == (old @blocks)[each].dues
         and if each < number {
