@@ -1,43 +1,71 @@
 # Notes
 
 ## Open questions
-- **Should a service get another core while its last is still being handed over?** We say yes, since
-  its item still lingers. So one request takes 2 cores at the default costs, and 11 if a handover
-  takes 50us, when a light load costs reports 40% of their throughput. Waiting for the first core
-  would spare them, but would meet a real burst more slowly.
-- **May a service with no guarantee starve?** We say yes. It can't take another's only extra core,
-  so it waits for as long as that one is busy. Reports have no guarantee either. The alternative is
-  to pass extra cores around on a timer, which interrupts more requests.
-- **How much does a service below its guarantee get before extras are handed out?** SPEC.md says "a
-  core". We take that as one core at each look at which it's congested. So another service may get
-  an extra core later in the same look, while the first is still short. If the first is still
-  congested at the next look, it gets its next core ahead of everyone again.
-- **May a core be taken from a service, and not only from background work?** We say yes, but only a
-  core above that service's guarantee. Otherwise a guarantee couldn't be met while extras are out.
-- **Does an interrupted request count as lingering?** We say yes, if it goes back to its queue at
-  one look and is still there at the next. The counters can't tell when it went back. So if a host
-  interrupts a core later than the look, a request that has waited less may earn a core.
+- **Does a new guarantee restart a service's time with "that many" extras?** We say no, since whose
+  turn it is carries over a change of terms. So among services with equally many extras, the one
+  that last gained or lost a core longest ago loses one, even if a change has only just made its
+  cores extra.
 
 ## Rules that must always hold
+Each holds under the terms in force. Background work's *floor* is the smaller of its guarantee and
+its demand, and a core within that floor isn't an extra one.
 1. A congested service below its guarantee gets a core, before anyone receives an extra one.
 2. Each core has exactly one owner or is idle.
 3. Taking a core away never loses or repeats the request that it was processing.
 4. Nobody takes a core from a service that has no more than its guarantee.
 5. A service is lent a core only when one of its queues has an item from before the last look.
 6. After a look, no core sits idle while background work could use it.
+7. After a look, background work has at least its floor, and no look takes a core from it that would
+   leave it with less.
+8. No service ever has more than its limit.
+9. No core changes hands twice in a look.
+10. A change of terms is made whole or not at all, and never loses or repeats a request.
 
 ## Other rules
+### A look
+- It grants in this order: a core to each congested service below its guarantee, all that background
+  work lacks of its floor, a core to each other congested service, and idle cores to background
+  work, up to its demand.
+- A service gets at most one core at a look, however far below its guarantee it is. So another may
+  get an extra core later in that look, while the first is still short.
 - Congested services are served from the furthest below its guarantee to the furthest above it.
   Among equals, the one whose last grant is oldest goes first, and then the lowest number.
-- With no warm core to give, a service gets the core that has been idle for the longest, or else the
-  one that background work has had for the longest.
+- Idle cores are spare. Background work's are spare only while it has more than its floor, even if
+  they're warm for the service that's asking.
+- With no warm spare core, a service gets the core that has been idle for the longest, or else the
+  spare one that background work has had for the longest.
 - With no spare core at all, it takes the newest core of the service with the most extras, unless
   that would leave it with more extras than that service. Among equals, the one that has had that
   many for the longest loses a core. When a core moves, the loss counts as coming before the gain.
+- Background work fills its floor with idle cores, longest idle first, and then one at a time with
+  the newest core of the service with the most extras, with the same ties.
+- A service with no guarantee may starve. It can't take another's only extra core, so it waits for
+  as long as that one is busy. Background work with no guarantee may starve too.
 - A service with no cores isn't special: it too waits for its item to be seen at two looks.
-- In the simulation, a core takes the oldest request that's at the front of one of its service's
-  queues. One that finds none waits for work, and is released just before the next look.
-- The first look is at 0s. In one microsecond, work finishes first, then the look is taken, and then
-  new requests arrive. But what's submitted before the first `run_until` is there for that look.
-- Of one queue's interrupted requests, the last to be interrupted resumes first.
+- A service gets another core while its last is still being handed over, if its item still lingers.
+- An interrupted request lingers if it goes back to its queue at one look and is still there at the
+  next. The counters can't tell when it went back. So if that was later than the look, as at a
+  change of terms, a request that has waited less may earn a core.
 - `release` only checks the owner, so a late one succeeds if the core is that owner's again.
+
+### The terms
+- Of several faults, the first is reported: each service's limit and guarantee in turn, then
+  background work's guarantee, and then, in a change, the numbers of services and queues.
+- Each service keeps its own number of queues, so moving a queue to another service is refused.
+- A service above its new limit loses its newest cores at once, lowest-numbered service first. They
+  become idle, and no other core moves before the next look.
+- Warm cores, whose turn it is, background demand and what the last look saw all carry over a
+  change. Giving the same terms again changes nothing.
+
+### The simulation
+- A core takes the oldest request that's at the front of one of its service's queues. One that finds
+  none waits for work, and is released just before the next look. With `keeps_guarantees`, a service
+  keeps it if it's within the guarantee in force at that look. Background work never keeps one.
+- The first look is at 0s. In one microsecond, work finishes first, then the look is taken, and then
+  requests arrive and terms change, in the order of the calls. But what's submitted or changed
+  before the first `run_until` is there for that look.
+- Of one queue's interrupted requests, the last to be interrupted resumes first.
+- Once a change has taken all of its cores, each service's waiting cores start its queued requests
+  at once. The last core to begin waiting goes first, as it does for a new arrival.
+- A handover that a change drops still counts as a grant, and isn't an interruption. The core is
+  warm for the service that it was going to.
