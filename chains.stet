@@ -86,6 +86,25 @@ pub inline fn Chains.after(self, item: Size) -> Size {
   @links[item].next
 }
 
+// Returns the item that joined this one's list just before it.
+pub inline fn Chains.before(self, item: Size) -> Size {
+  proved require item < @items and @places[item].list != no_list
+
+  claim if result < @items {
+    @places[result].list == @places[item].list and @places[result].rank < @places[item].rank
+  }
+
+  claim every other in 0..@items {
+    if other != item
+        and @places[other].list == @places[item].list
+        and @places[other].rank <= @places[item].rank {
+      result < @items and @places[other].rank <= @places[result].rank
+    }
+  }
+
+  @links[item].previous
+}
+
 // Takes an item out of its list. It then has to be added to one before it's removed or moved again.
 pub inline fn Chains.remove(edit self, item: Size) {
   proved require @can_remove(item)

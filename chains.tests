@@ -26,6 +26,7 @@ test "chains agree with plain lists" (steps: List<Step>) {
       expect as_item(chains.oldest(list)) == items.first()
       expect as_item(chains.newest(list)) == items.last()
       for at, item in items { expect as_item(chains.after(item)) == items.get(at + 1) }
+      for at, item in items { expect as_item(chains.before(item)) == items.get(at - 1) }
     }
   }
 }

@@ -119,6 +119,23 @@ pub inline fn Cores.best_spare(self, service: Size) -> (Size, Bool) {
   (if is_warm { warmest } else { cold }, is_warm)
 }
 
+// Does the same as `best_spare`, but passes over background work's cores, one warm one at a time.
+pub fn Cores.best_idle(self, service: Size) -> (Size, Bool) {
+  proved require service < @holdings.size and @idle_count > 0
+
+  claim @owners.get(result.0) == :idle and result.1 == (@last_service(result.0) == service)
+  claim result.1
+    or every core, owner in @owners { owner != :idle or @last_service(core) != service }
+
+  var warm = @used.newest(warm_list(service))
+  while warm < @owners.size {
+    if @owners[warm] is :idle { return (warm, true) }
+    warm = @used.before(warm)
+  }
+
+  (@oldest_idle, false)
+}
+
 // Returns the core that a service got last.
 pub fn Cores.newest(self, service: Size) -> Size {
   proved require service < @holdings.size and @holdings[service].count > 0
