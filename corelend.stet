@@ -1,5 +1,6 @@
 // A core allocator. At each look it finds the services whose work is lingering in a queue, lends
-// each of them one more core, and gives the cores that are left idle to background work.
+// each of them one more core, and gives the cores that are left idle to background work. That may
+// have a guarantee too. Its floor is as much of the guarantee as it can use, and is never lent out.
 //
 // It only decides. The caller reads the queues' counters, calls `look` every few microseconds and
 // carries out the grants.
@@ -56,6 +57,7 @@ pub type Allocator {
   terms: List<Terms>,
   cores: Cores,
   internal readonly watch: Watch,
+  background_guarantee: Size,
   background_demand: Size,
   extras_bound: Int = 0,
   line: Line,
@@ -65,7 +67,7 @@ pub type Allocator {
   pub readonly grants: ProofOnly<List<Grant>> = proof_only([]),
 }
   claim @cores.holdings.size == @terms.size == @donors.extras.size == @services.size
-  claim @services.sum(service => service.guarantee) <= @cores.owners.size
+  claim @services.sum(service => service.guarantee) + @background_guarantee <= @cores.owners.size
   claim @watch.services == congestion.services_of_queues(@services.map(service => service.queues))
   claim every number, service in @services {
     Terms { guarantee, limit } = @terms[number]
@@ -84,13 +86,18 @@ pub type Allocator {
   }
 
 // All of the cores start idle, and background work wants as many as it can get.
-pub fn Allocator.new(core_count: Size, services: [Service]) -> Allocator fails InvalidSetup {
+pub fn Allocator.new(
+  core_count: Size,
+  services: [Service],
+  background_guarantee: Size = 0,
+) -> Allocator fails InvalidSetup {
   // Every promise that's accepted can be kept, and all at once.
-  claim succeeds == can_be_kept(services, core_count)
+  claim succeeds == can_be_kept(services, core_count - background_guarantee)
 
   claim if succeeds {
     result.services == services
       and result.owners().size == core_count
+      and result.background_guarantee == background_guarantee
       and result.background_demand == core_count
       and (every owner in result.owners() { owner == :idle })
       and (every core in 0..core_count { result.cores.last_service(core) is none })
@@ -104,6 +111,7 @@ pub fn Allocator.new(core_count: Size, services: [Service]) -> Allocator fails I
     unpromised -= service.guarantee
   }
 
+  if background_guarantee > unpromised { fail :guarantees_exceed_cores }
   Allocator {
     services,
     terms: services.map(each => Terms {
@@ -112,6 +120,7 @@ pub fn Allocator.new(core_count: Size, services: [Service]) -> Allocator fails I
     }),
     cores: Cores.new(core_count, services.size),
     watch: Watch.new(services.map(service => service.queues)),
+    background_guarantee,
     background_demand: core_count,
     line: Line.new(services.size),
     donors: Donors.new(services.size),
@@ -229,11 +238,11 @@ pub fn Allocator.look(edit self, counters: [Counters], on_grant: fn(Grant)) {
   spec start = @cores
   @grants = proof_only([])
   proof nothing_granted(start)
-  from_spare = min(count, @cores.spare_count)
-  @lend_spare_cores(from_spare, on_grant)
-  if from_spare < count {
-    @move_extra_cores(from_spare, count, on_grant, proof_only(start))
-  }
+
+  // No asker can take background work below its floor, so it only needs a turn if it starts short.
+  is_short = @cores.count(:background) < @floor()
+  first = if is_short { @meet_guarantees(count, on_grant, proof_only(start)) } else { 0 }
+  @serve(first, count, on_grant, proof_only(start))
 
   // The front of the line has been served, as far as the last one that was owed a core at least.
   spec served = line[..@grants.size]
@@ -248,7 +257,7 @@ pub fn Allocator.look(edit self, counters: [Counters], on_grant: fn(Grant)) {
     }
   }
 
-  @lend_idle_cores(on_grant, proof_only(start))
+  @lend_idle_cores(@background_demand, on_grant, proof_only(start))
   prove every at, number in served { @grants[at].to == :service(number) }
   prove every at, number in served {
     if before.surplus_of(number) < 0 {
@@ -285,7 +294,7 @@ fn Allocator.find_askers(edit self, counters: [Counters]) -> Size {
     someone_has_extras(self, service)
   }
 
-  has_spare_core = @cores.spare_count > 0
+  has_spare_core = @lendable() > 0
   var count = 0
   @watch.look(counters, service => {
     invariant 0 <= count <= @line.askers.size
@@ -338,24 +347,59 @@ fn Allocator.find_askers(edit self, counters: [Counters]) -> Size {
   count
 }
 
-// Gives a spare core to each of the first `count` askers.
-inline fn Allocator.lend_spare_cores(edit self, count: Size, on_grant: fn(Grant)) {
-  spec line = (old @line).services[..count]
+// Serves those of the `count` askers that are below their guarantees, and then brings background
+// work up to its floor. Returns how many askers it served.
+fn Allocator.meet_guarantees(
+  edit self,
+  count: Size,
+  on_grant: fn(Grant),
+  start: ProofOnly<Cores>,
+) -> Size {
+  owed = @line.services[..count].find_where(service => @surplus(service) >= 0) else count
+  @serve(0, owed, on_grant, start)
+  @lend_idle_cores(@floor(), on_grant, start)
+  if @cores.count(:background) < @floor() { @reclaim_extra_cores(on_grant) }
+  owed
+}
 
-  proved require count <= @line.services.size and count <= @cores.spare_count and @grants == []
+// Gives a core to each of the askers from `first` up to `end`, for as long as there's one to give.
+inline fn Allocator.serve(
+  edit self,
+  first: Size,
+  end: Size,
+  on_grant: fn(Grant),
+  start: ProofOnly<Cores>,
+) {
+  spare_end = min(end, first + @lendable())
+  @lend_spare_cores(first, spare_end, on_grant)
+  if spare_end < end { @move_extra_cores(spare_end, end, on_grant, start) }
+}
+
+// Gives a spare core to each of the askers from `first` up to `end`.
+inline fn Allocator.lend_spare_cores(edit self, first: Size, end: Size, on_grant: fn(Grant)) {
+  spec line = (old @line).services[..end]
+
+  proved require first <= end <= @line.services.size and end - first <= @lendable()
   proved require @is_fair_line(line, @cores) and every service in line { @is_below_limit(service) }
 
   claim @has_served(line, old @cores) and @has_taken_none(line, old @cores)
-  claim @cores.spare_count == old @cores.spare_count - count
+  claim @cores.spare_count == old @cores.spare_count - (end - first)
   claim @is_same_look(old self)
 
-  if count > 0 { @extras_bound = @cores.owners.size }
-  for at, service in @line.services[..count] {
+  if first < end { @extras_bound = @cores.owners.size }
+  floor = @floor()
+  for at, service in @line.services[first..end] {
     invariant @has_served(line[..at], old @cores) and @has_taken_none(line[..at], old @cores)
     invariant @cores.spare_count == old @cores.spare_count - at
     invariant @is_same_look(old self) and @is_sound()
 
-    (core, is_warm) = @cores.best_spare(service)
+    is_at_floor = floor > 0 and @cores.count(:background) <= floor
+    (core, is_warm) = if is_at_floor {
+      @cores.best_idle(service)
+    } else {
+      @cores.best_spare(service)
+    }
+
     from: Owner = if @cores.owners[core] is :idle { :idle } else { :background }
     grant = Grant { core, from, to: :service(service), is_warm }
     spec before = @cores
@@ -389,12 +433,7 @@ fn Allocator.move_extra_cores(
   claim @cores.spare_count == 0 and @is_same_look(old self)
 
   least_extras = max(@surplus(@line.services[first]) + 2, 1)
-  @donors.rank(least_extras, service => {
-    holding = @cores.holdings[service]
-    Donor { service, extras: holding.count - @terms[service].guarantee, since: holding.last_change }
-  })
-
-  @extras_bound = max(@donors.richest()?.extras else 0, least_extras - 1)
+  @rank_donors(least_extras)
   for index in first..end {
     invariant @has_served(line[..index], start)
     invariant @cores.spare_count == 0 and @is_same_look(old self) and @is_sound()
@@ -428,8 +467,36 @@ fn Allocator.move_extra_cores(
   }
 }
 
-// Gives background work as many of the idle cores as it can use.
-inline fn Allocator.lend_idle_cores(edit self, on_grant: fn(Grant), start: ProofOnly<Cores>) {
+// Brings background work up to its floor, when no core is idle. Each core that it takes is the
+// newest of the service that then has the most extras.
+fn Allocator.reclaim_extra_cores(edit self, on_grant: fn(Grant)) {
+  @rank_donors(least_extras: 1)
+  for _ in @cores.count(:background)..@floor() {
+    donor = @donors.richest() else panic("the guarantees fit the cores, so a service has extras")
+    core = @cores.newest(donor.service)
+    @cores.free(core)
+    _ = @cores.lend_to_background()  // It's the only idle core.
+    @donors.charge_richest(@cores.holdings[donor.service].last_change)
+    announce(Grant { core, from: :service(donor.service), to: :background }, on_grant, edit @grants)
+  }
+}
+
+inline fn Allocator.rank_donors(edit self, least_extras: Int) {
+  @donors.rank(least_extras, service => {
+    holding = @cores.holdings[service]
+    Donor { service, extras: holding.count - @terms[service].guarantee, since: holding.last_change }
+  })
+
+  @extras_bound = max(@donors.richest()?.extras else 0, least_extras - 1)
+}
+
+// Gives background work idle cores, until it has `wanted` cores in all or none is idle.
+inline fn Allocator.lend_idle_cores(
+  edit self,
+  wanted: Size,
+  on_grant: fn(Grant),
+  start: ProofOnly<Cores>,
+) {
   proved require lists_changes(@grants, from: start.owners, to: @cores.owners)
   proved require every grant in @grants { grant.to is :service(_) }
   proved require prefers_warm(@grants, from: start, to: @cores)
@@ -437,9 +504,9 @@ inline fn Allocator.lend_idle_cores(edit self, on_grant: fn(Grant), start: Proof
   claim @has_lent_idle_cores(old self, start)
   claim @cores.idle_count
     == old @cores.idle_count
-      - max(min(old @cores.idle_count, @background_demand - (old @cores).count(:background)), 0)
+      - max(min(old @cores.idle_count, wanted - (old @cores).count(:background)), 0)
 
-  for lent in 0..min(@cores.idle_count, @background_demand - @cores.count(:background)) {
+  for lent in 0..min(@cores.idle_count, wanted - @cores.count(:background)) {
     invariant @has_lent_idle_cores(old self, start) and @is_sound()
     invariant @cores.idle_count == old @cores.idle_count - lent
 
@@ -455,6 +522,12 @@ inline fn announce(grant: Grant, on_grant: fn(Grant), edit grants: ProofOnly<Lis
   on_grant(grant)
   grants = proof_only(grants + [grant])
 }
+
+inline fn Allocator.floor(self) -> Size { min(@background_guarantee, @background_demand) }
+
+// Counts the cores that a look treats as spare: the idle ones, and background work's above its
+// floor.
+inline fn Allocator.lendable(self) -> Int { max(@cores.spare_count - @floor(), @cores.idle_count) }
 
 fn Allocator.surplus(self, service: Size) -> Int {
   @cores.holdings[service].count - @terms[service].guarantee

@@ -11,8 +11,8 @@ fn Allocator.look_with(edit self, congested: [Int]) -> List<Grant> {
 }
 
 // Returns an allocator after its first look, at which background work got all of the cores.
-fn started(core_count: Size, services: [Service]) -> Allocator {
-  var allocator = Allocator.new(core_count, services)
+fn started(core_count: Size, services: [Service], background_guarantee: Size = 0) -> Allocator {
+  var allocator = Allocator.new(core_count, services, background_guarantee)
   _ = allocator.look_with([])
   allocator
 }
@@ -123,4 +123,83 @@ test "services with an equal claim on one core take turns" {
     expect allocator.look_with([0, 1, 2]).map(grant => grant.to) == [:service(turn % 3)]
     allocator.release(0, :service(turn % 3))
   }
+}
+
+test "background work's guarantee has to fit beside the services'" {
+  services = [Service { guarantee: 2 }]
+  expect Allocator.new(3, services, background_guarantee: 1).count(:idle) == 3
+  expect Allocator.new(3, services, background_guarantee: 2) fails :guarantees_exceed_cores
+  expect Allocator.new(0, [], background_guarantee: 1) fails :guarantees_exceed_cores
+}
+
+// Four cores after five looks, of which a congested service has all that background work can spare.
+fn down_to_the_floor() -> Allocator {
+  var allocator = started(4, [Service { guarantee: 1 }], background_guarantee: 2)
+  expect allocator.count(:background) == 4
+  for core in [0, 1] {
+    expect allocator.look_with([0]) == [Grant { core, from: :background, to: :service(0) }]
+  }
+
+  for _ in 0..2 { expect allocator.look_with([0]) == [] }
+  allocator
+}
+
+// The same, but background work has no demand, so the service has every core.
+fn all_lent_out() -> Allocator {
+  var allocator = Allocator.new(4, [Service { guarantee: 1 }], background_guarantee: 2)
+  allocator.set_background_demand(0)
+  expect allocator.look_with([0]) == []
+  for core in 0..4 {
+    expect allocator.look_with([0]) == [Grant { core, from: :idle, to: :service(0) }]
+  }
+
+  allocator
+}
+
+test "background work keeps its floor" { expect down_to_the_floor().count(:background) == 2 }
+
+test "a guarantee that background work can't use is lent out, and comes back with its demand" {
+  var allocator = all_lent_out()
+  for (demand, core) in [(1, 3), (4, 2)] {
+    allocator.set_background_demand(demand)
+    expect allocator.look_with([0]) == [Grant { core, from: :service(0), to: :background }]
+  }
+
+  expect allocator.look_with([0]) == []
+}
+
+test "a service below its guarantee goes first, and then background work gets its whole floor" {
+  var allocator =
+    Allocator.new(6, List.filled(2, Service { guarantee: 1 }), background_guarantee: 2)
+  allocator.set_background_demand(0)
+  for look in 1..=6 {
+    allocator.look([Counters { added: 1 }, Counters { added: u64(Int(look == 6)) }], _ => {})
+  }
+
+  expect allocator.owners() == List.filled(5, Owner.service(0)) + [Owner.idle]
+  allocator.set_background_demand(6)
+  expect allocator.look_with([0, 1]) == [
+    Grant { core: 5, from: :idle, to: :service(1) },
+    Grant { core: 4, from: :service(0), to: :background },
+    Grant { core: 3, from: :service(0), to: :background },
+  ]
+}
+
+test "background work's floor goes before an extra core, even a warm one" {
+  var allocator = all_lent_out()
+  allocator.release(1, :service(0))
+  allocator.set_background_demand(2)
+  expect allocator.look_with([0]) == [
+    Grant { core: 1, from: :idle, to: :background },
+    Grant { core: 3, from: :service(0), to: :background },
+  ]
+}
+
+test "a warm core isn't spare while background work is at its floor" {
+  var allocator = started(2, [Service {}], background_guarantee: 1)
+  _ = allocator.look_with([0])
+  allocator.release(0, :service(0))
+  _ = allocator.look_with([])
+  allocator.release(1, :background)
+  expect allocator.look_with([0]) == [Grant { core: 1, from: :idle, to: :service(0) }]
 }

@@ -11,8 +11,9 @@ pub data Holding {
   last_change: Int = 0,
 }
 
-// A core is spare if no service owns it. A spare core is warm for the last service that did, since
-// its caches may still hold that service's data.
+// Here a core is spare if no service owns it, and it's up to the caller to leave background work
+// its floor. A spare core is warm for the last service that owned it, since its caches may still
+// hold that service's data.
 pub type Cores {
   pub readonly owners: List<Owner>,
   pub readonly holdings: List<Holding>,

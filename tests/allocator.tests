@@ -6,6 +6,11 @@ import ./plain { Plain }
 
 type Queue { service: Int, items: List<Int> = [], counters: Counters = Counters {} }
 
+// Half of all terms have no guarantee for background work.
+fn random_guarantee(edit rng: random.Rng, core_count: Size) -> Size {
+  if rng.below(2) == 0 { 0 } else { rng.below(core_count + 1) }
+}
+
 fn random_services(edit rng: random.Rng, core_count: Size, count: Size) -> List<Service> {
   var services = List<Service>(), unpromised = core_count
   for _ in 0..count {
@@ -21,6 +26,7 @@ fn random_services(edit rng: random.Rng, core_count: Size, count: Size) -> List<
 // Carries out the grants one at a time, as a host would, and returns the owners that it ends with.
 fn checked_grants(
   services: [Service],
+  floor: Int,
   congested: [Int],
   before: [Owner],
   grants: [Grant],
@@ -32,19 +38,24 @@ fn checked_grants(
     expect grants.count(other => other.core == grant.core) == 1
     expect owners[grant.core] == grant.from and grant.from != grant.to
     if grant.from is :service(donor) { expect held(owners, donor) > services[donor].guarantee }
+    background = owners.count(owner => owner == :background)
+    if grant.from == :background { expect background > floor }
 
     if grant.to is :service(service) {
       expect congested.has(service) and grants.count(other => other.to == grant.to) == 1
-      if held(owners, service) >= services[service].guarantee { expect owed == [] }
+      if held(owners, service) >= services[service].guarantee {
+        expect owed == [] and background >= floor
+      }
+
       owed.retain(other => other != service)
     } else {
-      expect owed == [] and grant.from == :idle
+      expect owed == [] and (grant.from == :idle or background < floor)
     }
 
     owners[grant.core] = grant.to
   }
 
-  expect owed == []
+  expect owed == [] and owners.count(owner => owner == :background) >= floor
   owners
 }
 
@@ -52,14 +63,17 @@ fn held(owners: [Owner], service: Int) -> Int { owners.count(owner => owner == :
 
 fn run_history(seed: u32, core_count: Size, service_count: Size, looks: Size) {
   var rng = random.new(seed)
-  services = random_services(edit rng, core_count, service_count)
-  var allocator = Allocator.new(core_count, services), plain = Plain.new(core_count, services)
+  background_guarantee = random_guarantee(edit rng, core_count)
+  services = random_services(edit rng, core_count - background_guarantee, service_count)
+  var allocator = Allocator.new(core_count, services, background_guarantee)
+  var plain = Plain.new(core_count, services, background_guarantee)
   var queues = List<Queue>(), next_item = 0
   for service, setup in services { queues.grow_by(setup.queues, Queue { service }) }
 
   // Some histories are calm, and others have no core to spare.
   busy = 1 + rng.below(4)
   releases = rng.below(3)
+  demand_lasts = 2 + rng.below(12)
   for _ in 0..looks {
     var waiting = List.filled(service_count, List<Int>())
     for edit queue in queues {
@@ -80,7 +94,7 @@ fn run_history(seed: u32, core_count: Size, service_count: Size, looks: Size) {
       if plain.owners()[core] != :idle { allocator.release(core, plain.move(core, :idle)) }
     }
 
-    if rng.below(10) == 0 {
+    if rng.below(demand_lasts) == 0 {
       plain.demand = rng.below(core_count + 2)
       allocator.set_background_demand(plain.demand)
     }
@@ -88,7 +102,7 @@ fn run_history(seed: u32, core_count: Size, service_count: Size, looks: Size) {
     before = copy allocator.owners()
     var grants = List<Grant>()
     allocator.look(queues.map(queue => queue.counters), grant => grants.push(grant))
-    after = checked_grants(services, plain.congested(waiting), before, grants)
+    after = checked_grants(services, plain.floor(), plain.congested(waiting), before, grants)
     expect allocator.owners() == after
     expect not after.has(:idle) or after.count(owner => owner == :background) >= plain.demand
     expect grants == plain.look(waiting)

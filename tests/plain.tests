@@ -6,6 +6,7 @@ data PlainCore { owner: Owner = :idle, since: Int = 0, last_service: Int? = none
 
 pub type Plain {
   services: List<Service>,
+  background_guarantee: Int,
   cores: List<PlainCore>,
   last_grants: List<Int>,
   last_changes: List<Int>,
@@ -14,9 +15,10 @@ pub type Plain {
   pub demand: Int,
 }
 
-pub fn Plain.new(core_count: Size, services: [Service]) -> Plain {
+pub fn Plain.new(core_count: Size, services: [Service], background_guarantee: Int) -> Plain {
   Plain {
     services,
+    background_guarantee,
     cores: List.filled(core_count, PlainCore {}),
     last_grants: List.filled(services.size, 0),
     last_changes: List.filled(services.size, 0),
@@ -31,28 +33,44 @@ pub fn Plain.congested(self, waiting: [List<Int>]) -> List<Int> {
   numbers(waiting.size).filter(service => waiting[service].any(item => @seen.has(item)))
 }
 
-pub fn Plain.look(edit self, waiting: [List<Int>]) -> List<Grant> {
-  var grants = List<Grant>()
-  for service in @congested(waiting).sorted_by(each => (@extras(each), @last_grants[each])) {
-    if @services[service].limit == @cores_of(:service(service)).size { continue }
-    warm = numbers(@cores.size)
-      .filter(core => @cores[core].owner is not :service(_))
-      .filter(core => @cores[core].last_service == service)
-      .sorted_by(core => -@cores[core].left_at)
+pub fn Plain.floor(self) -> Int { min(@background_guarantee, @demand) }
 
-    choices = warm + @cores_of(:idle) + @cores_of(:background) + @cores_to_take(service)
-    core = choices.first() else continue
-    from = @move(core, :service(service))
-    grants.push(Grant { core, from, to: :service(service), is_warm: warm.has(core) })
-    @last_grants[service] = @clock
+pub fn Plain.look(edit self, waiting: [List<Int>]) -> List<Grant> {
+  congested = @congested(waiting)
+  owed = congested.filter(service => @extras(service) < 0)
+  var grants = @serve(owed)
+  while @cores_of(:background).size < @floor() {
+    core = (@cores_of(:idle) + @cores_to_take(leaving: 0))[0]
+    grants.push(Grant { core, from: @move(core, :background), to: :background })
   }
 
+  grants += @serve(congested.filter(service => not owed.has(service)))
   for core in @cores_of(:idle) {
     if @cores_of(:background).size >= @demand { break }
     grants.push(Grant { core, from: @move(core, :background), to: :background })
   }
 
   @seen = Set.of(waiting.flat_map(items => items))
+  grants
+}
+
+fn Plain.serve(edit self, askers: [Int]) -> List<Grant> {
+  var grants = List<Grant>()
+  for service in askers.sorted_by(each => (@extras(each), @last_grants[each])) {
+    if @services[service].limit == @cores_of(:service(service)).size { continue }
+    var spare = @cores_of(:idle)
+    if @cores_of(:background).size > @floor() { spare += @cores_of(:background) }
+    warm = spare
+      .filter(core => @cores[core].last_service == service)
+      .sorted_by(core => -@cores[core].left_at)
+
+    choices = warm + spare + @cores_to_take(leaving: @extras(service) + 1)
+    core = choices.first() else continue
+    from = @move(core, :service(service))
+    grants.push(Grant { core, from, to: :service(service), is_warm: warm.has(core) })
+    @last_grants[service] = @clock
+  }
+
   grants
 }
 
@@ -70,9 +88,10 @@ pub fn Plain.move(edit self, number: Int, to: Owner) -> Owner {
   replace(edit core.owner, to)
 }
 
-fn Plain.cores_to_take(self, asker: Int) -> List<Int> {
+// `leaving` is the fewest extras that a donor may be left with.
+fn Plain.cores_to_take(self, leaving: Int) -> List<Int> {
   numbers(@services.size)
-    .filter(donor => @extras(donor) >= 1 and @extras(donor) - 1 >= @extras(asker) + 1)
+    .filter(donor => @extras(donor) >= 1 and @extras(donor) - 1 >= leaving)
     .sorted_by(donor => (-@extras(donor), @last_changes[donor]))
     .flat_map(donor => @cores_of(:service(donor)).reversed())
 }
