@@ -45,15 +45,16 @@ pub type Server {
   claim @machine.is_timed_by(@clock) and @is_in_step()
   claim every method { @machine.follows(old @machine) }
 
-pub fn Server.new(setup: Setup) -> Server fails InvalidSetup {
-  claim succeeds == can_be_kept(setup.services, setup.cores)
+// The reports' guarantee isn't in Setup, since a new field would break callers' patterns for that.
+pub fn Server.new(setup: Setup, background_guarantee: Size = 0) -> Server fails InvalidSetup {
+  claim succeeds == can_be_kept(setup.services, setup.cores - background_guarantee)
   claim if succeeds {
     result.setup == setup and result.now == 0s and result.machine.records == []
   }
 
   queue_counts = setup.services.map(service => service.queues)
   Server {
-    allocator: Allocator.new(setup.cores, setup.services),
+    allocator: Allocator.new(setup.cores, setup.services, background_guarantee),
     machine: Machine.new(setup.cores, queue_counts),
     clock: Timers.new(setup.cores),
     setup,

@@ -58,6 +58,31 @@ test "a service that keeps its guarantee answers at once, and reports go without
 test "a server refuses what an allocator would" {
   setup = Setup { cores: 1, services: [Service { guarantee: 2 }] }
   expect Server.new(setup) fails :guarantees_exceed_cores
+  expect Server.new(
+    Setup { ..setup, cores: 2 },
+    background_guarantee: 1,
+  ) fails :guarantees_exceed_cores
+}
+
+fn report_and_two_requests(background_guarantee: Size) -> List<(Int, Duration)> {
+  var server =
+    Server.new(Setup { cores: 2, services: [Service { guarantee: 1 }] }, background_guarantee)
+  server.run_until(1us)
+  server.submit_report(100us)
+  for _ in 0..2 { server.submit(0, 1000us) }
+  server.finishes_until(2ms)
+}
+
+test "a guarantee lets a report finish while a service is busy" {
+  expect report_and_two_requests(background_guarantee: 1) == [(0, 107us), (1, 1017us), (2, 1117us)]
+  expect report_and_two_requests(background_guarantee: 0) == [(1, 1017us), (2, 1022us), (0, 1114us)]
+}
+
+test "only services keep idle guaranteed cores" {
+  setup = Setup { cores: 1, services: [], keeps_guarantees: true }
+  var server = Server.new(setup, background_guarantee: 1)
+  report = server.submit_report(10us)
+  expect server.finishes_until(15us) == [(report, 12us)] and server.allocator.owners() == [:idle]
 }
 
 test "results count the work that's under way" {

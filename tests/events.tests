@@ -27,13 +27,13 @@ type PlainServer {
   next_id: Int = 0,
 }
 
-fn PlainServer.new(setup: Setup) -> PlainServer {
+fn PlainServer.new(setup: Setup, background_guarantee: Size) -> PlainServer {
   var queue_tenants = List<Size>()
   for number, service in setup.services { queue_tenants.grow_by(service.queues, number) }
   queue_tenants.push(setup.services.size)
   PlainServer {
     setup,
-    allocator: Allocator.new(setup.cores, setup.services),
+    allocator: Allocator.new(setup.cores, setup.services, background_guarantee),
     jobs: Dispatcher<Job>.new(setup.cores, queue_tenants.size),
     cores: List.filled(setup.cores, PlainCore {}),
     tallies: List.filled(setup.services.size + 1, Tally {}),
@@ -139,8 +139,11 @@ fn summary(tally: Tally) -> (List<Int>, List<Duration?>) {
 
 type Pair { server: Server, plain: PlainServer, finishes: List<Finished> = [] }
 
-fn Pair.new(setup: Setup) -> Pair {
-  Pair { server: Server.new(setup), plain: PlainServer.new(setup) }
+fn Pair.new(setup: Setup, background_guarantee: Size = 0) -> Pair {
+  Pair {
+    server: Server.new(setup, background_guarantee),
+    plain: PlainServer.new(setup, background_guarantee),
+  }
 }
 
 fn Pair.run_until(edit self, time: Duration) {
@@ -171,7 +174,9 @@ fn Pair.compare(self) {
 
 // Times are multiples of `unit`, and are often zero.
 fn run_history(seed: u32, core_count: Size, service_count: Size, steps: Size, unit: Duration) {
-  var rng = random.new(seed), unpromised = core_count, services = List<Service>()
+  var rng = random.new(seed)
+  background_guarantee = if rng.below(2) == 0 { 0 } else { rng.below(core_count + 1) }
+  var unpromised = core_count - background_guarantee, services = List<Service>()
   for _ in 0..service_count {
     guarantee = rng.below(min(unpromised, 2 * core_count / service_count) + 1)
     unpromised -= guarantee
@@ -179,14 +184,16 @@ fn run_history(seed: u32, core_count: Size, service_count: Size, steps: Size, un
     services.push(Service { guarantee, queues: rng.below(5), limit })
   }
 
-  var pair = Pair.new(Setup {
+  setup = Setup {
     cores: core_count,
     services,
     look_every: (1 + rng.below(8)) * unit,
     switch_cost: rng.below(1 << rng.below(5)) * unit,
     cold_cost: rng.below(1 << rng.below(5)) * unit,
     keeps_guarantees: rng.below(4) == 0,
-  })
+  }
+
+  var pair = Pair.new(setup, background_guarantee)
 
   // The work comes in rushes for one queue or a few, so that cores move from service to service.
   queue_count = pair.plain.queue_tenants.size

@@ -19,13 +19,13 @@ type PlainServer {
   waits: Int = 0,
 }
 
-fn PlainServer.new(setup: Setup) -> PlainServer {
+fn PlainServer.new(setup: Setup, background_guarantee: Size) -> PlainServer {
   var queue_owners = List<Owner>()
   for number, service in setup.services { queue_owners.grow_by(service.queues, :service(number)) }
   queue_owners.push(:background)
   PlainServer {
     setup,
-    allocator: Allocator.new(setup.cores, setup.services),
+    allocator: Allocator.new(setup.cores, setup.services, background_guarantee),
     cores: List.filled(setup.cores, PlainCore {}),
     queues: List.filled(queue_owners.size, List<Job>()),
     added: List.filled(queue_owners.size, 0),
@@ -119,7 +119,9 @@ fn random_setup(edit rng: random.Rng) -> Setup {
 test "everything finishes when it does on the plain server" (seed: u32) {
   var rng = random.new(seed)
   setup = random_setup(edit rng)
-  var server = Server.new(setup), plain = PlainServer.new(setup), finishes = List<(Int, Int)>()
+  guarantee = rng.below(setup.cores - setup.services.sum(service => service.guarantee) + 1)
+  var server = Server.new(setup, guarantee), plain = PlainServer.new(setup, guarantee)
+  var finishes = List<(Int, Int)>()
   gap = 2 + rng.below(15)
   for now in 0..300 {
     server.observe_until(now * 1us, each => finishes.push((each.id, each.finished.micros())))
