@@ -50,11 +50,11 @@ NotOwner is Shown {
 }
 
 // A service's setup, as a look reads it.
-type Terms { guarantee: Size, limit: Size }
+type Bounds { guarantee: Size, limit: Size }
 
 pub type Allocator {
   pub readonly services: List<Service>,
-  terms: List<Terms>,
+  bounds: List<Bounds>,
   cores: Cores,
   internal readonly watch: Watch,
   background_guarantee: Size,
@@ -66,20 +66,20 @@ pub type Allocator {
   // For claims: what the latest look passed to its callback, in order, as proved.stet shows.
   pub readonly grants: ProofOnly<List<Grant>> = proof_only([]),
 }
-  claim @cores.holdings.size == @terms.size == @donors.extras.size == @services.size
+  claim @cores.holdings.size == @bounds.size == @donors.extras.size == @services.size
   claim @services.sum(service => service.guarantee) + @background_guarantee <= @cores.owners.size
   claim @watch.services == congestion.services_of_queues(@services.map(service => service.queues))
   claim every number, service in @services {
-    Terms { guarantee, limit } = @terms[number]
+    Bounds { guarantee, limit } = @bounds[number]
     guarantee == service.guarantee
       and guarantee <= limit
       and limit == (service.limit else @cores.owners.size)
   }
 
   // No service has more cores than its limit, or more extra ones than `extras_bound`.
-  claim every number, terms in @terms {
+  claim every number, bounds in @bounds {
     count = @cores.holdings[number].count
-    count <= terms.limit and count - terms.guarantee <= @extras_bound
+    count <= bounds.limit and count - bounds.guarantee <= @extras_bound
   }
   claim every method {
     @services == old @services and @cores.owners.size == old @cores.owners.size
@@ -114,7 +114,7 @@ pub fn Allocator.new(
   if background_guarantee > unpromised { fail :guarantees_exceed_cores }
   Allocator {
     services,
-    terms: services.map(each => Terms {
+    bounds: services.map(each => Bounds {
       guarantee: each.guarantee,
       limit: each.limit else core_count,
     }),
@@ -302,11 +302,11 @@ fn Allocator.find_askers(edit self, counters: [Counters]) -> Size {
       == @watch.reported.filter(each => (old self).asks(each)).map(each => (old self).asker(each))
 
     spec found = @line.askers[..count]
-    (holding, terms) = (@cores.holdings[service], @terms[service])
-    surplus = holding.count - terms.guarantee
+    (holding, bounds) = (@cores.holdings[service], @bounds[service])
+    surplus = holding.count - bounds.guarantee
     if has_spare_core or fairness.may_take(surplus, @extras_bound) {
       @line.put(count, Asker { service, surplus, last_turn: holding.last_gain })
-      count += Int(holding.count < terms.limit)
+      count += Int(holding.count < bounds.limit)
     }
 
     prove @line.askers[..count]
@@ -484,7 +484,11 @@ fn Allocator.reclaim_extra_cores(edit self, on_grant: fn(Grant)) {
 inline fn Allocator.rank_donors(edit self, least_extras: Int) {
   @donors.rank(least_extras, service => {
     holding = @cores.holdings[service]
-    Donor { service, extras: holding.count - @terms[service].guarantee, since: holding.last_change }
+    Donor {
+      service,
+      extras: holding.count - @bounds[service].guarantee,
+      since: holding.last_change,
+    }
   })
 
   @extras_bound = max(@donors.richest()?.extras else 0, least_extras - 1)
@@ -530,7 +534,7 @@ inline fn Allocator.floor(self) -> Size { min(@background_guarantee, @background
 inline fn Allocator.lendable(self) -> Int { max(@cores.spare_count - @floor(), @cores.idle_count) }
 
 fn Allocator.surplus(self, service: Size) -> Int {
-  @cores.holdings[service].count - @terms[service].guarantee
+  @cores.holdings[service].count - @bounds[service].guarantee
 }
 
 fn Service.can_use(self, core_count: Int) -> Bool {

@@ -3,8 +3,8 @@
 part of corelend
 
 spec fn Allocator.is_below_limit(self, service: Int) -> Bool {
-  0 <= service < @terms.size == @cores.holdings.size
-    and @cores.holdings[service].count < @terms[service].limit
+  0 <= service < @bounds.size == @cores.holdings.size
+    and @cores.holdings[service].count < @bounds[service].limit
 }
 
 // Whether there's any core that a service may be given.
@@ -94,16 +94,16 @@ spec fn Allocator.has_lent_idle_cores(self, before: Allocator, start: Cores) -> 
 spec fn Allocator.is_same_look(self, before: Allocator) -> Bool {
   identical(@line, before.line)
     and identical(@watch, before.watch)
-    and @terms == before.terms
+    and @bounds == before.bounds
     and @services == before.services
     and @background_demand == before.background_demand
     and @cores.owners.size == before.cores.owners.size
 }
 
 spec fn Allocator.is_sound(self) -> Bool {
-  @cores.holdings.size == @terms.size == @donors.extras.size and every number, terms in @terms {
+  @cores.holdings.size == @bounds.size == @donors.extras.size and every number, bounds in @bounds {
     count = @cores.holdings[number].count
-    count <= terms.limit and count - terms.guarantee <= @extras_bound
+    count <= bounds.limit and count - bounds.guarantee <= @extras_bound
   }
 }
 
