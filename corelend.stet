@@ -24,6 +24,9 @@ pub data Service {
   limit: Size? = none,  // The most cores that it can use.
 }
 
+// What the services and background work are promised, and how much each service may have.
+pub data Terms { services: List<Service>, background_guarantee: Size = 0 }
+
 // A core that changed hands. Whatever `from` was running on it has to be interrupted.
 pub data Grant {
   core: Size,
@@ -39,6 +42,19 @@ InvalidSetup is Shown {
     match self {
       :guarantees_exceed_cores => "the guarantees add up to more cores than there are"
       :limit_below_guarantee(service) => "service {service}'s limit is below its guarantee"
+    }
+  }
+}
+
+// New terms that are for another machine. These aren't cases of InvalidSetup, since setup can't
+// fail with them, and callers' matches on that would have to name them.
+pub type WrongShape = service_count | queue_count(Size)
+
+WrongShape is Shown {
+  fn text(self) -> Text {
+    match self {
+      :service_count => "the number of services can't change"
+      :queue_count(service) => "service {service}'s number of queues can't change"
     }
   }
 }
@@ -63,7 +79,8 @@ pub type Allocator {
   line: Line,
   donors: Donors,
 
-  // For claims: what the latest look passed to its callback, in order, as proved.stet shows.
+  // For claims: what the latest look or change passed to its callback, in order, as proved.stet
+  // shows.
   pub readonly grants: ProofOnly<List<Grant>> = proof_only([]),
 }
   claim @cores.holdings.size == @bounds.size == @donors.extras.size == @services.size
@@ -82,7 +99,10 @@ pub type Allocator {
     count <= bounds.limit and count - bounds.guarantee <= @extras_bound
   }
   claim every method {
-    @services == old @services and @cores.owners.size == old @cores.owners.size
+    @services.size == old @services.size and @cores.owners.size == old @cores.owners.size
+  }
+  claim every method except [set_terms] {
+    @services == old @services and @background_guarantee == old @background_guarantee
   }
 
 // All of the cores start idle, and background work wants as many as it can get.
@@ -104,6 +124,23 @@ pub fn Allocator.new(
       and every added in result.watch.added_at_last_look { added == 0 }
   }
 
+  check_promises(core_count, services, background_guarantee)
+  Allocator {
+    services,
+    bounds: services.map(service => service.bounds(core_count)),
+    cores: Cores.new(core_count, services.size),
+    watch: Watch.new(services.map(service => service.queues)),
+    background_guarantee,
+    background_demand: core_count,
+    line: Line.new(services.size),
+    donors: Donors.new(services.size),
+  }
+}
+
+fn check_promises(core_count: Size, services: [Service], background_guarantee: Size)
+    fails InvalidSetup {
+  claim succeeds == can_be_kept(services, core_count - background_guarantee)
+
   var unpromised = core_count
   for index, service in services {
     if not service.can_use(service.guarantee) { fail :limit_below_guarantee(index) }
@@ -112,18 +149,43 @@ pub fn Allocator.new(
   }
 
   if background_guarantee > unpromised { fail :guarantees_exceed_cores }
-  Allocator {
-    services,
-    bounds: services.map(each => Bounds {
-      guarantee: each.guarantee,
-      limit: each.limit else core_count,
-    }),
-    cores: Cores.new(core_count, services.size),
-    watch: Watch.new(services.map(service => service.queues)),
-    background_guarantee,
-    background_demand: core_count,
-    line: Line.new(services.size),
-    donors: Donors.new(services.size),
+}
+
+// Returns the terms in force.
+pub fn Allocator.terms(self) -> Terms {
+  Terms { services: @services, background_guarantee: @background_guarantee }
+}
+
+// Replaces the terms, between looks. A service above its new limit loses its newest cores at once,
+// and `on_grant` is told of each as it becomes idle. All else waits for the next look.
+pub fn Allocator.set_terms(edit self, terms: Terms, on_grant: fn(Grant))
+    fails InvalidSetup | WrongShape {
+  core_count = @cores.owners.size
+  check_promises(core_count, terms.services, terms.background_guarantee)
+  check_shape(terms.services, @services)
+
+  bounds = terms.services.map(service => service.bounds(core_count))
+  @shed_cores(bounds, on_grant)
+  (@services, @bounds, @background_guarantee) = (terms.services, bounds, terms.background_guarantee)
+  @extras_bound = core_count  // A lower guarantee makes more of a service's cores extra.
+}
+
+fn check_shape(services: [Service], current: [Service]) fails WrongShape {
+  if services.size != current.size { fail :service_count }
+  for number, service in services {
+    if service.queues != current[number].queues { fail :queue_count(number) }
+  }
+}
+
+// Brings each service down to its limit in `bounds`.
+fn Allocator.shed_cores(edit self, bounds: [Bounds], on_grant: fn(Grant)) {
+  @grants = proof_only([])
+  for service, each in bounds {
+    while @cores.holdings[service].count > each.limit {
+      core = @cores.newest(service)
+      @cores.free(core)
+      announce(Grant { core, from: :service(service), to: :idle }, on_grant, edit @grants)
+    }
   }
 }
 
@@ -535,6 +597,10 @@ inline fn Allocator.lendable(self) -> Int { max(@cores.spare_count - @floor(), @
 
 fn Allocator.surplus(self, service: Size) -> Int {
   @cores.holdings[service].count - @bounds[service].guarantee
+}
+
+fn Service.bounds(self, core_count: Size) -> Bounds {
+  Bounds { guarantee: @guarantee, limit: @limit else core_count }
 }
 
 fn Service.can_use(self, core_count: Int) -> Bool {

@@ -10,6 +10,16 @@ fn Allocator.look_with(edit self, congested: [Int]) -> List<Grant> {
   grants
 }
 
+fn Allocator.change_to(
+  edit self,
+  services: [Service],
+  background_guarantee: Size = 0,
+) -> List<Grant> {
+  var grants = List<Grant>()
+  @set_terms(Terms { services, background_guarantee }, grant => grants.push(grant))
+  grants
+}
+
 // Returns an allocator after its first look, at which background work got all of the cores.
 fn started(core_count: Size, services: [Service], background_guarantee: Size = 0) -> Allocator {
   var allocator = Allocator.new(core_count, services, background_guarantee)
@@ -75,6 +85,8 @@ test "each refusal says what was wrong" {
   expect "{InvalidSetup.limit_below_guarantee(2)}" == "service 2's limit is below its guarantee"
   expect "{InvalidSetup.guarantees_exceed_cores}"
     == "the guarantees add up to more cores than there are"
+  expect "{WrongShape.service_count}" == "the number of services can't change"
+  expect "{WrongShape.queue_count(1)}" == "service 1's number of queues can't change"
 }
 
 test "an allocator with no cores or no services has little to do" {
@@ -202,4 +214,65 @@ test "a warm core isn't spare while background work is at its floor" {
   _ = allocator.look_with([])
   allocator.release(1, :background)
   expect allocator.look_with([0]) == [Grant { core: 1, from: :idle, to: :service(0) }]
+}
+
+test "new guarantees have to fit, and move no core until the next look" {
+  var allocator = down_to_the_floor()
+  services: List<Service> = [Service { guarantee: 3 }]
+  expect allocator.change_to(services, background_guarantee: 2) fails :guarantees_exceed_cores
+  expect allocator.look_with([0]) == []
+  expect allocator.change_to(services, background_guarantee: 1) == []
+  expect allocator.terms() == Terms { services, background_guarantee: 1 }
+  expect allocator.look_with([0]) == [Grant { core: 2, from: :background, to: :service(0) }]
+  expect allocator.look_with([0]) == []
+}
+
+test "a lower limit takes a service's newest cores at once, and they stay warm" {
+  var allocator = all_lent_out()
+  expect allocator.change_to([Service { guarantee: 1, limit: 2 }], background_guarantee: 2) == [
+    Grant { core: 3, from: :service(0), to: :idle },
+    Grant { core: 2, from: :service(0), to: :idle },
+  ]
+
+  expect allocator.look_with([0]) == []
+  expect allocator.change_to([Service { guarantee: 1 }], background_guarantee: 2) == []
+  expect allocator.look_with([0])
+    == [Grant { core: 2, from: :idle, to: :service(0), is_warm: true }]
+}
+
+test "the lowest-numbered service loses its cores first, and a paused one gets none" {
+  var allocator = started(2, List.filled(2, Service {}))
+  for service in [1, 0] { _ = allocator.look_with([service]) }
+  expect allocator.change_to(List.filled(2, Service { limit: 0 })).map(grant => grant.core)
+    == [1, 0]
+  expect allocator.look_with([0, 1]).map(grant => grant.to) == [:background, :background]
+}
+
+test "a core that's no longer guaranteed can be taken, even on a machine that had no extras" {
+  var allocator = started(1, [Service { guarantee: 1 }, Service {}])
+  for _ in 0..2 { _ = allocator.look_with([0, 1]) }
+  expect allocator.change_to([Service {}, Service { guarantee: 1 }]) == []
+  expect allocator.look_with([0, 1]) == [Grant { core: 0, from: :service(0), to: :service(1) }]
+}
+
+test "refused terms change nothing, even if they begin with a limit that would take a core" {
+  var allocator = started(2, List.filled(2, Service {}), background_guarantee: 1)
+  _ = allocator.look_with([0])
+  (terms, paused) = (allocator.terms(), Service { limit: 0 })
+  expect allocator.change_to([
+    paused,
+    Service { guarantee: 1, limit: 0 },
+  ]) fails :limit_below_guarantee(1)
+  expect allocator.change_to(
+    [paused, paused],
+    background_guarantee: 3,
+  ) fails :guarantees_exceed_cores
+  expect allocator.change_to([paused]) fails :service_count
+  expect allocator.change_to([paused, paused, paused]) fails :service_count
+  expect allocator.change_to([paused, Service { queues: 2 }]) fails :queue_count(1)
+  expect allocator.change_to([Service { queues: 0 }, Service { queues: 2 }]) fails :queue_count(0)
+
+  // Terms with both kinds of fault get the error that setup would give.
+  expect allocator.change_to([Service { guarantee: 3 }]) fails :guarantees_exceed_cores
+  expect allocator.terms() == terms and allocator.owners() == [:service(0), :background]
 }

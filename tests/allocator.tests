@@ -1,27 +1,11 @@
 // Runs the allocator through random histories. Each look is held to the rules in NOTES.md, and is
 // compared with the plain version.
-import corelend { Allocator, Counters, Grant, Owner, Service }
+import corelend { Allocator, Counters, Grant, Owner, Service, Terms }
 import random
 import ./plain { Plain }
+import ./terms { random_terms }
 
 type Queue { service: Int, items: List<Int> = [], counters: Counters = Counters {} }
-
-// Half of all terms have no guarantee for background work.
-fn random_guarantee(edit rng: random.Rng, core_count: Size) -> Size {
-  if rng.below(2) == 0 { 0 } else { rng.below(core_count + 1) }
-}
-
-fn random_services(edit rng: random.Rng, core_count: Size, count: Size) -> List<Service> {
-  var services = List<Service>(), unpromised = core_count
-  for _ in 0..count {
-    guarantee = rng.below(min(unpromised, 2 * core_count / count + 1) + 1)
-    unpromised -= guarantee
-    limit: Size? = if rng.below(4) == 0 { guarantee + rng.below(3) } else { none }
-    services.push(Service { guarantee, limit, queues: 1 + rng.below(3) })
-  }
-
-  services
-}
 
 // Carries out the grants one at a time, as a host would, and returns the owners that it ends with.
 fn checked_grants(
@@ -61,19 +45,26 @@ fn checked_grants(
 
 fn held(owners: [Owner], service: Int) -> Int { owners.count(owner => owner == :service(service)) }
 
+fn grants_of_change(edit allocator: Allocator, terms: Terms) -> List<Grant> {
+  var grants = List<Grant>()
+  allocator.set_terms(terms, grant => grants.push(grant))
+  grants
+}
+
 fn run_history(seed: u32, core_count: Size, service_count: Size, looks: Size) {
   var rng = random.new(seed)
-  background_guarantee = random_guarantee(edit rng, core_count)
-  services = random_services(edit rng, core_count - background_guarantee, service_count)
-  var allocator = Allocator.new(core_count, services, background_guarantee)
-  var plain = Plain.new(core_count, services, background_guarantee)
+  queue_counts: List<Size> = List.filled_by(service_count, _ => 1 + rng.below(3))
+  var terms = random_terms(edit rng, core_count, queue_counts)
+  var allocator = Allocator.new(core_count, terms.services, terms.background_guarantee)
+  var plain = Plain.new(core_count, terms.services, terms.background_guarantee)
   var queues = List<Queue>(), next_item = 0
-  for service, setup in services { queues.grow_by(setup.queues, Queue { service }) }
+  for service, setup in terms.services { queues.grow_by(setup.queues, Queue { service }) }
 
   // Some histories are calm, and others have no core to spare.
   busy = 1 + rng.below(4)
   releases = rng.below(3)
   demand_lasts = 2 + rng.below(12)
+  changes = rng.below(3)
   for _ in 0..looks {
     var waiting = List.filled(service_count, List<Int>())
     for edit queue in queues {
@@ -99,10 +90,28 @@ fn run_history(seed: u32, core_count: Size, service_count: Size, looks: Size) {
       allocator.set_background_demand(plain.demand)
     }
 
+    while rng.below(8) < changes {
+      terms = random_terms(edit rng, core_count, queue_counts)
+      expect grants_of_change(edit allocator, terms) == plain.set_terms(terms)
+      expect allocator.owners() == plain.owners()
+    }
+
+    // The plain version isn't told of these, so any effect shows at a later look.
+    if rng.below(8) < changes {
+      expect grants_of_change(edit allocator, terms) == []
+      too_much = Terms {
+        ..random_terms(edit rng, core_count, queue_counts),
+        background_guarantee: core_count + 1,
+      }
+
+      expect grants_of_change(edit allocator, too_much) fails :guarantees_exceed_cores
+    }
+
+    expect allocator.terms() == terms
     before = copy allocator.owners()
     var grants = List<Grant>()
     allocator.look(queues.map(queue => queue.counters), grant => grants.push(grant))
-    after = checked_grants(services, plain.floor(), plain.congested(waiting), before, grants)
+    after = checked_grants(terms.services, plain.floor(), plain.congested(waiting), before, grants)
     expect allocator.owners() == after
     expect not after.has(:idle) or after.count(owner => owner == :background) >= plain.demand
     expect grants == plain.look(waiting)

@@ -1,6 +1,6 @@
 // A slow, plain allocator, written from README.md and NOTES.md. It looks at the queues' items and
 // not their counters, searches every core for each choice, and calls none of the real code.
-import corelend { Grant, Owner, Service }
+import corelend { Grant, Owner, Service, Terms }
 
 data PlainCore { owner: Owner = :idle, since: Int = 0, last_service: Int? = none, left_at: Int = 0 }
 
@@ -69,6 +69,20 @@ fn Plain.serve(edit self, askers: [Int]) -> List<Grant> {
     from = @move(core, :service(service))
     grants.push(Grant { core, from, to: :service(service), is_warm: warm.has(core) })
     @last_grants[service] = @clock
+  }
+
+  grants
+}
+
+pub fn Plain.set_terms(edit self, terms: Terms) -> List<Grant> {
+  (@services, @background_guarantee) = (terms.services, terms.background_guarantee)
+  var grants = List<Grant>()
+  for number, service in terms.services {
+    limit = service.limit else continue
+    held = @cores_of(:service(number))
+    for core in held.last_items(max(held.size - limit, 0)).reversed() {
+      grants.push(Grant { core, from: @move(core, :idle), to: :idle })
+    }
   }
 
   grants
