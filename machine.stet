@@ -191,33 +191,35 @@ pub inline fn Machine.switch(
   cost: Int,
 ) {
   proved require @is_timed_by(clock) and now == clock.now and 0 <= cost <= 2 * end_of_time
+  proved require not @has_waiting_core(@tenant_on(number))
 
-  // No core of the losing tenant may be waiting, since none is woken for the task.
-  proved require every core in 0..@cores.size {
-    not @is_waiting(core) or @tenant_on(core) != @tenant_on(number)
-  }
-
-  // The core's task goes to the front of its queue, with the work that it has left.
-  claim every queue in 0..@counters.size {
-    was = (old @cores)[number]
-    if was.is_busy and was.task.queue == queue {
-      @tasks_in(queue).first() is some(task)
-        and task.work_left == was.task.work_left - (now - was.started)
-        and task == Task { ..was.task, work_left: task.work_left }
-        and @tasks_in(queue) == [task] + (old self).tasks_in(queue)
-    } else {
-      @tasks_in(queue) == (old self).tasks_in(queue)
-    }
-  }
-
+  claim @has_put_back(number, now, old self)
   claim every core in 0..@cores.size {
     @tenant_on(core) == if core == number { tenant } else { (old self).tenant_on(core) }
   }
 
-  claim identical(@waiting, old @waiting)
-    and @records.size == old @records.size
-    and @finished == old @finished
+  claim identical(@waiting, old @waiting) and @has_same_tasks(old self)
   claim @is_timed_by(clock) and clock.now == now
+
+  @interrupt(now, number)
+  edit core = @cores[number]
+  (core.tenant, core.due) = (tenant, now + cost)
+  clock.set(number, now + cost)
+  @tenants[tenant].ledger.record_grant(is_warm)
+}
+
+// Takes a core's task off it, if it has one. The caller then says when the core is next due.
+inline fn Machine.interrupt(edit self, now: Micros, number: Size) {
+  // No core of the losing tenant may be waiting, since none is woken for the task.
+  proved require not @has_waiting_core(@tenant_on(number))
+
+  claim @has_put_back(number, now, old self)
+  claim identical(@cores, (old @cores).with_item_at(number, Core {
+    ..(old @cores)[number],
+    is_busy: false,
+  }))
+
+  claim identical(@waiting, old @waiting) and @has_same_tasks(old self)
 
   edit core = @cores[number]
   if core.is_busy {
@@ -226,6 +228,7 @@ pub inline fn Machine.switch(
     loser.ledger.record_interruption(core.task.work_left - work_left)
     task = Task { ..core.task, work_left }
     loser.backlog.put_in_front(task)
+    core.is_busy = false
     @counters[task.queue].taken -= 1
     @records = proof_only(moved(@records, task.id, to: :queued, worked: now - core.started))
     prove copies((old self).tasks_in(task.queue), task.id) == 0
@@ -235,10 +238,49 @@ pub inline fn Machine.switch(
         == (if queue == task.queue { [task] } else { [] }) + (old self).tasks_in(queue)
     }
   }
+}
 
-  (core.tenant, core.is_busy, core.due) = (tenant, false, now + cost)
-  clock.set(number, now + cost)
-  @tenants[tenant].ledger.record_grant(is_warm)
+// Makes some cores idle between looks, in order. The waiting cores that are left then start on the
+// tasks that were put back. Those that go on waiting will be offered again, even if they were kept.
+pub fn Machine.take_cores(edit self, edit clock: Timers, now: Micros, lost: [Size]) {
+  roused = @rouse_waiting_cores(edit clock, now)
+  for number in lost { @stop(edit clock, now, number) }
+
+  // The last to begin waiting gets the first task, and the rest keep their order.
+  for number in roused {
+    if @tenants[@cores[number].tenant].backlog.count() > 0 { @resume(edit clock, now, number) }
+  }
+
+  for number in reverse roused { @resume(edit clock, now, number) }
+}
+
+// Makes each waiting core due now, as if it had just been handed over. Returns those cores, with
+// each tenant's newest first.
+fn Machine.rouse_waiting_cores(edit self, edit clock: Timers, now: Micros) -> List<Size> {
+  var roused = List<Size>()
+  for tenant in 0..@tenants.size {
+    while @waiting.take_newest(tenant) is some(number) {
+      @cores[number].due = now
+      clock.set(number, now)
+      roused.push(number)
+    }
+  }
+
+  roused
+}
+
+// Makes a core idle. If it was switching to a tenant, that's dropped.
+fn Machine.stop(edit self, edit clock: Timers, now: Micros, number: Size) {
+  @interrupt(now, number)
+  @cores[number].due = timers.unset
+  clock.set(number, timers.unset)
+}
+
+// Has a roused core take a task or wait again, unless it has been stopped or resumed since.
+fn Machine.resume(edit self, edit clock: Timers, now: Micros, number: Size) {
+  if @cores[number].is_busy or @cores[number].due != now { return }
+  due = @wake(number, now, _ => {})
+  clock.set(number, due)
 }
 
 // Runs the cores up to and including the time `until`.
@@ -346,6 +388,26 @@ spec fn Machine.is_intact(self, task: Task, place: Place) -> Bool {
     and record.worked + task.work_left == task.work
 }
 
+// Whether a core's task has gone to the front of its queue, with the work that it has left.
+pub spec fn Machine.has_put_back(self, number: Int, now: Int, before: Machine) -> Bool {
+  was = before.cores.get(number) else return false
+  every queue in 0..@counters.size {
+    if was.is_busy and was.task.queue == queue {
+      @tasks_in(queue).first() is some(task)
+        and task.work_left == was.task.work_left - (now - was.started)
+        and task == Task { ..was.task, work_left: task.work_left }
+        and @tasks_in(queue) == [task] + before.tasks_in(queue)
+    } else {
+      @tasks_in(queue) == before.tasks_in(queue)
+    }
+  }
+}
+
+// Whether no task has arrived or finished.
+pub spec fn Machine.has_same_tasks(self, before: Machine) -> Bool {
+  @records.size == before.records.size and @finished == before.finished
+}
+
 pub spec fn Machine.tasks_in(self, queue: Int) -> [Task] {
   if not (0 <= queue < @queue_tenants.size and @queue_tenants[queue] < @tenants.size) { return [] }
   @tenants[@queue_tenants[queue]].backlog.tasks_in(queue)
@@ -359,6 +421,10 @@ pub spec fn Machine.tenant_on(self, number: Int) -> Int {
 
 pub spec fn Machine.waits_for(self, core: Int) -> Int { @waiting.tenant_of(core) }
 pub spec fn Machine.is_waiting(self, core: Int) -> Bool { @waits_for(core) != no_list }
+
+pub spec fn Machine.has_waiting_core(self, tenant: Int) -> Bool {
+  any core in 0..@cores.size { @is_waiting(core) and @tenant_on(core) == tenant }
+}
 
 // Whether a core is waiting for a tenant that has refused to give it up.
 pub spec fn Machine.is_kept(self, core: Int) -> Bool {

@@ -4,7 +4,7 @@
 pub module
 
 import ./chains { no_list }
-import ./corelend { Allocator, Grant, InvalidSetup, Owner, Service, can_be_kept }
+import ./corelend { Allocator, Grant, InvalidSetup, Owner, Service, Terms, WrongShape, can_be_kept }
 import ./ledger
 import ./machine { Machine }
 import ./micros { Micros }
@@ -78,6 +78,17 @@ pub fn Server.submit_report(edit self, work: Span) -> ignorable Int {
   claim @has_submitted(result, @report_queue(), work, old self)
 
   @machine.submit(edit @clock, @now.micros(), @report_queue(), work.micros())
+}
+
+// Returns the terms in force.
+pub fn Server.terms(self) -> Terms { @allocator.terms() }
+
+// Replaces the terms now. A request on a core above its service's new limit goes back to its queue.
+pub fn Server.set_terms(edit self, terms: Terms) fails InvalidSetup | WrongShape {
+  var lost = List<Size>()
+  @allocator.set_terms(terms, grant => lost.push(grant.core))
+  @setup.services = terms.services
+  @machine.take_cores(edit @clock, @now.micros(), lost)
 }
 
 // Runs the cores and takes the looks, up to and including `time`.

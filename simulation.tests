@@ -111,3 +111,72 @@ test "the longest work, costs and interval don't overflow" {
   expect results.reports.work_done == if cost == 0s { longest / 4 } else { 0s }
   expect results.services[0].work_done == if cost == 0s { longest / 4 * 3 } else { 0s }
 }
+
+fn Server.change_to(edit self, service: Service) { @set_terms(Terms { services: [service] }) }
+
+// One service, which is guaranteed a core, and whose requests all arrive at 1us.
+fn with_requests(cores: Size, works: [Span]) -> Server {
+  var server = Server.new(Setup { cores, services: [Service { guarantee: 1 }] })
+  server.run_until(1us)
+  for work in works { server.submit(0, work) }
+  server
+}
+
+test "a paused service's request keeps its progress, and finishes once the service is back" {
+  var server = with_requests(cores: 1, [100us])
+  first_terms = server.terms()
+  expect server.finishes_until(50us) == []
+  server.change_to(Service { guarantee: 0, limit: 0 })
+  expect server.finishes_until(201us) == [] and server.results().services[0].unfinished == 1
+  server.set_terms(first_terms)
+  expect server.finishes_until(1ms) == [(0, 274us)]
+  tally = server.results().services[0]
+  expect tally.work_done == 100us and tally.delays.longest == 173us
+  expect tally.interruptions == 1 and tally.grants == 2 and tally.warm_grants == 1
+}
+
+test "a waiting core at once resumes the request whose core a lower limit takes" {
+  var server = with_requests(cores: 2, [10us, 100us])
+  expect server.finishes_until(28us) == [(0, 27us)]
+  server.change_to(Service { guarantee: 1, limit: 1 })
+  expect server.allocator.owners() == [:service(0), :idle]
+  expect server.finishes_until(1ms) == [(1, 122us)]
+  tally = server.results().services[0]
+  expect tally.work_done == 110us and tally.interruptions == 1 and tally.grants == 2
+}
+
+test "a waiting core that's taken too doesn't start the request first" {
+  var server = with_requests(cores: 2, [10us, 100us])
+  server.run_until(28us)
+  server.change_to(Service { limit: 0 })
+  expect server.finishes_until(1ms) == [] and server.allocator.owners() == [:idle, :idle]
+  expect server.results().services[0].interruptions == 1
+}
+
+test "a change comes after the look at its time, and drops the handover that began then" {
+  var server = with_requests(cores: 1, [1us])
+  server.run_until(10us)
+  server.change_to(Service { limit: 0 })
+  expect server.finishes_until(1ms) == []
+  tally = server.results().services[0]
+  expect tally.work_done == 0s and tally.interruptions == 0 and tally.grants == 1
+}
+
+test "a refused change interrupts nothing" {
+  var server = with_requests(cores: 1, [100us])
+  server.run_until(50us)
+  expect server.change_to(Service { guarantee: 1, limit: 0 }) fails :limit_below_guarantee(0)
+  expect server.change_to(Service { queues: 2, limit: 0 }) fails :queue_count(0)
+  expect server.terms() == Terms { services: [Service { guarantee: 1 }] }
+  expect server.finishes_until(1ms) == [(0, 117us)]
+}
+
+test "idle cores are kept by the guarantee in force" {
+  var server = Server.new(Setup { cores: 1, services: [Service {}], keeps_guarantees: true })
+  server.submit(0, 1us)
+  for (guarantee, owner) in [(1, Owner.service(0)), (0, Owner.idle)] {
+    server.change_to(Service { guarantee })
+    server.run_until(server.now + 100us)
+    expect server.allocator.owners() == [owner]
+  }
+}
