@@ -1,11 +1,12 @@
 // Compares the simulated server with a plain one that searches every core for its next event, and
 // keeps each queue in a Dispatcher. Unlike the one in server.tests, it can do things in no time or
 // in centuries, and it keeps tallies. Both use the real Allocator.
-import corelend { Allocator, Owner, Service }
+import corelend { Allocator, Grant, Owner, Service, Terms }
 import random
 import corelend/dispatch { Dispatcher }
 import corelend/simulation { Finished, Server, Setup, Tally }
 import corelend/traffic { Bursts, Flow, Traffic }
+import ./terms { random_terms }
 
 data Job { id: Int, arrived: Duration, work: Duration, left: Duration }
 
@@ -112,21 +113,51 @@ fn PlainServer.look(edit self) {
 
   @allocator.set_background_demand(@tallies[background].unfinished)
   counters = copy @jobs.counters[..@queue_tenants.size - 1]
-  @allocator.look(counters, grant => {
+  var grants = List<Grant>()
+  @allocator.look(counters, grant => grants.push(grant))
+  for grant in grants {
+    @interrupt(grant.core)
     edit core = @cores[grant.core]
-    if @jobs.running[grant.core]?.turn is some(turn) and edit @jobs.current(turn) is some(job) {
-      job.left -= (@now - core.since) * 1us
-      @tallies[core.tenant].work_done += (@now - core.since) * 1us
-      @tallies[core.tenant].interruptions += 1
-    }
-
-    @jobs.interrupt(grant.core)
     core.tenant = if grant.to is :service(service) { service } else { background }
     cold = if grant.to == :background or grant.is_warm { 0 } else { @setup.cold_cost.micros() }
     core.due = @now + @setup.switch_cost.micros() + cold
     @tallies[core.tenant].grants += 1
     @tallies[core.tenant].warm_grants += Int(grant.is_warm)
-  })
+  }
+}
+
+fn PlainServer.interrupt(edit self, number: Size) {
+  core = @cores[number]
+  if @jobs.running[number]?.turn is some(turn) and edit @jobs.current(turn) is some(job) {
+    job.left -= (@now - core.since) * 1us
+    @tallies[core.tenant].work_done += (@now - core.since) * 1us
+    @tallies[core.tenant].interruptions += 1
+  }
+
+  @jobs.interrupt(number)
+}
+
+fn PlainServer.set_terms(edit self, terms: Terms) {
+  var lost = List<Size>()
+  @allocator.set_terms(terms, grant => lost.push(grant.core))
+  @setup.services = terms.services
+  for core in lost {
+    @interrupt(core)
+    @cores[core].due = none
+    @waiting.retain(other => other != core)
+  }
+
+  for at in reverse 0..@waiting.size {
+    if @has_queued_job(@cores[@waiting[at]].tenant) { @find_work(@waiting.remove(at)) }
+  }
+}
+
+fn PlainServer.has_queued_job(self, tenant: Size) -> Bool {
+  for queue, jobs in @jobs.queues {
+    if @queue_tenants[queue] == tenant and jobs.size > 0 { return true }
+  }
+
+  false
 }
 
 // Delays can't be compared directly, so this lists what can be read from them.
@@ -175,15 +206,8 @@ fn Pair.compare(self) {
 // Times are multiples of `unit`, and are often zero.
 fn run_history(seed: u32, core_count: Size, service_count: Size, steps: Size, unit: Duration) {
   var rng = random.new(seed)
-  background_guarantee = if rng.below(2) == 0 { 0 } else { rng.below(core_count + 1) }
-  var unpromised = core_count - background_guarantee, services = List<Service>()
-  for _ in 0..service_count {
-    guarantee = rng.below(min(unpromised, 2 * core_count / service_count) + 1)
-    unpromised -= guarantee
-    limit: Size? = if rng.below(8) == 0 { guarantee + rng.below(3) } else { none }
-    services.push(Service { guarantee, queues: rng.below(5), limit })
-  }
-
+  queue_counts: List<Size> = List.filled_by(service_count, _ => rng.below(5))
+  Terms { services, background_guarantee } = random_terms(edit rng, core_count, queue_counts)
   setup = Setup {
     cores: core_count,
     services,
@@ -198,11 +222,21 @@ fn run_history(seed: u32, core_count: Size, service_count: Size, steps: Size, un
   // The work comes in rushes for one queue or a few, so that cores move from service to service.
   queue_count = pair.plain.queue_tenants.size
   work_bits = 1 + rng.below(11)
+  changes = rng.below(3)
   var first = 0, work = 0s
   for _ in 0..steps {
     if rng.below(4) > 0 {
       pair.run_until(pair.server.now + rng.below(1 << rng.below(6)) * unit)
     }
+
+    while rng.below(6) < changes {
+      terms = random_terms(edit rng, core_count, queue_counts)
+      pair.server.set_terms(terms)
+      pair.plain.set_terms(terms)
+    }
+
+    // The plain server isn't told of this, so any effect shows as a difference.
+    if rng.below(6) < changes { pair.server.set_terms(pair.server.terms()) }
 
     if rng.below(10) == 0 { first = rng.below(queue_count) }
     queue = if rng.below(8) == 0 { queue_count - 1 } else { (first + rng.below(3)) % queue_count }

@@ -1,8 +1,9 @@
 // Compares the simulated server with a plain one that works through every microsecond on every
 // core. Both use the real Allocator, which has tests of its own.
-import corelend { Allocator, Counters, Owner, Service }
+import corelend { Allocator, Counters, Owner, Service, Terms }
 import random
 import corelend/simulation { Server, Setup }
+import ./terms { random_terms }
 
 data Job { id: Int, queue: Int, left: Int }
 data PlainCore { ready_at: Int = 0, job: Job? = none, waiting_since: Int? = none }
@@ -150,7 +151,12 @@ fn run_to_the_end(seed: u32) -> Int {
 }
 
 // Returns how many times a core was taken from a request.
-fn finish_all(setup: Setup, edit rng: random.Rng, by_time: Duration) -> Int {
+fn finish_all(
+  setup: Setup,
+  edit rng: random.Rng,
+  by_time: Duration,
+  changes_terms: Bool = false,
+) -> Int {
   queue_count = setup.services.sum(service => service.queues)
   var server = Server.new(setup), finished = List<Int>(), works = List<Duration>()
   for _ in 0..60 {
@@ -160,8 +166,12 @@ fn finish_all(setup: Setup, edit rng: random.Rng, by_time: Duration) -> Int {
     id = if queue == queue_count { server.submit_report(work) } else { server.submit(queue, work) }
     expect id == works.size
     works.push(work)
+    if changes_terms and rng.below(3) == 0 {
+      server.set_terms(random_terms(edit rng, setup.cores, setup.services.map(each => each.queues)))
+    }
   }
 
+  if changes_terms { server.set_terms(Terms { services: setup.services }) }
   server.observe_until(by_time, each => finished.push(each.id))
   expect finished.sorted() == List.filled_by(60, id => id)
 
@@ -184,6 +194,12 @@ test "even if every core is promised, and handing one over takes many looks" (se
   cores = max(services.sum(service => service.guarantee), 1)
   setup = Setup { cores, services, switch_cost: rng.below(80) * 1us }
   _ = finish_all(setup, edit rng, by_time: 12ms)
+}
+
+test "even if the terms keep changing" (seed: u32) {
+  var rng = random.new(seed)
+  setup = random_setup(edit rng)
+  _ = finish_all(setup, edit rng, by_time: 8ms, changes_terms: true)
 }
 
 test "those runs do take cores from requests" {
