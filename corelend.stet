@@ -254,13 +254,13 @@ pub fn Allocator.look(edit self, counters: [Counters], on_grant: fn(Grant)) {
       and (grant.from is not :service(donor) or before.surplus_of(donor) > 0)
   }
 
-  // No service loses a core while another is idle or has background work.
-  claim every grant in @grants {
-    grant.from is not :service(_) or @count(:idle) + @count(:background) == 0
-  }
+  // No service loses a core while another is spare.
+  claim every grant in @grants { grant.from is not :service(_) or @spare_count() == 0 }
 
-  // A service gets a warm core if it has one, and its grant says whether it did.
-  claim prefers_warm(@grants, from: before.cores, to: @cores)
+  // Background work ends with its floor. Each grant respects that, and is of a warm core if it can
+  // be.
+  claim @count(:background) >= @background_floor()
+  claim are_well_chosen(@grants, before.cores, @cores, @services, @background_floor())
 
   // Only a congested service gains a core, and one that's below its guarantee always does.
   claim every number, service in @services {
@@ -282,7 +282,7 @@ pub fn Allocator.look(edit self, counters: [Counters], on_grant: fn(Grant)) {
   claim every number, service in @services {
     spec had = (old self).count(:service(number))
     if before.is_congested(number, counters) and service.can_use(had + 1) {
-      @count(:service(number)) == had + 1 or @count(:idle) + @count(:background) == 0
+      @count(:service(number)) == had + 1 or @spare_count() == 0
     }
   }
 
@@ -299,18 +299,19 @@ pub fn Allocator.look(edit self, counters: [Counters], on_grant: fn(Grant)) {
   spec line = @line.services[..count]
   spec start = @cores
   @grants = proof_only([])
-  proof nothing_granted(start)
+  proof nothing_granted(start, @services, @background_floor())
 
   // No asker can take background work below its floor, so it only needs a turn if it starts short.
   is_short = @cores.count(:background) < @floor()
   first = if is_short { @meet_guarantees(count, on_grant, proof_only(start)) } else { 0 }
+  spec earlier_grants = @grants.size
   @serve(first, count, on_grant, proof_only(start))
 
   // The front of the line has been served, as far as the last one that was owed a core at least.
-  spec served = line[..@grants.size]
+  spec served = line[..first + @grants.size - earlier_grants]
   prove @has_served(served, start)
   prove every at, number in line {
-    if before.surplus_of(number) < 0 or @cores.spare_count > 0 { at < served.size }
+    if before.surplus_of(number) < 0 or @spare_count() > 0 { at < served.size }
   }
 
   prove every number in 0..@services.size {
@@ -319,8 +320,19 @@ pub fn Allocator.look(edit self, counters: [Counters], on_grant: fn(Grant)) {
     }
   }
 
+  prove @spare_count() == 0 or (before.spare_count() > 0 and served == line)
+  prove every number, service in @services {
+    if @spare_count() > 0 and service.can_use(start.holdings[number].count + 1) {
+      before.is_below_limit(number)
+        and (served.has(number) or not before.is_congested(number, counters))
+    }
+  }
+
   @lend_idle_cores(@background_demand, on_grant, proof_only(start))
-  prove every at, number in served { @grants[at].to == :service(number) }
+  prove every at, number in served {
+    before.surplus_of(number) >= 0 or @grants[at].to == :service(number)
+  }
+
   prove every at, number in served {
     if before.surplus_of(number) < 0 {
       every earlier in @grants[..at] {
@@ -417,10 +429,27 @@ fn Allocator.meet_guarantees(
   on_grant: fn(Grant),
   start: ProofOnly<Cores>,
 ) -> Size {
+  spec line = (old @line).services[..count]
+
+  proved require count <= @line.services.size and @may_serve(line, start)
+  proved require @grants == [] and identical(@cores, start) and @has_served([], start)
+  proved require @background_count() < @background_floor()
+
+  claim result <= count and @has_served(line[..result], start)
+  claim every service in line[result..] { @surplus_in(start, service) >= 0 }
+  claim @background_count() == @background_floor() and @is_same_look(old self)
+
   owed = @line.services[..count].find_where(service => @surplus(service) >= 0) else count
+  prove every at, service in line { (at < owed) == (@surplus_in(start, service) < 0) }
   @serve(0, owed, on_grant, start)
+  prove @grants.size == owed
+  prove @has_served(line[..owed], start)
   @lend_idle_cores(@floor(), on_grant, start)
-  if @cores.count(:background) < @floor() { @reclaim_extra_cores(on_grant) }
+  prove @has_served(line[..owed], start)
+  if @cores.count(:background) < @floor() {
+    @reclaim_extra_cores(on_grant, proof_only(line[..owed]), start)
+  }
+
   owed
 }
 
@@ -432,28 +461,40 @@ inline fn Allocator.serve(
   on_grant: fn(Grant),
   start: ProofOnly<Cores>,
 ) {
+  spec line = (old @line).services[..end]
+
+  proved require first <= end <= @line.services.size and @is_turn_of(line, first, start)
+
+  claim @has_served_all_it_can(line, first, start, old self)
+
   spare_end = min(end, first + @lendable())
-  @lend_spare_cores(first, spare_end, on_grant)
+  @lend_spare_cores(first, spare_end, on_grant, start)
   if spare_end < end { @move_extra_cores(spare_end, end, on_grant, start) }
 }
 
 // Gives a spare core to each of the askers from `first` up to `end`.
-inline fn Allocator.lend_spare_cores(edit self, first: Size, end: Size, on_grant: fn(Grant)) {
+inline fn Allocator.lend_spare_cores(
+  edit self,
+  first: Size,
+  end: Size,
+  on_grant: fn(Grant),
+  start: ProofOnly<Cores>,
+) {
   spec line = (old @line).services[..end]
 
-  proved require first <= end <= @line.services.size and end - first <= @lendable()
-  proved require @is_fair_line(line, @cores) and every service in line { @is_below_limit(service) }
+  proved require first <= end <= @line.services.size and end - first <= @spare_count()
+  proved require @is_turn_of(line, first, start)
 
-  claim @has_served(line, old @cores) and @has_taken_none(line, old @cores)
-  claim @cores.spare_count == old @cores.spare_count - (end - first)
-  claim @is_same_look(old self)
+  claim @has_served(line, start) and @grants.size == old @grants.size + (end - first)
+  claim @spare_count() == (old self).spare_count() - (end - first)
+  claim @has_kept_floor(old self) and @is_same_look(old self)
 
   if first < end { @extras_bound = @cores.owners.size }
   floor = @floor()
   for at, service in @line.services[first..end] {
-    invariant @has_served(line[..at], old @cores) and @has_taken_none(line[..at], old @cores)
-    invariant @cores.spare_count == old @cores.spare_count - at
-    invariant @is_same_look(old self) and @is_sound()
+    invariant @has_served(line[..first + at], start) and @grants.size == old @grants.size + at
+    invariant @spare_count() == (old self).spare_count() - at
+    invariant @has_kept_floor(old self) and @is_same_look(old self) and @is_sound()
 
     is_at_floor = floor > 0 and @cores.count(:background) <= floor
     (core, is_warm) = if is_at_floor {
@@ -464,10 +505,13 @@ inline fn Allocator.lend_spare_cores(edit self, first: Size, end: Size, on_grant
 
     from: Owner = if @cores.owners[core] is :idle { :idle } else { :background }
     grant = Grant { core, from, to: :service(service), is_warm }
-    spec before = @cores
+    prove service == line[first + at] and not line[..first + at].has(service)
+    spec before = self
+    proof owner_is_counted(@cores, core)
+    prove is_warm_if_it_can_be(grant, @cores.owners, @cores, @background_floor())
     @cores.lend(core, service)
-    proof spare_core_granted(@grants, grant, old @cores, before, @cores)
     announce(grant, on_grant, edit @grants)
+    proof spare_core_granted(before, self, grant, line, first + at, start)
   }
 }
 
@@ -485,22 +529,19 @@ fn Allocator.move_extra_cores(
 ) {
   spec line = (old @line).services[..end]
 
-  proved require first < end <= @line.services.size and @cores.spare_count == 0
-  proved require @is_fair_line(line, start)
-  proved require @has_served(line[..first], start) and @has_taken_none(line[..first], start)
-  proved require every service in line[first..] { @is_below_limit(service) }
+  proved require first < end <= @line.services.size and @spare_count() == 0
+  proved require @is_turn_of(line, first, start)
 
-  claim first <= @grants.size <= end and @has_served(line[..@grants.size], start)
-  claim every service in line[@grants.size..] { @surplus_in(start, service) >= 0 }
-  claim @cores.spare_count == 0 and @is_same_look(old self)
+  claim @has_served_all_it_can(line, first, start, old self)
 
   least_extras = max(@surplus(@line.services[first]) + 2, 1)
   @rank_donors(least_extras)
   for index in first..end {
-    invariant @has_served(line[..index], start)
-    invariant @cores.spare_count == 0 and @is_same_look(old self) and @is_sound()
+    invariant @has_served(line[..index], start) and @grants.size == old @grants.size + index - first
+    invariant @spare_count() == 0 and @has_kept_floor(old self)
+    invariant @is_same_look(old self) and @is_sound()
     invariant every service in 0..@services.size {
-      @is_ranked_right(service, line[..index], start, least_extras)
+      @is_ranked_right(service, line[..index], least_extras)
     }
 
     // If there's no core for this one, there's none for those after it, which have no fewer extras.
@@ -509,41 +550,67 @@ fn Allocator.move_extra_cores(
     donor = @donors.richest() else return
     if not fairness.may_take(@surplus(asker), donor.extras) { return }
 
-    // The asker hasn't lost a core at this look, and the donor hasn't gained one.
-    prove @surplus_of(asker) == @surplus_in(start, asker)
-    prove not line[..index].has(donor.service) and not line[..index].has(asker)
-    prove @surplus_of(donor.service) == donor.extras and asker != donor.service
+    proof richest_may_give(self, line, index, start, least_extras, donor)
     core = @cores.newest(donor.service)
-    prove start.owners[core] == :service(donor.service)
     grant = Grant { core, from: :service(donor.service), to: :service(asker) }
-    spec before = @cores
+    spec before = self
     @cores.free(core)
     spec freed = @cores
     @cores.lend(core, asker)
-    proof extra_core_granted(@grants, grant, start, before, freed, @cores)
     @donors.charge_richest(@cores.holdings[donor.service].last_change)
     announce(grant, on_grant, edit @grants)
-    prove every service in 0..@services.size {
-      line[..index + 1].has(service) == (service == asker or line[..index].has(service))
-    }
+    proof extra_core_granted(before, freed, self, grant, line[..index], line[..index + 1], start)
   }
 }
 
 // Brings background work up to its floor, when no core is idle. Each core that it takes is the
 // newest of the service that then has the most extras.
-fn Allocator.reclaim_extra_cores(edit self, on_grant: fn(Grant)) {
+fn Allocator.reclaim_extra_cores(
+  edit self,
+  on_grant: fn(Grant),
+  served: ProofOnly<List<Size>>,
+  start: ProofOnly<Cores>,
+) {
+  proved require @cores.idle_count == 0 and @background_count() < @background_floor()
+  proved require @has_served(served, start)
+    and every service in served { @surplus_in(start, service) < 0 }
+
+  claim @has_served(served, start)
+  claim @background_count() == @background_floor() and @is_same_look(old self)
+
   @rank_donors(least_extras: 1)
-  for _ in @cores.count(:background)..@floor() {
+  for count in @cores.count(:background)..@floor() {
+    invariant @has_served(served, start) and @is_same_look(old self) and @is_sound()
+    invariant @cores.idle_count == 0 and @background_count() == count
+    invariant every service in 0..@services.size { @is_ranked_right(service, [], least_extras: 1) }
+
+    proof floor_can_be_met(self)
     donor = @donors.richest() else panic("the guarantees fit the cores, so a service has extras")
+    prove @is_richest(donor.service) and not served.has(donor.service)
     core = @cores.newest(donor.service)
+    grant = Grant { core, from: :service(donor.service), to: :background }
+    spec before = self
+    proof none_is_idle(@cores)
     @cores.free(core)
+    spec freed = @cores
     _ = @cores.lend_to_background()  // It's the only idle core.
     @donors.charge_richest(@cores.holdings[donor.service].last_change)
-    announce(Grant { core, from: :service(donor.service), to: :background }, on_grant, edit @grants)
+    announce(grant, on_grant, edit @grants)
+    proof extra_core_granted(before, freed, self, grant, served, served, start)
   }
 }
 
 inline fn Allocator.rank_donors(edit self, least_extras: Int) {
+  claim every service, extras in @donors.extras {
+    if extras is some(count) {
+      least_extras <= count == @surplus_of(service)
+    } else {
+      @surplus_of(service) < least_extras
+    }
+  }
+
+  claim identical(self, Allocator { ..old self, donors: @donors, extras_bound: @extras_bound })
+
   @donors.rank(least_extras, service => {
     holding = @cores.holdings[service]
     Donor {
@@ -564,8 +631,7 @@ inline fn Allocator.lend_idle_cores(
   start: ProofOnly<Cores>,
 ) {
   proved require lists_changes(@grants, from: start.owners, to: @cores.owners)
-  proved require every grant in @grants { grant.to is :service(_) }
-  proved require prefers_warm(@grants, from: start, to: @cores)
+  proved require @has_chosen_well(start)
 
   claim @has_lent_idle_cores(old self, start)
   claim @cores.idle_count
@@ -578,7 +644,7 @@ inline fn Allocator.lend_idle_cores(
 
     spec before = @cores
     grant = Grant { core: @cores.lend_to_background(), from: :idle, to: :background }
-    proof spare_core_granted(@grants, grant, start, before, @cores)
+    proof core_granted(@grants, grant, start, before, @cores, @services, @background_floor())
     announce(grant, on_grant, edit @grants)
   }
 }
@@ -626,16 +692,70 @@ spec fn Allocator.surplus_in(self, cores: Cores, service: Int) -> Int {
   (cores.holdings.get(service)?.count else 0) - (@services.get(service)?.guarantee else 0)
 }
 
-spec fn prefers_warm(grants: [Grant], from: Cores, to: Cores) -> Bool {
-  opaque
-
-  to.remembers_services(from) and every grant in grants { is_warm_if_it_can_be(grant, from, to) }
+pub spec fn Allocator.background_floor(self) -> Int {
+  min(@background_guarantee, @background_demand)
 }
 
-spec fn is_warm_if_it_can_be(grant: Grant, from: Cores, to: Cores) -> Bool {
+// The idle cores, and those that background work has above its floor.
+pub spec fn Allocator.spare_count(self) -> Int { @spare_in(@cores) }
+
+spec fn Allocator.spare_in(self, cores: Cores) -> Int {
+  cores.idle_count + max(cores.spare_count - cores.idle_count - @background_floor(), 0)
+}
+
+// Judges each grant by the owners that the grants before it have left.
+spec fn are_well_chosen(
+  grants: [Grant],
+  from: Cores,
+  to: Cores,
+  services: [Service],
+  floor: Int,
+) -> Bool {
+  opaque
+
+  to.remembers_services(from)
+    and to.owners == owners_after(grants, from.owners)
+    and every at, grant in grants {
+      owners = owners_after(grants[..at], from.owners)
+      respects_floor(grant, owners, from, services, floor)
+        and is_warm_if_it_can_be(grant, owners, from, floor)
+    }
+}
+
+// Background work only loses a core above its floor, and has all of that before anyone gets an
+// extra.
+spec fn respects_floor(
+  grant: Grant,
+  owners: [Owner],
+  start: Cores,
+  services: [Service],
+  floor: Int,
+) -> Bool {
+  background = owners.count(owner => owner == :background)
+  is_extra = grant.to is :service(service)
+    and (start.holdings.get(service)?.count else 0) >= (services.get(service)?.guarantee else 0)
+
+  (grant.from != :background or background > floor) and (not is_extra or background >= floor)
+}
+
+// A service only gets a cold core if no warm one is spare, and its grant says which kind it got.
+spec fn is_warm_if_it_can_be(grant: Grant, owners: [Owner], start: Cores, floor: Int) -> Bool {
+  opaque
+
   :service(service) = grant.to else return not grant.is_warm
-  grant.is_warm == (from.last_service(grant.core) == service)
-    and (grant.is_warm or to.has_none_warm(service))
+  is_above_floor = owners.count(owner => owner == :background) > floor
+  grant.is_warm == (start.last_service(grant.core) == service)
+    and (grant.is_warm or every core, owner in owners {
+      if owner == :idle or (owner == :background and is_above_floor) {
+        start.last_service(core) != service
+      }
+    })
+}
+
+spec fn owners_after(grants: [Grant], from: [Owner]) -> [Owner] {
+  last = grants.last() else return from
+  owners = owners_after(grants[..grants.size - 1], from)
+  if last.core < owners.size { owners.with_item_at(last.core, last.to) } else { owners }
 }
 
 // Whether there's one grant for each core whose owner has changed, and there are no others.

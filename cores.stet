@@ -130,6 +130,13 @@ pub fn Cores.best_idle(self, service: Size) -> (Size, Bool) {
 
   var warm = @used.newest(warm_list(service))
   while warm < @owners.size {
+    invariant warm >= @owners.size or @used.places[warm].list == warm_list(service)
+    invariant every core, owner in @owners {
+      if owner == :idle and @used.places[core].list == warm_list(service) {
+        warm < @owners.size and @used.places[core].rank <= @used.places[warm].rank
+      }
+    }
+
     if @owners[warm] is :idle { return (warm, true) }
     warm = @used.before(warm)
   }
@@ -152,6 +159,7 @@ pub inline fn Cores.lend(edit self, core: Size, service: Size) {
 
   claim @owners == (old @owners).with_item_at(core, :service(service))
   claim @spare_count == old @spare_count - 1
+  claim @idle_count == old @idle_count - Int((old @owners)[core] == :idle)
   claim every each, holding in @holdings {
     holding.count == (old @holdings)[each].count + Int(each == service)
   }
@@ -175,6 +183,7 @@ pub inline fn Cores.free(edit self, core: Size) {
 
   claim @owners == (old @owners).with_item_at(core, :idle)
   claim @spare_count == old @spare_count + Int((old @owners)[core] is :service(_))
+  claim @idle_count == old @idle_count + 1
   claim every each, holding in @holdings {
     holding.count == (old @holdings)[each].count - Int((old @owners)[core] == :service(each))
   }

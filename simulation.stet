@@ -189,6 +189,8 @@ inline fn Server.look(edit self, now: Micros) {
     @grants.push(grant)
   })
 
+  // A waiting core is a guaranteed one, so it hasn't moved.
+  prove every grant in @grants { not @machine.is_waiting(grant.core) }
   prove every core in 0..@machine.core_count() {
     if @machine.is_waiting(core) {
       @allocator.owners()[core] == before.owners()[core]

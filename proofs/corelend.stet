@@ -9,7 +9,7 @@ spec fn Allocator.is_below_limit(self, service: Int) -> Bool {
 
 // Whether there's any core that a service may be given.
 spec fn Allocator.has_hope(self, service: Int) -> Bool {
-  @cores.spare_count > 0 or @surplus_of(service) < 0 or any donor in 0..@services.size {
+  @spare_count() > 0 or @surplus_of(service) < 0 or any donor in 0..@services.size {
     @surplus_of(donor) > 0 and @surplus_of(donor) >= @surplus_of(service) + 2
   }
 }
@@ -17,8 +17,7 @@ spec fn Allocator.has_hope(self, service: Int) -> Bool {
 // Whether `find_askers` keeps a service that's congested.
 spec fn Allocator.asks(self, service: Int) -> Bool {
   @is_below_limit(service)
-    and (@cores.spare_count > 0
-      or (@extras_bound > 0 and @extras_bound >= @surplus_of(service) + 2))
+    and (@spare_count() > 0 or (@extras_bound > 0 and @extras_bound >= @surplus_of(service) + 2))
 }
 
 spec fn Allocator.asker(self, service: Size) -> Asker {
@@ -35,53 +34,124 @@ spec fn Allocator.is_fair_line(self, line: [Size], start: Cores) -> Bool {
   }
 }
 
-// Whether the grants so far have given just these services a core each, and have only taken extras.
-spec fn Allocator.has_served(self, served: [Size], start: Cores) -> Bool {
-  lists_changes(@grants, from: start.owners, to: @cores.owners)
-    and prefers_warm(@grants, from: start, to: @cores)
-    and @grants.size == served.size
-    and (every at, grant in @grants { grant.to == :service(served[at]) })
-    and (every grant in @grants {
-      grant.from is not :service(donor)
-        or (@surplus_in(start, donor) > 0 and @cores.spare_count == 0)
-    })
-    and start.holdings.size == @services.size
-    and @cores.spare_count - @cores.idle_count <= start.spare_count - start.idle_count
-    and every service in 0..@services.size {
-      (had, has) = (@surplus_in(start, service), @surplus_of(service))
-      if served.has(service) { has == had + 1 } else { min(had, 0) <= has <= had }
-    }
-}
-
-spec fn Allocator.has_taken_none(self, served: [Size], start: Cores) -> Bool {
-  every service in 0..@services.size {
-    served.has(service) or @surplus_of(service) == @surplus_in(start, service)
+// Whether a line is fair, and has only services that started below their limits.
+spec fn Allocator.may_serve(self, line: [Size], start: Cores) -> Bool {
+  @is_fair_line(line, start) and every service in line {
+    (start.holdings.get(service)?.count else 0) < (@bounds.get(service)?.limit else 0)
   }
 }
 
-// What the donors' ranking says of a service, given that it isn't told of the askers' gains.
-spec fn Allocator.is_ranked_right(
+// Whether the askers from `first` on are next. Background work's turn comes after those that are
+// below their guarantees, and before the rest.
+spec fn Allocator.is_turn_of(self, line: [Size], first: Size, start: Cores) -> Bool {
+  first <= line.size
+    and @may_serve(line, start)
+    and @has_served(line[..first], start)
+    and every at in first..line.size {
+      if @surplus_in(start, line[at]) < 0 {
+        @grants.size == first
+      } else {
+        @background_count() >= @background_floor()
+      }
+    }
+}
+
+// Whether the grants so far have given just these services a core each, have given background work
+// no more than its floor, and have only taken extras.
+spec fn Allocator.has_served(self, served: [Size], start: Cores) -> Bool {
+  lists_changes(@grants, from: start.owners, to: @cores.owners)
+    and @has_chosen_well(start)
+    and served.size <= @grants.size
+    and (every at, service in served {
+      @surplus_in(start, service) >= 0 or @grants[at].to == :service(service)
+    })
+    and (every grant in @grants {
+      if grant.to is :service(service) {
+        served.has(service)
+      } else {
+        @background_count() <= @background_floor()
+      }
+    })
+    and (every grant in @grants {
+      grant.from is not :service(donor) or (@surplus_in(start, donor) > 0 and @spare_count() == 0)
+    })
+    and start.holdings.size == @services.size
+    and @background_count() <= max(start.spare_count - start.idle_count, @background_floor())
+    and @spare_count() <= @spare_in(start)
+    and (every service in 0..@services.size {
+      (had, has) = (@surplus_in(start, service), @surplus_of(service))
+      if served.has(service) { has == had + 1 } else { min(had, 0) <= has <= had }
+    })
+    and @has_charged_richest(start)
+}
+
+// Whether the askers from `first` on have been served in order, until no core was spare and none of
+// those left was below its guarantee.
+spec fn Allocator.has_served_all_it_can(
   self,
-  service: Size,
-  served: [Size],
+  line: [Size],
+  first: Size,
   start: Cores,
-  least_extras: Int,
+  before: Allocator,
 ) -> Bool {
-  (had, has) = (@surplus_in(start, service), @surplus_of(service))
+  done = first + @grants.size - before.grants.size
+  first <= done <= line.size
+    and @has_served(line[..done], start)
+    and (every at in done..line.size { @surplus_in(start, line[at]) >= 0 })
+    and (done == line.size or @spare_count() == 0)
+    and @has_kept_floor(before)
+    and @is_same_look(before)
+}
+
+// A service that has lost a core is still no more than one behind any other, so it can't take one.
+spec fn Allocator.has_charged_richest(self, start: Cores) -> Bool {
+  every service in 0..@services.size {
+    if @surplus_of(service) < @surplus_in(start, service) {
+      @spare_count() == 0
+        and every other in 0..@services.size { @surplus_of(other) <= @surplus_of(service) + 1 }
+    }
+  }
+}
+
+spec fn Allocator.is_richest(self, service: Size) -> Bool {
+  service < @services.size
+    and @surplus_of(service) > 0
+    and every other in 0..@services.size { @surplus_of(other) <= @surplus_of(service) }
+}
+
+// Whether one grant has been made and announced.
+spec fn Allocator.has_granted(self, grant: Grant, before: Allocator) -> Bool {
+  @is_same_look(before)
+    and @grants == before.grants + [grant]
+    and before.cores.owners.get(grant.core) == grant.from
+    and @cores.owners == before.cores.owners.with_item_at(grant.core, grant.to)
+}
+
+spec fn Allocator.has_chosen_well(self, start: Cores) -> Bool {
+  are_well_chosen(@grants, start, @cores, @services, @background_floor())
+}
+
+spec fn Allocator.background_count(self) -> Int { @cores.spare_count - @cores.idle_count }
+
+spec fn Allocator.has_kept_floor(self, before: Allocator) -> Bool {
+  min(before.background_count(), @background_floor())
+    <= @background_count()
+    <= before.background_count()
+}
+
+// What the donors' ranking says of a service, given that it isn't told of the askers' gains.
+spec fn Allocator.is_ranked_right(self, service: Size, served: [Size], least_extras: Int) -> Bool {
+  has = @surplus_of(service)
   if @donors.extras.get(service) is some(some(extras)) {
-    extras <= @extras_bound
-      and (extras == has or (served.has(service) and extras < has))
-      // One that has lost a core is still no more than one behind the richest.
-      and (has >= had
-        or every other in @donors.extras { other is not some(more) or more <= has + 1 })
+    extras <= @extras_bound and (extras == has or (served.has(service) and extras < has))
   } else {
-    has >= had and (served.has(service) or has < least_extras)
+    served.has(service) or has < least_extras
   }
 }
 
 spec fn Allocator.has_lent_idle_cores(self, before: Allocator, start: Cores) -> Bool {
   lists_changes(@grants, from: start.owners, to: @cores.owners)
-    and prefers_warm(@grants, from: start, to: @cores)
+    and @has_chosen_well(start)
     and before.grants.is_prefix_of(@grants)
     and (every grant in @grants[before.grants.size..] {
       grant.from == :idle and grant.to == :background
@@ -96,6 +166,7 @@ spec fn Allocator.is_same_look(self, before: Allocator) -> Bool {
     and identical(@watch, before.watch)
     and @bounds == before.bounds
     and @services == before.services
+    and @background_guarantee == before.background_guarantee
     and @background_demand == before.background_demand
     and @cores.owners.size == before.cores.owners.size
 }
@@ -109,49 +180,202 @@ spec fn Allocator.is_sound(self) -> Bool {
 
 // The guarantees fit the cores, so if one isn't met and no core is spare, a service has extras.
 proof fn someone_has_extras(allocator: Allocator, service: Size) {
-  claim if allocator.cores.spare_count == 0
+  claim if allocator.spare_count() == 0
       and service < allocator.services.size
       and allocator.surplus_of(service) < 0 {
     any other in 0..allocator.services.size { allocator.surplus_of(other) > 0 }
   }
 }
 
-// These three carry `prefers_warm` through a look, a grant at a time.
-proof fn nothing_granted(start: Cores) { claim prefers_warm([], from: start, to: start) }
-
-proof fn spare_core_granted(
-  grants: [Grant],
-  grant: Grant,
-  start: Cores,
-  before: Cores,
-  after: Cores,
-) {
-  require prefers_warm(grants, from: start, to: before)
-  require before.owners.get(grant.core) is some(owner) and owner is not :service(_)
-  require after.owners == before.owners.with_item_at(grant.core, grant.to)
-  require after.remembers_services(before) and is_warm_if_it_can_be(grant, before, before)
-
-  claim prefers_warm(grants + [grant], from: start, to: after)
+proof fn floor_can_be_met(allocator: Allocator) {
+  claim if allocator.cores.spare_count < allocator.background_floor() {
+    any other in 0..allocator.services.size { allocator.surplus_of(other) > 0 }
+  }
 }
 
-proof fn extra_core_granted(
+proof fn owner_is_counted(cores: Cores, core: Size) {
+  claim if cores.owners.get(core) == :background { cores.spare_count > cores.idle_count }
+}
+
+proof fn none_is_idle(cores: Cores) {
+  require cores.idle_count == 0
+
+  claim every owner in cores.owners { owner != :idle }
+}
+
+// These two carry `are_well_chosen` through a look, a grant at a time.
+proof fn nothing_granted(start: Cores, services: [Service], floor: Int) {
+  claim are_well_chosen([], start, start, services, floor)
+}
+
+proof fn core_granted(
   grants: [Grant],
   grant: Grant,
   start: Cores,
   before: Cores,
-  freed: Cores,
   after: Cores,
+  services: [Service],
+  floor: Int,
 ) {
-  require prefers_warm(grants, from: start, to: before) and after.spare_count == 0
-  require grant.from is :service(_) and grant.to is :service(_) and grant.from != grant.to
-  require start.owners.get(grant.core) == grant.from and not grant.is_warm
-  require grant.core < before.owners.size
+  require are_well_chosen(grants, start, before, services, floor)
+  require before.owners.get(grant.core) == grant.from and start.owners.get(grant.core) == grant.from
+  require after.owners == before.owners.with_item_at(grant.core, grant.to)
+  require after.remembers_services(before)
+  require respects_floor(grant, before.owners, start, services, floor)
+  require is_warm_if_it_can_be(grant, before.owners, before, floor)
+
+  claim are_well_chosen(grants + [grant], start, after, services, floor)
+
+  prove before.last_service(grant.core) == start.last_service(grant.core)
+  prove after.remembers_services(start)
+  prove is_warm_if_it_can_be(grant, before.owners, start, floor)
+  prove every at in 0..=grants.size { (grants + [grant])[..at] == grants[..at] }
+}
+
+// A core that's taken from a service is idle for a moment, which changes nothing about what's warm.
+proof fn extra_core_moved(grant: Grant, before: Cores, freed: Cores, after: Cores, floor: Int) {
+  require before.idle_count == 0 and before.spare_count <= floor
+  require grant.from is :service(_) and grant.from != grant.to and not grant.is_warm
+  require before.owners.get(grant.core) == grant.from
   require freed.owners == before.owners.with_item_at(grant.core, :idle)
   require after.owners == freed.owners.with_item_at(grant.core, grant.to)
   require freed.remembers_services(before) and after.remembers_services(freed)
 
-  claim prefers_warm(grants + [grant], from: start, to: after)
+  claim after.owners == before.owners.with_item_at(grant.core, grant.to)
+  claim after.remembers_services(before)
+    and is_warm_if_it_can_be(grant, before.owners, before, floor)
 
-  prove every owner in after.owners { owner != :idle }
-  prove every owner in after.owners { owner != :background }
+  prove every owner in before.owners { owner != :idle }
+}
+
+// An asker that may take a core hasn't lost one at this look, and the donor hasn't gained one.
+proof fn richest_may_give(
+  allocator: Allocator,
+  line: [Size],
+  index: Size,
+  start: Cores,
+  least_extras: Int,
+  donor: Donor,
+) {
+  require index < line.size and allocator.may_serve(line, start)
+  require allocator.has_served(line[..index], start)
+  require every service in 0..allocator.services.size {
+    allocator.is_ranked_right(service, line[..index], least_extras)
+  }
+
+  require least_extras <= max(allocator.surplus_in(start, line[index]) + 2, 1)
+  require donor.service < allocator.services.size
+    and allocator.donors.extras[donor.service] == donor.extras
+  require every extras in allocator.donors.extras {
+    extras is not some(count) or count <= donor.extras
+  }
+
+  require donor.extras >= max(allocator.surplus_of(line[index]) + 2, 1)
+
+  claim allocator.surplus_of(line[index]) == allocator.surplus_in(start, line[index])
+  claim not line[..index].has(donor.service) and not line[..index].has(line[index])
+  claim allocator.surplus_of(donor.service) == donor.extras and allocator.is_richest(donor.service)
+
+  prove not line[..index].has(line[index]) and allocator.surplus_of(donor.service) >= donor.extras
+  prove allocator.surplus_of(line[index]) == allocator.surplus_in(start, line[index])
+  prove every service in line[..index] { allocator.surplus_of(service) < donor.extras }
+}
+
+// These two carry `has_served` through a look. They're lemmas so that they're proved once, and not
+// again for each callback.
+proof fn spare_core_granted(
+  before: Allocator,
+  after: Allocator,
+  grant: Grant,
+  line: [Size],
+  index: Size,
+  start: Cores,
+) {
+  spec floor = before.background_floor()
+
+  require index < line.size
+    and before.may_serve(line, start)
+    and before.has_served(line[..index], start)
+  require after.has_granted(grant, before) and grant.to == :service(line[index])
+  require grant.from == :idle or (grant.from == :background and before.background_count() > floor)
+  require if before.surplus_in(start, line[index]) < 0 {
+    before.grants.size == index
+  } else {
+    before.background_count() >= floor
+  }
+
+  require after.cores.remembers_services(before.cores)
+  require is_warm_if_it_can_be(grant, before.cores.owners, before.cores, floor)
+
+  claim after.has_served(line[..index + 1], start)
+
+  counts_follow(before, after, grant)
+  prove before.spare_count() > 0
+  prove every earlier in before.grants { earlier.to != grant.from }
+  prove start.owners[grant.core] == grant.from
+  core_granted(before.grants, grant, start, before.cores, after.cores, before.services, floor)
+  prove not line[..index].has(line[index])
+  prove every service: Size {
+    line[..index + 1].has(service) == (service == line[index] or line[..index].has(service))
+  }
+}
+
+proof fn extra_core_granted(
+  before: Allocator,
+  freed: Cores,
+  after: Allocator,
+  grant: Grant,
+  served: [Size],
+  now_served: [Size],
+  start: Cores,
+) {
+  spec floor = before.background_floor()
+
+  require before.has_served(served, start) and before.spare_count() == 0
+  require after.has_granted(grant, before) and not grant.is_warm
+  require freed.owners == before.cores.owners.with_item_at(grant.core, :idle)
+  require freed.remembers_services(before.cores) and after.cores.remembers_services(freed)
+  require grant.from is :service(donor)
+    and before.is_richest(donor)
+    and not served.has(donor)
+    and if grant.to is :service(asker) {
+      now_served == served + [asker]
+        and not served.has(asker)
+        and before.surplus_in(start, asker)
+          == before.surplus_of(asker)
+          <= before.surplus_of(donor) - 2
+        and if before.surplus_of(asker) < 0 {
+          before.grants.size == served.size
+        } else {
+          before.background_count() >= floor
+        }
+    } else {
+      grant.to == :background and now_served == served and before.background_count() < floor
+    }
+
+  claim after.has_served(now_served, start)
+
+  counts_follow(before, after, grant)
+  prove after.spare_count() == 0
+  prove every earlier in before.grants { earlier.to != grant.from }
+  prove start.owners[grant.core] == grant.from
+  extra_core_moved(grant, before.cores, freed, after.cores, floor)
+  core_granted(before.grants, grant, start, before.cores, after.cores, before.services, floor)
+  prove every service: Size {
+    now_served.has(service) == (grant.to == :service(service) or served.has(service))
+  }
+}
+
+proof fn counts_follow(before: Allocator, after: Allocator, grant: Grant) {
+  require after.has_granted(grant, before)
+
+  claim after.cores.idle_count == before.cores.idle_count + gain(grant, :idle)
+  claim after.background_count() == before.background_count() + gain(grant, :background)
+  claim every service in 0..before.services.size {
+    after.surplus_of(service) == before.surplus_of(service) + gain(grant, :service(service))
+  }
+}
+
+spec fn gain(grant: Grant, owner: Owner) -> Int {
+  Int(grant.to == owner) - Int(grant.from == owner)
 }
