@@ -153,6 +153,8 @@ fn check_promises(core_count: Size, services: [Service], background_guarantee: S
 
 // Returns the terms in force.
 pub fn Allocator.terms(self) -> Terms {
+  claim @has_terms(result)
+
   Terms { services: @services, background_guarantee: @background_guarantee }
 }
 
@@ -160,10 +162,33 @@ pub fn Allocator.terms(self) -> Terms {
 // and `on_grant` is told of each as it becomes idle. All else waits for the next look.
 pub fn Allocator.set_terms(edit self, terms: Terms, on_grant: fn(Grant))
     fails InvalidSetup | WrongShape {
+  spec before = old self
+  spec is_valid = can_be_kept(terms.services, before.owners().size - terms.background_guarantee)
+
+  // The change is made whole or not at all.
+  claim succeeds == (is_valid and have_same_shape(terms.services, before.services))
+  claim if not is_valid { fails InvalidSetup }
+  claim if succeeds { @has_terms(terms) } else { identical(self, before) }
+
+  // Each service loses just its cores above its new limit, and the grants are exactly those.
+  claim if succeeds { lists_losses(@grants, from: before.owners(), to: @owners()) }
+  claim if succeeds {
+    every number, service in @services {
+      spec had = before.cores.holdings[number].count
+      @cores.holdings[number].count == min(had, service.limit else had)
+    }
+  }
+
+  // All else carries over, and the same terms again touch no core.
+  claim if succeeds { @cores.remembers_services(before.cores) }
+  claim identical(@watch, before.watch) and @background_demand == before.background_demand
+  claim if before.has_terms(terms) { succeeds and identical(@cores, before.cores) }
+
   core_count = @cores.owners.size
   check_promises(core_count, terms.services, terms.background_guarantee)
   check_shape(terms.services, @services)
 
+  prove terms.services.map(service => service.queues) == @services.map(service => service.queues)
   bounds = terms.services.map(service => service.bounds(core_count))
   @shed_cores(bounds, on_grant)
   (@services, @bounds, @background_guarantee) = (terms.services, bounds, terms.background_guarantee)
@@ -171,6 +196,8 @@ pub fn Allocator.set_terms(edit self, terms: Terms, on_grant: fn(Grant))
 }
 
 fn check_shape(services: [Service], current: [Service]) fails WrongShape {
+  claim succeeds == have_same_shape(services, current)
+
   if services.size != current.size { fail :service_count }
   for number, service in services {
     if service.queues != current[number].queues { fail :queue_count(number) }
@@ -179,12 +206,23 @@ fn check_shape(services: [Service], current: [Service]) fails WrongShape {
 
 // Brings each service down to its limit in `bounds`.
 fn Allocator.shed_cores(edit self, bounds: [Bounds], on_grant: fn(Grant)) {
+  proved require bounds.size == @services.size
+
+  claim @has_shed(bounds, bounds.size, old self)
+
   @grants = proof_only([])
+  proof nothing_lost(@cores)
   for service, each in bounds {
+    invariant @has_shed(bounds, service, old self) and @is_sound()
+
     while @cores.holdings[service].count > each.limit {
-      core = @cores.newest(service)
-      @cores.free(core)
-      announce(Grant { core, from: :service(service), to: :idle }, on_grant, edit @grants)
+      invariant @has_shed(bounds, service, old self) and @is_sound()
+
+      grant = Grant { core: @cores.newest(service), from: :service(service), to: :idle }
+      spec before = @cores
+      @cores.free(grant.core)
+      proof core_lost(@grants, grant, old @cores, before, @cores)
+      announce(grant, on_grant, edit @grants)
     }
   }
 }
@@ -680,6 +718,14 @@ pub spec fn can_be_kept(services: [Service], core_count: Int) -> Bool {
     and services.all(service => service.limit is not some(limit) or limit >= service.guarantee)
 }
 
+pub spec fn have_same_shape(a: [Service], b: [Service]) -> Bool {
+  a.size == b.size and every number, service in a { service.queues == b[number].queues }
+}
+
+pub spec fn Allocator.has_terms(self, terms: Terms) -> Bool {
+  @services == terms.services and @background_guarantee == terms.background_guarantee
+}
+
 // Whether a look at these counters would find an item lingering in one of a service's queues.
 pub spec fn Allocator.is_congested(self, service: Int, counters: [Counters]) -> Bool {
   @watch.finds_congested(service, counters)
@@ -758,15 +804,25 @@ spec fn owners_after(grants: [Grant], from: [Owner]) -> [Owner] {
   if last.core < owners.size { owners.with_item_at(last.core, last.to) } else { owners }
 }
 
-// Whether there's one grant for each core whose owner has changed, and there are no others.
+// A look makes no core idle.
 pub spec fn lists_changes(grants: [Grant], from: [Owner], to: [Owner]) -> Bool {
+  lists_moves(grants, from, to) and every grant in grants { grant.to != :idle }
+}
+
+// A change of terms only makes services' cores idle.
+pub spec fn lists_losses(grants: [Grant], from: [Owner], to: [Owner]) -> Bool {
+  lists_moves(grants, from, to)
+    and every grant in grants { grant.from is :service(_) and grant.to == :idle }
+}
+
+// Whether there's one grant for each core whose owner has changed, and there are no others.
+pub spec fn lists_moves(grants: [Grant], from: [Owner], to: [Owner]) -> Bool {
   from.size == to.size
     and (every grant in grants {
       grant.core < to.size
         and from[grant.core] == grant.from
         and to[grant.core] == grant.to
         and grant.from != grant.to
-        and grant.to != :idle
     })
     and (every core in 0..to.size {
       from[core] == to[core] or any grant in grants { grant.core == core }

@@ -243,25 +243,52 @@ inline fn Machine.interrupt(edit self, now: Micros, number: Size) {
 // Makes some cores idle between looks, in order. The waiting cores that are left then start on the
 // tasks that were put back. Those that go on waiting will be offered again, even if they were kept.
 pub fn Machine.take_cores(edit self, edit clock: Timers, now: Micros, lost: [Size]) {
+  proved require @is_timed_by(clock) and now == clock.now
+
+  claim @has_lost(lost, old self) and @has_same_tasks(old self)
+  claim @is_timed_by(clock) and clock.now == now
+
   roused = @rouse_waiting_cores(edit clock, now)
-  for number in lost { @stop(edit clock, now, number) }
+  for done, number in lost {
+    invariant @has_lost(lost[..done], old self) and @has_none_waiting()
+    invariant @is_same_moment(clock, now, old self)
+
+    @stop(edit clock, now, number)
+    prove every core in 0..@cores.size {
+      lost[..done + 1].has(core) == (core == number or lost[..done].has(core))
+    }
+  }
 
   // The last to begin waiting gets the first task, and the rest keep their order.
   for number in roused {
+    invariant @has_lost(lost, old self) and @is_same_moment(clock, now, old self)
+
     if @tenants[@cores[number].tenant].backlog.count() > 0 { @resume(edit clock, now, number) }
   }
 
-  for number in reverse roused { @resume(edit clock, now, number) }
+  for number in reverse roused {
+    invariant @has_lost(lost, old self) and @is_same_moment(clock, now, old self)
+
+    @resume(edit clock, now, number)
+  }
 }
 
 // Makes each waiting core due now, as if it had just been handed over. Returns those cores, with
 // each tenant's newest first.
 fn Machine.rouse_waiting_cores(edit self, edit clock: Timers, now: Micros) -> List<Size> {
+  proved require @is_timed_by(clock) and now == clock.now
+
+  claim @has_none_waiting() and @has_same_cores(old self) and @is_same_moment(clock, now, old self)
+
   var roused = List<Size>()
   for tenant in 0..@tenants.size {
-    while @waiting.take_newest(tenant) is some(number) {
-      @cores[number].due = now
-      clock.set(number, now)
+    invariant @has_same_cores(old self) and @is_same_moment(clock, now, old self)
+    invariant every core in 0..@cores.size { not @is_waiting(core) or @waits_for(core) >= tenant }
+
+    while @rouse_newest(edit clock, now, tenant) is some(number) {
+      invariant @has_same_cores(old self) and @is_same_moment(clock, now, old self)
+      invariant every core in 0..@cores.size { not @is_waiting(core) or @waits_for(core) >= tenant }
+
       roused.push(number)
     }
   }
@@ -269,8 +296,30 @@ fn Machine.rouse_waiting_cores(edit self, edit clock: Timers, now: Micros) -> Li
   roused
 }
 
+fn Machine.rouse_newest(edit self, edit clock: Timers, now: Micros, tenant: Size) -> Size? {
+  proved require @is_timed_by(clock) and now == clock.now and tenant < @tenants.size
+
+  claim @has_same_cores(old self) and @is_same_moment(clock, now, old self)
+  claim every core in 0..@cores.size {
+    if @is_waiting(core) {
+      @waits_for(core) == (old self).waits_for(core)
+        and (result is not none or @waits_for(core) != tenant)
+    }
+  }
+
+  number = try @waiting.take_newest(tenant)
+  @cores[number].due = now
+  clock.set(number, now)
+  number
+}
+
 // Makes a core idle. If it was switching to a tenant, that's dropped.
 fn Machine.stop(edit self, edit clock: Timers, now: Micros, number: Size) {
+  proved require @is_timed_by(clock) and now == clock.now and @has_none_waiting()
+
+  claim @has_put_back(number, now, old self) and @has_lost([number], old self)
+  claim @has_none_waiting() and @is_same_moment(clock, now, old self)
+
   @interrupt(now, number)
   @cores[number].due = timers.unset
   clock.set(number, timers.unset)
@@ -278,6 +327,10 @@ fn Machine.stop(edit self, edit clock: Timers, now: Micros, number: Size) {
 
 // Has a roused core take a task or wait again, unless it has been stopped or resumed since.
 fn Machine.resume(edit self, edit clock: Timers, now: Micros, number: Size) {
+  proved require @is_timed_by(clock) and now == clock.now
+
+  claim @has_same_cores(old self) and @is_same_moment(clock, now, old self)
+
   if @cores[number].is_busy or @cores[number].due != now { return }
   due = @wake(number, now, _ => {})
   clock.set(number, due)
@@ -459,6 +512,23 @@ pub spec fn Machine.has_same_cores(self, before: Machine) -> Bool {
       and (not @is_kept(core)
         or (before.is_kept(core) and @waits_for(core) == before.waits_for(core)))
   }
+}
+
+// Whether just these cores have become idle, and every waiting core is still to be offered.
+pub spec fn Machine.has_lost(self, lost: [Size], before: Machine) -> Bool {
+  every core in 0..@cores.size {
+    not @is_kept(core)
+      and @tenant_on(core) == if lost.has(core) { no_list } else { before.tenant_on(core) }
+  }
+}
+
+spec fn Machine.has_none_waiting(self) -> Bool {
+  every core in 0..@cores.size { not @is_waiting(core) }
+}
+
+// Whether it's still `now`, with the same tasks, and the timers have been kept right.
+spec fn Machine.is_same_moment(self, clock: Timers, now: Int, before: Machine) -> Bool {
+  @is_timed_by(clock) and clock.now == now and @has_same_tasks(before) and @follows(before)
 }
 
 // Whether each queue is in its tenant's backlog, and in no other.

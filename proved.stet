@@ -1,6 +1,6 @@
 // This file is only here for its proofs, and the package's users can't import it.
 import ./congestion { Watch, has_lingering_item, is_rising }
-import ./corelend { Allocator, Counters, Grant }
+import ./corelend { Allocator, Counters, Grant, Terms }
 import ./dispatch { Dispatcher, Turn }
 import ./machine { Finished, Machine }
 import ./micros { Micros }
@@ -28,6 +28,18 @@ pub fn grants_of_look(edit allocator: Allocator, counters: [Counters]) -> List<G
   })
 
   grants
+}
+
+// So it is with `set_terms`, whose callback gets nothing if the terms are refused.
+pub fn grants_of_change(edit allocator: Allocator, terms: Terms, edit grants: List<Grant>) {
+  claim if succeeds { grants == allocator.grants } else { grants == [] }
+
+  grants.clear()
+  allocator.set_terms(terms, grant => {
+    invariant grants == allocator.grants
+
+    grants.push(grant)
+  })
 }
 
 // The callback is told of just the tasks that the claims on a Machine call finished. So it's never

@@ -4,7 +4,9 @@
 pub module
 
 import ./chains { no_list }
-import ./corelend { Allocator, Grant, InvalidSetup, Owner, Service, Terms, WrongShape, can_be_kept }
+import ./corelend {
+  Allocator, Grant, InvalidSetup, Owner, Service, Terms, WrongShape, can_be_kept, have_same_shape,
+}
 import ./ledger
 import ./machine { Machine }
 import ./micros { Micros }
@@ -49,7 +51,10 @@ pub type Server {
 pub fn Server.new(setup: Setup, background_guarantee: Size = 0) -> Server fails InvalidSetup {
   claim succeeds == can_be_kept(setup.services, setup.cores - background_guarantee)
   claim if succeeds {
-    result.setup == setup and result.now == 0s and result.machine.records == []
+    result.setup == setup
+      and result.now == 0s
+      and result.machine.records == []
+      and result.allocator.has_terms(Terms { services: setup.services, background_guarantee })
   }
 
   queue_counts = setup.services.map(service => service.queues)
@@ -85,8 +90,27 @@ pub fn Server.terms(self) -> Terms { @allocator.terms() }
 
 // Replaces the terms now. A request on a core above its service's new limit goes back to its queue.
 pub fn Server.set_terms(edit self, terms: Terms) fails InvalidSetup | WrongShape {
+  spec before = old @allocator
+
+  // The change is made whole or not at all, and no request arrives or finishes because of it.
+  claim succeeds
+    == (can_be_kept(terms.services, before.owners().size - terms.background_guarantee)
+      and have_same_shape(terms.services, before.services))
+  claim if succeeds { @allocator.has_terms(terms) } else { identical(self, old self) }
+  claim @has_same_tasks(old self)
+
   var lost = List<Size>()
-  @allocator.set_terms(terms, grant => lost.push(grant.core))
+  @allocator.set_terms(terms, grant => {
+    invariant lost == @allocator.grants.map(each => each.core)
+
+    lost.push(grant.core)
+  })
+
+  prove every grant in @allocator.grants { lost.has(grant.core) }
+  prove every core, owner in @allocator.owners() {
+    owner == if lost.has(core) { :idle } else { before.owners()[core] }
+  }
+
   @setup.services = terms.services
   @machine.take_cores(edit @clock, @now.micros(), lost)
 }

@@ -1,5 +1,5 @@
-// What's true partway through a look. In each of these, `start` is the cores as the look found
-// them.
+// What's true partway through a look, or a change of terms. In each of these, `start` is the cores
+// as that found them.
 part of corelend
 
 spec fn Allocator.is_below_limit(self, service: Int) -> Bool {
@@ -378,4 +378,35 @@ proof fn counts_follow(before: Allocator, after: Allocator, grant: Grant) {
 
 spec fn gain(grant: Grant, owner: Owner) -> Int {
   Int(grant.to == owner) - Int(grant.from == owner)
+}
+
+// Whether the services before `done` are within their new limits, and none has lost more than that
+// takes.
+spec fn Allocator.has_shed(self, bounds: [Bounds], done: Int, before: Allocator) -> Bool {
+  lists_losses(@grants, from: before.cores.owners, to: @cores.owners)
+    and @cores.remembers_services(before.cores)
+    and @is_same_look(before)
+    and bounds.size == @cores.holdings.size == before.cores.holdings.size
+    and (every service, each in bounds {
+      (had, has) = (before.cores.holdings[service].count, @cores.holdings[service].count)
+      min(had, each.limit) <= has <= had and (service >= done or has <= each.limit)
+    })
+    and (identical(@cores, before.cores)
+      or any service, each in bounds { before.cores.holdings[service].count > each.limit })
+}
+
+proof fn nothing_lost(start: Cores) { claim start.remembers_services(start) }
+
+proof fn core_lost(grants: [Grant], grant: Grant, start: Cores, before: Cores, after: Cores) {
+  require lists_losses(grants, from: start.owners, to: before.owners)
+  require grant.from is :service(_)
+    and grant.to == :idle
+    and before.owners.get(grant.core) == grant.from
+  require after.owners == before.owners.with_item_at(grant.core, :idle)
+  require before.remembers_services(start) and after.remembers_services(before)
+
+  claim lists_losses(grants + [grant], from: start.owners, to: after.owners)
+  claim after.remembers_services(start)
+
+  prove start.owners[grant.core] == grant.from
 }
