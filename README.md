@@ -3,7 +3,7 @@
 A core allocator for servers that mix bursty services with background work. Every few microseconds
 it compares two counters for each queue. An item that's still there from the last look means
 congestion, and its service is lent one more core at once, if possible one that it used recently.
-Cores that fall idle go back to background work.
+Cores that fall idle go back to background work, which can have a guarantee of its own.
 
 The package decides, and simulates the result. It doesn't pin or interrupt real threads.
 
@@ -97,11 +97,67 @@ fn main() {
 - `set_background_demand` says how many cores background work can use. At first that's all of them.
 - NOTES.md has the rules for who goes first and which core is chosen.
 
+## Guaranteeing reports, and changing the terms
+
+```stet
+// Agents need 17 of a server's 16 cores, and settlement reports still have to finish.
+import team/corelend { Service, Terms }
+import team/corelend/simulation { Server, Setup }
+import team/corelend/traffic { Flow, Traffic }
+
+fn run_a_second(edit server: Server) {
+  start = server.now
+  agents = Flow { queue: 0, per_second: 170_000.0, mean_work: 100us }
+  for arrival in Traffic.new([agents], seed: 1, until: 1s) {
+    server.run_until(start + arrival.at)
+    server.submit(arrival.queue, arrival.work)
+  }
+
+  server.run_until(start + 1s)
+  (cores, reports) = (server.terms().background_guarantee, server.results().reports)
+  Console.print("{server.now}: {reports.finished} reports so far, now guaranteed {cores} cores")
+}
+
+fn main() {
+  setup = Setup { cores: 16, services: [Service { guarantee: 12 }] }
+  var server = Server.new(setup, background_guarantee: 2)
+  for _ in 0..1000 { server.submit_report(20ms) }
+  run_a_second(edit server)
+
+  // In the evening, reports get half of the machine.
+  server.set_terms(Terms {
+    services: [Service { guarantee: 4, limit: 8 }],
+    background_guarantee: 8,
+  })
+
+  run_a_second(edit server)
+}
+```
+
+    $ stet build demo/settlement.stet -o tmp/settlement && tmp/settlement
+    1s: 100 reports so far, now guaranteed 2 cores
+    2s: 494 reports so far, now guaranteed 8 cores
+
+An Allocator has the same calls: `Allocator.new(16, services, background_guarantee: 2)`, `terms()`
+and `set_terms(terms, grant => requests.interrupt(grant.core))`.
+
+- Background work's guarantee is 0 unless it's given, in new Terms too. It and the services' have to
+  fit the cores together.
+- Its *floor* is the smaller of its guarantee and its demand, and it has that many cores after every
+  look. The rest of its guarantee is lent out. A *spare* core is an idle one, or one that background
+  work has above its floor.
+- A service above its new limit loses its newest cores at once, and each is a Grant to `:idle`. No
+  other core moves before the next look. So a guarantee and limit of 0 pause a service, and its
+  requests stay queued.
+- `set_terms` fails with the InvalidSetup that `new` would, or with WrongShape if the number of
+  services, or of any one's queues, is different. A refusal changes nothing.
+
 ## Speed
 
 A look compares each queue's counters once, with vector instructions, and puts the congested
 services in order. Lending a spare core takes constant time. A look that runs out of spare cores
-also ranks the services that have extra ones, once.
+also ranks the services that have extra ones: once, or up to three times if background work is short
+of its floor. While it's at its floor, finding a warm idle core steps over the warm ones that it has.
 
 bench/busy.stet times a busy mobile money server, in about 0.6 MB of memory. These are medians on
 one core of a shared virtual machine, whose speed drifts by a third or more.
@@ -129,18 +185,28 @@ Proved of every look, in a host or in the simulation:
 - Your callback gets exactly the changes of owner: one grant for each core that changed hands, with
   its old and new owners, and no other.
 - Nobody loses a guaranteed core, and no service has more than its limit. A service only loses an
-  extra core once no core is idle or has background work.
+  extra core once no core is spare.
+- Background work ends with at least its floor, and has it before any service gets an extra core. It
+  only loses a core while it has more than its floor.
 - Only a congested service gains a core, and only one at a look. No core is left spare while a
   congested service that's below its limit has gone without.
 - A core is warm for the last service that owned it. A service is never given a cold core while one
-  of its warm ones is left spare, and `is_warm` says which kind it got.
+  of its warm ones is spare, and `is_warm` says which kind it got.
 - No core is left idle while background work has fewer than it has asked for.
 - A service is congested just if one of its queues has had fewer items taken than had been added at
   the last look. In a Dispatcher whose cores are only interrupted at looks, that's just if a request
   from before the last look is still in the queue. With your own queues, the counters are up to you.
 - A look never allocates or frees memory, unless your callback does.
 
-Proved of the simulation:
+Proved of every change of terms:
+- It's accepted exactly when a setup would be, and the numbers of services and queues are the same.
+  `terms` then returns the new ones. A refusal changes nothing, and doesn't call your callback.
+- Each service loses just as many cores as it has above its new limit. They become idle, no other
+  core moves, and your callback gets one grant for each.
+- Which service each core is warm for, background demand and what the last look saw all carry over.
+  Giving an Allocator the same terms again moves no core, and changes nobody's turn.
+
+Proved of the simulation, through any changes of terms:
 - Each request and report is in its queue, is on one core or has finished, and just once. One whose
   core is taken goes to the front of its queue, and one that has finished has spent exactly its
   work on cores.
@@ -158,7 +224,8 @@ Also proved:
   requests of Int.)
 - A core has one owner or is idle, by its type, and `count` agrees with `owners`. Only a core's
   owner can release it, and that changes no other core's owner.
-- A setup is accepted exactly when its guarantees fit the cores, and no limit is below its guarantee.
+- A setup is accepted exactly when its guarantees, with background work's, fit the cores, and no
+  limit is below its guarantee.
 
 The proofs are about calls that return. That a correct call doesn't panic or run forever is only
 tested. Those about a callback are checked for the ones in this package, which include one that
@@ -167,14 +234,18 @@ can take a few minutes the first time.
 
 Only tested:
 - Which of several warm or cold cores is chosen, whose turn it is among equals, and how extra cores
-  are shared once none is spare. Each grant of a random history is compared with a plain
-  allocator's.
+  are shared once none is spare. Also which cores fill background work's floor, which ones a lower
+  limit takes and in what order, and that turns carry over a change. Each grant of a random history
+  is compared with a plain allocator's.
+- Which fault a refusal names.
 - That every request finishes in the end, and when. It can't if there's no core that its service may
-  have, as with a `limit` of 0, or when `keeps_guarantees` holds them all.
+  have, as with a `limit` of 0, or while `keeps_guarantees` and the floor hold them all.
 - That the simulation looks as often as it's told to, charges the right cost for a handover and asks
   for a core for each unfinished report. Also which of a service's queues a core takes from, and all
   that's in `Results`. It agrees with a plain simulation that steps through every microsecond, and
   with another that uses a Dispatcher and also keeps tallies.
+- That waiting cores resume requests at once at a change of terms, and in what order. The second of
+  those plain simulations checks it.
 - Percentiles are within 1%. Traffic has the rate and the mean work that it's given, and the same
   arrivals as a plain version that draws them one at a time.
 
