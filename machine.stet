@@ -251,12 +251,8 @@ pub fn Machine.take_cores(edit self, edit clock: Timers, now: Micros, lost: [Siz
   roused = @rouse_waiting_cores(edit clock, now)
   for done, number in lost {
     invariant @has_lost(lost[..done], old self) and @has_none_waiting()
-    invariant @is_same_moment(clock, now, old self)
 
     @stop(edit clock, now, number)
-    prove every core in 0..@cores.size {
-      lost[..done + 1].has(core) == (core == number or lost[..done].has(core))
-    }
   }
 
   // The last to begin waiting gets the first task, and the rest keep their order.
@@ -266,11 +262,7 @@ pub fn Machine.take_cores(edit self, edit clock: Timers, now: Micros, lost: [Siz
     if @tenants[@cores[number].tenant].backlog.count() > 0 { @resume(edit clock, now, number) }
   }
 
-  for number in reverse roused {
-    invariant @has_lost(lost, old self) and @is_same_moment(clock, now, old self)
-
-    @resume(edit clock, now, number)
-  }
+  for number in reverse roused { @resume(edit clock, now, number) }
 }
 
 // Makes each waiting core due now, as if it had just been handed over. Returns those cores, with
@@ -283,10 +275,8 @@ fn Machine.rouse_waiting_cores(edit self, edit clock: Timers, now: Micros) -> Li
   var roused = List<Size>()
   for tenant in 0..@tenants.size {
     invariant @has_same_cores(old self) and @is_same_moment(clock, now, old self)
-    invariant every core in 0..@cores.size { not @is_waiting(core) or @waits_for(core) >= tenant }
 
     while @rouse_newest(edit clock, now, tenant) is some(number) {
-      invariant @has_same_cores(old self) and @is_same_moment(clock, now, old self)
       invariant every core in 0..@cores.size { not @is_waiting(core) or @waits_for(core) >= tenant }
 
       roused.push(number)

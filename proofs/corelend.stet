@@ -226,7 +226,6 @@ proof fn core_granted(
 
   claim are_well_chosen(grants + [grant], start, after, services, floor)
 
-  prove before.last_service(grant.core) == start.last_service(grant.core)
   prove after.remembers_services(start)
   prove is_warm_if_it_can_be(grant, before.owners, start, floor)
   prove every at in 0..=grants.size { (grants + [grant])[..at] == grants[..at] }
@@ -275,10 +274,6 @@ proof fn richest_may_give(
   claim allocator.surplus_of(line[index]) == allocator.surplus_in(start, line[index])
   claim not line[..index].has(donor.service) and not line[..index].has(line[index])
   claim allocator.surplus_of(donor.service) == donor.extras and allocator.is_richest(donor.service)
-
-  prove not line[..index].has(line[index]) and allocator.surplus_of(donor.service) >= donor.extras
-  prove allocator.surplus_of(line[index]) == allocator.surplus_in(start, line[index])
-  prove every service in line[..index] { allocator.surplus_of(service) < donor.extras }
 }
 
 // These two carry `has_served` through a look. They're lemmas so that they're proved once, and not
@@ -312,7 +307,6 @@ proof fn spare_core_granted(
   counts_follow(before, after, grant)
   prove before.spare_count() > 0
   prove every earlier in before.grants { earlier.to != grant.from }
-  prove start.owners[grant.core] == grant.from
   core_granted(before.grants, grant, start, before.cores, after.cores, before.services, floor)
   prove not line[..index].has(line[index])
   prove every service: Size {
@@ -407,6 +401,4 @@ proof fn core_lost(grants: [Grant], grant: Grant, start: Cores, before: Cores, a
 
   claim lists_losses(grants + [grant], from: start.owners, to: after.owners)
   claim after.remembers_services(start)
-
-  prove start.owners[grant.core] == grant.from
 }
