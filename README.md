@@ -157,7 +157,8 @@ and `set_terms(terms, grant => requests.interrupt(grant.core))`.
 A look compares each queue's counters once, with vector instructions, and puts the congested
 services in order. Lending a spare core takes constant time. A look that runs out of spare cores
 also ranks the services that have extra ones: once, or up to three times if background work is short
-of its floor. While it's at its floor, finding a warm idle core steps over the warm ones that it has.
+of its floor. While it's at its floor, finding a warm idle core steps over the warm ones that it
+has, at about 2 ns each.
 
 bench/busy.stet times a busy mobile money server, in about 0.6 MB of memory. These are medians on
 one core of a shared virtual machine, whose speed drifts by a third or more.
