@@ -5,7 +5,8 @@ pub module
 
 import ./chains { no_list }
 import ./corelend {
-  Allocator, Grant, InvalidSetup, Owner, Service, Terms, WrongShape, can_be_kept, have_same_shape,
+  Allocator, Counters, Grant, InvalidSetup, Owner, Service, Terms, WrongShape, can_be_kept,
+  have_same_shape, lists_changes,
 }
 import ./ledger
 import ./machine { Machine }
@@ -213,15 +214,7 @@ inline fn Server.look(edit self, now: Micros) {
     @grants.push(grant)
   })
 
-  // A waiting core is a guaranteed one, so it hasn't moved.
-  prove every grant in @grants { not @machine.is_waiting(grant.core) }
-  prove every core in 0..@machine.core_count() {
-    if @machine.is_waiting(core) {
-      @allocator.owners()[core] == before.owners()[core]
-        and @allocator.surplus_of(@machine.tenant_on(core)) <= 0
-    }
-  }
-
+  proof waiting_cores_stay(@machine, before, @allocator, counters)
   for done, grant in @grants {
     invariant @machine.is_timed_by(@clock) and @clock.now == now and @machine.follows(old @machine)
     invariant @machine.records.size == old @machine.records.size
@@ -329,5 +322,44 @@ spec fn Setup.tenant_of(self, owner: Owner) -> Int {
     :service(service) => service
     :background => @services.size
     :idle => no_list
+  }
+}
+
+// A waiting core is a guaranteed one of a service that isn't congested, so a look leaves both
+// alone.
+proof fn waiting_cores_stay(
+  cores: Machine,
+  before: Allocator,
+  after: Allocator,
+  counters: [Counters],
+) {
+  require cores.core_count() == before.owners().size and after.services == before.services
+  require every core in 0..cores.core_count() {
+    if cores.is_waiting(core) {
+      before.owners()[core] is :service(service)
+        and service == cores.tenant_on(core)
+        and service < before.services.size
+        and before.surplus_of(service) <= 0
+    }
+  }
+
+  require every core in 0..cores.core_count() {
+    if cores.is_waiting(core) { not before.is_congested(cores.tenant_on(core), counters) }
+  }
+
+  require lists_changes(after.grants, from: before.owners(), to: after.owners())
+  require every grant in after.grants {
+    grant.from is not :service(donor) or before.surplus_of(donor) > 0
+  }
+
+  require every service in 0..after.services.size {
+    before.is_congested(service, counters)
+      or after.surplus_of(service) <= before.surplus_of(service)
+  }
+
+  claim every core in 0..cores.core_count() {
+    if cores.is_waiting(core) {
+      after.owners()[core] == before.owners()[core] and after.surplus_of(cores.tenant_on(core)) <= 0
+    }
   }
 }
