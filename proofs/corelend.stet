@@ -228,7 +228,6 @@ proof fn core_granted(
 
   prove after.remembers_services(start)
   prove is_warm_if_it_can_be(grant, before.owners, start, floor)
-  prove every at in 0..=grants.size { (grants + [grant])[..at] == grants[..at] }
 }
 
 // A core that's taken from a service is idle for a moment, which changes nothing about what's warm.
