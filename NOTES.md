@@ -1,25 +1,28 @@
 # Notes
 
 ## Open questions
-- **Does a new guarantee restart a service's time with "that many" extras?** We say no, since whose
-  turn it is carries over a change of terms. So among services with equally many extras, the one
-  that last gained or lost a core longest ago loses one, even if a change has only just made its
-  cores extra.
+- **Should settling also hold back a service that's below its guarantee?** The ticket says that a
+  settling service is lent no other core, but rule 1 and SPEC.md say that a congested one below its
+  guarantee gets one. The ticket doesn't name that rule, so we keep it, and settling only holds back
+  extra cores. So where handovers are slow, one request can still draw a core at every look until
+  its service has its guarantee. To stop that too, rule 1 would need "unless it's settling".
 
 ## Rules that must always hold
 Each holds under the terms in force. Background work's *floor* is the smaller of its guarantee and
 its demand, and a core within that floor isn't an extra one.
-1. A congested service below its guarantee gets a core, before anyone receives an extra one.
+1. A congested service below its guarantee gets a core, before anyone receives an extra one. That's
+   so even while it's settling.
 2. Each core has exactly one owner or is idle.
 3. Taking a core away never loses or repeats the request that it was processing.
 4. Nobody takes a core from a service that has no more than its guarantee.
 5. A service is lent a core only when one of its queues has an item from before the last look.
-6. After a look, no core sits idle while background work could use it.
+6. After a look, no core sits idle while background work could use it, whoever is settling.
 7. After a look, background work has at least its floor, and no look takes a core from it that would
    leave it with less.
 8. No service ever has more than its limit.
 9. No core changes hands twice in a look.
 10. A change of terms is made whole or not at all, and never loses or repeats a request.
+11. A settling service is lent no extra core. With a settling time of 0, nobody ever settles.
 
 ## Other rules
 ### A look
@@ -42,11 +45,23 @@ its demand, and a core within that floor isn't an extra one.
 - A service with no guarantee may starve. It can't take another's only extra core, so it waits for
   as long as that one is busy. Background work with no guarantee may starve too.
 - A service with no cores isn't special: it too waits for its item to be seen at two looks.
-- A service gets another core while its last is still being handed over, if its item still lingers.
+- A service gets another core while its last is still being handed over, if its item still lingers,
+  unless settling holds it back.
 - An interrupted request lingers if it goes back to its queue at one look and is still there at the
   next. The counters can't tell when it went back. So if that was later than the look, as at a
   change of terms, a request that has waited less may earn a core.
 - `release` only checks the owner, so a late one succeeds if the core is that owner's again.
+
+### Settling
+- The settling time is a number of looks, N, for all services. It's given at setup, is 0 unless it's
+  set, and isn't one of the terms.
+- A service settles for the N looks after each one that lends it a core, warm or cold. Every look
+  counts, congested or not. A core that rule 1 gives it meanwhile starts the N looks again.
+- The others are served as though a service that's held back hadn't asked. Its queues are still
+  watched, so it's served at the first look after those N if an item lingers then.
+- It can release cores and lose extra ones meanwhile. Neither that nor a change of terms ends or
+  restarts its settling. But if either leaves it below its guarantee, rule 1 applies.
+- Background work never settles.
 
 ### The terms
 - Of several faults, the first is reported: each service's limit and guarantee in turn, then
@@ -56,6 +71,9 @@ its demand, and a core within that floor isn't an extra one.
   become idle, and no other core moves before the next look.
 - Warm cores, whose turn it is, background demand and what the last look saw all carry over a
   change. Giving the same terms again changes nothing.
+- A new guarantee doesn't restart a service's time with that many extras. So among services with
+  equally many, the one that last gained or lost a core longest ago loses one, even if a change has
+  only just made its cores extra.
 
 ### The simulation
 - A core takes the oldest request that's at the front of one of its service's queues. One that finds
