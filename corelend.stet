@@ -11,6 +11,7 @@ import ./congestion { Watch }
 import ./cores { Cores }
 import ./donors { Donor, Donors }
 import ./fairness { Asker, Line }
+import ./settling { Settling }
 
 part proofs/corelend
 
@@ -78,6 +79,7 @@ pub type Allocator {
   extras_bound: Int = 0,
   line: Line,
   donors: Donors,
+  settling: Settling,
 
   // For claims: what the latest look or change passed to its callback, in order, as proved.stet
   // shows.
@@ -105,11 +107,13 @@ pub type Allocator {
     @services == old @services and @background_guarantee == old @background_guarantee
   }
 
-// All of the cores start idle, and background work wants as many as it can get.
+// All of the cores start idle, and background work wants as many as it can get. A service that's
+// lent a core settles for the next `settling_looks` looks, and is lent no extra core at them.
 pub fn Allocator.new(
   core_count: Size,
   services: [Service],
   background_guarantee: Size = 0,
+  settling_looks: Size = 0,
 ) -> Allocator fails InvalidSetup {
   // Every promise that's accepted can be kept, and all at once.
   claim succeeds == can_be_kept(services, core_count - background_guarantee)
@@ -134,6 +138,7 @@ pub fn Allocator.new(
     background_demand: core_count,
     line: Line.new(services.size),
     donors: Donors.new(services.size),
+    settling: Settling.new(settling_looks, services.size),
   }
 }
 
@@ -342,11 +347,10 @@ pub fn Allocator.look(edit self, counters: [Counters], on_grant: fn(Grant)) {
   // No asker can take background work below its floor, so it only needs a turn if it starts short.
   is_short = @cores.count(:background) < @floor()
   first = if is_short { @meet_guarantees(count, on_grant, proof_only(start)) } else { 0 }
-  spec earlier_grants = @grants.size
-  @serve(first, count, on_grant, proof_only(start))
+  done = @serve(first, count, on_grant, proof_only(start))
 
   // The front of the line has been served, as far as the last one that was owed a core at least.
-  spec served = line[..first + @grants.size - earlier_grants]
+  spec served = line[..done]
   prove @has_served(served, start)
   prove every at, number in line {
     if before.surplus_of(number) < 0 or @spare_count() > 0 { at < served.size }
@@ -378,9 +382,11 @@ pub fn Allocator.look(edit self, counters: [Counters], on_grant: fn(Grant)) {
       }
     }
   }
+
+  @settling.count_look(lent: @line.services[..done])
 }
 
-// Puts the congested services that could use another core in `line`, in the order that they're to
+// Puts the congested services that may have another core in `line`, in the order that they're to
 // be served, and returns how many there are. It leaves out those that have no hope of one, so that
 // an overloaded machine doesn't sort them all at every look.
 fn Allocator.find_askers(edit self, counters: [Counters]) -> Size {
@@ -418,7 +424,10 @@ fn Allocator.find_askers(edit self, counters: [Counters]) -> Size {
     surplus = holding.count - bounds.guarantee
     if has_spare_core or fairness.may_take(surplus, @extras_bound) {
       @line.put(count, Asker { service, surplus, last_turn: holding.last_gain })
-      count += Int(holding.count < bounds.limit)
+
+      // A guarantee is met even while its service is settling.
+      must_wait = @settling.includes(service) and surplus >= 0
+      count += Int(holding.count < bounds.limit and not must_wait)
     }
 
     prove @line.askers[..count]
@@ -479,7 +488,7 @@ fn Allocator.meet_guarantees(
 
   owed = @line.services[..count].find_where(service => @surplus(service) >= 0) else count
   prove every at, service in line { (at < owed) == (@surplus_in(start, service) < 0) }
-  @serve(0, owed, on_grant, start)
+  _ = @serve(0, owed, on_grant, start)
   prove @grants.size == owed
   prove @has_served(line[..owed], start)
   @lend_idle_cores(@floor(), on_grant, start)
@@ -492,13 +501,14 @@ fn Allocator.meet_guarantees(
 }
 
 // Gives a core to each of the askers from `first` up to `end`, for as long as there's one to give.
+// Returns the place in the line that it got to.
 inline fn Allocator.serve(
   edit self,
   first: Size,
   end: Size,
   on_grant: fn(Grant),
   start: ProofOnly<Cores>,
-) {
+) -> Size {
   spec line = (old @line).services[..end]
 
   proved require first <= end <= @line.services.size and @is_turn_of(line, first, start)
@@ -507,7 +517,7 @@ inline fn Allocator.serve(
 
   spare_end = min(end, first + @lendable())
   @lend_spare_cores(first, spare_end, on_grant, start)
-  if spare_end < end { @move_extra_cores(spare_end, end, on_grant, start) }
+  if spare_end < end { @move_extra_cores(spare_end, end, on_grant, start) } else { end }
 }
 
 // Gives a spare core to each of the askers from `first` up to `end`.
@@ -554,7 +564,7 @@ inline fn Allocator.lend_spare_cores(
 }
 
 // Serves the askers from `first` up to `end`, when no core is spare. Each gets the newest core of
-// the service that has the most extras, if it may take that.
+// the service that has the most extras, if it may take that. Returns the place that it got to.
 //
 // The donors are ranked just once. An asker that's served ends up at most one core ahead of those
 // after it, so none of them could take a core from it.
@@ -564,7 +574,7 @@ fn Allocator.move_extra_cores(
   end: Size,
   on_grant: fn(Grant),
   start: ProofOnly<Cores>,
-) {
+) -> Size {
   spec line = (old @line).services[..end]
 
   proved require first < end <= @line.services.size and @spare_count() == 0
@@ -585,8 +595,8 @@ fn Allocator.move_extra_cores(
     // If there's no core for this one, there's none for those after it, which have no fewer extras.
     asker = @line.services[index]
     proof someone_has_extras(self, asker)
-    donor = @donors.richest() else return
-    if not fairness.may_take(@surplus(asker), donor.extras) { return }
+    donor = @donors.richest() else return index
+    if not fairness.may_take(@surplus(asker), donor.extras) { return index }
 
     proof richest_may_give(self, line, index, start, least_extras, donor)
     core = @cores.newest(donor.service)
@@ -599,6 +609,8 @@ fn Allocator.move_extra_cores(
     announce(grant, on_grant, edit @grants)
     proof extra_core_granted(before, freed, self, grant, line[..index], line[..index + 1], start)
   }
+
+  end
 }
 
 // Brings background work up to its floor, when no core is idle. Each core that it takes is the

@@ -276,3 +276,86 @@ test "refused terms change nothing, even if they begin with a limit that would t
   expect allocator.change_to([Service { guarantee: 3 }]) fails :guarantees_exceed_cores
   expect allocator.terms() == terms and allocator.owners() == [:service(0), :background]
 }
+
+// Returns an allocator with a settling time, after look 1.
+fn with_settling(core_count: Size, services: [Service], settling_looks: Size) -> Allocator {
+  var allocator = Allocator.new(core_count, services, settling_looks: settling_looks)
+  expect allocator.look_with([]).map(grant => grant.to) == List.filled(core_count, Owner.background)
+  allocator
+}
+
+// Takes the looks numbered `first` to `last`, and returns each grant with its look's number.
+fn Allocator.looks_with(edit self, congested: [Int], first: Int, last: Int) -> List<(Int, Grant)> {
+  var grants = List<(Int, Grant)>()
+  for look in first..=last {
+    for grant in @look_with(congested) { grants.push((look, grant)) }
+  }
+
+  grants
+}
+
+fn loan(core: Size, to: Size, from: Owner = :background, is_warm: Bool = false) -> Grant {
+  Grant { core, from, to: :service(to), is_warm }
+}
+
+test "a service that's lent a core is lent no extra one while it settles" {
+  for (settling_looks, looks) in [(2, [2, 5, 8, 11]), (0, [2, 3, 4, 5])] {
+    var allocator = with_settling(4, [Service { guarantee: 1 }], settling_looks)
+    expect allocator.looks_with([0], 2, 20)
+      == List.filled_by(4, core => (looks[core], loan(core, to: 0)))
+  }
+}
+
+test "each service settles on its own" {
+  var allocator = with_settling(4, List.filled(2, Service {}), settling_looks: 2)
+  expect allocator.look_with([0]) == [loan(0, to: 0)]
+  expect allocator.looks_with([0, 1], 3, 20)
+    == [(3, loan(1, to: 1)), (5, loan(2, to: 0)), (6, loan(3, to: 1))]
+}
+
+test "a release doesn't end settling, and the core goes to background work meanwhile" {
+  var allocator = with_settling(2, [Service {}], settling_looks: 3)
+  expect allocator.look_with([0]) == [loan(0, to: 0)]
+  allocator.release(0, :service(0))
+  expect allocator.looks_with([0], 3, 6)
+    == [(3, Grant { core: 0, from: :idle, to: :background }), (6, loan(0, to: 0, is_warm: true))]
+}
+
+test "a settling service loses extra cores, and the one that takes them settles too" {
+  var allocator = with_settling(4, List.filled(2, Service {}), settling_looks: 1)
+  expect allocator.looks_with([0], 2, 8)
+    == List.filled_by(4, core => (2 + 2 * core, loan(core, to: 0)))
+  expect allocator.looks_with([0, 1], 9, 20)
+    == [(9, loan(3, to: 1, from: :service(0))), (11, loan(2, to: 1, from: :service(0)))]
+}
+
+test "a change of terms doesn't end or restart settling" {
+  var allocator = with_settling(4, [Service { guarantee: 1 }], settling_looks: 2)
+  expect allocator.looks_with([0], 2, 3) == [(2, loan(0, to: 0))]
+  expect allocator.change_to([Service { guarantee: 1, limit: 2 }]) == []
+  expect allocator.looks_with([0], 4, 20) == [(5, loan(1, to: 0))]
+}
+
+test "looks count toward settling while the service is quiet" {
+  var allocator = with_settling(2, [Service {}], settling_looks: 2)
+  expect allocator.look_with([0]) == [loan(0, to: 0)]
+  expect allocator.looks_with([], 3, 4) == []
+  expect allocator.look_with([0]) == [loan(1, to: 0)]
+}
+
+test "a settling service below its guarantee still goes first, and then settles afresh" {
+  var allocator =
+    with_settling(4, [Service { guarantee: 2 }, Service { limit: 1 }], settling_looks: 2)
+  expect allocator.look_with([0]) == [loan(0, to: 0)]
+  expect allocator.looks_with([0, 1], 3, 20)
+    == [(3, loan(1, to: 0)), (3, loan(2, to: 1)), (6, loan(3, to: 0))]
+}
+
+test "even the longest settling time doesn't keep a service from its guarantee" {
+  var allocator = with_settling(3, [Service { guarantee: 1 }], settling_looks: 1 << 56)
+  expect allocator.looks_with([0], 2, 9) == [(2, loan(0, to: 0))]
+  allocator.release(0, :service(0))
+  expect allocator.looks_with([0], 10, 19) == [(10, loan(0, to: 0, from: :idle, is_warm: true))]
+  expect allocator.change_to([Service { guarantee: 2 }]) == []
+  expect allocator.looks_with([0], 20, 29) == [(20, loan(1, to: 0))]
+}

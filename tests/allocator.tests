@@ -51,12 +51,19 @@ fn grants_of_change(edit allocator: Allocator, terms: Terms) -> List<Grant> {
   grants
 }
 
-fn run_history(seed: u32, core_count: Size, service_count: Size, looks: Size) {
+fn run_history(
+  seed: u32,
+  core_count: Size,
+  service_count: Size,
+  looks: Size,
+  settling_looks: Size = 0,
+) {
   var rng = random.new(seed)
   queue_counts: List<Size> = List.filled_by(service_count, _ => 1 + rng.below(3))
   var terms = random_terms(edit rng, core_count, queue_counts)
-  var allocator = Allocator.new(core_count, terms.services, terms.background_guarantee)
-  var plain = Plain.new(core_count, terms.services, terms.background_guarantee)
+  var allocator =
+    Allocator.new(core_count, terms.services, terms.background_guarantee, settling_looks)
+  var plain = Plain.new(core_count, terms.services, terms.background_guarantee, settling_looks)
   var queues = List<Queue>(), next_item = 0
   for service, setup in terms.services { queues.grow_by(setup.queues, Queue { service }) }
 
@@ -137,3 +144,16 @@ test "so do middling ones, which may have more services than cores" (
 }
 
 test "so does a large machine" { run_history(each(u32(1), 2, 3), 130, 40, 60) }
+
+test "so do small machines whose services settle" (
+  seed: u32,
+  cores: Few,
+  services: Few,
+  settling_looks: Few,
+) {
+  run_history(seed, cores, services, 40, settling_looks)
+}
+
+test "and a large one" {
+  run_history(each(u32(1), 2), 130, 40, 60, settling_looks: each(1, 7))
+}

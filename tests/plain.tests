@@ -7,18 +7,26 @@ data PlainCore { owner: Owner = :idle, since: Int = 0, last_service: Int? = none
 pub type Plain {
   services: List<Service>,
   background_guarantee: Int,
+  settling_looks: Size,
   cores: List<PlainCore>,
   last_grants: List<Int>,
   last_changes: List<Int>,
+  past_looks: List<List<Grant>> = [],
   seen: Set<Int> = Set(),
   clock: Int = 0,
   pub demand: Int,
 }
 
-pub fn Plain.new(core_count: Size, services: [Service], background_guarantee: Int) -> Plain {
+pub fn Plain.new(
+  core_count: Size,
+  services: [Service],
+  background_guarantee: Int,
+  settling_looks: Size,
+) -> Plain {
   Plain {
     services,
     background_guarantee,
+    settling_looks,
     cores: List.filled(core_count, PlainCore {}),
     last_grants: List.filled(services.size, 0),
     last_changes: List.filled(services.size, 0),
@@ -33,6 +41,12 @@ pub fn Plain.congested(self, waiting: [List<Int>]) -> List<Int> {
   numbers(waiting.size).filter(service => waiting[service].any(item => @seen.has(item)))
 }
 
+// Whether one of the last `settling_looks` looks lent a service a core.
+fn Plain.is_settling(self, service: Int) -> Bool {
+  @past_looks.last_items(@settling_looks)
+    .any(grants => grants.any(grant => grant.to == :service(service)))
+}
+
 pub fn Plain.floor(self) -> Int { min(@background_guarantee, @demand) }
 
 pub fn Plain.look(edit self, waiting: [List<Int>]) -> List<Grant> {
@@ -44,13 +58,14 @@ pub fn Plain.look(edit self, waiting: [List<Int>]) -> List<Grant> {
     grants.push(Grant { core, from: @move(core, :background), to: :background })
   }
 
-  grants += @serve(congested.filter(service => not owed.has(service)))
+  grants += @serve(congested.filter(service => not owed.has(service) and not @is_settling(service)))
   for core in @cores_of(:idle) {
     if @cores_of(:background).size >= @demand { break }
     grants.push(Grant { core, from: @move(core, :background), to: :background })
   }
 
   @seen = Set.of(waiting.flat_map(items => items))
+  @past_looks.push(grants)
   grants
 }
 
