@@ -152,6 +152,33 @@ and `set_terms(terms, grant => requests.interrupt(grant.core))`.
 - `set_terms` fails with the InvalidSetup that `new` would, or with WrongShape if the number of
   services, or of any one's queues, is different. A refusal changes nothing.
 
+## Letting a lent core arrive
+
+Where handing over a core is slow, an item goes on lingering while its core is on the way, and every
+look lends its service another. A *settling time* of N looks stops that:
+
+    Allocator.new(16, services, settling_looks: 10)
+    Server.new(setup, settling_looks: 10)
+
+After a look lends a service a core, the service is lent no extra one at the next N looks. If an
+item lingers at the look after those, it's served then. N is the same for all services, is 0 unless
+it's given, and can't be changed later. Background work never settles.
+
+**To choose N,** divide the longest handover by the time between looks, round up, and subtract 1:
+
+    N = ceil((switch_cost + cold_cost) / look_every) - 1, or 0 if handovers are free
+
+That's the least N at which the core has arrived before its service is served again. For the
+simulation's default times it's 1. With a cold cost of 50us it's ceil(52 / 5) - 1 = 10, and a single
+request of 20us then takes 1 core from reports instead of 11, and finishes just as soon.
+
+- On a real machine, count a handover until the core has taken its first item, and add a look or so
+  if the times vary.
+- Don't go much higher. In a real burst a service gains only one extra core every N + 1 looks, even
+  if its cores are warm. If they nearly always are, you can leave out the cold cost.
+- **Settling never holds back a guarantee.** A congested service below its guarantee still gets a
+  core at every look. So with a guarantee of 4, that single request takes 4 cores.
+
 ## Speed
 
 A look compares each queue's counters once, with vector instructions, and puts the congested

@@ -48,8 +48,10 @@ pub type Server {
   claim @machine.is_timed_by(@clock) and @is_in_step()
   claim every method { @machine.follows(old @machine) }
 
-// The reports' guarantee isn't in Setup, since a new field would break callers' patterns for that.
-pub fn Server.new(setup: Setup, background_guarantee: Size = 0) -> Server fails InvalidSetup {
+// The reports' guarantee and the settling time are as in `Allocator.new`. They aren't in Setup,
+// since a new field would break callers' patterns for that.
+pub fn Server.new(setup: Setup, background_guarantee: Size = 0, settling_looks: Size = 0) -> Server
+    fails InvalidSetup {
   claim succeeds == can_be_kept(setup.services, setup.cores - background_guarantee)
   claim if succeeds {
     result.setup == setup
@@ -60,7 +62,7 @@ pub fn Server.new(setup: Setup, background_guarantee: Size = 0) -> Server fails 
 
   queue_counts = setup.services.map(service => service.queues)
   Server {
-    allocator: Allocator.new(setup.cores, setup.services, background_guarantee),
+    allocator: Allocator.new(setup.cores, setup.services, background_guarantee, settling_looks),
     machine: Machine.new(setup.cores, queue_counts),
     clock: Timers.new(setup.cores),
     setup,

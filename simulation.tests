@@ -115,8 +115,11 @@ test "the longest work, costs and interval don't overflow" {
 fn Server.change_to(edit self, service: Service) { @set_terms(Terms { services: [service] }) }
 
 // One service, which is guaranteed a core, and whose requests all arrive at 1us.
-fn with_requests(cores: Size, works: [Span]) -> Server {
-  var server = Server.new(Setup { cores, services: [Service { guarantee: 1 }] })
+fn with_requests(cores: Size, works: [Span], settling_looks: Size = 0) -> Server {
+  var server = Server.new(
+    Setup { cores, services: [Service { guarantee: 1 }] },
+    settling_looks: settling_looks,
+  )
   server.run_until(1us)
   for work in works { server.submit(0, work) }
   server
@@ -178,5 +181,56 @@ test "idle cores are kept by the guarantee in force" {
     server.change_to(Service { guarantee })
     server.run_until(server.now + 100us)
     expect server.allocator.owners() == [owner]
+  }
+}
+
+// Sixteen cores run long reports, and a cold one takes 52us to hand over. A request arrives at
+// 101us.
+fn with_slow_handovers(guarantee: Size, settling_looks: Size) -> Server {
+  setup = Setup { cores: 16, services: [Service { guarantee }], cold_cost: 50us }
+  var server = Server.new(setup, settling_looks: settling_looks)
+  for _ in 0..16 { server.submit_report(10ms) }
+  server.run_until(101us)
+  server.submit(0, 20us)
+  server
+}
+
+test "settling lets a lent core arrive before the next is taken from reports" {
+  for (settling_looks, lent) in [(10, 1), (9, 2), (0, 11)] {
+    var server = with_slow_handovers(guarantee: 1, settling_looks)
+    expect server.finishes_until(1ms) == [(16, 182us)]
+    results = server.results()
+    expect results.services[0].grants == lent and results.reports.interruptions == lent
+  }
+}
+
+test "a settling service is still lent the rest of its guarantee" {
+  var server = with_slow_handovers(guarantee: 4, settling_looks: 10)
+  expect server.finishes_until(1ms) == [(16, 182us)] and server.results().services[0].grants == 4
+}
+
+test "a second request waits for its service to settle" {
+  for (settling_looks, second) in [(4, 142us), (0, 122us)] {
+    var server = with_requests(cores: 2, [100us, 100us], settling_looks)
+    expect server.finishes_until(1ms) == [(0, 117us), (1, second)]
+  }
+}
+
+test "README.md's settling time is the shortest at which one request draws one core" {
+  (interval, switch_cost, cold_cost) = (each(1, 3, 5), each(0, 2), each(0..12))
+  setup = Setup {
+    cores: 16,
+    services: [Service {}],
+    look_every: interval * 1us,
+    switch_cost: switch_cost * 1us,
+    cold_cost: cold_cost * 1us,
+  }
+
+  enough = max((switch_cost + cold_cost).ceil_div(interval) - 1, 0)
+  for settling_looks in 0..=enough {
+    var server = Server.new(setup, settling_looks: settling_looks)
+    server.submit(0, 20us)
+    expect server.finishes_until(200us).size == 1
+    expect (server.results().services[0].grants == 1) == (settling_looks == enough)
   }
 }

@@ -28,13 +28,13 @@ type PlainServer {
   next_id: Int = 0,
 }
 
-fn PlainServer.new(setup: Setup, background_guarantee: Size) -> PlainServer {
+fn PlainServer.new(setup: Setup, background_guarantee: Size, settling_looks: Size) -> PlainServer {
   var queue_tenants = List<Size>()
   for number, service in setup.services { queue_tenants.grow_by(service.queues, number) }
   queue_tenants.push(setup.services.size)
   PlainServer {
     setup,
-    allocator: Allocator.new(setup.cores, setup.services, background_guarantee),
+    allocator: Allocator.new(setup.cores, setup.services, background_guarantee, settling_looks),
     jobs: Dispatcher<Job>.new(setup.cores, queue_tenants.size),
     cores: List.filled(setup.cores, PlainCore {}),
     tallies: List.filled(setup.services.size + 1, Tally {}),
@@ -170,10 +170,10 @@ fn summary(tally: Tally) -> (List<Int>, List<Duration?>) {
 
 type Pair { server: Server, plain: PlainServer, finishes: List<Finished> = [] }
 
-fn Pair.new(setup: Setup, background_guarantee: Size = 0) -> Pair {
+fn Pair.new(setup: Setup, background_guarantee: Size = 0, settling_looks: Size = 0) -> Pair {
   Pair {
-    server: Server.new(setup, background_guarantee),
-    plain: PlainServer.new(setup, background_guarantee),
+    server: Server.new(setup, background_guarantee, settling_looks),
+    plain: PlainServer.new(setup, background_guarantee, settling_looks),
   }
 }
 
@@ -204,7 +204,14 @@ fn Pair.compare(self) {
 }
 
 // Times are multiples of `unit`, and are often zero.
-fn run_history(seed: u32, core_count: Size, service_count: Size, steps: Size, unit: Duration) {
+fn run_history(
+  seed: u32,
+  core_count: Size,
+  service_count: Size,
+  steps: Size,
+  unit: Duration,
+  settling_looks: Size = 0,
+) {
   var rng = random.new(seed)
   queue_counts: List<Size> = List.filled_by(service_count, _ => rng.below(5))
   Terms { services, background_guarantee } = random_terms(edit rng, core_count, queue_counts)
@@ -217,7 +224,7 @@ fn run_history(seed: u32, core_count: Size, service_count: Size, steps: Size, un
     keeps_guarantees: rng.below(4) == 0,
   }
 
-  var pair = Pair.new(setup, background_guarantee)
+  var pair = Pair.new(setup, background_guarantee, settling_looks)
 
   // The work comes in rushes for one queue or a few, so that cores move from service to service.
   queue_count = pair.plain.queue_tenants.size
@@ -260,6 +267,15 @@ test "small servers match the plain one" (seed: u32, cores: Few, services: Few) 
 
 test "so do those that count in other units, up to decades" (seed: u32, bits: u8) {
   run_history(seed, 6, 3, 40, (1 + (1 << (bits % 50))) * 1us)
+}
+
+test "so do those whose services settle" (
+  seed: u32,
+  cores: Few,
+  services: Few,
+  settling_looks: Few,
+) {
+  run_history(seed, cores, services, 50, 1us, settling_looks)
 }
 
 test "so do large ones" {

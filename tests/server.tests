@@ -156,9 +156,12 @@ fn finish_all(
   edit rng: random.Rng,
   by_time: Duration,
   changes_terms: Bool = false,
+  settling_looks: Size = 0,
 ) -> Int {
   queue_count = setup.services.sum(service => service.queues)
-  var server = Server.new(setup), finished = List<Int>(), works = List<Duration>()
+  var server = Server.new(setup, settling_looks: settling_looks)
+  var finished = List<Int>()
+  var works = List<Duration>()
   for _ in 0..60 {
     server.observe_until(server.now + rng.below(10) * 1us, each => finished.push(each.id))
     work = rng.below(60) * 1us
@@ -200,6 +203,13 @@ test "even if the terms keep changing" (seed: u32) {
   var rng = random.new(seed)
   setup = random_setup(edit rng)
   _ = finish_all(setup, edit rng, by_time: 8ms, changes_terms: true)
+}
+
+test "even if services settle as well" (seed: u32) {
+  var rng = random.new(seed)
+  setup = random_setup(edit rng)
+  settling_looks = 1 + rng.below(12)
+  _ = finish_all(setup, edit rng, by_time: 8ms, changes_terms: true, settling_looks: settling_looks)
 }
 
 test "those runs do take cores from requests" {
