@@ -209,7 +209,7 @@ These are from bench/main.stet on the same machine, with one queue for each serv
 
 Proved of every look, in a host or in the simulation:
 - A congested service below its guarantee is granted a core, before any service gets an extra one
-  and before background work gets any.
+  and before background work gets any. That's so even while it's settling.
 - Your callback gets exactly the changes of owner: one grant for each core that changed hands, with
   its old and new owners, and no other.
 - Nobody loses a guaranteed core, and no service has more than its limit. A service only loses an
@@ -217,10 +217,13 @@ Proved of every look, in a host or in the simulation:
 - Background work ends with at least its floor, and has it before any service gets an extra core. It
   only loses a core while it has more than its floor.
 - Only a congested service gains a core, and only one at a look. No core is left spare while a
-  congested service that's below its limit has gone without.
+  congested service that's below its limit has gone without, unless it's settling and already has
+  its guarantee.
+- A settling service is lent no extra core. It settles for just the N looks after the last one that
+  lent it a core, and with N of 0 it never does.
 - A core is warm for the last service that owned it. A service is never given a cold core while one
   of its warm ones is spare, and `is_warm` says which kind it got.
-- No core is left idle while background work has fewer than it has asked for.
+- No core is left idle while background work has fewer than it has asked for, whoever is settling.
 - A service is congested just if one of its queues has had fewer items taken than had been added at
   the last look. In a Dispatcher whose cores are only interrupted at looks, that's just if a request
   from before the last look is still in the queue. With your own queues, the counters are up to you.
@@ -231,8 +234,9 @@ Proved of every change of terms:
   `terms` then returns the new ones. A refusal changes nothing, and doesn't call your callback.
 - Each service loses just as many cores as it has above its new limit. They become idle, no other
   core moves, and your callback gets one grant for each.
-- Which service each core is warm for, background demand and what the last look saw all carry over.
-  Giving an Allocator the same terms again moves no core, and changes nobody's turn.
+- Which service each core is warm for, background demand, what the last look saw and how long each
+  service still has to settle all carry over. Giving an Allocator the same terms again moves no
+  core, and changes nobody's turn.
 
 Proved of the simulation, through any changes of terms:
 - Each request and report is in its queue, is on one core or has finished, and just once. One whose
@@ -251,7 +255,7 @@ Also proved:
   none if it was interrupted. A queue's counters differ by its length. (The proofs are checked for
   requests of Int.)
 - A core has one owner or is idle, by its type, and `count` agrees with `owners`. Only a core's
-  owner can release it, and that changes no other core's owner.
+  owner can release it, and that changes no other core's owner and nobody's settling.
 - A setup is accepted exactly when its guarantees, with background work's, fit the cores, and no
   limit is below its guarantee.
 
@@ -265,6 +269,8 @@ Only tested:
   are shared once none is spare. Also which cores fill background work's floor, which ones a lower
   limit takes and in what order, and that turns carry over a change. Each grant of a random history
   is compared with a plain allocator's.
+- That the others are served in just the way that they would be if a service that's held back by
+  settling hadn't asked, by the same comparison. Also the rule for choosing N.
 - Which fault a refusal names.
 - That every request finishes in the end, and when. It can't if there's no core that its service may
   have, as with a `limit` of 0, or while `keeps_guarantees` and the floor hold them all.

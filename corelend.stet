@@ -86,6 +86,7 @@ pub type Allocator {
   pub readonly grants: ProofOnly<List<Grant>> = proof_only([]),
 }
   claim @cores.holdings.size == @bounds.size == @donors.extras.size == @services.size
+  claim @settling.ends.size == @services.size
   claim @services.sum(service => service.guarantee) + @background_guarantee <= @cores.owners.size
   claim @watch.services == congestion.services_of_queues(@services.map(service => service.queues))
   claim every number, service in @services {
@@ -103,6 +104,7 @@ pub type Allocator {
   claim every method {
     @services.size == old @services.size and @cores.owners.size == old @cores.owners.size
   }
+  claim every method { @settling_looks() == (old self).settling_looks() }
   claim every method except [set_terms] {
     @services == old @services and @background_guarantee == old @background_guarantee
   }
@@ -123,6 +125,8 @@ pub fn Allocator.new(
       and result.owners().size == core_count
       and result.background_guarantee == background_guarantee
       and result.background_demand == core_count
+      and result.settling_looks() == settling_looks
+      and (every service in 0..services.size { result.looks_to_settle(service) == 0 })
       and (every owner in result.owners() { owner == :idle })
       and (every core in 0..core_count { result.cores.last_service(core) is none })
       and every added in result.watch.added_at_last_look { added == 0 }
@@ -187,6 +191,7 @@ pub fn Allocator.set_terms(edit self, terms: Terms, on_grant: fn(Grant))
   // All else carries over, and the same terms again touch no core.
   claim if succeeds { @cores.remembers_services(before.cores) }
   claim identical(@watch, before.watch) and @background_demand == before.background_demand
+  claim identical(@settling, before.settling)
   claim if before.has_terms(terms) { succeeds and identical(@cores, before.cores) }
 
   core_count = @cores.owners.size
@@ -258,6 +263,7 @@ pub inline fn Allocator.release(edit self, core: Size, owner: Owner) fails NotOw
   claim if succeeds { @owners() == (old self).owners().with_item_at(core, :idle) }
   claim if succeeds { @cores.remembers_services(old @cores) } else { identical(self, old self) }
   claim identical(@watch, old @watch) and @background_demand == old @background_demand
+  claim identical(@settling, old @settling)
   claim every service in 0..@services.size {
     @surplus_of(service) <= (old self).surplus_of(service)
   }
@@ -321,10 +327,36 @@ pub fn Allocator.look(edit self, counters: [Counters], on_grant: fn(Grant)) {
     @count(:service(number)) >= min((old self).count(:service(number)), service.guarantee)
   }
 
-  // No core is left spare that a congested service could use.
+  // A settling service is lent no extra core.
+  claim every grant in @grants {
+    grant.to is not :service(asker) or not before.is_held_back(asker)
+  }
+
+  // A service that gains a core starts to settle, and the look counts for each of the others.
+  claim every number in 0..@services.size {
+    @looks_to_settle(number)
+      == if @surplus_of(number) > before.surplus_of(number) {
+        @settling_looks()
+      } else {
+        max(before.looks_to_settle(number) - 1, 0)
+      }
+  }
+
+  claim every grant in @grants {
+    grant.to is not :service(asker) or @looks_to_settle(asker) == @settling_looks()
+  }
+
+  // With no settling time, nobody is held back.
+  claim every number in 0..@services.size {
+    @settling_looks() > 0 or not before.is_held_back(number)
+  }
+
+  // No core is left spare that a congested service could use, unless settling holds it back.
   claim every number, service in @services {
     spec had = (old self).count(:service(number))
-    if before.is_congested(number, counters) and service.can_use(had + 1) {
+    if before.is_congested(number, counters)
+        and service.can_use(had + 1)
+        and not before.is_held_back(number) {
       @count(:service(number)) == had + 1 or @spare_count() == 0
     }
   }
@@ -352,6 +384,8 @@ pub fn Allocator.look(edit self, counters: [Counters], on_grant: fn(Grant)) {
   // The front of the line has been served, as far as the last one that was owed a core at least.
   spec served = line[..done]
   prove @has_served(served, start)
+  prove served.size == done and (done == count or @spare_count() == 0)
+  prove every at in done..count { @surplus_in(start, line[at]) >= 0 }
   prove every at, number in line {
     if before.surplus_of(number) < 0 or @spare_count() > 0 { at < served.size }
   }
@@ -366,7 +400,9 @@ pub fn Allocator.look(edit self, counters: [Counters], on_grant: fn(Grant)) {
   prove every number, service in @services {
     if @spare_count() > 0 and service.can_use(start.holdings[number].count + 1) {
       before.is_below_limit(number)
-        and (served.has(number) or not before.is_congested(number, counters))
+        and (served.has(number)
+          or not before.is_congested(number, counters)
+          or before.is_held_back(number))
     }
   }
 
@@ -392,12 +428,15 @@ pub fn Allocator.look(edit self, counters: [Counters], on_grant: fn(Grant)) {
 fn Allocator.find_askers(edit self, counters: [Counters]) -> Size {
   claim result <= @line.services.size and @is_fair_line(@line.services[..result], @cores)
   claim every service in @line.services[..result] {
-    (old self).is_congested(service, counters) and @is_below_limit(service)
+    (old self).is_congested(service, counters)
+      and @is_below_limit(service)
+      and not @is_held_back(service)
   }
 
   claim every service in 0..@services.size {
     if (old self).is_congested(service, counters)
         and @is_below_limit(service)
+        and not @is_held_back(service)
         and @has_hope(service) {
       @line.services[..result].has(service)
     }
@@ -407,7 +446,9 @@ fn Allocator.find_askers(edit self, counters: [Counters]) -> Size {
   claim congestion.remembers(@watch.added_at_last_look, counters)
 
   prove every service in 0..@services.size {
-    if @has_hope(service) and @is_below_limit(service) { @asks(service) }
+    if @has_hope(service) and @is_below_limit(service) and not @is_held_back(service) {
+      @asks(service)
+    }
   } by {
     someone_has_extras(self, service)
   }
@@ -426,8 +467,8 @@ fn Allocator.find_askers(edit self, counters: [Counters]) -> Size {
       @line.put(count, Asker { service, surplus, last_turn: holding.last_gain })
 
       // A guarantee is met even while its service is settling.
-      must_wait = @settling.includes(service) and surplus >= 0
-      count += Int(holding.count < bounds.limit and not must_wait)
+      is_held_back = @settling.includes(service) and surplus >= 0
+      count += Int(holding.count < bounds.limit and not is_held_back)
     }
 
     prove @line.askers[..count]
@@ -513,7 +554,7 @@ inline fn Allocator.serve(
 
   proved require first <= end <= @line.services.size and @is_turn_of(line, first, start)
 
-  claim @has_served_all_it_can(line, first, start, old self)
+  claim @has_served_all_it_can(line, first, result, start, old self)
 
   spare_end = min(end, first + @lendable())
   @lend_spare_cores(first, spare_end, on_grant, start)
@@ -580,7 +621,7 @@ fn Allocator.move_extra_cores(
   proved require first < end <= @line.services.size and @spare_count() == 0
   proved require @is_turn_of(line, first, start)
 
-  claim @has_served_all_it_can(line, first, start, old self)
+  claim @has_served_all_it_can(line, first, result, start, old self)
 
   least_extras = max(@surplus(@line.services[first]) + 2, 1)
   @rank_donors(least_extras)
@@ -741,6 +782,16 @@ pub spec fn Allocator.has_terms(self, terms: Terms) -> Bool {
 // Whether a look at these counters would find an item lingering in one of a service's queues.
 pub spec fn Allocator.is_congested(self, service: Int, counters: [Counters]) -> Bool {
   @watch.finds_congested(service, counters)
+}
+
+pub spec fn Allocator.settling_looks(self) -> Int { @settling.looks }
+
+// How many more looks a service is settling for.
+pub spec fn Allocator.looks_to_settle(self, service: Int) -> Int { @settling.looks_left(service) }
+
+// Whether a service is settling, and another core would be an extra one.
+pub spec fn Allocator.is_held_back(self, service: Int) -> Bool {
+  @looks_to_settle(service) > 0 and @surplus_of(service) >= 0
 }
 
 // A service's cores, less its guarantee.

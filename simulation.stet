@@ -58,6 +58,7 @@ pub fn Server.new(setup: Setup, background_guarantee: Size = 0, settling_looks: 
       and result.now == 0s
       and result.machine.records == []
       and result.allocator.has_terms(Terms { services: setup.services, background_guarantee })
+      and result.allocator.settling_looks() == settling_looks
   }
 
   queue_counts = setup.services.map(service => service.queues)

@@ -17,6 +17,7 @@ spec fn Allocator.has_hope(self, service: Int) -> Bool {
 // Whether `find_askers` keeps a service that's congested.
 spec fn Allocator.asks(self, service: Int) -> Bool {
   @is_below_limit(service)
+    and not @is_held_back(service)
     and (@spare_count() > 0 or (@extras_bound > 0 and @extras_bound >= @surplus_of(service) + 2))
 }
 
@@ -85,17 +86,18 @@ spec fn Allocator.has_served(self, served: [Size], start: Cores) -> Bool {
     and @has_charged_richest(start)
 }
 
-// Whether the askers from `first` on have been served in order, until no core was spare and none of
-// those left was below its guarantee.
+// Whether the askers from `first` up to `done` have been served in order, until no core was spare
+// and none of those left was below its guarantee.
 spec fn Allocator.has_served_all_it_can(
   self,
   line: [Size],
   first: Size,
+  done: Size,
   start: Cores,
   before: Allocator,
 ) -> Bool {
-  done = first + @grants.size - before.grants.size
   first <= done <= line.size
+    and done == first + @grants.size - before.grants.size
     and @has_served(line[..done], start)
     and (every at in done..line.size { @surplus_in(start, line[at]) >= 0 })
     and (done == line.size or @spare_count() == 0)
@@ -164,6 +166,7 @@ spec fn Allocator.has_lent_idle_cores(self, before: Allocator, start: Cores) -> 
 spec fn Allocator.is_same_look(self, before: Allocator) -> Bool {
   identical(@line, before.line)
     and identical(@watch, before.watch)
+    and identical(@settling, before.settling)
     and @bounds == before.bounds
     and @services == before.services
     and @background_guarantee == before.background_guarantee
