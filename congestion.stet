@@ -110,6 +110,7 @@ simd fn find_rows(counters: [Counters], edit added_then: [u64], edit rows: [u64]
   whole_rows = counters.size / row_size
   var count = 0
   for row in 0..whole_rows {
+    // The rows so far that have a lingering item are listed.
     invariant count <= rows.size and lists_rows(rows[..count], lingers, end: row * row_size)
     invariant every queue, added in added_then {
       added == if queue < row * row_size { counters[queue].added } else { (old added_then)[queue] }
@@ -121,7 +122,6 @@ simd fn find_rows(counters: [Counters], edit added_then: [u64], edit rows: [u64]
     low = compare(now[..half_row], edit then[..half_row])
     high = compare(now[half_row..], edit then[half_row..])
     lingering = low | (high << half_row)
-    proof halves_join(low, high)
     rows[count] = (u64(row) << row_size) | lingering
     proof one_more_row(found, lingers, row, lingering, rows[count])
     count += Int(lingering != 0)
@@ -136,6 +136,7 @@ simd fn find_rows(counters: [Counters], edit added_then: [u64], edit rows: [u64]
       has_bit(lingering, k) == (queue + k < counters.size and lingers[queue + k])
     }
 
+    // The whole rows' counters are remembered, and so are those from `queue` on.
     invariant every each, added in added_then {
       added
         == if each < first or each >= queue { counters[each].added } else { (old added_then)[each] }

@@ -54,14 +54,6 @@ proof fn one_more_row(rows: [u64], lingers: [Bool], number: Size, bits: u64, row
   prove first_queue(row) == first and (u32.wrap(row) != 0) == (bits != 0)
 }
 
-proof fn halves_join(low: u64, high: u64) {
-  require every k in half_row..64 { not has_bit(low, k) and not has_bit(high, k) }
-  claim high < 1 << half_row
-  claim every k in 0..64 {
-    has_bit(low | (high <<% half_row), k) == (has_bit(low, k) or has_bit(high, k - half_row))
-  } by bits
-}
-
 proof fn first_bit_of_row(row: u64) {
   spec first = row.trailing_zeros()
   spec rest = masks.clear_first_set_bit(row)
