@@ -207,27 +207,33 @@ These are from bench/main.stet on the same machine, with one queue for each serv
 
 ## What's proved, and what's only tested
 
-Proved of every look, in a host or in the simulation:
+The proofs say who owns each core, and not how much work gets done on it. An *idle* core is one with
+no owner, and a core belongs to its new owner from the start of a handover. So where handovers are
+slow, reports can have their floor at every look and still get little or nothing done. REVIEWS.md
+has an example.
+
+Proved of every look, in your own program or in the simulation:
 - A congested service below its guarantee is granted a core, before any service gets an extra one
   and before background work gets any. That's so even while it's settling.
 - Your callback gets exactly the changes of owner: one grant for each core that changed hands, with
   its old and new owners, and no other.
-- Nobody loses a guaranteed core, and no service has more than its limit. A service only loses an
-  extra core once no core is spare.
+- No service loses a guaranteed core, or has more than its limit. It only loses an extra core once
+  no core is spare.
 - Background work ends with at least its floor, and has it before any service gets an extra core. It
   only loses a core while it has more than its floor.
-- Only a congested service gains a core, and only one at a look. No core is left spare while a
-  congested service that's below its limit has gone without, unless it's settling and already has
-  its guarantee.
+- A service only gains a core if it's congested, and gains at most one at a look.
+- If a core is still spare after a look, every congested service was lent one, except those that are
+  at their limits, or are settling and already have their guarantees.
 - A settling service is lent no extra core. It settles for just the N looks after the last one that
   lent it a core, and with N of 0 it never does.
 - A core is warm for the last service that owned it. A service is never given a cold core while one
   of its warm ones is spare, and `is_warm` says which kind it got.
 - No core is left idle while background work has fewer than it has asked for, whoever is settling.
-- A service is congested just if one of its queues has had fewer items taken than had been added at
-  the last look. In a Dispatcher whose cores are only interrupted at looks, that's just if a request
-  from before the last look is still in the queue. With your own queues, the counters are up to you.
-- A look never allocates or frees memory, unless your callback does.
+- A service is congested exactly when, in one of its queues, `taken` is less than `added` was at the
+  last look. In a Dispatcher whose cores are only interrupted at looks, that means that a request
+  from before the last look is still queued. That it means the same in the simulation is only
+  tested, and with your own queues it's up to you.
+- `Allocator.look` never allocates or frees memory, unless your callback does.
 
 Proved of every change of terms:
 - It's accepted exactly when a setup would be, and the numbers of services and queues are the same.
@@ -242,20 +248,22 @@ Proved of the simulation, through any changes of terms:
 - Each request and report is in its queue, is on one core or has finished, and just once. One whose
   core is taken goes to the front of its queue, and one that has finished has spent exactly its
   work on cores.
-- Each core runs its owner's work, and an idle one runs none. A core only waits while its owner has
-  nothing queued, and each timer goes off at the time that it was set for.
-- A queue's counters differ by its length.
-- The step that finishes a task tells the callback of just that one, with its true times. That
-  `observe_until` hands your callback to that step is only tested.
+- A core runs only its owner's work, and an idle one runs none. Once it has been handed over, it
+  only waits while its owner has nothing queued.
+- A queue's `added` less its `taken` is its length.
+- Each finish is announced once, with the true times of arrival and finish. That `observe_until`
+  passes these on to your callback is only tested.
 
 Also proved:
-- In a Dispatcher, interrupting a core puts its request, unchanged, at the front of the queue that
-  it came from. Submitting, starting and finishing each move just the one request, and none of the
-  four loses or copies another. However late a worker finishes, it gets its own request or none, and
-  none if it was interrupted. A queue's counters differ by its length. (The proofs are checked for
-  requests of Int.)
-- A core has one owner or is idle, by its type, and `count` agrees with `owners`. Only a core's
-  owner can release it, and that changes no other core's owner and nobody's settling.
+- A Dispatcher never loses or copies a request, and a queue's `added` less its `taken` is its
+  length. `interrupt` puts a core's request, unchanged, at the front of the queue that it came from.
+  Calling it for every grant is up to you.
+- However late a worker calls `finish`, it gets its own request or none, and none if it was
+  interrupted. (The Dispatcher's proofs are checked for requests of Int.)
+- Each core has one owner or is idle, and `count` agrees with `owners`.
+- `release` succeeds only if you name the core's present owner, and changes no other core's owner
+  and nobody's settling. It can't tell that it's late: if the core has come back to that owner
+  meanwhile, it's freed even with a request on it.
 - A setup is accepted exactly when its guarantees, with background work's, fit the cores, and no
   limit is below its guarantee.
 
@@ -272,17 +280,18 @@ Only tested:
 - That the others are served in just the way that they would be if a service that's held back by
   settling hadn't asked, by the same comparison. Also the rule for choosing N.
 - Which fault a refusal names.
-- That every request finishes in the end, and when. It can't if there's no core that its service may
-  have, as with a `limit` of 0, or while `keeps_guarantees` and the floor hold them all.
-- That the simulation looks as often as it's told to, charges the right cost for a handover and asks
-  for a core for each unfinished report. Also which of a service's queues a core takes from, and all
-  that's in `Results`. It agrees with a plain simulation that steps through every microsecond, and
-  with another that uses a Dispatcher and also keeps tallies.
+- That every request finishes in the end, and when. But a service with no guarantee can wait
+  forever: if its `limit` is 0, if other services stay busy, or if `keeps_guarantees` and the floor
+  hold every core.
+- That the simulation looks as often as it's told to, charges the right cost for a handover, gives
+  up cores that have nothing to do and asks for a core for each unfinished report. Also which of a
+  service's queues a core takes from, and all that's in `Results`. It agrees with a plain simulation
+  that steps through every microsecond, and with another that uses a Dispatcher and keeps tallies.
 - That waiting cores resume requests at once at a change of terms, and in what order. The second of
   those plain simulations checks it.
 - Percentiles are within 1%. Traffic has the rate and the mean work that it's given, and the same
   arrivals as a plain version that draws them one at a time.
 
-Checked at run time: a core, queue or service that doesn't exist, a wrong number of counters,
-starting a request on a busy core and running time backward are a caller's bugs, and panic.
-`release` fails instead.
+Checked at run time: a call panics if it names a core, queue or service that doesn't exist, passes
+the wrong number of counters, starts a request on a busy core or runs time backward. `release` fails
+instead of panicking.
