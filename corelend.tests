@@ -359,3 +359,22 @@ test "even the longest settling time doesn't keep a service from its guarantee" 
   expect allocator.change_to([Service { guarantee: 2 }]) == []
   expect allocator.looks_with([0], 20, 29) == [(20, loan(1, to: 0))]
 }
+
+test "background work's floor is the cores that it has had longest" {
+  var allocator = Allocator.new(4, [Service { guarantee: 1 }], background_guarantee: 2)
+  expect allocator.look_with([0])
+    == List.filled_by(4, core => Grant { core, from: :idle, to: :background })
+  expect allocator.looks_with([0], 2, 20) == [(2, loan(2, to: 0)), (3, loan(3, to: 0))]
+}
+
+test "one of the floor's cores isn't spare, even if it's warm and background work has others" {
+  var allocator = Allocator.new(2, List.filled(2, Service {}), background_guarantee: 1)
+  allocator.set_background_demand(0)
+  expect allocator.looks_with([0, 1], 1, 2)
+    == [(2, loan(0, to: 0, from: :idle)), (2, loan(1, to: 1, from: :idle))]
+  for core in 0..2 { allocator.release(core, :service(core)) }
+  allocator.set_background_demand(2)
+  expect allocator.looks_with([], 3, 4)
+    == List.filled_by(2, core => (3, Grant { core, from: :idle, to: :background }))
+  expect allocator.looks_with([0], 5, 20) == [(5, loan(1, to: 0))]
+}

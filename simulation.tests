@@ -234,3 +234,34 @@ test "README.md's settling time is the shortest at which one request draws one c
     expect (server.results().services[0].grants == 1) == (settling_looks == enough)
   }
 }
+
+// Submits a request at each of the times `first + n * gap` before `end`, to services 0 to 2 in
+// turn.
+fn Server.submit_in_turn(edit self, work: Span, first: Span, gap: Interval, end: Span) {
+  for time in first.micros()..end.micros() by gap.micros() {
+    @run_until(time * 1us)
+    @submit(time / gap.micros() % 3, work)
+  }
+
+  @run_until(end)
+}
+
+const three_guaranteed = List.filled(3, Service { guarantee: 1 })
+
+test "guaranteed reports keep working while services pass the other cores around" {
+  set_time_limit(120s)
+  setup = Setup { cores: 4, services: three_guaranteed, switch_cost: 50us }
+  var server = Server.new(setup, background_guarantee: 1, settling_looks: each(10, 0))
+  for _ in 0..100 { server.submit_report(20ms) }
+  server.submit_in_turn(20us, first: 1us, gap: 20us, end: 1s)
+  reports = server.results().reports
+  expect reports.work_done == 999_950us and reports.finished == 49
+}
+
+test "so they do when looks are closer together than a handover takes" {
+  setup = Setup { cores: 5, services: three_guaranteed, look_every: 1us }
+  var server = Server.new(setup, background_guarantee: 1)
+  for _ in 0..100 { server.submit_report(20ms) }
+  server.submit_in_turn(5us, first: 2us, gap: 4us, end: 10ms)
+  expect server.results().reports.work_done >= 10ms - setup.switch_cost
+}
