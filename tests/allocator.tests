@@ -121,6 +121,7 @@ fn run_history(
     after = checked_grants(terms.services, plain.floor(), plain.congested(waiting), before, grants)
     expect allocator.owners() == after
     expect not after.has(:idle) or after.count(owner => owner == :background) >= plain.demand
+    expect plain.floor_cores().all(core => after[core] == :background)
     expect grants == plain.look(waiting)
   }
 }

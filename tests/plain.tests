@@ -49,6 +49,8 @@ fn Plain.is_settling(self, service: Int) -> Bool {
 
 pub fn Plain.floor(self) -> Int { min(@background_guarantee, @demand) }
 
+pub fn Plain.floor_cores(self) -> List<Int> { copy @cores_of(:background).first_items(@floor()) }
+
 pub fn Plain.look(edit self, waiting: [List<Int>]) -> List<Grant> {
   congested = @congested(waiting)
   owed = congested.filter(service => @extras(service) < 0)
@@ -73,8 +75,8 @@ fn Plain.serve(edit self, askers: [Int]) -> List<Grant> {
   var grants = List<Grant>()
   for service in askers.sorted_by(each => (@extras(each), @last_grants[each])) {
     if @services[service].limit == @cores_of(:service(service)).size { continue }
-    var spare = @cores_of(:idle)
-    if @cores_of(:background).size > @floor() { spare += @cores_of(:background) }
+    floor_cores = @floor_cores()
+    spare = @cores_of(:idle) + @cores_of(:background).filter(core => not floor_cores.has(core))
     warm = spare
       .filter(core => @cores[core].last_service == service)
       .sorted_by(core => -@cores[core].left_at)

@@ -215,3 +215,33 @@ test "even if services settle as well" (seed: u32) {
 test "those runs do take cores from requests" {
   expect List.filled_by(10, seed => run_to_the_end(u32(seed))).sum() > 10
 }
+
+// This goes by the work that's done, and not by who owns the cores.
+test "reports with a backlog get their guarantee's worth of work, whatever the services do" (
+  seed: u32,
+) {
+  var rng = random.new(seed)
+  guarantee = 1 + rng.below(3)
+  base = random_setup(edit rng)
+  setup = Setup { ..base, cores: base.cores + guarantee, switch_cost: rng.below(60) * 1us }
+  var server = Server.new(setup, guarantee, settling_looks: rng.below(3) * rng.below(8))
+  queue_count = setup.services.sum(service => service.queues)
+  (gap, longest_work) = (1 + rng.below(40), 1 + rng.below(60))
+
+  // The services may have every core by the time that the backlog comes.
+  backlog_step = rng.below(2) * rng.below(40)
+  var floor_arrives: Duration? = none
+  for step in 0..100 {
+    if step == backlog_step {
+      for _ in 0..100 { server.submit_report((300 + rng.below(300)) * 1us) }
+      floor_arrives = server.now + setup.look_every + setup.switch_cost
+    }
+
+    server.submit(rng.below(queue_count), rng.below(longest_work) * 1us)
+    (start, done) = (server.now, server.results().reports.work_done)
+    server.run_until(start + (1 + rng.below(gap)) * 1us)
+    if floor_arrives is some(time) and start >= time {
+      expect server.results().reports.work_done - done >= (server.now - start) * guarantee
+    }
+  }
+}
