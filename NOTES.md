@@ -9,7 +9,8 @@
 
 ## Rules that must always hold
 Each holds under the terms in force. Background work's *floor* is the smaller of its guarantee and
-its demand, and a core within that floor isn't an extra one.
+its demand. It's made of the cores that background work has had longest, and none of those is an
+extra one.
 1. A congested service below its guarantee gets a core, before anyone receives an extra one. That's
    so even while it's settling.
 2. Each core has exactly one owner or is idle.
@@ -17,8 +18,8 @@ its demand, and a core within that floor isn't an extra one.
 4. Nobody takes a core from a service that has no more than its guarantee.
 5. A service is lent a core only when one of its queues has an item from before the last look.
 6. After a look, no core sits idle while background work could use it, whoever is settling.
-7. After a look, background work has at least its floor, and no look takes a core from it that would
-   leave it with less.
+7. After a look, background work has at least its floor, and no look takes one of the floor's cores.
+   So once those have arrived, reports with a backlog get their guarantee's worth of work.
 8. No service ever has more than its limit.
 9. No core changes hands twice in a look.
 10. A change of terms is made whole or not at all, and never loses or repeats a request.
@@ -33,8 +34,11 @@ its demand, and a core within that floor isn't an extra one.
   get an extra core later in that look, while the first is still short.
 - Congested services are served from the furthest below its guarantee to the furthest above it.
   Among equals, the one whose last grant is oldest goes first, and then the lowest number.
-- Idle cores are spare. Background work's are spare only while it has more than its floor, even if
-  they're warm for the service that's asking.
+- Idle cores are spare, and so are background work's outside its floor. One of the floor's isn't,
+  even if it's warm for the service that's asking.
+- Background work has had a core since it was last granted it, and those of one look count in the
+  order of their grants. If it releases one of the floor's, or the floor grows, its next oldest
+  joins the floor. If the floor shrinks, the floor's newest become spare.
 - With no warm spare core, a service gets the core that has been idle for the longest, or else the
   spare one that background work has had for the longest.
 - With no spare core at all, it takes the newest core of the service with the most extras, unless

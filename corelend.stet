@@ -578,20 +578,17 @@ inline fn Allocator.lend_spare_cores(
   claim @spare_count() == (old self).spare_count() - (end - first)
   claim @has_kept_floor(old self) and @is_same_look(old self)
 
-  if first < end { @extras_bound = @cores.owners.size }
-  floor = @floor()
+  if first < end {
+    @extras_bound = @cores.owners.size
+    @cores.reserve(@floor())
+  }
+
   for at, service in @line.services[first..end] {
     invariant @has_served(line[..first + at], start) and @grants.size == old @grants.size + at
     invariant @spare_count() == (old self).spare_count() - at
     invariant @has_kept_floor(old self) and @is_same_look(old self) and @is_sound()
 
-    is_at_floor = floor > 0 and @cores.count(:background) <= floor
-    (core, is_warm) = if is_at_floor {
-      @cores.best_idle(service)
-    } else {
-      @cores.best_spare(service)
-    }
-
+    (core, is_warm) = @cores.best_spare(service)
     from: Owner = if @cores.owners[core] is :idle { :idle } else { :background }
     grant = Grant { core, from, to: :service(service), is_warm }
     prove service == line[first + at] and not line[..first + at].has(service)

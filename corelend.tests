@@ -148,7 +148,7 @@ test "background work's guarantee has to fit beside the services'" {
 fn down_to_the_floor() -> Allocator {
   var allocator = started(4, [Service { guarantee: 1 }], background_guarantee: 2)
   expect allocator.count(:background) == 4
-  for core in [0, 1] {
+  for core in [2, 3] {
     expect allocator.look_with([0]) == [Grant { core, from: :background, to: :service(0) }]
   }
 
@@ -210,10 +210,10 @@ test "background work's floor goes before an extra core, even a warm one" {
 test "a warm core isn't spare while background work is at its floor" {
   var allocator = started(2, [Service {}], background_guarantee: 1)
   _ = allocator.look_with([0])
-  allocator.release(0, :service(0))
+  allocator.release(1, :service(0))
   _ = allocator.look_with([])
-  allocator.release(1, :background)
-  expect allocator.look_with([0]) == [Grant { core: 1, from: :idle, to: :service(0) }]
+  allocator.release(0, :background)
+  expect allocator.look_with([0]) == [Grant { core: 0, from: :idle, to: :service(0) }]
 }
 
 test "new guarantees have to fit, and move no core until the next look" {
@@ -223,7 +223,7 @@ test "new guarantees have to fit, and move no core until the next look" {
   expect allocator.look_with([0]) == []
   expect allocator.change_to(services, background_guarantee: 1) == []
   expect allocator.terms() == Terms { services, background_guarantee: 1 }
-  expect allocator.look_with([0]) == [Grant { core: 2, from: :background, to: :service(0) }]
+  expect allocator.look_with([0]) == [Grant { core: 1, from: :background, to: :service(0) }]
   expect allocator.look_with([0]) == []
 }
 
@@ -274,7 +274,7 @@ test "refused terms change nothing, even if they begin with a limit that would t
 
   // Terms with both kinds of fault get the error that setup would give.
   expect allocator.change_to([Service { guarantee: 3 }]) fails :guarantees_exceed_cores
-  expect allocator.terms() == terms and allocator.owners() == [:service(0), :background]
+  expect allocator.terms() == terms and allocator.owners() == [:background, :service(0)]
 }
 
 // Returns an allocator with a settling time, after look 1.

@@ -11,8 +11,8 @@ pub data Holding {
   last_change: Int = 0,
 }
 
-// Here a core is spare if no service owns it, and it's up to the caller to leave background work
-// its floor. A spare core is warm for the last service that owned it, since its caches may still
+// Here a core is spare if no service owns it, and it's up to the caller to reserve background
+// work's floor. A spare core is warm for the last service that owned it, since its caches may still
 // hold that service's data.
 pub type Cores {
   pub readonly owners: List<Owner>,
@@ -26,9 +26,17 @@ pub type Cores {
   spare: Chains,
   oldest_idle: Size = 0,  // This means nothing while no core is idle.
 
+  // The reserved cores are background work's oldest, and can't be lent.
+  pub readonly is_reserved: List<Bool>,
+  pub readonly reserved_count: Int = 0,
+  newest_reserved: Size = 0,  // This means nothing while no core is reserved.
+
   // Each service has two lists: its cores in the order that it got them, and its warm ones in the
   // order that it gave them up.
   used: Chains,
+
+  // For claims: background work's cores, in the order that it got them.
+  pub readonly background: ProofOnly<List<Size>> = proof_only([]),
 }
   // Each core is counted for its one owner, and for nobody else.
   claim @idle_count == @owners.count(owner => owner == :idle)
@@ -59,6 +67,13 @@ pub type Cores {
       if owner is :idle { rank > first_rank } else { rank < first_rank }
     }
   }
+
+  // `background` agrees with the list of spare cores, and the reserved cores are at its front.
+  claim @background.size == @spare_count - @idle_count and @is_reserved.size == @owners.size
+  claim @lists_background()
+  claim 0 <= @reserved_count <= @background.size
+  claim @reserved_count == 0 or @background[@reserved_count - 1] == @newest_reserved
+  claim @flags_reserved()
   claim every method {
     @owners.size == old @owners.size and @holdings.size == old @holdings.size
   }
@@ -88,6 +103,7 @@ pub fn Cores.new(cores: Size, services: Size) -> Cores {
     idle_count: cores,
     spare_count: cores,
     spare,
+    is_reserved: List.filled(cores, false),
     used: Chains.new(cores, 2 * services),
   }
 }
@@ -105,43 +121,90 @@ pub inline fn Cores.count(self, owner: Owner) -> Int {
   }
 }
 
-// Returns the spare core that suits a service best, and whether it's warm. That's the warm one that
-// it gave up last, or else the oldest idle one, or else background work's oldest. An old core is
-// the least likely to be of use to the service that it's warm for.
+// Reserves the `floor` cores that background work has had longest, or all of them if it has fewer.
+// That takes a step for each core that's newly reserved, or no longer is.
+pub inline fn Cores.reserve(edit self, floor: Size) {
+  claim @reserved_count == min(floor, @background.size) and @has_same_cores(old self)
+
+  wanted = min(floor, @count(:background))
+  while @reserved_count != wanted {
+    invariant @has_same_cores(old self)
+
+    if @reserved_count < wanted { @reserve_one() } else { @unreserve_one() }
+  }
+}
+
+fn Cores.reserve_one(edit self) {
+  proved require @reserved_count < @background.size
+
+  claim @reserved_count == old @reserved_count + 1 and @has_same_cores(old self)
+
+  @newest_reserved = @oldest_unreserved()
+  @is_reserved[@newest_reserved] = true
+  @reserved_count += 1
+}
+
+fn Cores.unreserve_one(edit self) {
+  proved require @reserved_count > 0
+
+  claim @reserved_count == old @reserved_count - 1 and @has_same_cores(old self)
+
+  @is_reserved[@newest_reserved] = false
+  @newest_reserved = @spare.before(@newest_reserved)
+  @reserved_count -= 1
+}
+
+inline fn Cores.oldest_unreserved(self) -> Size {
+  claim @reserved_count == @background.size or result == @background[@reserved_count]
+
+  if @reserved_count > 0 { @spare.after(@newest_reserved) } else { @spare.oldest(0) }
+}
+
+// Returns the unreserved spare core that suits a service best, and whether it's warm. That's the
+// warm one that it gave up last, or else the oldest idle one, or else background work's oldest. An
+// old core is the least likely to be of use to the service that it's warm for.
 pub inline fn Cores.best_spare(self, service: Size) -> (Size, Bool) {
-  proved require service < @holdings.size and @spare_count > 0
+  proved require service < @holdings.size and @spare_count > @reserved_count
 
   claim @owners.get(result.0) is some(owner) and owner is not :service(_)
+  claim not @background[..@reserved_count].has(result.0)
   claim result.1 == (@last_service(result.0) == service) and (result.1 or @has_none_warm(service))
 
-  (warmest, oldest) = (@used.newest(warm_list(service)), @spare.oldest(0))
+  (warmest, oldest) = if @reserved_count > 0 {
+    (@warmest_unreserved(service), @oldest_unreserved())
+  } else {
+    (@used.newest(warm_list(service)), @spare.oldest(0))
+  }
+
   cold = if @idle_count > 0 { @oldest_idle } else { oldest }
   is_warm = warmest < @owners.size
   (if is_warm { warmest } else { cold }, is_warm)
 }
 
-// Does the same as `best_spare`, but passes over background work's cores, one warm one at a time.
-pub fn Cores.best_idle(self, service: Size) -> (Size, Bool) {
-  proved require service < @holdings.size and @idle_count > 0
+fn Cores.warmest_unreserved(self, service: Size) -> Size {
+  proved require service < @holdings.size
 
-  claim @owners.get(result.0) == :idle and result.1 == (@last_service(result.0) == service)
-  claim result.1
-    or every core, owner in @owners { owner != :idle or @last_service(core) != service }
+  claim if result < @owners.size {
+    @used.places[result].list == warm_list(service) and not @is_reserved[result]
+  } else {
+    every core, is_reserved in @is_reserved {
+      is_reserved or @used.places[core].list != warm_list(service)
+    }
+  }
 
   var warm = @used.newest(warm_list(service))
-  while warm < @owners.size {
+  while warm < @owners.size and @is_reserved[warm] {
     invariant warm >= @owners.size or @used.places[warm].list == warm_list(service)
-    invariant every core, owner in @owners {
-      if owner == :idle and @used.places[core].list == warm_list(service) {
+    invariant every core, is_reserved in @is_reserved {
+      if not is_reserved and @used.places[core].list == warm_list(service) {
         warm < @owners.size and @used.places[core].rank <= @used.places[warm].rank
       }
     }
 
-    if @owners[warm] is :idle { return (warm, true) }
     warm = @used.before(warm)
   }
 
-  (@oldest_idle, false)
+  warm
 }
 
 // Returns the core that a service got last.
@@ -156,7 +219,10 @@ pub fn Cores.newest(self, service: Size) -> Size {
 // Gives a spare core to a service.
 pub inline fn Cores.lend(edit self, core: Size, service: Size) {
   require @owners[core] is not :service(_)
+  proved require not @background[..@reserved_count].has(core)
 
+  claim @background == without_core(old @background, core)
+    and @reserved_count == old @reserved_count
   claim @owners == (old @owners).with_item_at(core, :service(service))
   claim @spare_count == old @spare_count - 1
   claim @idle_count == old @idle_count - Int((old @owners)[core] == :idle)
@@ -175,6 +241,7 @@ pub inline fn Cores.lend(edit self, core: Size, service: Size) {
   @oldest_idle = if core == @oldest_idle { next } else { @oldest_idle }
   @spare.remove(core)
   @used.move_to(owned_list(service), core)
+  @background = proof_only(without_core(@background, core))
 }
 
 // Makes a core idle.
@@ -183,7 +250,7 @@ pub inline fn Cores.free(edit self, core: Size) {
 
   claim @owners == (old @owners).with_item_at(core, :idle)
   claim @spare_count == old @spare_count + Int((old @owners)[core] is :service(_))
-  claim @idle_count == old @idle_count + 1
+  claim @idle_count == old @idle_count + 1 and @background == without_core(old @background, core)
   claim every each, holding in @holdings {
     holding.count == (old @holdings)[each].count - Int((old @owners)[core] == :service(each))
   }
@@ -195,7 +262,10 @@ pub inline fn Cores.free(edit self, core: Size) {
     @spare_count += 1
     @used.move_to(warm_list(service), core)
   } else {
+    if core == @newest_reserved { @newest_reserved = @spare.before(core) }
+    @reserved_count -= Int(replace(edit @is_reserved[core], false))
     @spare.remove(core)
+    @background = proof_only(without_core(@background, core))
   }
 
   @owners[core] = :idle
@@ -213,11 +283,13 @@ pub inline fn Cores.lend_to_background(edit self) -> Size {
   claim @idle_count == old @idle_count - 1
     and @spare_count == old @spare_count
     and @holdings == old @holdings
+  claim @background == old @background + [result]
 
   core = @oldest_idle
   @owners[core] = :background
   @oldest_idle = @spare.after(core)
   @idle_count -= 1
+  @background = proof_only(@background + [core])
   core
 }
 
@@ -246,5 +318,38 @@ pub spec fn Cores.remembers_services(self, before: Cores) -> Bool {
 pub spec fn Cores.has_none_warm(self, service: Int) -> Bool {
   opaque
 
-  every core, owner in @owners { owner is :service(_) or @last_service(core) != service }
+  every core, owner in @owners {
+    owner is :service(_) or @is_reserved.get(core) == true or @last_service(core) != service
+  }
+}
+
+// Whether nothing has changed but which cores are reserved.
+pub spec fn Cores.has_same_cores(self, before: Cores) -> Bool {
+  @owners == before.owners
+    and @holdings == before.holdings
+    and @idle_count == before.idle_count
+    and @spare_count == before.spare_count
+    and @background == before.background
+    and identical(@used, before.used)
+}
+
+pub spec fn without_core(cores: [Size], core: Size) -> [Size] {
+  if cores.find_where(each => each == core) is some(at) { cores.without(at) } else { cores }
+}
+
+spec fn Cores.lists_background(self) -> Bool {
+  (every core in @background { @owners.get(core) == :background })
+    and (every core, owner in @owners { owner != :background or @background.has(core) })
+    and every j in 0..@background.size {
+      every i in 0..j { @spare_rank(@background[i]) < @spare_rank(@background[j]) }
+    }
+}
+
+spec fn Cores.spare_rank(self, core: Size) -> Int { @spare.places.get(core)?.rank else 0 }
+
+spec fn Cores.flags_reserved(self) -> Bool {
+  (every at, core in @background { @is_reserved.get(core) == (at < @reserved_count) })
+    and every core, is_reserved in @is_reserved {
+      not is_reserved or @owners.get(core) == :background
+    }
 }

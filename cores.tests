@@ -9,14 +9,15 @@ test "a core stays warm through background work, until another service gets it" 
   expect cores.best_spare(0) == (1, true) and cores.best_spare(1) == (2, false)
 }
 
-test "the best idle core may have been given up before a warm one that background work has" {
+test "the best spare core may have been given up before a warm one that's reserved" {
   var cores = Cores.new(4, 2)
   for core in 0..3 { cores.lend(core, 0) }
   for core in 0..3 { cores.free(core) }
   for _ in 0..4 { _ = cores.lend_to_background() }
   for core in [3, 1, 0] { cores.free(core) }
-  expect cores.best_spare(0) == (2, true) and cores.best_idle(0) == (1, true)
-  expect cores.best_idle(1) == (3, false)
+  expect cores.best_spare(0) == (2, true)
+  cores.reserve(1)
+  expect cores.best_spare(0) == (1, true) and cores.best_spare(1) == (3, false)
 }
 
 type Core = Int where 0 <= it < 4
