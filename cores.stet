@@ -1,5 +1,5 @@
 // Keeps who owns each core, and which spare cores each service used recently. It has no policy.
-import ./chains { Chains, no_list }
+import ./chains { Chains, Place, no_list }
 
 // A service is known by its position in the allocator's list of services.
 pub type Owner = idle | background | service(Size)
@@ -30,6 +30,11 @@ pub type Cores {
   pub readonly is_reserved: List<Bool>,
   pub readonly reserved_count: Int = 0,
   newest_reserved: Size = 0,  // This means nothing while no core is reserved.
+
+  // The version goes up whenever the reserved cores change. Each service has the last one at which
+  // all of its warm cores turned out to be reserved, so that they aren't searched again.
+  version: Int = 0,
+  searched_at: List<Int>,
 
   // Each service has two lists: its cores in the order that it got them, and its warm ones in the
   // order that it gave them up.
@@ -74,6 +79,7 @@ pub type Cores {
   claim 0 <= @reserved_count <= @background.size
   claim @reserved_count == 0 or @background[@reserved_count - 1] == @newest_reserved
   claim @flags_reserved()
+  claim @searched_at.size == @holdings.size and @remembers_searches()
   claim every method {
     @owners.size == old @owners.size and @holdings.size == old @holdings.size
   }
@@ -104,6 +110,7 @@ pub fn Cores.new(cores: Size, services: Size) -> Cores {
     spare_count: cores,
     spare,
     is_reserved: List.filled(cores, false),
+    searched_at: List.filled(services, 0),
     used: Chains.new(cores, 2 * services),
   }
 }
@@ -142,6 +149,7 @@ fn Cores.reserve_one(edit self) {
   @newest_reserved = @oldest_unreserved()
   @is_reserved[@newest_reserved] = true
   @reserved_count += 1
+  @version += 1
 }
 
 fn Cores.unreserve_one(edit self) {
@@ -152,6 +160,7 @@ fn Cores.unreserve_one(edit self) {
   @is_reserved[@newest_reserved] = false
   @newest_reserved = @spare.before(@newest_reserved)
   @reserved_count -= 1
+  @version += 1
 }
 
 inline fn Cores.oldest_unreserved(self) -> Size {
@@ -163,12 +172,13 @@ inline fn Cores.oldest_unreserved(self) -> Size {
 // Returns the unreserved spare core that suits a service best, and whether it's warm. That's the
 // warm one that it gave up last, or else the oldest idle one, or else background work's oldest. An
 // old core is the least likely to be of use to the service that it's warm for.
-pub inline fn Cores.best_spare(self, service: Size) -> (Size, Bool) {
+pub inline fn Cores.best_spare(edit self, service: Size) -> (Size, Bool) {
   proved require service < @holdings.size and @spare_count > @reserved_count
 
   claim @owners.get(result.0) is some(owner) and owner is not :service(_)
   claim not @background[..@reserved_count].has(result.0)
   claim result.1 == (@last_service(result.0) == service) and (result.1 or @has_none_warm(service))
+  claim @has_same_cores(old self) and @reserved_count == old @reserved_count
 
   (warmest, oldest) = if @reserved_count > 0 {
     (@warmest_unreserved(service), @oldest_unreserved())
@@ -181,7 +191,8 @@ pub inline fn Cores.best_spare(self, service: Size) -> (Size, Bool) {
   (if is_warm { warmest } else { cold }, is_warm)
 }
 
-fn Cores.warmest_unreserved(self, service: Size) -> Size {
+// Returns a number that's too large for a core, if there's none.
+fn Cores.warmest_unreserved(edit self, service: Size) -> Size {
   proved require service < @holdings.size
 
   claim if result < @owners.size {
@@ -192,6 +203,8 @@ fn Cores.warmest_unreserved(self, service: Size) -> Size {
     }
   }
 
+  claim identical(self, Cores { ..old self, searched_at: @searched_at })
+
   var warm = @used.newest(warm_list(service))
   while warm < @owners.size and @is_reserved[warm] {
     invariant warm >= @owners.size or @used.places[warm].list == warm_list(service)
@@ -201,9 +214,12 @@ fn Cores.warmest_unreserved(self, service: Size) -> Size {
       }
     }
 
+    // Any that it has given up since that search are newer than those that it found.
+    if @searched_at[service] == @version { return @owners.size }
     warm = @used.before(warm)
   }
 
+  if warm >= @owners.size { @searched_at[service] = @version }
   warm
 }
 
@@ -262,8 +278,13 @@ pub inline fn Cores.free(edit self, core: Size) {
     @spare_count += 1
     @used.move_to(warm_list(service), core)
   } else {
-    if core == @newest_reserved { @newest_reserved = @spare.before(core) }
-    @reserved_count -= Int(replace(edit @is_reserved[core], false))
+    if @is_reserved[core] {
+      if core == @newest_reserved { @newest_reserved = @spare.before(core) }
+      @is_reserved[core] = false
+      @reserved_count -= 1
+      @version += 1
+    }
+
     @spare.remove(core)
     @background = proof_only(without_core(@background, core))
   }
@@ -351,5 +372,19 @@ spec fn Cores.flags_reserved(self) -> Bool {
   (every at, core in @background { @is_reserved.get(core) == (at < @reserved_count) })
     and every core, is_reserved in @is_reserved {
       not is_reserved or @owners.get(core) == :background
+    }
+}
+
+// Whether each service that has been searched at this version has its reserved warm cores first.
+spec fn Cores.remembers_searches(self) -> Bool {
+  (every version in @searched_at { version <= @version })
+    and every newer, is_reserved in @is_reserved {
+      place = @used.places.get(newer) else Place {}
+      if is_reserved and place.list != no_list and @searched_at.get(place.list / 2) == @version {
+        every older, is_also_reserved in @is_reserved {
+          other = @used.places.get(older) else Place {}
+          is_also_reserved or other.list != place.list or other.rank > place.rank
+        }
+      }
     }
 }

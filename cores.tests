@@ -59,3 +59,20 @@ test "the counts and lists agree with who owns each core" (moves: List<(Core, Ch
     }
   }
 }
+
+test "a search that found only reserved cores doesn't hide one that's no longer reserved" {
+  var cores = Cores.new(4, 1)
+  for core in 0..3 { cores.lend(core, 0) }
+  for core in 0..3 { cores.free(core) }
+  for _ in 0..4 { _ = cores.lend_to_background() }
+  cores.free(3)
+  cores.reserve(3)
+  for _ in 0..2 { expect cores.best_spare(0) == (3, false) }
+  if each(false, true) {
+    cores.free(0)
+    expect cores.best_spare(0) == (0, true)
+  } else {
+    cores.reserve(2)
+    expect cores.best_spare(0) == (2, true)
+  }
+}
