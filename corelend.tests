@@ -378,3 +378,39 @@ test "one of the floor's cores isn't spare, even if it's warm and background wor
     == List.filled_by(2, core => (3, Grant { core, from: :idle, to: :background }))
   expect allocator.looks_with([0], 5, 20) == [(5, loan(1, to: 0))]
 }
+
+// Service 0 has no guarantee, and has core 0. Service 1 has the next two, one of them an extra one.
+fn with_one_extra_each(background_guarantee: Size, last: Service) -> Allocator {
+  var allocator =
+    Allocator.new(3, [Service {}, Service { guarantee: 1 }, last], background_guarantee)
+  allocator.set_background_demand(0)
+  expect allocator.looks_with([0], 1, 2) == [(2, loan(0, to: 0, from: :idle))]
+  expect allocator.look_with([]) == []
+  expect allocator.looks_with([1], 4, 5)
+    == [(4, loan(1, to: 1, from: :idle)), (5, loan(2, to: 1, from: :idle))]
+  expect allocator.look_with([]) == []
+  allocator
+}
+
+test "among services with equally many extras, one with a single core loses it last" {
+  var allocator = with_one_extra_each(background_guarantee: 0, Service { guarantee: 1 })
+  expect allocator.looks_with([2], 7, 20) == [(7, loan(2, to: 2, from: :service(1)))]
+}
+
+test "so it does to background work's floor, even within one look" {
+  var allocator = with_one_extra_each(background_guarantee: 2, Service {})
+  allocator.set_background_demand(2)
+  expect allocator.look_with([]) == [
+    Grant { core: 2, from: :service(1), to: :background },
+    Grant { core: 0, from: :service(0), to: :background },
+  ]
+}
+
+test "a guarantee still takes a service's only core, if nobody else has an extra one" {
+  var allocator = Allocator.new(2, [Service {}, Service { guarantee: 2 }])
+  allocator.set_background_demand(0)
+  expect allocator.looks_with([0], 1, 2) == [(2, loan(0, to: 0, from: :idle))]
+  expect allocator.look_with([]) == []
+  expect allocator.looks_with([1], 4, 20)
+    == [(4, loan(1, to: 1, from: :idle)), (5, loan(0, to: 1, from: :service(0)))]
+}

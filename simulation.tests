@@ -265,3 +265,36 @@ test "so they do when looks are closer together than a handover takes" {
   server.submit_in_turn(5us, first: 2us, gap: 4us, end: 10ms)
   expect server.results().reports.work_done >= 10ms - setup.switch_cost
 }
+
+// Runs a second of requests in turn, with one more of 100us for service 3 at 1,001us. Returns that
+// one's delay, if it finishes.
+fn Server.run_with_lone_request(edit self, work: Span, gap: Interval) -> Duration? {
+  requests_so_far = 1 + 1000 / gap.micros()
+  for number in 0..requests_so_far {
+    @run_until(1us + gap * number)
+    @submit(number % 3, work)
+  }
+
+  @run_until(1001us)
+  @submit(3, 100us)
+  @submit_in_turn(work, first: 1us + gap * requests_so_far, gap, end: 1s)
+  @results().services[3].delays.mean()
+}
+
+test "a lone request to a service with no guarantee finishes on a quiet machine" {
+  set_time_limit(120s)
+  var server = Server.new(Setup { cores: 3, services: three_guaranteed + [Service {}] })
+  for _ in 0..100 { server.submit_report(20ms) }
+  expect server.run_with_lone_request(4us, gap: 10us) == 1122us - 1001us - 100us
+  results = server.results()
+  expect results.services[3].grants == 1
+  expect results.reports.work_done == 300ms and results.reports.finished == 15
+}
+
+test "so it does where a cold core takes long to hand over" {
+  set_time_limit(120s)
+  setup = Setup { cores: 4, services: three_guaranteed + [Service {}], cold_cost: 50us }
+  var server = Server.new(setup)
+  expect server.run_with_lone_request(1us, gap: 30us) == 1177us - 1001us - 100us
+  expect server.results().services[3].grants == 1
+}
