@@ -21,7 +21,15 @@ fn checked_grants(
     // No core is given to two owners, or taken from someone who doesn't have it.
     expect grants.count(other => other.core == grant.core) == 1
     expect owners[grant.core] == grant.from and grant.from != grant.to
-    if grant.from is :service(donor) { expect held(owners, donor) > services[donor].guarantee }
+    if grant.from is :service(donor) {
+      expect held(owners, donor) > services[donor].guarantee
+
+      // A service's only core isn't taken while one with several has an extra one.
+      if held(owners, donor) == 1 {
+        for other, service in services { expect held(owners, other) <= max(service.guarantee, 1) }
+      }
+    }
+
     background = owners.count(owner => owner == :background)
     if grant.from == :background { expect background > floor }
 

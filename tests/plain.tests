@@ -123,7 +123,9 @@ pub fn Plain.move(edit self, number: Int, to: Owner) -> Owner {
 fn Plain.cores_to_take(self, leaving: Int) -> List<Int> {
   numbers(@services.size)
     .filter(donor => @extras(donor) >= 1 and @extras(donor) - 1 >= leaving)
-    .sorted_by(donor => (-@extras(donor), @last_changes[donor]))
+    .sorted_by(
+      donor => (-@extras(donor), @cores_of(:service(donor)).size == 1, @last_changes[donor])
+    )
     .flat_map(donor => @cores_of(:service(donor)).reversed())
 }
 

@@ -245,3 +245,26 @@ test "reports with a backlog get their guarantee's worth of work, whatever the s
     }
   }
 }
+
+// The other traffic never stops, and is evenly spaced so that a standstill would last.
+test "a service with no guarantee doesn't stall if there's an unpromised core for it" (seed: u32) {
+  var rng = random.new(seed)
+  (promised, unpromised, for_reports) = (1 + rng.below(4), 1 + rng.below(2), rng.below(2))
+  setup = Setup {
+    cores: promised + unpromised + for_reports,
+    services: List.filled(promised, Service { guarantee: 1 }) + List.filled(unpromised, Service {}),
+    switch_cost: rng.below(10) * 1us,
+    cold_cost: rng.below(60) * 1us,
+  }
+
+  var server = Server.new(setup, for_reports, settling_looks: rng.below(2) * rng.below(12))
+  for _ in 0..rng.below(2) * setup.cores { server.submit_report(1s) }
+  gap = (10 + rng.below(30)) * 1us
+  for turn in 0..100 {
+    server.run_until(1us + gap * turn)
+    server.submit(turn % promised, 1us)
+    if 10 <= turn < 10 + unpromised { server.submit(promised + turn - 10, 100us) }
+  }
+
+  expect server.results().services[promised..].all(tally => tally.finished == 1)
+}
