@@ -24,6 +24,7 @@ extra one.
 9. No core changes hands twice in a look.
 10. A change of terms is made whole or not at all, and never loses or repeats a request.
 11. A settling service is lent no extra core. With a settling time of 0, nobody ever settles.
+12. A service's only core is never taken at a look while a service with several has an extra one.
 
 ## Other rules
 ### A look
@@ -42,12 +43,15 @@ extra one.
 - With no warm spare core, a service gets the core that has been idle for the longest, or else the
   spare one that background work has had for the longest.
 - With no spare core at all, it takes the newest core of the service with the most extras, unless
-  that would leave it with more extras than that service. Among equals, the one that has had that
-  many for the longest loses a core. When a core moves, the loss counts as coming before the gain.
+  that would leave it with more extras than that service. Among equals, one that has only a single
+  core loses it last, and otherwise the one that has had that many for the longest loses a core.
+  When a core moves, the loss counts as coming before the gain.
 - Background work fills its floor with idle cores, longest idle first, and then one at a time with
   the newest core of the service with the most extras, with the same ties.
 - A service with no guarantee may starve. It can't take another's only extra core, so it waits for
-  as long as that one is busy. Background work with no guarantee may starve too.
+  as long as that one is busy. And guarantees come first, so it can stall even on a quiet machine if
+  there are fewer unpromised cores than such services. Background work with no guarantee may starve
+  too.
 - A service with no cores isn't special: it too waits for its item to be seen at two looks.
 - A service gets another core while its last is still being handed over, if its item still lingers,
   unless settling holds it back.
@@ -75,8 +79,8 @@ extra one.
   become idle, and no other core moves before the next look.
 - Warm cores, whose turn it is, background demand and what the last look saw all carry over a
   change. Giving the same terms again changes nothing.
-- A new guarantee doesn't restart a service's time with that many extras. So among services with
-  equally many, the one that last gained or lost a core longest ago loses one, even if a change has
+- A new guarantee doesn't restart a service's time with that many extras. So where that time
+  breaks a tie, the one that last gained or lost a core longest ago loses one, even if a change has
   only just made its cores extra.
 
 ### The simulation

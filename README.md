@@ -152,6 +152,18 @@ and `set_terms(terms, grant => requests.interrupt(grant.core))`.
 - `set_terms` fails with the InvalidSetup that `new` would, or with WrongShape if the number of
   services, or of any one's queues, is different. A refusal changes nothing.
 
+## Services with no guarantee
+
+Among services with equally many extra cores, one that has only a single core loses it last. But
+guarantees come first. So **a service with no guarantee can stall, even on a quiet machine, if there
+are fewer unpromised cores than such services.** Its core may be taken again and again, each time
+before it has arrived. The *unpromised* cores are those left after every guarantee, including
+background work's.
+
+To prevent that, give the service a guarantee of 1, which costs no core while it's quiet. Or else
+leave an unpromised core for each service that has none. Such a service then never loses its last
+core at a look, though it may still wait for its first for as long as other services stay busy.
+
 ## Letting a lent core arrive
 
 Where handing over a core is slow, an item goes on lingering while its core is on the way, and every

@@ -700,12 +700,8 @@ inline fn Allocator.rank_donors(edit self, least_extras: Int) {
   claim identical(self, Allocator { ..old self, donors: @donors, extras_bound: @extras_bound })
 
   @donors.rank(least_extras, service => {
-    holding = @cores.holdings[service]
-    Donor {
-      service,
-      extras: holding.count - @bounds[service].guarantee,
-      since: holding.last_change,
-    }
+    (holding, guarantee) = (@cores.holdings[service], @bounds[service].guarantee)
+    Donor { service, guarantee, extras: holding.count - guarantee, since: holding.last_change }
   })
 
   @extras_bound = max(@donors.richest()?.extras else 0, least_extras - 1)

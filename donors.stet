@@ -3,6 +3,7 @@
 
 pub data Donor {
   service: Size = 0,
+  guarantee: Size = 0,
   extras: Int = 0,
   since: Int = 0,  // When it came to have that many, by any clock.
 }
@@ -75,6 +76,7 @@ pub fn Donors.rank(edit self, least_extras: Int, donor_at: fn(Size) -> Donor) {
 }
 
 // Of the services with the most extra cores, returns the one that has had that many for longest.
+// But one with a single core comes last, since its work would stop without that.
 pub fn Donors.richest(self) -> Donor? {
   claim result?.service == @top()
   claim if result is some(donor) {
@@ -145,7 +147,11 @@ fn sink(edit heap: [Donor], from: Size, donor: Donor) {
   heap[at] = donor
 }
 
-fn is_richer(a: Donor, b: Donor) -> Bool { (b.extras, a.since) < (a.extras, b.since) }
+fn is_richer(a: Donor, b: Donor) -> Bool {
+  (b.extras, b.has_several(), a.since) < (a.extras, a.has_several(), b.since)
+}
+
+fn Donor.has_several(self) -> Bool { @extras > 1 - @guarantee }
 
 // The claims above are written in these terms.
 
