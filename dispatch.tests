@@ -42,6 +42,40 @@ test "a request that's put back counts as lingering until it's resumed" {
   expect not congestion.has_lingering_item(1, dispatcher.counters[0])
 }
 
+// This is all that a host can do: move the queued requests to a new Dispatcher with one more queue.
+fn Dispatcher.add_queue<Request: Owned + Copy>(edit self) -> ignorable Size {
+  for core in 0..@running.size { @interrupt(core) }
+  var larger = Dispatcher<Request>.new(@running.size, @queues.size + 1)
+  for queue, requests in @queues {
+    for request in requests { larger.submit(queue, request) }
+  }
+
+  self = larger
+  @queues.size - 1
+}
+
+test "a late finish from before a queue was added can't finish someone else's request" {
+  var dispatcher = Dispatcher<Text>.new(1, 1)
+  dispatcher.submit(0, "pay Ann")
+  anns = dispatcher.must_start(0, 0)
+  dispatcher.interrupt(0)
+  expect dispatcher.add_queue() == 1 and dispatcher.counters[1] == Counters { added: 0, taken: 0 }
+  dispatcher.submit(1, "pay Bob")
+  bobs = dispatcher.must_start(0, 1)
+  expect dispatcher.finish(anns) is none
+  expect dispatcher.finish(bobs) == "pay Bob"
+  expect dispatcher.queues[0].first() == "pay Ann"
+}
+
+test "a turn that's running when a queue is added finishes with its own request" {
+  var dispatcher = Dispatcher<Text>.new(1, 1)
+  dispatcher.submit(0, "pay Ann")
+  turn = dispatcher.must_start(0, 0)
+  dispatcher.add_queue()
+  expect dispatcher.finish(turn) == "pay Ann"
+  expect dispatcher.counters == [Counters { added: 1, taken: 1 }, Counters {}]
+}
+
 type Core = Int where 0 <= it < 3
 type Queue = Int where 0 <= it < 2
 
