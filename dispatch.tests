@@ -77,24 +77,27 @@ test "a turn that's running when a queue is added finishes with its own request"
 }
 
 type Core = Int where 0 <= it < 3
-type Queue = Int where 0 <= it < 2
+type Queue = Int where 0 <= it < 4  // It's taken modulo the number of queues so far.
 
 // A finish may name any of the last few turns, even one that's over.
 type TurnsAgo = Int where 1 <= it <= 4
-type Step = submit(Queue) | start(Core, Queue) | interrupt(Core) | finish(TurnsAgo)
+type Step = submit(Queue) | start(Core, Queue) | interrupt(Core) | finish(TurnsAgo) | add_queue
 
-test "each request finishes exactly once, however cores come and go" (steps: List<Step>) {
+test "each request finishes exactly once, as cores come and go and queues are added" (
+  steps: List<Step>,
+) {
   var dispatcher = Dispatcher<Int>.new(3, 2), submitted = List<Int>(), finished = List<Int>()
   var turns = List<(Turn, Int?)>()
   for id, step in steps {
+    queue_count = dispatcher.queues.size
     match step {
       :submit(queue) => {
-        dispatcher.submit(queue, id)
+        dispatcher.submit(queue % queue_count, id)
         submitted.push(id)
       }
       :start(core, queue) => if dispatcher.running[core] is none {
-        front = dispatcher.queues[queue].first()
-        if dispatcher.start(core, queue) is some(turn) { turns.push((turn, front)) }
+        front = dispatcher.queues[queue % queue_count].first()
+        if dispatcher.start(core, queue % queue_count) is some(turn) { turns.push((turn, front)) }
       }
       :interrupt(core) => dispatcher.interrupt(core)
       :finish(ago) => {
@@ -103,6 +106,7 @@ test "each request finishes exactly once, however cores come and go" (steps: Lis
         expect done == given
         finished.push(done)
       }
+      :add_queue => expect dispatcher.add_queue() == queue_count
     }
 
     for queue, counters in dispatcher.counters {
@@ -111,7 +115,7 @@ test "each request finishes exactly once, however cores come and go" (steps: Lis
   }
 
   for core in 0..3 { dispatcher.interrupt(core) }
-  for queue in 0..2 {
+  for queue in 0..dispatcher.queues.size {
     while dispatcher.start(0, queue) is some(turn) {
       finished.push(dispatcher.finish(turn) else panic("it started"))
     }
