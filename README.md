@@ -92,6 +92,11 @@ fn main() {
 - `start` returns a Turn, which its worker passes to `current` and `finish`. Those return none once
   the turn has been interrupted, and the request is then started again with whatever progress was
   recorded in it. So commit a request's effect only when `finish` returns it.
+- **A turn is good only for the Dispatcher that gave it.** In another, it may finish someone else's
+  request. So to add a queue, keep your Dispatcher and call `add_queue()`. It returns the new queue's
+  number, which is the next one, and leaves all requests, turns and other counters as they are.
+- An Allocator's queues are fixed, so to watch the new one you need a new Allocator. Its cores all
+  start idle, so `interrupt` every core as you change over.
 - A service keeps a core until it calls `release`, or until a core above its `guarantee` is needed
   by another. It never gets more than its `limit`, if it has one.
 - `set_background_demand` says how many cores background work can use. At first that's all of them.
@@ -271,7 +276,9 @@ Also proved:
   length. `interrupt` puts a core's request, unchanged, at the front of the queue that it came from.
   Calling it for every grant is up to you.
 - However late a worker calls `finish`, it gets its own request or none, and none if it was
-  interrupted. (The Dispatcher's proofs are checked for requests of Int.)
+  interrupted. That's on the Dispatcher that gave the turn, whatever queues it has gained since.
+- `add_queue` adds an empty queue with the next number, and changes no request, turn or other
+  counter. (The Dispatcher's proofs are checked for requests of Int.)
 - Each core has one owner or is idle, and `count` agrees with `owners`.
 - `release` succeeds only if you name the core's present owner, and changes no other core's owner
   and nobody's settling. It can't tell that it's late: if the core has come back to that owner

@@ -12,7 +12,7 @@ pub type Counters = congestion.Counters
 
 // One stay of a request on a core, from its start until it finishes or is interrupted. A worker
 // names its turn and not its core, so that word from it that crossed with a grant can't touch the
-// next request there.
+// next request there. A turn is good only for the Dispatcher that gave it.
 pub type Turn { pub readonly core: Size, internal readonly number: Int }
 
 pub Turn is Equal
@@ -42,6 +42,20 @@ pub fn Dispatcher.new(core_count: Size, queue_count: Size) -> Dispatcher<Request
     running: List<Running<Request>?>.filled_by(core_count, _ => none),
     counters: List.filled(queue_count, Counters {}),
   }
+}
+
+// Adds an empty queue, and returns its number, which is the next one.
+pub fn Dispatcher.add_queue(edit self) -> ignorable Size {
+  claim result == old @queues.size and @queues.size == result + 1 and @queues[result].size == 0
+  claim @counters == old @counters + [Counters { added: 0, taken: 0 }]
+
+  // Every request and turn stays as it is.
+  claim every queue, items in old @queues { identical(@queues[queue], items) }
+  claim identical(@running, old @running) and @turn_count == old @turn_count
+
+  @queues.push(Deque<Request>())
+  @counters.push(Counters {})
+  @queues.size - 1
 }
 
 // Adds a request to the back of a queue.

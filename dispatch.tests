@@ -42,18 +42,6 @@ test "a request that's put back counts as lingering until it's resumed" {
   expect not congestion.has_lingering_item(1, dispatcher.counters[0])
 }
 
-// This is all that a host can do: move the queued requests to a new Dispatcher with one more queue.
-fn Dispatcher.add_queue<Request: Owned + Copy>(edit self) -> ignorable Size {
-  for core in 0..@running.size { @interrupt(core) }
-  var larger = Dispatcher<Request>.new(@running.size, @queues.size + 1)
-  for queue, requests in @queues {
-    for request in requests { larger.submit(queue, request) }
-  }
-
-  self = larger
-  @queues.size - 1
-}
-
 test "a late finish from before a queue was added can't finish someone else's request" {
   var dispatcher = Dispatcher<Text>.new(1, 1)
   dispatcher.submit(0, "pay Ann")

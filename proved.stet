@@ -97,13 +97,14 @@ pub fn congested_services(edit watch: Watch, counters: [Counters]) -> List<Size>
 }
 
 // What can happen between two looks, to a queue or a core.
-pub type Step = submit(Size) | start(Size, Size) | finish(Turn)
+pub type Step = submit(Size) | start(Size, Size) | finish(Turn) | add_queue
 
 fn take_step(edit requests: Dispatcher<Int>, step: Step, time: Int) {
   match step {
     :submit(to) => requests.submit(to, time)
     :start(core, from) => _ = requests.start(core, from)
     :finish(turn) => _ = requests.finish(turn)
+    :add_queue => requests.add_queue()
   }
 }
 
