@@ -60,8 +60,14 @@ The demo compares ways to run a mobile money server with 16 cores:
 ## Driving the allocator yourself
 
 ```stet
-import team/corelend { Allocator, Service }
+// A host that drives the allocator, and keeps its requests in a Dispatcher.
+import team/corelend { Allocator, Owner, Service }
 import team/corelend/dispatch { Dispatcher }
+
+// Handles a worker's word that its core has nothing to do.
+fn release(edit allocator: Allocator, _requests: Dispatcher<Text>, core: Size, owner: Owner) {
+  allocator.release(core, owner) catch _ {}  // The core has already been taken or released.
+}
 
 fn main() {
   var allocator = Allocator.new(2, [Service { guarantee: 1 }])
@@ -81,7 +87,7 @@ fn main() {
         if requests.finish(turn) is some(request) { Console.print("core {core} did {request}") }
       }
 
-      allocator.release(core, :service(0))
+      release(edit allocator, requests, core, :service(0))
     }
   }
 }
