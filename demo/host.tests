@@ -39,3 +39,57 @@ test "a late release doesn't strand the request that its service has started sin
   expect host.requests.finish(second) == "A's second"
   expect host.requests.finish(second) is none and host.requests.start(0, 0) is none
 }
+
+type Core = Int where 0 <= it < 2
+type Number = Int where 0 <= it < 2
+
+// A worker finishes its request, or starts one. With nothing to start, it sends a release.
+fn Host.work(edit self, core: Size, edit finished: List<Text>, edit sent: List<(Size, Owner)>) {
+  :service(service) = @allocator.owners()[core] else return
+  if @requests.running[core]?.turn is some(turn) {
+    finished.push(@requests.finish(turn) else panic("it's running"))
+  } else if @requests.start(core, service) is none {
+    sent.push((core, :service(service)))
+  }
+}
+
+type Step = submit(Number) | look | work(Core) | deliver(u8)
+
+test "every request is served once, however late or often releases arrive" (steps: List<Step>) {
+  var host = Host.new(2, [Service {}, Service { guarantee: 1 }])
+  var submitted = List<Text>(), finished = List<Text>(), sent = List<(Size, Owner)>()
+
+  // Any release may be on its way from before.
+  for core in 0..2 { sent += [(core, :service(0)), (core, :service(1))] }
+  for id, step in steps {
+    match step {
+      :submit(service) => {
+        host.requests.submit(service, "{id}")
+        submitted.push("{id}")
+      }
+      :look => host.look()
+      :work(core) => host.work(core, edit finished, edit sent)
+      :deliver(pick) => {
+        (core, owner) = sent[Int(pick) % sent.size]
+        release(edit host.allocator, host.requests, core, owner)
+      }
+    }
+
+    // A request is only ever on a core that its service owns.
+    for core, now in host.requests.running {
+      if now is some(running) {
+        expect host.allocator.owners()[core] == :service(running.queue)
+      }
+    }
+  }
+
+  // Then the workers catch up, and give back every core.
+  for _ in 0..2 * submitted.size + 3 {
+    sent.clear()
+    host.look()
+    for core in 0..2 { host.work(core, edit finished, edit sent) }
+    for (core, owner) in sent { release(edit host.allocator, host.requests, core, owner) }
+  }
+
+  expect finished.sorted() == submitted.sorted() and host.allocator.owners() == [:idle, :idle]
+}
