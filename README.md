@@ -65,7 +65,9 @@ import team/corelend { Allocator, Owner, Service }
 import team/corelend/dispatch { Dispatcher }
 
 // Handles a worker's word that its core has nothing to do.
-fn release(edit allocator: Allocator, _requests: Dispatcher<Text>, core: Size, owner: Owner) {
+fn release(edit allocator: Allocator, requests: Dispatcher<Text>, core: Size, owner: Owner) {
+  // If that word is late, the core may have a new request, whose worker will release it.
+  if requests.running[core] is not none { return }
   allocator.release(core, owner) catch _ {}  // The core has already been taken or released.
 }
 
@@ -105,6 +107,13 @@ fn main() {
   start idle, so `interrupt` every core as you change over.
 - A service keeps a core until it calls `release`, or until a core above its `guarantee` is needed
   by another. It never gets more than its `limit`, if it has one.
+- **Never release a core that has a request on it.** `release` only checks the owner, so a late one
+  succeeds if the service has lost the core and regained it. A request there would be stranded, since
+  no look notices one that's in no queue. So check as each release arrives, on the thread that owns
+  the Allocator, as the example does. To give up a core in the middle of a request, `interrupt` it
+  first.
+- A late release can still free a core before its next request starts. That request stays queued,
+  and earns another. So check that a core is still its service's before each `start`.
 - `set_background_demand` says how many cores background work can use. At first that's all of them.
 - NOTES.md has the rules for who goes first and which core is chosen.
 

@@ -257,7 +257,8 @@ pub fn Allocator.set_background_demand(edit self, core_count: Size) {
 }
 
 // Gives up a core that has nothing to do. Naming the owner keeps a release that crossed with a
-// grant from freeing a core that's now someone else's.
+// grant from freeing a core that's now someone else's. But the core may be that owner's
+// again, so the caller has to check that it has no request on it.
 pub inline fn Allocator.release(edit self, core: Size, owner: Owner) fails NotOwner {
   claim succeeds == (owner != :idle and (old self).owners().get(core) == owner)
   claim if succeeds { @owners() == (old self).owners().with_item_at(core, :idle) }

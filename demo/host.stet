@@ -3,7 +3,9 @@ import corelend { Allocator, Owner, Service }
 import corelend/dispatch { Dispatcher }
 
 // Handles a worker's word that its core has nothing to do.
-fn release(edit allocator: Allocator, _requests: Dispatcher<Text>, core: Size, owner: Owner) {
+fn release(edit allocator: Allocator, requests: Dispatcher<Text>, core: Size, owner: Owner) {
+  // If that word is late, the core may have a new request, whose worker will release it.
+  if requests.running[core] is not none { return }
   allocator.release(core, owner) catch _ {}  // The core has already been taken or released.
 }
 
