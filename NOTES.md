@@ -1,18 +1,14 @@
 # Notes
 
 ## Open questions
-- **Should settling also hold back a service that's below its guarantee?** The ticket says that a
-  settling service is lent no other core, but rule 1 and SPEC.md say that a congested one below its
-  guarantee gets one. The ticket doesn't name that rule, so we keep it, and settling only holds back
-  extra cores. So where handovers are slow, one request can still draw a core at every look until
-  its service has its guarantee. To stop that too, rule 1 would need "unless it's settling".
+None.
 
 ## Rules that must always hold
 Each holds under the terms in force. Background work's *floor* is the smaller of its guarantee and
 its demand. It's made of the cores that background work has had longest, and none of those is an
 extra one.
 1. A congested service below its guarantee gets a core, before anyone receives an extra one. That's
-   so even while it's settling.
+   so even while it's settling, which holds back only extra cores.
 2. Each core has exactly one owner or is idle.
 3. Taking a core away never loses or repeats the request that it was processing.
 4. Nobody takes a core from a service that has no more than its guarantee.

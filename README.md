@@ -48,6 +48,9 @@ under overload read `unfinished` too. `Setup` also has the time between looks (5
 handing over a core (2us, and 5us more if it's cold). Those costs are assumptions, so set your own.
 Every look is simulated, so even a quiet hour takes about half a minute.
 
+A core stays warm for the last service that owned it, however long ago that was and whatever reports
+have run on it since. Real caches go cold, so simulated delays after a lull may be too good.
+
 The demo compares ways to run a mobile money server with 16 cores:
 
     $ stet build demo/main.stet -o tmp/demo && tmp/demo
