@@ -104,17 +104,17 @@ fn main() {
   the turn has been interrupted, and the request is then started again with whatever progress was
   recorded in it. So commit a request's effect only when `finish` returns it.
 - **A turn is good only for the Dispatcher that gave it.** In another, it may finish someone else's
-  request. So to add a queue, keep your Dispatcher and call `add_queue()`. It returns the new queue's
-  number, which is the next one, and leaves all requests, turns and other counters as they are.
-- An Allocator's queues are fixed, so to watch the new one you need a new Allocator. Its cores all
-  start idle, so `interrupt` every core as you change over.
+  request. So to add a queue, keep your Dispatcher and call `add_queue()`. It returns the new
+  queue's number, which is the next one, and leaves requests, turns and other counters as they are.
+- An Allocator's queues are fixed, so to watch the new one you need a new Allocator, whose last
+  service has it. Its cores all start idle, so `interrupt` every core as you change over.
 - A service keeps a core until it calls `release`, or until a core above its `guarantee` is needed
   by another. It never gets more than its `limit`, if it has one.
 - **Never release a core that has a request on it.** `release` only checks the owner, so a late one
-  succeeds if the service has lost the core and regained it. A request there would be stranded, since
-  no look notices one that's in no queue. So check as each release arrives, on the thread that owns
-  the Allocator, as the example does. To give up a core in the middle of a request, `interrupt` it
-  first.
+  succeeds if the service has lost the core and regained it. A request there would be stranded,
+  since no look notices one that's in no queue. So check as each release arrives, on the thread that
+  owns the Allocator, as the example does. A worker should release only after its `finish` has
+  returned. To give up a core in the middle of a request, `interrupt` it first.
 - A late release can still free a core before its next request starts. That request stays queued,
   and earns another. So check that a core is still its service's before each `start`.
 - `set_background_demand` says how many cores background work can use. At first that's all of them.
@@ -167,8 +167,10 @@ and `set_terms(terms, grant => requests.interrupt(grant.core))`.
 - Background work's guarantee is 0 unless it's given, in new Terms too. It and the services' have to
   fit the cores together.
 - Its *floor* is the smaller of its guarantee and its demand, and it has that many cores after every
-  look. The rest of its guarantee is lent out. A *spare* core is an idle one, or one that background
-  work has above its floor.
+  look. The rest of its guarantee is lent out.
+- The floor is made of the cores that background work has had longest, and a look never takes one of
+  those. So once they've arrived, reports with a backlog get their guarantee's worth of work. A
+  *spare* core is an idle one, or one that background work has outside its floor.
 - A service above its new limit loses its newest cores at once, and each is a Grant to `:idle`. No
   other core moves before the next look. So a guarantee and limit of 0 pause a service, and its
   requests stay queued.
@@ -219,8 +221,8 @@ request of 20us then takes 1 core from reports instead of 11, and finishes just 
 A look compares each queue's counters once, with vector instructions, and puts the congested
 services in order. Lending a spare core takes constant time. A look that runs out of spare cores
 also ranks the services that have extra ones: once, or up to three times if background work is short
-of its floor. While it's at its floor, finding a warm idle core steps over the warm ones that it
-has, at about 2 ns each.
+of its floor. After the floor changes, the next look that lends a spare core takes a few ns for each
+core that has joined or left it, and a service may have to step over the floor's warm cores again.
 
 bench/busy.stet times a busy mobile money server, in about 0.6 MB of memory. These are medians on
 one core of a shared virtual machine, whose speed drifts by a third or more.
@@ -243,9 +245,7 @@ These are from bench/main.stet on the same machine, with one queue for each serv
 ## What's proved, and what's only tested
 
 The proofs say who owns each core, and not how much work gets done on it. An *idle* core is one with
-no owner, and a core belongs to its new owner from the start of a handover. So where handovers are
-slow, reports can have their floor at every look and still get little or nothing done. REVIEWS.md
-has an example.
+no owner, and a core belongs to its new owner from the start of a handover.
 
 Proved of every look, in your own program or in the simulation:
 - A congested service below its guarantee is granted a core, before any service gets an extra one
@@ -256,6 +256,9 @@ Proved of every look, in your own program or in the simulation:
   no core is spare.
 - Background work ends with at least its floor, and has it before any service gets an extra core. It
   only loses a core while it has more than its floor.
+- Background work keeps the same cores for its floor: it still owns each of them after the look, and
+  each is still one of the floor's.
+- If a look takes a service's last core, it leaves no service that has several with an extra one.
 - A service only gains a core if it's congested, and gains at most one at a look.
 - If a core is still spare after a look, every congested service was lent one, except those that are
   at their limits, or are settling and already have their guarantees.
@@ -275,9 +278,9 @@ Proved of every change of terms:
   `terms` then returns the new ones. A refusal changes nothing, and doesn't call your callback.
 - Each service loses just as many cores as it has above its new limit. They become idle, no other
   core moves, and your callback gets one grant for each.
-- Which service each core is warm for, background demand, what the last look saw and how long each
-  service still has to settle all carry over. Giving an Allocator the same terms again moves no
-  core, and changes nobody's turn.
+- Which service each core is warm for, which cores background work has had longest, its demand, what
+  the last look saw and how long each service still has to settle all carry over. Giving an
+  Allocator the same terms again moves no core, and changes nobody's turn.
 
 Proved of the simulation, through any changes of terms:
 - Each request and report is in its queue, is on one core or has finished, and just once. One whose
@@ -316,10 +319,12 @@ Only tested:
   is compared with a plain allocator's.
 - That the others are served in just the way that they would be if a service that's held back by
   settling hadn't asked, by the same comparison. Also the rule for choosing N.
+- That reports with a backlog get their guarantee's worth of work, once the floor has arrived.
+- That the example host strands no request, however late or often its releases arrive.
 - Which fault a refusal names.
 - That every request finishes in the end, and when. But a service with no guarantee can wait
-  forever: if its `limit` is 0, if other services stay busy, or if `keeps_guarantees` and the floor
-  hold every core.
+  forever: if its `limit` is 0, if other services stay busy, if there are fewer unpromised cores
+  than such services, or if `keeps_guarantees` and the floor hold every core.
 - That the simulation looks as often as it's told to, charges the right cost for a handover, gives
   up cores that have nothing to do and asks for a core for each unfinished report. Also which of a
   service's queues a core takes from, and all that's in `Results`. It agrees with a plain simulation

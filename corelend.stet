@@ -191,7 +191,7 @@ pub fn Allocator.set_terms(edit self, terms: Terms, on_grant: fn(Grant))
   // All else carries over, and the same terms again touch no core.
   claim if succeeds { @cores.remembers_services(before.cores) }
   claim identical(@watch, before.watch) and @background_demand == before.background_demand
-  claim identical(@settling, before.settling)
+  claim identical(@settling, before.settling) and @cores.background == before.cores.background
   claim if before.has_terms(terms) { succeeds and identical(@cores, before.cores) }
 
   core_count = @cores.owners.size
@@ -265,6 +265,10 @@ pub inline fn Allocator.release(edit self, core: Size, owner: Owner) fails NotOw
   claim if succeeds { @cores.remembers_services(old @cores) } else { identical(self, old self) }
   claim identical(@watch, old @watch) and @background_demand == old @background_demand
   claim identical(@settling, old @settling)
+  claim if succeeds {
+    @cores.background == cores.without_core(old @cores.background, core)
+  }
+
   claim every service in 0..@services.size {
     @surplus_of(service) <= (old self).surplus_of(service)
   }
@@ -311,6 +315,17 @@ pub fn Allocator.look(edit self, counters: [Counters], on_grant: fn(Grant)) {
   // be.
   claim @count(:background) >= @background_floor()
   claim are_well_chosen(@grants, before.cores, @cores, @services, @background_floor())
+
+  // Background work keeps the same cores for its floor, and any that it gains come after those.
+  claim before.floor_cores().is_prefix_of(@floor_cores())
+  claim every core in before.floor_cores() { @owners().get(core) == :background }
+
+  // No service is left without a core while one with several has an extra one.
+  claim every grant in @grants {
+    if grant.from is :service(donor) and @cores.holdings.get(donor)?.count == 0 {
+      @has_only_single_extras()
+    }
+  }
 
   // Only a congested service gains a core, and one that's below its guarantee always does.
   claim every number, service in @services {
@@ -420,6 +435,7 @@ pub fn Allocator.look(edit self, counters: [Counters], on_grant: fn(Grant)) {
     }
   }
 
+  proof floor_is_kept(start, @cores, @background_floor())
   @settling.count_look(lent: @line.services[..done])
 }
 
@@ -581,21 +597,25 @@ inline fn Allocator.lend_spare_cores(
 
   if first < end {
     @extras_bound = @cores.owners.size
+    spec before = self
     @cores.reserve(@floor())
+    proof reserving_moves_nothing(before, self, line[..first], start)
   }
 
   for at, service in @line.services[first..end] {
     invariant @has_served(line[..first + at], start) and @grants.size == old @grants.size + at
     invariant @spare_count() == (old self).spare_count() - at
+    invariant first == end or @cores.reserved_count == min(@background_floor(), @background_count())
     invariant @has_kept_floor(old self) and @is_same_look(old self) and @is_sound()
 
+    spec unsearched = self
     (core, is_warm) = @cores.best_spare(service)
+    proof reserving_moves_nothing(unsearched, self, line[..first + at], start)
     from: Owner = if @cores.owners[core] is :idle { :idle } else { :background }
     grant = Grant { core, from, to: :service(service), is_warm }
     prove service == line[first + at] and not line[..first + at].has(service)
     spec before = self
-    proof owner_is_counted(@cores, core)
-    prove is_warm_if_it_can_be(grant, @cores.owners, @cores, @background_floor())
+    proof best_spare_suits(@cores, grant, service, @background_floor())
     @cores.lend(core, service)
     announce(grant, on_grant, edit @grants)
     proof spare_core_granted(before, self, grant, line, first + at, start)
@@ -622,6 +642,7 @@ fn Allocator.move_extra_cores(
   claim @has_served_all_it_can(line, first, result, start, old self)
 
   least_extras = max(@surplus(@line.services[first]) + 2, 1)
+  prove @surplus_of(line[first]) <= @surplus_in(start, line[first])
   @rank_donors(least_extras)
   for index in first..end {
     invariant @has_served(line[..index], start) and @grants.size == old @grants.size + index - first
@@ -637,6 +658,7 @@ fn Allocator.move_extra_cores(
     donor = @donors.richest() else return index
     if not fairness.may_take(@surplus(asker), donor.extras) { return index }
 
+    prove @surplus_in(start, line[first]) <= @surplus_in(start, line[index])
     proof richest_may_give(self, line, index, start, least_extras, donor)
     core = @cores.newest(donor.service)
     grant = Grant { core, from: :service(donor.service), to: :service(asker) }
@@ -698,6 +720,7 @@ inline fn Allocator.rank_donors(edit self, least_extras: Int) {
     }
   }
 
+  claim every service, guarantee in @donors.guarantees { guarantee == @bounds[service].guarantee }
   claim identical(self, Allocator { ..old self, donors: @donors, extras_bound: @extras_bound })
 
   @donors.rank(least_extras, service => {
@@ -799,6 +822,14 @@ pub spec fn Allocator.background_floor(self) -> Int {
   min(@background_guarantee, @background_demand)
 }
 
+// The cores that make up the floor, from the one that background work has had longest.
+pub spec fn Allocator.floor_cores(self) -> [Size] { @cores.oldest_background(@background_floor()) }
+
+// Whether every service that has an extra core has just that one.
+pub spec fn Allocator.has_only_single_extras(self) -> Bool {
+  every service, holding in @cores.holdings { holding.count <= 1 or @surplus_of(service) <= 0 }
+}
+
 // The idle cores, and those that background work has above its floor.
 pub spec fn Allocator.spare_count(self) -> Int { @spare_in(@cores) }
 
@@ -849,7 +880,8 @@ spec fn is_warm_if_it_can_be(grant: Grant, owners: [Owner], start: Cores, floor:
   is_above_floor = owners.count(owner => owner == :background) > floor
   grant.is_warm == (start.last_service(grant.core) == service)
     and (grant.is_warm or every core, owner in owners {
-      if owner == :idle or (owner == :background and is_above_floor) {
+      if owner == :idle
+          or (owner == :background and is_above_floor and not start.is_among_oldest(core, floor)) {
         start.last_service(core) != service
       }
     })

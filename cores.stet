@@ -1,6 +1,8 @@
 // Keeps who owns each core, and which spare cores each service used recently. It has no policy.
 import ./chains { Chains, Place, no_list }
 
+part proofs/cores
+
 // A service is known by its position in the allocator's list of services.
 pub type Owner = idle | background | service(Size)
 
@@ -27,7 +29,7 @@ pub type Cores {
   oldest_idle: Size = 0,  // This means nothing while no core is idle.
 
   // The reserved cores are background work's oldest, and can't be lent.
-  pub readonly is_reserved: List<Bool>,
+  is_reserved: List<Bool>,
   pub readonly reserved_count: Int = 0,
   newest_reserved: Size = 0,  // This means nothing while no core is reserved.
 
@@ -75,10 +77,10 @@ pub type Cores {
 
   // `background` agrees with the list of spare cores, and the reserved cores are at its front.
   claim @background.size == @spare_count - @idle_count and @is_reserved.size == @owners.size
-  claim @lists_background()
+  claim lists_background(@background, @owners, @spare.places)
   claim 0 <= @reserved_count <= @background.size
   claim @reserved_count == 0 or @background[@reserved_count - 1] == @newest_reserved
-  claim @flags_reserved()
+  claim flags_front(@is_reserved, @background, @reserved_count)
   claim @searched_at.size == @holdings.size and @remembers_searches()
   claim every method {
     @owners.size == old @owners.size and @holdings.size == old @holdings.size
@@ -157,6 +159,7 @@ fn Cores.unreserve_one(edit self) {
 
   claim @reserved_count == old @reserved_count - 1 and @has_same_cores(old self)
 
+  proof newest_reserved_leaves(self, @newest_reserved)
   @is_reserved[@newest_reserved] = false
   @newest_reserved = @spare.before(@newest_reserved)
   @reserved_count -= 1
@@ -176,7 +179,7 @@ pub inline fn Cores.best_spare(edit self, service: Size) -> (Size, Bool) {
   proved require service < @holdings.size and @spare_count > @reserved_count
 
   claim @owners.get(result.0) is some(owner) and owner is not :service(_)
-  claim not @background[..@reserved_count].has(result.0)
+  claim not @reserved().has(result.0)
   claim result.1 == (@last_service(result.0) == service) and (result.1 or @has_none_warm(service))
   claim @has_same_cores(old self) and @reserved_count == old @reserved_count
 
@@ -235,8 +238,9 @@ pub fn Cores.newest(self, service: Size) -> Size {
 // Gives a spare core to a service.
 pub inline fn Cores.lend(edit self, core: Size, service: Size) {
   require @owners[core] is not :service(_)
-  proved require not @background[..@reserved_count].has(core)
+  proved require not @reserved().has(core)
 
+  claim (old @owners)[core] == :background or @background == old @background
   claim @background == without_core(old @background, core)
     and @reserved_count == old @reserved_count
   claim @owners == (old @owners).with_item_at(core, :service(service))
@@ -258,6 +262,7 @@ pub inline fn Cores.lend(edit self, core: Size, service: Size) {
   @spare.remove(core)
   @used.move_to(owned_list(service), core)
   @background = proof_only(without_core(@background, core))
+  proof core_leaves(old self, core, @owners, @spare.places, @is_reserved)
 }
 
 // Makes a core idle.
@@ -267,10 +272,12 @@ pub inline fn Cores.free(edit self, core: Size) {
   claim @owners == (old @owners).with_item_at(core, :idle)
   claim @spare_count == old @spare_count + Int((old @owners)[core] is :service(_))
   claim @idle_count == old @idle_count + 1 and @background == without_core(old @background, core)
+  claim (old @owners)[core] == :background or @background == old @background
   claim every each, holding in @holdings {
     holding.count == (old @holdings)[each].count - Int((old @owners)[core] == :service(each))
   }
 
+  proof newest_reserved_leaves(self, core)
   if @owners[core] is :service(service) {
     @clock += 1
     @holdings[service].count -= 1
@@ -286,13 +293,14 @@ pub inline fn Cores.free(edit self, core: Size) {
     }
 
     @spare.remove(core)
-    @background = proof_only(without_core(@background, core))
   }
 
   @owners[core] = :idle
   @spare.add(0, core)
   @oldest_idle = if @idle_count == 0 { core } else { @oldest_idle }
   @idle_count += 1
+  @background = proof_only(without_core(@background, core))
+  proof core_leaves(old self, core, @owners, @spare.places, @is_reserved)
 }
 
 // Gives the oldest idle core to background work, and returns it.
@@ -340,8 +348,21 @@ pub spec fn Cores.has_none_warm(self, service: Int) -> Bool {
   opaque
 
   every core, owner in @owners {
-    owner is :service(_) or @is_reserved.get(core) == true or @last_service(core) != service
+    owner is :service(_)
+      or @is_among_oldest(core, @reserved_count)
+      or @last_service(core) != service
   }
+}
+
+pub spec fn Cores.reserved(self) -> [Size] { @oldest_background(@reserved_count) }
+
+// The `count` cores that background work has had longest, or all of them if it has fewer.
+pub spec fn Cores.oldest_background(self, count: Int) -> [Size] {
+  @background[..min(max(count, 0), @background.size)]
+}
+
+pub spec fn Cores.is_among_oldest(self, core: Int, count: Int) -> Bool {
+  any each in @oldest_background(count) { each == core }
 }
 
 // Whether nothing has changed but which cores are reserved.
@@ -355,28 +376,39 @@ pub spec fn Cores.has_same_cores(self, before: Cores) -> Bool {
 }
 
 pub spec fn without_core(cores: [Size], core: Size) -> [Size] {
+  opaque
+
   if cores.find_where(each => each == core) is some(at) { cores.without(at) } else { cores }
 }
 
-spec fn Cores.lists_background(self) -> Bool {
-  (every core in @background { @owners.get(core) == :background })
-    and (every core, owner in @owners { owner != :background or @background.has(core) })
-    and every j in 0..@background.size {
-      every i in 0..j { @spare_rank(@background[i]) < @spare_rank(@background[j]) }
+// Whether a list has just background work's cores, in the order of their places.
+spec fn lists_background(cores: [Size], owners: [Owner], places: [Place]) -> Bool {
+  opaque
+
+  (every core in cores { owners.get(core) == :background })
+    and (every core, owner in owners {
+      owner != :background or any each in cores { each == core }
+    })
+    and every j in 0..cores.size {
+      every i in 0..j {
+        (places.get(cores[i])?.rank else 0) < (places.get(cores[j])?.rank else 0)
+      }
     }
 }
 
-spec fn Cores.spare_rank(self, core: Size) -> Int { @spare.places.get(core)?.rank else 0 }
+// Whether just the first `count` of those cores are flagged.
+spec fn flags_front(flags: [Bool], cores: [Size], count: Int) -> Bool {
+  opaque
 
-spec fn Cores.flags_reserved(self) -> Bool {
-  (every at, core in @background { @is_reserved.get(core) == (at < @reserved_count) })
-    and every core, is_reserved in @is_reserved {
-      not is_reserved or @owners.get(core) == :background
-    }
+  (every at, core in cores { flags.get(core) == (at < count) }) and every core, flag in flags {
+    not flag or any each in cores { each == core }
+  }
 }
 
 // Whether each service that has been searched at this version has its reserved warm cores first.
 spec fn Cores.remembers_searches(self) -> Bool {
+  opaque
+
   (every version in @searched_at { version <= @version })
     and every newer, is_reserved in @is_reserved {
       place = @used.places.get(newer) else Place {}

@@ -14,13 +14,16 @@ pub type Donors {
   heap: List<Donor>,
   count: Size = 0,
   pub readonly extras: ProofOnly<List<Int?>>,  // Each service's, or none if it isn't ranked.
+  pub readonly guarantees: ProofOnly<List<Size>>,
 }
-  claim @count <= @heap.size == @extras.size
+  claim @count <= @heap.size == @extras.size and @guarantees.size == @extras.size
   claim is_heap(@heap[..@count], from: 0)
 
   // The heap has each ranked service once.
   claim every donor in @heap[..@count] {
-    donor.service < @extras.size and @extras[donor.service] == donor.extras
+    donor.service < @extras.size
+      and @extras[donor.service] == donor.extras
+      and @guarantees[donor.service] == donor.guarantee
   }
   claim every service, extras in @extras {
     @heap[..@count].count(donor => donor.service == service) == Int(extras is not none)
@@ -35,6 +38,7 @@ pub fn Donors.new(service_count: Size) -> Donors {
   Donors {
     heap: List.filled(service_count, Donor {}),
     extras: proof_only(range_list(0, service_count).map(_ => no_extras)),
+    guarantees: proof_only(range_list(0, service_count).map(_ => 0)),
   }
 }
 
@@ -43,14 +47,18 @@ pub fn Donors.rank(edit self, least_extras: Int, donor_at: fn(Size) -> Donor) {
   proved require every service in 0..@extras.size { donor_at(service).service == service }
 
   claim every service, extras in @extras { extras == donor_at(service).extras_if(least_extras) }
+  claim every service, guarantee in @guarantees { guarantee == donor_at(service).guarantee }
 
   var count = 0
   for service in 0..@heap.size {
     invariant every each in 0..service { @extras[each] == donor_at(each).extras_if(least_extras) }
+    invariant every each in 0..service { @guarantees[each] == donor_at(each).guarantee }
 
     // The heap has only the services so far, with their true extras.
     invariant every donor in @heap[..count] {
-      donor.service < service and @extras[donor.service] == donor.extras
+      donor.service < service
+        and @extras[donor.service] == donor.extras
+        and @guarantees[donor.service] == donor.guarantee
     }
 
     // Each service so far is in the heap once if it's ranked, and otherwise isn't there.
@@ -62,6 +70,7 @@ pub fn Donors.rank(edit self, least_extras: Int, donor_at: fn(Size) -> Donor) {
     @heap[count] = donor
     count += Int(donor.extras >= least_extras)
     @extras = proof_only(@extras.with_item_at(service, donor.extras_if(least_extras)))
+    @guarantees = proof_only(@guarantees.with_item_at(service, donor.guarantee))
   }
 
   @count = count
@@ -80,11 +89,15 @@ pub fn Donors.rank(edit self, least_extras: Int, donor_at: fn(Size) -> Donor) {
 pub fn Donors.richest(self) -> Donor? {
   claim result?.service == @top()
   claim if result is some(donor) {
-    donor.service < @extras.size and @extras[donor.service] == donor.extras
+    donor.service < @extras.size
+      and @extras[donor.service] == donor.extras
+      and @guarantees[donor.service] == donor.guarantee
   }
 
-  claim every extras in @extras {
-    if extras is some(count) { result is some(donor) and count <= donor.extras }
+  claim every service, extras in @extras {
+    if extras is some(count) {
+      result is some(donor) and wealth(count, @guarantees[service]) <= donor.wealth()
+    }
   }
 
   proof top_is_richest(@heap[..@count])
@@ -95,6 +108,7 @@ pub fn Donors.richest(self) -> Donor? {
 pub fn Donors.charge_richest(edit self, now: Int) {
   proved require @top() is not none
 
+  claim @guarantees == old @guarantees
   claim every service, extras in @extras {
     was = (old @extras)[service]
     if service == (old self).top() {
@@ -134,7 +148,7 @@ fn sink(edit heap: [Donor], from: Size, donor: Donor) {
     invariant if at == from {
       is_heap(heap, from: from + 1)
     } else {
-      is_heap(heap, from) and heap[at].extras >= donor.extras
+      is_heap(heap, from) and heap[at].wealth() >= donor.wealth()
     }
 
     left = 2 * at + 1
@@ -164,17 +178,22 @@ pub spec fn Donor.extras_if(self, least: Int) -> Int? {
   if @extras >= least { @extras } else { none }
 }
 
-// Whether no donor at `from` or after it has fewer extras than its children.
+// This orders services by their extras, and then by whether they have several cores.
+pub spec fn wealth(extras: Int, guarantee: Int) -> Int { 2 * extras + Int(guarantee + extras > 1) }
+
+pub spec fn Donor.wealth(self) -> Int { wealth(@extras, @guarantee) }
+
+// Whether no donor at `from` or after it is poorer than its children.
 spec fn is_heap(heap: [Donor], from: Int) -> Bool {
   every child in 1..heap.size {
     parent = (child - 1) / 2
-    parent < from or heap[child].extras <= heap[parent].extras
+    parent < from or heap[child].wealth() <= heap[parent].wealth()
   }
 }
 
 proof fn top_is_richest(heap: [Donor]) {
   require is_heap(heap, from: 0)
-  claim every at in 0..heap.size { heap[at].extras <= heap[0].extras }
+  claim every at in 0..heap.size { heap[at].wealth() <= heap[0].wealth() }
 }
 
 proof fn same_entries(a: [Donor], b: [Donor], service: Int) {

@@ -84,6 +84,12 @@ spec fn Allocator.has_served(self, served: [Size], start: Cores) -> Bool {
       if served.has(service) { has == had + 1 } else { min(had, 0) <= has <= had }
     })
     and @has_charged_richest(start)
+    and @has_floor_of(start)
+}
+
+// Whether background work still has the cores that made up its floor, and has had them longest.
+spec fn Allocator.has_floor_of(self, start: Cores) -> Bool {
+  start.oldest_background(@background_floor()).is_prefix_of(@cores.background)
 }
 
 // Whether the askers from `first` up to `done` have been served in order, until no core was spare
@@ -106,10 +112,12 @@ spec fn Allocator.has_served_all_it_can(
 }
 
 // A service that has lost a core is still no more than one behind any other, so it can't take one.
+// If that was its last, nobody with several cores has an extra one.
 spec fn Allocator.has_charged_richest(self, start: Cores) -> Bool {
   every service in 0..@services.size {
     if @surplus_of(service) < @surplus_in(start, service) {
       @spare_count() == 0
+        and (@cores.holdings.get(service)?.count != 0 or @has_only_single_extras())
         and every other in 0..@services.size { @surplus_of(other) <= @surplus_of(service) + 1 }
     }
   }
@@ -118,6 +126,7 @@ spec fn Allocator.has_charged_richest(self, start: Cores) -> Bool {
 spec fn Allocator.is_richest(self, service: Size) -> Bool {
   service < @services.size
     and @surplus_of(service) > 0
+    and (@cores.holdings.get(service)?.count != 1 or @has_only_single_extras())
     and every other in 0..@services.size { @surplus_of(other) <= @surplus_of(service) }
 }
 
@@ -145,7 +154,9 @@ spec fn Allocator.has_kept_floor(self, before: Allocator) -> Bool {
 spec fn Allocator.is_ranked_right(self, service: Size, served: [Size], least_extras: Int) -> Bool {
   has = @surplus_of(service)
   if @donors.extras.get(service) is some(some(extras)) {
-    extras <= @extras_bound and (extras == has or (served.has(service) and extras < has))
+    extras <= @extras_bound
+      and (extras == has or (served.has(service) and extras < has))
+      and @donors.guarantees.get(service) == @services.get(service)?.guarantee
   } else {
     served.has(service) or has < least_extras
   }
@@ -158,6 +169,7 @@ spec fn Allocator.has_lent_idle_cores(self, before: Allocator, start: Cores) -> 
     and (every grant in @grants[before.grants.size..] {
       grant.from == :idle and grant.to == :background
     })
+    and before.cores.background.is_prefix_of(@cores.background)
     and @cores.holdings == before.cores.holdings
     and @cores.spare_count == before.cores.spare_count
     and @is_same_look(before)
@@ -196,8 +208,24 @@ proof fn floor_can_be_met(allocator: Allocator) {
   }
 }
 
-proof fn owner_is_counted(cores: Cores, core: Size) {
-  claim if cores.owners.get(core) == :background { cores.spare_count > cores.idle_count }
+// With the floor reserved, the best unreserved core is the best of those that a look calls spare.
+proof fn best_spare_suits(cores: Cores, grant: Grant, service: Size, floor: Int) {
+  require grant.to == :service(service) and cores.owners.get(grant.core) == grant.from
+  require cores.reserved_count == min(floor, cores.background.size)
+  require not cores.reserved().has(grant.core)
+  require grant.is_warm == (cores.last_service(grant.core) == service)
+  require grant.is_warm or cores.has_none_warm(service)
+
+  claim is_warm_if_it_can_be(grant, cores.owners, cores, floor)
+  claim not cores.oldest_background(floor).has(grant.core)
+  claim grant.from != :background or cores.spare_count - cores.idle_count > floor
+
+  prove cores.oldest_background(floor) == cores.reserved()
+  prove every each in cores.background { cores.owners.get(each) == :background }
+  prove grant.from != :background or cores.background.has(grant.core)
+  prove every core, owner in cores.owners {
+    owner != :idle or not cores.is_among_oldest(core, cores.reserved_count)
+  }
 }
 
 proof fn none_is_idle(cores: Cores) {
@@ -226,11 +254,48 @@ proof fn core_granted(
   require after.remembers_services(before)
   require respects_floor(grant, before.owners, start, services, floor)
   require is_warm_if_it_can_be(grant, before.owners, before, floor)
+  require grant.to is not :service(_)
+    or before.background.size <= floor
+    or before.oldest_background(floor) == start.oldest_background(floor)
 
   claim are_well_chosen(grants + [grant], start, after, services, floor)
 
   prove after.remembers_services(start)
   prove is_warm_if_it_can_be(grant, before.owners, start, floor)
+}
+
+proof fn reserving_moves_nothing(
+  before: Allocator,
+  after: Allocator,
+  served: [Size],
+  start: Cores,
+) {
+  require before.has_served(served, start) and after.is_same_look(before)
+  require after.grants == before.grants and after.cores.has_same_cores(before.cores)
+
+  claim after.has_served(served, start)
+
+  prove every core in 0..after.cores.owners.size {
+    after.cores.last_service(core) == before.cores.last_service(core)
+  }
+
+  prove after.has_chosen_well(start)
+}
+
+// Taking a core from outside the floor, or adding one, leaves the floor's cores at the front.
+proof fn floor_stays(floor_cores: [Size], background: [Size], core: Size) {
+  require floor_cores.is_prefix_of(background) and not floor_cores.has(core)
+
+  claim floor_cores.is_prefix_of(cores.without_core(background, core))
+}
+
+proof fn floor_is_kept(start: Cores, end: Cores, floor: Int) {
+  require start.oldest_background(floor).is_prefix_of(end.background)
+
+  claim start.oldest_background(floor).is_prefix_of(end.oldest_background(floor))
+  claim every core in start.oldest_background(floor) { end.owners.get(core) == :background }
+
+  prove every core in end.background { end.owners.get(core) == :background }
 }
 
 // A core that's taken from a service is idle for a moment, which changes nothing about what's warm.
@@ -267,8 +332,10 @@ proof fn richest_may_give(
   require least_extras <= max(allocator.surplus_in(start, line[index]) + 2, 1)
   require donor.service < allocator.services.size
     and allocator.donors.extras[donor.service] == donor.extras
-  require every extras in allocator.donors.extras {
-    extras is not some(count) or count <= donor.extras
+    and allocator.donors.guarantees[donor.service] == donor.guarantee
+  require every service, extras in allocator.donors.extras {
+    extras is not some(count)
+      or donors.wealth(count, allocator.donors.guarantees[service]) <= donor.wealth()
   }
 
   require donor.extras >= max(allocator.surplus_of(line[index]) + 2, 1)
@@ -303,9 +370,13 @@ proof fn spare_core_granted(
 
   require after.cores.remembers_services(before.cores)
   require is_warm_if_it_can_be(grant, before.cores.owners, before.cores, floor)
+  require not before.floor_cores().has(grant.core)
+  require after.cores.background == cores.without_core(before.cores.background, grant.core)
 
   claim after.has_served(line[..index + 1], start)
 
+  prove start.oldest_background(floor).is_prefix_of(before.floor_cores())
+  floor_stays(start.oldest_background(floor), before.cores.background, grant.core)
   counts_follow(before, after, grant)
   prove before.spare_count() > 0
   prove every earlier in before.grants { earlier.to != grant.from }
@@ -331,6 +402,7 @@ proof fn extra_core_granted(
   require after.has_granted(grant, before) and not grant.is_warm
   require freed.owners == before.cores.owners.with_item_at(grant.core, :idle)
   require freed.remembers_services(before.cores) and after.cores.remembers_services(freed)
+  require before.cores.background.is_prefix_of(after.cores.background)
   require grant.from is :service(donor)
     and before.is_richest(donor)
     and not served.has(donor)
@@ -381,6 +453,7 @@ spec fn gain(grant: Grant, owner: Owner) -> Int {
 spec fn Allocator.has_shed(self, bounds: [Bounds], done: Int, before: Allocator) -> Bool {
   lists_losses(@grants, from: before.cores.owners, to: @cores.owners)
     and @cores.remembers_services(before.cores)
+    and @cores.background == before.cores.background
     and @is_same_look(before)
     and bounds.size == @cores.holdings.size == before.cores.holdings.size
     and (every service, each in bounds {
