@@ -320,6 +320,7 @@ Only tested:
 - That the others are served in just the way that they would be if a service that's held back by
   settling hadn't asked, by the same comparison. Also the rule for choosing N.
 - That reports with a backlog get their guarantee's worth of work, once the floor has arrived.
+- That with an unpromised core for each service with no guarantee, none loses its last at a look.
 - That the example host strands no request, however late or often its releases arrive.
 - Which fault a refusal names.
 - That every request finishes in the end, and when. But a service with no guarantee can wait

@@ -27,6 +27,10 @@ fn checked_grants(
       // A service's only core isn't taken while one with several has an extra one.
       if held(owners, donor) == 1 {
         for other, service in services { expect held(owners, other) <= max(service.guarantee, 1) }
+
+        // Nor is it if there's an unpromised core for each service with no guarantee.
+        unpromised = owners.size - floor - services.sum(service => service.guarantee)
+        expect unpromised < services.count(service => service.guarantee == 0)
       }
     }
 
