@@ -137,8 +137,6 @@ pub inline fn Cores.reserve(edit self, floor: Size) {
 
   wanted = min(floor, @count(:background))
   while @reserved_count != wanted {
-    invariant @has_same_cores(old self)
-
     if @reserved_count < wanted { @reserve_one() } else { @unreserve_one() }
   }
 }

@@ -52,7 +52,6 @@ pub fn Donors.rank(edit self, least_extras: Int, donor_at: fn(Size) -> Donor) {
   var count = 0
   for service in 0..@heap.size {
     invariant every each in 0..service { @extras[each] == donor_at(each).extras_if(least_extras) }
-    invariant every each in 0..service { @guarantees[each] == donor_at(each).guarantee }
 
     // The heap has only the services so far, with their true extras.
     invariant every donor in @heap[..count] {
@@ -144,6 +143,7 @@ fn sink(edit heap: [Donor], from: Size, donor: Donor) {
 
   var at = from
   while 2 * at + 1 < heap.size {
+    // `at` is a gap, which the new donor will fill.
     invariant is_permutation(heap.with_item_at(at, donor), (old heap).with_item_at(from, donor))
     invariant if at == from {
       is_heap(heap, from: from + 1)

@@ -219,13 +219,6 @@ proof fn best_spare_suits(cores: Cores, grant: Grant, service: Size, floor: Int)
   claim is_warm_if_it_can_be(grant, cores.owners, cores, floor)
   claim not cores.oldest_background(floor).has(grant.core)
   claim grant.from != :background or cores.spare_count - cores.idle_count > floor
-
-  prove cores.oldest_background(floor) == cores.reserved()
-  prove every each in cores.background { cores.owners.get(each) == :background }
-  prove grant.from != :background or cores.background.has(grant.core)
-  prove every core, owner in cores.owners {
-    owner != :idle or not cores.is_among_oldest(core, cores.reserved_count)
-  }
 }
 
 proof fn none_is_idle(cores: Cores) {
@@ -294,8 +287,6 @@ proof fn floor_is_kept(start: Cores, end: Cores, floor: Int) {
 
   claim start.oldest_background(floor).is_prefix_of(end.oldest_background(floor))
   claim every core in start.oldest_background(floor) { end.owners.get(core) == :background }
-
-  prove every core in end.background { end.owners.get(core) == :background }
 }
 
 // A core that's taken from a service is idle for a moment, which changes nothing about what's warm.
@@ -310,8 +301,6 @@ proof fn extra_core_moved(grant: Grant, before: Cores, freed: Cores, after: Core
   claim after.owners == before.owners.with_item_at(grant.core, grant.to)
   claim after.remembers_services(before)
     and is_warm_if_it_can_be(grant, before.owners, before, floor)
-
-  prove every owner in before.owners { owner != :idle }
 }
 
 // An asker that may take a core hasn't lost one at this look, and the donor hasn't gained one.

@@ -23,15 +23,6 @@ proof fn core_leaves(before: Cores, core: Size, owners: [Owner], places: [Place]
       == before.background[
         count - Int(not before.is_reserved[core] or core == before.newest_reserved)
       ]
-
-  if before.background.find_where(each => each == core) is some(at) {
-    prove cores == before.background.without(at)
-    prove every k, each in cores { each == before.background[k + Int(k >= at)] and each != core }
-    prove every k, each in before.background { k == at or cores[k - Int(k > at)] == each }
-    prove every each in before.background { each == core or cores.has(each) }
-  } else {
-    prove cores == before.background
-  }
 }
 
 // The core before the newest reserved one is the next newest.
