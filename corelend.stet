@@ -257,8 +257,8 @@ pub fn Allocator.set_background_demand(edit self, core_count: Size) {
 }
 
 // Gives up a core that has nothing to do. Naming the owner keeps a release that crossed with a
-// grant from freeing a core that's now someone else's. But the core may be that owner's
-// again, so the caller has to check that it has no request on it.
+// grant from freeing a core that's now someone else's. But the core may be that owner's again, so
+// the caller has to check that it has no request on it.
 pub inline fn Allocator.release(edit self, core: Size, owner: Owner) fails NotOwner {
   claim succeeds == (owner != :idle and (old self).owners().get(core) == owner)
   claim if succeeds { @owners() == (old self).owners().with_item_at(core, :idle) }
@@ -669,6 +669,9 @@ fn Allocator.move_extra_cores(
     @donors.charge_richest(@cores.holdings[donor.service].last_change)
     announce(grant, on_grant, edit @grants)
     proof extra_core_granted(before, freed, self, grant, line[..index], line[..index + 1], start)
+
+    // Without this, the ranking's invariant needs a long search for each of a host's callbacks.
+    proof donor_charged(before, self, grant, line[..index], line[..index + 1], least_extras)
   }
 
   end

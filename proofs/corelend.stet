@@ -423,6 +423,39 @@ proof fn extra_core_granted(
   }
 }
 
+proof fn donor_charged(
+  before: Allocator,
+  after: Allocator,
+  grant: Grant,
+  served: [Size],
+  now_served: [Size],
+  least_extras: Int,
+) {
+  require after.has_granted(grant, before) and grant.from != grant.to
+  require grant.to is :service(asker) and now_served == served + [asker]
+  require grant.from is :service(donor) and before.donors.extras.get(donor) is some(some(_))
+  require after.extras_bound == before.extras_bound
+    and after.donors.guarantees == before.donors.guarantees
+  require every service, extras in after.donors.extras {
+    was = before.donors.extras[service]
+    if grant.from == :service(service) {
+      was is some(had) and extras is some(has) and has == had - 1
+    } else {
+      extras == was
+    }
+  }
+
+  require every service in 0..before.services.size {
+    before.is_ranked_right(service, served, least_extras)
+  }
+
+  claim every service in 0..after.services.size {
+    after.is_ranked_right(service, now_served, least_extras)
+  }
+
+  counts_follow(before, after, grant)
+}
+
 proof fn counts_follow(before: Allocator, after: Allocator, grant: Grant) {
   require after.has_granted(grant, before)
 
