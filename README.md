@@ -170,7 +170,9 @@ and `set_terms(terms, grant => requests.interrupt(grant.core))`.
   look. The rest of its guarantee is lent out.
 - The floor is made of the cores that background work has had longest, and a look never takes one of
   those. So once they've arrived, reports with a backlog get their guarantee's worth of work. A
-  *spare* core is an idle one, or one that background work has outside its floor.
+  *spare* core is an idle one, or one that background work has outside its floor. One of the
+  floor's isn't spare even if it's warm for the service that's asking.
+- With no guarantee, background work can starve for as long as services stay busy.
 - A service above its new limit loses its newest cores at once, and each is a Grant to `:idle`. No
   other core moves before the next look. So a guarantee and limit of 0 pause a service, and its
   requests stay queued.
@@ -200,6 +202,11 @@ look lends its service another. A *settling time* of N looks stops that:
 After a look lends a service a core, the service is lent no extra one at the next N looks. If an
 item lingers at the look after those, it's served then. N is the same for all services, is 0 unless
 it's given, and can't be changed later. Background work never settles.
+
+Every look counts toward the N, whether the service is congested or not, and each core that it's
+lent starts them again. Meanwhile the others are served as though it hadn't asked. It can still
+release cores and lose extra ones, and neither that nor a change of terms ends or restarts its
+settling.
 
 **To choose N,** divide the longest handover by the time between looks, round up, and subtract 1:
 
