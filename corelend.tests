@@ -1,3 +1,7 @@
+// Plain cases for the Allocator, by subject. tests/allocator.tests runs it through random
+// histories.
+import ./tests/grants { grants_of_change, grants_of_look }
+
 // Takes a look at which just the given services are congested, if each has one queue and this
 // isn't the first look.
 fn Allocator.look_with(edit self, congested: [Int]) -> List<Grant> {
@@ -5,8 +9,16 @@ fn Allocator.look_with(edit self, congested: [Int]) -> List<Grant> {
     Counters { added: 1, taken: if congested.has(service) { 0 } else { 1 } }
   })
 
-  var grants = List<Grant>()
-  @look(counters, grant => grants.push(grant))
+  grants_of_look(edit self, counters)
+}
+
+// Takes the looks numbered `first` to `last`, and returns each grant with its look's number.
+fn Allocator.looks_with(edit self, congested: [Int], first: Int, last: Int) -> List<(Int, Grant)> {
+  var grants = List<(Int, Grant)>()
+  for look in first..=last {
+    for grant in @look_with(congested) { grants.push((look, grant)) }
+  }
+
   grants
 }
 
@@ -15,34 +27,77 @@ fn Allocator.change_to(
   services: [Service],
   background_guarantee: Size = 0,
 ) -> List<Grant> {
-  var grants = List<Grant>()
-  @set_terms(Terms { services, background_guarantee }, grant => grants.push(grant))
-  grants
+  grants_of_change(edit self, Terms { services, background_guarantee })
 }
 
-// Returns an allocator after its first look, at which background work got all of the cores.
-fn started(core_count: Size, services: [Service], background_guarantee: Size = 0) -> Allocator {
-  var allocator = Allocator.new(core_count, services, background_guarantee)
-  _ = allocator.look_with([])
+fn loan(core: Size, to: Size, from: Owner = :background, is_warm: Bool = false) -> Grant {
+  Grant { core, from, to: :service(to), is_warm }
+}
+
+fn to_background(core: Size, from: Owner = :idle) -> Grant { Grant { core, from, to: :background } }
+
+// Returns an allocator after look 1, at which background work got all of the cores in order.
+fn started(
+  core_count: Size,
+  services: [Service],
+  background_guarantee: Size = 0,
+  settling_looks: Size = 0,
+) -> Allocator {
+  var allocator = Allocator.new(core_count, services, background_guarantee, settling_looks)
+  expect allocator.look_with([]) == List.filled_by(core_count, core => to_background(core))
   allocator
 }
+
+// Setting up.
+
+test "guarantees that can't be kept are refused" {
+  expect Allocator.new(3, [
+    Service { guarantee: 2 },
+    Service { guarantee: 2 },
+  ]) fails :guarantees_exceed_cores
+  expect Allocator.new(3, [
+    Service {},
+    Service { guarantee: 2, limit: 1 },
+  ]) fails :limit_below_guarantee(1)
+}
+
+test "background work's guarantee has to fit beside the services'" {
+  services = [Service { guarantee: 2 }]
+  expect Allocator.new(3, services, background_guarantee: 1).count(:idle) == 3
+  expect Allocator.new(3, services, background_guarantee: 2) fails :guarantees_exceed_cores
+  expect Allocator.new(0, [], background_guarantee: 1) fails :guarantees_exceed_cores
+}
+
+test "an allocator with no cores or no services has little to do" {
+  var no_cores = started(0, [Service {}])
+  expect no_cores.look_with([0]) == []
+  expect started(2, []).owners() == [:background, :background]
+}
+
+test "each refusal says what was wrong" {
+  expect "{NotOwner { core: 3 }}" == "core 3 was released by someone who doesn't own it"
+  expect "{InvalidSetup.limit_below_guarantee(2)}" == "service 2's limit is below its guarantee"
+  expect "{InvalidSetup.guarantees_exceed_cores}"
+    == "the guarantees add up to more cores than there are"
+  expect "{WrongShape.service_count}" == "the number of services can't change"
+  expect "{WrongShape.queue_count(1)}" == "service 1's number of queues can't change"
+}
+
+// Lending and releasing.
 
 test "lingering work takes one core from background work at each look" {
   var allocator = Allocator.new(3, [Service {}])
   expect allocator.look_with([0]).map(grant => grant.to) == List.filled(3, Owner.background)
-  expect allocator.look_with([0]) == [Grant { core: 0, from: :background, to: :service(0) }]
-  expect allocator.look_with([0]) == [Grant { core: 1, from: :background, to: :service(0) }]
+  expect allocator.look_with([0]) == [loan(0, to: 0)]
+  expect allocator.look_with([0]) == [loan(1, to: 0)]
   expect allocator.look_with([]) == []
   expect allocator.owners() == [:service(0), :service(0), :background]
 }
 
-test "a released core goes back to background work, as far as that can use it" {
-  var allocator = started(3, [Service {}])
-  for _ in 0..2 { _ = allocator.look_with([0]) }
-  for core in [0, 1] { allocator.release(core, :service(0)) }
-  allocator.set_background_demand(2)
-  expect allocator.look_with([]) == [Grant { core: 0, from: :idle, to: :background }]
-  expect allocator.count(:idle) == 1
+test "a service gets no more cores than its limit" {
+  var allocator = started(4, [Service { limit: 2 }])
+  for _ in 0..4 { _ = allocator.look_with([0]) }
+  expect allocator.count(:service(0)) == 2
 }
 
 test "a service gets back the core that it used most recently" {
@@ -51,20 +106,23 @@ test "a service gets back the core that it used most recently" {
   for core in [0, 1] { allocator.release(core, :service(0)) }
   _ = allocator.look_with([])
   for (core, is_warm) in [(1, true), (0, true), (2, false)] {
-    expect allocator.look_with([0]) == [Grant { core, from: :background, to: :service(0), is_warm }]
+    expect allocator.look_with([0]) == [loan(core, to: 0, is_warm: is_warm)]
   }
 }
 
 test "with no warm core, an idle one is used before background work is interrupted" {
   var allocator = started(3, [Service {}])
   allocator.release(2, :background)
-  expect allocator.look_with([0]) == [Grant { core: 2, from: :idle, to: :service(0) }]
+  expect allocator.look_with([0]) == [loan(2, to: 0, from: :idle)]
 }
 
-test "a service gets no more cores than its limit" {
-  var allocator = started(4, [Service { limit: 2 }])
-  for _ in 0..4 { _ = allocator.look_with([0]) }
-  expect allocator.count(:service(0)) == 2
+test "a released core goes back to background work, as far as that can use it" {
+  var allocator = started(3, [Service {}])
+  for _ in 0..2 { _ = allocator.look_with([0]) }
+  for core in [0, 1] { allocator.release(core, :service(0)) }
+  allocator.set_background_demand(2)
+  expect allocator.look_with([]) == [to_background(0)]
+  expect allocator.count(:idle) == 1
 }
 
 test "a release that comes after the core was taken away is refused" {
@@ -80,42 +138,18 @@ test "an idle core has no owner to release it" {
   expect allocator.release(0, :idle) fails NotOwner { core: 0 }
 }
 
-test "each refusal says what was wrong" {
-  expect "{NotOwner { core: 3 }}" == "core 3 was released by someone who doesn't own it"
-  expect "{InvalidSetup.limit_below_guarantee(2)}" == "service 2's limit is below its guarantee"
-  expect "{InvalidSetup.guarantees_exceed_cores}"
-    == "the guarantees add up to more cores than there are"
-  expect "{WrongShape.service_count}" == "the number of services can't change"
-  expect "{WrongShape.queue_count(1)}" == "service 1's number of queues can't change"
-}
-
-test "an allocator with no cores or no services has little to do" {
-  var no_cores = started(0, [Service {}])
-  expect no_cores.look_with([0]) == []
-  expect started(2, []).owners() == [:background, :background]
-}
-
-test "guarantees that can't be kept are refused" {
-  expect Allocator.new(3, [
-    Service { guarantee: 2 },
-    Service { guarantee: 2 },
-  ]) fails :guarantees_exceed_cores
-  expect Allocator.new(3, [
-    Service {},
-    Service { guarantee: 2, limit: 1 },
-  ]) fails :limit_below_guarantee(1)
-}
+// Sharing the cores when none is spare.
 
 test "the last spare core goes to the service that's below its guarantee" {
   var allocator = started(1, [Service {}, Service { guarantee: 1 }])
-  expect allocator.look_with([0, 1]) == [Grant { core: 0, from: :background, to: :service(1) }]
+  expect allocator.look_with([0, 1]) == [loan(0, to: 1)]
 }
 
 test "a guarantee is met from another service's extra cores, and no further" {
   var allocator = started(3, [Service { guarantee: 1 }, Service { guarantee: 2 }])
   for _ in 0..3 { _ = allocator.look_with([0]) }
   for core in [2, 1] {
-    expect allocator.look_with([0, 1]) == [Grant { core, from: :service(0), to: :service(1) }]
+    expect allocator.look_with([0, 1]) == [loan(core, to: 1, from: :service(0))]
   }
 
   expect allocator.look_with([0, 1]) == [] and allocator.look_with([1]) == []
@@ -137,20 +171,47 @@ test "services with an equal claim on one core take turns" {
   }
 }
 
-test "background work's guarantee has to fit beside the services'" {
-  services = [Service { guarantee: 2 }]
-  expect Allocator.new(3, services, background_guarantee: 1).count(:idle) == 3
-  expect Allocator.new(3, services, background_guarantee: 2) fails :guarantees_exceed_cores
-  expect Allocator.new(0, [], background_guarantee: 1) fails :guarantees_exceed_cores
+// Service 0 has no guarantee, and has core 0. Service 1 has the next two, one of them an extra one.
+fn with_one_extra_each(background_guarantee: Size, last: Service) -> Allocator {
+  var allocator =
+    Allocator.new(3, [Service {}, Service { guarantee: 1 }, last], background_guarantee)
+  allocator.set_background_demand(0)
+  expect allocator.looks_with([0], 1, 2) == [(2, loan(0, to: 0, from: :idle))]
+  expect allocator.look_with([]) == []
+  expect allocator.looks_with([1], 4, 5)
+    == [(4, loan(1, to: 1, from: :idle)), (5, loan(2, to: 1, from: :idle))]
+  expect allocator.look_with([]) == []
+  allocator
 }
+
+test "among services with equally many extras, one with a single core loses it last" {
+  var allocator = with_one_extra_each(background_guarantee: 0, Service { guarantee: 1 })
+  expect allocator.looks_with([2], 7, 20) == [(7, loan(2, to: 2, from: :service(1)))]
+}
+
+test "background work's floor takes a service's only core last too, even within one look" {
+  var allocator = with_one_extra_each(background_guarantee: 2, Service {})
+  allocator.set_background_demand(2)
+  expect allocator.look_with([])
+    == [to_background(2, from: :service(1)), to_background(0, from: :service(0))]
+}
+
+test "a guarantee still takes a service's only core, if nobody else has an extra one" {
+  var allocator = Allocator.new(2, [Service {}, Service { guarantee: 2 }])
+  allocator.set_background_demand(0)
+  expect allocator.looks_with([0], 1, 2) == [(2, loan(0, to: 0, from: :idle))]
+  expect allocator.look_with([]) == []
+  expect allocator.looks_with([1], 4, 20)
+    == [(4, loan(1, to: 1, from: :idle)), (5, loan(0, to: 1, from: :service(0)))]
+}
+
+// Background work's floor.
 
 // Four cores after five looks, of which a congested service has all that background work can spare.
 fn down_to_the_floor() -> Allocator {
   var allocator = started(4, [Service { guarantee: 1 }], background_guarantee: 2)
   expect allocator.count(:background) == 4
-  for core in [2, 3] {
-    expect allocator.look_with([0]) == [Grant { core, from: :background, to: :service(0) }]
-  }
+  for core in [2, 3] { expect allocator.look_with([0]) == [loan(core, to: 0)] }
 
   for _ in 0..2 { expect allocator.look_with([0]) == [] }
   allocator
@@ -162,7 +223,7 @@ fn all_lent_out() -> Allocator {
   allocator.set_background_demand(0)
   expect allocator.look_with([0]) == []
   for core in 0..4 {
-    expect allocator.look_with([0]) == [Grant { core, from: :idle, to: :service(0) }]
+    expect allocator.look_with([0]) == [loan(core, to: 0, from: :idle)]
   }
 
   allocator
@@ -170,11 +231,37 @@ fn all_lent_out() -> Allocator {
 
 test "background work keeps its floor" { expect down_to_the_floor().count(:background) == 2 }
 
+test "background work's floor is the cores that it has had longest" {
+  var allocator = Allocator.new(4, [Service { guarantee: 1 }], background_guarantee: 2)
+  expect allocator.look_with([0]) == List.filled_by(4, core => to_background(core))
+  expect allocator.looks_with([0], 2, 20) == [(2, loan(2, to: 0)), (3, loan(3, to: 0))]
+}
+
+test "a warm core isn't spare while background work is at its floor" {
+  var allocator = started(2, [Service {}], background_guarantee: 1)
+  _ = allocator.look_with([0])
+  allocator.release(1, :service(0))
+  _ = allocator.look_with([])
+  allocator.release(0, :background)
+  expect allocator.look_with([0]) == [loan(0, to: 0, from: :idle)]
+}
+
+test "one of the floor's cores isn't spare, even if it's warm and background work has others" {
+  var allocator = Allocator.new(2, List.filled(2, Service {}), background_guarantee: 1)
+  allocator.set_background_demand(0)
+  expect allocator.looks_with([0, 1], 1, 2)
+    == [(2, loan(0, to: 0, from: :idle)), (2, loan(1, to: 1, from: :idle))]
+  for core in 0..2 { allocator.release(core, :service(core)) }
+  allocator.set_background_demand(2)
+  expect allocator.looks_with([], 3, 4) == List.filled_by(2, core => (3, to_background(core)))
+  expect allocator.looks_with([0], 5, 20) == [(5, loan(1, to: 0))]
+}
+
 test "a guarantee that background work can't use is lent out, and comes back with its demand" {
   var allocator = all_lent_out()
   for (demand, core) in [(1, 3), (4, 2)] {
     allocator.set_background_demand(demand)
-    expect allocator.look_with([0]) == [Grant { core, from: :service(0), to: :background }]
+    expect allocator.look_with([0]) == [to_background(core, from: :service(0))]
   }
 
   expect allocator.look_with([0]) == []
@@ -191,9 +278,9 @@ test "a service below its guarantee goes first, and then background work gets it
   expect allocator.owners() == List.filled(5, Owner.service(0)) + [Owner.idle]
   allocator.set_background_demand(6)
   expect allocator.look_with([0, 1]) == [
-    Grant { core: 5, from: :idle, to: :service(1) },
-    Grant { core: 4, from: :service(0), to: :background },
-    Grant { core: 3, from: :service(0), to: :background },
+    loan(5, to: 1, from: :idle),
+    to_background(4, from: :service(0)),
+    to_background(3, from: :service(0)),
   ]
 }
 
@@ -201,20 +288,10 @@ test "background work's floor goes before an extra core, even a warm one" {
   var allocator = all_lent_out()
   allocator.release(1, :service(0))
   allocator.set_background_demand(2)
-  expect allocator.look_with([0]) == [
-    Grant { core: 1, from: :idle, to: :background },
-    Grant { core: 3, from: :service(0), to: :background },
-  ]
+  expect allocator.look_with([0]) == [to_background(1), to_background(3, from: :service(0))]
 }
 
-test "a warm core isn't spare while background work is at its floor" {
-  var allocator = started(2, [Service {}], background_guarantee: 1)
-  _ = allocator.look_with([0])
-  allocator.release(1, :service(0))
-  _ = allocator.look_with([])
-  allocator.release(0, :background)
-  expect allocator.look_with([0]) == [Grant { core: 0, from: :idle, to: :service(0) }]
-}
+// Changing the terms.
 
 test "new guarantees have to fit, and move no core until the next look" {
   var allocator = down_to_the_floor()
@@ -223,7 +300,7 @@ test "new guarantees have to fit, and move no core until the next look" {
   expect allocator.look_with([0]) == []
   expect allocator.change_to(services, background_guarantee: 1) == []
   expect allocator.terms() == Terms { services, background_guarantee: 1 }
-  expect allocator.look_with([0]) == [Grant { core: 1, from: :background, to: :service(0) }]
+  expect allocator.look_with([0]) == [loan(1, to: 0)]
   expect allocator.look_with([0]) == []
 }
 
@@ -236,8 +313,7 @@ test "a lower limit takes a service's newest cores at once, and they stay warm" 
 
   expect allocator.look_with([0]) == []
   expect allocator.change_to([Service { guarantee: 1 }], background_guarantee: 2) == []
-  expect allocator.look_with([0])
-    == [Grant { core: 2, from: :idle, to: :service(0), is_warm: true }]
+  expect allocator.look_with([0]) == [loan(2, to: 0, from: :idle, is_warm: true)]
 }
 
 test "the lowest-numbered service loses its cores first, and a paused one gets none" {
@@ -252,7 +328,7 @@ test "a core that's no longer guaranteed can be taken, even on a machine that ha
   var allocator = started(1, [Service { guarantee: 1 }, Service {}])
   for _ in 0..2 { _ = allocator.look_with([0, 1]) }
   expect allocator.change_to([Service {}, Service { guarantee: 1 }]) == []
-  expect allocator.look_with([0, 1]) == [Grant { core: 0, from: :service(0), to: :service(1) }]
+  expect allocator.look_with([0, 1]) == [loan(0, to: 1, from: :service(0))]
 }
 
 test "refused terms change nothing, even if they begin with a limit that would take a core" {
@@ -277,140 +353,65 @@ test "refused terms change nothing, even if they begin with a limit that would t
   expect allocator.terms() == terms and allocator.owners() == [:background, :service(0)]
 }
 
-// Returns an allocator with a settling time, after look 1.
-fn with_settling(core_count: Size, services: [Service], settling_looks: Size) -> Allocator {
-  var allocator = Allocator.new(core_count, services, settling_looks: settling_looks)
-  expect allocator.look_with([]).map(grant => grant.to) == List.filled(core_count, Owner.background)
-  allocator
-}
-
-// Takes the looks numbered `first` to `last`, and returns each grant with its look's number.
-fn Allocator.looks_with(edit self, congested: [Int], first: Int, last: Int) -> List<(Int, Grant)> {
-  var grants = List<(Int, Grant)>()
-  for look in first..=last {
-    for grant in @look_with(congested) { grants.push((look, grant)) }
-  }
-
-  grants
-}
-
-fn loan(core: Size, to: Size, from: Owner = :background, is_warm: Bool = false) -> Grant {
-  Grant { core, from, to: :service(to), is_warm }
-}
+// Settling.
 
 test "a service that's lent a core is lent no extra one while it settles" {
   for (settling_looks, looks) in [(2, [2, 5, 8, 11]), (0, [2, 3, 4, 5])] {
-    var allocator = with_settling(4, [Service { guarantee: 1 }], settling_looks)
+    var allocator = started(4, [Service { guarantee: 1 }], settling_looks: settling_looks)
     expect allocator.looks_with([0], 2, 20)
       == List.filled_by(4, core => (looks[core], loan(core, to: 0)))
   }
 }
 
 test "each service settles on its own" {
-  var allocator = with_settling(4, List.filled(2, Service {}), settling_looks: 2)
+  var allocator = started(4, List.filled(2, Service {}), settling_looks: 2)
   expect allocator.look_with([0]) == [loan(0, to: 0)]
   expect allocator.looks_with([0, 1], 3, 20)
     == [(3, loan(1, to: 1)), (5, loan(2, to: 0)), (6, loan(3, to: 1))]
 }
 
+test "looks count toward settling while the service is quiet" {
+  var allocator = started(2, [Service {}], settling_looks: 2)
+  expect allocator.look_with([0]) == [loan(0, to: 0)]
+  expect allocator.looks_with([], 3, 4) == []
+  expect allocator.look_with([0]) == [loan(1, to: 0)]
+}
+
 test "a release doesn't end settling, and the core goes to background work meanwhile" {
-  var allocator = with_settling(2, [Service {}], settling_looks: 3)
+  var allocator = started(2, [Service {}], settling_looks: 3)
   expect allocator.look_with([0]) == [loan(0, to: 0)]
   allocator.release(0, :service(0))
   expect allocator.looks_with([0], 3, 6)
-    == [(3, Grant { core: 0, from: :idle, to: :background }), (6, loan(0, to: 0, is_warm: true))]
+    == [(3, to_background(0)), (6, loan(0, to: 0, is_warm: true))]
+}
+
+test "a change of terms doesn't end or restart settling" {
+  var allocator = started(4, [Service { guarantee: 1 }], settling_looks: 2)
+  expect allocator.looks_with([0], 2, 3) == [(2, loan(0, to: 0))]
+  expect allocator.change_to([Service { guarantee: 1, limit: 2 }]) == []
+  expect allocator.looks_with([0], 4, 20) == [(5, loan(1, to: 0))]
 }
 
 test "a settling service loses extra cores, and the one that takes them settles too" {
-  var allocator = with_settling(4, List.filled(2, Service {}), settling_looks: 1)
+  var allocator = started(4, List.filled(2, Service {}), settling_looks: 1)
   expect allocator.looks_with([0], 2, 8)
     == List.filled_by(4, core => (2 + 2 * core, loan(core, to: 0)))
   expect allocator.looks_with([0, 1], 9, 20)
     == [(9, loan(3, to: 1, from: :service(0))), (11, loan(2, to: 1, from: :service(0)))]
 }
 
-test "a change of terms doesn't end or restart settling" {
-  var allocator = with_settling(4, [Service { guarantee: 1 }], settling_looks: 2)
-  expect allocator.looks_with([0], 2, 3) == [(2, loan(0, to: 0))]
-  expect allocator.change_to([Service { guarantee: 1, limit: 2 }]) == []
-  expect allocator.looks_with([0], 4, 20) == [(5, loan(1, to: 0))]
-}
-
-test "looks count toward settling while the service is quiet" {
-  var allocator = with_settling(2, [Service {}], settling_looks: 2)
-  expect allocator.look_with([0]) == [loan(0, to: 0)]
-  expect allocator.looks_with([], 3, 4) == []
-  expect allocator.look_with([0]) == [loan(1, to: 0)]
-}
-
 test "a settling service below its guarantee still goes first, and then settles afresh" {
-  var allocator =
-    with_settling(4, [Service { guarantee: 2 }, Service { limit: 1 }], settling_looks: 2)
+  var allocator = started(4, [Service { guarantee: 2 }, Service { limit: 1 }], settling_looks: 2)
   expect allocator.look_with([0]) == [loan(0, to: 0)]
   expect allocator.looks_with([0, 1], 3, 20)
     == [(3, loan(1, to: 0)), (3, loan(2, to: 1)), (6, loan(3, to: 0))]
 }
 
 test "even the longest settling time doesn't keep a service from its guarantee" {
-  var allocator = with_settling(3, [Service { guarantee: 1 }], settling_looks: 1 << 56)
+  var allocator = started(3, [Service { guarantee: 1 }], settling_looks: 1 << 56)
   expect allocator.looks_with([0], 2, 9) == [(2, loan(0, to: 0))]
   allocator.release(0, :service(0))
   expect allocator.looks_with([0], 10, 19) == [(10, loan(0, to: 0, from: :idle, is_warm: true))]
   expect allocator.change_to([Service { guarantee: 2 }]) == []
   expect allocator.looks_with([0], 20, 29) == [(20, loan(1, to: 0))]
-}
-
-test "background work's floor is the cores that it has had longest" {
-  var allocator = Allocator.new(4, [Service { guarantee: 1 }], background_guarantee: 2)
-  expect allocator.look_with([0])
-    == List.filled_by(4, core => Grant { core, from: :idle, to: :background })
-  expect allocator.looks_with([0], 2, 20) == [(2, loan(2, to: 0)), (3, loan(3, to: 0))]
-}
-
-test "one of the floor's cores isn't spare, even if it's warm and background work has others" {
-  var allocator = Allocator.new(2, List.filled(2, Service {}), background_guarantee: 1)
-  allocator.set_background_demand(0)
-  expect allocator.looks_with([0, 1], 1, 2)
-    == [(2, loan(0, to: 0, from: :idle)), (2, loan(1, to: 1, from: :idle))]
-  for core in 0..2 { allocator.release(core, :service(core)) }
-  allocator.set_background_demand(2)
-  expect allocator.looks_with([], 3, 4)
-    == List.filled_by(2, core => (3, Grant { core, from: :idle, to: :background }))
-  expect allocator.looks_with([0], 5, 20) == [(5, loan(1, to: 0))]
-}
-
-// Service 0 has no guarantee, and has core 0. Service 1 has the next two, one of them an extra one.
-fn with_one_extra_each(background_guarantee: Size, last: Service) -> Allocator {
-  var allocator =
-    Allocator.new(3, [Service {}, Service { guarantee: 1 }, last], background_guarantee)
-  allocator.set_background_demand(0)
-  expect allocator.looks_with([0], 1, 2) == [(2, loan(0, to: 0, from: :idle))]
-  expect allocator.look_with([]) == []
-  expect allocator.looks_with([1], 4, 5)
-    == [(4, loan(1, to: 1, from: :idle)), (5, loan(2, to: 1, from: :idle))]
-  expect allocator.look_with([]) == []
-  allocator
-}
-
-test "among services with equally many extras, one with a single core loses it last" {
-  var allocator = with_one_extra_each(background_guarantee: 0, Service { guarantee: 1 })
-  expect allocator.looks_with([2], 7, 20) == [(7, loan(2, to: 2, from: :service(1)))]
-}
-
-test "so it does to background work's floor, even within one look" {
-  var allocator = with_one_extra_each(background_guarantee: 2, Service {})
-  allocator.set_background_demand(2)
-  expect allocator.look_with([]) == [
-    Grant { core: 2, from: :service(1), to: :background },
-    Grant { core: 0, from: :service(0), to: :background },
-  ]
-}
-
-test "a guarantee still takes a service's only core, if nobody else has an extra one" {
-  var allocator = Allocator.new(2, [Service {}, Service { guarantee: 2 }])
-  allocator.set_background_demand(0)
-  expect allocator.looks_with([0], 1, 2) == [(2, loan(0, to: 0, from: :idle))]
-  expect allocator.look_with([]) == []
-  expect allocator.looks_with([1], 4, 20)
-    == [(4, loan(1, to: 1, from: :idle)), (5, loan(0, to: 1, from: :service(0)))]
 }

@@ -2,6 +2,7 @@
 // compared with the plain version.
 import corelend { Allocator, Counters, Grant, Owner, Service, Terms }
 import random
+import ./grants { grants_of_change, grants_of_look }
 import ./plain { Plain }
 import ./terms { random_terms }
 
@@ -56,12 +57,6 @@ fn checked_grants(
 }
 
 fn held(owners: [Owner], service: Int) -> Int { owners.count(owner => owner == :service(service)) }
-
-fn grants_of_change(edit allocator: Allocator, terms: Terms) -> List<Grant> {
-  var grants = List<Grant>()
-  allocator.set_terms(terms, grant => grants.push(grant))
-  grants
-}
 
 fn run_history(
   seed: u32,
@@ -128,8 +123,7 @@ fn run_history(
 
     expect allocator.terms() == terms
     before = copy allocator.owners()
-    var grants = List<Grant>()
-    allocator.look(queues.map(queue => queue.counters), grant => grants.push(grant))
+    grants = grants_of_look(edit allocator, queues.map(queue => queue.counters))
     after = checked_grants(terms.services, plain.floor(), plain.congested(waiting), before, grants)
     expect allocator.owners() == after
     expect not after.has(:idle) or after.count(owner => owner == :background) >= plain.demand
