@@ -1,9 +1,78 @@
+// Plain cases for the Server, by subject. tests/ compares it with two plain servers, and runs
+// random ones.
+
 // Returns the id and the time of each request or report that finishes.
 fn Server.finishes_until(edit self, time: Duration) -> List<(Int, Duration)> {
   var finishes = List<(Int, Duration)>()
   @observe_until(time, each => finishes.push((each.id, each.finished)))
   finishes
 }
+
+fn Server.change_to(edit self, service: Service) { @set_terms(Terms { services: [service] }) }
+
+// One service, which is guaranteed a core, and whose requests all arrive at 1us.
+fn with_requests(cores: Size, works: [Span], settling_looks: Size = 0) -> Server {
+  var server = Server.new(
+    Setup { cores, services: [Service { guarantee: 1 }] },
+    settling_looks: settling_looks,
+  )
+  server.run_until(1us)
+  for work in works { server.submit(0, work) }
+  server
+}
+
+// Runs until `end`, and submits a request at each of the times `first + n * gap` up to and
+// including that, to services 0 to 2 in turn.
+fn Server.submit_in_turn(edit self, work: Span, first: Span, gap: Interval, end: Span) {
+  for time in first.micros()..=end.micros() by gap.micros() {
+    @run_until(time * 1us)
+    @submit(time / gap.micros() % 3, work)
+  }
+
+  @run_until(end)
+}
+
+const three_guaranteed = List.filled(3, Service { guarantee: 1 })
+
+// Setting up, and results.
+
+test "a server refuses what an allocator would" {
+  setup = Setup { cores: 1, services: [Service { guarantee: 2 }] }
+  expect Server.new(setup) fails :guarantees_exceed_cores
+  expect Server.new(
+    Setup { ..setup, cores: 2 },
+    background_guarantee: 1,
+  ) fails :guarantees_exceed_cores
+}
+
+test "results count the work that's under way" {
+  var server = Server.new(Setup { cores: 2, services: [] })
+  expect server.results().reports_per_second() is none
+  for _ in 0..3 { server.submit_report(1h) }
+  server.run_until(12us)
+  expect server.results().reports.work_done == 20us and server.results().reports.unfinished == 3
+}
+
+// A claim says nothing of a call that panics, so this tries the largest times that there are.
+test "the longest work, costs and interval don't overflow" {
+  longest = (1 << 60) * 1us
+  cost = each(0s, longest)
+  services: List<Service> = [Service {}]
+  setup = Setup { cores: 1, services, look_every: longest / 4, switch_cost: cost, cold_cost: cost }
+  var server = Server.new(setup)
+  server.submit_report(longest)
+  server.submit(0, longest)
+  expect server.finishes_until(longest) == []
+  server.submit(0, longest)
+
+  // The report has the core until the second look, and the request has it from then on.
+  results = server.results()
+  expect results.services[0].unfinished == 2 and results.reports.unfinished == 1
+  expect results.reports.work_done == if cost == 0s { longest / 4 } else { 0s }
+  expect results.services[0].work_done == if cost == 0s { longest / 4 * 3 } else { 0s }
+}
+
+// Running requests.
 
 test "a request borrows a report's core, and the report loses none of its work" {
   var server = Server.new(Setup { cores: 1, services: [Service {}] })
@@ -44,6 +113,8 @@ test "the first look sees what's submitted before time first runs" {
   }
 }
 
+// Keeping idle guaranteed cores.
+
 test "a service that keeps its guarantee answers at once, and reports go without" {
   setup = Setup { cores: 1, services: [Service { guarantee: 1 }], keeps_guarantees: true }
   var server = Server.new(setup)
@@ -55,14 +126,54 @@ test "a service that keeps its guarantee answers at once, and reports go without
   expect server.results().reports.unfinished == 1
 }
 
-test "a server refuses what an allocator would" {
-  setup = Setup { cores: 1, services: [Service { guarantee: 2 }] }
-  expect Server.new(setup) fails :guarantees_exceed_cores
-  expect Server.new(
-    Setup { ..setup, cores: 2 },
-    background_guarantee: 1,
-  ) fails :guarantees_exceed_cores
+test "only services keep idle guaranteed cores" {
+  setup = Setup { cores: 1, services: [], keeps_guarantees: true }
+  var server = Server.new(setup, background_guarantee: 1)
+  report = server.submit_report(10us)
+  expect server.finishes_until(15us) == [(report, 12us)] and server.allocator.owners() == [:idle]
 }
+
+test "idle cores are kept by the guarantee in force" {
+  var server = Server.new(Setup { cores: 1, services: [Service {}], keeps_guarantees: true })
+  server.submit(0, 1us)
+  for (guarantee, owner) in [(1, Owner.service(0)), (0, Owner.idle)] {
+    server.change_to(Service { guarantee })
+    server.run_until(server.now + 100us)
+    expect server.allocator.owners() == [owner]
+  }
+}
+
+// Services with no guarantee.
+
+// Runs a second of requests in turn, with one more of 100us for service 3 at 1,001us. Returns that
+// one's delay, if it finishes.
+fn Server.run_with_lone_request(edit self, work: Span, gap: Interval) -> Duration? {
+  @submit_in_turn(work, first: 1us, gap, end: 1001us)
+  @submit(3, 100us)
+  requests_so_far = 1 + 1000 / gap.micros()
+  @submit_in_turn(work, first: 1us + gap * requests_so_far, gap, end: 1s)
+  @results().services[3].delays.mean()
+}
+
+test "a lone request to a service with no guarantee finishes on a quiet machine" {
+  set_time_limit(120s)
+  var server = Server.new(Setup { cores: 3, services: three_guaranteed + [Service {}] })
+  for _ in 0..100 { server.submit_report(20ms) }
+  expect server.run_with_lone_request(4us, gap: 10us) == 1122us - 1001us - 100us
+  results = server.results()
+  expect results.services[3].grants == 1
+  expect results.reports.work_done == 300ms and results.reports.finished == 15
+}
+
+test "a lone request finishes where a cold core takes long to hand over" {
+  set_time_limit(120s)
+  setup = Setup { cores: 4, services: three_guaranteed + [Service {}], cold_cost: 50us }
+  var server = Server.new(setup)
+  expect server.run_with_lone_request(1us, gap: 30us) == 1177us - 1001us - 100us
+  expect server.results().services[3].grants == 1
+}
+
+// The reports' guarantee.
 
 fn report_and_two_requests(background_guarantee: Size) -> List<(Int, Duration)> {
   var server =
@@ -78,52 +189,25 @@ test "a guarantee lets a report finish while a service is busy" {
   expect report_and_two_requests(background_guarantee: 0) == [(1, 1017us), (2, 1022us), (0, 1114us)]
 }
 
-test "only services keep idle guaranteed cores" {
-  setup = Setup { cores: 1, services: [], keeps_guarantees: true }
+test "guaranteed reports keep working while services pass the other cores around" {
+  set_time_limit(120s)
+  setup = Setup { cores: 4, services: three_guaranteed, switch_cost: 50us }
+  var server = Server.new(setup, background_guarantee: 1, settling_looks: each(10, 0))
+  for _ in 0..100 { server.submit_report(20ms) }
+  server.submit_in_turn(20us, first: 1us, gap: 20us, end: 1s)
+  reports = server.results().reports
+  expect reports.work_done == 999_950us and reports.finished == 49
+}
+
+test "guaranteed reports keep working when looks are closer together than a handover takes" {
+  setup = Setup { cores: 5, services: three_guaranteed, look_every: 1us }
   var server = Server.new(setup, background_guarantee: 1)
-  report = server.submit_report(10us)
-  expect server.finishes_until(15us) == [(report, 12us)] and server.allocator.owners() == [:idle]
+  for _ in 0..100 { server.submit_report(20ms) }
+  server.submit_in_turn(5us, first: 2us, gap: 4us, end: 10ms)
+  expect server.results().reports.work_done >= 10ms - setup.switch_cost
 }
 
-test "results count the work that's under way" {
-  var server = Server.new(Setup { cores: 2, services: [] })
-  expect server.results().reports_per_second() is none
-  for _ in 0..3 { server.submit_report(1h) }
-  server.run_until(12us)
-  expect server.results().reports.work_done == 20us and server.results().reports.unfinished == 3
-}
-
-// A claim says nothing of a call that panics, so this tries the largest times that there are.
-test "the longest work, costs and interval don't overflow" {
-  longest = (1 << 60) * 1us
-  cost = each(0s, longest)
-  services: List<Service> = [Service {}]
-  setup = Setup { cores: 1, services, look_every: longest / 4, switch_cost: cost, cold_cost: cost }
-  var server = Server.new(setup)
-  server.submit_report(longest)
-  server.submit(0, longest)
-  expect server.finishes_until(longest) == []
-  server.submit(0, longest)
-
-  // The report has the core until the second look, and the request has it from then on.
-  results = server.results()
-  expect results.services[0].unfinished == 2 and results.reports.unfinished == 1
-  expect results.reports.work_done == if cost == 0s { longest / 4 } else { 0s }
-  expect results.services[0].work_done == if cost == 0s { longest / 4 * 3 } else { 0s }
-}
-
-fn Server.change_to(edit self, service: Service) { @set_terms(Terms { services: [service] }) }
-
-// One service, which is guaranteed a core, and whose requests all arrive at 1us.
-fn with_requests(cores: Size, works: [Span], settling_looks: Size = 0) -> Server {
-  var server = Server.new(
-    Setup { cores, services: [Service { guarantee: 1 }] },
-    settling_looks: settling_looks,
-  )
-  server.run_until(1us)
-  for work in works { server.submit(0, work) }
-  server
-}
+// Changing the terms.
 
 test "a paused service's request keeps its progress, and finishes once the service is back" {
   var server = with_requests(cores: 1, [100us])
@@ -174,15 +258,7 @@ test "a refused change interrupts nothing" {
   expect server.finishes_until(1ms) == [(0, 117us)]
 }
 
-test "idle cores are kept by the guarantee in force" {
-  var server = Server.new(Setup { cores: 1, services: [Service {}], keeps_guarantees: true })
-  server.submit(0, 1us)
-  for (guarantee, owner) in [(1, Owner.service(0)), (0, Owner.idle)] {
-    server.change_to(Service { guarantee })
-    server.run_until(server.now + 100us)
-    expect server.allocator.owners() == [owner]
-  }
-}
+// Settling.
 
 // Sixteen cores run long reports, and a cold one takes 52us to hand over. A request arrives at
 // 101us.
@@ -233,68 +309,4 @@ test "README.md's settling time is the shortest at which one request draws one c
     expect server.finishes_until(200us).size == 1
     expect (server.results().services[0].grants == 1) == (settling_looks == enough)
   }
-}
-
-// Submits a request at each of the times `first + n * gap` before `end`, to services 0 to 2 in
-// turn.
-fn Server.submit_in_turn(edit self, work: Span, first: Span, gap: Interval, end: Span) {
-  for time in first.micros()..end.micros() by gap.micros() {
-    @run_until(time * 1us)
-    @submit(time / gap.micros() % 3, work)
-  }
-
-  @run_until(end)
-}
-
-const three_guaranteed = List.filled(3, Service { guarantee: 1 })
-
-test "guaranteed reports keep working while services pass the other cores around" {
-  set_time_limit(120s)
-  setup = Setup { cores: 4, services: three_guaranteed, switch_cost: 50us }
-  var server = Server.new(setup, background_guarantee: 1, settling_looks: each(10, 0))
-  for _ in 0..100 { server.submit_report(20ms) }
-  server.submit_in_turn(20us, first: 1us, gap: 20us, end: 1s)
-  reports = server.results().reports
-  expect reports.work_done == 999_950us and reports.finished == 49
-}
-
-test "so they do when looks are closer together than a handover takes" {
-  setup = Setup { cores: 5, services: three_guaranteed, look_every: 1us }
-  var server = Server.new(setup, background_guarantee: 1)
-  for _ in 0..100 { server.submit_report(20ms) }
-  server.submit_in_turn(5us, first: 2us, gap: 4us, end: 10ms)
-  expect server.results().reports.work_done >= 10ms - setup.switch_cost
-}
-
-// Runs a second of requests in turn, with one more of 100us for service 3 at 1,001us. Returns that
-// one's delay, if it finishes.
-fn Server.run_with_lone_request(edit self, work: Span, gap: Interval) -> Duration? {
-  requests_so_far = 1 + 1000 / gap.micros()
-  for number in 0..requests_so_far {
-    @run_until(1us + gap * number)
-    @submit(number % 3, work)
-  }
-
-  @run_until(1001us)
-  @submit(3, 100us)
-  @submit_in_turn(work, first: 1us + gap * requests_so_far, gap, end: 1s)
-  @results().services[3].delays.mean()
-}
-
-test "a lone request to a service with no guarantee finishes on a quiet machine" {
-  set_time_limit(120s)
-  var server = Server.new(Setup { cores: 3, services: three_guaranteed + [Service {}] })
-  for _ in 0..100 { server.submit_report(20ms) }
-  expect server.run_with_lone_request(4us, gap: 10us) == 1122us - 1001us - 100us
-  results = server.results()
-  expect results.services[3].grants == 1
-  expect results.reports.work_done == 300ms and results.reports.finished == 15
-}
-
-test "so it does where a cold core takes long to hand over" {
-  set_time_limit(120s)
-  setup = Setup { cores: 4, services: three_guaranteed + [Service {}], cold_cost: 50us }
-  var server = Server.new(setup)
-  expect server.run_with_lone_request(1us, gap: 30us) == 1177us - 1001us - 100us
-  expect server.results().services[3].grants == 1
 }
