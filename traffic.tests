@@ -1,3 +1,5 @@
+import ./bench/busy_server { busy_flows }
+
 fn arrivals(flows: [Flow], seed: Int, until: Duration) -> List<Arrival> {
   Traffic.new(flows, seed, until).list()
 }
@@ -92,14 +94,8 @@ test "batches of any size give the plain version's arrivals" (seed: Int) {
   expect batched == plain_arrivals(flows, seed, until)
 }
 
-test "so does a busy server's traffic" {
-  var flows = List.filled_by(64, queue => Flow { queue, per_second: 8000.0, mean_work: 25us })
-  for number in 0..16 {
-    bursts = Bursts { first: number * 1250us, period: 20ms, length: 2ms }
-    flows.push(Flow { queue: 4 * number, per_second: 300_000.0, mean_work: 25us, bursts })
-  }
-
-  expect arrivals(flows, 1, 25ms) == plain_arrivals(flows, 1, 25ms)
+test "a busy server's traffic has the plain version's arrivals" {
+  expect arrivals(busy_flows(), 1, 25ms) == plain_arrivals(busy_flows(), 1, 25ms)
 }
 
 test "traffic may end before it starts, or have bursts that are ages apart" {

@@ -1,27 +1,11 @@
 // Times a busy mobile money server, first simulated and then with a host that drives the allocator.
 // The answers go to standard output, so that two builds can be compared, and the times to the log.
 // Pass `simulation` or `host` to run just that part.
-import corelend { Allocator, Counters, Grant, Service }
+import corelend { Allocator, Counters, Grant }
 import random
 import corelend/simulation { Server, Setup, Tally }
-import corelend/traffic { Bursts, Flow, Traffic }
-
-const service = Service { guarantee: 3, queues: 4 }
-
-fn busy_flows(service_count: Size) -> List<Flow> {
-  var flows = List<Flow>()
-  for queue in 0..service_count * service.queues {
-    flows.push(Flow { queue, per_second: 8000.0, mean_work: 25us })
-  }
-
-  for number in 0..service_count {
-    bursts = Bursts { first: number * 1250us, period: 20ms, length: 2ms }
-    queue = number * service.queues
-    flows.push(Flow { queue, per_second: 300_000.0, mean_work: 25us, bursts })
-  }
-
-  flows
-}
+import corelend/traffic { Traffic }
+import ./busy_server { busy_flows, busy_service }
 
 fn print_tally(name: Str, tally: Tally) {
   delays = [tally.delays.mean(), tally.delays.percentile(99.0), some(tally.delays.longest)]
@@ -31,9 +15,9 @@ fn print_tally(name: Str, tally: Tally) {
 }
 
 fn simulate_server() {
-  var server = Server.new(Setup { cores: 64, services: List.filled(16, service) })
+  var server = Server.new(Setup { cores: 64, services: List.filled(16, busy_service) })
   for _ in 0..70_000 { server.submit_report(20ms) }
-  for arrival in Traffic.new(busy_flows(16), seed: 1, until: 20s) {
+  for arrival in Traffic.new(busy_flows(), seed: 1, until: 20s) {
     server.run_until(arrival.at)
     server.submit(arrival.queue, arrival.work)
   }
@@ -49,8 +33,8 @@ const lingering_looks = 4
 const loan_looks = 8
 
 fn drive_allocator() {
-  var allocator = Allocator.new(256, List.filled(64, service)), rng = random.new(1)
-  var counters = List.filled(64 * service.queues, Counters {})
+  var allocator = Allocator.new(256, List.filled(64, busy_service)), rng = random.new(1)
+  var counters = List.filled(64 * busy_service.queues, Counters {})
   var waiting = Deque<Size>(), loans = List.filled(loan_looks, List<Grant>())
   var grants = 0, checksum: u64 = 0
   for look in 0..10_000_000 {

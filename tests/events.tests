@@ -1,11 +1,12 @@
 // Compares the simulated server with a plain one that searches every core for its next event, and
 // keeps each queue in a Dispatcher. Unlike the one in server.tests, it can do things in no time or
 // in centuries, and it keeps tallies. Both use the real Allocator.
-import corelend { Allocator, Grant, Owner, Service, Terms }
+import corelend { Allocator, Grant, Owner, Terms }
 import random
 import corelend/dispatch { Dispatcher }
 import corelend/simulation { Finished, Server, Setup, Tally }
-import corelend/traffic { Bursts, Flow, Traffic }
+import corelend/traffic { Traffic }
+import /bench/busy_server { busy_flows, busy_service }
 import ./terms { random_terms }
 
 data Job { id: Int, arrived: Duration, work: Duration, left: Duration }
@@ -283,16 +284,9 @@ test "so do large ones" {
 }
 
 test "so does a busy mobile money server" {
-  services = List.filled(16, Service { guarantee: 3, queues: 4 })
-  var pair = Pair.new(Setup { cores: 64, services })
-  var flows = List.filled_by(64, queue => Flow { queue, per_second: 8000.0, mean_work: 25us })
-  for number in 0..16 {
-    bursts = Bursts { first: number * 1250us, period: 20ms, length: 2ms }
-    flows.push(Flow { queue: 4 * number, per_second: 300_000.0, mean_work: 25us, bursts })
-  }
-
+  var pair = Pair.new(Setup { cores: 64, services: List.filled(16, busy_service) })
   for _ in 0..300 { pair.submit(64, 2ms) }
-  for arrival in Traffic.new(flows, seed: 1, until: 6ms) {
+  for arrival in Traffic.new(busy_flows(), seed: 1, until: 6ms) {
     pair.run_until(arrival.at)
     pair.submit(arrival.queue, arrival.work)
   }
