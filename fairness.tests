@@ -17,7 +17,9 @@ test "a line is served by surplus, and then by last turn" (rounds: List<List<(Su
   }
 }
 
-test "so is a line that's long enough to be merged" (seed: Int) {
+test "a line that's long enough to be merged is served by surplus, and then by last turn" (
+  seed: Int,
+) {
   var rng = random.new(seed), turns = List.filled_by(short_line + rng.below(200), turn => turn)
   rng.shuffle(edit turns)
   askers = List.filled_by(turns.size, service => {

@@ -35,7 +35,9 @@ test "timers go off in the order that a search finds them" (seed: Int, count: Co
   compare_with_a_search(seed, count, 30)
 }
 
-test "so do those of thousands of cores" { compare_with_a_search(each(1, 2, 3), 9000, 100) }
+test "the timers of thousands of cores go off in the order that a search finds them" {
+  compare_with_a_search(each(1, 2, 3), 9000, 100)
+}
 
 test "time passes with no cores" {
   var timers = Timers.new(0), count = 0

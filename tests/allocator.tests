@@ -3,8 +3,8 @@
 import corelend { Allocator, Counters, Grant, Owner, Service, Terms }
 import random
 import ./grants { grants_of_change, grants_of_look }
-import ./plain { Plain }
-import ./terms { random_terms }
+import ./plain_allocator { Plain }
+import ./setups { random_terms }
 
 type Queue { service: Int, items: List<Int> = [], counters: Counters = Counters {} }
 
@@ -134,7 +134,7 @@ fn run_history(
 
 type Few = Int where 1 <= it <= 8
 
-test "small machines keep the rules, and match the plain version" (
+test "small machines keep the rules, and match the plain allocator" (
   seed: u32,
   cores: Few,
   services: Few,
@@ -142,7 +142,8 @@ test "small machines keep the rules, and match the plain version" (
   run_history(seed, cores, services, 40)
 }
 
-test "so do middling ones, which may have more services than cores" (
+// These may have more services than cores.
+test "middling machines keep the rules, and match the plain allocator" (
   seed: u32,
   cores: u8,
   services: u8,
@@ -150,9 +151,11 @@ test "so do middling ones, which may have more services than cores" (
   run_history(seed, 1 + cores % 48, 1 + services % 32, 12)
 }
 
-test "so does a large machine" { run_history(each(u32(1), 2, 3), 130, 40, 60) }
+test "a large machine keeps the rules, and matches the plain allocator" {
+  run_history(each(u32(1), 2, 3), 130, 40, 60)
+}
 
-test "so do small machines whose services settle" (
+test "small machines whose services settle keep the rules, and match the plain allocator" (
   seed: u32,
   cores: Few,
   services: Few,
@@ -161,6 +164,6 @@ test "so do small machines whose services settle" (
   run_history(seed, cores, services, 40, settling_looks)
 }
 
-test "and a large one" {
+test "a large machine whose services settle keeps the rules, and matches the plain allocator" {
   run_history(each(u32(1), 2), 130, 40, 60, settling_looks: each(1, 7))
 }

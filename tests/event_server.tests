@@ -1,13 +1,13 @@
 // Compares the simulated server with a plain one that searches every core for its next event, and
-// keeps each queue in a Dispatcher. Unlike the one in server.tests, it can do things in no time or
-// in centuries, and it keeps tallies. Both use the real Allocator.
+// keeps each queue in a Dispatcher. Unlike the one in stepping_server.tests, it can do things in no
+// time or in centuries, and it keeps tallies. Both use the real Allocator.
 import corelend { Allocator, Grant, Owner, Terms }
 import random
 import corelend/dispatch { Dispatcher }
 import corelend/simulation { Finished, Server, Setup, Tally }
 import corelend/traffic { Traffic }
 import /bench/busy_server { busy_flows, busy_service }
-import ./terms { random_terms }
+import ./setups { random_terms }
 
 data Job { id: Int, arrived: Duration, work: Duration, left: Duration }
 
@@ -15,7 +15,7 @@ data Job { id: Int, arrived: Duration, work: Duration, left: Duration }
 data PlainCore { tenant: Size = 0, since: Int = 0, due: Int? = none }
 
 // A tenant is a service, or background work, which comes last.
-type PlainServer {
+type EventServer {
   setup: Setup,
   allocator: Allocator,
   jobs: Dispatcher<Job>,
@@ -29,11 +29,11 @@ type PlainServer {
   next_id: Int = 0,
 }
 
-fn PlainServer.new(setup: Setup, background_guarantee: Size, settling_looks: Size) -> PlainServer {
+fn EventServer.new(setup: Setup, background_guarantee: Size, settling_looks: Size) -> EventServer {
   var queue_tenants = List<Size>()
   for number, service in setup.services { queue_tenants.grow_by(service.queues, number) }
   queue_tenants.push(setup.services.size)
-  PlainServer {
+  EventServer {
     setup,
     allocator: Allocator.new(setup.cores, setup.services, background_guarantee, settling_looks),
     jobs: Dispatcher<Job>.new(setup.cores, queue_tenants.size),
@@ -43,7 +43,7 @@ fn PlainServer.new(setup: Setup, background_guarantee: Size, settling_looks: Siz
   }
 }
 
-fn PlainServer.submit(edit self, queue: Size, work: Duration) -> Int {
+fn EventServer.submit(edit self, queue: Size, work: Duration) -> Int {
   tenant = @queue_tenants[queue]
   @jobs.submit(queue, Job { id: @next_id, arrived: @now * 1us, work, left: work })
   @tallies[tenant].unfinished += 1
@@ -54,7 +54,7 @@ fn PlainServer.submit(edit self, queue: Size, work: Duration) -> Int {
   replace(edit @next_id, @next_id + 1)
 }
 
-fn PlainServer.find_work(edit self, core: Size) {
+fn EventServer.find_work(edit self, core: Size) {
   tenant = @cores[core].tenant
   var fronts = List<(Job, Size)>()
   for queue, jobs in @jobs.queues {
@@ -70,7 +70,7 @@ fn PlainServer.find_work(edit self, core: Size) {
   }
 }
 
-fn PlainServer.run_until(edit self, time: Int) {
+fn EventServer.run_until(edit self, time: Int) {
   while @next_look <= time {
     @run_cores(@next_look)
     @look()
@@ -80,7 +80,7 @@ fn PlainServer.run_until(edit self, time: Int) {
   @run_cores(time)
 }
 
-fn PlainServer.run_cores(edit self, time: Int) {
+fn EventServer.run_cores(edit self, time: Int) {
   while @cores.find_min_by(each => each.due else Int.max_value()) is some(core) {
     due = @cores[core].due else break
     if due > time { break }
@@ -101,7 +101,7 @@ fn PlainServer.run_cores(edit self, time: Int) {
   @now = time
 }
 
-fn PlainServer.look(edit self) {
+fn EventServer.look(edit self) {
   background = @setup.services.size
   for tenant in 0..=background {
     owner: Owner = if tenant == background { :background } else { :service(tenant) }
@@ -127,7 +127,7 @@ fn PlainServer.look(edit self) {
   }
 }
 
-fn PlainServer.interrupt(edit self, number: Size) {
+fn EventServer.interrupt(edit self, number: Size) {
   core = @cores[number]
   if @jobs.running[number]?.turn is some(turn) and edit @jobs.current(turn) is some(job) {
     job.left -= (@now - core.since) * 1us
@@ -138,7 +138,7 @@ fn PlainServer.interrupt(edit self, number: Size) {
   @jobs.interrupt(number)
 }
 
-fn PlainServer.set_terms(edit self, terms: Terms) {
+fn EventServer.set_terms(edit self, terms: Terms) {
   var lost = List<Size>()
   @allocator.set_terms(terms, grant => lost.push(grant.core))
   @setup.services = terms.services
@@ -153,7 +153,7 @@ fn PlainServer.set_terms(edit self, terms: Terms) {
   }
 }
 
-fn PlainServer.has_queued_job(self, tenant: Size) -> Bool {
+fn EventServer.has_queued_job(self, tenant: Size) -> Bool {
   for queue, jobs in @jobs.queues {
     if @queue_tenants[queue] == tenant and jobs.size > 0 { return true }
   }
@@ -169,12 +169,12 @@ fn summary(tally: Tally) -> (List<Int>, List<Duration?>) {
   (counts, times + [delays.mean(), some(delays.longest), some(work_done)])
 }
 
-type Pair { server: Server, plain: PlainServer, finishes: List<Finished> = [] }
+type Pair { server: Server, plain: EventServer, finishes: List<Finished> = [] }
 
 fn Pair.new(setup: Setup, background_guarantee: Size = 0, settling_looks: Size = 0) -> Pair {
   Pair {
     server: Server.new(setup, background_guarantee, settling_looks),
-    plain: PlainServer.new(setup, background_guarantee, settling_looks),
+    plain: EventServer.new(setup, background_guarantee, settling_looks),
   }
 }
 
@@ -262,15 +262,18 @@ fn run_history(
 
 type Few = Int where 0 <= it <= 8
 
-test "small servers match the plain one" (seed: u32, cores: Few, services: Few) {
+test "small servers match the event server" (seed: u32, cores: Few, services: Few) {
   run_history(seed, cores, services, 50, 1us)
 }
 
-test "so do those that count in other units, up to decades" (seed: u32, bits: u8) {
+test "servers that count in other units, up to decades, match the event server" (
+  seed: u32,
+  bits: u8,
+) {
   run_history(seed, 6, 3, 40, (1 + (1 << (bits % 50))) * 1us)
 }
 
-test "so do those whose services settle" (
+test "servers whose services settle match the event server" (
   seed: u32,
   cores: Few,
   services: Few,
@@ -279,11 +282,11 @@ test "so do those whose services settle" (
   run_history(seed, cores, services, 50, 1us, settling_looks)
 }
 
-test "so do large ones" {
+test "large servers match the event server" {
   run_history(each(u32(1), 2, 3), each(64, 65, 200), each(3, 70), 40, 1us)
 }
 
-test "so does a busy mobile money server" {
+test "a busy mobile money server matches the event server" {
   var pair = Pair.new(Setup { cores: 64, services: List.filled(16, busy_service) })
   for _ in 0..300 { pair.submit(64, 2ms) }
   for arrival in Traffic.new(busy_flows(), seed: 1, until: 6ms) {
