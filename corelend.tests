@@ -155,6 +155,13 @@ test "a guarantee is met from another service's extra cores, and no further" {
   expect allocator.look_with([0, 1]) == [] and allocator.look_with([1]) == []
 }
 
+test "a service gets one core at a look, so another may get an extra one while it's still short" {
+  var allocator = started(4, [Service { guarantee: 3 }, Service {}])
+  expect allocator.look_with([0, 1]) == [loan(0, to: 0), loan(1, to: 1)]
+  expect allocator.look_with([0, 1]) == [loan(2, to: 0), loan(3, to: 1)]
+  expect allocator.looks_with([0, 1], 4, 20) == [(4, loan(3, to: 0, from: :service(1)))]
+}
+
 test "services that stay congested share the extra cores, and then stop trading them" {
   var allocator = started(6, [Service { guarantee: 1 }, Service {}])
   for _ in 0..6 { _ = allocator.look_with([0]) }
@@ -235,6 +242,25 @@ test "background work's floor is the cores that it has had longest" {
   var allocator = Allocator.new(4, [Service { guarantee: 1 }], background_guarantee: 2)
   expect allocator.look_with([0]) == List.filled_by(4, core => to_background(core))
   expect allocator.looks_with([0], 2, 20) == [(2, loan(2, to: 0)), (3, loan(3, to: 0))]
+}
+
+test "when background work releases one of the floor's cores, its next oldest joins the floor" {
+  var allocator = started(4, [Service { guarantee: 1 }], background_guarantee: 2)
+  allocator.release(0, :background)
+  allocator.set_background_demand(3)
+  expect allocator.looks_with([0], 2, 20) == [(2, loan(0, to: 0, from: :idle)), (3, loan(3, to: 0))]
+}
+
+test "the floor shrinks and grows with demand, and its newest cores become spare first" {
+  var allocator = started(4, [Service { guarantee: 1 }], background_guarantee: 3)
+  expect allocator.looks_with([0], 2, 3) == [(2, loan(3, to: 0))]
+  allocator.set_background_demand(1)
+  expect allocator.looks_with([0], 4, 6) == [(4, loan(1, to: 0)), (5, loan(2, to: 0))]
+  allocator.set_background_demand(4)
+  expect allocator.look_with([0])
+    == [to_background(2, from: :service(0)), to_background(1, from: :service(0))]
+  allocator.set_background_demand(2)
+  expect allocator.looks_with([0], 8, 20) == [(8, loan(1, to: 0, is_warm: true))]
 }
 
 test "a warm core isn't spare while background work is at its floor" {
@@ -329,6 +355,25 @@ test "a core that's no longer guaranteed can be taken, even on a machine that ha
   for _ in 0..2 { _ = allocator.look_with([0, 1]) }
   expect allocator.change_to([Service {}, Service { guarantee: 1 }]) == []
   expect allocator.look_with([0, 1]) == [loan(0, to: 1, from: :service(0))]
+}
+
+test "a lower guarantee doesn't restart the time that breaks a tie for the most extras" {
+  others = List.filled(2, Service { guarantee: 1 })
+  for (is_lowered, core, loser) in [(true, 1, 0), (false, 3, 1)] {
+    var allocator = Allocator.new(4, [Service { guarantee: 2 }] + others)
+    allocator.set_background_demand(0)
+    expect allocator.looks_with([0], 1, 3)
+      == [(2, loan(0, to: 0, from: :idle)), (3, loan(1, to: 0, from: :idle))]
+    expect allocator.look_with([]) == []
+    expect allocator.looks_with([1], 5, 6)
+      == [(5, loan(2, to: 1, from: :idle)), (6, loan(3, to: 1, from: :idle))]
+    if is_lowered {
+      expect allocator.change_to([Service { guarantee: 1 }] + others) == []
+    }
+
+    expect allocator.look_with([]) == []
+    expect allocator.looks_with([2], 8, 20) == [(8, loan(core, to: 2, from: :service(loser)))]
+  }
 }
 
 test "refused terms change nothing, even if they begin with a limit that would take a core" {

@@ -94,6 +94,15 @@ test "a request borrows a report's core, and the report loses none of its work" 
   expect server.results().services[0].warm_grants == 1
 }
 
+test "a core stays warm however long a report has run on it" {
+  var server = with_requests(cores: 1, [20us])
+  expect server.finishes_until(100us) == [(0, 37us)]
+  server.submit_report(1s)
+  server.run_until(100_001us)
+  request = server.submit(0, 20us)
+  expect server.finishes_until(101ms) == [(request, 100_032us)]
+}
+
 test "a request whose core is taken for a guarantee is finished once, and later" {
   setup = Setup { cores: 1, services: [Service {}, Service { guarantee: 1 }] }
   var server = Server.new(Setup { ..setup, switch_cost: 0s, cold_cost: 0s })
@@ -238,6 +247,16 @@ test "a waiting core that's taken too doesn't start the request first" {
   server.change_to(Service { limit: 0 })
   expect server.finishes_until(1ms) == [] and server.allocator.owners() == [:idle, :idle]
   expect server.results().services[0].interruptions == 1
+}
+
+test "of the requests that a change interrupts, the last to be interrupted resumes first" {
+  var server = with_requests(cores: 2, [10us, 100us, 100us])
+  expect server.finishes_until(50us) == [(0, 27us)]
+  server.change_to(Service { guarantee: 0, limit: 0 })
+  server.change_to(Service { guarantee: 1, limit: 1 })
+  expect server.finishes_until(1ms) == [(2, 134us), (1, 206us)]
+  tally = server.results().services[0]
+  expect tally.grants == 3 and tally.warm_grants == 1 and tally.interruptions == 2
 }
 
 test "a change comes after the look at its time, and drops the handover that began then" {

@@ -1,3 +1,4 @@
+import corelend { Grant }
 import corelend/dispatch { Turn }
 
 // Each service has one queue, with its own number.
@@ -9,9 +10,15 @@ fn Host.new(core_count: Size, services: [Service]) -> Host {
   Host { allocator, requests: Dispatcher<Text>.new(core_count, services.size) }
 }
 
-fn Host.look(edit self) {
+fn Host.look(edit self) -> ignorable List<Grant> {
   counters = copy @requests.counters
-  @allocator.look(counters, grant => @requests.interrupt(grant.core))
+  var grants = List<Grant>()
+  @allocator.look(counters, grant => {
+    @requests.interrupt(grant.core)
+    grants.push(grant)
+  })
+
+  grants
 }
 
 // Submits a request, and starts it on core 0 once two looks have lent that to its service.
@@ -38,6 +45,37 @@ test "a late release doesn't strand the request that its service has started sin
   expect host.allocator.owners() == [:service(0)]
   expect host.requests.finish(second) == "A's second"
   expect host.requests.finish(second) is none and host.requests.start(0, 0) is none
+}
+
+test "a late release before a request starts leaves it queued, and it earns the core again" {
+  var host = Host.new(1, [Service { guarantee: 1 }])
+  host.requests.submit(0, "cash out")
+  expect host.look() == []
+  expect host.look() == [Grant { core: 0, from: :idle, to: :service(0) }]
+  release(edit host.allocator, host.requests, 0, :service(0))
+  expect host.allocator.owners() == [:idle] and host.requests.queues[0].first() == "cash out"
+  expect host.look() == [Grant { core: 0, from: :idle, to: :service(0), is_warm: true }]
+  turn = host.requests.start(0, 0) else panic("it's still queued")
+  expect host.requests.finish(turn) == "cash out"
+  expect host.requests.finish(turn) is none and host.requests.start(0, 0) is none
+}
+
+test "a host that adds a queue changes over to a new allocator, and each request finishes once" {
+  var host = Host.new(2, [Service { guarantee: 1 }])
+  host.requests.submit(0, "pay Ann")
+  anns_first = host.requests.start(1, 0) else panic("it was just submitted")
+  host.requests.submit(host.requests.add_queue(), "pay Bob")
+  for core in 0..2 { host.requests.interrupt(core) }
+  host.allocator = Allocator.new(2, List.filled(2, Service { guarantee: 1 }))
+  host.allocator.set_background_demand(0)
+
+  expect host.look() == []
+  expect host.look() == List.filled_by(2, core => Grant { core, from: :idle, to: :service(core) })
+  anns_second = host.requests.start(0, 0) else panic("it was put back")
+  bobs = host.requests.start(1, 1) else panic("it's still queued")
+  expect host.requests.finish(anns_first) is none
+  expect host.requests.finish(anns_second) == "pay Ann"
+  expect host.requests.finish(bobs) == "pay Bob"
 }
 
 type Core = Int where 0 <= it < 2
