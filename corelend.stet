@@ -393,7 +393,7 @@ pub fn Allocator.look(edit self, counters: [Counters], on_grant: fn(Grant)) {
   proof nothing_granted(start, @services, @background_floor())
 
   // No asker can take background work below its floor, so it only needs a turn if it starts short.
-  is_short = @cores.count(:background) < @floor()
+  is_short = @cores.background_count < @floor()
   first = if is_short { @meet_guarantees(count, on_grant, proof_only(start)) } else { 0 }
   done = @serve(first, count, on_grant, proof_only(start))
 
@@ -470,7 +470,7 @@ fn Allocator.find_askers(edit self, counters: [Counters]) -> Size {
     someone_has_extras(self, service)
   }
 
-  has_spare_core = @lendable() > 0
+  has_spare_core = @count_spare_cores() > 0
   var count = 0
   @watch.look(counters, service => {
     invariant 0 <= count <= @line.askers.size
@@ -538,11 +538,11 @@ fn Allocator.meet_guarantees(
 
   proved require count <= @line.services.size and @may_serve(line, start)
   proved require @grants == [] and identical(@cores, start) and @has_served([], start)
-  proved require @background_count() < @background_floor()
+  proved require @cores.background_count < @background_floor()
 
   claim result <= count and @has_served(line[..result], start)
   claim every service in line[result..] { @surplus_in(start, service) >= 0 }
-  claim @background_count() == @background_floor() and @is_same_look(old self)
+  claim @cores.background_count == @background_floor() and @is_same_look(old self)
 
   owed = @line.services[..count].find_where(service => @surplus(service) >= 0) else count
   prove every at, service in line { (at < owed) == (@surplus_in(start, service) < 0) }
@@ -551,7 +551,7 @@ fn Allocator.meet_guarantees(
   prove @has_served(line[..owed], start)
   @lend_idle_cores(@floor(), on_grant, start)
   prove @has_served(line[..owed], start)
-  if @cores.count(:background) < @floor() {
+  if @cores.background_count < @floor() {
     @reclaim_extra_cores(on_grant, proof_only(line[..owed]), start)
   }
 
@@ -573,7 +573,7 @@ inline fn Allocator.serve(
 
   claim @has_served_all_it_can(line, first, result, start, old self)
 
-  spare_end = min(end, first + @lendable())
+  spare_end = min(end, first + @count_spare_cores())
   @lend_spare_cores(first, spare_end, on_grant, start)
   if spare_end < end { @move_extra_cores(spare_end, end, on_grant, start) } else { end }
 }
@@ -598,19 +598,20 @@ inline fn Allocator.lend_spare_cores(
   if first < end {
     @extras_bound = @cores.owners.size
     spec before = self
-    @cores.reserve(@floor())
-    proof reserving_moves_nothing(before, self, line[..first], start)
+    @cores.mark_floor(@floor())
+    proof marking_moves_nothing(before, self, line[..first], start)
   }
 
   for at, service in @line.services[first..end] {
     invariant @has_served(line[..first + at], start) and @grants.size == old @grants.size + at
     invariant @spare_count() == (old self).spare_count() - at
-    invariant first == end or @cores.reserved_count == min(@background_floor(), @background_count())
+    invariant first == end
+      or @cores.floor_count == min(@background_floor(), @cores.background_count)
     invariant @has_kept_floor(old self) and @is_same_look(old self) and @is_sound()
 
     spec unsearched = self
     (core, is_warm) = @cores.best_spare(service)
-    proof reserving_moves_nothing(unsearched, self, line[..first + at], start)
+    proof marking_moves_nothing(unsearched, self, line[..first + at], start)
     from: Owner = if @cores.owners[core] is :idle { :idle } else { :background }
     grant = Grant { core, from, to: :service(service), is_warm }
     prove service == line[first + at] and not line[..first + at].has(service)
@@ -685,17 +686,17 @@ fn Allocator.reclaim_extra_cores(
   served: ProofOnly<List<Size>>,
   start: ProofOnly<Cores>,
 ) {
-  proved require @cores.idle_count == 0 and @background_count() < @background_floor()
+  proved require @cores.idle_count == 0 and @cores.background_count < @background_floor()
   proved require @has_served(served, start)
     and every service in served { @surplus_in(start, service) < 0 }
 
   claim @has_served(served, start)
-  claim @background_count() == @background_floor() and @is_same_look(old self)
+  claim @cores.background_count == @background_floor() and @is_same_look(old self)
 
   @rank_donors(least_extras: 1)
-  for count in @cores.count(:background)..@floor() {
+  for count in @cores.background_count..@floor() {
     invariant @has_served(served, start) and @is_same_look(old self) and @is_sound()
-    invariant @cores.idle_count == 0 and @background_count() == count
+    invariant @cores.idle_count == 0 and @cores.background_count == count
     invariant every service in 0..@services.size { @is_ranked_right(service, [], least_extras: 1) }
 
     proof floor_can_be_met(self)
@@ -747,9 +748,9 @@ inline fn Allocator.lend_idle_cores(
   claim @has_lent_idle_cores(old self, start)
   claim @cores.idle_count
     == old @cores.idle_count
-      - max(min(old @cores.idle_count, wanted - (old @cores).count(:background)), 0)
+      - max(min(old @cores.idle_count, wanted - old @cores.background_count), 0)
 
-  for lent in 0..min(@cores.idle_count, wanted - @cores.count(:background)) {
+  for lent in 0..min(@cores.idle_count, wanted - @cores.background_count) {
     invariant @has_lent_idle_cores(old self, start) and @is_sound()
     invariant @cores.idle_count == old @cores.idle_count - lent
 
@@ -768,9 +769,11 @@ inline fn announce(grant: Grant, on_grant: fn(Grant), edit grants: ProofOnly<Lis
 
 inline fn Allocator.floor(self) -> Size { min(@background_guarantee, @background_demand) }
 
-// Counts the cores that a look treats as spare: the idle ones, and background work's above its
-// floor.
-inline fn Allocator.lendable(self) -> Int { max(@cores.spare_count - @floor(), @cores.idle_count) }
+inline fn Allocator.count_spare_cores(self) -> Int {
+  claim result == @spare_count()
+
+  @cores.idle_count + max(@cores.background_count - @floor(), 0)
+}
 
 fn Allocator.surplus(self, service: Size) -> Int {
   @cores.holdings[service].count - @bounds[service].guarantee
@@ -826,18 +829,18 @@ pub spec fn Allocator.background_floor(self) -> Int {
 }
 
 // The cores that make up the floor, from the one that background work has had longest.
-pub spec fn Allocator.floor_cores(self) -> [Size] { @cores.oldest_background(@background_floor()) }
+pub spec fn Allocator.floor_cores(self) -> [Size] { @cores.floor_cores(@background_floor()) }
 
 // Whether every service that has an extra core has just that one.
 pub spec fn Allocator.has_only_single_extras(self) -> Bool {
   every service, holding in @cores.holdings { holding.count <= 1 or @surplus_of(service) <= 0 }
 }
 
-// The idle cores, and those that background work has above its floor.
+// How many cores are spare: the idle ones, and those that background work has outside its floor.
 pub spec fn Allocator.spare_count(self) -> Int { @spare_in(@cores) }
 
 spec fn Allocator.spare_in(self, cores: Cores) -> Int {
-  cores.idle_count + max(cores.spare_count - cores.idle_count - @background_floor(), 0)
+  cores.idle_count + max(cores.background_count - @background_floor(), 0)
 }
 
 // Judges each grant by the owners that the grants before it have left.
@@ -884,7 +887,7 @@ spec fn is_warm_if_it_can_be(grant: Grant, owners: [Owner], start: Cores, floor:
   grant.is_warm == (start.last_service(grant.core) == service)
     and (grant.is_warm or every core, owner in owners {
       if owner == :idle
-          or (owner == :background and is_above_floor and not start.is_among_oldest(core, floor)) {
+          or (owner == :background and is_above_floor and not start.floor_has(core, floor)) {
         start.last_service(core) != service
       }
     })

@@ -1,4 +1,9 @@
-// Keeps who owns each core, and which spare cores each service used recently. It has no policy.
+// Keeps who owns each core, and chooses which core a service or background work gets. Who gets one,
+// and when, is up to the Allocator.
+//
+// Background work's floor is the cores that it has had longest. A core is spare if it's idle, or is
+// background work's and outside the floor. It's warm for the last service that owned it, since its
+// caches may still hold that service's data.
 import ./chains { Chains, Place, no_list }
 
 part proofs/cores
@@ -13,28 +18,29 @@ pub data Holding {
   last_change: Int = 0,
 }
 
-// Here a core is spare if no service owns it, and it's up to the caller to reserve background
-// work's floor. A spare core is warm for the last service that owned it, since its caches may still
-// hold that service's data.
 pub type Cores {
   pub readonly owners: List<Owner>,
   pub readonly holdings: List<Holding>,
   pub readonly idle_count: Int,
-  pub readonly spare_count: Int,
+  pub readonly background_count: Int = 0,
   clock: Int = 0,
 
-  // One list has background work's cores and then the idle ones, each in the order that they came.
-  // So giving the oldest idle core to background work only has to move `oldest_idle`.
-  spare: Chains,
+  // The cores that no service owns, in one list: background work's and then the idle ones, each in
+  // the order that they came. So giving the oldest idle core to background work only has to move
+  // `oldest_idle`.
+  pool: Chains,
   oldest_idle: Size = 0,  // This means nothing while no core is idle.
 
-  // The reserved cores are background work's oldest, and can't be lent.
-  is_reserved: List<Bool>,
-  pub readonly reserved_count: Int = 0,
-  newest_reserved: Size = 0,  // This means nothing while no core is reserved.
+  // The floor as `mark_floor` last marked it, less any cores released since. So the marks may be on
+  // too few or too many cores, though always on those that background work has had longest. That's
+  // safe because only `best_spare` chooses by them, and a look marks the floor again before it
+  // calls that. Everything else works the floor's size out from the terms and the demand.
+  is_in_floor: List<Bool>,
+  pub readonly floor_count: Int = 0,
+  floor_end: Size = 0,  // The newest marked core. This means nothing while none is marked.
 
-  // The version goes up whenever the reserved cores change. Each service has the last one at which
-  // all of its warm cores turned out to be reserved, so that they aren't searched again.
+  // The version goes up whenever the marks change. Each service has the last one at which all of
+  // its warm cores turned out to be in the floor, so that they aren't searched again.
   version: Int = 0,
   searched_at: List<Int>,
 
@@ -47,22 +53,22 @@ pub type Cores {
 }
   // Each core is counted for its one owner, and for nobody else.
   claim @idle_count == @owners.count(owner => owner == :idle)
-  claim @spare_count - @idle_count == @owners.count(owner => owner == :background)
+  claim @background_count == @owners.count(owner => owner == :background)
   claim every service, holding in @holdings {
     holding.count == @owners.count(owner => owner == :service(service))
   }
-  claim @holdings.sum(holding => holding.count) == @owners.size - @spare_count
+  claim @holdings.sum(holding => holding.count) == @owners.size - @idle_count - @background_count
 
   // Each core is in its owner's list.
-  claim @spare.items == @owners.size and @spare.list_count() == 1
+  claim @pool.items == @owners.size and @pool.list_count() == 1
   claim @used.items == @owners.size and @used.list_count() == 2 * @holdings.size
   claim every core, owner in @owners {
     list = @used.places[core].list
     @used.can_remove(core)
       and if owner is :service(service) {
-        list == 2 * service and @spare.places[core].list == no_list
+        list == 2 * service and @pool.places[core].list == no_list
       } else {
-        (list == no_list or list % 2 == 1) and @spare.places[core].list == 0
+        (list == no_list or list % 2 == 1) and @pool.places[core].list == 0
       }
   }
 
@@ -70,17 +76,17 @@ pub type Cores {
   claim @idle_count == 0 or @owners.get(@oldest_idle) == :idle
   claim every core, owner in @owners {
     if @idle_count > 0 and core != @oldest_idle and owner is not :service(_) {
-      (rank, first_rank) = (@spare.places[core].rank, @spare.places[@oldest_idle].rank)
+      (rank, first_rank) = (@pool.places[core].rank, @pool.places[@oldest_idle].rank)
       if owner is :idle { rank > first_rank } else { rank < first_rank }
     }
   }
 
-  // `background` agrees with the list of spare cores, and the reserved cores are at its front.
-  claim @background.size == @spare_count - @idle_count and @is_reserved.size == @owners.size
-  claim lists_background(@background, @owners, @spare.places)
-  claim 0 <= @reserved_count <= @background.size
-  claim @reserved_count == 0 or @background[@reserved_count - 1] == @newest_reserved
-  claim flags_front(@is_reserved, @background, @reserved_count)
+  // `background` agrees with the pool, and the marked cores are at its front.
+  claim @background.size == @background_count and @is_in_floor.size == @owners.size
+  claim lists_background(@background, @owners, @pool.places)
+  claim 0 <= @floor_count <= @background.size
+  claim @floor_count == 0 or @background[@floor_count - 1] == @floor_end
+  claim flags_front(@is_in_floor, @background, @floor_count)
   claim @searched_at.size == @holdings.size and @remembers_searches()
   claim every method {
     @owners.size == old @owners.size and @holdings.size == old @holdings.size
@@ -96,22 +102,21 @@ pub fn Cores.new(cores: Size, services: Size) -> Cores {
   claim result.holdings.size == services and every holding in result.holdings { holding.count == 0 }
   claim every core in 0..cores { result.last_service(core) is none }
 
-  var spare = Chains.new(cores, 1)
+  var pool = Chains.new(cores, 1)
   for core in 0..cores {
     invariant every each in 0..cores {
-      spare.places[each].list == if each < core { 0 } else { no_list }
+      pool.places[each].list == if each < core { 0 } else { no_list }
     }
 
-    spare.add(0, core)
+    pool.add(0, core)
   }
 
   Cores {
     owners: List.filled(cores, Owner.idle),
     holdings: List.filled_by(services, service => Holding { last_gain: service - services }),
     idle_count: cores,
-    spare_count: cores,
-    spare,
-    is_reserved: List.filled(cores, false),
+    pool,
+    is_in_floor: List.filled(cores, false),
     searched_at: List.filled(services, 0),
     used: Chains.new(cores, 2 * services),
   }
@@ -125,92 +130,95 @@ pub inline fn Cores.count(self, owner: Owner) -> Int {
 
   match owner {
     :idle => @idle_count
-    :background => @spare_count - @idle_count
+    :background => @background_count
     :service(service) => @holdings[service].count
   }
 }
 
-// Reserves the `floor` cores that background work has had longest, or all of them if it has fewer.
-// That takes a step for each core that's newly reserved, or no longer is.
-pub inline fn Cores.reserve(edit self, floor: Size) {
-  claim @reserved_count == min(floor, @background.size) and @has_same_cores(old self)
+// Marks the `floor` cores that background work has had longest, or all of them if it has fewer.
+// That takes a step for each core that joins or leaves the floor, so it waits until the marks are
+// needed.
+pub inline fn Cores.mark_floor(edit self, floor: Size) {
+  claim @floor_count == min(floor, @background.size) and @has_same_cores(old self)
 
-  wanted = min(floor, @count(:background))
-  while @reserved_count != wanted {
-    if @reserved_count < wanted { @reserve_one() } else { @unreserve_one() }
+  wanted = min(floor, @background_count)
+  while @floor_count != wanted {
+    if @floor_count < wanted { @grow_floor() } else { @shrink_floor() }
   }
 }
 
-fn Cores.reserve_one(edit self) {
-  proved require @reserved_count < @background.size
+fn Cores.grow_floor(edit self) {
+  proved require @floor_count < @background.size
 
-  claim @reserved_count == old @reserved_count + 1 and @has_same_cores(old self)
+  claim @floor_count == old @floor_count + 1 and @has_same_cores(old self)
 
-  @newest_reserved = @oldest_unreserved()
-  @is_reserved[@newest_reserved] = true
-  @reserved_count += 1
+  @floor_end = @first_after_floor()
+  @is_in_floor[@floor_end] = true
+  @floor_count += 1
   @version += 1
 }
 
-fn Cores.unreserve_one(edit self) {
-  proved require @reserved_count > 0
+fn Cores.shrink_floor(edit self) {
+  proved require @floor_count > 0
 
-  claim @reserved_count == old @reserved_count - 1 and @has_same_cores(old self)
+  claim @floor_count == old @floor_count - 1 and @has_same_cores(old self)
 
-  proof newest_reserved_leaves(self, @newest_reserved)
-  @is_reserved[@newest_reserved] = false
-  @newest_reserved = @spare.before(@newest_reserved)
-  @reserved_count -= 1
+  proof floor_end_leaves(self, @floor_end)
+  @is_in_floor[@floor_end] = false
+  @floor_end = @pool.before(@floor_end)
+  @floor_count -= 1
   @version += 1
 }
 
-inline fn Cores.oldest_unreserved(self) -> Size {
-  claim @reserved_count == @background.size or result == @background[@reserved_count]
+inline fn Cores.first_after_floor(self) -> Size {
+  claim @floor_count == @background.size or result == @background[@floor_count]
 
-  if @reserved_count > 0 { @spare.after(@newest_reserved) } else { @spare.oldest(0) }
+  if @floor_count > 0 { @pool.after(@floor_end) } else { @pool.oldest(0) }
 }
 
-// Returns the unreserved spare core that suits a service best, and whether it's warm. That's the
-// warm one that it gave up last, or else the oldest idle one, or else background work's oldest. An
-// old core is the least likely to be of use to the service that it's warm for.
+// Returns the spare core that suits a service best, and whether it's warm. That's the warm one that
+// it gave up last, or else the one that has been idle longest, or else background work's first
+// after the floor. An old core is the least likely to be of use to the service that it's warm for.
+//
+// This goes by the marks, so call `mark_floor` first.
 pub inline fn Cores.best_spare(edit self, service: Size) -> (Size, Bool) {
-  proved require service < @holdings.size and @spare_count > @reserved_count
+  proved require service < @holdings.size and @idle_count + @background_count > @floor_count
 
   claim @owners.get(result.0) is some(owner) and owner is not :service(_)
-  claim not @reserved().has(result.0)
+  claim not @marked_floor().has(result.0)
   claim result.1 == (@last_service(result.0) == service) and (result.1 or @has_none_warm(service))
-  claim @has_same_cores(old self) and @reserved_count == old @reserved_count
+  claim @has_same_cores(old self) and @floor_count == old @floor_count
 
-  (warmest, oldest) = if @reserved_count > 0 {
-    (@warmest_unreserved(service), @oldest_unreserved())
+  (warmest, first) = if @floor_count > 0 {
+    (@warmest_spare(service), @first_after_floor())
   } else {
-    (@used.newest(warm_list(service)), @spare.oldest(0))
+    (@used.newest(warm_list(service)), @pool.oldest(0))
   }
 
-  cold = if @idle_count > 0 { @oldest_idle } else { oldest }
+  cold = if @idle_count > 0 { @oldest_idle } else { first }
   is_warm = warmest < @owners.size
   (if is_warm { warmest } else { cold }, is_warm)
 }
 
 // Returns a number that's too large for a core, if there's none.
-fn Cores.warmest_unreserved(edit self, service: Size) -> Size {
+fn Cores.warmest_spare(edit self, service: Size) -> Size {
   proved require service < @holdings.size
 
   claim if result < @owners.size {
-    @used.places[result].list == warm_list(service) and not @is_reserved[result]
+    @used.places[result].list == warm_list(service) and not @is_in_floor[result]
   } else {
-    every core, is_reserved in @is_reserved {
-      is_reserved or @used.places[core].list != warm_list(service)
+    every core, is_in_floor in @is_in_floor {
+      is_in_floor or @used.places[core].list != warm_list(service)
     }
   }
 
   claim identical(self, Cores { ..old self, searched_at: @searched_at })
 
   var warm = @used.newest(warm_list(service))
-  while warm < @owners.size and @is_reserved[warm] {
+  while warm < @owners.size and @is_in_floor[warm] {
     invariant warm >= @owners.size or @used.places[warm].list == warm_list(service)
-    invariant every core, is_reserved in @is_reserved {
-      if not is_reserved and @used.places[core].list == warm_list(service) {
+    invariant every core, is_in_floor in @is_in_floor {
+      if not is_in_floor and @used.places[core].list == warm_list(service) {
         warm < @owners.size and @used.places[core].rank <= @used.places[warm].rank
       }
     }
@@ -236,31 +244,31 @@ pub fn Cores.newest(self, service: Size) -> Size {
 // Gives a spare core to a service.
 pub inline fn Cores.lend(edit self, core: Size, service: Size) {
   require @owners[core] is not :service(_)
-  proved require not @reserved().has(core)
+  proved require not @marked_floor().has(core)
 
   claim (old @owners)[core] == :background or @background == old @background
-  claim @background == without_core(old @background, core)
-    and @reserved_count == old @reserved_count
+  claim @background == without_core(old @background, core) and @floor_count == old @floor_count
   claim @owners == (old @owners).with_item_at(core, :service(service))
-  claim @spare_count == old @spare_count - 1
+  claim @background_count == old @background_count - Int((old @owners)[core] == :background)
   claim @idle_count == old @idle_count - Int((old @owners)[core] == :idle)
   claim every each, holding in @holdings {
     holding.count == (old @holdings)[each].count + Int(each == service)
   }
 
-  @idle_count -= Int(@owners[core] is :idle)
-  @spare_count -= 1
+  was_idle = Int(@owners[core] is :idle)
+  @idle_count -= was_idle
+  @background_count -= 1 - was_idle
   @owners[core] = :service(service)
   @clock += 1
   edit holding = @holdings[service]
   holding = Holding { count: holding.count + 1, last_gain: @clock, last_change: @clock }
 
-  next = @spare.after(core)
+  next = @pool.after(core)
   @oldest_idle = if core == @oldest_idle { next } else { @oldest_idle }
-  @spare.remove(core)
+  @pool.remove(core)
   @used.move_to(owned_list(service), core)
   @background = proof_only(without_core(@background, core))
-  proof core_leaves(old self, core, @owners, @spare.places, @is_reserved)
+  proof core_leaves(old self, core, @owners, @pool.places, @is_in_floor)
 }
 
 // Makes a core idle.
@@ -268,37 +276,37 @@ pub inline fn Cores.free(edit self, core: Size) {
   require @owners[core] is not :idle
 
   claim @owners == (old @owners).with_item_at(core, :idle)
-  claim @spare_count == old @spare_count + Int((old @owners)[core] is :service(_))
+  claim @background_count == old @background_count - Int((old @owners)[core] == :background)
   claim @idle_count == old @idle_count + 1 and @background == without_core(old @background, core)
   claim (old @owners)[core] == :background or @background == old @background
   claim every each, holding in @holdings {
     holding.count == (old @holdings)[each].count - Int((old @owners)[core] == :service(each))
   }
 
-  proof newest_reserved_leaves(self, core)
+  proof floor_end_leaves(self, core)
   if @owners[core] is :service(service) {
     @clock += 1
     @holdings[service].count -= 1
     @holdings[service].last_change = @clock
-    @spare_count += 1
     @used.move_to(warm_list(service), core)
   } else {
-    if @is_reserved[core] {
-      if core == @newest_reserved { @newest_reserved = @spare.before(core) }
-      @is_reserved[core] = false
-      @reserved_count -= 1
+    if @is_in_floor[core] {
+      if core == @floor_end { @floor_end = @pool.before(core) }
+      @is_in_floor[core] = false
+      @floor_count -= 1
       @version += 1
     }
 
-    @spare.remove(core)
+    @background_count -= 1
+    @pool.remove(core)
   }
 
   @owners[core] = :idle
-  @spare.add(0, core)
+  @pool.add(0, core)
   @oldest_idle = if @idle_count == 0 { core } else { @oldest_idle }
   @idle_count += 1
   @background = proof_only(without_core(@background, core))
-  proof core_leaves(old self, core, @owners, @spare.places, @is_reserved)
+  proof core_leaves(old self, core, @owners, @pool.places, @is_in_floor)
 }
 
 // Gives the oldest idle core to background work, and returns it.
@@ -308,14 +316,15 @@ pub inline fn Cores.lend_to_background(edit self) -> Size {
   claim (old @owners).get(result) == :idle
     and @owners == (old @owners).with_item_at(result, :background)
   claim @idle_count == old @idle_count - 1
-    and @spare_count == old @spare_count
+    and @background_count == old @background_count + 1
     and @holdings == old @holdings
   claim @background == old @background + [result]
 
   core = @oldest_idle
   @owners[core] = :background
-  @oldest_idle = @spare.after(core)
+  @oldest_idle = @pool.after(core)
   @idle_count -= 1
+  @background_count += 1
   @background = proof_only(@background + [core])
   core
 }
@@ -346,29 +355,27 @@ pub spec fn Cores.has_none_warm(self, service: Int) -> Bool {
   opaque
 
   every core, owner in @owners {
-    owner is :service(_)
-      or @is_among_oldest(core, @reserved_count)
-      or @last_service(core) != service
+    owner is :service(_) or @floor_has(core, @floor_count) or @last_service(core) != service
   }
 }
 
-pub spec fn Cores.reserved(self) -> [Size] { @oldest_background(@reserved_count) }
+pub spec fn Cores.marked_floor(self) -> [Size] { @floor_cores(@floor_count) }
 
-// The `count` cores that background work has had longest, or all of them if it has fewer.
-pub spec fn Cores.oldest_background(self, count: Int) -> [Size] {
+// The cores of a floor of `count`: those that background work has had longest, or all that it has.
+pub spec fn Cores.floor_cores(self, count: Int) -> [Size] {
   @background[..min(max(count, 0), @background.size)]
 }
 
-pub spec fn Cores.is_among_oldest(self, core: Int, count: Int) -> Bool {
-  any each in @oldest_background(count) { each == core }
+pub spec fn Cores.floor_has(self, core: Int, count: Int) -> Bool {
+  any each in @floor_cores(count) { each == core }
 }
 
-// Whether nothing has changed but which cores are reserved.
+// Whether nothing has changed but the floor's marks.
 pub spec fn Cores.has_same_cores(self, before: Cores) -> Bool {
   @owners == before.owners
     and @holdings == before.holdings
     and @idle_count == before.idle_count
-    and @spare_count == before.spare_count
+    and @background_count == before.background_count
     and @background == before.background
     and identical(@used, before.used)
 }
@@ -403,17 +410,17 @@ spec fn flags_front(flags: [Bool], cores: [Size], count: Int) -> Bool {
   }
 }
 
-// Whether each service that has been searched at this version has its reserved warm cores first.
+// Whether each service that has been searched at this version has its marked warm cores first.
 spec fn Cores.remembers_searches(self) -> Bool {
   opaque
 
   (every version in @searched_at { version <= @version })
-    and every newer, is_reserved in @is_reserved {
+    and every newer, is_in_floor in @is_in_floor {
       place = @used.places.get(newer) else Place {}
-      if is_reserved and place.list != no_list and @searched_at.get(place.list / 2) == @version {
-        every older, is_also_reserved in @is_reserved {
+      if is_in_floor and place.list != no_list and @searched_at.get(place.list / 2) == @version {
+        every older, is_also_in_floor in @is_in_floor {
           other = @used.places.get(older) else Place {}
-          is_also_reserved or other.list != place.list or other.rank > place.rank
+          is_also_in_floor or other.list != place.list or other.rank > place.rank
         }
       }
     }

@@ -9,14 +9,14 @@ test "a core stays warm through background work, until another service gets it" 
   expect cores.best_spare(0) == (1, true) and cores.best_spare(1) == (2, false)
 }
 
-test "the best spare core may have been given up before a warm one that's reserved" {
+test "the best spare core may have been given up before a warm one that's in the floor" {
   var cores = Cores.new(4, 2)
   for core in 0..3 { cores.lend(core, 0) }
   for core in 0..3 { cores.free(core) }
   for _ in 0..4 { _ = cores.lend_to_background() }
   for core in [3, 1, 0] { cores.free(core) }
   expect cores.best_spare(0) == (2, true)
-  cores.reserve(1)
+  cores.mark_floor(1)
   expect cores.best_spare(0) == (1, true) and cores.best_spare(1) == (3, false)
 }
 
@@ -60,19 +60,19 @@ test "the counts and lists agree with who owns each core" (moves: List<(Core, Ch
   }
 }
 
-test "a search that found only reserved cores doesn't hide one that's no longer reserved" {
+test "a search that found only the floor's cores doesn't hide one that has left the floor" {
   var cores = Cores.new(4, 1)
   for core in 0..3 { cores.lend(core, 0) }
   for core in 0..3 { cores.free(core) }
   for _ in 0..4 { _ = cores.lend_to_background() }
   cores.free(3)
-  cores.reserve(3)
+  cores.mark_floor(3)
   for _ in 0..2 { expect cores.best_spare(0) == (3, false) }
   if each(false, true) {
     cores.free(0)
     expect cores.best_spare(0) == (0, true)
   } else {
-    cores.reserve(2)
+    cores.mark_floor(2)
     expect cores.best_spare(0) == (2, true)
   }
 }

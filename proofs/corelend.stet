@@ -52,7 +52,7 @@ spec fn Allocator.is_turn_of(self, line: [Size], first: Size, start: Cores) -> B
       if @surplus_in(start, line[at]) < 0 {
         @grants.size == first
       } else {
-        @background_count() >= @background_floor()
+        @cores.background_count >= @background_floor()
       }
     }
 }
@@ -70,14 +70,14 @@ spec fn Allocator.has_served(self, served: [Size], start: Cores) -> Bool {
       if grant.to is :service(service) {
         served.has(service)
       } else {
-        @background_count() <= @background_floor()
+        @cores.background_count <= @background_floor()
       }
     })
     and (every grant in @grants {
       grant.from is not :service(donor) or (@surplus_in(start, donor) > 0 and @spare_count() == 0)
     })
     and start.holdings.size == @services.size
-    and @background_count() <= max(start.spare_count - start.idle_count, @background_floor())
+    and @cores.background_count <= max(start.background_count, @background_floor())
     and @spare_count() <= @spare_in(start)
     and (every service in 0..@services.size {
       (had, has) = (@surplus_in(start, service), @surplus_of(service))
@@ -89,7 +89,7 @@ spec fn Allocator.has_served(self, served: [Size], start: Cores) -> Bool {
 
 // Whether background work still has the cores that made up its floor, and has had them longest.
 spec fn Allocator.has_floor_of(self, start: Cores) -> Bool {
-  start.oldest_background(@background_floor()).is_prefix_of(@cores.background)
+  start.floor_cores(@background_floor()).is_prefix_of(@cores.background)
 }
 
 // Whether the askers from `first` up to `done` have been served in order, until no core was spare
@@ -142,12 +142,10 @@ spec fn Allocator.has_chosen_well(self, start: Cores) -> Bool {
   are_well_chosen(@grants, start, @cores, @services, @background_floor())
 }
 
-spec fn Allocator.background_count(self) -> Int { @cores.spare_count - @cores.idle_count }
-
 spec fn Allocator.has_kept_floor(self, before: Allocator) -> Bool {
-  min(before.background_count(), @background_floor())
-    <= @background_count()
-    <= before.background_count()
+  min(before.cores.background_count, @background_floor())
+    <= @cores.background_count
+    <= before.cores.background_count
 }
 
 // What the donors' ranking says of a service, given that it isn't told of the askers' gains.
@@ -171,7 +169,8 @@ spec fn Allocator.has_lent_idle_cores(self, before: Allocator, start: Cores) -> 
     })
     and before.cores.background.is_prefix_of(@cores.background)
     and @cores.holdings == before.cores.holdings
-    and @cores.spare_count == before.cores.spare_count
+    and @cores.idle_count + @cores.background_count
+      == before.cores.idle_count + before.cores.background_count
     and @is_same_look(before)
 }
 
@@ -203,22 +202,23 @@ proof fn someone_has_extras(allocator: Allocator, service: Size) {
 }
 
 proof fn floor_can_be_met(allocator: Allocator) {
-  claim if allocator.cores.spare_count < allocator.background_floor() {
+  claim if allocator.cores.idle_count + allocator.cores.background_count
+      < allocator.background_floor() {
     any other in 0..allocator.services.size { allocator.surplus_of(other) > 0 }
   }
 }
 
-// With the floor reserved, the best unreserved core is the best of those that a look calls spare.
+// Once the floor is marked, `best_spare` chooses as the look's claims say.
 proof fn best_spare_suits(cores: Cores, grant: Grant, service: Size, floor: Int) {
   require grant.to == :service(service) and cores.owners.get(grant.core) == grant.from
-  require cores.reserved_count == min(floor, cores.background.size)
-  require not cores.reserved().has(grant.core)
+  require cores.floor_count == min(floor, cores.background.size)
+  require not cores.marked_floor().has(grant.core)
   require grant.is_warm == (cores.last_service(grant.core) == service)
   require grant.is_warm or cores.has_none_warm(service)
 
   claim is_warm_if_it_can_be(grant, cores.owners, cores, floor)
-  claim not cores.oldest_background(floor).has(grant.core)
-  claim grant.from != :background or cores.spare_count - cores.idle_count > floor
+  claim not cores.floor_cores(floor).has(grant.core)
+  claim grant.from != :background or cores.background_count > floor
 }
 
 proof fn none_is_idle(cores: Cores) {
@@ -249,7 +249,7 @@ proof fn core_granted(
   require is_warm_if_it_can_be(grant, before.owners, before, floor)
   require grant.to is not :service(_)
     or before.background.size <= floor
-    or before.oldest_background(floor) == start.oldest_background(floor)
+    or before.floor_cores(floor) == start.floor_cores(floor)
 
   claim are_well_chosen(grants + [grant], start, after, services, floor)
 
@@ -257,12 +257,7 @@ proof fn core_granted(
   prove is_warm_if_it_can_be(grant, before.owners, start, floor)
 }
 
-proof fn reserving_moves_nothing(
-  before: Allocator,
-  after: Allocator,
-  served: [Size],
-  start: Cores,
-) {
+proof fn marking_moves_nothing(before: Allocator, after: Allocator, served: [Size], start: Cores) {
   require before.has_served(served, start) and after.is_same_look(before)
   require after.grants == before.grants and after.cores.has_same_cores(before.cores)
 
@@ -283,15 +278,15 @@ proof fn floor_stays(floor_cores: [Size], background: [Size], core: Size) {
 }
 
 proof fn floor_is_kept(start: Cores, end: Cores, floor: Int) {
-  require start.oldest_background(floor).is_prefix_of(end.background)
+  require start.floor_cores(floor).is_prefix_of(end.background)
 
-  claim start.oldest_background(floor).is_prefix_of(end.oldest_background(floor))
-  claim every core in start.oldest_background(floor) { end.owners.get(core) == :background }
+  claim start.floor_cores(floor).is_prefix_of(end.floor_cores(floor))
+  claim every core in start.floor_cores(floor) { end.owners.get(core) == :background }
 }
 
 // A core that's taken from a service is idle for a moment, which changes nothing about what's warm.
 proof fn extra_core_moved(grant: Grant, before: Cores, freed: Cores, after: Cores, floor: Int) {
-  require before.idle_count == 0 and before.spare_count <= floor
+  require before.idle_count == 0 and before.background_count <= floor
   require grant.from is :service(_) and grant.from != grant.to and not grant.is_warm
   require before.owners.get(grant.core) == grant.from
   require freed.owners == before.owners.with_item_at(grant.core, :idle)
@@ -350,11 +345,12 @@ proof fn spare_core_granted(
     and before.may_serve(line, start)
     and before.has_served(line[..index], start)
   require after.has_granted(grant, before) and grant.to == :service(line[index])
-  require grant.from == :idle or (grant.from == :background and before.background_count() > floor)
+  require grant.from == :idle
+    or (grant.from == :background and before.cores.background_count > floor)
   require if before.surplus_in(start, line[index]) < 0 {
     before.grants.size == index
   } else {
-    before.background_count() >= floor
+    before.cores.background_count >= floor
   }
 
   require after.cores.remembers_services(before.cores)
@@ -364,8 +360,8 @@ proof fn spare_core_granted(
 
   claim after.has_served(line[..index + 1], start)
 
-  prove start.oldest_background(floor).is_prefix_of(before.floor_cores())
-  floor_stays(start.oldest_background(floor), before.cores.background, grant.core)
+  prove start.floor_cores(floor).is_prefix_of(before.floor_cores())
+  floor_stays(start.floor_cores(floor), before.cores.background, grant.core)
   counts_follow(before, after, grant)
   prove before.spare_count() > 0
   prove every earlier in before.grants { earlier.to != grant.from }
@@ -404,10 +400,10 @@ proof fn extra_core_granted(
         and if before.surplus_of(asker) < 0 {
           before.grants.size == served.size
         } else {
-          before.background_count() >= floor
+          before.cores.background_count >= floor
         }
     } else {
-      grant.to == :background and now_served == served and before.background_count() < floor
+      grant.to == :background and now_served == served and before.cores.background_count < floor
     }
 
   claim after.has_served(now_served, start)
@@ -460,7 +456,7 @@ proof fn counts_follow(before: Allocator, after: Allocator, grant: Grant) {
   require after.has_granted(grant, before)
 
   claim after.cores.idle_count == before.cores.idle_count + gain(grant, :idle)
-  claim after.background_count() == before.background_count() + gain(grant, :background)
+  claim after.cores.background_count == before.cores.background_count + gain(grant, :background)
   claim every service in 0..before.services.size {
     after.surplus_of(service) == before.surplus_of(service) + gain(grant, :service(service))
   }
