@@ -1,0 +1,337 @@
+// The steps of `Allocator.look`, in the order that it takes them. Their `start` is the cores as the
+// look found them, and is only for proofs.
+part of corelend
+
+// Puts the congested services that may have another core in `line`, in the order that they're to
+// be served, and returns how many there are. It leaves out those that have no hope of one, so that
+// an overloaded machine doesn't sort them all at every look.
+fn Allocator.find_askers(edit self, counters: [Counters]) -> Size {
+  claim result <= @line.services.size and @is_fair_line(@line.services[..result], @cores)
+  claim every service in @line.services[..result] {
+    (old self).is_congested(service, counters)
+      and @is_below_limit(service)
+      and not @is_held_back(service)
+  }
+
+  claim every service in 0..@services.size {
+    if (old self).is_congested(service, counters)
+        and @is_below_limit(service)
+        and not @is_held_back(service)
+        and @has_hope(service) {
+      @line.services[..result].has(service)
+    }
+  }
+
+  claim identical(self, Allocator { ..old self, watch: @watch, line: @line })
+  claim congestion.remembers(@watch.added_at_last_look, counters)
+
+  prove every service in 0..@services.size {
+    if @has_hope(service) and @is_below_limit(service) and not @is_held_back(service) {
+      @asks(service)
+    }
+  } by {
+    someone_has_extras(self, service)
+  }
+
+  has_spare_core = @count_spare_cores() > 0
+  var count = 0
+  @watch.look(counters, service => {
+    invariant 0 <= count <= @line.askers.size
+    invariant @line.askers[..count]
+      == @watch.reported.filter(each => (old self).asks(each)).map(each => (old self).asker(each))
+
+    spec found = @line.askers[..count]
+    (holding, bounds) = (@cores.holdings[service], @bounds[service])
+    surplus = holding.count - bounds.guarantee
+    if has_spare_core or fairness.may_take(surplus, @extras_bound) {
+      @line.put(count, Asker { service, surplus, last_turn: holding.last_gain })
+
+      // A guarantee is met even while its service is settling.
+      is_held_back = @settling.includes(service) and surplus >= 0
+      count += Int(holding.count < bounds.limit and not is_held_back)
+    }
+
+    prove @line.askers[..count]
+      == if (old self).asks(service) { found + [(old self).asker(service)] } else { found }
+  })
+
+  // The line has each congested service that asks, just once, and sorting keeps it that way.
+  spec askers = @line.askers[..count]
+  prove every asker in askers {
+    @watch.reported.has(asker.service)
+      and (old self).asks(asker.service)
+      and asker == (old self).asker(asker.service)
+  }
+
+  prove every service in @watch.reported {
+    if (old self).asks(service) { askers.has((old self).asker(service)) }
+  }
+
+  prove askers.all_distinct(asker => asker.service)
+  @line.sort(count)
+  prove @line.served.size == count and @line.served.all_distinct(asker => asker.service)
+  prove every asker in @line.served {
+    @watch.reported.has(asker.service)
+      and (old self).asks(asker.service)
+      and asker == (old self).asker(asker.service)
+  }
+
+  prove every service in @watch.reported {
+    if (old self).asks(service) { @line.served.has((old self).asker(service)) }
+  }
+
+  prove every service in 0..@services.size {
+    if (old self).is_congested(service, counters) { @watch.reported.has(service) }
+  }
+
+  prove every asker in @line.served { @line.services[..count].has(asker.service) }
+
+  count
+}
+
+// Serves those of the `count` askers that are below their guarantees, and then brings background
+// work up to its floor. Returns how many askers it served.
+fn Allocator.meet_guarantees(
+  edit self,
+  count: Size,
+  on_grant: fn(Grant),
+  start: ProofOnly<Cores>,
+) -> Size {
+  spec line = (old @line).services[..count]
+
+  proved require count <= @line.services.size and @may_serve(line, start)
+  proved require @grants == [] and identical(@cores, start) and @has_served([], start)
+  proved require @cores.background_count < @background_floor()
+
+  claim result <= count and @has_served(line[..result], start)
+  claim every service in line[result..] { @surplus_in(start, service) >= 0 }
+  claim @cores.background_count == @background_floor() and @is_same_look(old self)
+
+  owed = @line.services[..count].find_where(service => @surplus(service) >= 0) else count
+  prove every at, service in line { (at < owed) == (@surplus_in(start, service) < 0) }
+  _ = @serve(0, owed, on_grant, start)
+  prove @grants.size == owed
+  prove @has_served(line[..owed], start)
+  @lend_idle_cores(@floor(), on_grant, start)
+  prove @has_served(line[..owed], start)
+  if @cores.background_count < @floor() {
+    @reclaim_extra_cores(on_grant, proof_only(line[..owed]), start)
+  }
+
+  owed
+}
+
+// Gives a core to each of the askers from `first` up to `end`, for as long as there's one to give.
+// Returns the place in the line that it got to.
+inline fn Allocator.serve(
+  edit self,
+  first: Size,
+  end: Size,
+  on_grant: fn(Grant),
+  start: ProofOnly<Cores>,
+) -> Size {
+  spec line = (old @line).services[..end]
+
+  proved require first <= end <= @line.services.size and @is_turn_of(line, first, start)
+
+  claim @has_served_all_it_can(line, first, result, start, old self)
+
+  spare_end = min(end, first + @count_spare_cores())
+  @lend_spare_cores(first, spare_end, on_grant, start)
+  if spare_end < end { @move_extra_cores(spare_end, end, on_grant, start) } else { end }
+}
+
+// Gives a spare core to each of the askers from `first` up to `end`.
+inline fn Allocator.lend_spare_cores(
+  edit self,
+  first: Size,
+  end: Size,
+  on_grant: fn(Grant),
+  start: ProofOnly<Cores>,
+) {
+  spec line = (old @line).services[..end]
+
+  proved require first <= end <= @line.services.size and end - first <= @spare_count()
+  proved require @is_turn_of(line, first, start)
+
+  claim @has_served(line, start) and @grants.size == old @grants.size + (end - first)
+  claim @spare_count() == (old self).spare_count() - (end - first)
+  claim @has_kept_floor(old self) and @is_same_look(old self)
+
+  if first < end {
+    @extras_bound = @cores.owners.size
+    spec before = self
+    @cores.mark_floor(@floor())
+    proof marking_moves_nothing(before, self, line[..first], start)
+  }
+
+  for at, service in @line.services[first..end] {
+    invariant @has_served(line[..first + at], start) and @grants.size == old @grants.size + at
+    invariant @spare_count() == (old self).spare_count() - at
+    invariant first == end
+      or @cores.floor_count == min(@background_floor(), @cores.background_count)
+    invariant @has_kept_floor(old self) and @is_same_look(old self) and @is_sound()
+
+    spec unsearched = self
+    (core, is_warm) = @cores.best_spare(service)
+    proof marking_moves_nothing(unsearched, self, line[..first + at], start)
+    from: Owner = if @cores.owners[core] is :idle { :idle } else { :background }
+    grant = Grant { core, from, to: :service(service), is_warm }
+    prove service == line[first + at] and not line[..first + at].has(service)
+    spec before = self
+    proof best_spare_suits(@cores, grant, service, @background_floor())
+    @cores.lend(core, service)
+    announce(grant, on_grant, edit @grants)
+    proof spare_core_granted(before, self, grant, line, first + at, start)
+  }
+}
+
+// Serves the askers from `first` up to `end`, when no core is spare. Each gets the newest core of
+// the service that has the most extras, if it may take that. Returns the place that it got to.
+//
+// The donors are ranked just once. An asker that's served ends up at most one core ahead of those
+// after it, so none of them could take a core from it.
+fn Allocator.move_extra_cores(
+  edit self,
+  first: Size,
+  end: Size,
+  on_grant: fn(Grant),
+  start: ProofOnly<Cores>,
+) -> Size {
+  spec line = (old @line).services[..end]
+
+  proved require first < end <= @line.services.size and @spare_count() == 0
+  proved require @is_turn_of(line, first, start)
+
+  claim @has_served_all_it_can(line, first, result, start, old self)
+
+  least_extras = max(@surplus(@line.services[first]) + 2, 1)
+  prove @surplus_of(line[first]) <= @surplus_in(start, line[first])
+  @rank_donors(least_extras)
+  for index in first..end {
+    invariant @has_served(line[..index], start) and @grants.size == old @grants.size + index - first
+    invariant @spare_count() == 0 and @has_kept_floor(old self)
+    invariant @is_same_look(old self) and @is_sound()
+    invariant every service in 0..@services.size {
+      @is_ranked_right(service, line[..index], least_extras)
+    }
+
+    // If there's no core for this one, there's none for those after it, which have no fewer extras.
+    asker = @line.services[index]
+    proof someone_has_extras(self, asker)
+    donor = @donors.richest() else return index
+    if not fairness.may_take(@surplus(asker), donor.extras) { return index }
+
+    prove @surplus_in(start, line[first]) <= @surplus_in(start, line[index])
+    proof richest_may_give(self, line, index, start, least_extras, donor)
+    core = @cores.newest(donor.service)
+    grant = Grant { core, from: :service(donor.service), to: :service(asker) }
+    spec before = self
+    @cores.free(core)
+    spec freed = @cores
+    @cores.lend(core, asker)
+    @donors.charge_richest(@cores.holdings[donor.service].last_change)
+    announce(grant, on_grant, edit @grants)
+    proof extra_core_granted(before, freed, self, grant, line[..index], line[..index + 1], start)
+
+    // Without this, the ranking's invariant needs a long search for each of a host's callbacks.
+    proof donor_charged(before, self, grant, line[..index], line[..index + 1], least_extras)
+  }
+
+  end
+}
+
+// Brings background work up to its floor, when no core is idle. Each core that it takes is the
+// newest of the service that then has the most extras.
+fn Allocator.reclaim_extra_cores(
+  edit self,
+  on_grant: fn(Grant),
+  served: ProofOnly<List<Size>>,
+  start: ProofOnly<Cores>,
+) {
+  proved require @cores.idle_count == 0 and @cores.background_count < @background_floor()
+  proved require @has_served(served, start)
+    and every service in served { @surplus_in(start, service) < 0 }
+
+  claim @has_served(served, start)
+  claim @cores.background_count == @background_floor() and @is_same_look(old self)
+
+  @rank_donors(least_extras: 1)
+  for count in @cores.background_count..@floor() {
+    invariant @has_served(served, start) and @is_same_look(old self) and @is_sound()
+    invariant @cores.idle_count == 0 and @cores.background_count == count
+    invariant every service in 0..@services.size { @is_ranked_right(service, [], least_extras: 1) }
+
+    proof floor_can_be_met(self)
+    donor = @donors.richest() else panic("the guarantees fit the cores, so a service has extras")
+    prove @is_richest(donor.service) and not served.has(donor.service)
+    core = @cores.newest(donor.service)
+    grant = Grant { core, from: :service(donor.service), to: :background }
+    spec before = self
+    proof none_is_idle(@cores)
+    @cores.free(core)
+    spec freed = @cores
+    _ = @cores.lend_to_background()  // It's the only idle core.
+    @donors.charge_richest(@cores.holdings[donor.service].last_change)
+    announce(grant, on_grant, edit @grants)
+    proof extra_core_granted(before, freed, self, grant, served, served, start)
+  }
+}
+
+inline fn Allocator.rank_donors(edit self, least_extras: Int) {
+  claim every service, extras in @donors.extras {
+    if extras is some(count) {
+      least_extras <= count == @surplus_of(service)
+    } else {
+      @surplus_of(service) < least_extras
+    }
+  }
+
+  claim every service, guarantee in @donors.guarantees { guarantee == @bounds[service].guarantee }
+  claim identical(self, Allocator { ..old self, donors: @donors, extras_bound: @extras_bound })
+
+  @donors.rank(least_extras, service => {
+    (holding, guarantee) = (@cores.holdings[service], @bounds[service].guarantee)
+    Donor { service, guarantee, extras: holding.count - guarantee, since: holding.last_change }
+  })
+
+  @extras_bound = max(@donors.richest()?.extras else 0, least_extras - 1)
+}
+
+// Gives background work idle cores, until it has `wanted` cores in all or none is idle.
+inline fn Allocator.lend_idle_cores(
+  edit self,
+  wanted: Size,
+  on_grant: fn(Grant),
+  start: ProofOnly<Cores>,
+) {
+  proved require lists_changes(@grants, from: start.owners, to: @cores.owners)
+  proved require @has_chosen_well(start)
+
+  claim @has_lent_idle_cores(old self, start)
+  claim @cores.idle_count
+    == old @cores.idle_count
+      - max(min(old @cores.idle_count, wanted - old @cores.background_count), 0)
+
+  for lent in 0..min(@cores.idle_count, wanted - @cores.background_count) {
+    invariant @has_lent_idle_cores(old self, start) and @is_sound()
+    invariant @cores.idle_count == old @cores.idle_count - lent
+
+    spec before = @cores
+    grant = Grant { core: @cores.lend_to_background(), from: :idle, to: :background }
+    proof core_granted(@grants, grant, start, before, @cores, @services, @background_floor())
+    announce(grant, on_grant, edit @grants)
+  }
+}
+
+inline fn Allocator.floor(self) -> Size { min(@background_guarantee, @background_demand) }
+
+inline fn Allocator.count_spare_cores(self) -> Int {
+  claim result == @spare_count()
+
+  @cores.idle_count + max(@cores.background_count - @floor(), 0)
+}
+
+fn Allocator.surplus(self, service: Size) -> Int {
+  @cores.holdings[service].count - @bounds[service].guarantee
+}
