@@ -88,7 +88,7 @@ pub type Allocator {
   // shows.
   pub readonly grants: ProofOnly<List<Grant>> = proof_only([]),
 }
-  claim @cores.holdings.size == @bounds.size == @donors.extras.size == @services.size
+  claim @cores.holdings.size == @bounds.size == @donors.ranked.size == @services.size
   claim @settling.ends.size == @services.size
   claim @services.sum(service => service.guarantee) + @background_guarantee <= @cores.owners.size
   claim @watch.services == congestion.services_of_queues(@services.map(service => service.queues))

@@ -13,69 +13,58 @@ pub data Donor {
 pub type Donors {
   heap: List<Donor>,
   count: Size = 0,
-  pub readonly extras: ProofOnly<List<Int?>>,  // Each service's, or none if it isn't ranked.
-  pub readonly guarantees: ProofOnly<List<Size>>,
+  pub readonly ranked: ProofOnly<List<Donor?>>,  // Each service's entry, or none if it has none.
 }
-  claim @count <= @heap.size == @extras.size and @guarantees.size == @extras.size
-  claim is_heap(@heap[..@count], from: 0)
+  claim @count <= @heap.size == @ranked.size and is_heap(@heap[..@count], from: 0)
 
   // The heap has each ranked service once.
-  claim every donor in @heap[..@count] {
-    donor.service < @extras.size
-      and @extras[donor.service] == donor.extras
-      and @guarantees[donor.service] == donor.guarantee
+  claim every donor in @heap[..@count] { @has_entry(donor) }
+  claim every service, entry in @ranked {
+    @heap[..@count].count(donor => donor.service == service) == Int(entry is not none)
   }
-  claim every service, extras in @extras {
-    @heap[..@count].count(donor => donor.service == service) == Int(extras is not none)
-  }
-  claim every method { @extras.size == old @extras.size }
+  claim every method { @ranked.size == old @ranked.size }
 
-const no_extras: Int? = none
+const no_entry: Donor? = none
 
 pub fn Donors.new(service_count: Size) -> Donors {
-  claim result.extras.size == service_count
+  claim result.ranked.size == service_count
 
   Donors {
     heap: List.filled(service_count, Donor {}),
-    extras: proof_only(range_list(0, service_count).map(_ => no_extras)),
-    guarantees: proof_only(range_list(0, service_count).map(_ => 0)),
+    ranked: proof_only(range_list(0, service_count).map(_ => no_entry)),
   }
 }
 
 // Starts afresh, with the services that have at least `least_extras`.
 pub fn Donors.rank(edit self, least_extras: Int, donor_at: fn(Size) -> Donor) {
-  proved require every service in 0..@extras.size { donor_at(service).service == service }
+  proved require every service in 0..@ranked.size { donor_at(service).service == service }
 
-  claim every service, extras in @extras { extras == donor_at(service).extras_if(least_extras) }
-  claim every service, guarantee in @guarantees { guarantee == donor_at(service).guarantee }
+  claim every service, entry in @ranked { entry == donor_at(service).entry_if(least_extras) }
 
   var count = 0
   for service in 0..@heap.size {
-    invariant every each in 0..service { @extras[each] == donor_at(each).extras_if(least_extras) }
+    invariant every each in 0..service { @ranked[each] == donor_at(each).entry_if(least_extras) }
 
-    // The heap has only the services so far, with their true extras.
+    // The heap has only the entries of the services so far.
     invariant every donor in @heap[..count] {
-      donor.service < service
-        and @extras[donor.service] == donor.extras
-        and @guarantees[donor.service] == donor.guarantee
+      donor.service < service and @ranked[donor.service] == donor
     }
 
     // Each service so far is in the heap once if it's ranked, and otherwise isn't there.
     invariant every each in 0..service {
-      @heap[..count].count(donor => donor.service == each) == Int(@extras[each] is not none)
+      @heap[..count].count(donor => donor.service == each) == Int(@ranked[each] is not none)
     }
 
     donor = donor_at(service)
     @heap[count] = donor
     count += Int(donor.extras >= least_extras)
-    @extras = proof_only(@extras.with_item_at(service, donor.extras_if(least_extras)))
-    @guarantees = proof_only(@guarantees.with_item_at(service, donor.guarantee))
+    @ranked = proof_only(@ranked.with_item_at(service, donor.entry_if(least_extras)))
   }
 
   @count = count
   spec unordered = @heap[..count]
   make_heap(edit @heap[..count])
-  prove every each in 0..@extras.size {
+  prove every each in 0..@ranked.size {
     @heap[..count].count(donor => donor.service == each)
       == unordered.count(donor => donor.service == each)
   } by {
@@ -86,17 +75,11 @@ pub fn Donors.rank(edit self, least_extras: Int, donor_at: fn(Size) -> Donor) {
 // Of the services with the most extra cores, returns the one that has had that many for longest.
 // But one with a single core comes last, since its work would stop without that.
 pub fn Donors.richest(self) -> Donor? {
-  claim result?.service == @top()
+  claim result == @top()
   claim if result is some(donor) {
-    donor.service < @extras.size
-      and @extras[donor.service] == donor.extras
-      and @guarantees[donor.service] == donor.guarantee
-  }
-
-  claim every service, extras in @extras {
-    if extras is some(count) {
-      result is some(donor) and wealth(count, @guarantees[service]) <= donor.wealth()
-    }
+    @has_at_top(donor)
+  } else {
+    every entry in @ranked { entry is none }
   }
 
   proof top_is_richest(@heap[..@count])
@@ -107,21 +90,13 @@ pub fn Donors.richest(self) -> Donor? {
 pub fn Donors.charge_richest(edit self, now: Int) {
   proved require @top() is not none
 
-  claim @guarantees == old @guarantees
-  claim every service, extras in @extras {
-    was = (old @extras)[service]
-    if service == (old self).top() {
-      was is some(had) and extras is some(has) and has == had - 1
-    } else {
-      extras == was
-    }
-  }
+  claim (old self).top() is some(richest) and @has_charged(richest.service, old self)
 
   poorer = Donor { ..@heap[0], extras: @heap[0].extras - 1, since: now }
-  spec ranked = @heap[..@count].with_item_at(0, poorer)
-  @extras = proof_only(@extras.with_item_at(poorer.service, poorer.extras))
+  spec unordered = @heap[..@count].with_item_at(0, poorer)
+  @ranked = proof_only(@ranked.with_item_at(poorer.service, poorer))
   sink(edit @heap[..@count], 0, poorer)
-  prove is_permutation(@heap[..@count], ranked)
+  prove is_permutation(@heap[..@count], unordered)
 }
 
 fn make_heap(edit donors: [Donor]) {
@@ -161,27 +136,52 @@ fn sink(edit heap: [Donor], from: Size, donor: Donor) {
   heap[at] = donor
 }
 
+// Compares extras, then whether each has several cores, and then how long it has had that many. The
+// earlier `since` wins, so those two swap sides. Negating them would take a test for overflow.
 fn is_richer(a: Donor, b: Donor) -> Bool {
   (b.extras, b.has_several(), a.since) < (a.extras, a.has_several(), b.since)
 }
 
+// This is `@guarantee + @extras > 1`, rearranged so that it needs no test for overflow.
 fn Donor.has_several(self) -> Bool { @extras > 1 - @guarantee }
 
 // The claims above are written in these terms.
 
-// The service that `richest` returns.
-pub spec fn Donors.top(self) -> Size? {
-  if @count > 0 { @heap[0].service } else { none }
+// What `richest` returns.
+pub spec fn Donors.top(self) -> Donor? {
+  if @count > 0 { @heap[0] } else { none }
 }
 
-pub spec fn Donor.extras_if(self, least: Int) -> Int? {
-  if @extras >= least { @extras } else { none }
+pub spec fn Donors.has_entry(self, donor: Donor) -> Bool {
+  donor.service < @ranked.size and @ranked[donor.service] == donor
+}
+
+// Whether a donor is ranked, and no other is wealthier.
+pub spec fn Donors.has_at_top(self, donor: Donor) -> Bool {
+  @has_entry(donor)
+    and every entry in @ranked { entry is not some(other) or other.wealth() <= donor.wealth() }
+}
+
+// Whether one service is ranked with an extra core fewer, and the others are as they were.
+pub spec fn Donors.has_charged(self, loser: Int, before: Donors) -> Bool {
+  @ranked.size == before.ranked.size and every service, entry in @ranked {
+    if service == loser {
+      before.ranked[service] is some(was)
+        and entry is some(donor)
+        and donor.extras == was.extras - 1
+        and donor.guarantee == was.guarantee
+    } else {
+      entry == before.ranked[service]
+    }
+  }
+}
+
+pub spec fn Donor.entry_if(self, least_extras: Int) -> Donor? {
+  if @extras >= least_extras { self } else { none }
 }
 
 // This orders services by their extras, and then by whether they have several cores.
-pub spec fn wealth(extras: Int, guarantee: Int) -> Int { 2 * extras + Int(guarantee + extras > 1) }
-
-pub spec fn Donor.wealth(self) -> Int { wealth(@extras, @guarantee) }
+pub spec fn Donor.wealth(self) -> Int { 2 * @extras + Int(@guarantee + @extras > 1) }
 
 // Whether no donor at `from` or after it is poorer than its children.
 spec fn is_heap(heap: [Donor], from: Int) -> Bool {

@@ -279,15 +279,15 @@ fn Allocator.reclaim_extra_cores(
 }
 
 inline fn Allocator.rank_donors(edit self, least_extras: Int) {
-  claim every service, extras in @donors.extras {
-    if extras is some(count) {
-      least_extras <= count == @surplus_of(service)
+  claim every service, entry in @donors.ranked {
+    if entry is some(donor) {
+      least_extras <= donor.extras == @surplus_of(service)
+        and donor.guarantee == @bounds[service].guarantee
     } else {
       @surplus_of(service) < least_extras
     }
   }
 
-  claim every service, guarantee in @donors.guarantees { guarantee == @bounds[service].guarantee }
   claim identical(self, Allocator { ..old self, donors: @donors, extras_bound: @extras_bound })
 
   @donors.rank(least_extras, service => {

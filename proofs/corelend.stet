@@ -151,10 +151,10 @@ spec fn Allocator.has_kept_floor(self, before: Allocator) -> Bool {
 // What the donors' ranking says of a service, given that it isn't told of the askers' gains.
 spec fn Allocator.is_ranked_right(self, service: Size, served: [Size], least_extras: Int) -> Bool {
   has = @surplus_of(service)
-  if @donors.extras.get(service) is some(some(extras)) {
-    extras <= @extras_bound
-      and (extras == has or (served.has(service) and extras < has))
-      and @donors.guarantees.get(service) == @services.get(service)?.guarantee
+  if @donors.ranked.get(service) is some(some(donor)) {
+    donor.extras <= @extras_bound
+      and (donor.extras == has or (served.has(service) and donor.extras < has))
+      and donor.guarantee == @services.get(service)?.guarantee
   } else {
     served.has(service) or has < least_extras
   }
@@ -186,7 +186,7 @@ spec fn Allocator.is_same_look(self, before: Allocator) -> Bool {
 }
 
 spec fn Allocator.is_sound(self) -> Bool {
-  @cores.holdings.size == @bounds.size == @donors.extras.size and every number, bounds in @bounds {
+  @cores.holdings.size == @bounds.size == @donors.ranked.size and every number, bounds in @bounds {
     count = @cores.holdings[number].count
     count <= bounds.limit and count - bounds.guarantee <= @extras_bound
   }
@@ -314,14 +314,7 @@ proof fn richest_may_give(
   }
 
   require least_extras <= max(allocator.surplus_in(start, line[index]) + 2, 1)
-  require donor.service < allocator.services.size
-    and allocator.donors.extras[donor.service] == donor.extras
-    and allocator.donors.guarantees[donor.service] == donor.guarantee
-  require every service, extras in allocator.donors.extras {
-    extras is not some(count)
-      or donors.wealth(count, allocator.donors.guarantees[service]) <= donor.wealth()
-  }
-
+  require allocator.donors.has_at_top(donor)
   require donor.extras >= max(allocator.surplus_of(line[index]) + 2, 1)
 
   claim allocator.surplus_of(line[index]) == allocator.surplus_in(start, line[index])
@@ -429,18 +422,8 @@ proof fn donor_charged(
 ) {
   require after.has_granted(grant, before) and grant.from != grant.to
   require grant.to is :service(asker) and now_served == served + [asker]
-  require grant.from is :service(donor) and before.donors.extras.get(donor) is some(some(_))
+  require grant.from is :service(donor) and after.donors.has_charged(donor, before.donors)
   require after.extras_bound == before.extras_bound
-    and after.donors.guarantees == before.donors.guarantees
-  require every service, extras in after.donors.extras {
-    was = before.donors.extras[service]
-    if grant.from == :service(service) {
-      was is some(had) and extras is some(has) and has == had - 1
-    } else {
-      extras == was
-    }
-  }
-
   require every service in 0..before.services.size {
     before.is_ranked_right(service, served, least_extras)
   }
