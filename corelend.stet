@@ -79,10 +79,15 @@ pub type Allocator {
   internal readonly watch: Watch,
   background_guarantee: Size,
   background_demand: Size,
-  extras_bound: Int = 0,
   line: Line,
   donors: Donors,
   settling: Settling,
+
+  // No service has more extra cores than this, so `find_askers` can tell who has no hope of taking
+  // one. Keeping it exact would slow every grant. So `rank_donors` tightens it, since it has just
+  // counted them all, and anything that could raise the most extras first calls
+  // `loosen_extras_bound`.
+  extras_bound: Int = 0,
 
   // For claims: what the latest look or change passed to its callback, in order, as proved.stet
   // shows.
@@ -190,8 +195,8 @@ pub fn Allocator.set_terms(edit self, terms: Terms, on_grant: fn(Grant))
   prove terms.services.map(service => service.queues) == @services.map(service => service.queues)
   bounds = terms.services.map(service => service.bounds(core_count))
   @shed_cores(bounds, on_grant)
+  @loosen_extras_bound()  // A lower guarantee makes more of a service's cores extra.
   (@services, @bounds, @background_guarantee) = (terms.services, bounds, terms.background_guarantee)
-  @extras_bound = core_count  // A lower guarantee makes more of a service's cores extra.
 }
 
 // Returns the owner of each core.
@@ -400,4 +405,10 @@ pub fn Allocator.look(edit self, counters: [Counters], on_grant: fn(Grant)) {
 inline fn announce(grant: Grant, on_grant: fn(Grant), edit grants: ProofOnly<List<Grant>>) {
   on_grant(grant)
   grants = proof_only(grants + [grant])
+}
+
+inline fn Allocator.loosen_extras_bound(edit self) {
+  claim identical(self, Allocator { ..old self, extras_bound: @cores.owners.size })
+
+  @extras_bound = @cores.owners.size
 }

@@ -329,6 +329,28 @@ pub inline fn Cores.lend_to_background(edit self) -> Size {
   core
 }
 
+// Passes a service's core straight to another service, or to background work.
+pub inline fn Cores.pass_on(edit self, core: Size, to: Owner) {
+  proved require @idle_count == 0 and @owners.get(core) is some(:service(_)) and to != :idle
+
+  claim @owners == (old @owners).with_item_at(core, to)
+  claim (old @background).is_prefix_of(@background)
+  claim every each, holding in @holdings {
+    holding.count
+      == (old @holdings)[each].count
+        + Int(to == :service(each))
+        - Int((old @owners)[core] == :service(each))
+  }
+
+  proof none_is_idle(self)
+  @free(core)
+  if to is :service(service) {
+    @lend(core, service)
+  } else {
+    _ = @lend_to_background()  // It's the only idle core.
+  }
+}
+
 // The claims above are written in these terms.
 
 // The service that owns a core, or else the last one that did.

@@ -159,7 +159,7 @@ inline fn Allocator.lend_spare_cores(
   claim @has_kept_floor(old self) and @is_same_look(old self)
 
   if first < end {
-    @extras_bound = @cores.owners.size
+    @loosen_extras_bound()  // A spare core may go to the service that has the most extras already.
     spec before = self
     @cores.mark_floor(@floor())
     proof marking_moves_nothing(before, self, line[..first], start)
@@ -224,18 +224,26 @@ fn Allocator.move_extra_cores(
 
     prove @surplus_in(start, line[first]) <= @surplus_in(start, line[index])
     proof richest_may_give(self, line, index, start, least_extras, donor)
-    core = @cores.newest(donor.service)
-    grant = Grant { core, from: :service(donor.service), to: :service(asker) }
     spec before = self
-    @cores.free(core)
-    spec freed = @cores
-    @cores.lend(core, asker)
-    @donors.charge_richest(@cores.holdings[donor.service].last_change)
-    announce(grant, on_grant, edit @grants)
-    proof extra_core_granted(before, freed, self, grant, line[..index], line[..index + 1], start)
-
-    // Without this, the ranking's invariant needs a long search for each of a host's callbacks.
-    proof donor_charged(before, self, grant, line[..index], line[..index + 1], least_extras)
+    @take_extra_core(donor, to: :service(asker), on_grant)
+    proof extra_core_granted(
+      before,
+      self,
+      donor.service,
+      :service(asker),
+      line[..index],
+      line[..index + 1],
+      start,
+    )
+    proof donor_charged(
+      before,
+      self,
+      donor.service,
+      :service(asker),
+      line[..index],
+      line[..index + 1],
+      least_extras,
+    )
   }
 
   end
@@ -265,19 +273,13 @@ fn Allocator.reclaim_extra_cores(
     proof floor_can_be_met(self)
     donor = @donors.richest() else panic("the guarantees fit the cores, so a service has extras")
     prove @is_richest(donor.service) and not served.has(donor.service)
-    core = @cores.newest(donor.service)
-    grant = Grant { core, from: :service(donor.service), to: :background }
     spec before = self
-    proof none_is_idle(@cores)
-    @cores.free(core)
-    spec freed = @cores
-    _ = @cores.lend_to_background()  // It's the only idle core.
-    @donors.charge_richest(@cores.holdings[donor.service].last_change)
-    announce(grant, on_grant, edit @grants)
-    proof extra_core_granted(before, freed, self, grant, served, served, start)
+    @take_extra_core(donor, to: :background, on_grant)
+    proof extra_core_granted(before, self, donor.service, :background, served, served, start)
   }
 }
 
+// Ranks the services that have at least `least_extras`.
 inline fn Allocator.rank_donors(edit self, least_extras: Int) {
   claim every service, entry in @donors.ranked {
     if entry is some(donor) {
@@ -295,7 +297,24 @@ inline fn Allocator.rank_donors(edit self, least_extras: Int) {
     Donor { service, guarantee, extras: holding.count - guarantee, since: holding.last_change }
   })
 
+  // A service that isn't ranked has fewer than `least_extras`.
   @extras_bound = max(@donors.richest()?.extras else 0, least_extras - 1)
+}
+
+// Gives the richest donor's newest core to an asker or to background work.
+inline fn Allocator.take_extra_core(edit self, donor: Donor, to: Owner, on_grant: fn(Grant)) {
+  proved require @cores.idle_count == 0
+    and @donors.top() == donor
+    and @surplus_of(donor.service) > 0
+  proved require to == :background
+    or (to is :service(asker) and @is_below_limit(asker) and @surplus_of(asker) < @extras_bound)
+
+  claim @has_taken_extra_core(donor.service, to, old self)
+
+  core = @cores.newest(donor.service)
+  @cores.pass_on(core, to)
+  @donors.charge_richest(@cores.holdings[donor.service].last_change)
+  announce(Grant { core, from: :service(donor.service), to }, on_grant, edit @grants)
 }
 
 // Gives background work idle cores, until it has `wanted` cores in all or none is idle.

@@ -138,6 +138,17 @@ spec fn Allocator.has_granted(self, grant: Grant, before: Allocator) -> Bool {
     and @cores.owners == before.cores.owners.with_item_at(grant.core, grant.to)
 }
 
+// Whether a donor has just lost a core to `to`, and has been charged for it.
+spec fn Allocator.has_taken_extra_core(self, donor: Size, to: Owner, before: Allocator) -> Bool {
+  @grants.last() is some(grant)
+    and grant == Grant { core: grant.core, from: :service(donor), to }
+    and @has_granted(grant, before)
+    and @cores.remembers_services(before.cores)
+    and before.cores.background.is_prefix_of(@cores.background)
+    and @donors.has_charged(donor, before.donors)
+    and @extras_bound == before.extras_bound
+}
+
 spec fn Allocator.has_chosen_well(self, start: Cores) -> Bool {
   are_well_chosen(@grants, start, @cores, @services, @background_floor())
 }
@@ -221,12 +232,6 @@ proof fn best_spare_suits(cores: Cores, grant: Grant, service: Size, floor: Int)
   claim grant.from != :background or cores.background_count > floor
 }
 
-proof fn none_is_idle(cores: Cores) {
-  require cores.idle_count == 0
-
-  claim every owner in cores.owners { owner != :idle }
-}
-
 // These two carry `are_well_chosen` through a look, a grant at a time.
 proof fn nothing_granted(start: Cores, services: [Service], floor: Int) {
   claim are_well_chosen([], start, start, services, floor)
@@ -284,18 +289,13 @@ proof fn floor_is_kept(start: Cores, end: Cores, floor: Int) {
   claim every core in start.floor_cores(floor) { end.owners.get(core) == :background }
 }
 
-// A core that's taken from a service is idle for a moment, which changes nothing about what's warm.
-proof fn extra_core_moved(grant: Grant, before: Cores, freed: Cores, after: Cores, floor: Int) {
-  require before.idle_count == 0 and before.background_count <= floor
+// When no core is spare, none that's warm is passed over, and a core from another service is cold.
+proof fn extra_core_is_cold(grant: Grant, cores: Cores, floor: Int) {
+  require cores.idle_count == 0 and cores.background_count <= floor
   require grant.from is :service(_) and grant.from != grant.to and not grant.is_warm
-  require before.owners.get(grant.core) == grant.from
-  require freed.owners == before.owners.with_item_at(grant.core, :idle)
-  require after.owners == freed.owners.with_item_at(grant.core, grant.to)
-  require freed.remembers_services(before) and after.remembers_services(freed)
+  require cores.owners.get(grant.core) == grant.from
 
-  claim after.owners == before.owners.with_item_at(grant.core, grant.to)
-  claim after.remembers_services(before)
-    and is_warm_if_it_can_be(grant, before.owners, before, floor)
+  claim is_warm_if_it_can_be(grant, cores.owners, cores, floor)
 }
 
 // An asker that may take a core hasn't lost one at this look, and the donor hasn't gained one.
@@ -367,9 +367,9 @@ proof fn spare_core_granted(
 
 proof fn extra_core_granted(
   before: Allocator,
-  freed: Cores,
   after: Allocator,
-  grant: Grant,
+  donor: Size,
+  to: Owner,
   served: [Size],
   now_served: [Size],
   start: Cores,
@@ -377,53 +377,49 @@ proof fn extra_core_granted(
   spec floor = before.background_floor()
 
   require before.has_served(served, start) and before.spare_count() == 0
-  require after.has_granted(grant, before) and not grant.is_warm
-  require freed.owners == before.cores.owners.with_item_at(grant.core, :idle)
-  require freed.remembers_services(before.cores) and after.cores.remembers_services(freed)
-  require before.cores.background.is_prefix_of(after.cores.background)
-  require grant.from is :service(donor)
-    and before.is_richest(donor)
-    and not served.has(donor)
-    and if grant.to is :service(asker) {
-      now_served == served + [asker]
-        and not served.has(asker)
-        and before.surplus_in(start, asker)
-          == before.surplus_of(asker)
-          <= before.surplus_of(donor) - 2
-        and if before.surplus_of(asker) < 0 {
-          before.grants.size == served.size
-        } else {
-          before.cores.background_count >= floor
-        }
-    } else {
-      grant.to == :background and now_served == served and before.cores.background_count < floor
-    }
+  require before.is_richest(donor) and not served.has(donor)
+  require after.has_taken_extra_core(donor, to, before)
+  require if to is :service(asker) {
+    now_served == served + [asker]
+      and not served.has(asker)
+      and before.surplus_in(start, asker)
+        == before.surplus_of(asker)
+        <= before.surplus_of(donor) - 2
+      and if before.surplus_of(asker) < 0 {
+        before.grants.size == served.size
+      } else {
+        before.cores.background_count >= floor
+      }
+  } else {
+    to == :background and now_served == served and before.cores.background_count < floor
+  }
 
   claim after.has_served(now_served, start)
 
+  grant = after.grants[before.grants.size]
   counts_follow(before, after, grant)
   prove after.spare_count() == 0
   prove every earlier in before.grants { earlier.to != grant.from }
   prove start.owners[grant.core] == grant.from
-  extra_core_moved(grant, before.cores, freed, after.cores, floor)
+  extra_core_is_cold(grant, before.cores, floor)
   core_granted(before.grants, grant, start, before.cores, after.cores, before.services, floor)
   prove every service: Size {
-    now_served.has(service) == (grant.to == :service(service) or served.has(service))
+    now_served.has(service) == (to == :service(service) or served.has(service))
   }
 }
 
+// Without this, the ranking's invariant needs a long search for each of a host's callbacks.
 proof fn donor_charged(
   before: Allocator,
   after: Allocator,
-  grant: Grant,
+  donor: Size,
+  to: Owner,
   served: [Size],
   now_served: [Size],
   least_extras: Int,
 ) {
-  require after.has_granted(grant, before) and grant.from != grant.to
-  require grant.to is :service(asker) and now_served == served + [asker]
-  require grant.from is :service(donor) and after.donors.has_charged(donor, before.donors)
-  require after.extras_bound == before.extras_bound
+  require after.has_taken_extra_core(donor, to, before)
+  require to is :service(asker) and asker != donor and now_served == served + [asker]
   require every service in 0..before.services.size {
     before.is_ranked_right(service, served, least_extras)
   }
@@ -432,7 +428,7 @@ proof fn donor_charged(
     after.is_ranked_right(service, now_served, least_extras)
   }
 
-  counts_follow(before, after, grant)
+  counts_follow(before, after, after.grants[before.grants.size])
 }
 
 proof fn counts_follow(before: Allocator, after: Allocator, grant: Grant) {
