@@ -355,7 +355,7 @@ pub fn Allocator.look(edit self, counters: [Counters], on_grant: fn(Grant)) {
   proof nothing_granted(start, @services, @background_floor())
 
   // No asker can take background work below its floor, so it only needs a turn if it starts short.
-  is_short = @cores.background_count < @floor()
+  is_short = @cores.count(:background) < @floor()
   first = if is_short { @meet_guarantees(count, on_grant, proof_only(start)) } else { 0 }
   done = @serve(first, count, on_grant, proof_only(start))
 

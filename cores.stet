@@ -22,13 +22,13 @@ pub type Cores {
   pub readonly owners: List<Owner>,
   pub readonly holdings: List<Holding>,
   pub readonly idle_count: Int,
-  pub readonly background_count: Int = 0,
   clock: Int = 0,
 
   // The cores that no service owns, in one list: background work's and then the idle ones, each in
   // the order that they came. So giving the oldest idle core to background work only has to move
   // `oldest_idle`.
   pool: Chains,
+  pool_size: Int,
   oldest_idle: Size = 0,  // This means nothing while no core is idle.
 
   // The floor as `mark_floor` last marked it, less any cores released since. So the marks may be on
@@ -53,11 +53,11 @@ pub type Cores {
 }
   // Each core is counted for its one owner, and for nobody else.
   claim @idle_count == @owners.count(owner => owner == :idle)
-  claim @background_count == @owners.count(owner => owner == :background)
+  claim @background_count() == @owners.count(owner => owner == :background)
   claim every service, holding in @holdings {
     holding.count == @owners.count(owner => owner == :service(service))
   }
-  claim @holdings.sum(holding => holding.count) == @owners.size - @idle_count - @background_count
+  claim @holdings.sum(holding => holding.count) == @owners.size - @pool_size
 
   // Each core is in its owner's list.
   claim @pool.items == @owners.size and @pool.list_count() == 1
@@ -82,7 +82,7 @@ pub type Cores {
   }
 
   // `background` agrees with the pool, and the marked cores are at its front.
-  claim @background.size == @background_count and @is_in_floor.size == @owners.size
+  claim @background.size == @background_count() and @is_in_floor.size == @owners.size
   claim lists_background(@background, @owners, @pool.places)
   claim 0 <= @floor_count <= @background.size
   claim @floor_count == 0 or @background[@floor_count - 1] == @floor_end
@@ -116,6 +116,7 @@ pub fn Cores.new(cores: Size, services: Size) -> Cores {
     holdings: List.filled_by(services, service => Holding { last_gain: service - services }),
     idle_count: cores,
     pool,
+    pool_size: cores,
     is_in_floor: List.filled(cores, false),
     searched_at: List.filled(services, 0),
     used: Chains.new(cores, 2 * services),
@@ -130,9 +131,16 @@ pub inline fn Cores.count(self, owner: Owner) -> Int {
 
   match owner {
     :idle => @idle_count
-    :background => @background_count
+    :background => @pool_size - @idle_count
     :service(service) => @holdings[service].count
   }
+}
+
+// Counts the spare cores, given the floor's size. This doesn't go by the marks.
+pub inline fn Cores.spare_count(self, floor: Size) -> Int {
+  claim result == @idle_count + max(@background_count() - floor, 0)
+
+  max(@pool_size - floor, @idle_count)
 }
 
 // Marks the `floor` cores that background work has had longest, or all of them if it has fewer.
@@ -141,7 +149,7 @@ pub inline fn Cores.count(self, owner: Owner) -> Int {
 pub inline fn Cores.mark_floor(edit self, floor: Size) {
   claim @floor_count == min(floor, @background.size) and @has_same_cores(old self)
 
-  wanted = min(floor, @background_count)
+  wanted = min(floor, @count(:background))
   while @floor_count != wanted {
     if @floor_count < wanted { @grow_floor() } else { @shrink_floor() }
   }
@@ -182,7 +190,7 @@ inline fn Cores.first_after_floor(self) -> Size {
 //
 // This goes by the marks, so call `mark_floor` first.
 pub inline fn Cores.best_spare(edit self, service: Size) -> (Size, Bool) {
-  proved require service < @holdings.size and @idle_count + @background_count > @floor_count
+  proved require service < @holdings.size and @idle_count + @background_count() > @floor_count
 
   claim @owners.get(result.0) is some(owner) and owner is not :service(_)
   claim not @marked_floor().has(result.0)
@@ -249,15 +257,15 @@ pub inline fn Cores.lend(edit self, core: Size, service: Size) {
   claim (old @owners)[core] == :background or @background == old @background
   claim @background == without_core(old @background, core) and @floor_count == old @floor_count
   claim @owners == (old @owners).with_item_at(core, :service(service))
-  claim @background_count == old @background_count - Int((old @owners)[core] == :background)
+  claim @background_count()
+    == (old self).background_count() - Int((old @owners)[core] == :background)
   claim @idle_count == old @idle_count - Int((old @owners)[core] == :idle)
   claim every each, holding in @holdings {
     holding.count == (old @holdings)[each].count + Int(each == service)
   }
 
-  was_idle = Int(@owners[core] is :idle)
-  @idle_count -= was_idle
-  @background_count -= 1 - was_idle
+  @idle_count -= Int(@owners[core] is :idle)
+  @pool_size -= 1
   @owners[core] = :service(service)
   @clock += 1
   edit holding = @holdings[service]
@@ -276,7 +284,8 @@ pub inline fn Cores.free(edit self, core: Size) {
   require @owners[core] is not :idle
 
   claim @owners == (old @owners).with_item_at(core, :idle)
-  claim @background_count == old @background_count - Int((old @owners)[core] == :background)
+  claim @background_count()
+    == (old self).background_count() - Int((old @owners)[core] == :background)
   claim @idle_count == old @idle_count + 1 and @background == without_core(old @background, core)
   claim (old @owners)[core] == :background or @background == old @background
   claim every each, holding in @holdings {
@@ -288,6 +297,7 @@ pub inline fn Cores.free(edit self, core: Size) {
     @clock += 1
     @holdings[service].count -= 1
     @holdings[service].last_change = @clock
+    @pool_size += 1
     @used.move_to(warm_list(service), core)
   } else {
     if @is_in_floor[core] {
@@ -297,7 +307,6 @@ pub inline fn Cores.free(edit self, core: Size) {
       @version += 1
     }
 
-    @background_count -= 1
     @pool.remove(core)
   }
 
@@ -316,7 +325,7 @@ pub inline fn Cores.lend_to_background(edit self) -> Size {
   claim (old @owners).get(result) == :idle
     and @owners == (old @owners).with_item_at(result, :background)
   claim @idle_count == old @idle_count - 1
-    and @background_count == old @background_count + 1
+    and @background_count() == (old self).background_count() + 1
     and @holdings == old @holdings
   claim @background == old @background + [result]
 
@@ -324,7 +333,6 @@ pub inline fn Cores.lend_to_background(edit self) -> Size {
   @owners[core] = :background
   @oldest_idle = @pool.after(core)
   @idle_count -= 1
-  @background_count += 1
   @background = proof_only(@background + [core])
   core
 }
@@ -352,6 +360,8 @@ pub inline fn Cores.pass_on(edit self, core: Size, to: Owner) {
 }
 
 // The claims above are written in these terms.
+
+pub spec fn Cores.background_count(self) -> Int { @pool_size - @idle_count }
 
 // The service that owns a core, or else the last one that did.
 pub spec fn Cores.last_service(self, core: Int) -> Int? {
@@ -397,7 +407,7 @@ pub spec fn Cores.has_same_cores(self, before: Cores) -> Bool {
   @owners == before.owners
     and @holdings == before.holdings
     and @idle_count == before.idle_count
-    and @background_count == before.background_count
+    and @background_count() == before.background_count()
     and @background == before.background
     and identical(@used, before.used)
 }

@@ -33,7 +33,7 @@ fn Allocator.find_askers(edit self, counters: [Counters]) -> Size {
     someone_has_extras(self, service)
   }
 
-  has_spare_core = @count_spare_cores() > 0
+  has_spare_core = @cores.spare_count(@floor()) > 0
   var count = 0
   @watch.look(counters, service => {
     invariant 0 <= count <= @line.askers.size
@@ -101,11 +101,11 @@ fn Allocator.meet_guarantees(
 
   proved require count <= @line.services.size and @may_serve(line, start)
   proved require @grants == [] and identical(@cores, start) and @has_served([], start)
-  proved require @cores.background_count < @background_floor()
+  proved require @cores.background_count() < @background_floor()
 
   claim result <= count and @has_served(line[..result], start)
   claim every service in line[result..] { @surplus_in(start, service) >= 0 }
-  claim @cores.background_count == @background_floor() and @is_same_look(old self)
+  claim @cores.background_count() == @background_floor() and @is_same_look(old self)
 
   owed = @line.services[..count].find_where(service => @surplus(service) >= 0) else count
   prove every at, service in line { (at < owed) == (@surplus_in(start, service) < 0) }
@@ -114,7 +114,7 @@ fn Allocator.meet_guarantees(
   prove @has_served(line[..owed], start)
   @lend_idle_cores(@floor(), on_grant, start)
   prove @has_served(line[..owed], start)
-  if @cores.background_count < @floor() {
+  if @cores.count(:background) < @floor() {
     @reclaim_extra_cores(on_grant, proof_only(line[..owed]), start)
   }
 
@@ -136,7 +136,7 @@ inline fn Allocator.serve(
 
   claim @has_served_all_it_can(line, first, result, start, old self)
 
-  spare_end = min(end, first + @count_spare_cores())
+  spare_end = min(end, first + @cores.spare_count(@floor()))
   @lend_spare_cores(first, spare_end, on_grant, start)
   if spare_end < end { @move_extra_cores(spare_end, end, on_grant, start) } else { end }
 }
@@ -169,7 +169,7 @@ inline fn Allocator.lend_spare_cores(
     invariant @has_served(line[..first + at], start) and @grants.size == old @grants.size + at
     invariant @spare_count() == (old self).spare_count() - at
     invariant first == end
-      or @cores.floor_count == min(@background_floor(), @cores.background_count)
+      or @cores.floor_count == min(@background_floor(), @cores.background_count())
     invariant @has_kept_floor(old self) and @is_same_look(old self) and @is_sound()
 
     spec unsearched = self
@@ -257,17 +257,17 @@ fn Allocator.reclaim_extra_cores(
   served: ProofOnly<List<Size>>,
   start: ProofOnly<Cores>,
 ) {
-  proved require @cores.idle_count == 0 and @cores.background_count < @background_floor()
+  proved require @cores.idle_count == 0 and @cores.background_count() < @background_floor()
   proved require @has_served(served, start)
     and every service in served { @surplus_in(start, service) < 0 }
 
   claim @has_served(served, start)
-  claim @cores.background_count == @background_floor() and @is_same_look(old self)
+  claim @cores.background_count() == @background_floor() and @is_same_look(old self)
 
   @rank_donors(least_extras: 1)
-  for count in @cores.background_count..@floor() {
+  for count in @cores.count(:background)..@floor() {
     invariant @has_served(served, start) and @is_same_look(old self) and @is_sound()
-    invariant @cores.idle_count == 0 and @cores.background_count == count
+    invariant @cores.idle_count == 0 and @cores.background_count() == count
     invariant every service in 0..@services.size { @is_ranked_right(service, [], least_extras: 1) }
 
     proof floor_can_be_met(self)
@@ -330,9 +330,9 @@ inline fn Allocator.lend_idle_cores(
   claim @has_lent_idle_cores(old self, start)
   claim @cores.idle_count
     == old @cores.idle_count
-      - max(min(old @cores.idle_count, wanted - old @cores.background_count), 0)
+      - max(min(old @cores.idle_count, wanted - (old @cores).background_count()), 0)
 
-  for lent in 0..min(@cores.idle_count, wanted - @cores.background_count) {
+  for lent in 0..min(@cores.idle_count, wanted - @cores.count(:background)) {
     invariant @has_lent_idle_cores(old self, start) and @is_sound()
     invariant @cores.idle_count == old @cores.idle_count - lent
 
@@ -344,12 +344,6 @@ inline fn Allocator.lend_idle_cores(
 }
 
 inline fn Allocator.floor(self) -> Size { min(@background_guarantee, @background_demand) }
-
-inline fn Allocator.count_spare_cores(self) -> Int {
-  claim result == @spare_count()
-
-  @cores.idle_count + max(@cores.background_count - @floor(), 0)
-}
 
 fn Allocator.surplus(self, service: Size) -> Int {
   @cores.holdings[service].count - @bounds[service].guarantee

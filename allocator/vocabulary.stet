@@ -59,7 +59,7 @@ pub spec fn Allocator.floor_cores(self) -> [Size] { @cores.floor_cores(@backgrou
 pub spec fn Allocator.spare_count(self) -> Int { @spare_in(@cores) }
 
 spec fn Allocator.spare_in(self, cores: Cores) -> Int {
-  cores.idle_count + max(cores.background_count - @background_floor(), 0)
+  cores.idle_count + max(cores.background_count() - @background_floor(), 0)
 }
 
 // The grants.

@@ -52,7 +52,7 @@ spec fn Allocator.is_turn_of(self, line: [Size], first: Size, start: Cores) -> B
       if @surplus_in(start, line[at]) < 0 {
         @grants.size == first
       } else {
-        @cores.background_count >= @background_floor()
+        @cores.background_count() >= @background_floor()
       }
     }
 }
@@ -70,14 +70,14 @@ spec fn Allocator.has_served(self, served: [Size], start: Cores) -> Bool {
       if grant.to is :service(service) {
         served.has(service)
       } else {
-        @cores.background_count <= @background_floor()
+        @cores.background_count() <= @background_floor()
       }
     })
     and (every grant in @grants {
       grant.from is not :service(donor) or (@surplus_in(start, donor) > 0 and @spare_count() == 0)
     })
     and start.holdings.size == @services.size
-    and @cores.background_count <= max(start.background_count, @background_floor())
+    and @cores.background_count() <= max(start.background_count(), @background_floor())
     and @spare_count() <= @spare_in(start)
     and (every service in 0..@services.size {
       (had, has) = (@surplus_in(start, service), @surplus_of(service))
@@ -154,9 +154,9 @@ spec fn Allocator.has_chosen_well(self, start: Cores) -> Bool {
 }
 
 spec fn Allocator.has_kept_floor(self, before: Allocator) -> Bool {
-  min(before.cores.background_count, @background_floor())
-    <= @cores.background_count
-    <= before.cores.background_count
+  min(before.cores.background_count(), @background_floor())
+    <= @cores.background_count()
+    <= before.cores.background_count()
 }
 
 // What the donors' ranking says of a service, given that it isn't told of the askers' gains.
@@ -180,8 +180,8 @@ spec fn Allocator.has_lent_idle_cores(self, before: Allocator, start: Cores) -> 
     })
     and before.cores.background.is_prefix_of(@cores.background)
     and @cores.holdings == before.cores.holdings
-    and @cores.idle_count + @cores.background_count
-      == before.cores.idle_count + before.cores.background_count
+    and @cores.idle_count + @cores.background_count()
+      == before.cores.idle_count + before.cores.background_count()
     and @is_same_look(before)
 }
 
@@ -213,7 +213,7 @@ proof fn someone_has_extras(allocator: Allocator, service: Size) {
 }
 
 proof fn floor_can_be_met(allocator: Allocator) {
-  claim if allocator.cores.idle_count + allocator.cores.background_count
+  claim if allocator.cores.idle_count + allocator.cores.background_count()
       < allocator.background_floor() {
     any other in 0..allocator.services.size { allocator.surplus_of(other) > 0 }
   }
@@ -229,7 +229,7 @@ proof fn best_spare_suits(cores: Cores, grant: Grant, service: Size, floor: Int)
 
   claim is_warm_if_it_can_be(grant, cores.owners, cores, floor)
   claim not cores.floor_cores(floor).has(grant.core)
-  claim grant.from != :background or cores.background_count > floor
+  claim grant.from != :background or cores.background_count() > floor
 }
 
 // These two carry `are_well_chosen` through a look, a grant at a time.
@@ -291,7 +291,7 @@ proof fn floor_is_kept(start: Cores, end: Cores, floor: Int) {
 
 // When no core is spare, none that's warm is passed over, and a core from another service is cold.
 proof fn extra_core_is_cold(grant: Grant, cores: Cores, floor: Int) {
-  require cores.idle_count == 0 and cores.background_count <= floor
+  require cores.idle_count == 0 and cores.background_count() <= floor
   require grant.from is :service(_) and grant.from != grant.to and not grant.is_warm
   require cores.owners.get(grant.core) == grant.from
 
@@ -339,11 +339,11 @@ proof fn spare_core_granted(
     and before.has_served(line[..index], start)
   require after.has_granted(grant, before) and grant.to == :service(line[index])
   require grant.from == :idle
-    or (grant.from == :background and before.cores.background_count > floor)
+    or (grant.from == :background and before.cores.background_count() > floor)
   require if before.surplus_in(start, line[index]) < 0 {
     before.grants.size == index
   } else {
-    before.cores.background_count >= floor
+    before.cores.background_count() >= floor
   }
 
   require after.cores.remembers_services(before.cores)
@@ -388,10 +388,10 @@ proof fn extra_core_granted(
       and if before.surplus_of(asker) < 0 {
         before.grants.size == served.size
       } else {
-        before.cores.background_count >= floor
+        before.cores.background_count() >= floor
       }
   } else {
-    to == :background and now_served == served and before.cores.background_count < floor
+    to == :background and now_served == served and before.cores.background_count() < floor
   }
 
   claim after.has_served(now_served, start)
@@ -435,7 +435,7 @@ proof fn counts_follow(before: Allocator, after: Allocator, grant: Grant) {
   require after.has_granted(grant, before)
 
   claim after.cores.idle_count == before.cores.idle_count + gain(grant, :idle)
-  claim after.cores.background_count == before.cores.background_count + gain(grant, :background)
+  claim after.cores.background_count() == before.cores.background_count() + gain(grant, :background)
   claim every service in 0..before.services.size {
     after.surplus_of(service) == before.surplus_of(service) + gain(grant, :service(service))
   }
