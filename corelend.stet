@@ -16,7 +16,8 @@ import ./donors { Donor, Donors }
 import ./fairness { Asker, Line }
 import ./settling { Settling }
 
-part allocator/look, allocator/terms, allocator/vocabulary, proofs/corelend
+part allocator/look, allocator/terms, allocator/vocabulary
+part proofs/progress, proofs/look, proofs/terms
 
 pub type Counters = congestion.Counters
 pub type Owner = cores.Owner
@@ -93,8 +94,7 @@ pub type Allocator {
   // shows.
   pub readonly grants: ProofOnly<List<Grant>> = proof_only([]),
 }
-  claim @cores.holdings.size == @bounds.size == @donors.ranked.size == @services.size
-  claim @settling.ends.size == @services.size
+  claim @bounds.size == @settling.ends.size == @services.size
   claim @services.sum(service => service.guarantee) + @background_guarantee <= @cores.owners.size
   claim @watch.services == congestion.services_of_queues(@services.map(service => service.queues))
   claim every number, service in @services {
@@ -103,12 +103,7 @@ pub type Allocator {
       and guarantee <= limit
       and limit == (service.limit else @cores.owners.size)
   }
-
-  // No service has more cores than its limit, or more extra ones than `extras_bound`.
-  claim every number, bounds in @bounds {
-    count = @cores.holdings[number].count
-    count <= bounds.limit and count - bounds.guarantee <= @extras_bound
-  }
+  claim @is_within_bounds()
   claim every method {
     @services.size == old @services.size and @cores.owners.size == old @cores.owners.size
   }
@@ -361,7 +356,7 @@ pub fn Allocator.look(edit self, counters: [Counters], on_grant: fn(Grant)) {
 
   // The front of the line has been served, as far as the last one that was owed a core at least.
   spec served = line[..done]
-  prove @has_served(served, start)
+  prove @is_partway(served, start)
   prove served.size == done and (done == count or @spare_count() == 0)
   prove every at in done..count { @surplus_in(start, line[at]) >= 0 }
   prove every at, number in line {

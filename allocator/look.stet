@@ -100,20 +100,20 @@ fn Allocator.meet_guarantees(
   spec line = (old @line).services[..count]
 
   proved require count <= @line.services.size and @may_serve(line, start)
-  proved require @grants == [] and identical(@cores, start) and @has_served([], start)
+  proved require @grants == [] and identical(@cores, start) and @is_partway([], start)
   proved require @cores.background_count() < @background_floor()
 
-  claim result <= count and @has_served(line[..result], start)
+  claim result <= count and @is_partway(line[..result], start)
   claim every service in line[result..] { @surplus_in(start, service) >= 0 }
-  claim @cores.background_count() == @background_floor() and @is_same_look(old self)
+  claim @cores.background_count() == @background_floor() and @has_only_moved_cores(old self)
 
   owed = @line.services[..count].find_where(service => @surplus(service) >= 0) else count
   prove every at, service in line { (at < owed) == (@surplus_in(start, service) < 0) }
   _ = @serve(0, owed, on_grant, start)
   prove @grants.size == owed
-  prove @has_served(line[..owed], start)
+  prove @is_partway(line[..owed], start)
   @lend_idle_cores(@floor(), on_grant, start)
-  prove @has_served(line[..owed], start)
+  prove @is_partway(line[..owed], start)
   if @cores.count(:background) < @floor() {
     @reclaim_extra_cores(on_grant, proof_only(line[..owed]), start)
   }
@@ -154,9 +154,9 @@ inline fn Allocator.lend_spare_cores(
   proved require first <= end <= @line.services.size and end - first <= @spare_count()
   proved require @is_turn_of(line, first, start)
 
-  claim @has_served(line, start) and @grants.size == old @grants.size + (end - first)
+  claim @is_partway(line, start) and @grants.size == old @grants.size + (end - first)
   claim @spare_count() == (old self).spare_count() - (end - first)
-  claim @has_kept_floor(old self) and @is_same_look(old self)
+  claim @has_kept_floor(old self) and @has_only_moved_cores(old self)
 
   if first < end {
     @loosen_extras_bound()  // A spare core may go to the service that has the most extras already.
@@ -166,11 +166,11 @@ inline fn Allocator.lend_spare_cores(
   }
 
   for at, service in @line.services[first..end] {
-    invariant @has_served(line[..first + at], start) and @grants.size == old @grants.size + at
+    invariant @is_partway(line[..first + at], start) and @grants.size == old @grants.size + at
     invariant @spare_count() == (old self).spare_count() - at
     invariant first == end
       or @cores.floor_count == min(@background_floor(), @cores.background_count())
-    invariant @has_kept_floor(old self) and @is_same_look(old self) and @is_sound()
+    invariant @has_kept_floor(old self) and @has_only_moved_cores(old self) and @is_within_bounds()
 
     spec unsearched = self
     (core, is_warm) = @cores.best_spare(service)
@@ -209,9 +209,9 @@ fn Allocator.move_extra_cores(
   prove @surplus_of(line[first]) <= @surplus_in(start, line[first])
   @rank_donors(least_extras)
   for index in first..end {
-    invariant @has_served(line[..index], start) and @grants.size == old @grants.size + index - first
+    invariant @is_partway(line[..index], start) and @grants.size == old @grants.size + index - first
     invariant @spare_count() == 0 and @has_kept_floor(old self)
-    invariant @is_same_look(old self) and @is_sound()
+    invariant @has_only_moved_cores(old self) and @is_within_bounds()
     invariant every service in 0..@services.size {
       @is_ranked_right(service, line[..index], least_extras)
     }
@@ -258,15 +258,15 @@ fn Allocator.reclaim_extra_cores(
   start: ProofOnly<Cores>,
 ) {
   proved require @cores.idle_count == 0 and @cores.background_count() < @background_floor()
-  proved require @has_served(served, start)
+  proved require @is_partway(served, start)
     and every service in served { @surplus_in(start, service) < 0 }
 
-  claim @has_served(served, start)
-  claim @cores.background_count() == @background_floor() and @is_same_look(old self)
+  claim @is_partway(served, start)
+  claim @cores.background_count() == @background_floor() and @has_only_moved_cores(old self)
 
   @rank_donors(least_extras: 1)
   for count in @cores.count(:background)..@floor() {
-    invariant @has_served(served, start) and @is_same_look(old self) and @is_sound()
+    invariant @is_partway(served, start) and @has_only_moved_cores(old self) and @is_within_bounds()
     invariant @cores.idle_count == 0 and @cores.background_count() == count
     invariant every service in 0..@services.size { @is_ranked_right(service, [], least_extras: 1) }
 
@@ -324,8 +324,7 @@ inline fn Allocator.lend_idle_cores(
   on_grant: fn(Grant),
   start: ProofOnly<Cores>,
 ) {
-  proved require lists_changes(@grants, from: start.owners, to: @cores.owners)
-  proved require @has_chosen_well(start)
+  proved require @has_granted_well(start)
 
   claim @has_lent_idle_cores(old self, start)
   claim @cores.idle_count
@@ -333,7 +332,7 @@ inline fn Allocator.lend_idle_cores(
       - max(min(old @cores.idle_count, wanted - (old @cores).background_count()), 0)
 
   for lent in 0..min(@cores.idle_count, wanted - @cores.count(:background)) {
-    invariant @has_lent_idle_cores(old self, start) and @is_sound()
+    invariant @has_lent_idle_cores(old self, start) and @is_within_bounds()
     invariant @cores.idle_count == old @cores.idle_count - lent
 
     spec before = @cores

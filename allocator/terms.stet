@@ -33,10 +33,10 @@ fn Allocator.shed_cores(edit self, bounds: [Bounds], on_grant: fn(Grant)) {
   @grants = proof_only([])
   proof nothing_lost(@cores)
   for service, each in bounds {
-    invariant @has_shed(bounds, service, old self) and @is_sound()
+    invariant @has_shed(bounds, service, old self) and @is_within_bounds()
 
     while @cores.holdings[service].count > each.limit {
-      invariant @has_shed(bounds, service, old self) and @is_sound()
+      invariant @has_shed(bounds, service, old self) and @is_within_bounds()
 
       grant = Grant { core: @cores.newest(service), from: :service(service), to: :idle }
       spec before = @cores

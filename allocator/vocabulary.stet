@@ -36,6 +36,16 @@ pub spec fn Allocator.has_only_single_extras(self) -> Bool {
   every service, holding in @cores.holdings { holding.count <= 1 or @surplus_of(service) <= 0 }
 }
 
+// Whether no service has more cores than its limit, or more extra ones than `extras_bound`. This is
+// one of the Allocator's claims. Those aren't known inside a loop that moves cores, so it has a
+// name for such a loop to keep as an invariant.
+spec fn Allocator.is_within_bounds(self) -> Bool {
+  @cores.holdings.size == @bounds.size == @donors.ranked.size and every number, bounds in @bounds {
+    count = @cores.holdings[number].count
+    count <= bounds.limit and count - bounds.guarantee <= @extras_bound
+  }
+}
+
 pub spec fn Allocator.settling_looks(self) -> Int { @settling.looks }
 
 // How many more looks a service is settling for.

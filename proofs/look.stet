@@ -1,0 +1,261 @@
+// The lemmas of a look, in the order of the steps that use them. progress.stet has their terms.
+// What's proved in a lemma is proved once, where a step that takes a callback is proved again for
+// each one.
+part of corelend
+
+// Finding the askers.
+
+// The guarantees fit the cores, so if one isn't met and no core is spare, a service has extras.
+proof fn someone_has_extras(allocator: Allocator, service: Size) {
+  claim if allocator.spare_count() == 0
+      and service < allocator.services.size
+      and allocator.surplus_of(service) < 0 {
+    any other in 0..allocator.services.size { allocator.surplus_of(other) > 0 }
+  }
+}
+
+// Making any grant.
+
+// `are_well_chosen` holds before the first grant...
+proof fn nothing_granted(start: Cores, services: [Service], floor: Int) {
+  claim are_well_chosen([], start, start, services, floor)
+}
+
+// ...and after each one.
+proof fn core_granted(
+  grants: [Grant],
+  grant: Grant,
+  start: Cores,
+  before: Cores,
+  after: Cores,
+  services: [Service],
+  floor: Int,
+) {
+  require are_well_chosen(grants, start, before, services, floor)
+  require before.owners.get(grant.core) == grant.from and start.owners.get(grant.core) == grant.from
+  require after.owners == before.owners.with_item_at(grant.core, grant.to)
+  require after.remembers_services(before)
+  require respects_floor(grant, before.owners, start, services, floor)
+  require is_warm_if_it_can_be(grant, before.owners, before, floor)
+  require grant.to is not :service(_)
+    or before.background.size <= floor
+    or before.floor_cores(floor) == start.floor_cores(floor)
+
+  claim are_well_chosen(grants + [grant], start, after, services, floor)
+
+  prove after.remembers_services(start)
+  prove is_warm_if_it_can_be(grant, before.owners, start, floor)
+}
+
+// A grant changes just its two owners' counts.
+proof fn counts_follow(before: Allocator, after: Allocator, grant: Grant) {
+  require after.has_granted(grant, before)
+
+  claim after.cores.idle_count == before.cores.idle_count + gain(grant, :idle)
+  claim after.cores.background_count() == before.cores.background_count() + gain(grant, :background)
+  claim every service in 0..before.services.size {
+    after.surplus_of(service) == before.surplus_of(service) + gain(grant, :service(service))
+  }
+}
+
+spec fn gain(grant: Grant, owner: Owner) -> Int {
+  Int(grant.to == owner) - Int(grant.from == owner)
+}
+
+// Lending spare cores.
+
+// The floor's marks are no part of what the claims say.
+proof fn marking_moves_nothing(before: Allocator, after: Allocator, served: [Size], start: Cores) {
+  require before.is_partway(served, start) and after.has_only_moved_cores(before)
+  require after.grants == before.grants and after.cores.has_same_cores(before.cores)
+
+  claim after.is_partway(served, start)
+
+  prove every core in 0..after.cores.owners.size {
+    after.cores.last_service(core) == before.cores.last_service(core)
+  }
+
+  prove are_well_chosen(after.grants, start, after.cores, after.services, after.background_floor())
+}
+
+// Once the floor is marked, `best_spare` chooses as the look's claims say.
+proof fn best_spare_suits(cores: Cores, grant: Grant, service: Size, floor: Int) {
+  require grant.to == :service(service) and cores.owners.get(grant.core) == grant.from
+  require cores.floor_count == min(floor, cores.background.size)
+  require not cores.marked_floor().has(grant.core)
+  require grant.is_warm == (cores.last_service(grant.core) == service)
+  require grant.is_warm or cores.has_none_warm(service)
+
+  claim is_warm_if_it_can_be(grant, cores.owners, cores, floor)
+  claim not cores.floor_cores(floor).has(grant.core)
+  claim grant.from != :background or cores.background_count() > floor
+}
+
+// Taking a core from outside the floor, or adding one, leaves the floor's cores at the front.
+proof fn floor_stays(floor_cores: [Size], background: [Size], core: Size) {
+  require floor_cores.is_prefix_of(background) and not floor_cores.has(core)
+
+  claim floor_cores.is_prefix_of(cores.without_core(background, core))
+}
+
+// `is_partway` carries over the grant of a spare core.
+proof fn spare_core_granted(
+  before: Allocator,
+  after: Allocator,
+  grant: Grant,
+  line: [Size],
+  index: Size,
+  start: Cores,
+) {
+  spec floor = before.background_floor()
+
+  require index < line.size
+    and before.may_serve(line, start)
+    and before.is_partway(line[..index], start)
+  require after.has_granted(grant, before) and grant.to == :service(line[index])
+  require grant.from == :idle
+    or (grant.from == :background and before.cores.background_count() > floor)
+  require if before.surplus_in(start, line[index]) < 0 {
+    before.grants.size == index
+  } else {
+    before.cores.background_count() >= floor
+  }
+
+  require after.cores.remembers_services(before.cores)
+  require is_warm_if_it_can_be(grant, before.cores.owners, before.cores, floor)
+  require not before.floor_cores().has(grant.core)
+  require after.cores.background == cores.without_core(before.cores.background, grant.core)
+
+  claim after.is_partway(line[..index + 1], start)
+
+  prove start.floor_cores(floor).is_prefix_of(before.floor_cores())
+  floor_stays(start.floor_cores(floor), before.cores.background, grant.core)
+  counts_follow(before, after, grant)
+  prove before.spare_count() > 0
+  prove every earlier in before.grants { earlier.to != grant.from }
+  core_granted(before.grants, grant, start, before.cores, after.cores, before.services, floor)
+  prove not line[..index].has(line[index])
+  prove every service: Size {
+    line[..index + 1].has(service) == (service == line[index] or line[..index].has(service))
+  }
+}
+
+// Taking extra cores.
+
+// The guarantees fit the cores, so if the pool is smaller than the floor, a service has extras.
+proof fn floor_can_be_met(allocator: Allocator) {
+  claim if allocator.cores.idle_count + allocator.cores.background_count()
+      < allocator.background_floor() {
+    any other in 0..allocator.services.size { allocator.surplus_of(other) > 0 }
+  }
+}
+
+// An asker that may take a core hasn't lost one at this look, and the donor hasn't gained one.
+proof fn richest_may_give(
+  allocator: Allocator,
+  line: [Size],
+  index: Size,
+  start: Cores,
+  least_extras: Int,
+  donor: Donor,
+) {
+  require index < line.size and allocator.may_serve(line, start)
+  require allocator.is_partway(line[..index], start)
+  require every service in 0..allocator.services.size {
+    allocator.is_ranked_right(service, line[..index], least_extras)
+  }
+
+  require least_extras <= max(allocator.surplus_in(start, line[index]) + 2, 1)
+  require allocator.donors.has_at_top(donor)
+  require donor.extras >= max(allocator.surplus_of(line[index]) + 2, 1)
+
+  claim allocator.surplus_of(line[index]) == allocator.surplus_in(start, line[index])
+  claim not line[..index].has(donor.service) and not line[..index].has(line[index])
+  claim allocator.surplus_of(donor.service) == donor.extras and allocator.is_richest(donor.service)
+}
+
+// When no core is spare, none that's warm is passed over, and a core from another service is cold.
+proof fn extra_core_is_cold(grant: Grant, cores: Cores, floor: Int) {
+  require cores.idle_count == 0 and cores.background_count() <= floor
+  require grant.from is :service(_) and grant.from != grant.to and not grant.is_warm
+  require cores.owners.get(grant.core) == grant.from
+
+  claim is_warm_if_it_can_be(grant, cores.owners, cores, floor)
+}
+
+// `is_partway` carries over the grant of a service's extra core.
+proof fn extra_core_granted(
+  before: Allocator,
+  after: Allocator,
+  donor: Size,
+  to: Owner,
+  served: [Size],
+  now_served: [Size],
+  start: Cores,
+) {
+  spec floor = before.background_floor()
+
+  require before.is_partway(served, start) and before.spare_count() == 0
+  require before.is_richest(donor) and not served.has(donor)
+  require after.has_taken_extra_core(donor, to, before)
+  require if to is :service(asker) {
+    now_served == served + [asker]
+      and not served.has(asker)
+      and before.surplus_in(start, asker)
+        == before.surplus_of(asker)
+        <= before.surplus_of(donor) - 2
+      and if before.surplus_of(asker) < 0 {
+        before.grants.size == served.size
+      } else {
+        before.cores.background_count() >= floor
+      }
+  } else {
+    to == :background and now_served == served and before.cores.background_count() < floor
+  }
+
+  claim after.is_partway(now_served, start)
+
+  grant = after.grants[before.grants.size]
+  counts_follow(before, after, grant)
+  prove after.spare_count() == 0
+  prove every earlier in before.grants { earlier.to != grant.from }
+  prove start.owners[grant.core] == grant.from
+  extra_core_is_cold(grant, before.cores, floor)
+  core_granted(before.grants, grant, start, before.cores, after.cores, before.services, floor)
+  prove every service: Size {
+    now_served.has(service) == (to == :service(service) or served.has(service))
+  }
+}
+
+// The ranking stays right when an asker takes a core.
+proof fn donor_charged(
+  before: Allocator,
+  after: Allocator,
+  donor: Size,
+  to: Owner,
+  served: [Size],
+  now_served: [Size],
+  least_extras: Int,
+) {
+  require after.has_taken_extra_core(donor, to, before)
+  require to is :service(asker) and asker != donor and now_served == served + [asker]
+  require every service in 0..before.services.size {
+    before.is_ranked_right(service, served, least_extras)
+  }
+
+  claim every service in 0..after.services.size {
+    after.is_ranked_right(service, now_served, least_extras)
+  }
+
+  counts_follow(before, after, after.grants[before.grants.size])
+}
+
+// Ending the look.
+
+// The floor's cores are still at the front of background work's, so they're still the floor's.
+proof fn floor_is_kept(start: Cores, end: Cores, floor: Int) {
+  require start.floor_cores(floor).is_prefix_of(end.background)
+
+  claim start.floor_cores(floor).is_prefix_of(end.floor_cores(floor))
+  claim every core in start.floor_cores(floor) { end.owners.get(core) == :background }
+}
