@@ -343,57 +343,16 @@ pub fn Allocator.look(edit self, counters: [Counters], on_grant: fn(Grant)) {
   // The next look will compare with these counters.
   claim congestion.remembers(@watch.added_at_last_look, counters)
 
-  count = @find_askers(counters)
-  spec line = @line.services[..count]
-  spec start = @cores
-  @grants = proof_only([])
-  proof nothing_granted(start, @services, @background_floor())
+  asker_count = @find_askers(counters)
+  spec line = @line.services[..asker_count]
+  served = @serve_line(asker_count, on_grant)
+  spec midway = self
+  @lend_idle_cores(@background_demand, on_grant, start: proof_only(before.cores))
+  @settling.count_look(lent: @line.services[..served])
 
-  // No asker can take background work below its floor, so it only needs a turn if it starts short.
-  is_short = @cores.count(:background) < @floor()
-  first = if is_short { @meet_guarantees(count, on_grant, proof_only(start)) } else { 0 }
-  done = @serve(first, count, on_grant, proof_only(start))
-
-  // The front of the line has been served, as far as the last one that was owed a core at least.
-  spec served = line[..done]
-  prove @is_partway(served, start)
-  prove served.size == done and (done == count or @spare_count() == 0)
-  prove every at in done..count { @surplus_in(start, line[at]) >= 0 }
-  prove every at, number in line {
-    if before.surplus_of(number) < 0 or @spare_count() > 0 { at < served.size }
-  }
-
-  prove every number in 0..@services.size {
-    if before.is_congested(number, counters) and before.surplus_of(number) < 0 {
-      served.has(number)
-    }
-  }
-
-  prove @spare_count() == 0 or (before.spare_count() > 0 and served == line)
-  prove every number, service in @services {
-    if @spare_count() > 0 and service.can_use(start.holdings[number].count + 1) {
-      before.is_below_limit(number)
-        and (served.has(number)
-          or not before.is_congested(number, counters)
-          or before.is_held_back(number))
-    }
-  }
-
-  @lend_idle_cores(@background_demand, on_grant, proof_only(start))
-  prove every at, number in served {
-    before.surplus_of(number) >= 0 or @grants[at].to == :service(number)
-  }
-
-  prove every at, number in served {
-    if before.surplus_of(number) < 0 {
-      every earlier in @grants[..at] {
-        earlier.to is :service(other) and before.surplus_of(other) < 0
-      }
-    }
-  }
-
-  proof floor_is_kept(start, @cores, @background_floor())
-  @settling.count_look(lent: @line.services[..done])
+  proof nobody_is_passed_over(before, midway, line, served, counters)
+  proof guarantees_come_first(before, midway, line, served, @grants)
+  proof floor_is_kept(before.cores, @cores, @background_floor())
 }
 
 // Every grant goes through here, so that `grants` has just what the callback was given.

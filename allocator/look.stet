@@ -6,39 +6,15 @@ part of corelend
 // be served, and returns how many there are. It leaves out those that have no hope of one, so that
 // an overloaded machine doesn't sort them all at every look.
 fn Allocator.find_askers(edit self, counters: [Counters]) -> Size {
-  claim result <= @line.services.size and @is_fair_line(@line.services[..result], @cores)
-  claim every service in @line.services[..result] {
-    (old self).is_congested(service, counters)
-      and @is_below_limit(service)
-      and not @is_held_back(service)
-  }
-
-  claim every service in 0..@services.size {
-    if (old self).is_congested(service, counters)
-        and @is_below_limit(service)
-        and not @is_held_back(service)
-        and @has_hope(service) {
-      @line.services[..result].has(service)
-    }
-  }
-
+  claim result <= @line.services.size and (old self).is_line_for(@line.services[..result], counters)
   claim identical(self, Allocator { ..old self, watch: @watch, line: @line })
   claim congestion.remembers(@watch.added_at_last_look, counters)
-
-  prove every service in 0..@services.size {
-    if @has_hope(service) and @is_below_limit(service) and not @is_held_back(service) {
-      @asks(service)
-    }
-  } by {
-    someone_has_extras(self, service)
-  }
 
   has_spare_core = @cores.spare_count(@floor()) > 0
   var count = 0
   @watch.look(counters, service => {
     invariant 0 <= count <= @line.askers.size
-    invariant @line.askers[..count]
-      == @watch.reported.filter(each => (old self).asks(each)).map(each => (old self).asker(each))
+    invariant @line.askers[..count] == (old self).askers_among(@watch.reported)
 
     spec found = @line.askers[..count]
     (holding, bounds) = (@cores.holdings[service], @bounds[service])
@@ -55,38 +31,30 @@ fn Allocator.find_askers(edit self, counters: [Counters]) -> Size {
       == if (old self).asks(service) { found + [(old self).asker(service)] } else { found }
   })
 
-  // The line has each congested service that asks, just once, and sorting keeps it that way.
   spec askers = @line.askers[..count]
-  prove every asker in askers {
-    @watch.reported.has(asker.service)
-      and (old self).asks(asker.service)
-      and asker == (old self).asker(asker.service)
-  }
-
-  prove every service in @watch.reported {
-    if (old self).asks(service) { askers.has((old self).asker(service)) }
-  }
-
-  prove askers.all_distinct(asker => asker.service)
   @line.sort(count)
-  prove @line.served.size == count and @line.served.all_distinct(asker => asker.service)
-  prove every asker in @line.served {
-    @watch.reported.has(asker.service)
-      and (old self).asks(asker.service)
-      and asker == (old self).asker(asker.service)
-  }
-
-  prove every service in @watch.reported {
-    if (old self).asks(service) { @line.served.has((old self).asker(service)) }
-  }
-
-  prove every service in 0..@services.size {
-    if (old self).is_congested(service, counters) { @watch.reported.has(service) }
-  }
-
-  prove every asker in @line.served { @line.services[..count].has(asker.service) }
-
+  proof sorted_askers_are_the_line(old self, @watch.reported, askers, @line, counters)
   count
+}
+
+// Makes the look's first grants: to the `count` askers, for as long as there's a core for the next,
+// and to background work if it's short of its floor. Returns how many askers it served.
+inline fn Allocator.serve_line(edit self, count: Size, on_grant: fn(Grant)) -> Size {
+  spec line = (old @line).services[..count]
+
+  proved require count <= @line.services.size and @may_serve(line, @cores)
+
+  claim @has_served_line(line, result, old @cores) and @has_only_moved_cores(old self)
+  claim @cores.background_count() >= @background_floor()
+
+  spec start = @cores
+  @grants = proof_only([])
+  proof nothing_granted(start, @services, @background_floor())
+
+  // No asker can take background work below its floor, so it only needs a turn if it starts short.
+  is_short = @cores.count(:background) < @floor()
+  first = if is_short { @meet_guarantees(count, on_grant, proof_only(start)) } else { 0 }
+  @serve(first, count, on_grant, proof_only(start))
 }
 
 // Serves those of the `count` askers that are below their guarantees, and then brings background

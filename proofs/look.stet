@@ -14,6 +14,58 @@ proof fn someone_has_extras(allocator: Allocator, service: Size) {
   }
 }
 
+// The line has each congested service that asks, just once, and sorting keeps it that way.
+proof fn sorted_askers_are_the_line(
+  allocator: Allocator,
+  congested: [Size],
+  askers: [Asker],
+  line: Line,
+  counters: [Counters],
+) {
+  require congestion.is_rising(congested)
+  require every service in congested { allocator.is_congested(service, counters) }
+  require every service in 0..allocator.services.size {
+    if allocator.is_congested(service, counters) { congested.has(service) }
+  }
+
+  require askers == allocator.askers_among(congested) and line.has_sorted(askers)
+
+  claim askers.size <= line.services.size
+    and allocator.is_line_for(line.services[..askers.size], counters)
+
+  prove every service in 0..allocator.services.size {
+    if allocator.wants_core(service, counters) and allocator.has_hope(service) {
+      allocator.asks(service)
+    }
+  } by {
+    someone_has_extras(allocator, service)
+  }
+
+  prove every asker in askers {
+    congested.has(asker.service)
+      and allocator.asks(asker.service)
+      and asker == allocator.asker(asker.service)
+  }
+
+  prove every service in congested {
+    if allocator.asks(service) { askers.has(allocator.asker(service)) }
+  }
+
+  prove askers.all_distinct(asker => asker.service)
+  prove line.served.size == askers.size and line.served.all_distinct(asker => asker.service)
+  prove every asker in line.served {
+    congested.has(asker.service)
+      and allocator.asks(asker.service)
+      and asker == allocator.asker(asker.service)
+  }
+
+  prove every service in congested {
+    if allocator.asks(service) { line.served.has(allocator.asker(service)) }
+  }
+
+  prove every asker in line.served { line.services[..askers.size].has(asker.service) }
+}
+
 // Making any grant.
 
 // `are_well_chosen` holds before the first grant...
@@ -250,7 +302,61 @@ proof fn donor_charged(
   counts_follow(before, after, after.grants[before.grants.size])
 }
 
-// Ending the look.
+// Ending the look. In these, `midway` is the Allocator once the line has been served.
+
+// Each congested service that's owed a core has been served. So has each that wants one, if any is
+// still spare.
+proof fn nobody_is_passed_over(
+  before: Allocator,
+  midway: Allocator,
+  line: [Size],
+  done: Size,
+  counters: [Counters],
+) {
+  require before.is_line_for(line, counters) and midway.has_served_line(line, done, before.cores)
+  require midway.services == before.services
+    and midway.background_floor() == before.background_floor()
+
+  claim every number in 0..before.services.size {
+    if before.is_congested(number, counters) and before.surplus_of(number) < 0 {
+      line[..done].has(number)
+    }
+  }
+
+  claim every number in 0..before.services.size {
+    if midway.spare_count() > 0 and before.wants_core(number, counters) { line[..done].has(number) }
+  }
+
+  prove every at, number in line {
+    if before.surplus_of(number) < 0 or midway.spare_count() > 0 { at < done }
+  }
+}
+
+// Each service that was owed a core has the grant at its place in the line, and so has each before
+// it.
+proof fn guarantees_come_first(
+  before: Allocator,
+  midway: Allocator,
+  line: [Size],
+  done: Size,
+  grants: [Grant],
+) {
+  require before.is_fair_line(line, before.cores)
+    and midway.has_served_line(line, done, before.cores)
+  require midway.services == before.services and midway.grants.is_prefix_of(grants)
+
+  claim every at, number in line[..done] {
+    if before.surplus_of(number) < 0 {
+      at < grants.size and grants[at].to == :service(number) and every earlier in grants[..at] {
+        earlier.to is :service(other) and before.surplus_of(other) < 0
+      }
+    }
+  }
+
+  prove every at, number in line[..done] {
+    before.surplus_of(number) >= 0 or grants[at].to == :service(number)
+  }
+}
 
 // The floor's cores are still at the front of background work's, so they're still the floor's.
 proof fn floor_is_kept(start: Cores, end: Cores, floor: Int) {

@@ -22,6 +22,11 @@ spec fn Allocator.is_below_limit(self, service: Int) -> Bool {
     and @cores.holdings[service].count < @bounds[service].limit
 }
 
+// Whether a service is congested, and neither its limit nor settling holds it back.
+spec fn Allocator.wants_core(self, service: Int, counters: [Counters]) -> Bool {
+  @is_congested(service, counters) and @is_below_limit(service) and not @is_held_back(service)
+}
+
 // Whether there's any core that a service may be given.
 spec fn Allocator.has_hope(self, service: Int) -> Bool {
   @spare_count() > 0 or @surplus_of(service) < 0 or any donor in 0..@services.size {
@@ -42,6 +47,10 @@ spec fn Allocator.asker(self, service: Size) -> Asker {
   Asker { service, surplus, last_turn: @cores.holdings.get(service)?.last_gain else 0 }
 }
 
+spec fn Allocator.askers_among(self, congested: [Size]) -> [Asker] {
+  congested.filter(service => @asks(service)).map(service => @asker(service))
+}
+
 // Whether no service is in a line twice, or is behind one with a larger surplus.
 spec fn Allocator.is_fair_line(self, line: [Size], start: Cores) -> Bool {
   (every service in line { service < @services.size }) and every j in 0..line.size {
@@ -56,6 +65,16 @@ spec fn Allocator.may_serve(self, line: [Size], start: Cores) -> Bool {
   @is_fair_line(line, start) and every service in line {
     (start.holdings.get(service)?.count else 0) < (@bounds.get(service)?.limit else 0)
   }
+}
+
+// Whether a line is fair, and has only congested services that may have another core. It has all of
+// those that have any hope of one.
+spec fn Allocator.is_line_for(self, line: [Size], counters: [Counters]) -> Bool {
+  @is_fair_line(line, @cores)
+    and (every service in line { @wants_core(service, counters) })
+    and every service in 0..@services.size {
+      if @wants_core(service, counters) and @has_hope(service) { line.has(service) }
+    }
 }
 
 // The grants so far.
@@ -149,8 +168,16 @@ spec fn Allocator.is_turn_of(self, line: [Size], first: Size, start: Cores) -> B
     }
 }
 
-// Whether the askers from `first` up to `done` have been served in order, until no core was spare
-// and none of those left was below its guarantee.
+// Whether the askers before `done` have been served in order, until no core was spare and none of
+// those left was below its guarantee.
+spec fn Allocator.has_served_line(self, line: [Size], done: Size, start: Cores) -> Bool {
+  done <= line.size
+    and @is_partway(line[..done], start)
+    and (every at in done..line.size { @surplus_in(start, line[at]) >= 0 })
+    and (done == line.size or @spare_count() == 0)
+}
+
+// Whether one step has got that far, from the asker at `first`, with just one grant for each.
 spec fn Allocator.has_served_all_it_can(
   self,
   line: [Size],
@@ -159,11 +186,9 @@ spec fn Allocator.has_served_all_it_can(
   start: Cores,
   before: Allocator,
 ) -> Bool {
-  first <= done <= line.size
+  first <= done
     and done == first + @grants.size - before.grants.size
-    and @is_partway(line[..done], start)
-    and (every at in done..line.size { @surplus_in(start, line[at]) >= 0 })
-    and (done == line.size or @spare_count() == 0)
+    and @has_served_line(line, done, start)
     and @has_kept_floor(before)
     and @has_only_moved_cores(before)
 }
