@@ -3,11 +3,10 @@
 // A tenant is a service, by its number, or background work, which comes after the services.
 import ./backlog { Backlog, Task }
 import ./congestion { Counters, services_of_queues }
-import ./chains { no_list }
 import ./ledger { Ledger, Tally }
 import ./micros { Micros, end_of_time }
 import ./timers { Due, Timers }
-import ./waiting { Waiting }
+import ./waiting { Waiting, no_tenant }
 
 pub data Finished { id: Int, is_report: Bool, arrived: Duration, finished: Duration }
 
@@ -91,7 +90,7 @@ pub fn Machine.new(core_count: Size, queue_counts: [Size]) -> Machine {
   claim result.core_count() == core_count and result.tenant_count() == queue_counts.size + 1
   claim result.queue_tenants == services_of_queues(queue_counts) + [queue_counts.size]
   claim result.records == [] and result.finished == []
-  claim every core in 0..core_count { result.tenant_on(core) == no_list }
+  claim every core in 0..core_count { result.tenant_on(core) == no_tenant }
 
   spec counts = queue_counts + [1]
   var tenants = List<Tenant>(), queue_tenants = List<Size>()
@@ -456,14 +455,14 @@ pub spec fn Machine.tasks_in(self, queue: Int) -> [Task] {
   @tenants[@queue_tenants[queue]].backlog.tasks_in(queue)
 }
 
-// The tenant that a core is working for, switching to or waiting for, or else `no_list`.
+// The tenant that a core is working for, switching to or waiting for, or else `no_tenant`.
 pub spec fn Machine.tenant_on(self, number: Int) -> Int {
-  core = @cores.get(number) else return no_list
-  if @is_waiting(number) or core.due != timers.unset { core.tenant } else { no_list }
+  core = @cores.get(number) else return no_tenant
+  if @is_waiting(number) or core.due != timers.unset { core.tenant } else { no_tenant }
 }
 
 pub spec fn Machine.waits_for(self, core: Int) -> Int { @waiting.tenant_of(core) }
-pub spec fn Machine.is_waiting(self, core: Int) -> Bool { @waits_for(core) != no_list }
+pub spec fn Machine.is_waiting(self, core: Int) -> Bool { @waits_for(core) != no_tenant }
 
 pub spec fn Machine.has_waiting_core(self, tenant: Int) -> Bool {
   any core in 0..@cores.size { @is_waiting(core) and @tenant_on(core) == tenant }
@@ -508,7 +507,7 @@ pub spec fn Machine.has_same_cores(self, before: Machine) -> Bool {
 pub spec fn Machine.has_lost(self, lost: [Size], before: Machine) -> Bool {
   every core in 0..@cores.size {
     not @is_kept(core)
-      and @tenant_on(core) == if lost.has(core) { no_list } else { before.tenant_on(core) }
+      and @tenant_on(core) == if lost.has(core) { no_tenant } else { before.tenant_on(core) }
   }
 }
 

@@ -3,7 +3,6 @@
 
 pub module
 
-import ./chains { no_list }
 import ./corelend {
   Allocator, Counters, Grant, InvalidSetup, Owner, Service, Terms, WrongShape, can_be_kept,
   have_same_shape, lists_changes,
@@ -12,6 +11,7 @@ import ./ledger
 import ./machine { Machine }
 import ./micros { Micros }
 import ./timers { Timers }
+import ./waiting { no_tenant }
 
 pub type Tally = ledger.Tally
 pub type Finished = machine.Finished
@@ -101,7 +101,7 @@ pub fn Server.set_terms(edit self, terms: Terms) fails InvalidSetup | WrongShape
     == (can_be_kept(terms.services, before.owners().size - terms.background_guarantee)
       and have_same_shape(terms.services, before.services))
   claim if succeeds { @allocator.has_terms(terms) } else { identical(self, old self) }
-  claim @has_same_tasks(old self)
+  claim @is_same_moment(old self)
 
   var lost = List<Size>()
   @allocator.set_terms(terms, grant => {
@@ -148,11 +148,11 @@ inline fn Server.release_idle_cores(edit self) {
     @machine.is_kept(core) or not @machine.is_waiting(core)
   }
 
-  claim @has_same_tasks(old self)
+  claim @is_same_moment(old self)
 
   prove every core, owner in @allocator.owners() {
     tenant = @machine.waits_for(core)
-    tenant == no_list
+    tenant == no_tenant
       or (owner != :idle
         and tenant == @setup.tenant_of(owner)
         and (owner == :background or tenant < @setup.services.size))
@@ -191,7 +191,7 @@ inline fn Server.look(edit self, now: Micros) {
     }
   }
 
-  claim @has_same_tasks(old self)
+  claim @is_same_moment(old self)
 
   @allocator.set_background_demand(@machine.unfinished_reports())
 
@@ -220,8 +220,7 @@ inline fn Server.look(edit self, now: Micros) {
   proof waiting_cores_stay(@machine, before, @allocator, counters)
   for done, grant in @grants {
     invariant @machine.is_timed_by(@clock) and @clock.now == now and @machine.follows(old @machine)
-    invariant @machine.records.size == old @machine.records.size
-      and @machine.finished == old @machine.finished
+    invariant @machine.has_same_tasks(old @machine)
     invariant every core in 0..@machine.core_count() {
       @machine.waits_for(core) == (old @machine).waits_for(core)
         and @machine.is_kept(core) == (old @machine).is_kept(core)
@@ -266,11 +265,9 @@ pub fn Server.results(self) -> Results {
 
 // The claims above are written in these terms.
 
-spec fn Server.has_same_tasks(self, before: Server) -> Bool {
-  @now == before.now
-    and @next_look == before.next_look
-    and @machine.records.size == before.machine.records.size
-    and @machine.finished == before.machine.finished
+// Whether no time has passed, and no task has arrived or finished.
+spec fn Server.is_same_moment(self, before: Server) -> Bool {
+  @now == before.now and @next_look == before.next_look and @machine.has_same_tasks(before.machine)
 }
 
 spec fn Server.has_submitted(self, id: Int, queue: Int, work: Duration, before: Server) -> Bool {
@@ -324,30 +321,30 @@ spec fn Setup.tenant_of(self, owner: Owner) -> Int {
   match owner {
     :service(service) => service
     :background => @services.size
-    :idle => no_list
+    :idle => no_tenant
   }
 }
 
 // A waiting core is a guaranteed one of a service that isn't congested, so a look leaves both
 // alone.
 proof fn waiting_cores_stay(
-  cores: Machine,
+  machine: Machine,
   before: Allocator,
   after: Allocator,
   counters: [Counters],
 ) {
-  require cores.core_count() == before.owners().size and after.services == before.services
-  require every core in 0..cores.core_count() {
-    if cores.is_waiting(core) {
+  require machine.core_count() == before.owners().size and after.services == before.services
+  require every core in 0..machine.core_count() {
+    if machine.is_waiting(core) {
       before.owners()[core] is :service(service)
-        and service == cores.tenant_on(core)
+        and service == machine.tenant_on(core)
         and service < before.services.size
         and before.surplus_of(service) <= 0
     }
   }
 
-  require every core in 0..cores.core_count() {
-    if cores.is_waiting(core) { not before.is_congested(cores.tenant_on(core), counters) }
+  require every core in 0..machine.core_count() {
+    if machine.is_waiting(core) { not before.is_congested(machine.tenant_on(core), counters) }
   }
 
   require lists_changes(after.grants, from: before.owners(), to: after.owners())
@@ -360,9 +357,10 @@ proof fn waiting_cores_stay(
       or after.surplus_of(service) <= before.surplus_of(service)
   }
 
-  claim every core in 0..cores.core_count() {
-    if cores.is_waiting(core) {
-      after.owners()[core] == before.owners()[core] and after.surplus_of(cores.tenant_on(core)) <= 0
+  claim every core in 0..machine.core_count() {
+    if machine.is_waiting(core) {
+      after.owners()[core] == before.owners()[core]
+        and after.surplus_of(machine.tenant_on(core)) <= 0
     }
   }
 }

@@ -2,6 +2,9 @@
 import masks
 import ./chains { Chains, no_list }
 
+// For claims. Each tenant's list has the tenant's own number, so a core in no list waits for none.
+pub const no_tenant = no_list
+
 pub type Waiting {
   cores: Chains,
   pub readonly core_count: Size,
@@ -17,7 +20,7 @@ pub type Waiting {
   }
   claim every core in 0..@core_count {
     tenant = @cores.places[core].list
-    tenant == no_list or is_marked(@marks, tenant) or @has_refused[tenant]
+    tenant == no_tenant or is_marked(@marks, tenant) or @has_refused[tenant]
   }
   claim every method {
     @core_count == old @core_count and @has_refused.size == old @has_refused.size
@@ -25,7 +28,7 @@ pub type Waiting {
 
 pub fn Waiting.new(core_count: Size, tenant_count: Size) -> Waiting {
   claim result.core_count == core_count and result.has_refused.size == tenant_count
-  claim every core in 0..core_count { result.tenant_of(core) == no_list }
+  claim every core in 0..core_count { result.tenant_of(core) == no_tenant }
 
   Waiting {
     cores: Chains.new(core_count, tenant_count),
@@ -36,7 +39,7 @@ pub fn Waiting.new(core_count: Size, tenant_count: Size) -> Waiting {
 }
 
 pub inline fn Waiting.add(edit self, tenant: Size, core: Size) {
-  proved require tenant < @has_refused.size and core < @core_count and @tenant_of(core) == no_list
+  proved require tenant < @has_refused.size and core < @core_count and @tenant_of(core) == no_tenant
 
   claim @tenant_of(core) == tenant and @same_cores(old self, except: core)
   claim @has_refused == (old @has_refused).with_item_at(tenant, false)
@@ -54,7 +57,7 @@ pub inline fn Waiting.take_newest(edit self, tenant: Size) -> Size? {
 
   claim if result is some(core) {
     (old self).tenant_of(core) == tenant
-      and @tenant_of(core) == no_list
+      and @tenant_of(core) == no_tenant
       and @same_cores(old self, except: core)
   } else {
     identical(self, old self) and not @has_core_for(tenant)
@@ -80,7 +83,7 @@ pub inline fn Waiting.take_newest(edit self, tenant: Size) -> Size? {
 pub inline fn Waiting.offer(edit self, give_up: fn(Size, Size) -> Bool) {
   claim every core in 0..@core_count {
     tenant = @tenant_of(core)
-    tenant == no_list or (tenant == (old self).tenant_of(core) and @has_refused[tenant])
+    tenant == no_tenant or (tenant == (old self).tenant_of(core) and @has_refused[tenant])
   }
 
   for word in 0..@marks.size {
@@ -95,7 +98,7 @@ pub inline fn Waiting.offer(edit self, give_up: fn(Size, Size) -> Bool) {
 
     invariant every core in 0..@core_count {
       tenant = @tenant_of(core)
-      tenant == no_list
+      tenant == no_tenant
         or @has_refused[tenant]
         or (tenant >= 64 * word and is_marked(old @marks, tenant))
     }
@@ -111,7 +114,7 @@ pub inline fn Waiting.offer(edit self, give_up: fn(Size, Size) -> Bool) {
 
       invariant every core in 0..@core_count {
         tenant = @tenant_of(core)
-        tenant == no_list or @has_refused[tenant] or is_to_come(old @marks, word, left, tenant)
+        tenant == no_tenant or @has_refused[tenant] or is_to_come(old @marks, word, left, tenant)
       }
 
       tenant = word * 64 + masks.first_set_bit(left)
@@ -133,12 +136,12 @@ pub inline fn Waiting.offer(edit self, give_up: fn(Size, Size) -> Bool) {
 
 // The claims above are written in these terms.
 
-// The tenant that a core is waiting for, or else `no_list`.
+// The tenant that a core is waiting for, or else `no_tenant`.
 pub spec fn Waiting.tenant_of(self, core: Int) -> Int {
   if 0 <= core < @core_count and @cores.places.get(core) is some(place) {
     place.list
   } else {
-    no_list
+    no_tenant
   }
 }
 
@@ -155,7 +158,7 @@ spec fn Waiting.has_shrunk_from(self, before: Waiting) -> Bool {
     and @marks.size == before.marks.size
     and @cores.list_count() == @has_refused.size == before.has_refused.size
     and every core in 0..@core_count {
-      @tenant_of(core) == no_list or @tenant_of(core) == before.tenant_of(core)
+      @tenant_of(core) == no_tenant or @tenant_of(core) == before.tenant_of(core)
     }
 }
 
