@@ -35,10 +35,13 @@ pub fn Results.reports_per_second(self) -> F64? {
   if @elapsed == 0s { none } else { F64(@reports.finished) / @elapsed.float_seconds() }
 }
 
+// The part of a Setup that never changes. The Allocator keeps the services, since their terms do.
+type Settings { look_every: Interval, switch_cost: Span, cold_cost: Span, keeps_guarantees: Bool }
+
 pub type Server {
   pub readonly now: Duration = 0s,
   pub readonly allocator: Allocator,
-  setup: Setup,
+  settings: Settings,
   internal readonly machine: Machine,
   clock: Timers,
   next_look: Int = 0,
@@ -54,19 +57,20 @@ pub fn Server.new(setup: Setup, background_guarantee: Size = 0, settling_looks: 
     fails InvalidSetup {
   claim succeeds == can_be_kept(setup.services, setup.cores - background_guarantee)
   claim if succeeds {
-    result.setup == setup
+    result.is_set_up_as(setup)
       and result.now == 0s
       and result.machine.records == []
       and result.allocator.has_terms(Terms { services: setup.services, background_guarantee })
       and result.allocator.settling_looks() == settling_looks
   }
 
+  Setup { look_every, switch_cost, cold_cost, keeps_guarantees, .. } = setup
   queue_counts = setup.services.map(service => service.queues)
   Server {
     allocator: Allocator.new(setup.cores, setup.services, background_guarantee, settling_looks),
     machine: Machine.new(setup.cores, queue_counts),
     clock: Timers.new(setup.cores),
-    setup,
+    settings: Settings { look_every, switch_cost, cold_cost, keeps_guarantees },
   }
 }
 
@@ -115,7 +119,6 @@ pub fn Server.set_terms(edit self, terms: Terms) fails InvalidSetup | WrongShape
     owner == if lost.has(core) { :idle } else { before.owners()[core] }
   }
 
-  @setup.services = terms.services
   @machine.take_cores(edit @clock, @now.micros(), lost)
 }
 
@@ -135,7 +138,7 @@ pub simd fn Server.observe_until(edit self, time: Duration, on_finish: fn(Finish
     @now = @next_look * 1us
     @release_idle_cores()
     @look(@next_look)
-    @next_look += @setup.look_every.micros()
+    @next_look += @settings.look_every.micros()
   }
 
   @machine.run(edit @clock, time.micros(), on_finish)
@@ -154,19 +157,19 @@ inline fn Server.release_idle_cores(edit self) {
     tenant = @machine.waits_for(core)
     tenant == no_tenant
       or (owner != :idle
-        and tenant == @setup.tenant_of(owner)
-        and (owner == :background or tenant < @setup.services.size))
+        and tenant == tenant_of(@allocator, owner)
+        and (owner == :background or tenant < @allocator.services.size))
   }
 
   @machine.offer_waiting_cores((tenant, core) => {
-    invariant @allocator.services == @setup.services
+    invariant @allocator.services == old @allocator.services
       and identical(@allocator.watch, old @allocator.watch)
     invariant @has_released_since(old self) and @keeps_only_guarantees()
 
     prove @machine.waits_for(core) == tenant and core < @allocator.owners().size
-    owner: Owner = if tenant < @setup.services.size { :service(tenant) } else { :background }
-    if @setup.keeps_guarantees and owner is :service(service) {
-      if @allocator.count(owner) <= @setup.services[service].guarantee { return false }
+    owner: Owner = if tenant < @allocator.services.size { :service(tenant) } else { :background }
+    if @settings.keeps_guarantees and owner is :service(service) {
+      if @allocator.count(owner) <= @allocator.services[service].guarantee { return false }
     }
 
     prove @allocator.owners()[core] == owner
@@ -184,7 +187,7 @@ inline fn Server.look(edit self, now: Micros) {
   spec counters = (old @machine).counters[..(old @machine).counters.size - 1]
 
   // The allocator looks at the machine's own counters, so its guarantees hold here too.
-  claim every service in 0..@setup.services.size {
+  claim every service in 0..@allocator.services.size {
     had = (old @allocator).surplus_of(service)
     if had < 0 and (old @allocator).is_congested(service, counters) {
       @allocator.surplus_of(service) == had + 1
@@ -202,7 +205,7 @@ inline fn Server.look(edit self, now: Micros) {
     if @machine.is_waiting(core) {
       before.owners()[core] is :service(service)
         and service == @machine.tenant_on(core)
-        and service < @setup.services.size
+        and service < @allocator.services.size
         and before.surplus_of(service) <= 0
     }
   }
@@ -231,28 +234,29 @@ inline fn Server.look(edit self, now: Micros) {
     }
 
     invariant every at, each in @grants {
-      @machine.tenant_on(each.core) == @setup.tenant_of(if at < done { each.to } else { each.from })
+      @machine.tenant_on(each.core)
+        == tenant_of(@allocator, if at < done { each.to } else { each.from })
     }
 
     invariant every core, owner in before.owners() {
-      owner != @allocator.owners()[core] or @machine.tenant_on(core) == @setup.tenant_of(owner)
+      owner != @allocator.owners()[core] or @machine.tenant_on(core) == tenant_of(@allocator, owner)
     }
 
-    prove @machine.tenant_on(grant.core) == @setup.tenant_of(grant.from)
-    tenant = @setup.tenant(grant.to)
-    @machine.switch(edit @clock, now, grant.core, tenant, grant.is_warm, @setup.cost_of(grant))
+    prove @machine.tenant_on(grant.core) == tenant_of(@allocator, grant.from)
+    tenant = tenant_for(grant.to, service_count: @allocator.services.size)
+    @machine.switch(edit @clock, now, grant.core, tenant, grant.is_warm, @settings.cost_of(grant))
   }
 }
 
-inline fn Setup.cost_of(self, grant: Grant) -> Int {
+inline fn Settings.cost_of(self, grant: Grant) -> Int {
   is_cold = grant.to is :service(_) and not grant.is_warm
   @switch_cost.micros() + if is_cold { @cold_cost.micros() } else { 0 }
 }
 
-inline fn Setup.tenant(self, owner: Owner) -> Size {
+inline fn tenant_for(owner: Owner, service_count: Size) -> Size {
   match owner {
     :service(service) => service
-    :background => @services.size
+    :background => service_count
     :idle => panic("an idle core runs nothing")
   }
 }
@@ -264,6 +268,15 @@ pub fn Server.results(self) -> Results {
 }
 
 // The claims above are written in these terms.
+
+// Whether this has a Setup's cores and settings.
+spec fn Server.is_set_up_as(self, setup: Setup) -> Bool {
+  @allocator.owners().size == setup.cores
+    and @settings.look_every == setup.look_every
+    and @settings.switch_cost == setup.switch_cost
+    and @settings.cold_cost == setup.cold_cost
+    and @settings.keeps_guarantees == setup.keeps_guarantees
+}
 
 // Whether no time has passed, and no task has arrived or finished.
 spec fn Server.is_same_moment(self, before: Server) -> Bool {
@@ -280,10 +293,9 @@ spec fn Server.has_submitted(self, id: Int, queue: Int, work: Duration, before: 
 
 // Whether the machine and the allocator agree.
 spec fn Server.is_in_step(self) -> Bool {
-  @allocator.services == @setup.services
-    and @machine.tenant_count() == @setup.services.size + 1
+  @machine.tenant_count() == @allocator.services.size + 1
     and @machine.core_count() == @allocator.owners().size
-    and @machine.queue_tenants == @allocator.watch.services + [@setup.services.size]
+    and @machine.queue_tenants == @allocator.watch.services + [@allocator.services.size]
     and (every queue, added in @allocator.watch.added_at_last_look {
       added <= @machine.counters[queue].added
     })
@@ -293,7 +305,9 @@ spec fn Server.is_in_step(self) -> Bool {
 
 // Whether each core runs its owner's work, and an idle one runs none.
 spec fn Server.runs_owners(self) -> Bool {
-  every core, owner in @allocator.owners() { @machine.tenant_on(core) == @setup.tenant_of(owner) }
+  every core, owner in @allocator.owners() {
+    @machine.tenant_on(core) == tenant_of(@allocator, owner)
+  }
 }
 
 // Whether each tenant that keeps a waiting core has no extras, so that no look will take one.
@@ -301,7 +315,7 @@ spec fn Server.keeps_only_guarantees(self) -> Bool {
   every core in 0..@machine.core_count() {
     tenant = @machine.waits_for(core)
     not @machine.is_kept(core)
-      or (tenant < @setup.services.size and @allocator.surplus_of(tenant) <= 0)
+      or (tenant < @allocator.services.size and @allocator.surplus_of(tenant) <= 0)
   }
 }
 
@@ -317,10 +331,10 @@ spec fn Server.has_released_since(self, before: Server) -> Bool {
     }
 }
 
-spec fn Setup.tenant_of(self, owner: Owner) -> Int {
+spec fn tenant_of(allocator: Allocator, owner: Owner) -> Int {
   match owner {
     :service(service) => service
-    :background => @services.size
+    :background => allocator.services.size
     :idle => no_tenant
   }
 }
