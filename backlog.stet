@@ -64,7 +64,11 @@ pub fn Backlog.new(first_queue: Size, queue_count: Size, is_bulk: Bool) -> Backl
   Backlog { ring: [Task {}], first_queue, put_back, is_bulk, queues: proof_only(put_back) }
 }
 
-pub fn Backlog.count(self) -> Int { @added - @taken + @put_back_count + @bulk.count }
+pub fn Backlog.count(self) -> Int {
+  claim result > 0 or every queue: Int { @tasks_in(queue) == [] }
+
+  @added - @taken + @put_back_count + @bulk.count
+}
 
 // Adds a task to the back of its queue.
 pub inline fn Backlog.add(edit self, task: Task) {

@@ -72,16 +72,17 @@ pub type Machine {
     counters.added - counters.taken == @tasks_in(queue).size
   }
 
-  // A core only waits while its tenant has no task.
+  // A waiting core does nothing else.
   claim every number, core in @cores {
     if @is_waiting(number) {
-      @waiting.tenant_of(number) == core.tenant
-        and not core.is_busy
-        and core.due == timers.unset
-        and every queue, tenant in @queue_tenants {
-          tenant != core.tenant or @tasks_in(queue) == []
-        }
+      @waiting.tenant_of(number) == core.tenant and not core.is_busy and core.due == timers.unset
     }
+  }
+
+  // A core only waits while its tenant has no task. That's so between public calls, and not partway
+  // through `take_cores`.
+  claim every pub method {
+    if (old self).waits_only_for_work() { @waits_only_for_work() }
   }
   claim every method { @follows(old self) }
 
@@ -89,7 +90,7 @@ pub type Machine {
 pub fn Machine.new(core_count: Size, queue_counts: [Size]) -> Machine {
   claim result.core_count() == core_count and result.tenant_count() == queue_counts.size + 1
   claim result.queue_tenants == services_of_queues(queue_counts) + [queue_counts.size]
-  claim result.records == [] and result.finished == []
+  claim result.records == [] and result.finished == [] and result.waits_only_for_work()
   claim every core in 0..core_count { result.tenant_on(core) == no_tenant }
 
   spec counts = queue_counts + [1]
@@ -129,7 +130,7 @@ pub inline fn Machine.submit(
   queue: Size,
   work: Micros,
 ) -> Int {
-  proved require @is_timed_by(clock) and now == clock.now
+  proved require @is_timed_by(clock) and now == clock.now and @waits_only_for_work()
 
   claim result == old @records.size and @records.size == result + 1
   claim @records[result].task == Task { id: result, queue, arrived: now, work, work_left: work }
@@ -190,6 +191,8 @@ pub inline fn Machine.switch(
   cost: Int,
 ) {
   proved require @is_timed_by(clock) and now == clock.now and 0 <= cost <= 2 * end_of_time
+
+  // No core of the losing tenant may be waiting, since none is woken for the task that's put back.
   proved require not @has_waiting_core(@tenant_on(number))
 
   claim @has_put_back(number, now, old self)
@@ -209,9 +212,6 @@ pub inline fn Machine.switch(
 
 // Takes a core's task off it, if it has one. The caller then says when the core is next due.
 inline fn Machine.interrupt(edit self, now: Micros, number: Size) {
-  // No core of the losing tenant may be waiting, since none is woken for the task.
-  proved require not @has_waiting_core(@tenant_on(number))
-
   claim @has_put_back(number, now, old self)
   claim identical(@cores, (old @cores).with_item_at(number, Core {
     ..(old @cores)[number],
@@ -243,86 +243,72 @@ inline fn Machine.interrupt(edit self, now: Micros, number: Size) {
 // tasks that were put back. Those that go on waiting will be offered again, even if they were kept.
 pub fn Machine.take_cores(edit self, edit clock: Timers, now: Micros, lost: [Size]) {
   proved require @is_timed_by(clock) and now == clock.now
+  proved require @can_lose(lost)
 
-  claim @has_lost(lost, old self) and @has_same_tasks(old self)
+  claim @has_lost(lost, old self) and @has_same_tasks(old self) and @waits_only_for_work()
+  claim every core in 0..@cores.size { not @is_kept(core) }
   claim @is_timed_by(clock) and clock.now == now
 
-  roused = @rouse_waiting_cores(edit clock, now)
+  // All of these stop first, so that no task starts on a core that's about to be taken.
   for done, number in lost {
-    invariant @has_lost(lost[..done], old self) and @has_none_waiting()
+    invariant @has_lost(lost[..done], old self) and @is_same_moment(clock, now, old self)
 
     @stop(edit clock, now, number)
   }
 
-  // The last to begin waiting gets the first task, and the rest keep their order.
-  for number in roused {
-    invariant @has_lost(lost, old self) and @is_same_moment(clock, now, old self)
-
-    if @tenants[@cores[number].tenant].backlog.count() > 0 { @resume(edit clock, now, number) }
-  }
-
-  for number in reverse roused { @resume(edit clock, now, number) }
-}
-
-// Makes each waiting core due now, as if it had just been handed over. Returns those cores, with
-// each tenant's newest first.
-fn Machine.rouse_waiting_cores(edit self, edit clock: Timers, now: Micros) -> List<Size> {
-  proved require @is_timed_by(clock) and now == clock.now
-
-  claim @has_none_waiting() and @has_same_cores(old self) and @is_same_moment(clock, now, old self)
-
-  var roused = List<Size>()
   for tenant in 0..@tenants.size {
-    invariant @has_same_cores(old self) and @is_same_moment(clock, now, old self)
+    invariant @has_lost(lost, old self) and @is_same_moment(clock, now, old self)
+    invariant @has_resumed_before(tenant)
 
-    while @rouse_newest(edit clock, now, tenant) is some(number) {
-      invariant every core in 0..@cores.size { not @is_waiting(core) or @waits_for(core) >= tenant }
-
-      roused.push(number)
-    }
+    if @waiting.has_any(tenant) { @resume_waiting_cores(edit clock, now, tenant) }
   }
-
-  roused
 }
 
-fn Machine.rouse_newest(edit self, edit clock: Timers, now: Micros, tenant: Size) -> Size? {
-  proved require @is_timed_by(clock) and now == clock.now and tenant < @tenants.size
-
-  claim @has_same_cores(old self) and @is_same_moment(clock, now, old self)
-  claim every core in 0..@cores.size {
-    if @is_waiting(core) {
-      @waits_for(core) == (old self).waits_for(core)
-        and (result is not none or @waits_for(core) != tenant)
-    }
-  }
-
-  number = try @waiting.take_newest(tenant)
-  @cores[number].due = now
-  clock.set(number, now)
-  number
-}
-
-// Makes a core idle. If it was switching to a tenant, that's dropped.
+// Makes a core idle, whether it's working, waiting or switching to its tenant.
 fn Machine.stop(edit self, edit clock: Timers, now: Micros, number: Size) {
-  proved require @is_timed_by(clock) and now == clock.now and @has_none_waiting()
+  proved require @is_timed_by(clock) and now == clock.now and @tenant_on(number) != no_tenant
 
   claim @has_put_back(number, now, old self) and @has_lost([number], old self)
-  claim @has_none_waiting() and @is_same_moment(clock, now, old self)
+  claim @is_same_moment(clock, now, old self)
 
   @interrupt(now, number)
-  @cores[number].due = timers.unset
+  edit core = @cores[number]
+  if core.due == timers.unset { @waiting.remove(core.tenant, number) }
+  core.due = timers.unset
   clock.set(number, timers.unset)
 }
 
-// Has a roused core take a task or wait again, unless it has been stopped or resumed since.
-fn Machine.resume(edit self, edit clock: Timers, now: Micros, number: Size) {
+// Starts a tenant's queued tasks on its waiting cores, and has any that are left offered again.
+inline fn Machine.resume_waiting_cores(edit self, edit clock: Timers, now: Micros, tenant: Size) {
   proved require @is_timed_by(clock) and now == clock.now
+  proved require tenant < @tenants.size and @has_resumed_before(tenant)
 
+  claim @has_resumed_before(tenant + 1)
   claim @has_same_cores(old self) and @is_same_moment(clock, now, old self)
 
-  if @cores[number].is_busy or @cores[number].due != now { return }
-  due = @wake(number, now, _ => {})
+  while @resume_newest(edit clock, now, tenant) {
+    invariant @has_resumed_before(tenant)
+    invariant @has_same_cores(old self) and @is_same_moment(clock, now, old self)
+  }
+
+  @waiting.forget_refusal(tenant)
+}
+
+// Starts a tenant's next task on the last of its cores to begin waiting. Returns false if it has no
+// task, or no such core.
+inline fn Machine.resume_newest(edit self, edit clock: Timers, now: Micros, tenant: Size) -> Bool {
+  proved require @is_timed_by(clock) and now == clock.now
+  proved require tenant < @tenants.size and @has_resumed_before(tenant)
+
+  claim @has_resumed_before(tenant)
+  claim result or not @has_waiting_core(tenant) or @has_nothing_queued(tenant)
+  claim @has_same_cores(old self) and @is_same_moment(clock, now, old self)
+
+  if @tenants[tenant].backlog.count() == 0 { return false }
+  number = @waiting.take_newest(tenant) else return false
+  due = @find_work(number, tenant, now)
   clock.set(number, due)
+  true
 }
 
 // Runs the cores up to and including the time `until`.
@@ -338,6 +324,7 @@ pub inline fn Machine.run(edit self, edit clock: Timers, until: Micros, on_finis
   clock.run(until, (number, now) => {
     invariant @is_timed_by(clock) and @follows(old self)
     invariant @has_same_cores(old self) and @records.size == old @records.size
+    invariant if (old self).waits_only_for_work() { @waits_only_for_work() }
 
     // So `wake`'s condition always holds.
     prove clock.due_of(number) == now
@@ -365,18 +352,29 @@ pub inline fn Machine.wake(edit self, number: Size, now: Micros, on_finish: fn(F
   claim @has_same_cores(old self) and @records.size == old @records.size
 
   edit core = @cores[number]
-  edit tenant = @tenants[core.tenant]
+  tenant = core.tenant
   Task { id, arrived, work, work_left, .. } = core.task
-  tenant.ledger.record_finish(core.is_busy, work_left, delay: now - arrived - work)
+  @tenants[tenant].ledger.record_finish(core.is_busy, work_left, delay: now - arrived - work)
   if core.is_busy {
-    is_report = core.tenant == @tenants.size - 1
+    is_report = tenant == @tenants.size - 1
     on_finish(Finished { id, is_report, arrived: arrived * 1us, finished: now * 1us })
     prove @finished.count_of(id) == 0
     @finished = proof_only(@finished + [id])
     @records = proof_only(moved(@records, id, to: :finished, worked: now - core.started))
+    core.is_busy = false
   }
 
-  if tenant.backlog.take_next() is some(task) {
+  @find_work(number, tenant, now)
+}
+
+// Has a core that's free take its tenant's next task, or else wait. Returns when it's next due. The
+// callers know its tenant, and reading that again would slow `wake`.
+inline fn Machine.find_work(edit self, number: Size, tenant: Size, now: Micros) -> Due {
+  proved require number < @cores.size and @cores[number].tenant == tenant
+  proved require not @cores[number].is_busy and not @is_waiting(number)
+
+  edit core = @cores[number]
+  if @tenants[tenant].backlog.take_next() is some(task) {
     core.start(task, now)
     @counters[task.queue].taken += 1
     @records = proof_only(moved(@records, task.id, to: :on_core(number), worked: 0))
@@ -394,8 +392,8 @@ pub inline fn Machine.wake(edit self, number: Size, now: Micros, on_finish: fn(F
       }
     }
   } else {
-    (core.is_busy, core.due) = (false, timers.unset)
-    @waiting.add(core.tenant, number)
+    core.due = timers.unset
+    @waiting.add(tenant, number)
     prove every queue in 0..@counters.size { @tasks_in(queue) == (old self).tasks_in(queue) }
   }
 
@@ -468,6 +466,17 @@ pub spec fn Machine.has_waiting_core(self, tenant: Int) -> Bool {
   any core in 0..@cores.size { @is_waiting(core) and @tenant_on(core) == tenant }
 }
 
+// Whether no core is waiting for a tenant that has a task queued.
+pub spec fn Machine.waits_only_for_work(self) -> Bool {
+  every number, core in @cores {
+    if @is_waiting(number) { @has_nothing_queued(core.tenant) }
+  }
+}
+
+spec fn Machine.has_nothing_queued(self, tenant: Int) -> Bool {
+  every queue, owner in @queue_tenants { owner != tenant or @tasks_in(queue) == [] }
+}
+
 // Whether a core is waiting for a tenant that has refused to give it up.
 pub spec fn Machine.is_kept(self, core: Int) -> Bool {
   @waiting.has_refused.get(@waiting.tenant_of(core)) == true
@@ -503,16 +512,28 @@ pub spec fn Machine.has_same_cores(self, before: Machine) -> Bool {
   }
 }
 
-// Whether just these cores have become idle, and every waiting core is still to be offered.
-pub spec fn Machine.has_lost(self, lost: [Size], before: Machine) -> Bool {
-  every core in 0..@cores.size {
-    not @is_kept(core)
-      and @tenant_on(core) == if lost.has(core) { no_tenant } else { before.tenant_on(core) }
+// Whether each of these cores has a tenant, and is listed once.
+pub spec fn Machine.can_lose(self, lost: [Size]) -> Bool {
+  every j, number in lost {
+    @tenant_on(number) != no_tenant and every i in 0..j { lost[i] != number }
   }
 }
 
-spec fn Machine.has_none_waiting(self) -> Bool {
-  every core in 0..@cores.size { not @is_waiting(core) }
+// Whether just these cores have become idle.
+pub spec fn Machine.has_lost(self, lost: [Size], before: Machine) -> Bool {
+  every core in 0..@cores.size {
+    @tenant_on(core) == if lost.has(core) { no_tenant } else { before.tenant_on(core) }
+  }
+}
+
+// Whether the tenants before `end` have started all that their waiting cores can, and are to be
+// offered the rest of those again.
+spec fn Machine.has_resumed_before(self, end: Int) -> Bool {
+  every core in 0..@cores.size {
+    if @is_waiting(core) and @waits_for(core) < end {
+      @has_nothing_queued(@waits_for(core)) and not @is_kept(core)
+    }
+  }
 }
 
 // Whether it's still `now`, with the same tasks, and the timers have been kept right.

@@ -3,6 +3,7 @@
 
 pub module
 
+import ./congestion
 import ./corelend {
   Allocator, Counters, Grant, InvalidSetup, Owner, Service, Terms, WrongShape, can_be_kept,
   have_same_shape, lists_changes,
@@ -49,6 +50,7 @@ pub type Server {
 }
   claim @clock.now == @now.micros() <= @next_look
   claim @machine.is_timed_by(@clock) and @is_in_step()
+  claim @machine.waits_only_for_work()
   claim every method { @machine.follows(old @machine) }
 
 // The reports' guarantee and the settling time are as in `Allocator.new`. They aren't in Setup,
@@ -198,8 +200,6 @@ inline fn Server.look(edit self, now: Micros) {
 
   @allocator.set_background_demand(@machine.unfinished_reports())
 
-  // Carrying out a grant changes the counters, so that waits until the look is over.
-  @grants.clear()
   spec before = @allocator
   prove every core in 0..@machine.core_count() {
     if @machine.is_waiting(core) {
@@ -214,16 +214,12 @@ inline fn Server.look(edit self, now: Micros) {
     if @machine.is_waiting(core) { not before.is_congested(@machine.tenant_on(core), counters) }
   }
 
-  @allocator.look(@machine.counters[..@machine.report_queue()], grant => {
-    invariant @grants == @allocator.grants
-
-    @grants.push(grant)
-  })
-
+  // Carrying out a grant changes the counters, so that waits until the look is over.
+  collect_grants(edit @allocator, @machine.counters[..@machine.report_queue()], edit @grants)
   proof waiting_cores_stay(@machine, before, @allocator, counters)
   for done, grant in @grants {
     invariant @machine.is_timed_by(@clock) and @clock.now == now and @machine.follows(old @machine)
-    invariant @machine.has_same_tasks(old @machine)
+    invariant @machine.has_same_tasks(old @machine) and @machine.waits_only_for_work()
     invariant every core in 0..@machine.core_count() {
       @machine.waits_for(core) == (old @machine).waits_for(core)
         and @machine.is_kept(core) == (old @machine).is_kept(core)
@@ -246,6 +242,24 @@ inline fn Server.look(edit self, now: Micros) {
     tenant = tenant_for(grant.to, service_count: @allocator.services.size)
     @machine.switch(edit @clock, now, grant.core, tenant, grant.is_warm, @settings.cost_of(grant))
   }
+}
+
+// Takes a look, and lists its grants. The claims are those of a look's that a Server needs. A look
+// is proved again for each callback, and that's much quicker here than among all that a Server
+// knows.
+inline fn collect_grants(
+  edit allocator: Allocator,
+  counters: [Counters],
+  edit grants: List<Grant>,
+) {
+  claim grants == allocator.grants and has_looked(allocator, counters, old allocator)
+
+  grants.clear()
+  allocator.look(counters, grant => {
+    invariant grants == allocator.grants
+
+    grants.push(grant)
+  })
 }
 
 inline fn Settings.cost_of(self, grant: Grant) -> Int {
@@ -339,6 +353,21 @@ spec fn tenant_of(allocator: Allocator, owner: Owner) -> Int {
   }
 }
 
+// Whether a look has taken only extra cores, and lent cores only to congested services, including
+// each of those that was owed one.
+spec fn has_looked(after: Allocator, counters: [Counters], before: Allocator) -> Bool {
+  after.services == before.services
+    and congestion.remembers(after.watch.added_at_last_look, counters)
+    and lists_changes(after.grants, from: before.owners(), to: after.owners())
+    and (every grant in after.grants {
+      grant.from is not :service(donor) or before.surplus_of(donor) > 0
+    })
+    and every service in 0..after.services.size {
+      (had, has) = (before.surplus_of(service), after.surplus_of(service))
+      if before.is_congested(service, counters) { had >= 0 or has == had + 1 } else { has <= had }
+    }
+}
+
 // A waiting core is a guaranteed one of a service that isn't congested, so a look leaves both
 // alone.
 proof fn waiting_cores_stay(
@@ -347,7 +376,7 @@ proof fn waiting_cores_stay(
   after: Allocator,
   counters: [Counters],
 ) {
-  require machine.core_count() == before.owners().size and after.services == before.services
+  require machine.core_count() == before.owners().size and has_looked(after, counters, before)
   require every core in 0..machine.core_count() {
     if machine.is_waiting(core) {
       before.owners()[core] is :service(service)
@@ -359,16 +388,6 @@ proof fn waiting_cores_stay(
 
   require every core in 0..machine.core_count() {
     if machine.is_waiting(core) { not before.is_congested(machine.tenant_on(core), counters) }
-  }
-
-  require lists_changes(after.grants, from: before.owners(), to: after.owners())
-  require every grant in after.grants {
-    grant.from is not :service(donor) or before.surplus_of(donor) > 0
-  }
-
-  require every service in 0..after.services.size {
-    before.is_congested(service, counters)
-      or after.surplus_of(service) <= before.surplus_of(service)
   }
 
   claim every core in 0..machine.core_count() {

@@ -10,7 +10,7 @@ pub type Waiting {
   pub readonly core_count: Size,
   marks: List<u64>,  // A bit for each tenant that may have a core to give up, and has one waiting.
 
-  // Whether each tenant has refused an offer since a core last began to wait for it.
+  // Whether each tenant has refused an offer that still stands.
   pub readonly has_refused: ProofOnly<List<Bool>>,
 }
   claim @cores.items == @core_count
@@ -52,6 +52,14 @@ pub inline fn Waiting.add(edit self, tenant: Size, core: Size) {
   }
 }
 
+pub inline fn Waiting.has_any(self, tenant: Size) -> Bool {
+  proved require tenant < @has_refused.size
+
+  claim result == @has_core_for(tenant)
+
+  @cores.newest(tenant) < @core_count
+}
+
 pub inline fn Waiting.take_newest(edit self, tenant: Size) -> Size? {
   proved require tenant < @has_refused.size
 
@@ -67,19 +75,27 @@ pub inline fn Waiting.take_newest(edit self, tenant: Size) -> Size? {
 
   core = @cores.newest(tenant)
   if core >= @core_count { return none }
+  @remove(tenant, core)
+  core
+}
+
+pub inline fn Waiting.remove(edit self, tenant: Size, core: Size) {
+  proved require @tenant_of(core) == tenant
+
+  claim @tenant_of(core) == no_tenant and @same_cores(old self, except: core)
+  claim @has_refused == old @has_refused
+
   @cores.remove(core)
   @marks[tenant >> 6] &= ~(u64(Int(@cores.newest(tenant) >= @core_count)) << (tenant & 63))
   prove every each in 0..64 * @marks.size {
     is_marked(@marks, each)
       == (is_marked(old @marks, each) and (each != tenant or @has_core_for(tenant)))
   }
-
-  core
 }
 
 // Offers the waiting cores to `give_up`, with their tenants, by tenant and then oldest first. If it
 // returns false, that tenant keeps the rest, and they aren't offered again until another joins
-// them.
+// them or `forget_refusal` is called.
 pub inline fn Waiting.offer(edit self, give_up: fn(Size, Size) -> Bool) {
   claim every core in 0..@core_count {
     tenant = @tenant_of(core)
@@ -131,6 +147,21 @@ pub inline fn Waiting.offer(edit self, give_up: fn(Size, Size) -> Bool) {
       proof first_mark_goes(left, is_last)
       left &= left - u64(Int(is_last))
     }
+  }
+}
+
+// Has a tenant's waiting cores offered again, even if it has refused to give them up.
+pub inline fn Waiting.forget_refusal(edit self, tenant: Size) {
+  proved require tenant < @has_refused.size
+
+  claim every core in 0..@core_count { @tenant_of(core) == (old self).tenant_of(core) }
+  claim @has_refused == (old @has_refused).with_item_at(tenant, false)
+
+  has_any = @has_any(tenant)
+  if has_any { @marks[tenant >> 6] |= u64(1) << (tenant & 63) }
+  @has_refused = proof_only(@has_refused.with_item_at(tenant, false))
+  prove every each in 0..64 * @marks.size {
+    is_marked(@marks, each) == ((has_any and each == tenant) or is_marked(old @marks, each))
   }
 }
 

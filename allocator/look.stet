@@ -54,7 +54,9 @@ inline fn Allocator.serve_line(edit self, count: Size, on_grant: fn(Grant)) -> S
   // No asker can take background work below its floor, so it only needs a turn if it starts short.
   is_short = @cores.count(:background) < @floor()
   first = if is_short { @meet_guarantees(count, on_grant, proof_only(start)) } else { 0 }
-  @serve(first, count, on_grant, proof_only(start))
+  served = @serve(first, count, on_grant, proof_only(start))
+  prove @has_served_line(line, served, start)
+  served
 }
 
 // Serves those of the `count` askers that are below their guarantees, and then brings background
@@ -79,9 +81,9 @@ fn Allocator.meet_guarantees(
   prove every at, service in line { (at < owed) == (@surplus_in(start, service) < 0) }
   _ = @serve(0, owed, on_grant, start)
   prove @grants.size == owed
-  prove @is_partway(line[..owed], start)
+  spec before = self
   @lend_idle_cores(@floor(), on_grant, start)
-  prove @is_partway(line[..owed], start)
+  proof idle_cores_fill_floor(before, self, line[..owed], start)
   if @cores.count(:background) < @floor() {
     @reclaim_extra_cores(on_grant, proof_only(line[..owed]), start)
   }
@@ -145,7 +147,8 @@ inline fn Allocator.lend_spare_cores(
     proof marking_moves_nothing(unsearched, self, line[..first + at], start)
     from: Owner = if @cores.owners[core] is :idle { :idle } else { :background }
     grant = Grant { core, from, to: :service(service), is_warm }
-    prove service == line[first + at] and not line[..first + at].has(service)
+    prove service == line[first + at]
+    proof next_asker_has_room(self, line, first + at, start)
     spec before = self
     proof best_spare_suits(@cores, grant, service, @background_floor())
     @cores.lend(core, service)
@@ -174,7 +177,7 @@ fn Allocator.move_extra_cores(
   claim @has_served_all_it_can(line, first, result, start, old self)
 
   least_extras = max(@surplus(@line.services[first]) + 2, 1)
-  prove @surplus_of(line[first]) <= @surplus_in(start, line[first])
+  proof next_asker_has_room(self, line, first, start)
   @rank_donors(least_extras)
   for index in first..end {
     invariant @is_partway(line[..index], start) and @grants.size == old @grants.size + index - first
@@ -186,11 +189,11 @@ fn Allocator.move_extra_cores(
 
     // If there's no core for this one, there's none for those after it, which have no fewer extras.
     asker = @line.services[index]
-    proof someone_has_extras(self, asker)
+    prove @surplus_in(start, line[first]) <= @surplus_in(start, line[index])
+    proof line_may_stop(self, line, index, start, least_extras)
     donor = @donors.richest() else return index
     if not fairness.may_take(@surplus(asker), donor.extras) { return index }
 
-    prove @surplus_in(start, line[first]) <= @surplus_in(start, line[index])
     proof richest_may_give(self, line, index, start, least_extras, donor)
     spec before = self
     @take_extra_core(donor, to: :service(asker), on_grant)
@@ -303,10 +306,10 @@ inline fn Allocator.lend_idle_cores(
     invariant @has_lent_idle_cores(old self, start) and @is_within_bounds()
     invariant @cores.idle_count == old @cores.idle_count - lent
 
-    spec before = @cores
+    spec before = self
     grant = Grant { core: @cores.lend_to_background(), from: :idle, to: :background }
-    proof core_granted(@grants, grant, start, before, @cores, @services, @background_floor())
     announce(grant, on_grant, edit @grants)
+    proof idle_core_granted(before, self, grant, start)
   }
 }
 

@@ -114,6 +114,15 @@ spec fn gain(grant: Grant, owner: Owner) -> Int {
   Int(grant.to == owner) - Int(grant.from == owner)
 }
 
+// The next asker has gained no core at this look, so it's still below its limit.
+proof fn next_asker_has_room(allocator: Allocator, line: [Size], index: Size, start: Cores) {
+  require index < line.size and allocator.may_serve(line, start)
+  require allocator.is_partway(line[..index], start)
+
+  claim not line[..index].has(line[index]) and allocator.is_below_limit(line[index])
+  claim allocator.surplus_of(line[index]) <= allocator.surplus_in(start, line[index])
+}
+
 // Lending spare cores.
 
 // The floor's marks are no part of what the claims say.
@@ -178,7 +187,8 @@ proof fn spare_core_granted(
   require not before.floor_cores().has(grant.core)
   require after.cores.background == cores.without_core(before.cores.background, grant.core)
 
-  claim after.is_partway(line[..index + 1], start)
+  claim after.is_partway(line[..index + 1], start) and after.has_kept_floor(before)
+  claim after.spare_count() == before.spare_count() - 1
 
   prove start.floor_cores(floor).is_prefix_of(before.floor_cores())
   floor_stays(start.floor_cores(floor), before.cores.background, grant.core)
@@ -200,6 +210,32 @@ proof fn floor_can_be_met(allocator: Allocator) {
       < allocator.background_floor() {
     any other in 0..allocator.services.size { allocator.surplus_of(other) > 0 }
   }
+}
+
+// An asker below its guarantee always has a donor, so the line can stop at any that has none.
+proof fn line_may_stop(
+  allocator: Allocator,
+  line: [Size],
+  index: Size,
+  start: Cores,
+  least_extras: Int,
+) {
+  require index < line.size and allocator.may_serve(line, start)
+  require allocator.is_partway(line[..index], start) and allocator.spare_count() == 0
+  require every service in 0..allocator.services.size {
+    allocator.is_ranked_right(service, line[..index], least_extras)
+  }
+
+  require least_extras <= max(allocator.surplus_in(start, line[index]) + 2, 1)
+
+  claim if allocator.surplus_in(start, line[index]) < 0 {
+    allocator.surplus_of(line[index]) < 0
+      and any entry in allocator.donors.ranked { entry is some(donor) and donor.extras > 0 }
+  } else {
+    allocator.has_served_line(line, index, start)
+  }
+
+  someone_has_extras(allocator, line[index])
 }
 
 // An asker that may take a core hasn't lost one at this look, and the donor hasn't gained one.
@@ -224,6 +260,9 @@ proof fn richest_may_give(
   claim allocator.surplus_of(line[index]) == allocator.surplus_in(start, line[index])
   claim not line[..index].has(donor.service) and not line[..index].has(line[index])
   claim allocator.surplus_of(donor.service) == donor.extras and allocator.is_richest(donor.service)
+  claim allocator.is_below_limit(line[index]) and donor.extras <= allocator.extras_bound
+
+  next_asker_has_room(allocator, line, index, start)
 }
 
 // When no core is spare, none that's warm is passed over, and a core from another service is cold.
@@ -265,7 +304,8 @@ proof fn extra_core_granted(
     to == :background and now_served == served and before.cores.background_count() < floor
   }
 
-  claim after.is_partway(now_served, start)
+  claim after.is_partway(now_served, start) and after.cores.idle_count == 0
+  claim after.cores.background_count() == before.cores.background_count() + Int(to == :background)
 
   grant = after.grants[before.grants.size]
   counts_follow(before, after, grant)
@@ -300,6 +340,28 @@ proof fn donor_charged(
   }
 
   counts_follow(before, after, after.grants[before.grants.size])
+}
+
+// Lending idle cores to background work.
+
+// `has_granted_well` carries over the grant of an idle core.
+proof fn idle_core_granted(before: Allocator, after: Allocator, grant: Grant, start: Cores) {
+  require before.has_granted_well(start) and after.has_granted(grant, before)
+  require grant == Grant { core: grant.core, from: :idle, to: :background }
+  require after.cores.remembers_services(before.cores)
+
+  claim after.has_granted_well(start)
+
+  floor = before.background_floor()
+  core_granted(before.grants, grant, start, before.cores, after.cores, before.services, floor)
+}
+
+// `is_partway` carries over those grants, if they go no further than the floor.
+proof fn idle_cores_fill_floor(before: Allocator, after: Allocator, served: [Size], start: Cores) {
+  require before.is_partway(served, start) and after.has_lent_idle_cores(before, start)
+  require after.cores.background_count() <= after.background_floor()
+
+  claim after.is_partway(served, start)
 }
 
 // Ending the look. In these, `midway` is the Allocator once the line has been served.

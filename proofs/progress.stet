@@ -82,6 +82,8 @@ spec fn Allocator.is_line_for(self, line: [Size], counters: [Counters]) -> Bool 
 // All that holds between one grant and the next, once the services in `served` have had their
 // turns.
 spec fn Allocator.is_partway(self, served: [Size], start: Cores) -> Bool {
+  opaque
+
   start.holdings.size == @services.size
     and @has_granted_well(start)
     and @has_served(served, start)
@@ -93,6 +95,8 @@ spec fn Allocator.is_partway(self, served: [Size], start: Cores) -> Bool {
 
 // Whether the grants list the changes of owner, and each was of a core that could be chosen.
 spec fn Allocator.has_granted_well(self, start: Cores) -> Bool {
+  opaque
+
   lists_changes(@grants, from: start.owners, to: @cores.owners)
     and are_well_chosen(@grants, start, @cores, @services, @background_floor())
 }
@@ -171,6 +175,8 @@ spec fn Allocator.is_turn_of(self, line: [Size], first: Size, start: Cores) -> B
 // Whether the askers before `done` have been served in order, until no core was spare and none of
 // those left was below its guarantee.
 spec fn Allocator.has_served_line(self, line: [Size], done: Size, start: Cores) -> Bool {
+  opaque
+
   done <= line.size
     and @is_partway(line[..done], start)
     and (every at in done..line.size { @surplus_in(start, line[at]) >= 0 })
