@@ -366,8 +366,8 @@ proof fn idle_cores_fill_floor(before: Allocator, after: Allocator, served: [Siz
 
 // Ending the look. In these, `midway` is the Allocator once the line has been served.
 
-// Each congested service that's owed a core has been served. So has each that wants one, if any is
-// still spare.
+// Each congested service that's owed a core has gained one. So has each that may have one, if any
+// is still spare. No other service has gained any.
 proof fn nobody_is_passed_over(
   before: Allocator,
   midway: Allocator,
@@ -385,12 +385,30 @@ proof fn nobody_is_passed_over(
     }
   }
 
-  claim every number in 0..before.services.size {
-    if midway.spare_count() > 0 and before.wants_core(number, counters) { line[..done].has(number) }
+  claim every number, service in before.services {
+    spec had = before.cores.holdings[number].count
+    spec has = midway.cores.holdings[number].count
+    if not before.is_congested(number, counters) {
+      has <= had
+    } else if had < service.guarantee
+        or (midway.spare_count() > 0
+          and service.can_use(had + 1)
+          and not before.is_held_back(number)) {
+      has == had + 1
+    } else {
+      has <= had + 1
+    }
   }
 
   prove every at, number in line {
     if before.surplus_of(number) < 0 or midway.spare_count() > 0 { at < done }
+  }
+
+  prove every number in 0..before.services.size {
+    if before.wants_core(number, counters)
+        and (before.surplus_of(number) < 0 or midway.spare_count() > 0) {
+      line[..done].has(number)
+    }
   }
 }
 
