@@ -1,5 +1,6 @@
 // Notices work that lingers in a queue, from two counters and without seeing the items.
 import masks
+import ./proofs/bits { first_bit_goes }
 
 part proofs/congestion
 

@@ -5,6 +5,7 @@
 // costs nothing however often it's interrupted.
 import masks
 import ./micros { Micros }
+import ./proofs/bits { first_bit_goes }
 
 part proofs/timers
 

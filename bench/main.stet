@@ -1,7 +1,5 @@
-// Times a look, on machines of several sizes and under several loads, and then a long simulation.
+// Times a look, on machines of several sizes and under several loads. busy.stet times a simulation.
 import corelend { Allocator, Counters, Service }
-import corelend/simulation { Server, Setup }
-import corelend/traffic { Flow, Traffic }
 
 // How many services are congested at each look, and whether they release their cores after it.
 table Load | title: Str {
@@ -63,20 +61,6 @@ fn print_time(nanoseconds: F64, title: Str) {
   Console.print("{nanoseconds.to_fixed(0).pad_start(8)} ns  {title}")
 }
 
-fn time_simulation() {
-  var server = Server.new(Setup { cores: 64, services: List.filled(8, Service { guarantee: 4 }) })
-  flows = List.filled_by(8, queue => Flow { queue, per_second: 125_000.0, mean_work: 30us })
-  for _ in 0..1000 { server.submit_report(1s) }
-  start = Clock.monotonic()
-  for arrival in Traffic.new(flows, seed: 1, until: 10s) {
-    server.run_until(arrival.at)
-    server.submit(arrival.queue, arrival.work)
-  }
-
-  finished = server.results().services.sum(tally => tally.finished)
-  Console.print("simulated {finished} requests on 64 cores in {Clock.monotonic() - start}")
-}
-
 fn main() {
   for (core_count, service_count) in [(16, 4), (64, 16), (256, 64), (4096, 1024)] {
     Console.print("a look at {service_count} services on {core_count} cores")
@@ -86,6 +70,4 @@ fn main() {
 
     print_time(nanoseconds_to_reclaim(core_count, service_count), "all take from one service")
   }
-
-  time_simulation()
 }

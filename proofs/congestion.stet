@@ -54,20 +54,6 @@ proof fn one_more_row(rows: [u64], lingers: [Bool], number: Size, bits: u64, row
   prove first_queue(row) == first and (u32.wrap(row) != 0) == (bits != 0)
 }
 
-proof fn first_bit_of_row(row: u64) {
-  spec first = row.trailing_zeros()
-  spec rest = masks.clear_first_set_bit(row)
-
-  require u32.wrap(row) != 0
-
-  claim first < row_size and has_bit(row, first) and first_queue(rest) == first_queue(row) by bits
-  claim every k in 0..row_size {
-    has_bit(rest, k) == (has_bit(row, k) and k > first) and (k >= first or not has_bit(row, k))
-  } by bits
-
-  claim u32.wrap(rest) != 0 or every k in 0..row_size { not has_bit(rest, k) } by bits
-}
-
 // Whether `row` is what's left of the row at `at`, once the queues before `from` have been visited.
 spec fn is_cursor(rows: [u64], at: Int, row: u64, from: Int) -> Bool {
   opaque
@@ -106,7 +92,12 @@ proof fn cursor_moves(rows: [u64], lingers: [Bool], at: Int, row: u64, from: Int
     is_cursor(rows, at, rest, from: queue + 1)
   }
 
-  first_bit_of_row(row)
+  first_bit_goes(row)
+
+  // The row's number is above its queues' bits, so it stays as it is.
+  prove u32.wrap(row) != 0
+  prove row.trailing_zeros() < row_size and first_queue(rest) == first_queue(row) by bits
+  prove u32.wrap(rest) != 0 or every k in 0..row_size { not has_bit(rest, k) } by bits
   prove every other in from..queue { not lingers[other] } by {
     found = row_of(rows, other)
     prove if lingers[other] {
