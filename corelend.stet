@@ -259,31 +259,6 @@ pub fn Allocator.look(edit self, counters: [Counters], on_grant: fn(Grant)) {
     }
   }
 
-  // Only a congested service is lent a core, and only one that has extras loses one.
-  claim every grant in @grants {
-    (grant.to is not :service(asker) or before.is_congested(asker, counters))
-      and (grant.from is not :service(donor) or before.surplus_of(donor) > 0)
-  }
-
-  // No service loses a core while another is spare.
-  claim every grant in @grants { grant.from is not :service(_) or @spare_count() == 0 }
-
-  // Background work ends with its floor. Each grant respects that, and is of a warm core if it can
-  // be.
-  claim @count(:background) >= @background_floor()
-  claim are_well_chosen(@grants, before.cores, @cores, @services, @background_floor())
-
-  // Background work keeps the same cores for its floor, and any that it gains come after those.
-  claim before.floor_cores().is_prefix_of(@floor_cores())
-  claim every core in before.floor_cores() { @owners().get(core) == :background }
-
-  // No service is left without a core while one with several has an extra one.
-  claim every grant in @grants {
-    if grant.from is :service(donor) and @cores.holdings.get(donor)?.count == 0 {
-      @has_only_single_extras()
-    }
-  }
-
   // Only a congested service gains a core, and one that's below its guarantee always does.
   claim every number, service in @services {
     spec had = (old self).count(:service(number))
@@ -295,10 +270,50 @@ pub fn Allocator.look(edit self, counters: [Counters], on_grant: fn(Grant)) {
     }
   }
 
+  // No core is left spare that a congested service could use, unless settling holds it back.
+  claim every number, service in @services {
+    spec had = (old self).count(:service(number))
+    if before.is_congested(number, counters)
+        and service.can_use(had + 1)
+        and not before.is_held_back(number) {
+      @count(:service(number)) == had + 1 or @spare_count() == 0
+    }
+  }
+
+  // Only a congested service is lent a core, and only one that has extras loses one.
+  claim every grant in @grants {
+    (grant.to is not :service(asker) or before.is_congested(asker, counters))
+      and (grant.from is not :service(donor) or before.surplus_of(donor) > 0)
+  }
+
   // Nobody loses a guaranteed core.
   claim every number, service in @services {
     @count(:service(number)) >= min((old self).count(:service(number)), service.guarantee)
   }
+
+  // No service loses a core while another is spare.
+  claim every grant in @grants { grant.from is not :service(_) or @spare_count() == 0 }
+
+  // No service is left without a core while one with several has an extra one.
+  claim every grant in @grants {
+    if grant.from is :service(donor) and @cores.holdings.get(donor)?.count == 0 {
+      @has_only_single_extras()
+    }
+  }
+
+  // Background work ends with its floor. Each grant respects that, and is of a warm core if it can
+  // be.
+  claim @count(:background) >= @background_floor()
+  claim are_well_chosen(@grants, before.cores, @cores, @services, @background_floor())
+
+  // Background work keeps the same cores for its floor, and any that it gains come after those.
+  claim before.floor_cores().is_prefix_of(@floor_cores())
+  claim every core in before.floor_cores() { @owners().get(core) == :background }
+
+  // No core is left idle that background work could use, and it's given none that it can't.
+  claim @count(:idle) == 0 or @count(:background) >= @background_demand
+  claim @count(:background) <= max((old self).count(:background), @background_demand)
+  claim @background_demand == old @background_demand
 
   // A settling service is lent no extra core.
   claim every grant in @grants {
@@ -323,22 +338,6 @@ pub fn Allocator.look(edit self, counters: [Counters], on_grant: fn(Grant)) {
   claim every number in 0..@services.size {
     @settling_looks() > 0 or not before.is_held_back(number)
   }
-
-  // No core is left spare that a congested service could use, unless settling holds it back.
-  claim every number, service in @services {
-    spec had = (old self).count(:service(number))
-    if before.is_congested(number, counters)
-        and service.can_use(had + 1)
-        and not before.is_held_back(number) {
-      @count(:service(number)) == had + 1 or @spare_count() == 0
-    }
-  }
-
-  // No core is left idle that background work could use, and it's given none that it can't.
-  claim @count(:idle) == 0 or @count(:background) >= @background_demand
-  claim @count(:background) <= max((old self).count(:background), @background_demand)
-
-  claim @background_demand == old @background_demand
 
   // The next look will compare with these counters.
   claim congestion.remembers(@watch.added_at_last_look, counters)

@@ -147,10 +147,11 @@ inline fn Allocator.lend_spare_cores(
     proof marking_moves_nothing(unsearched, self, line[..first + at], start)
     from: Owner = if @cores.owners[core] is :idle { :idle } else { :background }
     grant = Grant { core, from, to: :service(service), is_warm }
+
     prove service == line[first + at]
     proof next_asker_has_room(self, line, first + at, start)
-    spec before = self
     proof best_spare_suits(@cores, grant, service, @background_floor())
+    spec before = self
     @cores.lend(core, service)
     announce(grant, on_grant, edit @grants)
     proof spare_core_granted(before, self, grant, line, first + at, start)
@@ -197,24 +198,11 @@ fn Allocator.move_extra_cores(
     proof richest_may_give(self, line, index, start, least_extras, donor)
     spec before = self
     @take_extra_core(donor, to: :service(asker), on_grant)
-    proof extra_core_granted(
-      before,
-      self,
-      donor.service,
-      :service(asker),
-      line[..index],
-      line[..index + 1],
-      start,
-    )
-    proof donor_charged(
-      before,
-      self,
-      donor.service,
-      :service(asker),
-      line[..index],
-      line[..index + 1],
-      least_extras,
-    )
+
+    spec served = line[..index]
+    spec now_served = line[..index + 1]
+    proof extra_core_granted(before, self, donor, :service(asker), served, now_served, start)
+    proof donor_charged(before, self, donor.service, asker, served, now_served, least_extras)
   }
 
   end
@@ -246,7 +234,7 @@ fn Allocator.reclaim_extra_cores(
     prove @is_richest(donor.service) and not served.has(donor.service)
     spec before = self
     @take_extra_core(donor, to: :background, on_grant)
-    proof extra_core_granted(before, self, donor.service, :background, served, served, start)
+    proof extra_core_granted(before, self, donor, :background, served, served, start)
   }
 }
 

@@ -278,7 +278,7 @@ proof fn extra_core_is_cold(grant: Grant, cores: Cores, floor: Int) {
 proof fn extra_core_granted(
   before: Allocator,
   after: Allocator,
-  donor: Size,
+  donor: Donor,
   to: Owner,
   served: [Size],
   now_served: [Size],
@@ -287,14 +287,14 @@ proof fn extra_core_granted(
   spec floor = before.background_floor()
 
   require before.is_partway(served, start) and before.spare_count() == 0
-  require before.is_richest(donor) and not served.has(donor)
-  require after.has_taken_extra_core(donor, to, before)
+  require before.is_richest(donor.service) and not served.has(donor.service)
+  require after.has_taken_extra_core(donor.service, to, before)
   require if to is :service(asker) {
     now_served == served + [asker]
       and not served.has(asker)
       and before.surplus_in(start, asker)
         == before.surplus_of(asker)
-        <= before.surplus_of(donor) - 2
+        <= before.surplus_of(donor.service) - 2
       and if before.surplus_of(asker) < 0 {
         before.grants.size == served.size
       } else {
@@ -324,13 +324,13 @@ proof fn donor_charged(
   before: Allocator,
   after: Allocator,
   donor: Size,
-  to: Owner,
+  asker: Size,
   served: [Size],
   now_served: [Size],
   least_extras: Int,
 ) {
-  require after.has_taken_extra_core(donor, to, before)
-  require to is :service(asker) and asker != donor and now_served == served + [asker]
+  require after.has_taken_extra_core(donor, :service(asker), before)
+  require asker != donor and now_served == served + [asker]
   require every service in 0..before.services.size {
     before.is_ranked_right(service, served, least_extras)
   }

@@ -1,5 +1,8 @@
 // What's true partway through a look. In each of these, `start` is the cores as the look found
 // them, and `before` is the Allocator as a step found it.
+//
+// The largest are opaque, so that a step only passes them from one lemma to the next. Otherwise a
+// host's proof of its own callback takes many times as long.
 part of corelend
 
 // Whether a step has kept to moving cores, and to the records of that. A change of terms uses this
