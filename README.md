@@ -1,28 +1,30 @@
 # corelend
 
-A core allocator for servers that mix bursty services with background work. Every few microseconds
-it compares two counters for each queue. An item that's still there from the last look means
-congestion, and its service is lent one more core at once, if possible one that it used recently.
-Cores that fall idle go back to background work, which can have a guarantee of its own.
+corelend is a Stet package for people who run urgent, bursty requests and long background jobs on
+the same server. A mobile money server is one: agents' requests come in sudden bursts, and reports
+take whatever time is left. Setting cores aside for the bursts wastes them for most of the day. So
+corelend lends a service a core within microseconds of its work starting to queue up, and gives idle
+cores back to the background jobs.
 
-The package decides, and simulates the result. It doesn't pin or interrupt real threads.
+You can use it to simulate a server, and see what delays and how many reports to expect. Or your own
+program, the *host*, can ask it who should have each core. It only decides, and doesn't pin or
+interrupt real threads.
 
-    stet add PATH/TO/THIS/FOLDER team/corelend
-
-| Module | What it has |
-|-|-|
-| `corelend` | `Allocator`, which decides who owns each core |
-| `corelend/dispatch` | `Dispatcher`, whose queues keep a request when its core is taken away |
-| `corelend/simulation` | `Server`, which runs an Allocator in simulated time, and reports delays and throughput |
-| `corelend/traffic` | Seeded random requests, steady or in bursts |
-| `corelend/delays` | The histogram that delays are reported in |
+The main rules are proved. A service whose work is lingering, and which has fewer cores than it was
+promised, gets one before any service gets more than it was promised. Each core has one owner or is
+idle, and the package's own queues never lose or repeat a request. Who goes first among equals, how
+long requests wait and how much work gets done are only tested.
+[The details](#whats-proved-and-whats-only-tested) are below.
 
 ## Simulating a server
 
+This program is demo/agents.stet. It simulates one service, which can always get 4 of the 8 cores.
+
 ```stet
-import team/corelend { Service }
-import team/corelend/simulation { Server, Setup }
-import team/corelend/traffic { Bursts, Flow, Traffic }
+// One second on 8 cores, where agents' requests come in bursts and reports use the time between.
+import corelend { Service }
+import corelend/simulation { Server, Setup }
+import corelend/traffic { Bursts, Flow, Traffic }
 
 fn main() {
   var server = Server.new(Setup { cores: 8, services: [Service { guarantee: 4 }] })
@@ -43,6 +45,52 @@ fn main() {
 }
 ```
 
+Build and run it from this folder:
+
+    $ stet build demo/agents.stet -o tmp/agents && tmp/agents
+    p99 delay 22us, 753 reports
+
+So 99% of the requests waited no more than 22us for a core, and 753 reports finished in that second.
+
+To use the package in a program of your own, run this in that program's folder. Then write
+`team/corelend` wherever the examples here import `corelend`.
+
+    stet add PATH/TO/THIS/FOLDER team/corelend
+
+| Module | What it has |
+|-|-|
+| `corelend` | `Allocator`, which decides who owns each core |
+| `corelend/dispatch` | `Dispatcher`, whose queues keep a request when its core is taken away |
+| `corelend/simulation` | `Server`, which runs an Allocator in simulated time, and reports delays and throughput |
+| `corelend/traffic` | Seeded random requests, steady or in bursts |
+| `corelend/delays` | The histogram that delays are reported in |
+
+## How cores are lent
+
+Each core belongs to one *service* or to *background work*, or else is *idle*. A service's requests
+wait in its queues. In the simulation, background work is the reports.
+
+Every few microseconds, the allocator takes a *look* at the queues. It only reads two counters for
+each: how many items have been added, and how many taken. An item that's still there from the last
+look is *lingering*, and its service is *congested*. The look lends each congested service one more
+core if it can, and gives the cores that are still idle to background work. Each change of owner is
+a *grant*.
+
+- A service's *guarantee* is the number of cores that it can always get. It doesn't hold them while
+  it's quiet. Any that it has beyond that number are *extra* cores, which may be taken back. It can
+  also have a *limit*, which is the most cores that it may have.
+- Background work's *demand* is the number of cores that it can use, and it can have a guarantee
+  too. Its *floor* is the smaller of the two, and no look takes the floor's cores.
+- A *spare* core is an idle one, or one that background work has outside its floor. Spare cores are
+  lent first, and only then are other services' extra ones.
+- A core is *warm* for the last service that owned it, whose data may still be in its caches, and is
+  *cold* for the others. A service gets a warm core if one is spare.
+- The guarantees and limits together are the *terms*, which you can change as the server runs.
+
+NOTES.md has the rules for who goes first and which core is chosen.
+
+## Reading a simulation's results
+
 A request's delay is all the time that it spent without a core. Only finished requests have one, so
 under overload read `unfinished` too. `Setup` also has the time between looks (5us), and the cost of
 handing over a core (2us, and 5us more if it's cold). Those costs are assumptions, so set your own.
@@ -51,7 +99,8 @@ Every look is simulated, so even a quiet hour takes about half a minute.
 A core stays warm for the last service that owned it, however long ago that was and whatever reports
 have run on it since. Real caches go cold, so simulated delays after a lull may be too good.
 
-The demo compares ways to run a mobile money server with 16 cores:
+demo/main.stet compares ways to run a mobile money server with 16 cores. Its last row sets
+`keeps_guarantees`, so that services hold on to their guaranteed cores even while they're quiet.
 
     $ stet build demo/main.stet -o tmp/demo && tmp/demo
     delays            agent p50     p99   p99.9  balance p99  unfinished  reports/s
@@ -62,10 +111,13 @@ The demo compares ways to run a mobile money server with 16 cores:
 
 ## Driving the allocator yourself
 
+A host calls `look` with its queues' counters, carries out each grant, and releases the cores that
+have nothing to do. This one is demo/host.stet.
+
 ```stet
 // A host that drives the allocator, and keeps its requests in a Dispatcher.
-import team/corelend { Allocator, Owner, Service }
-import team/corelend/dispatch { Dispatcher }
+import corelend { Allocator, Owner, Service }
+import corelend/dispatch { Dispatcher }
 
 // Handles a worker's word that its core has nothing to do.
 fn release(edit allocator: Allocator, requests: Dispatcher<Text>, core: Size, owner: Owner) {
@@ -118,15 +170,17 @@ fn main() {
 - A late release can still free a core before its next request starts. That request stays queued,
   and earns another. So check that a core is still its service's before each `start`.
 - `set_background_demand` says how many cores background work can use. At first that's all of them.
-- NOTES.md has the rules for who goes first and which core is chosen.
 
 ## Guaranteeing reports, and changing the terms
 
+With no guarantee, background work can starve for as long as services stay busy. This program,
+demo/settlement.stet, gives it one, and raises that after a second.
+
 ```stet
 // Agents need 17 of a server's 16 cores, and settlement reports still have to finish.
-import team/corelend { Service, Terms }
-import team/corelend/simulation { Server, Setup }
-import team/corelend/traffic { Flow, Traffic }
+import corelend { Service, Terms }
+import corelend/simulation { Server, Setup }
+import corelend/traffic { Flow, Traffic }
 
 fn run_a_second(edit server: Server) {
   start = server.now
@@ -166,13 +220,10 @@ and `set_terms(terms, grant => requests.interrupt(grant.core))`.
 
 - Background work's guarantee is 0 unless it's given, in new Terms too. It and the services' have to
   fit the cores together.
-- Its *floor* is the smaller of its guarantee and its demand, and it has that many cores after every
-  look. The rest of its guarantee is lent out.
+- It has its floor after every look, and the rest of its guarantee is lent out.
 - The floor is made of the cores that background work has had longest, and a look never takes one of
-  those. So once they've arrived, reports with a backlog get their guarantee's worth of work. A
-  *spare* core is an idle one, or one that background work has outside its floor. One of the
-  floor's isn't spare even if it's warm for the service that's asking.
-- With no guarantee, background work can starve for as long as services stay busy.
+  those, even if it's warm for the service that's asking. So once they've arrived, reports with a
+  backlog get their guarantee's worth of work.
 - A service above its new limit loses its newest cores at once, and each is a Grant to `:idle`. No
   other core moves before the next look. So a guarantee and limit of 0 pause a service, and its
   requests stay queued.
@@ -193,8 +244,9 @@ core at a look, though it may still wait for its first for as long as other serv
 
 ## Letting a lent core arrive
 
-Where handing over a core is slow, an item goes on lingering while its core is on the way, and every
-look lends its service another. A *settling time* of N looks stops that:
+A core takes time to reach its new owner. Where that *handover* is slow, an item goes on lingering
+while its core is on the way, and every look lends its service another. A *settling time* of N looks
+stops that:
 
     Allocator.new(16, services, settling_looks: 10)
     Server.new(setup, settling_looks: 10)
@@ -251,21 +303,21 @@ These are from bench/main.stet on the same machine, with one queue for each serv
 
 ## What's proved, and what's only tested
 
-The proofs say who owns each core, and not how much work gets done on it. An *idle* core is one with
-no owner, and a core belongs to its new owner from the start of a handover.
+`stet prove` checks the proofs, and `stet test --scripts` runs the tests. Three things limit the
+proofs:
+- They say who owns each core, and not how much work gets done on it. A core belongs to its new
+  owner from the start of a handover.
+- They're about calls that return. That a correct call doesn't panic or run forever is only tested.
+- Those about a callback are checked for the ones in this package, which include one that records
+  every call. Your program's `stet prove` checks some of them again for each of its own, which can
+  take a few minutes the first time.
 
-Proved of every look, in your own program or in the simulation:
+What's said of a look holds both in your own program and in the simulation.
+
+### Who gets a core at a look
+These are proved:
 - A congested service below its guarantee is granted a core, before any service gets an extra one
   and before background work gets any. That's so even while it's settling.
-- Your callback gets exactly the changes of owner: one grant for each core that changed hands, with
-  its old and new owners, and no other.
-- No service loses a guaranteed core, or has more than its limit. It only loses an extra core once
-  no core is spare.
-- Background work ends with at least its floor, and has it before any service gets an extra core. It
-  only loses a core while it has more than its floor.
-- Background work keeps the same cores for its floor: it still owns each of them after the look, and
-  each is still one of the floor's.
-- If a look takes a service's last core, it leaves no service that has several with an extra one.
 - A service only gains a core if it's congested, and gains at most one at a look.
 - If a core is still spare after a look, every congested service was lent one, except those that are
   at their limits, or are settling and already have their guarantees.
@@ -273,75 +325,112 @@ Proved of every look, in your own program or in the simulation:
   lent it a core, and with N of 0 it never does.
 - A core is warm for the last service that owned it. A service is never given a cold core while one
   of its warm ones is spare, and `is_warm` says which kind it got.
-- No core is left idle while background work has fewer than it has asked for, whoever is settling.
-- A service is congested exactly when, in one of its queues, `taken` is less than `added` was at the
-  last look. In a Dispatcher whose cores are only interrupted at looks, that means that a request
-  from before the last look is still queued. That it means the same in the simulation is only
-  tested, and with your own queues it's up to you.
-- `Allocator.look` never allocates or frees memory, unless your callback does.
 
-Proved of every change of terms:
-- It's accepted exactly when a setup would be, and the numbers of services and queues are the same.
-  `terms` then returns the new ones. A refusal changes nothing, and doesn't call your callback.
+It's only tested which of several warm or cold cores is chosen, whose turn it is among equals, and
+that the others are served just as if a service that's held back by settling hadn't asked. For
+those, each grant of a random history is compared with a plain allocator's. The rule for choosing N
+is only tested too.
+
+### Who loses a core at a look
+These are proved:
+- No service loses a guaranteed core, or has more than its limit.
+- A service only loses an extra core once no core is spare.
+- If a look takes a service's last core, it leaves no service that has several with an extra one.
+
+It's only tested how extra cores are shared once none is spare, and that with an unpromised core for
+each service with no guarantee, none loses its last at a look.
+
+### Background work at a look
+These are proved:
+- It ends with at least its floor, and has that before any service gets an extra core. It only loses
+  a core while it has more than its floor.
+- It keeps the same cores for its floor. It still owns each of them after the look, and each is
+  still one of the floor's.
+- No core is left idle while it has fewer than it has asked for, whoever is settling.
+
+It's only tested which cores fill the floor, and that reports with a backlog get their guarantee's
+worth of work once the floor has arrived.
+
+### Noticing congestion
+It's proved that a service is congested exactly when, in one of its queues, `taken` is less than
+`added` was at the last look. In a Dispatcher whose cores are only interrupted at looks, that means
+that a request from before the last look is still queued.
+
+That it means the same in the simulation is only tested, and with your own queues it's up to you.
+
+### Owners, grants and releases
+These are proved:
+- Each core has one owner or is idle, and `count` agrees with `owners`.
+- A look's callback gets one grant for each core that changed hands, with its old and new owners,
+  and no other.
+- `Allocator.look` never allocates or frees memory, unless your callback does.
+- `release` succeeds only if you name the core's present owner, and changes no other core's owner
+  and nobody's settling. It can't tell that it's late: if the core has come back to that owner
+  meanwhile, it's freed even with a request on it.
+
+It's only tested that the example host strands no request, however late or often its releases
+arrive.
+
+### Setting up, and changing the terms
+These are proved:
+- A setup is accepted exactly when its guarantees, with background work's, fit the cores, and no
+  limit is below its guarantee.
+- A change is accepted exactly when a setup would be, and the numbers of services and queues are the
+  same. `terms` then returns the new ones. A refusal changes nothing, and doesn't call your
+  callback.
 - Each service loses just as many cores as it has above its new limit. They become idle, no other
   core moves, and your callback gets one grant for each.
 - Which service each core is warm for, which cores background work has had longest, its demand, what
-  the last look saw and how long each service still has to settle all carry over. Giving an
-  Allocator the same terms again moves no core, and changes nobody's turn.
+  the last look saw and how long each service still has to settle all carry over.
+- Giving an Allocator the same terms again moves no core, and changes nobody's turn.
 
-Proved of the simulation, through any changes of terms:
+It's only tested which fault a refusal names, which cores a lower limit takes and in what order, and
+that whose turn it is carries over a change.
+
+### The Dispatcher
+These are proved, for requests of Int:
+- It never loses or copies a request, and a queue's `added` less its `taken` is its length.
+- `interrupt` puts a core's request, unchanged, at the front of the queue that it came from. Calling
+  it for every grant is up to you.
+- However late a worker calls `finish`, it gets its own request or none, and none if it was
+  interrupted. That's on the Dispatcher that gave the turn, whatever queues it has gained since.
+- `add_queue` adds an empty queue with the next number, and changes no request, turn or other
+  counter.
+
+### The simulation
+These are proved, through any changes of terms:
 - Each request and report is in its queue, is on one core or has finished, and just once. One whose
   core is taken goes to the front of its queue, and one that has finished has spent exactly its
   work on cores.
 - A core runs only its owner's work, and an idle one runs none. Once it has been handed over, it
   only waits while its owner has nothing queued.
 - A queue's `added` less its `taken` is its length.
-- Each finish is announced once, with the true times of arrival and finish. That `observe_until`
-  passes these on to your callback is only tested.
+- Each finish is announced once, with the true times of arrival and finish.
 
-Also proved:
-- A Dispatcher never loses or copies a request, and a queue's `added` less its `taken` is its
-  length. `interrupt` puts a core's request, unchanged, at the front of the queue that it came from.
-  Calling it for every grant is up to you.
-- However late a worker calls `finish`, it gets its own request or none, and none if it was
-  interrupted. That's on the Dispatcher that gave the turn, whatever queues it has gained since.
-- `add_queue` adds an empty queue with the next number, and changes no request, turn or other
-  counter. (The Dispatcher's proofs are checked for requests of Int.)
-- Each core has one owner or is idle, and `count` agrees with `owners`.
-- `release` succeeds only if you name the core's present owner, and changes no other core's owner
-  and nobody's settling. It can't tell that it's late: if the core has come back to that owner
-  meanwhile, it's freed even with a request on it.
-- A setup is accepted exactly when its guarantees, with background work's, fit the cores, and no
-  limit is below its guarantee.
-
-The proofs are about calls that return. That a correct call doesn't panic or run forever is only
-tested. Those about a callback are checked for the ones in this package, which include one that
-records every call. Your program's `stet prove` checks some of them again for each of its own, which
-can take a few minutes the first time.
-
-Only tested:
-- Which of several warm or cold cores is chosen, whose turn it is among equals, and how extra cores
-  are shared once none is spare. Also which cores fill background work's floor, which ones a lower
-  limit takes and in what order, and that turns carry over a change. Each grant of a random history
-  is compared with a plain allocator's.
-- That the others are served in just the way that they would be if a service that's held back by
-  settling hadn't asked, by the same comparison. Also the rule for choosing N.
-- That reports with a backlog get their guarantee's worth of work, once the floor has arrived.
-- That with an unpromised core for each service with no guarantee, none loses its last at a look.
-- That the example host strands no request, however late or often its releases arrive.
-- Which fault a refusal names.
-- That every request finishes in the end, and when. But a service with no guarantee can wait
+These are only tested:
+- `observe_until` passes those finishes on to your callback.
+- Every request finishes in the end, and at the right time. But a service with no guarantee can wait
   forever: if its `limit` is 0, if other services stay busy, if there are fewer unpromised cores
   than such services, or if `keeps_guarantees` and the floor hold every core.
-- That the simulation looks as often as it's told to, charges the right cost for a handover, gives
-  up cores that have nothing to do and asks for a core for each unfinished report. Also which of a
-  service's queues a core takes from, and all that's in `Results`. It agrees with a plain simulation
-  that steps through every microsecond, and with another that uses a Dispatcher and keeps tallies.
-- That waiting cores resume requests at once at a change of terms, and in what order. The second of
-  those plain simulations checks it.
-- Percentiles are within 1%. Traffic has the rate and the mean work that it's given, and the same
-  arrivals as a plain version that draws them one at a time.
+- The simulation looks as often as it's told to, charges the right cost for a handover, gives up
+  cores that have nothing to do and asks for a core for each unfinished report.
+- A core takes from the right one of its service's queues, and waiting cores resume requests at once
+  and in the right order at a change of terms.
+- All that's in `Results` is right, and percentiles are within 1%.
+- Traffic has the rate and the mean work that it's given, and the same arrivals as a plain version
+  that draws them one at a time.
 
-Checked at run time: a call panics if it names a core, queue or service that doesn't exist, passes
-the wrong number of counters, starts a request on a busy core or runs time backward. `release` fails
-instead of panicking.
+The tests compare it with two plain servers. One steps through every microsecond. The other goes
+from event to event, uses a Dispatcher, keeps tallies and can change its terms.
+
+### Checked at run time
+A call panics if it names a core, queue or service that doesn't exist, passes the wrong number of
+counters, starts a request on a busy core or runs time backward. `release` fails instead of
+panicking.
+
+## Finding your way in the code
+
+corelend.stet has the Allocator's public calls and their claims, and allocator/ has the steps that
+they take and the words that the claims use. simulation.stet joins an Allocator to the simulated
+cores in machine.stet. proofs/ has the lemmas. A module's plain cases are in the .tests file beside
+it, and tests/ has the random histories, with the plain allocator and servers.
