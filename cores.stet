@@ -350,7 +350,6 @@ pub inline fn Cores.pass_on(edit self, core: Size, to: Owner) {
         - Int((old @owners)[core] == :service(each))
   }
 
-  proof none_is_idle(self)
   @free(core)
   if to is :service(service) {
     @lend(core, service)

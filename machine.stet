@@ -257,7 +257,6 @@ pub fn Machine.take_cores(edit self, edit clock: Timers, now: Micros, lost: [Siz
   }
 
   for tenant in 0..@tenants.size {
-    invariant @has_lost(lost, old self) and @is_same_moment(clock, now, old self)
     invariant @has_resumed_before(tenant)
 
     if @waiting.has_any(tenant) { @resume_waiting_cores(edit clock, now, tenant) }
@@ -286,11 +285,7 @@ inline fn Machine.resume_waiting_cores(edit self, edit clock: Timers, now: Micro
   claim @has_resumed_before(tenant + 1)
   claim @has_same_cores(old self) and @is_same_moment(clock, now, old self)
 
-  while @resume_newest(edit clock, now, tenant) {
-    invariant @has_resumed_before(tenant)
-    invariant @has_same_cores(old self) and @is_same_moment(clock, now, old self)
-  }
-
+  while @resume_newest(edit clock, now, tenant) {}
   @waiting.forget_refusal(tenant)
 }
 

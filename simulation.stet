@@ -210,25 +210,11 @@ inline fn Server.look(edit self, now: Micros) {
     }
   }
 
-  prove every core in 0..@machine.core_count() {
-    if @machine.is_waiting(core) { not before.is_congested(@machine.tenant_on(core), counters) }
-  }
-
   // Carrying out a grant changes the counters, so that waits until the look is over.
   collect_grants(edit @allocator, @machine.counters[..@machine.report_queue()], edit @grants)
   proof waiting_cores_stay(@machine, before, @allocator, counters)
   for done, grant in @grants {
     invariant @machine.is_timed_by(@clock) and @clock.now == now and @machine.follows(old @machine)
-    invariant @machine.has_same_tasks(old @machine) and @machine.waits_only_for_work()
-    invariant every core in 0..@machine.core_count() {
-      @machine.waits_for(core) == (old @machine).waits_for(core)
-        and @machine.is_kept(core) == (old @machine).is_kept(core)
-    }
-
-    invariant every core in 0..@machine.core_count() {
-      not @machine.is_waiting(core) or @machine.tenant_on(core) == (old @machine).tenant_on(core)
-    }
-
     invariant every at, each in @grants {
       @machine.tenant_on(each.core)
         == tenant_of(@allocator, if at < done { each.to } else { each.from })

@@ -13,8 +13,9 @@ fn Allocator.find_askers(edit self, counters: [Counters]) -> Size {
   has_spare_core = @cores.spare_count(@floor()) > 0
   var count = 0
   @watch.look(counters, service => {
+    // The line has each service that asks, of those that the watch has reported so far.
     invariant 0 <= count <= @line.askers.size
-    invariant @line.askers[..count] == (old self).askers_among(@watch.reported)
+      and @line.askers[..count] == (old self).askers_among(@watch.reported)
 
     spec found = @line.askers[..count]
     (holding, bounds) = (@cores.holdings[service], @bounds[service])

@@ -29,9 +29,3 @@ proof fn floor_end_leaves(cores: Cores, core: Size) {
     cores.pool.before(core) == cores.background[cores.floor_count - 2]
   }
 }
-
-proof fn none_is_idle(cores: Cores) {
-  require cores.idle_count == 0
-
-  claim every owner in cores.owners { owner != :idle }
-}

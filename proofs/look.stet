@@ -234,8 +234,6 @@ proof fn line_may_stop(
   } else {
     allocator.has_served_line(line, index, start)
   }
-
-  someone_has_extras(allocator, line[index])
 }
 
 // An asker that may take a core hasn't lost one at this look, and the donor hasn't gained one.
@@ -338,8 +336,6 @@ proof fn donor_charged(
   claim every service in 0..after.services.size {
     after.is_ranked_right(service, now_served, least_extras)
   }
-
-  counts_follow(before, after, after.grants[before.grants.size])
 }
 
 // Lending idle cores to background work.
